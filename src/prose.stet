@@ -1,0 +1,129 @@
+// Prose is a list of cells. The essay and each of its notes are both prose, and differ only in what
+// they embed between their letters: the essay embeds notes, and a note embeds citations.
+import unicode
+
+pub type Cell<T> = letter(Char) | embedded(T)
+
+// The cells from `from` up to, but not including, `to`.
+pub data Range { from: Size, to: Size } where from <= to
+
+pub fn Range.is_empty(self) -> Bool { @from == @to }
+
+// A line break ends a paragraph.
+pub fn is_break<T>(cell: Cell<T>) -> Bool { cell is :letter('\n') }
+
+fn is_space<T>(cell: Cell<T>) -> Bool { cell is :letter(c) and c.is_space() }
+
+pub fn is_blank<T>(cells: [Cell<T>]) -> Bool { cells.all(cell => is_space(cell)) }
+
+// Makes typed or pasted text safe to show. Each kind of line ending becomes a line break, a tab
+// becomes a space, and other control characters are dropped.
+pub fn clean(text: Str) -> Text {
+  var cleaned = ""
+  for c in text.replace("\r\n", "\n").chars {
+    match c {
+      '\n' | '\r' | '\u{b}' | '\u{c}' | '\u{85}' | '\u{2028}' | '\u{2029}' => cleaned.push('\n')
+      '\t' => cleaned.push(' ')
+      '\u{0}'..='\u{1f}' | '\u{7f}'..='\u{9f}' => {}
+      else => cleaned.push_char(c)
+    }
+  }
+
+  cleaned
+}
+
+pub fn clean_line(text: Str) -> Text { clean(text).replace("\n", " ") }
+
+pub fn from_text<T: Owned>(text: Str) -> List<Cell<T>> {
+  var cells = List<Cell<T>>()
+  for c in text.chars { cells.push(:letter(c)) }
+  cells
+}
+
+// Returns the letters up to the first cell that isn't one.
+pub fn leading_text<T>(cells: [Cell<T>]) -> Text {
+  var text = ""
+  for cell in cells {
+    :letter(c) = cell else break
+    text.push_char(c)
+  }
+
+  text
+}
+
+// Returns the paragraph around a position, without its line break.
+pub fn paragraph_at<T>(cells: [Cell<T>], at: Size) -> Range {
+  require at <= cells.size
+  claim result.from <= at <= result.to <= cells.size
+
+  var from = at, to = at
+  while from > 0 and not is_break(cells[from - 1]) { from -= 1 }
+  while to < cells.size and not is_break(cells[to]) { to += 1 }
+  Range { from, to }
+}
+
+// Returns the paragraphs that aren't blank.
+pub fn paragraphs<T>(cells: [Cell<T>]) -> List<Range> {
+  var found = List<Range>(), at = 0
+  while at < cells.size {
+    paragraph = paragraph_at(cells, at)
+    if not is_blank(cells[paragraph.from..paragraph.to]) { found.push(paragraph) }
+    at = paragraph.to + 1
+  }
+
+  found
+}
+
+// Returns the positions in a paragraph where the cursor can rest, which include both of its ends.
+// It can't rest inside a grapheme, such as a letter with a combining accent.
+fn cursor_stops<T>(cells: [Cell<T>], paragraph: Range) -> List<Size> {
+  var stops: List<Size> = [paragraph.from], at = paragraph.from
+  while at < paragraph.to {
+    for grapheme in unicode.graphemes(leading_text(cells[at..paragraph.to])) {
+      at += grapheme.char_count()
+      stops.push(at)
+    }
+
+    if at < paragraph.to {
+      at += 1
+      stops.push(at)
+    }
+  }
+
+  stops
+}
+
+pub fn step_left<T>(cells: [Cell<T>], at: Size) -> Size {
+  cursor_stops(cells, paragraph_at(cells, at)).last_where(stop => stop < at) else max(at - 1, 0)
+}
+
+pub fn step_right<T>(cells: [Cell<T>], at: Size) -> Size {
+  next = cursor_stops(cells, paragraph_at(cells, at)).first_where(stop => stop > at)
+  next else min(at + 1, cells.size)
+}
+
+pub fn word_left<T>(cells: [Cell<T>], from: Size) -> Size {
+  var at = from
+  while at > 0 and is_space(cells[at - 1]) { at -= 1 }
+  while at > 0 and not is_space(cells[at - 1]) { at -= 1 }
+  at
+}
+
+pub fn word_right<T>(cells: [Cell<T>], from: Size) -> Size {
+  var at = from
+  while at < cells.size and is_space(cells[at]) { at += 1 }
+  while at < cells.size and not is_space(cells[at]) { at += 1 }
+  at
+}
+
+// What's embedded doesn't count as a word.
+pub fn word_count<T>(cells: [Cell<T>]) -> Int {
+  var count = 0, is_in_word = false
+  for cell in cells {
+    :letter(c) = cell else continue
+    if not is_in_word and not c.is_space() { count += 1 }
+    is_in_word = not c.is_space()
+  }
+
+  count
+}
