@@ -1,0 +1,133 @@
+// The student's list of sources.
+import unicode
+
+pub table Kind | label: Str {
+  book         | "Book"
+  chapter      | "Chapter"
+  article      | "Article"
+  document     | "Document"
+}
+
+// Only the title is needed. A kind of source ignores the fields that it has no use for.
+pub data Source {
+  kind: Kind = :book,
+  authors: Text = "",
+  title: Text = "",
+  short_title: Text = "",
+  // The book that has a chapter, the journal that has an article, or where a document is kept.
+  found_in: Text = "",
+  editors: Text = "",
+  volume: Text = "",
+  place: Text = "",
+  publisher: Text = "",
+  date: Text = "",
+  // The pages that a whole chapter or article takes up.
+  pages: Text = "",
+}
+
+pub data Name { surname: Text, given: Text = "" }
+
+// Reads "Hill, Christopher" or "Christopher Hill". A name that ends in a comma, such as
+// "Bank of England,", is all surname.
+fn parse_name(typed: Str) -> Name {
+  if typed.cut(',') is (surname, some(given)) {
+    return Name { surname: surname.trim(), given: given.trim() }
+  }
+
+  (given, some(surname)) = typed.cut_last(' ') else return Name { surname: typed }
+  Name { surname, given: given.trim() }
+}
+
+pub fn parse_names(typed: Str) -> List<Name> {
+  typed.split(';').map(name => parse_name(name.trim())).filter(name => not name.surname.is_empty())
+}
+
+fn without_article(title: Str) -> Str {
+  (first_word, some(rest)) = title.cut(' ') else return title
+  if first_word is "The" | "A" | "An" and not rest.is_blank() { rest.trim() } else { title }
+}
+
+// Unless the student has chosen one, this is the title without its subtitle or leading article.
+pub fn Source.shortened_title(self) -> Str {
+  if not @short_title.is_empty() { return @short_title }
+  main_title = @title.cut_text(": ").0.trim()
+  without_article(if main_title.is_empty() { @title[..] } else { main_title })
+}
+
+// Drops case, accents and punctuation, so that Évans files beside Evans, and O'Brien after Oakes.
+fn filing_form(text: Str) -> Text {
+  var kept = ""
+  for c in unicode.nfkd(unicode.fold_full(text)).chars {
+    match c {
+      // Unicode doesn't take these apart.
+      'æ' => kept.add("ae")
+      'œ' => kept.add("oe")
+      'ø' => kept.add("o")
+      'ł' => kept.add("l")
+      'đ' => kept.add("d")
+      else => if unicode.is_letter(c) or c.is_digit() or c == ' ' { kept.push_char(c) }
+    }
+  }
+
+  kept
+}
+
+// Sources file by their authors, or by their title if they have none.
+fn Source.filing_key(self) -> List<Text> {
+  var key = List<Text>()
+  for name in parse_names(@authors) {
+    key.push(filing_form(name.surname))
+    key.push(filing_form(name.given))
+  }
+
+  // The empty text puts an author's own works before those that were written with others.
+  if not key.is_empty() { key.push("") }
+  key.push(filing_form(without_article(@title)))
+  key.push(@date)
+  key
+}
+
+// Returns whether the source has every word of the query, whatever their case and accents.
+pub fn Source.matches(self, query: Str) -> Bool {
+  details = filing_form("{@authors} {@title} {@short_title} {@found_in} {@date}")
+  filing_form(query).words().all(word => details.contains(word))
+}
+
+pub type SourceId = index of Library.entries
+
+type Entry { source: Frozen<Source>, is_removed: Bool = false }
+
+// A removed source is hidden and not forgotten, because an undo or a paste can bring back a
+// citation of it. So an id always finds its source.
+pub type Library { entries: List<Entry> = [] }
+
+pub fn Library.new() -> Library { Library {} }
+
+pub fn Library.get(self, id: SourceId) -> read Source { @entries[id].source.value }
+
+pub fn Library.add(edit self, take source: Source) -> SourceId {
+  @entries.push(Entry { source: Frozen.of(source) })
+  SourceId.at(@entries, @entries.size - 1)
+}
+
+pub fn Library.update(edit self, id: SourceId, take source: Source) {
+  @entries[id].source = Frozen.of(source)
+}
+
+pub fn Library.remove(edit self, id: SourceId) { @entries[id].is_removed = true }
+
+// Returns the student's list in the order that it was made. A source that's cited is always on it.
+pub fn Library.listed(self, cited: Set<SourceId>) -> List<SourceId> {
+  var ids = List<SourceId>()
+  for id: SourceId, entry in @entries {
+    if not entry.is_removed or cited.has(id) { ids.push(id) }
+  }
+
+  ids
+}
+
+pub fn Library.in_filing_order(self, ids: [SourceId]) -> List<SourceId> {
+  claim is_permutation(result, ids)
+
+  ids.map(id => (@get(id).filing_key(), id)).sorted().map(((_, id)) => id)
+}

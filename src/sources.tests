@@ -1,0 +1,44 @@
+test "a name can be typed either way round" {
+  expect parse_names(each("E. P. Thompson", " Thompson,E. P. ;"))
+    == [Name { surname: "Thompson", given: "E. P." }]
+  expect parse_names("Herodotus; Bank of England,; de Vries, Jan").map(name => name.surname)
+    == ["Herodotus", "Bank of England", "de Vries"]
+  expect parse_names(each("", " ; ", ",")).is_empty()
+}
+
+test "a title is shortened by itself, unless the student says how" {
+  expect Source { title: "The Age of Capital: 1848–1875" }.shortened_title() == "Age of Capital"
+  expect Source { title: "Theory" }.shortened_title() == "Theory"
+  expect Source { title: "A" }.shortened_title() == "A"
+  expect Source { title: "The Age", short_title: "The A." }.shortened_title() == "The A."
+}
+
+test "sources file by surname and then title, whatever their accents and articles" {
+  in_order = [
+    Source { title: "The Anglo-Saxon Chronicle" },
+    Source { authors: "Élie Évans", title: "Z" },
+    Source { authors: "Ford, Zoe", title: "The Mill" },
+    Source { authors: "Zoe Ford", title: "Rivers" },
+    Source { authors: "Zoe Ford; Al Able", title: "Bridges" },
+    Source { authors: "Al Fordham", title: "A" },
+    Source { authors: "Jan Łaski", title: "A" },
+    Source { authors: "Ann Low", title: "A" },
+  ]
+  var library = Library.new()
+  ids = in_order.reversed().map(source => library.add(source))
+  expect library.in_filing_order(ids) == ids.reversed()
+}
+
+test "a search takes words in any order" {
+  source = Source { authors: "Élie Halévy", title: "England in 1815" }
+  expect source.matches(each("", "1815 halevy", "ENG")) and not source.matches("halevy france")
+}
+
+test "a removed source is listed again if a citation of it comes back" {
+  var library = Library.new()
+  kept = library.add(Source { title: "Kept" })
+  removed = library.add(Source { title: "Removed" })
+  library.remove(removed)
+  expect library.listed(Set()) == [kept]
+  expect library.listed(Set.of([removed])) == [kept, removed]
+}
