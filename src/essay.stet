@@ -1,0 +1,79 @@
+// An essay and its notes. A note is stored inside its marker and has no number of its own, so
+// whatever moves a marker moves its note, and the numbers are worked out from where they stand.
+import ./prose { Cell }
+import ./sources { Library, SourceId }
+
+pub data Citation { source: SourceId, pages: Text = "" }
+
+pub type NoteCell = Cell<Citation>
+pub data Note { cells: List<NoteCell> = [] }
+
+pub type BodyCell = Cell<Frozen<Note>>
+
+// The body is frozen because the whole state is copied at each key.
+pub data Essay { body: Frozen<List<BodyCell>>, library: Library }
+
+pub fn Essay.new() -> Essay { Essay { body: Frozen.of([]), library: Library.new() } }
+
+pub fn is_marker(cell: BodyCell) -> Bool { cell is :embedded(_) }
+
+pub fn Note.citations(self) -> List<Citation> {
+  claim every cell in @cells {
+    if cell is :embedded(citation) { result.has(citation) }
+  }
+
+  claim every citation in result { @cells.has(:embedded(citation)) }
+
+  @cells.filter_map(cell => if cell is :embedded(citation) { citation } else { none })
+}
+
+// `at` is the position of the note's marker in the body.
+pub data Footnote { number: Int, at: Size, note: Frozen<Note> }
+
+pub fn footnotes(body: [BodyCell]) -> List<Footnote> {
+  // Every marker has a footnote, which holds that marker's own note.
+  claim result.size == body.count(cell => cell is :embedded(_))
+  claim every footnote in result {
+    footnote.at < body.size and body[footnote.at] == :embedded(footnote.note)
+  }
+
+  // They run from one upward in reading order, with no gaps.
+  claim every i in 0..result.size { result[i].number == i + 1 }
+  claim every i in 1..result.size { result[i - 1].at < result[i].at }
+
+  var found = List<Footnote>()
+  for at, cell in body {
+    if cell is :embedded(note) { found.push(Footnote { number: found.size + 1, at, note }) }
+  }
+
+  found
+}
+
+pub fn cited_sources(body: [BodyCell]) -> Set<SourceId> {
+  claim every id: SourceId { result.has(id) == is_cited(body, id) }
+
+  var cited = Set<SourceId>()
+  for cell in body {
+    :embedded(note) = cell else continue
+    for citation in note.citations() { cited.add(citation.source) }
+  }
+
+  cited
+}
+
+pub spec fn is_cited(body: [BodyCell], id: SourceId) -> Bool {
+  any cell in body {
+    cell is :embedded(note)
+      and any part in note.cells { part is :embedded(citation) and citation.source == id }
+  }
+}
+
+pub fn Essay.bibliography(self) -> List<SourceId> {
+  // It has each source that some note cites, once, and no other.
+  claim every id: SourceId { result.has(id) == is_cited(@body, id) }
+  claim every id in result { result.count_of(id) == 1 }
+
+  @library.in_filing_order(cited_sources(@body).keys())
+}
+
+pub fn Essay.listed_sources(self) -> List<SourceId> { @library.listed(cited_sources(@body)) }

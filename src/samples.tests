@@ -1,0 +1,74 @@
+// Builds essays for tests from a short notation. In "Text.[See <a12>.] More", the brackets hold a
+// note, and <a12> cites page 12 of the first source below.
+import ./essay { BodyCell, Citation, Essay, Note, NoteCell }
+import ./prose
+import ./sources { Library, Source, SourceId }
+
+pub const hill = Source {
+  authors: "Christopher Hill",
+  title: "The World Turned Upside Down: Radical Ideas",
+  place: "London",
+  publisher: "Temple Smith",
+  date: "1972",
+}
+
+pub const thompson = Source {
+  kind: :article,
+  authors: "Thompson, E. P.",
+  title: "The Moral Economy",
+  found_in: "Past & Present",
+  volume: "50",
+  date: "1971",
+  pages: "76–136",
+}
+
+pub const carr = Source { authors: "E. H. Carr", title: "What Is History?", date: "1961" }
+
+pub fn sample_essay(notation: Str, list: [Source] = [hill, thompson, carr]) -> Essay {
+  var library = Library.new(), body = List<BodyCell>()
+  ids = list.map(source => library.add(source))
+  for part in notation.split(']') {
+    (text, note) = part.cut('[')
+    body.append(prose.from_text(text))
+    if note is some(inside) { body.push(:embedded(Frozen.of(sample_note(inside, ids)))) }
+  }
+
+  Essay { body: Frozen.of(body), library }
+}
+
+fn sample_note(notation: Str, ids: [SourceId]) -> Note {
+  var cells = List<NoteCell>()
+  for part in notation.split('>') {
+    (text, citation) = part.cut('<')
+    cells.append(prose.from_text(text))
+    if citation is some(inside) {
+      cells.push(:embedded(Citation { source: ids[Int(inside[0] - 'a')], pages: inside[1..] }))
+    }
+  }
+
+  Note { cells }
+}
+
+pub fn notation_of(body: [BodyCell]) -> Text {
+  var text = ""
+  for cell in body {
+    match cell {
+      :letter(c) => text.push_char(c)
+      :embedded(note) => text.add("[{note_notation(note)}]")
+    }
+  }
+
+  text
+}
+
+fn note_notation(note: Note) -> Text {
+  var text = ""
+  for cell in note.cells {
+    match cell {
+      :letter(c) => text.push_char(c)
+      :embedded(cited) => text.add("<{Char('a' + u8(Int(cited.source)))}{cited.pages}>")
+    }
+  }
+
+  text
+}
