@@ -17,14 +17,14 @@ pub fn Essay.new() -> Essay { Essay { body: Frozen.of([]), library: Library.new(
 
 pub fn is_marker(cell: BodyCell) -> Bool { cell is :embedded(_) }
 
-pub fn Note.citations(self) -> List<Citation> {
-  claim every cell in @cells {
+pub fn citations(cells: [NoteCell]) -> List<Citation> {
+  claim every cell in cells {
     if cell is :embedded(citation) { result.has(citation) }
   }
 
-  claim every citation in result { @cells.has(:embedded(citation)) }
+  claim every citation in result { cells.has(:embedded(citation)) }
 
-  @cells.filter_map(cell => if cell is :embedded(citation) { citation } else { none })
+  cells.filter_map(cell => if cell is :embedded(citation) { citation } else { none })
 }
 
 // `at` is the position of the note's marker in the body.
@@ -55,7 +55,7 @@ pub fn cited_sources(body: [BodyCell]) -> Set<SourceId> {
   var cited = Set<SourceId>()
   for cell in body {
     :embedded(note) = cell else continue
-    for citation in note.citations() { cited.add(citation.source) }
+    for citation in citations(note.cells) { cited.add(citation.source) }
   }
 
   cited
