@@ -1,0 +1,135 @@
+// How Chicago's notes and bibliography style words a source.
+import ./phrase { Phrase }
+import ./sources { Name, Source, parse_names }
+
+fn join_present(parts: [Str], separator: Str) -> Text {
+  parts.filter(part => not part.is_empty()).join(separator)
+}
+
+fn join_names(names: [Text], separator_of_two: Str = " and ") -> Text {
+  match names {
+    [] => ""
+    [only] => only
+    [first, second] => "{first}{separator_of_two}{second}"
+    else => "{names[..names.size - 1].join(", ")}, and {names[names.size - 1]}"
+  }
+}
+
+// A note names up to three people.
+fn note_names(names: [Text]) -> Text {
+  if names.size > 3 { "{names[0]} et al." } else { join_names(names) }
+}
+
+fn whole_name(name: Name) -> Text { join_present([name.given, name.surname], " ") }
+
+fn whole_names(typed: Str) -> List<Text> { parse_names(typed).map(name => whole_name(name)) }
+
+// Only the first name is turned round.
+fn bibliography_names(typed: Str) -> Text {
+  first = parse_names(typed).first() else return ""
+  var names = whole_names(typed)
+  names[0] = join_present([first.surname, first.given], ", ")
+  join_names(names, if first.given.is_empty() { " and " } else { ", and " })
+}
+
+fn add_title(edit phrase: Phrase, mark: Str, source: Source, title: Str) {
+  if source.kind is :book {
+    phrase.add_part(mark, title, is_italic: true)
+  } else {
+    phrase.add_part(mark, "“{title}”")
+  }
+}
+
+// As in "London: Gollancz, 1963".
+fn imprint(source: Source) -> Text {
+  join_present([join_present([source.place, source.publisher], ": "), source.date], ", ")
+}
+
+fn prefixed(prefix: Str, text: Str) -> Text {
+  if text.is_empty() { "" } else { "{prefix}{text}" }
+}
+
+fn in_parentheses(text: Str) -> Text {
+  if text.is_empty() { "" } else { " ({text})" }
+}
+
+fn add_book_of_chapter(edit phrase: Phrase, mark: Str, word: Str, source: Source) {
+  if source.found_in.is_empty() { return }
+  phrase.add_part(mark, word)
+  phrase.add(source.found_in, is_italic: true)
+}
+
+// As in "Past & Present 50 (1971): 76–136".
+fn add_journal(edit phrase: Phrase, mark: Str, source: Source, pages: Str) {
+  phrase.add_part(mark, source.found_in, is_italic: true)
+  issue = prefixed(" ", source.volume) + in_parentheses(source.date)
+  phrase.add(issue)
+  if issue.is_empty() { phrase.add_part(",", pages) } else { phrase.add(prefixed(": ", pages)) }
+}
+
+pub fn full_citation(source: Source, pages: Str) -> Phrase {
+  var phrase = Phrase {}
+  phrase.add(note_names(whole_names(source.authors)))
+  add_title(edit phrase, ",", source, source.title)
+  match source.kind {
+    :book | :chapter => {
+      if source.kind is :chapter { add_book_of_chapter(edit phrase, ",", "in ", source) }
+      phrase.add_part(",", prefixed("ed. ", note_names(whole_names(source.editors))))
+      phrase.add(in_parentheses(imprint(source)))
+      phrase.add_part(",", pages)
+    }
+    :article => add_journal(edit phrase, ",", source, pages)
+    :document => for part in [source.date[..], source.found_in, pages] {
+      phrase.add_part(",", part)
+    }
+  }
+
+  phrase
+}
+
+// If another cited source would shorten to the same words, `has_twin` keeps the whole title and
+// the date.
+pub fn short_citation(source: Source, pages: Str, has_twin: Bool = false) -> Phrase {
+  var phrase = Phrase {}
+  phrase.add(note_names(parse_names(source.authors).map(name => name.surname)))
+  add_title(
+    edit phrase,
+    ",",
+    source,
+    if has_twin { source.title[..] } else { source.shortened_title() },
+  )
+  if has_twin { phrase.add(in_parentheses(source.date)) }
+  phrase.add_part(",", pages)
+  phrase
+}
+
+pub fn ibid_citation(pages: Str, starts_sentence: Bool) -> Phrase {
+  var phrase = Phrase {}
+  phrase.add(if starts_sentence { "Ibid." } else { "ibid." })
+  phrase.add_part(",", pages)
+  phrase
+}
+
+pub fn bibliography_entry(source: Source) -> Phrase {
+  var phrase = Phrase {}
+  editors = join_names(whole_names(source.editors))
+  phrase.add(bibliography_names(source.authors))
+  add_title(edit phrase, ".", source, source.title)
+  match source.kind {
+    :book => {
+      phrase.add_part(".", prefixed("Edited by ", editors))
+      phrase.add_part(".", imprint(source))
+    }
+    :chapter => {
+      add_book_of_chapter(edit phrase, ".", "In ", source)
+      phrase.add_part(",", prefixed("edited by ", editors))
+      phrase.add_part(",", source.pages)
+      phrase.add_part(".", imprint(source))
+    }
+    :article => add_journal(edit phrase, ".", source, source.pages)
+    :document => for part in [source.date[..], source.found_in] { phrase.add_part(".", part) }
+  }
+
+  phrase.punctuate(".")
+  phrase
+}
