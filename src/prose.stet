@@ -12,7 +12,7 @@ pub fn Range.is_empty(self) -> Bool { @from == @to }
 // A line break ends a paragraph.
 pub fn is_break<T>(cell: Cell<T>) -> Bool { cell is :letter('\n') }
 
-fn is_space<T>(cell: Cell<T>) -> Bool { cell is :letter(c) and c.is_space() }
+pub fn is_space<T>(cell: Cell<T>) -> Bool { cell is :letter(c) and c.is_space() }
 
 pub fn is_blank<T>(cells: [Cell<T>]) -> Bool { cells.all(cell => is_space(cell)) }
 

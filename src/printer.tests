@@ -1,0 +1,44 @@
+import ./samples { sample_essay }
+import ./sources { Source }
+
+const list: List<Source> = [
+  Source { authors: "Ann Ash", title: "Bread: A History", date: "1990" },
+  Source { kind: :document, title: "Petition" },
+  Source { authors: "Al Ash", title: "Bread: The Sequel", date: "1995" },
+]
+
+fn notes(notation: Str) -> List<Text> {
+  paper = sample_essay(notation, list)
+  printer = Printer(paper)
+  List.filled_by(printer.footnotes().size, index => printer.note(index).text())
+}
+
+test "each citation is worded for its place" {
+  expect notes("[<a1>][<a2>][<a2>][<b>][<a3>][ ]") == [
+    "Ann Ash, Bread: A History (1990), 1.",
+    "Ibid., 2.",
+    "Ibid.",
+    "“Petition.”",
+    "Ash, Bread, 3.",
+    "",
+  ]
+}
+
+test "ibid has a capital only at the start of a sentence" {
+  expect notes("[<a>][See <a>][Cf. <a>][“So?” <a>][(<a>)][So (<a>)]")[1..]
+    == ["See ibid.", "Cf. ibid.", "“So?” Ibid.", "(Ibid.)", "So (ibid.)"]
+}
+
+test "punctuation that's typed after a citation fits in with it" {
+  expect notes("[<a>][<a>. More.][<a>  ]")[1..] == ["Ibid. More.", "Ibid."]
+  expect notes("[<b>, which failed.]") == ["“Petition,” which failed."]
+}
+
+test "citations that touch are set apart" {
+  expect notes("[<b1><b2>]") == ["“Petition,” 1; “Petition,” 2."]
+}
+
+test "two cited sources never shorten to the same words" {
+  expect notes("[<a>][<c>][<a1>][<c2>]")[2..]
+    == ["Ash, Bread: A History (1990), 1.", "Ash, Bread: The Sequel (1995), 2."]
+}
