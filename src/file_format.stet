@@ -1,0 +1,106 @@
+// An essay's file is JSON, so that a student can get at their words without this program.
+import json { Json }
+import ./essay { BodyCell, Citation, Essay, Note, NoteCell }
+import ./prose { Cell }
+import ./sources { Library, Source, SourceId }
+
+data SavedEssay { paragraphs: List<List<SavedPiece>>, sources: List<Source> }
+type SavedPiece = text(Text) | note(List<SavedNotePiece>)
+type SavedNotePiece = text(Text) | cite(SavedCitation)
+
+// `source` is a position in the file's list of sources, from 0.
+data SavedCitation { source: Int, pages: Text = "" }
+
+SavedEssay is Json { is_saved = true }
+
+pub data UnknownSource { position: Int }
+
+UnknownSource is Shown {
+  fn text(self) -> LogLine { "a note cites source {@position}, which isn't in its list" }
+}
+
+// Turns each run of letters into one piece, and each embedded cell into another.
+fn pieces<T, P: Owned>(
+  cells: [Cell<T>],
+  of_text: fn(Text) -> P,
+  of_embedded: fn(T) -> P,
+) -> List<P> {
+  var found = List<P>(), at = 0
+  while at < cells.size {
+    if cells[at] is :embedded(inside) {
+      found.push(of_embedded(inside))
+      at += 1
+    } else {
+      text = prose.leading_text(cells[at..])
+      at += text.char_count()
+      found.push(of_text(text))
+    }
+  }
+
+  found
+}
+
+fn saved_note(note: Note, positions: Map<SourceId, Int>) -> List<SavedNotePiece> {
+  pieces(
+    note.cells,
+    text => SavedNotePiece.text(text),
+    citation => {
+      source = positions.get(citation.source) else panic("a cited source is always listed")
+      SavedNotePiece.cite(SavedCitation { source, pages: citation.pages })
+    },
+  )
+}
+
+pub fn encode(paper: Essay) -> Text {
+  listed = paper.listed_sources()
+  var positions = Map<SourceId, Int>()
+  for position, id in listed { positions[id] = position }
+
+  var paragraphs = List<List<SavedPiece>>()
+  for paragraph in paper.body.value.split_where(cell => prose.is_break(cell)) {
+    paragraphs.push(
+      pieces(
+        paragraph,
+        text => SavedPiece.text(text),
+        note => SavedPiece.note(saved_note(note, positions)),
+      )
+    )
+  }
+
+  saved = SavedEssay { paragraphs, sources: listed.map(id => copy paper.library.get(id)) }
+  json.pretty(json.encode(saved)) + "\n"
+}
+
+fn read_note(saved: [SavedNotePiece], ids: [SourceId]) -> Note {
+  var cells = List<NoteCell>()
+  for piece in saved {
+    match piece {
+      :text(text) => cells.append(prose.from_text(text))
+      :cite(citation) => {
+        source = ids.get(citation.source) else fail UnknownSource { position: citation.source }
+        cells.push(:embedded(Citation { source, pages: citation.pages }))
+      }
+    }
+  }
+
+  Note { cells }
+}
+
+// An empty file is an empty essay.
+pub fn decode(contents: [u8]) -> Essay {
+  if contents.is_empty() { return Essay.new() }
+  saved = json.decode_saved<SavedEssay>(contents)
+  var library = Library.new(), body = List<BodyCell>()
+  ids = saved.sources.map(source => library.add(source))
+  for index, paragraph in saved.paragraphs {
+    if index > 0 { body.push(:letter('\n')) }
+    for piece in paragraph {
+      match piece {
+        :text(text) => body.append(prose.from_text(text))
+        :note(note) => body.push(:embedded(Frozen.of(read_note(note, ids))))
+      }
+    }
+  }
+
+  Essay { body: Frozen.of(body), library }
+}

@@ -1,0 +1,49 @@
+import ./export
+import ./samples { notation_of, sample_essay }
+
+test "an essay reads back as it was written" {
+  paper = sample_essay(each("", "\n", "\nA “b”[See <b1–2>; <a>.][]\n\né😀[x]\n"))
+  expect decode(encode(paper)) == paper
+}
+
+type Part = words(Text) | line_break | note(Text, cited: List<(Bool, Text)>)
+
+test "any essay reads back" (parts: List<Part>, first: Source, second: Source) {
+  var library = Library.new(), body = List<BodyCell>()
+  ids = [library.add(first), library.add(second)]
+  for part in parts {
+    match part {
+      :words(text) => body.append(prose.from_text(text))
+      :line_break => body.push(:letter('\n'))
+      :note(text, cited) => {
+        var cells: List<NoteCell> = prose.from_text(text)
+        for (is_first, pages) in cited {
+          cells.push(:embedded(Citation { source: if is_first { ids[0] } else { ids[1] }, pages }))
+        }
+
+        body.push(:embedded(Frozen.of(Note { cells })))
+      }
+    }
+  }
+
+  paper = Essay { body: Frozen.of(body), library }
+  expect decode(encode(paper)) == paper
+}
+
+test "a removed source isn't saved, and the citations after it still find theirs" {
+  var paper = sample_essay("A[<c1>][<b2>]")
+  paper.library.remove(paper.listed_sources()[0])
+  reread = decode(encode(paper))
+  expect notation_of(reread.body) == "A[<b1>][<a2>]" and reread.listed_sources().size == 2
+  expect export.plain_text(reread) == export.plain_text(paper)
+}
+
+test "a file that isn't an essay is refused" {
+  expect decode(
+    each("My essay", "\{}", `{"paragraphs":[],"sources":[],"more":1}`)
+  ) fails json.Error { .. }
+  for position in [-1, 0] {
+    text = `{"paragraphs":[[{"note":[{"cite":{"source":N}}]}]],"sources":[]}`
+    expect decode(text.replace("N", "{position}")) fails UnknownSource { position }
+  }
+}
