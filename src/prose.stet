@@ -93,23 +93,23 @@ fn cursor_stops<T>(cells: [Cell<T>], paragraph: Range) -> List<Size> {
   stops
 }
 
-pub fn step_left<T>(cells: [Cell<T>], at: Size) -> Size {
+fn step_left<T>(cells: [Cell<T>], at: Size) -> Size {
   cursor_stops(cells, paragraph_at(cells, at)).last_where(stop => stop < at) else max(at - 1, 0)
 }
 
-pub fn step_right<T>(cells: [Cell<T>], at: Size) -> Size {
+fn step_right<T>(cells: [Cell<T>], at: Size) -> Size {
   next = cursor_stops(cells, paragraph_at(cells, at)).first_where(stop => stop > at)
   next else min(at + 1, cells.size)
 }
 
-pub fn word_left<T>(cells: [Cell<T>], from: Size) -> Size {
+fn word_left<T>(cells: [Cell<T>], from: Size) -> Size {
   var at = from
   while at > 0 and is_space(cells[at - 1]) { at -= 1 }
   while at > 0 and not is_space(cells[at - 1]) { at -= 1 }
   at
 }
 
-pub fn word_right<T>(cells: [Cell<T>], from: Size) -> Size {
+fn word_right<T>(cells: [Cell<T>], from: Size) -> Size {
   var at = from
   while at < cells.size and is_space(cells[at]) { at += 1 }
   while at < cells.size and not is_space(cells[at]) { at += 1 }
@@ -126,4 +126,42 @@ pub fn word_count<T>(cells: [Cell<T>]) -> Int {
   }
 
   count
+}
+
+pub table Motion | is_backward: Bool {
+  left           | true
+  right          | false
+  word_left      | true
+  word_right     | false
+  start          | true
+  end            | false
+}
+
+pub fn moved<T>(cells: [Cell<T>], at: Size, motion: Motion) -> Size {
+  match motion {
+    :left => step_left(cells, at)
+    :right => step_right(cells, at)
+    :word_left => word_left(cells, at)
+    :word_right => word_right(cells, at)
+    :start => 0
+    :end => cells.size
+  }
+}
+
+// Returns the position of the embedded cell that the cursor touches, preferring the one before it.
+pub fn embedded_beside<T>(cells: [Cell<T>], at: Size) -> Size? {
+  if at > 0 and cells[at - 1] is :embedded(_) { return at - 1 }
+  if cells.get(at) is some(:embedded(_)) { at } else { none }
+}
+
+// Failing that, it's the next one in the paragraph, since a marker follows the words that it's
+// about, or else the paragraph's last.
+pub fn embedded_near<T>(cells: [Cell<T>], at: Size) -> Size? {
+  if embedded_beside(cells, at) is some(beside) { return beside }
+  paragraph = paragraph_at(cells, at)
+  if cells[at..paragraph.to].find_where(cell => cell is :embedded(_)) is some(ahead) {
+    return at + ahead
+  }
+
+  paragraph.from + try cells[paragraph.from..at].find_last_where(cell => cell is :embedded(_))
 }

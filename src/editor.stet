@@ -1,0 +1,203 @@
+// What the student can do to an essay. This module knows nothing about the screen or the keys.
+import ./essay { BodyCell, Citation, Essay, Note, NoteCell }
+import ./history { History, Place, Selection, Splice, Step }
+import ./prose { Motion, Range }
+
+pub table Refusal  | message: Str {
+  no_note_here     | "This paragraph has no notes."
+  note_in_note     | "A note can't have a note of its own."
+  no_citation_here | "There's no citation here."
+  nothing_to_undo  | "There's nothing to undo."
+  nothing_to_redo  | "There's nothing to redo."
+}
+
+pub type Editor {
+  pub readonly paper: Essay,
+  pub readonly place: Place,
+  history: History,
+  // Whether the last edit was a typed character.
+  was_typing: Bool = false,
+}
+
+pub fn Editor.new(take paper: Essay) -> Editor {
+  Editor { paper, place: :in_essay(Selection.at(0)), history: History.new() }
+}
+
+pub fn Editor.note_at(self, marker: Size) -> [NoteCell] {
+  :embedded(note) = @paper.body[marker] else panic("an open note always has its marker")
+  note.cells
+}
+
+// The selection in whichever pane the student is writing in.
+pub fn Editor.selection(self) -> Selection {
+  match @place {
+    :in_essay(selection) | :in_note(_, selection) => selection
+  }
+}
+
+// While a note is open, the essay's cursor waits just after its marker.
+pub fn Editor.essay_cursor(self) -> Size {
+  match @place {
+    :in_essay(selection) => selection.head
+    :in_note(marker, _) => marker + 1
+  }
+}
+
+// The marker of the note that's open, or of the one that would open.
+pub fn Editor.current_marker(self) -> Size? { prose.embedded_near(@paper.body, @essay_cursor()) }
+
+fn Editor.select(edit self, selection: Selection) {
+  @place = if @place is :in_note(marker, _) {
+    :in_note(marker, selection)
+  } else {
+    :in_essay(selection)
+  }
+}
+
+pub fn Editor.move_to(edit self, head: Size, selects: Bool) {
+  @select(Selection { anchor: if selects { @selection().anchor } else { head }, head })
+}
+
+fn Editor.target(self, motion: Motion) -> Size {
+  match @place {
+    :in_essay(selection) => prose.moved(@paper.body, selection.head, motion)
+    :in_note(marker, selection) => prose.moved(@note_at(marker), selection.head, motion)
+  }
+}
+
+pub fn Editor.move(edit self, motion: Motion, selects: Bool) {
+  range = @selection().range()
+  if selects or range.is_empty() or motion is not :left | :right {
+    return @move_to(@target(motion), selects)
+  }
+
+  @move_to(if motion.is_backward { range.from } else { range.to }, false)
+}
+
+pub fn Editor.select_all(edit self) { @select(Selection { anchor: 0, head: @target(:end) }) }
+
+fn Editor.splice(
+  edit self,
+  range: Range,
+  take cells: List<BodyCell>,
+  after: Place,
+  extends_last: Bool = false,
+) {
+  step = Step { splice: Splice { range, cells }, before: @place, after }
+  @history.apply(step, edit @paper.body, extends_last)
+  @place = after
+  @was_typing = false
+}
+
+fn Editor.replace_in_essay(
+  edit self,
+  range: Range,
+  take cells: List<BodyCell>,
+  extends_last: Bool = false,
+) {
+  after: Place = :in_essay(Selection.at(range.from + cells.size))
+  @splice(range, cells, after, extends_last)
+}
+
+fn Editor.replace_in_note(
+  edit self,
+  marker: Size,
+  range: Range,
+  cells: [NoteCell],
+  extends_last: Bool = false,
+) {
+  before = @note_at(marker)
+  note = Note { cells: before[..range.from] + cells + before[range.to..] }
+  after: Place = :in_note(marker, Selection.at(range.from + cells.size))
+  @splice(Range { from: marker, to: marker + 1 }, [:embedded(Frozen.of(note))], after, extends_last)
+}
+
+fn Editor.replace_with_text(edit self, range: Range, text: Str, extends_last: Bool = false) {
+  cleaned = if @place is :in_note(_, _) { prose.clean_line(text) } else { prose.clean(text) }
+  if cleaned.is_empty() and range.is_empty() { return }
+  match @place {
+    :in_essay(_) => @replace_in_essay(range, prose.from_text(cleaned), extends_last)
+    :in_note(marker, _) => @replace_in_note(marker, range, prose.from_text(cleaned), extends_last)
+  }
+}
+
+// Typing is undone a word at a time.
+pub fn Editor.type_char(edit self, c: Char) {
+  @replace_with_text(@selection().range(), "{c}", extends_last: @was_typing and not c.is_space())
+  @was_typing = true
+}
+
+pub fn Editor.insert_text(edit self, text: Str) { @replace_with_text(@selection().range(), text) }
+
+// Erases the selection, or if there's none, as far as the motion goes.
+pub fn Editor.erase(edit self, motion: Motion) {
+  var selection = @selection()
+  if selection.range().is_empty() { selection.head = @target(motion) }
+  @replace_with_text(selection.range(), "")
+}
+
+// Adds a marker at the cursor, or after the selection, and opens its note.
+pub fn Editor.add_note(edit self) {
+  :in_essay(selection) = @place else fail Refusal.note_in_note
+  at = selection.range().to
+  @splice(
+    Range { from: at, to: at },
+    [:embedded(Frozen.of(Note {}))],
+    :in_note(at, Selection.at(0)),
+  )
+}
+
+fn Editor.open_note_at(edit self, marker: Size) {
+  @place = :in_note(marker, Selection.at(@note_at(marker).size))
+}
+
+pub fn Editor.open_note(edit self) {
+  @open_note_at(@current_marker() else fail Refusal.no_note_here)
+}
+
+// Goes from the open note to the one before or after it, if there is one.
+pub fn Editor.open_neighbor(edit self, is_backward: Bool) {
+  :in_note(marker, _) = @place else return
+  neighbor = if is_backward {
+    @paper.body[..marker].find_last_where(essay.is_marker)
+  } else {
+    @paper.body[marker + 1..].find_where(essay.is_marker).map(ahead => marker + 1 + ahead)
+  }
+
+  @open_note_at(neighbor else return)
+}
+
+// Goes back to the essay, with nothing selected.
+pub fn Editor.close_note(edit self) { @place = :in_essay(Selection.at(@essay_cursor())) }
+
+// Cites a source in the open note, or else in a new one.
+pub fn Editor.cite(edit self, take citation: Citation) {
+  match @place {
+    :in_note(marker, selection) =>
+      @replace_in_note(marker, selection.range(), [:embedded(citation)])
+    :in_essay(selection) => {
+      at = selection.range().to
+      note = Frozen.of(Note { cells: [:embedded(citation)] })
+      @splice(Range { from: at, to: at }, [:embedded(note)], :in_note(at, Selection.at(1)))
+    }
+  }
+}
+
+// Selects the citation nearest to the cursor, so that `cite` will replace it.
+pub fn Editor.select_citation(edit self) -> Citation {
+  marker = @current_marker() else fail Refusal.no_citation_here
+  cells = @note_at(marker)
+  cursor = if @place is :in_note(_, selection) { selection.head } else { cells.size }
+  at = prose.embedded_near(cells, cursor) else fail Refusal.no_citation_here
+  :embedded(citation) = copy cells[at] else panic("that position has a citation")
+  @place = :in_note(marker, Selection { anchor: at, head: at + 1 })
+  citation
+}
+
+pub fn Editor.undo(edit self) {
+  @place = @history.undo(edit @paper.body) else fail Refusal.nothing_to_undo
+}
+
+pub fn Editor.redo(edit self) {
+  @place = @history.redo(edit @paper.body) else fail Refusal.nothing_to_redo
+}
