@@ -1,26 +1,40 @@
 // What the student can do to an essay. This module knows nothing about the screen or the keys.
+part rearranging
+
 import ./essay { BodyCell, Citation, Essay, Note, NoteCell }
 import ./history { History, Place, Selection, Splice, Step }
-import ./prose { Motion, Range }
+import ./prose { Cell, Motion, Range }
 
-pub table Refusal  | message: Str {
-  no_note_here     | "This paragraph has no notes."
-  note_in_note     | "A note can't have a note of its own."
-  no_citation_here | "There's no citation here."
-  nothing_to_undo  | "There's nothing to undo."
-  nothing_to_redo  | "There's nothing to redo."
+pub table Refusal   | message: Str {
+  no_note_here      | "This paragraph has no notes."
+  note_in_note      | "A note can't have a note of its own."
+  no_citation_here  | "There's no citation here."
+  nothing_selected  | "Select something with Shift and the arrows, or put the cursor by a marker."
+  nothing_to_paste  | "Nothing has been cut or copied."
+  citation_in_essay | "A citation can only go in a note."
+  no_paragraph_here | "There's no paragraph here."
+  already_first     | "This is already the first paragraph."
+  already_last      | "This is already the last paragraph."
+  nothing_to_undo   | "There's nothing to undo."
+  nothing_to_redo   | "There's nothing to redo."
 }
 
 pub type Editor {
   pub readonly paper: Essay,
   pub readonly place: Place,
   history: History,
+  clipboard: Frozen<Clipboard>,
   // Whether the last edit was a typed character.
   was_typing: Bool = false,
 }
 
 pub fn Editor.new(take paper: Essay) -> Editor {
-  Editor { paper, place: :in_essay(Selection.at(0)), history: History.new() }
+  Editor {
+    paper,
+    place: :in_essay(Selection.at(0)),
+    history: History.new(),
+    clipboard: Frozen.of(:empty),
+  }
 }
 
 pub fn Editor.note_at(self, marker: Size) -> [NoteCell] {

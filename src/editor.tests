@@ -84,3 +84,78 @@ test "typing is undone a word at a time, in the essay and in a note" {
   expect seen == ["One two[So]", "One two[]", "One two", "One", ""]
   expect editor.undo() fails :nothing_to_undo
 }
+
+test "a marker that's cut and pasted carries its note" {
+  var editor = editor_at("A[See <a1>.]B[y]C", each(1, 2))
+  editor.cut()
+  expect editor.notation() == "AB[y]C"
+  editor.move(:end, selects: false)
+  editor.paste()
+  expect editor.notation() == "AB[y]C[See <a1>.]"
+}
+
+test "a copied note is a note of its own" {
+  var editor = editor_at("A[x]", 0)
+  editor.select_all()
+  editor.copy_selection()
+  editor.move(:right, selects: false)
+  editor.paste()
+  editor.open_note()
+  editor.type_text("!")
+  expect editor.notation() == "A[x]A[x!]"
+}
+
+test "a citation can be cut from one note and pasted in another, but not in the essay" {
+  var editor = editor_at("[<a1>][See ]", 0)
+  editor.open_note()
+  editor.cut()
+  editor.open_neighbor(is_backward: false)
+  editor.paste()
+  editor.close_note()
+  expect editor.paste() fails :citation_in_essay
+  expect editor.notation() == "[][See <a1>]"
+}
+
+test "words can be pasted in a note, but a marker can't" {
+  var editor = editor_at("A\nB[x]", 0)
+  editor.move_to(3, selects: true)
+  editor.copy_selection()
+  editor.open_note()
+  editor.paste()
+  editor.close_note()
+  editor.copy_selection()
+  editor.open_note()
+  expect editor.paste() fails :note_in_note
+  expect editor.notation() == "A\nB[xA B]"
+}
+
+test "with nothing to cut or paste, nothing changes" {
+  var editor = editor_at("AB", 1)
+  expect editor.cut() fails :nothing_selected
+  expect editor.paste() fails :nothing_to_paste
+  expect editor.notation() == "AB"
+}
+
+test "a paragraph that's cut is pasted as a paragraph" {
+  var editor = editor_at("A\n\nBB\nC[z]", 7)
+  editor.cut_paragraph()
+  editor.move_to(2, selects: false)
+  editor.cut_paragraph()
+  expect editor.notation() == "A\nBB"
+  editor.paste()
+  editor.move(:right, selects: false)
+  editor.paste()
+  expect editor.notation() == "A\nC[z]\nBB\nC[z]"
+}
+
+test "a paragraph moves past its neighbors with its notes and the cursor" {
+  var editor = editor_at("A[x]a\n\nB[y]\nC", 2)
+  expect editor.move_paragraph(is_up: true) fails :already_first
+  editor.move_paragraph(is_up: false)
+  expect editor.notation() == "B[y]\n\nA[x]a\nC"
+  editor.move_paragraph(is_up: false)
+  expect editor.move_paragraph(is_up: false) fails :already_last
+  editor.move_paragraph(is_up: true)
+  editor.type_text("|")
+  expect editor.notation() == "B[y]\n\nA[x]|a\nC"
+}

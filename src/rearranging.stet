@@ -1,0 +1,137 @@
+// Cutting, pasting and moving paragraphs. Each marker holds its note, so the claims that say where
+// the cells end up also say that no note is lost, changed or left behind.
+part of editor
+
+type Clipboard =
+  | empty
+  | from_essay(List<BodyCell>)
+  | from_note(List<NoteCell>)
+  // A whole paragraph, without its line break.
+  | paragraph(List<BodyCell>)
+
+// With nothing selected, cutting and copying take the marker or citation that the cursor touches.
+fn range_to_copy<T>(cells: [Cell<T>], selection: Selection) -> Range {
+  claim if not selection.range().is_empty() { succeeds and result == selection.range() }
+
+  if not selection.range().is_empty() { return selection.range() }
+  at = prose.embedded_beside(cells, selection.head) else fail Refusal.nothing_selected
+  Range { from: at, to: at + 1 }
+}
+
+pub fn Editor.copy_selection(edit self) {
+  match @place {
+    :in_essay(selection) => {
+      range = range_to_copy(@paper.body, selection)
+      @clipboard = Frozen.of(:from_essay(copy @paper.body[range.from..range.to]))
+    }
+    :in_note(marker, selection) => {
+      range = range_to_copy(@note_at(marker), selection)
+      @clipboard = Frozen.of(:from_note(copy @note_at(marker)[range.from..range.to]))
+    }
+  }
+}
+
+pub fn Editor.cut(edit self) {
+  // Putting the clipboard back at the cursor would give the essay as it was.
+  claim if succeeds and old @place is :in_essay(_) {
+    @clipboard.value is :from_essay(cells)
+      and @place is :in_essay(cursor)
+      and cursor.head <= @paper.body.size
+      and @paper.body[..cursor.head] + cells + @paper.body[cursor.head..] == (old @paper.body).value
+  }
+
+  claim if old @place is :in_essay(selection) and selection.anchor != selection.head {
+    succeeds
+      and @paper.body.size == (old @paper.body).size - (selection.head - selection.anchor).abs()
+  }
+
+  @copy_selection()
+  match @place {
+    :in_essay(selection) => @replace_in_essay(range_to_copy(@paper.body, selection), [])
+    :in_note(marker, selection) =>
+      @replace_in_note(marker, range_to_copy(@note_at(marker), selection), [])
+  }
+}
+
+pub fn Editor.cut_paragraph(edit self) {
+  paragraph = prose.paragraph_at(@paper.body, @essay_cursor())
+  cells = copy @paper.body[paragraph.from..paragraph.to]
+
+  // Clearing away a blank line mustn't lose what's on the clipboard.
+  if not prose.is_blank(cells) { @clipboard = Frozen.of(:paragraph(cells)) }
+
+  if paragraph.to < @paper.body.size {
+    @replace_in_essay(Range { from: paragraph.from, to: paragraph.to + 1 }, [])
+  } else if @paper.body.size > 0 {
+    @replace_in_essay(Range { from: max(paragraph.from - 1, 0), to: paragraph.to }, [])
+  }
+}
+
+// It goes above the cursor's paragraph if the cursor is at the start of that, and otherwise below.
+fn Editor.paste_paragraph(edit self, cells: [BodyCell]) {
+  cursor = @essay_cursor()
+  around = prose.paragraph_at(@paper.body, cursor)
+  line_break: List<BodyCell> = [:letter('\n')]
+  if cursor == around.from {
+    @replace_in_essay(Range { from: cursor, to: cursor }, cells + line_break)
+  } else {
+    @replace_in_essay(Range { from: around.to, to: around.to }, line_break + cells)
+  }
+}
+
+// Only letters can cross between the essay and a note.
+fn Editor.paste_letters<T>(edit self, cells: [Cell<T>], refusal: Refusal) {
+  if cells.any(cell => cell is :embedded(_)) { fail refusal }
+  @insert_text(prose.leading_text(cells))
+}
+
+pub fn Editor.paste(edit self) {
+  claim if old @place is :in_essay(selection) and (old @clipboard).value is :from_essay(cells) {
+    succeeds
+      and @paper.body.value
+        == (old @paper.body)[..selection.range().from]
+          + cells
+          + (old @paper.body)[selection.range().to..]
+  }
+
+  clipboard = copy @clipboard
+  match (@place, clipboard.value) {
+    (_, :empty) => fail Refusal.nothing_to_paste
+    (:in_essay(selection), :from_essay(cells)) => @replace_in_essay(selection.range(), cells)
+    (:in_essay(_), :paragraph(cells)) => @paste_paragraph(cells)
+    (:in_essay(_), :from_note(cells)) => @paste_letters(cells, :citation_in_essay)
+    (:in_note(marker, selection), :from_note(cells)) =>
+      @replace_in_note(marker, selection.range(), cells)
+    (:in_note(_, _), :from_essay(cells) | :paragraph(cells)) => @paste_letters(cells, :note_in_note)
+  }
+}
+
+// Swaps two paragraphs, leaving the line breaks and blank lines between them where they are.
+fn Editor.swap_paragraphs(edit self, upper: Range, lower: Range, cursor: Size) {
+  require upper.to <= lower.from, lower.to <= @paper.body.size
+  claim is_permutation(@paper.body, old @paper.body)
+
+  body = @paper.body
+  swapped = body[lower.from..lower.to] + body[upper.to..lower.from] + body[upper.from..upper.to]
+  @splice(Range { from: upper.from, to: lower.to }, swapped, :in_essay(Selection.at(cursor)))
+}
+
+// Moves the cursor's paragraph past the one above or below it. The cursor goes along.
+pub fn Editor.move_paragraph(edit self, is_up: Bool) {
+  claim is_permutation(@paper.body, old @paper.body)
+
+  cursor = @essay_cursor()
+  own = prose.paragraph_at(@paper.body, cursor)
+  if prose.is_blank(@paper.body[own.from..own.to]) { fail Refusal.no_paragraph_here }
+  if is_up {
+    above = @paper.body[..own.from].find_last_where(cell => not prose.is_space(cell))
+      else fail Refusal.already_first
+    upper = prose.paragraph_at(@paper.body, above)
+    @swap_paragraphs(upper, own, upper.from + (cursor - own.from))
+  } else {
+    below = @paper.body[own.to..].find_where(cell => not prose.is_space(cell))
+      else fail Refusal.already_last
+    lower = prose.paragraph_at(@paper.body, own.to + below)
+    @swap_paragraphs(own, lower, lower.to - (own.to - cursor))
+  }
+}
