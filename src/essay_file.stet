@@ -1,0 +1,80 @@
+// The file that an essay is kept in, and the exports beside it.
+import io
+import ./essay { Essay }
+import ./export
+import ./file_format
+
+// A save gives up after this long if another window is saving, so that typing can go on.
+const longest_wait = 2s
+
+pub type EssayFile {
+  pub readonly path: Path,
+  // True once the essay is being saved in a copy, because someone else has changed the original.
+  pub readonly is_copy: Bool = false,
+  // The essay that the file is known to hold.
+  saved: Essay?,
+  // What the file may contain if nobody else has changed it. A save that fails may still have been
+  // made, so there can be two.
+  our_contents: List<Frozen<List<u8>>>,
+}
+
+data ChangedElsewhere {}
+
+// A file that's missing is made at the first save.
+pub fn open(path: Path) -> (EssayFile, Essay) {
+  contents = io.read(path) catch io.Error { reason: :missing, .. } {
+    return (EssayFile { path, saved: none, our_contents: [] }, Essay.new())
+  }
+
+  paper = file_format.decode(contents)
+  (EssayFile { path, saved: paper, our_contents: [Frozen.of(contents)] }, paper)
+}
+
+pub fn EssayFile.holds(self, paper: Essay) -> Bool { @saved is some(saved) and saved == paper }
+
+fn EssayFile.overwrite(edit self, contents: Frozen<List<u8>>) {
+  var ours = copy @our_contents
+  io.update(@path, wait: longest_wait, found => {
+    if found is some(bytes) and not ours.any(known => known.value == bytes) {
+      fail ChangedElsewhere {}
+    }
+
+    ours.retain(known => found is some(bytes) and known.value == bytes)
+    ours.push(contents)
+    contents.value
+  }) catch io.Error(error) {
+    @our_contents = ours
+    fail error
+  }
+}
+
+fn EssayFile.start_copy(edit self, contents: [u8]) {
+  var path: Path = "{@path}.copy"
+  loop {
+    io.save_new(path, contents) catch io.Error { reason: :exists, .. } {
+      path = "{path}.copy"
+      continue
+    }
+
+    (@path, @is_copy) = (path, true)
+    return
+  }
+}
+
+// If another window or program has changed the file, this leaves it alone and saves a copy.
+pub fn EssayFile.save(edit self, paper: Essay) {
+  claim if succeeds { @holds(paper) }
+
+  if @holds(paper) { return }
+  contents = Frozen.of(file_format.encode(paper).into_bytes())
+  @saved = none
+  @overwrite(contents) catch ChangedElsewhere(_) { @start_copy(contents) }
+  (@saved, @our_contents) = (paper, [contents])
+}
+
+// The exports' names begin with the essay's whole name, so they can't be the essay itself, or a
+// draft that the student began in a word processor.
+pub fn write_exports(path: Path, paper: Essay) {
+  io.save("{path}.txt", export.plain_text(paper))
+  io.save("{path}.rtf", export.rich_text(paper))
+}

@@ -1,0 +1,51 @@
+import system { FakeDisk, FakeLog }
+import ./samples { notation_of, sample_essay }
+
+with Fs, Disk, FileInfo, FileControl = FakeDisk.new(), Log = FakeLog.new()
+
+fn on_disk(path: Path) -> Text { notation_of(open(path).1.body) }
+
+test "an essay is made at its first save, and opens again" {
+  var (file, paper) = open("e")
+  expect paper.body.is_empty() and not file.holds(paper) and not Fs.files.has("e")
+  for notation in ["A", "A[<b1>]"] {
+    file.save(sample_essay(notation))
+    expect open("e").1 == sample_essay(notation) and file.holds(sample_essay(notation))
+  }
+}
+
+test "a window never saves over what another has saved" {
+  var first = open("e").0, second = open("e").0, third = open("e").0
+  for round in 0..2 {
+    first.save(sample_essay("first {round}"))
+    second.save(sample_essay("second {round}"))
+    third.save(sample_essay("third {round}"))
+  }
+
+  expect [on_disk("e"), on_disk("e.copy"), on_disk("e.copy.copy")]
+    == ["first 1", "second 1", "third 1"]
+  expect second.is_copy and not first.is_copy
+}
+
+test "a file that was deleted meanwhile is made again" {
+  var file = open("e").0
+  file.save(sample_essay("A"))
+  io.remove("e")
+  file.save(sample_essay("B"))
+  expect on_disk("e") == "B"
+}
+
+test "a failed save leaves a whole essay, and isn't mistaken for someone else's" {
+  var file = open("e").0
+  file.save(sample_essay("A"))
+  simulate(
+    () => for notation in ["B", "C"] {
+      file.save(sample_essay(notation)) catch _ {}
+    }
+  )
+  expect on_disk("e") is "A" | "B" | "C"
+
+  // Going back to what was saved before has to be saved too.
+  file.save(sample_essay("A"))
+  expect on_disk("e") == "A" and not file.is_copy
+}
