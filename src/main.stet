@@ -1,43 +1,113 @@
-// footnotes
+// footnotes FILE
 //
-// Shows a screen on the terminal until the user quits.
+// Edits an essay with footnotes, and saves it in FILE as it changes.
 import cli
 import io
 import screen_io { ScreenIo }
 import terminal
 import extra/term_ui as ui
 import ./app { App }
-import ./view
+import ./essay_file { EssayFile }
+import ./file_format
+import ./view { FileStatus }
 
-// Counts key presses.
-data Options is cli.Cli {}
+// Edits the essay in FILE, or starts one there.
+data Options { file: cli.File }
+
+Options is cli.Cli { file as "FILE" }
+
+const save_interval = 1s
 
 // How long the program has to finish after a signal such as SIGTERM.
 const time_to_stop = 5s
 
-// Takes over the terminal, runs the view until it ends, and then puts the terminal back.
-fn run_on_screen(edit app: App) -> ui.Ending {
-  (ending, received) = terminal.full_screen(time_to_stop, screen => with ScreenIo = screen.io() {
-    ui.run(edit app, (edit draft, edit provider) => with ui.View = edit provider {
-      view.show(edit draft)
+type Failure { message: LogLine }
+
+type State {
+  app: App,
+  file: EssayFile,
+  // Why the last save failed, if it did.
+  save_error: Text? = none,
+  // Whether the student has been warned that the essay can't be saved before quitting.
+  may_quit_unsaved: Bool = false,
+}
+
+// Writing goes on after a failure, and the save is tried again.
+fn State.save(edit self) {
+  @file.save(@app.desk.editor.paper) catch e {
+    @save_error = "{e}"
+    return
+  }
+
+  (@save_error, @may_quit_unsaved) = (none, false)
+}
+
+fn State.file_status(self) -> FileStatus {
+  name = @file.path.display()
+  warning = if @save_error is some(reason) {
+    "Not saved: {reason}"
+  } else if @file.is_copy {
+    "Something else changed the file, so your work is now saved in {name}"
+  } else {
+    ""
+  }
+
+  FileStatus { name, is_saved: @file.holds(@app.desk.editor.paper), warning }
+}
+
+fn State.quit(edit self) {
+  @save()
+  if @save_error is none or @may_quit_unsaved { return ui.quit() }
+  @may_quit_unsaved = true
+  @app.message = "Press Ctrl-Q again to quit anyway, and print the essay's file."
+}
+
+fn State.show(edit self) {
+  status = @file_status()
+  match view.show(edit @app, status) {
+    some(:save) => @save()
+    some(:quit) => @quit()
+    none => {}
+  }
+
+  if ui.every("save", save_interval) { @save() }
+}
+
+fn edit_essay(path: Path) {
+  (file, paper) = essay_file.open(path) catch e {
+    fail Failure { message: "can't open the essay: {e}" }
+  }
+
+  var state = State { app: App(paper), file }
+
+  // With the mouse off, the terminal's own selecting and copying still work.
+  options = ui.Options { uses_mouse: false }
+  (_, received) = terminal.full_screen(time_to_stop, screen => with ScreenIo = screen.io() {
+    ui.run(edit state, options, (edit draft, edit provider) => with ui.View = edit provider {
+      draft.show()
     })
-  })
+  }) catch e {
+    fail Failure { message: "can't use the terminal: {e}" }
+  }
 
   // If a signal stopped the program, it exits by that signal once main has returned.
   if received is some(signal) { Signals.exit_with_signal(signal) }
-  ending
+
+  state.file.save(state.app.desk.editor.paper) catch e {
+    Console.print(file_format.encode(state.app.desk.editor.paper))
+    fail Failure { message: "can't save the essay, so its file is printed above: {e}" }
+  }
+
+  if state.file.is_copy {
+    Log.line("footnotes: the file had changed, so your work is in {state.file.path}")
+  }
 }
 
 fn main() -> u8 {
-  _ = cli.read<Options>("footnotes") catch e { return cli.report(e) }
-  var app = App.new()
-  ending = run_on_screen(edit app) catch e {
-    return io.report(1, "footnotes: can't use the terminal: {e}")
+  options = cli.read<Options>("footnotes") catch e { return cli.report(e) }
+  edit_essay(options.file.path()) catch failure {
+    return io.report(1, "footnotes: {failure.message}")
   }
 
-  // Save the user's work however it ended, but act on what they chose only after a quit.
-  match ending {
-    :quit => 0
-    :interrupted => 130  // as a shell reports Ctrl-C
-  }
+  0
 }
