@@ -4,11 +4,13 @@ import ./editor { Editor }
 import ./essay { Essay }
 import ./keys { Desk, Shortcut }
 import ./panes { Geometry }
+import ./source_dialogs { Dialog, Picker }
 
 pub type Request = save | quit
 
 pub data App {
   desk: Desk,
+  dialog: Dialog? = none,
   // This is shown until the next key.
   message: Text = "",
 }
@@ -19,6 +21,8 @@ fn App.run(edit self, shortcut: Shortcut) -> Request? {
   edit writing = @desk.editor
   match shortcut {
     :add_note => writing.add_note()
+    :cite => @dialog = :pick(Picker {})
+    :change_pages => @dialog = :pages(writing.select_citation())
     :cut => writing.cut()
     :copy_selection => {
       writing.copy_selection()

@@ -4,6 +4,7 @@ part rearranging
 import ./essay { BodyCell, Citation, Essay, Note, NoteCell }
 import ./history { History, Place, Selection, Splice, Step }
 import ./prose { Cell, Motion, Range }
+import ./sources { Source, SourceId }
 
 pub table Refusal   | message: Str {
   no_note_here      | "This paragraph has no notes."
@@ -215,3 +216,12 @@ pub fn Editor.undo(edit self) {
 pub fn Editor.redo(edit self) {
   @place = @history.redo(edit @paper.body) else fail Refusal.nothing_to_redo
 }
+
+pub fn Editor.add_source(edit self, take source: Source) -> SourceId { @paper.library.add(source) }
+
+pub fn Editor.update_source(edit self, id: SourceId, take source: Source) {
+  @paper.library.update(id, source)
+}
+
+// The source stays on the list for as long as a note cites it.
+pub fn Editor.remove_source(edit self, id: SourceId) { @paper.library.remove(id) }

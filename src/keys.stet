@@ -8,6 +8,8 @@ import ./panes { Geometry }
 // Each of these is Ctrl and a letter, since every terminal can send those.
 pub table Shortcut | letter: Char | help: Str {
   add_note         | 'n'          | "Add a note at the cursor"
+  cite             | 'r'          | "Cite a source, or add to and edit the list of them"
+  change_pages     | 'p'          | "Change the pages of the nearest citation"
   cut              | 'x'          | "Cut the selection, or the marker by the cursor"
   copy_selection   | 'c'          | "Copy the selection, or the marker by the cursor"
   cut_paragraph    | 'k'          | "Cut this whole paragraph"

@@ -4,6 +4,7 @@ import extra/tui { Style }
 import ./app { App, Request }
 import ./panes { Geometry }
 import ./prose
+import ./source_dialogs
 
 // `warning` is shown for as long as something is wrong with saving.
 pub data FileStatus { name: Text, is_saved: Bool, warning: Text = "" }
@@ -19,8 +20,8 @@ fn title_bar(app: App, file: FileStatus) {
 
 fn hints(app: App) -> Str {
   match app.desk.editor.place {
-    :in_essay(_) => "^N note  Tab edit note  ^U ^D move paragraph  ^Q quit"
-    :in_note(_, _) => "Enter back to the essay  ^Q quit"
+    :in_essay(_) => "^N note  ^R cite  Tab edit note  ^U ^D move paragraph  ^Q quit"
+    :in_note(_, _) => "^R cite  ^P pages  Enter back to the essay  ^Q quit"
   }
 }
 
@@ -32,6 +33,13 @@ pub fn show(edit app: App, file: FileStatus) -> Request? {
     ui.intercept_keys(event => {
       // Ctrl-L is left for the library, which redraws the screen.
       if event is :key(:char('l'), :ctrl) { return false }
+      if app.dialog is some(open) {
+        // Quitting would lose a form that's half filled in. Left to the library, Ctrl-C would quit
+        // and Ctrl-Z would suspend.
+        if event is :key(:char('q'), :ctrl) and open is not :form(_) { request = :quit }
+        return event is :key(:char('q' | 'c' | 'z'), :ctrl)
+      }
+
       request = app.handle(event, Geometry(columns, rows))
       true
     })
@@ -49,5 +57,6 @@ pub fn show(edit app: App, file: FileStatus) -> Request? {
     ui.label(app.message, style: Style { bold: true })
   })
 
+  source_dialogs.show(edit app.dialog, edit app.desk.editor)
   request
 }

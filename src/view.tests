@@ -8,6 +8,7 @@ const home = "\x1b[H"
 const end = "\x1b[F"
 const shift_end = "\x1b[1;2F"
 const page_down = "\x1b[6~"
+const escape = "\x1b"
 const alt_down = "\x1b[1;3B"
 
 fn ctrl(letter: u8) -> Text { "{Char(letter & 0x1f)}" }
@@ -85,4 +86,43 @@ test "a terminal's paste is one edit" {
   expect student.notation() == "One\nTwo three"
   student.press(ctrl('z'))
   expect student.notation() == ""
+}
+
+test "a source is found, cited and given other pages" {
+  var student = Student("A")
+  expect student.press("{end}{ctrl('r')}moral").contains("Thompson, E. P.")
+  expect student.press("\r79\r").contains("Past & Present 50 (1971): 79")
+  student.press("; {ctrl('r')}{down}\r\r\r{ctrl('p')} 5 \r")
+  expect student.notation() == "A[<b79>; <a5>]"
+
+  student.press("{ctrl('p')}6{escape}")
+  student.press(".")
+  expect student.notation() == "A[<b79>; <a5>.]"
+}
+
+test "a new source needs a title, and can be cited at once" {
+  var student = Student("")
+  expect student.press("{ctrl('r')}{ctrl('n')}{right}{right}\rAnn Zane{ctrl('s')}")
+    .contains("needs a title")
+  expect student.press("The Mill{down}\tAlbion\r4\r1972").contains("Zane, “Mill”")
+  expect student.press("\r1–9\r\r3\r").contains("1. Ann Zane, “The Mill,” Albion 4 (1972): 3")
+}
+
+test "changing a source changes its notes, unless the form is canceled" {
+  var student = Student("A[<c>]")
+  student.press("{ctrl('r')}{ctrl('e')}\r\r Really{ctrl('q')}{ctrl('c')}{escape}")
+  expect student.press(escape).contains("What Is History? (1961)")
+    and not student.session.has_quit()
+  student.press("{ctrl('r')}{ctrl('e')}\r\r Really{ctrl('s')}")
+  expect student.press(escape).contains("What Is History? Really (1961)")
+}
+
+test "a source is removed only if nothing cites it, and an undo that cites it brings it back" {
+  var student = Student("[<c>]")
+  expect student.press("{ctrl('r')}{ctrl('d')}").contains("can't be removed")
+  student.press(escape)
+  expect student.press("{ctrl('x')}{ctrl('r')}{ctrl('d')}n").contains("Carr")
+  expect not student.press("{ctrl('d')}y").contains("Carr")
+  student.press(escape)
+  expect student.press("{ctrl('z')}{ctrl('r')}").contains("• Carr")
 }
