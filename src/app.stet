@@ -6,7 +6,7 @@ import ./keys { Desk, Shortcut }
 import ./panes { Geometry }
 import ./source_dialogs { Dialog, Picker }
 
-pub type Request = save | quit
+pub type Request = export | save | quit
 
 pub data App {
   desk: Desk,
@@ -36,6 +36,7 @@ fn App.run(edit self, shortcut: Shortcut) -> Request? {
     :erase_word => writing.erase(:word_left)
     :undo => writing.undo()
     :redo => writing.redo()
+    :export => return :export
     :save => return :save
     :quit => return :quit
   }

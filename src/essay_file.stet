@@ -78,3 +78,6 @@ pub fn write_exports(path: Path, paper: Essay) {
   io.save("{path}.txt", export.plain_text(paper))
   io.save("{path}.rtf", export.rich_text(paper))
 }
+
+// Exports the essay that's saved at `path`, which has to exist.
+pub fn export_saved(path: Path) { write_exports(path, file_format.decode(io.read(path))) }

@@ -20,6 +20,7 @@ pub table Shortcut | letter: Char | help: Str {
   erase_word       | 'w'          | "Erase the word before the cursor"
   undo             | 'z'          | "Undo"
   redo             | 'y'          | "Redo"
+  export           | 'e'          | "Export as plain text and as RTF"
   save             | 's'          | "Save now (it's also saved every second)"
   quit             | 'q'          | "Save and quit"
 }

@@ -1,4 +1,4 @@
-// footnotes FILE
+// footnotes FILE [--export]
 //
 // Edits an essay with footnotes, and saves it in FILE as it changes.
 import cli
@@ -12,7 +12,10 @@ import ./file_format
 import ./view { FileStatus }
 
 // Edits the essay in FILE, or starts one there.
-data Options { file: cli.File }
+data Options {
+  file: cli.File,
+  export: Bool,  // just write FILE.txt and FILE.rtf
+}
 
 Options is cli.Cli { file as "FILE" }
 
@@ -55,6 +58,18 @@ fn State.file_status(self) -> FileStatus {
   FileStatus { name, is_saved: @file.holds(@app.desk.editor.paper), warning }
 }
 
+fn State.export(edit self) {
+  // Saving first finds out whether the exports belong beside a copy.
+  @save()
+  essay_file.write_exports(@file.path, @app.desk.editor.paper) catch e {
+    @app.message = "Can't export: {e}"
+    return
+  }
+
+  name = @file.path.display()
+  @app.message = "Exported to {name}.txt and .rtf"
+}
+
 fn State.quit(edit self) {
   @save()
   if @save_error is none or @may_quit_unsaved { return ui.quit() }
@@ -65,6 +80,7 @@ fn State.quit(edit self) {
 fn State.show(edit self) {
   status = @file_status()
   match view.show(edit @app, status) {
+    some(:export) => @export()
     some(:save) => @save()
     some(:quit) => @quit()
     none => {}
@@ -105,6 +121,14 @@ fn edit_essay(path: Path) {
 
 fn main() -> u8 {
   options = cli.read<Options>("footnotes") catch e { return cli.report(e) }
+  if options.export {
+    essay_file.export_saved(options.file.path()) catch e {
+      return io.report(1, "footnotes: can't export: {e}")
+    }
+
+    return 0
+  }
+
   edit_essay(options.file.path()) catch failure {
     return io.report(1, "footnotes: {failure.message}")
   }

@@ -109,3 +109,24 @@ test "it says so if there's no terminal" with scenarios {
     expect read_file("my.essay") is none
   })
 }
+
+test "Ctrl-E and --export write the same files" with scenarios {
+  scenarios.run(main, autostart: false, () => {
+    window = open_window()
+    press(window, "Bread.{add_note}Dear\x05", "Exported to my.essay.txt")
+    exports = [read_file("my.essay.txt"), read_file("my.essay.rtf")]
+    expect exports[0] == "Bread.[1]\n\nNotes\n\n1. Dear\n" and exports[1] is not none
+
+    for name in ["my.essay.txt", "my.essay.rtf"] { write_file(name, "stale") }
+    expect run_command("my.essay --export").exit_code == 0
+    expect [read_file("my.essay.txt"), read_file("my.essay.rtf")] == exports
+  })
+}
+
+test "an export that fails says so" with scenarios {
+  scenarios.run(main, autostart: false, () => {
+    expect run_command("my.essay --export").exit_code == 1 and read_file("my.essay.txt") is none
+    main_host().edit_disk(disk => disk.free_bytes = 0)
+    press(open_window(), "Bread\x05", "Can't export")
+  })
+}

@@ -20,7 +20,7 @@ fn title_bar(app: App, file: FileStatus) {
 
 fn hints(app: App) -> Str {
   match app.desk.editor.place {
-    :in_essay(_) => "^N note  ^R cite  Tab edit note  ^U ^D move paragraph  ^Q quit"
+    :in_essay(_) => "^N note  ^R cite  Tab edit note  ^U ^D move paragraph  ^E export  ^Q quit"
     :in_note(_, _) => "^R cite  ^P pages  Enter back to the essay  ^Q quit"
   }
 }
