@@ -11,6 +11,7 @@ pub type Request = export | save | quit
 pub data App {
   desk: Desk,
   dialog: Dialog? = none,
+  shows_help: Bool = false,
   // This is shown until the next key.
   message: Text = "",
 }
@@ -36,6 +37,7 @@ fn App.run(edit self, shortcut: Shortcut) -> Request? {
     :erase_word => writing.erase(:word_left)
     :undo => writing.undo()
     :redo => writing.redo()
+    :show_keys => @shows_help = true
     :export => return :export
     :save => return :save
     :quit => return :quit

@@ -22,6 +22,7 @@ pub table Shortcut | letter: Char | help: Str {
   redo             | 'y'          | "Redo"
   export           | 'e'          | "Export as plain text and as RTF"
   save             | 's'          | "Save now (it's also saved every second)"
+  show_keys        | 'g'          | "Show these keys (or F1)"
   quit             | 'q'          | "Save and quit"
 }
 
@@ -30,6 +31,7 @@ pub fn shortcut_for(event: Event) -> Shortcut? {
     :key(:char(c), :ctrl) => Shortcut.all.first_where(shortcut => shortcut.letter == c)
     :key(:up, :alt) => :paragraph_up
     :key(:down, :alt) => :paragraph_down
+    :key(:function(1), _) => :show_keys
     else => none
   }
 }

@@ -2,6 +2,7 @@
 import extra/term_ui as ui
 import extra/tui { Style }
 import ./app { App, Request }
+import ./keys { Shortcut }
 import ./panes { Geometry }
 import ./prose
 import ./source_dialogs
@@ -20,9 +21,29 @@ fn title_bar(app: App, file: FileStatus) {
 
 fn hints(app: App) -> Str {
   match app.desk.editor.place {
-    :in_essay(_) => "^N note  ^R cite  Tab edit note  ^U ^D move paragraph  ^E export  ^Q quit"
-    :in_note(_, _) => "^R cite  ^P pages  Enter back to the essay  ^Q quit"
+    :in_essay(_) => "^N note  ^R cite  Tab edit note  ^U/^D move ¶  ^E export  ^G help  ^Q quit"
+    :in_note(_, _) => "^R cite  ^P pages  Enter back to the essay  ^G help  ^Q quit"
   }
+}
+
+fn help_line(keys: Str, help: Str) {
+  ui.row(() => {
+    ui.label(keys, style: Style { color: :cyan }, width: :fixed(14))
+    ui.label(help)
+  })
+}
+
+fn show_help(edit app: App) {
+  ui.dialog("help", "Keys (Esc closes this)", width: :fixed(70), () => {
+    help_line("Tab", "Go between the essay and the nearest note")
+    help_line("PgUp, PgDn", "In a note, go to the previous or next one")
+    help_line("Shift-arrows", "Select")
+    for shortcut in Shortcut.all {
+      help_line("Ctrl-{"{shortcut.letter}".upper_ascii()}", shortcut.help)
+    }
+
+    if ui.is_pressed(:escape) or ui.is_pressed(:enter) { app.shows_help = false }
+  })
 }
 
 // This runs several times for each key. It returns a request only on the run that handles the key.
@@ -33,10 +54,10 @@ pub fn show(edit app: App, file: FileStatus) -> Request? {
     ui.intercept_keys(event => {
       // Ctrl-L is left for the library, which redraws the screen.
       if event is :key(:char('l'), :ctrl) { return false }
-      if app.dialog is some(open) {
+      if app.dialog is not none or app.shows_help {
         // Quitting would lose a form that's half filled in. Left to the library, Ctrl-C would quit
         // and Ctrl-Z would suspend.
-        if event is :key(:char('q'), :ctrl) and open is not :form(_) { request = :quit }
+        if event is :key(:char('q'), :ctrl) and app.dialog is not some(:form(_)) { request = :quit }
         return event is :key(:char('q' | 'c' | 'z'), :ctrl)
       }
 
@@ -57,6 +78,7 @@ pub fn show(edit app: App, file: FileStatus) -> Request? {
     ui.label(app.message, style: Style { bold: true })
   })
 
+  if app.shows_help { show_help(edit app) }
   source_dialogs.show(edit app.dialog, edit app.desk.editor)
   request
 }

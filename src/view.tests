@@ -126,3 +126,10 @@ test "a source is removed only if nothing cites it, and an undo that cites it br
   student.press(escape)
   expect student.press("{ctrl('z')}{ctrl('r')}").contains("• Carr")
 }
+
+test "the help fits a standard terminal, and typing doesn't get past it" {
+  var student = Student("")
+  screen = student.press(each(ctrl('g'), "\x1bOP" + "") + "x")
+  expect Shortcut.all.all(shortcut => screen.contains(shortcut.help))
+  expect not student.press(escape).contains("Keys") and student.notation() == ""
+}
