@@ -85,6 +85,9 @@ pub fn Desk.press(edit self, key: Key, mods: Mods, goal_column: Size?, geometry:
   is_in_note = @editor.place is :in_note(_, _)
   match key {
     :char(c) if not goes_far and not mods.has_super => @editor.type_char(c)
+    // Some terminals send these for Backspace and Enter.
+    :char('h') if mods is :ctrl => @editor.erase(:left)
+    :char('j') if mods is :ctrl => @press(:enter, :plain, goal_column, geometry)
     :enter | :tab if is_in_note => @editor.close_note()
     :escape => @editor.close_note()
     :enter => @editor.type_char('\n')

@@ -133,3 +133,52 @@ test "the help fits a standard terminal, and typing doesn't get past it" {
   expect Shortcut.all.all(shortcut => screen.contains(shortcut.help))
   expect not student.press(escape).contains("Keys") and student.notation() == ""
 }
+
+test "Ctrl-H is Backspace and Ctrl-J is Enter, as some terminals send them" {
+  var student = Student("")
+  student.press("ab\x08\nc")
+  expect student.notation() == "a\nc"
+}
+
+const some_keys: List<Text> = [
+  "a",
+  " ",
+  ".",
+  "\u{301}",
+  "歴",
+  "\r",
+  "\t",
+  "\x7f",
+  "\x1b[3~",
+  escape,
+  up,
+  down,
+  right,
+  "\x1b[D",
+  home,
+  end,
+  shift_end,
+  "\x1b[1;2A",
+  "\x1b[1;2D",
+  "\x1b[1;5D",
+  page_down,
+  "\x1b[5~",
+  "\x12\r\r",
+]
+
+test "after any keys the screen can be drawn, and undo brings the essay back" (
+  choices: List<u8>,
+  columns: u8,
+  rows: u8,
+) {
+  notation = "One[<a1>. So] two.[<a2>]\n\nThree[<b><c>]"
+  var student = Student(notation, (Int(columns) % 100, Int(rows) % 30))
+  all_keys = some_keys + Shortcut.all.map(shortcut => ctrl(u8(Int(shortcut.letter))))
+  for choice in choices.first_items(60) { student.press(all_keys[Int(choice) % all_keys.size]) }
+
+  loop {
+    student.app.desk.editor.undo() catch _ { break }
+  }
+
+  expect student.notation() == notation
+}
