@@ -94,7 +94,11 @@ fn show_pages(edit citation: Citation, edit editor: Editor) -> Next {
   var next = Next.stay
   ui.dialog("pages", "Which pages?", width: :fixed(60), () => {
     ui.styled_text(runs(chicago.short_citation(editor.paper.library.get(citation.source), "")))
-    if ui.text_input("pages", edit citation.pages, placeholder: "such as 12–14, or none") {
+    if ui.text_input(
+      "pages",
+      edit citation.pages,
+      placeholder: "e.g. 12–14, or blank for the whole work",
+    ) {
       editor.cite(Citation {
         source: citation.source,
         pages: prose.clean_line(citation.pages).trim(),

@@ -7,18 +7,18 @@ import ./prose
 import ./sources { Kind, Source, SourceId }
 
 table Field   | label: Str    | example: Str {
-  authors     | "Authors"     | "Christopher Hill; de Vries, Jan"
+  authors     | "Authors"     | "e.g. Christopher Hill; de Vries, Jan"
   title       | "Title"       | ""
   short_title | "Short title" | "only if the one below won't do"
   book        | "In the book" | ""
   journal     | "Journal"     | ""
   archive     | "Found at"    | "an archive and its reference, or a URL"
   editors     | "Editors"     | ""
-  volume      | "Volume"      | "12, no. 3"
+  volume      | "Volume"      | "e.g. 12, no. 3"
   place       | "Place"       | ""
   publisher   | "Publisher"   | ""
   date        | "Date"        | ""
-  pages       | "Page range"  | "76–136"
+  pages       | "Page range"  | "e.g. 76–136"
 }
 
 fn fields_of(kind: Kind) -> List<Field> {
