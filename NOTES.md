@@ -11,4 +11,19 @@
 3. "Ibid." appears only when the previous note cites that same source and no other, and never after another source in its own note.
 4. The first mention of a source is in full, and no later one is.
 5. The bibliography lists each source that I cite once, and nothing else.
-6. I don't lose my writing: an edit can be undone, a crash leaves a whole essay on disk, and one window never saves over another's work.
+6. I don't lose my writing: an edit to the essay or a note can be undone, a crash leaves a whole essay on disk, and one window never saves over another's work.
+
+## Other rules
+- A note can mix the student's words with any number of citations. It's one paragraph, and can't have a note of its own.
+- A note that ends in a citation gets a full stop. An empty note keeps its number, and is exported empty.
+- "Ibid." has a capital only at the start of a sentence.
+- A short citation has the surname, and the title without its subtitle or leading article, unless the student gives a short title. If two cited sources would shorten alike, both keep their whole title and date.
+- A source needs only a title. One that's cited can't be removed, and a removed one is listed again while an undo or a paste has a note citing it.
+- Undo doesn't cover the list of sources, so removing one asks first. The undo history and the clipboard end with the program.
+- Deleting a marker deletes its note, and says so. Copying one makes a separate note.
+- Enter starts a paragraph. Blank lines aren't exported, and a paragraph that moves skips them.
+- A paragraph that was cut whole is pasted above the cursor's paragraph if the cursor is at its start, and otherwise below.
+- The lower pane lists the notes whose markers are on the screen.
+- If something else changes the file while it's open, that's left alone, and saves and exports go to FILE.copy from then on.
+- If the essay can't be saved, a warning stays on the screen. Quitting then takes a second Ctrl-Q, prints the file's contents and exits with 1.
+- A file that isn't an essay is refused and left alone.
