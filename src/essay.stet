@@ -49,23 +49,33 @@ pub fn footnotes(body: [BodyCell]) -> List<Footnote> {
   found
 }
 
+pub spec fn cites(cells: [NoteCell], id: SourceId) -> Bool {
+  any cell in cells { cell is :embedded(citation) and citation.source == id }
+}
+
+fn add_sources(edit cited: Set<SourceId>, cells: [NoteCell]) {
+  claim every id: SourceId { cited.has(id) == ((old cited).has(id) or cites(cells, id)) }
+
+  for cell in cells {
+    if cell is :embedded(citation) { cited.add(citation.source) }
+  }
+}
+
 pub fn cited_sources(body: [BodyCell]) -> Set<SourceId> {
   claim every id: SourceId { result.has(id) == is_cited(body, id) }
 
   var cited = Set<SourceId>()
-  for cell in body {
-    :embedded(note) = cell else continue
-    for citation in citations(note.cells) { cited.add(citation.source) }
+  for at, cell in body {
+    invariant every id: SourceId { cited.has(id) == is_cited(body[..at], id) }
+
+    if cell is :embedded(note) { add_sources(edit cited, note.cells) }
   }
 
   cited
 }
 
 pub spec fn is_cited(body: [BodyCell], id: SourceId) -> Bool {
-  any cell in body {
-    cell is :embedded(note)
-      and any part in note.cells { part is :embedded(citation) and citation.source == id }
-  }
+  any cell in body { cell is :embedded(note) and cites(note.cells, id) }
 }
 
 pub fn Essay.bibliography(self) -> List<SourceId> {

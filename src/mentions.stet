@@ -1,13 +1,9 @@
 // Decides whether each citation prints in full, shortened or as "ibid."
-import ./essay { BodyCell, Citation, Footnote, NoteCell }
+import ./essay { BodyCell, Citation, Footnote, NoteCell, cites }
 import ./sources { SourceId }
 
 // `ibid_alone` leaves out the pages, because they're the same as last time.
 pub type Form = full | short | ibid | ibid_alone
-
-spec fn cites(cells: [NoteCell], id: SourceId) -> Bool {
-  any cell in cells { cell is :embedded(citation) and citation.source == id }
-}
 
 spec fn cites_another(cells: [NoteCell], id: SourceId) -> Bool {
   any cell in cells { cell is :embedded(citation) and citation.source != id }
