@@ -40,8 +40,10 @@ pub fn Editor.cut(edit self) {
       and @paper.body[..cursor.head] + cells + @paper.body[cursor.head..] == (old @paper.body).value
   }
 
+  // If something is selected, that's just what is cut.
   claim if old @place is :in_essay(selection) and selection.anchor != selection.head {
     succeeds
+      and @place == :in_essay(Selection.at(min(selection.anchor, selection.head)))
       and @paper.body.size == (old @paper.body).size - (selection.head - selection.anchor).abs()
   }
 
