@@ -65,9 +65,7 @@ pub fn cited_sources(body: [BodyCell]) -> Set<SourceId> {
   claim every id: SourceId { result.has(id) == is_cited(body, id) }
 
   var cited = Set<SourceId>()
-  for at, cell in body {
-    invariant every id: SourceId { cited.has(id) == is_cited(body[..at], id) }
-
+  for cell in body {
     if cell is :embedded(note) { add_sources(edit cited, note.cells) }
   }
 

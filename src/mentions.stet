@@ -33,14 +33,6 @@ pub fn Mentions.new(body: [BodyCell]) -> Mentions {
   footnotes = essay.footnotes(body)
   var first_notes = Map<SourceId, Size>()
   for index, footnote in footnotes {
-    invariant every id, first in first_notes {
-      first < index and cites(footnotes[first].note.cells, id)
-    }
-
-    invariant every earlier in 0..index {
-      is_recorded(footnotes[earlier].note.cells, earlier, first_notes)
-    }
-
     for at, cell in footnote.note.cells {
       invariant every id, first in first_notes {
         first <= index and cites(footnotes[first].note.cells, id)
