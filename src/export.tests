@@ -1,4 +1,5 @@
 import ./samples { sample_essay }
+import ./sources { Source }
 
 test "plain text has the essay, its numbered notes and the sources that they cite" {
   paper = sample_essay("Riots[<b79>] had rules.[<b80>][]\n\n\n[See <a5>]So did sects.[<b>]\n")
@@ -43,4 +44,83 @@ test "rich text has real footnotes and italic titles" {
 
 test "nothing that's typed can act as an RTF command" {
   expect rtf_escaped(`{\b} é😀`) == `\{\\b\} \u233?\u-10179?\u-8704?`
+}
+
+// Returns the notes and the bibliography of the plain text, without their headings.
+fn references(notation: Str, list: [Source]) -> List<Text> {
+  exported = plain_text(sample_essay(notation, list))
+  exported.lines()[1..]
+    .filter(line => line is not ("" | "Notes" | "Bibliography"))
+    .map(line => copy line)
+}
+
+const hunt = Source { authors: "Lynn Hunt", title: "Inventing Human Rights", date: "2007" }
+
+test "a book with editors and no author is cited and filed under its editors" {
+  tradition = Source {
+    editors: "Eric Hobsbawm; Terence Ranger",
+    title: "The Invention of Tradition",
+    place: "Cambridge",
+    publisher: "CUP",
+    date: "1983",
+  }
+
+  expect references("[<a1>][<b20>][<a4>][<a5>]", [tradition, hunt]) == [
+    "1. Eric Hobsbawm and Terence Ranger, eds., The Invention of Tradition (Cambridge: CUP, 1983), 1.",
+    "2. Lynn Hunt, Inventing Human Rights (2007), 20.",
+    "3. Hobsbawm and Ranger, Invention of Tradition, 4.",
+    "4. Ibid., 5.",
+    "Hobsbawm, Eric, and Terence Ranger, eds. The Invention of Tradition. Cambridge: CUP, 1983.",
+    "Hunt, Lynn. Inventing Human Rights. 2007.",
+  ]
+  expect rich_text(sample_essay("[<a1>]", [tradition]))
+    .contains(`Hobsbawm, Eric, and Terence Ranger, eds. {\i The Invention of Tradition}.`)
+}
+
+test "one editor is ed., and four are eds. even after et al." {
+  list = [
+    Source { editors: "Lynn Hunt", title: "The New Cultural History", date: "1989" },
+    Source { editors: "Ann Lee; Bo Ray; Cy Fox; Di Orr", title: "Bread", date: "2001" },
+  ]
+  expect references("[<a3>][<b9>][<a4>][<b10>]", list) == [
+    "1. Lynn Hunt, ed., The New Cultural History (1989), 3.",
+    "2. Ann Lee et al., eds., Bread (2001), 9.",
+    "3. Hunt, New Cultural History, 4.",
+    "4. Lee et al., Bread, 10.",
+    "Hunt, Lynn, ed. The New Cultural History. 1989.",
+    "Lee, Ann, Bo Ray, Cy Fox, and Di Orr, eds. Bread. 2001.",
+  ]
+}
+
+test "editors follow the title in a book that has an author, and in a chapter" {
+  list = [
+    Source {
+      authors: "Edmund Burke",
+      editors: "J. G. A. Pocock",
+      title: "Reflections",
+      date: "1987",
+    },
+    Source {
+      kind: :chapter,
+      title: "Preface",
+      found_in: "Bread",
+      editors: "Ann Lee",
+      date: "2001",
+    },
+  ]
+  expect references("[<a8>][<b2>]", list) == [
+    "1. Edmund Burke, Reflections, ed. J. G. A. Pocock (1987), 8.",
+    "2. “Preface,” in Bread, ed. Ann Lee (2001), 2.",
+    "Burke, Edmund. Reflections. Edited by J. G. A. Pocock. 1987.",
+    "“Preface.” In Bread, edited by Ann Lee. 2001.",
+  ]
+}
+
+test "an editor's book and an author's never shorten to the same words" {
+  list = [
+    Source { editors: "Ann Hill", title: "Revolution: Essays", date: "1999" },
+    Source { authors: "Christopher Hill", title: "Revolution: A Study", date: "1940" },
+  ]
+  expect references("[<a1>][<b2>][<a3>][<b4>]", list)[2..4]
+    == ["3. Hill, Revolution: Essays (1999), 3.", "4. Hill, Revolution: A Study (1940), 4."]
 }

@@ -34,6 +34,11 @@ test "a search takes words in any order" {
   expect source.matches(each("", "1815 halevy", "ENG")) and not source.matches("halevy france")
 }
 
+test "a search finds a source by its editor" {
+  source = Source { authors: "Edmund Burke", editors: "J. G. A. Pocock", title: "Reflections" }
+  expect source.matches("pocock")
+}
+
 test "a removed source is listed again if a citation of it comes back" {
   var library = Library.new()
   kept = library.add(Source { title: "Kept" })

@@ -108,6 +108,22 @@ test "a new source needs a title, and can be cited at once" {
   expect student.press("\r1–9\r\r3\r").contains("1. Ann Zane, “The Mill,” Albion 4 (1972): 3")
 }
 
+test "an edited book is previewed, listed, found and cited under its editors" {
+  var student = Student("")
+  preview = student.press("{ctrl('r')}{ctrl('n')}\r\rTradition\r\rEric Hobsbawm; Terence Ranger")
+  expect preview.contains("Eric Hobsbawm and Terence Ranger, eds., Tradition")
+    and preview.contains("Hobsbawm and Ranger, Tradition")
+
+  entry = "Hobsbawm, Eric, and Terence Ranger, eds. Tradition."
+  (above, some(below)) = student.press(ctrl('s')).cut_text(entry) else panic("it isn't listed")
+  expect above.contains("Hill") and below.contains("Thompson")
+
+  found = student.press("ranger")
+  expect found.contains(entry)
+    and not ["Carr", "Hill", "Thompson"].any(name => found.contains(name))
+  expect student.press("\r4\r").contains("1. Eric Hobsbawm and Terence Ranger, eds., Tradition, 4")
+}
+
 test "changing a source changes its notes, unless the form is canceled" {
   var student = Student("A[<c>]")
   student.press("{ctrl('r')}{ctrl('e')}\r\r Really{ctrl('q')}{ctrl('c')}{escape}")
