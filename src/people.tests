@@ -1,0 +1,104 @@
+// Draws the people behind a source, types their names as a student might, and checks how the source
+// is worded, filed and found. The answers come from the people, and never from reading the names.
+import ./chicago
+import ./sources { Kind, Library, Source }
+
+// These are in filing order. There are few, so that people often share one.
+table Surname | word: Str {
+  lee         | "Lee"
+  leeds       | "Leeds"
+  ray         | "Ray"
+}
+
+table Given | words: Str {
+  blank     | ""
+  ann       | "Ann"
+  ann_mae   | "Ann Mae"
+  bo        | "Bo"
+}
+
+type Person { surname: Surname, given: Given, is_typed_turned: Bool }
+type People = List<Person> where 1 <= it.size <= 5
+
+fn Person.natural(self) -> Text { "{@given.words} {@surname.word}".trim() }
+
+fn Person.turned(self) -> Text {
+  if @given is :blank { @surname.word } else { "{@surname.word}, {@given.words}" }
+}
+
+fn Person.typed(self) -> Text {
+  if @is_typed_turned { @turned() } else { @natural() }
+}
+
+fn typed(people: People) -> Text { people.map(person => person.typed()).join("; ") }
+
+// A comma comes before "and" after two or more names, or after one that has a comma in it.
+fn series(names: [Text]) -> Text {
+  if names.size == 1 { return names[0] }
+  before = names[..names.size - 1].join(", ")
+  "{before}{if before.has(',') { "," } else { "" }} and {names[names.size - 1]}"
+}
+
+fn in_note(names: [Text]) -> Text {
+  if names.size <= 3 { series(names) } else { "{names[0]} et al." }
+}
+
+fn ended(text: Str) -> Text { "{text.trim_suffix(".")}." }
+
+// Returns the full form, the short form and the entry in the bibliography.
+fn wordings(source: Source) -> List<Text> {
+  [
+    chicago.full_citation(source, "").text(),
+    chicago.short_citation(source, "").text(),
+    chicago.bibliography_entry(source).text(),
+  ]
+}
+
+test "every wording names a book's authors first, or else its editors" (people: People) {
+  names = people.map(person => person.natural())
+  full = in_note(names)
+  short = in_note(people.map(person => copy person.surname.word))
+  listed = series([people[0].turned()][..] + names[1..])
+  role = if people.size == 1 { "ed." } else { "eds." }
+
+  expect wordings(Source { authors: typed(people), title: "T" })
+    == ["{full}, T", "{short}, T", "{ended(listed)} T."]
+  expect wordings(Source { authors: each("", " ; "), editors: typed(people), title: "T" })
+    == ["{full}, {role}, T", "{short}, T", "{listed}, {role} T."]
+  expect wordings(Source { authors: "Al Ash", editors: typed(people), title: "T" })
+    == ["Al Ash, T, ed. {full}", "Ash, T", "Ash, Al. T. Edited by {ended(series(names))}"]
+  expect wordings(Source { kind: :chapter, found_in: "B", editors: typed(people), title: "T" })
+    == ["“T,” in B, ed. {full}", "“T”", "“T.” In B, edited by {ended(series(names))}"]
+}
+
+type Title = alder | beech
+type Book { people: People, are_editors: Bool, title: Title }
+
+fn Book.source(self) -> Source {
+  if @are_editors {
+    Source { editors: typed(@people), title: @title.name }
+  } else {
+    Source { authors: typed(@people), editors: "Al Ash", title: @title.name }
+  }
+}
+
+fn Book.rank(self) -> (List<(Int, Int)>, Int) {
+  (@people.map(person => (Int(person.surname), Int(person.given))), Int(@title))
+}
+
+test "books file by their people and then their titles, whether they wrote or edited them" (
+  books: List<Book>,
+) {
+  var library = Library.new()
+  ids = books.map(book => library.add(book.source()))
+  expect library.in_filing_order(ids) == ids.sorted_by(id => books[Int(id)].rank())
+}
+
+test "a search finds any source by anyone who wrote or edited it" (
+  kind: Kind,
+  authors: People,
+  editors: People,
+) {
+  source = Source { kind, authors: typed(authors), editors: typed(editors), title: "T" }
+  for person in authors + editors { expect source.matches(person.natural()) }
+}
