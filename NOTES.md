@@ -12,12 +12,15 @@
 4. The first mention of a source is in full, and no later one is.
 5. The bibliography lists each source that I cite once, and nothing else.
 6. I don't lose my writing: an edit to the essay or a note can be undone, a crash leaves a whole essay on disk, and one window never saves over another's work.
+7. A book with editors and no author is cited and filed under its editors, everywhere that it's shown.
 
 ## Other rules
 - A note can mix the student's words with any number of citations. It's one paragraph, and can't have a note of its own.
 - A note that ends in a citation gets a full stop. An empty note keeps its number, and is exported empty.
 - "Ibid." has a capital only at the start of a sentence.
 - A short citation has the surname, and the title without its subtitle or leading article, unless the student gives a short title. If two cited sources would shorten alike, both keep their whole title and date.
+- Editors who stand in for a book's authors are followed by "ed." or "eds.", except in a short citation, and aren't named again after the title. In a chapter they always follow the title.
+- A search of the sources finds any of them by its editors, as by its authors.
 - A source needs only a title. One that's cited can't be removed, and a removed one is listed again while an undo or a paste has a note citing it.
 - Undo doesn't cover the list of sources, so removing one asks first. The undo history and the clipboard end with the program.
 - Deleting a marker deletes its note, and says so. Copying one makes a separate note.

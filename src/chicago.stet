@@ -22,14 +22,24 @@ fn note_names(names: [Text]) -> Text {
 
 fn whole_name(name: Name) -> Text { join_present([name.given, name.surname], " ") }
 
-fn whole_names(typed: Str) -> List<Text> { parse_names(typed).map(name => whole_name(name)) }
+fn whole_names(people: [Name]) -> List<Text> { people.map(name => whole_name(name)) }
 
 // Only the first name is turned round.
-fn bibliography_names(typed: Str) -> Text {
-  first = parse_names(typed).first() else return ""
-  var names = whole_names(typed)
+fn bibliography_names(people: [Name]) -> Text {
+  first = people.first() else return ""
+  var names = whole_names(people)
   names[0] = join_present([first.surname, first.given], ", ")
   join_names(names, if first.given.is_empty() { " and " } else { ", and " })
+}
+
+// What follows the leading names in a first note and in the bibliography.
+fn role(source: Source) -> Str {
+  if not source.is_led_by_editors() { return "" }
+  if source.leading_names().size == 1 { "ed." } else { "eds." }
+}
+
+fn editors_after_title(source: Source) -> List<Text> {
+  if source.is_led_by_editors() { [] } else { whole_names(parse_names(source.editors)) }
 }
 
 fn add_title(edit phrase: Phrase, mark: Str, source: Source, title: Str) {
@@ -69,12 +79,13 @@ fn add_journal(edit phrase: Phrase, mark: Str, source: Source, pages: Str) {
 
 pub fn full_citation(source: Source, pages: Str) -> Phrase {
   var phrase = Phrase {}
-  phrase.add(note_names(whole_names(source.authors)))
+  phrase.add(note_names(whole_names(source.leading_names())))
+  phrase.add_part(",", role(source))
   add_title(edit phrase, ",", source, source.title)
   match source.kind {
     :book | :chapter => {
       if source.kind is :chapter { add_book_of_chapter(edit phrase, ",", "in ", source) }
-      phrase.add_part(",", prefixed("ed. ", note_names(whole_names(source.editors))))
+      phrase.add_part(",", prefixed("ed. ", note_names(editors_after_title(source))))
       phrase.add(in_parentheses(imprint(source)))
       phrase.add_part(",", pages)
     }
@@ -91,7 +102,7 @@ pub fn full_citation(source: Source, pages: Str) -> Phrase {
 // the date.
 pub fn short_citation(source: Source, pages: Str, has_twin: Bool = false) -> Phrase {
   var phrase = Phrase {}
-  phrase.add(note_names(parse_names(source.authors).map(name => name.surname)))
+  phrase.add(note_names(source.leading_names().map(name => name.surname)))
   add_title(
     edit phrase,
     ",",
@@ -112,8 +123,9 @@ pub fn ibid_citation(pages: Str, starts_sentence: Bool) -> Phrase {
 
 pub fn bibliography_entry(source: Source) -> Phrase {
   var phrase = Phrase {}
-  editors = join_names(whole_names(source.editors))
-  phrase.add(bibliography_names(source.authors))
+  editors = join_names(editors_after_title(source))
+  phrase.add(bibliography_names(source.leading_names()))
+  phrase.add_part(",", role(source))
   add_title(edit phrase, ".", source, source.title)
   match source.kind {
     :book => {

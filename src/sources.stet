@@ -42,6 +42,16 @@ pub fn parse_names(typed: Str) -> List<Name> {
   typed.split(';').map(name => parse_name(name.trim())).filter(name => not name.surname.is_empty())
 }
 
+// In a book with editors and no author, the editors stand where the authors would.
+pub fn Source.is_led_by_editors(self) -> Bool {
+  @kind is :book and not parse_names(@editors).is_empty() and parse_names(@authors).is_empty()
+}
+
+// Returns the people that the source is cited and filed under.
+pub fn Source.leading_names(self) -> List<Name> {
+  parse_names(if @is_led_by_editors() { @editors[..] } else { @authors[..] })
+}
+
 fn without_article(title: Str) -> Str {
   (first_word, some(rest)) = title.cut(' ') else return title
   if first_word is "The" | "A" | "An" and not rest.is_blank() { rest.trim() } else { title }
@@ -72,10 +82,10 @@ fn filing_form(text: Str) -> Text {
   kept
 }
 
-// Sources file by their authors, or by their title if they have none.
+// Sources file by their leading names, or by their title if they have none.
 fn Source.filing_key(self) -> List<Text> {
   var key = List<Text>()
-  for name in parse_names(@authors) {
+  for name in @leading_names() {
     key.push(filing_form(name.surname))
     key.push(filing_form(name.given))
   }
@@ -89,7 +99,7 @@ fn Source.filing_key(self) -> List<Text> {
 
 // Returns whether the source has every word of the query, whatever their case and accents.
 pub fn Source.matches(self, query: Str) -> Bool {
-  details = filing_form("{@authors} {@title} {@short_title} {@found_in} {@date}")
+  details = filing_form("{@authors} {@editors} {@title} {@short_title} {@found_in} {@date}")
   filing_form(query).words().all(word => details.contains(word))
 }
 
