@@ -124,3 +124,46 @@ test "an editor's book and an author's never shorten to the same words" {
   expect references("[<a1>][<b2>][<a3>][<b4>]", list)[2..4]
     == ["3. Hill, Revolution: Essays (1999), 3.", "4. Hill, Revolution: A Study (1940), 4."]
 }
+
+test "a name with Jr. is the same however it's typed" {
+  authors = each(
+    "Martin Luther King Jr.",
+    "Martin Luther King, Jr.",
+    "King, Martin Luther, Jr.",
+    "Martin Luther King Jr",
+  )
+  king = Source { authors, title: "Why We Can’t Wait", date: "1964" }
+  expect references("[<a2>][<b20>][<a3>]", [king, hunt]) == [
+    "1. Martin Luther King Jr., Why We Can’t Wait (1964), 2.",
+    "2. Lynn Hunt, Inventing Human Rights (2007), 20.",
+    "3. King, Why We Can’t Wait, 3.",
+    "Hunt, Lynn. Inventing Human Rights. 2007.",
+    "King, Martin Luther, Jr. Why We Can’t Wait. 1964.",
+  ]
+}
+
+test "an editor's Jr. comes before ed." {
+  narratives = Source {
+    editors: "Henry Louis Gates Jr.",
+    title: "The Classic Slave Narratives",
+    date: "1987",
+  }
+
+  expect references("[<a9>]", [narratives]) == [
+    "1. Henry Louis Gates Jr., ed., The Classic Slave Narratives (1987), 9.",
+    "Gates, Henry Louis, Jr., ed. The Classic Slave Narratives. 1987.",
+  ]
+}
+
+test "Jr. files before Sr., and a name that ends in a comma stays whole" {
+  list = [
+    Source { authors: "Arthur Schlesinger Sr.", title: "The Colonial Merchants", date: "1918" },
+    Source { authors: "Arthur Schlesinger Jr.", title: "The Vital Center", date: "1949" },
+    Source { kind: :document, authors: "George III,", title: "Proclamation", date: "1763" },
+  ]
+  expect references("[<a>][<b>][<c>]", list)[3..] == [
+    "George III. “Proclamation.” 1763.",
+    "Schlesinger, Arthur, Jr. The Vital Center. 1949.",
+    "Schlesinger, Arthur, Sr. The Colonial Merchants. 1918.",
+  ]
+}

@@ -123,6 +123,17 @@ test "Ctrl-E and --export write the same files" with scenarios {
   })
 }
 
+test "a saved essay's editors and suffixes are read from the names as they were typed"
+    with scenarios {
+  saved_essay = `{"paragraphs":[[{"note":[{"cite":{"source":0}}]}]],`
+    + `"sources":[{"kind":"book","authors":"","editors":"Henry Gates, Jr.","title":"Race"}]}`
+  scenarios.run(main, autostart: false, files: [("my.essay", saved_essay)], () => {
+    expect run_command("my.essay --export").exit_code == 0
+    expect read_file("my.essay.txt")
+      == "[1]\n\nNotes\n\n1. Henry Gates Jr., ed., Race.\n\nBibliography\n\nGates, Henry, Jr., ed. Race.\n"
+  })
+}
+
 test "an export that fails says so" with scenarios {
   scenarios.run(main, autostart: false, () => {
     expect run_command("my.essay --export").exit_code == 1 and read_file("my.essay.txt") is none
