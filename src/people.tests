@@ -17,17 +17,38 @@ table Given | words: Str {
   bo        | "Bo"
 }
 
-type Person { surname: Surname, given: Given, is_typed_turned: Bool }
+table Suffix | word: Str {
+  blank      | ""
+  junior     | "Jr."
+  senior     | "Sr."
+}
+
+table Gap         | typed: Str {
+  space           | " "
+  spaces          | "  "
+  comma           | ","
+  comma_and_space | ", "
+  spaced_comma    | " , "
+}
+
+// How a name is typed, which mustn't make any difference.
+type Habit { is_turned: Bool, before_suffix: Gap, has_full_stop: Bool }
+
+type Person { surname: Surname, given: Given, suffix: Suffix, habit: Habit }
 type People = List<Person> where 1 <= it.size <= 5
 
-fn Person.natural(self) -> Text { "{@given.words} {@surname.word}".trim() }
+fn Person.natural(self) -> Text { "{@given.words} {@surname.word} {@suffix.word}".trim() }
 
 fn Person.turned(self) -> Text {
-  if @given is :blank { @surname.word } else { "{@surname.word}, {@given.words}" }
+  [@surname.word, @given.words, @suffix.word].filter(part => part != "").join(", ")
 }
 
 fn Person.typed(self) -> Text {
-  if @is_typed_turned { @turned() } else { @natural() }
+  plain = Person { ..self, suffix: :blank }
+  name = if @habit.is_turned { plain.turned() } else { plain.natural() }
+  if @suffix is :blank { return name }
+  suffix = if @habit.has_full_stop { @suffix.word } else { @suffix.word.trim_suffix(".") }
+  "{name}{@habit.before_suffix.typed}{suffix}"
 }
 
 fn typed(people: People) -> Text { people.map(person => person.typed()).join("; ") }
@@ -82,8 +103,8 @@ fn Book.source(self) -> Source {
   }
 }
 
-fn Book.rank(self) -> (List<(Int, Int)>, Int) {
-  (@people.map(person => (Int(person.surname), Int(person.given))), Int(@title))
+fn Book.rank(self) -> (List<(Int, Int, Int)>, Int) {
+  (@people.map(person => (Int(person.surname), Int(person.given), Int(person.suffix))), Int(@title))
 }
 
 test "books file by their people and then their titles, whether they wrote or edited them" (
