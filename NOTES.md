@@ -13,6 +13,7 @@
 5. The bibliography lists each source that I cite once, and nothing else.
 6. I don't lose my writing: an edit to the essay or a note can be undone, a crash leaves a whole essay on disk, and one window never saves over another's work.
 7. A book with editors and no author is cited and filed under its editors, everywhere that it's shown.
+8. "Jr." or "Sr." at the end of a name is never printed or filed as a surname or a given name, whichever of the three ways I type it.
 
 ## Other rules
 - A note can mix the student's words with any number of citations. It's one paragraph, and can't have a note of its own.
@@ -20,6 +21,9 @@
 - "Ibid." has a capital only at the start of a sentence.
 - A short citation has the surname, and the title without its subtitle or leading article, unless the student gives a short title. If two cited sources would shorten alike, both keep their whole title and date.
 - Editors who stand in for a book's authors are followed by "ed." or "eds.", except in a short citation, and aren't named again after the title. In a chapter they always follow the title.
+- A suffix is the separate word `Jr` or `Sr`, in just those letters, after the rest of a name. So in `King Jr., Martin Luther` it's part of the surname, and by itself it's a name.
+- A suffix prints with its full stop: "Martin Luther King Jr.", or turned round "King, Martin Luther, Jr." A short citation leaves it out.
+- People file by surname, then given names, then suffix: none, Jr., Sr.
 - A search of the sources finds any of them by its editors, as by its authors.
 - A source needs only a title. One that's cited can't be removed, and a removed one is listed again while an undo or a paste has a note citing it.
 - Undo doesn't cover the list of sources, so removing one asks first. The undo history and the clipboard end with the program.

@@ -25,7 +25,7 @@ In that example, press Ctrl-D to move the first paragraph down, and watch note 5
 
 The essay and its sources are saved in the one file, as JSON, every second and at the end. An export replaces two files beside it, each with numbered notes and a bibliography of the sources cited: FILE.txt is plain text, and FILE.rtf has italics and real footnotes, for a word processor.
 
-Type authors as `Christopher Hill` or `de Vries, Jan`, with a `;` between them. End a name with a comma to keep it whole, as in `Bank of England,`.
+Type authors as `Christopher Hill` or `de Vries, Jan`, with a `;` between them, and editors the same way. A name can end in Jr. or Sr., as in `Martin Luther King Jr.`, `Martin Luther King, Jr.` or `King, Martin Luther, Jr.` No other word is a suffix. End a name with a comma to keep it whole, as in `Bank of England,` or `George III,`. For an edited collection, fill in a book's Editors and leave Authors blank.
 
 ## What's proved
 - The list of notes has each marker's own note, numbered from 1 in reading order with no gaps.

@@ -20,7 +20,7 @@ fn note_names(names: [Text]) -> Text {
   if names.size > 3 { "{names[0]} et al." } else { join_names(names) }
 }
 
-fn whole_name(name: Name) -> Text { join_present([name.given, name.surname], " ") }
+fn whole_name(name: Name) -> Text { join_present([name.given, name.surname, name.suffix], " ") }
 
 fn whole_names(people: [Name]) -> List<Text> { people.map(name => whole_name(name)) }
 
@@ -28,8 +28,8 @@ fn whole_names(people: [Name]) -> List<Text> { people.map(name => whole_name(nam
 fn bibliography_names(people: [Name]) -> Text {
   first = people.first() else return ""
   var names = whole_names(people)
-  names[0] = join_present([first.surname, first.given], ", ")
-  join_names(names, if first.given.is_empty() { " and " } else { ", and " })
+  names[0] = join_present([first.surname, first.given, first.suffix], ", ")
+  join_names(names, if names[0] == first.surname { " and " } else { ", and " })
 }
 
 // What follows the leading names in a first note and in the bibliography.

@@ -25,17 +25,29 @@ pub data Source {
   pages: Text = "",
 }
 
-pub data Name { surname: Text, given: Text = "" }
+pub data Name { surname: Text, given: Text = "", suffix: Text = "" }
 
 // Reads "Hill, Christopher" or "Christopher Hill". A name that ends in a comma, such as
 // "Bank of England,", is all surname.
-fn parse_name(typed: Str) -> Name {
+fn parse_plain_name(typed: Str) -> Name {
   if typed.cut(',') is (surname, some(given)) {
     return Name { surname: surname.trim(), given: given.trim() }
   }
 
   (given, some(surname)) = typed.cut_last(' ') else return Name { surname: typed }
   Name { surname, given: given.trim() }
+}
+
+// Reads a name that may end in Jr or Sr, with or without a comma before it and a full stop after.
+fn parse_name(typed: Str) -> Name {
+  for suffix in ["Jr", "Sr"] {
+    before = typed.trim_suffix(".").strip_suffix(suffix) else continue
+    if before.ends_with(" ") or before.ends_with(",") {
+      return Name { ..parse_plain_name(before.trim().trim_suffix(",").trim()), suffix: "{suffix}." }
+    }
+  }
+
+  parse_plain_name(typed)
 }
 
 pub fn parse_names(typed: Str) -> List<Name> {
@@ -88,6 +100,7 @@ fn Source.filing_key(self) -> List<Text> {
   for name in @leading_names() {
     key.push(filing_form(name.surname))
     key.push(filing_form(name.given))
+    key.push(name.suffix)
   }
 
   // The empty text puts an author's own works before those that were written with others.

@@ -6,6 +6,17 @@ test "a name can be typed either way round" {
   expect parse_names(each("", " ; ", ",")).is_empty()
 }
 
+test "only a separate Jr or Sr at the end of a name is a suffix" {
+  last_word = each("III", "Junior", "jr.", "JR", "Jr..", "McJr.", "Sra.")
+  expect parse_names("Al Ash {last_word}") == [Name { surname: last_word, given: "Al Ash" }]
+  expect parse_names("Sr. Ann Lee; Lee Jr., Bo; Cy Lee Jr.,; Jr.") == [
+    Name { surname: "Lee", given: "Sr. Ann" },
+    Name { surname: "Lee Jr.", given: "Bo" },
+    Name { surname: "Cy Lee Jr." },
+    Name { surname: "Jr." },
+  ]
+}
+
 test "a title is shortened by itself, unless the student says how" {
   expect Source { title: "The Age of Capital: 1848–1875" }.shortened_title() == "Age of Capital"
   expect Source { title: "Theory" }.shortened_title() == "Theory"
