@@ -81,3 +81,10 @@ test "the pages are always printed" (source: Source) {
   expect short_citation(source, "123", each(false, true)).text().ends_with("123")
   expect not bibliography_entry(source).spans.is_empty()
 }
+
+test "a name that ends in a comma is kept whole, even if it has another" {
+  expect wordings(Source { authors: "Smith, Elder & Co.,", title: "T" }, "")
+    == ["Smith, Elder & Co., *T*", "Smith, Elder & Co., *T*", "Smith, Elder & Co. *T*."]
+  expect wordings(Source { authors: "Martin Luther King, Jr.,", title: "T" }, "")[0]
+    == "Martin Luther King, Jr., *T*"
+}
