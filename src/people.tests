@@ -92,6 +92,12 @@ test "every wording names a book's authors first, or else its editors" (people: 
     == ["“T,” in B, ed. {full}", "“T”", "“T.” In B, edited by {ended(series(names))}"]
 }
 
+test "any name that ends in a comma is printed whole" (first: Person, others: List<(Gap, Person)>) {
+  name = first.typed() + others.map(((gap, person)) => "{gap.typed}{person.typed()}").join("")
+  expect wordings(Source { authors: "{name},", title: "T" })
+    == ["{name}, T", "{name}, T", "{ended(name)} T."]
+}
+
 type Title = alder | beech
 type Book { people: People, are_editors: Bool, title: Title }
 
