@@ -27,9 +27,15 @@ pub data Source {
 
 pub data Name { surname: Text, given: Text = "", suffix: Text = "" }
 
+const name_separators = ascii_set(", ")
+
 // Reads "Hill, Christopher" or "Christopher Hill". A name that ends in a comma, such as
 // "Bank of England,", is all surname.
 fn parse_plain_name(typed: Str) -> Name {
+  if typed.ends_with(",") {
+    return Name { surname: typed.trim_end_chars(name_separators) }
+  }
+
   if typed.cut(',') is (surname, some(given)) {
     return Name { surname: surname.trim(), given: given.trim() }
   }
