@@ -1,9 +1,7 @@
 # Notes
 
 ## Open questions about the spec
-- **Which citation style?** The spec names none. This is Chicago's notes and bibliography, which history departments usually ask for.
-- **An immediate repeat that gives no pages** becomes a bare "Ibid.", as the spec says, though a reader may take that to mean the previous note's pages.
-- **Is the list of sources shared between essays?** Here each essay keeps its own, in its file.
+None.
 
 ## Rules that must always hold
 1. My notes run from 1 upward in reading order, with no gaps.

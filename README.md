@@ -9,6 +9,8 @@ A terminal editor for essays. A note travels with its marker, the notes renumber
 
 In that example, press Ctrl-D to move the first paragraph down, and watch note 5 become "Ibid."
 
+An immediate repeat with no pages is a bare "Ibid.", and a reader will take that to mean the previous note's pages. If you mean others, give them.
+
 | Key | What it does |
 |-|-|
 | Ctrl-N | Adds a note at the cursor. Write it in the lower pane, and press Enter to go back |
@@ -23,7 +25,7 @@ In that example, press Ctrl-D to move the first paragraph down, and watch note 5
 | Ctrl-G | Lists the shortcuts |
 | Ctrl-Q | Quits |
 
-The essay and its sources are saved in the one file, as JSON, every second and at the end. An export replaces two files beside it, each with numbered notes and a bibliography of the sources cited: FILE.txt is plain text, and FILE.rtf has italics and real footnotes, for a word processor.
+Each essay keeps its own sources. The essay and its sources are saved in the one file, as JSON, every second and at the end. An export replaces two files beside it, each with numbered notes and a bibliography of the sources cited: FILE.txt is plain text, and FILE.rtf has italics and real footnotes, for a word processor.
 
 Type authors as `Christopher Hill` or `de Vries, Jan`, with a `;` between them, and editors the same way. A name can end in Jr. or Sr., as in `Martin Luther King Jr.`, `Martin Luther King, Jr.` or `King, Martin Luther, Jr.` No other word is a suffix. End a name with a comma to keep it whole, as in `Bank of England,` or `George III,`. For an edited collection, fill in a book's Editors and leave Authors blank.
 
@@ -37,6 +39,7 @@ Type authors as `Christopher Hill` or `de Vries, Jan`, with a `;` between them, 
 
 ## What's only tested
 - Turning those lists and choices into words, on the screen and in the exports, and the bibliography's order. The plain text is compared with a simple model after random rearrangements. The RTF is checked as text, and hasn't been opened in a word processor.
+- Reading names and their suffixes, putting editors in place of authors, and searching the sources. These are compared with a simple model, on random people whose names are typed in each way.
 - Where a moved paragraph lands, Ctrl-K and pasting what it cut, copying, editing inside a note, undo, and the keys.
 - Saving, including kills, power cuts, a full disk and two windows at once.
 - A thesis of 100,000 words and 3,000 notes, where a key takes about 15 ms.
