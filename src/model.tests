@@ -1,0 +1,140 @@
+// A plain model of an essay, which is written from the spec alone and shares no code with the
+// program. src/app.tests gives it and the app the same keys.
+import ./sources { Source }
+
+pub const works: List<Source> = [
+  Source { authors: "A Ash", title: "Alder: One" },
+  Source { authors: "B Birch", title: "Beech: Two" },
+  Source { authors: "C Cole", title: "Cedar: Three" },
+]
+
+pub table Work | full: Str              | short: Str     | entry: Str {
+  ash          | "A Ash, Alder: One"    | "Ash, Alder"   | "Ash, A. Alder: One."
+  birch        | "B Birch, Beech: Two"  | "Birch, Beech" | "Birch, B. Beech: Two."
+  cole         | "C Cole, Cedar: Three" | "Cole, Cedar"  | "Cole, C. Cedar: Three."
+}
+
+// There are few, so that citations often give the same ones.
+pub table Pages | typed: Str {
+  whole         | ""
+  one           | "7"
+  several       | "7–9"
+}
+
+pub data Cite { work: Work, pages: Pages = :whole }
+
+pub type NoteToken = letter(Char) | cite(Cite)
+pub type Token = letter(Char) | note(List<NoteToken>)
+
+fn is_break(token: Token) -> Bool { token is :letter('\n') }
+
+fn is_blank(paragraph: [Token]) -> Bool { paragraph.all(token => token is :letter(' ')) }
+
+pub data Model { tokens: List<Token> = [] }
+
+pub fn Model.replace(edit self, from: Size, to: Size, tokens: [Token]) {
+  @tokens = @tokens[..from] + tokens + @tokens[to..]
+}
+
+pub fn Model.add_to_note(edit self, marker: Size, token: NoteToken) {
+  @replace(marker, marker + 1, [:note(@note_at(marker) + [token])])
+}
+
+pub fn Model.note_at(self, marker: Size) -> List<NoteToken> {
+  :note(note) = @tokens[marker] else panic("that isn't a marker")
+  note
+}
+
+pub fn Model.markers(self) -> List<Int> {
+  List.filled_by(@tokens.size, at => Int(at)).filter(at => @tokens[at] is :note(_))
+}
+
+fn Model.paragraphs(self) -> List<List<Token>> {
+  @tokens.split_where(is_break).map(paragraph => copy paragraph)
+}
+
+fn Model.set_paragraphs(edit self, paragraphs: [List<Token>]) {
+  @replace(0, @tokens.size, paragraphs.join([Token.letter('\n')]))
+}
+
+pub fn Model.move_paragraph(edit self, at: Size, is_up: Bool) {
+  var paragraphs = @paragraphs()
+  own = @tokens[..at].count(is_break)
+  filled =
+    List.filled_by(paragraphs.size, index => index).filter(index => not is_blank(paragraphs[index]))
+  rank = filled.find(own) else return
+  paragraphs.swap(own, filled.get(if is_up { rank - 1 } else { rank + 1 }) else return)
+  @set_paragraphs(paragraphs)
+}
+
+// `recent` has the citations of the previous note, and those of this one so far.
+fn wording(cite: Cite, is_first: Bool, recent: [Cite], before: Str) -> Text {
+  pages = if cite.pages is :whole { "" } else { ", {cite.pages.typed}" }
+  if is_first { return "{cite.work.full}{pages}" }
+  if recent.is_empty() or recent.any(other => other.work != cite.work) {
+    return "{cite.work.short}{pages}"
+  }
+
+  starts_sentence =
+    before.is_blank() or before.trim().ends_with("!") or before.trim().ends_with(".")
+  ibid = if starts_sentence { "Ibid." } else { "ibid." }
+  if recent.all(other => other == cite) { ibid } else { "{ibid}{pages}" }
+}
+
+// Returns each note with its number.
+pub fn Model.notes(self) -> List<Text> {
+  var lines = List<Text>(), mentioned = List<Work>(), previous = List<Cite>()
+  for marker in @markers() {
+    var line = "", cites = List<Cite>(), follows_cite = false, ends_in_cite = false
+    for token in @note_at(marker) {
+      match token {
+        :letter(c) => line.push_char(c)
+        :cite(cite) => {
+          if follows_cite { line.add("; ") }
+          recent = if previous.is_empty() { List<Cite>() } else { previous + cites }
+          line.add(wording(cite, not mentioned.has(cite.work), recent, line))
+          mentioned.push(cite.work)
+          cites.push(cite)
+        }
+      }
+
+      follows_cite = token is :cite(_)
+      if token is not :letter(' ') { ends_in_cite = follows_cite }
+    }
+
+    stop = if ends_in_cite and not line.trim_end().ends_with(".") { "." } else { "" }
+    lines.push("{lines.size + 1}. {line}".trim_end() + stop)
+    previous = cites
+  }
+
+  lines
+}
+
+// Returns the essay with a number for each marker.
+pub fn Model.text(self) -> Text {
+  var text = "", number = 0
+  for token in @tokens {
+    match token {
+      :letter(c) => text.push_char(c)
+      :note(_) => {
+        number += 1
+        text.add("[{number}]")
+      }
+    }
+  }
+
+  text
+}
+
+fn Model.cites(self, work: Work) -> Bool {
+  @markers().any(at => @note_at(at).any(token => token is :cite(cite) and cite.work == work))
+}
+
+// Returns the lines of an export that aren't empty.
+pub fn Model.export(self) -> List<Text> {
+  var lines = @text().lines().filter(line => not line.is_blank()).map(line => copy line)
+  if not @markers().is_empty() { lines.append(["Notes"] + @notes()) }
+  entries = Work.all.filter(work => @cites(work)).map(work => copy work.entry)
+  if not entries.is_empty() { lines.append(["Bibliography"] + entries) }
+  lines
+}
