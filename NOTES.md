@@ -24,7 +24,7 @@ None.
 - People file by surname, then given names, then suffix: none, Jr., Sr.
 - A search of the sources finds any of them by its editors, as by its authors.
 - A source needs only a title. One that's cited can't be removed, and a removed one is listed again while an undo or a paste has a note citing it.
-- Undo doesn't cover the list of sources, so removing one asks first. The undo history and the clipboard end with the program.
+- Typing is undone a word at a time. Undo doesn't cover the list of sources, so removing one asks first. The undo history and the clipboard end with the program.
 - Deleting a marker deletes its note, and says so. Copying one makes a separate note.
 - Enter starts a paragraph. Blank lines aren't exported, and a paragraph that moves skips them.
 - A paragraph that was cut whole is pasted above the cursor's paragraph if the cursor is at its start, and otherwise below.

@@ -19,11 +19,17 @@ type Step =
   | move(from: u8, size: u8, to: u8)
   | duplicate(from: u8, size: u8, to: u8)
   | move_paragraph(at: u8, is_up: Bool)
+  | cut_paragraph(at: u8)
+  | paste(at: u8)
+  | undo(times: Times)
+  | redo(times: Times)
+
+type Times = Int where 1 <= it <= 6
 
 // The letters differ, so that a marker can't leave its words unnoticed.
 const letters = "abcdefgh".char_list()
 
-type Trial { app: App, model: Model = Model {} }
+type Trial { app: App, model: Model = Model() }
 
 fn Trial.press(edit self, key: Key, mods: Mods = :plain) {
   _ = @app.handle(:key(key, mods), Geometry(80, 24))
@@ -51,13 +57,13 @@ fn Trial.open_note(edit self, choice: u8) -> Size? {
 fn Trial.write(edit self, choice: u8, c: Char) {
   at = @go_to(choice)
   @press(if c == '\n' { :enter } else { :char(c) })
-  @model.replace(at, at, [:letter(c)])
+  @model.write(at, c)
 }
 
 fn Trial.write_in_note(edit self, marker: Size, text: Str) {
   for c in text.chars {
     @press(:char(c))
-    @model.add_to_note(marker, :letter(c))
+    @model.write_in_note(marker, c)
   }
 }
 
@@ -111,19 +117,36 @@ fn Trial.take_step(edit self, step: Step, name: Int) {
     }
     :move(choice, size, to) | :duplicate(choice, size, to) => {
       from = @go_to(choice)
-      piece = copy @model.tokens[from..].first_items(Int(size) % 6 + 1)
-      if piece.is_empty() { return }
-      for _ in piece { @press(:right, :shift) }
+      end = min(from + Int(size) % 6 + 1, @model.tokens.size)
+      if from == end { return }
+      for _ in from..end { @press(:right, :shift) }
       @press(:char(if step is :move(_, _, _) { 'x' } else { 'c' }), :ctrl)
-      if step is :move(_, _, _) { @model.replace(from, from + piece.size, []) }
-      at = @go_to(to)
-      @press(:char('v'), :ctrl)
-      @model.replace(at, at, piece)
+      @model.copy_piece(from, end)
+      if step is :move(_, _, _) { @model.replace(from, end, []) }
+      @take_step(:paste(to), name)
     }
     :move_paragraph(choice, is_up) => {
       at = @go_to(choice)
       @press(if is_up { :up } else { :down }, :alt)
       @model.move_paragraph(at, is_up)
+    }
+    :cut_paragraph(choice) => {
+      at = @go_to(choice)
+      @press(:char('k'), :ctrl)
+      @model.cut_paragraph(at)
+    }
+    :paste(choice) => {
+      at = @go_to(choice)
+      @press(:char('v'), :ctrl)
+      @model.paste(at)
+    }
+    :undo(times) => for _ in 0..times {
+      @press(:char('z'), :ctrl)
+      @model.undo()
+    }
+    :redo(times) => for _ in 0..times {
+      @press(:char('y'), :ctrl)
+      @model.redo()
     }
   }
 }
@@ -141,10 +164,28 @@ const opening: List<Step> = [
   :annotate(5, [Cite { work: :cole }]),
 ]
 
-test "however an essay is rearranged, its export follows the rules" (steps: List<Step>) {
+// An export leaves out blank lines, so the essay itself is compared too.
+fn Trial.check(self) {
+  paper = @app.desk.editor.paper
+  expect paper.body.map(cell => if cell is :letter(c) { c } else { '*' })
+    == @model.tokens.map(token => if token is :letter(c) { c } else { '*' })
+  expect filled_lines(export.plain_text(paper)) == @model.export()
+}
+
+fn run_steps(steps: [Step]) {
   var trial = Trial { app: App(sample_essay("", model.works)) }
   for name, step in opening + steps {
     trial.take_step(step, name)
-    expect filled_lines(export.plain_text(trial.app.desk.editor.paper)) == trial.model.export()
+    trial.check()
   }
+}
+
+test "however an essay is rearranged, its export follows the rules" (steps: List<Step>) {
+  run_steps(steps)
+}
+
+// Drawn steps seldom line up like this. The second cut may take a blank line.
+test "any paragraph can be cut, pasted anywhere, and brought back by undo" {
+  cuts: List<Step> = [:split(1), :cut_paragraph(u8(each(0..8))), :cut_paragraph(2)]
+  run_steps(cuts + [:paste(u8(each(0..6))), :undo(3), :redo(2), :paste(0), :redo(1), :undo(2)])
 }

@@ -30,10 +30,56 @@ fn is_break(token: Token) -> Bool { token is :letter('\n') }
 
 fn is_blank(paragraph: [Token]) -> Bool { paragraph.all(token => token is :letter(' ')) }
 
-pub data Model { tokens: List<Token> = [] }
+type Clipboard = empty | piece(List<Token>) | paragraph(List<Token>)
+
+type Cursor = in_essay(at: Size) | end_of_note(marker: Size)
+
+// Undo and redo keep whole copies of the essay.
+pub type Model {
+  pub readonly tokens: List<Token> = [],
+  clipboard: Clipboard = :empty,
+  past: List<List<Token>> = [],
+  future: List<List<Token>> = [],
+  // Where the last edit left the cursor, if it was a typed character.
+  typed_to: Cursor? = none,
+}
+
+pub fn Model.new() -> Model { Model {} }
 
 pub fn Model.replace(edit self, from: Size, to: Size, tokens: [Token]) {
+  @past.push(@tokens)
   @tokens = @tokens[..from] + tokens + @tokens[to..]
+  @future.clear()
+  @typed_to = none
+}
+
+pub fn Model.undo(edit self) {
+  earlier = @past.pop() else return
+  @future.push(replace(edit @tokens, earlier))
+}
+
+pub fn Model.redo(edit self) {
+  later = @future.pop() else return
+  @past.push(replace(edit @tokens, later))
+}
+
+// Typing is undone a word at a time.
+fn Model.continues_word(self, cursor: Cursor, c: Char) -> Bool {
+  @typed_to == cursor and @future.is_empty() and c is not ' ' | '\n'
+}
+
+pub fn Model.write(edit self, at: Size, c: Char) {
+  continues_word = @continues_word(:in_essay(at), c)
+  @replace(at, at, [:letter(c)])
+  if continues_word { _ = @past.pop() }
+  @typed_to = :in_essay(at + 1)
+}
+
+pub fn Model.write_in_note(edit self, marker: Size, c: Char) {
+  continues_word = @continues_word(:end_of_note(marker), c)
+  @add_to_note(marker, :letter(c))
+  if continues_word { _ = @past.pop() }
+  @typed_to = :end_of_note(marker)
 }
 
 pub fn Model.add_to_note(edit self, marker: Size, token: NoteToken) {
@@ -65,6 +111,32 @@ pub fn Model.move_paragraph(edit self, at: Size, is_up: Bool) {
   rank = filled.find(own) else return
   paragraphs.swap(own, filled.get(if is_up { rank - 1 } else { rank + 1 }) else return)
   @set_paragraphs(paragraphs)
+}
+
+pub fn Model.copy_piece(edit self, from: Size, to: Size) {
+  @clipboard = :piece(copy @tokens[from..to])
+}
+
+pub fn Model.cut_paragraph(edit self, at: Size) {
+  if @tokens.is_empty() { return }
+  var paragraphs = @paragraphs()
+  own = @tokens[..at].count(is_break)
+  if not is_blank(paragraphs[own]) { @clipboard = :paragraph(paragraphs[own]) }
+  paragraphs.remove(own)
+  @set_paragraphs(paragraphs)
+}
+
+pub fn Model.paste(edit self, at: Size) {
+  match copy @clipboard {
+    :empty => {}
+    :piece(tokens) => @replace(at, at, tokens)
+    :paragraph(tokens) => {
+      var paragraphs = @paragraphs()
+      own = @tokens[..at].count(is_break)
+      paragraphs.insert(if at == 0 or is_break(@tokens[at - 1]) { own } else { own + 1 }, tokens)
+      @set_paragraphs(paragraphs)
+    }
+  }
 }
 
 // `recent` has the citations of the previous note, and those of this one so far.
