@@ -1,9 +1,10 @@
 // Checks the rules from end to end. Keys go to the app and to the plain model in src/model.tests,
-// and the export has to be what the model says.
+// and the exports have to be what the model says.
 import extra/tui { Key, Mods }
 import ./essay { Citation }
 import ./export
 import ./model { Cite, Model }
+import ./rtf_reader { read_rtf }
 import ./samples { sample_essay }
 
 // Each `at` chooses a position in the essay, and each `note` one of its notes.
@@ -26,8 +27,8 @@ type Step =
 
 type Times = Int where 1 <= it <= 6
 
-// The letters differ, so that a marker can't leave its words unnoticed.
-const letters = "abcdefgh".char_list()
+// The letters differ, so that a marker can't leave its words unnoticed. RTF has to escape some.
+const letters = `abcd{}\é😀`.char_list()
 
 type Trial { app: App, model: Model = Model() }
 
@@ -151,8 +152,23 @@ fn Trial.take_step(edit self, step: Step, name: Int) {
   }
 }
 
-fn filled_lines(text: Str) -> List<Text> {
-  text.lines().filter(line => line != "").map(line => copy line)
+fn Trial.check_plain_text(self) {
+  notes = @model.notes()
+  heading: List<Text> = if notes.is_empty() { [] } else { ["Notes"] }
+  expected = @model.printed_paragraphs() + heading + notes + @model.bibliography()
+  exported = export.plain_text(@app.desk.editor.paper)
+  expect exported.lines().filter(line => line != "").join("\n")
+    == expected.join("\n").replace("_", "")
+}
+
+fn Trial.check_rich_text(self) {
+  document = read_rtf(export.rich_text(@app.desk.editor.paper))
+
+  // Markers that touch have a raised comma between them.
+  paragraphs = @model.printed_paragraphs().map(paragraph => paragraph.replace("][", "][,]["))
+  expect document.paragraphs == paragraphs + @model.bibliography()
+  notes = document.footnotes.map(note => "{note.replace("[", "").replace("]", ".").trim_end()}")
+  expect notes == @model.notes()
 }
 
 const opening: List<Step> = [
@@ -166,10 +182,10 @@ const opening: List<Step> = [
 
 // An export leaves out blank lines, so the essay itself is compared too.
 fn Trial.check(self) {
-  paper = @app.desk.editor.paper
-  expect paper.body.map(cell => if cell is :letter(c) { c } else { '*' })
+  expect @app.desk.editor.paper.body.map(cell => if cell is :letter(c) { c } else { '*' })
     == @model.tokens.map(token => if token is :letter(c) { c } else { '*' })
-  expect filled_lines(export.plain_text(paper)) == @model.export()
+  @check_plain_text()
+  @check_rich_text()
 }
 
 fn run_steps(steps: [Step]) {
@@ -180,7 +196,7 @@ fn run_steps(steps: [Step]) {
   }
 }
 
-test "however an essay is rearranged, its export follows the rules" (steps: List<Step>) {
+test "however an essay is rearranged, its exports follow the rules" (steps: List<Step>) {
   run_steps(steps)
 }
 

@@ -1,3 +1,4 @@
+import ./rtf_reader { read_rtf }
 import ./samples { sample_essay }
 import ./sources { Source }
 
@@ -44,6 +45,16 @@ test "rich text has real footnotes and italic titles" {
 
 test "nothing that's typed can act as an RTF command" {
   expect rtf_escaped(`{\b} é😀`) == `\{\\b\} \u233?\u-10179?\u-8704?`
+}
+
+test "whatever is typed in the essay, a note or a source reads back from the RTF" (typed: Text) {
+  // Brackets belong to the notation, and underscores to the reader.
+  text = "a{prose.clean_line(typed)}z".split_in(ascii_set("[]<>_")).join("-")
+  source = Source { title: text, date: text }
+  document = read_rtf(rich_text(sample_essay("{text}[{text} <a{text}>]", [source])))
+  expect document.paragraphs[0] == "{text}[1]"
+  expect document.footnotes == ["[1] {text} _{text}_ ({text}), {text}."]
+  expect document.paragraphs[1..] == ["Bibliography", "_{text}_. {text}."]
 }
 
 // Returns the notes and the bibliography of the plain text, without their headings.

@@ -8,10 +8,11 @@ pub const works: List<Source> = [
   Source { authors: "C Cole", title: "Cedar: Three" },
 ]
 
-pub table Work | full: Str              | short: Str     | entry: Str {
-  ash          | "A Ash, Alder: One"    | "Ash, Alder"   | "Ash, A. Alder: One."
-  birch        | "B Birch, Beech: Two"  | "Birch, Beech" | "Birch, B. Beech: Two."
-  cole         | "C Cole, Cedar: Three" | "Cole, Cedar"  | "Cole, C. Cedar: Three."
+// Italics are between underscores.
+pub table Work | full: Str                | short: Str       | entry: Str {
+  ash          | "A Ash, _Alder: One_"    | "Ash, _Alder_"   | "Ash, A. _Alder: One_."
+  birch        | "B Birch, _Beech: Two_"  | "Birch, _Beech_" | "Birch, B. _Beech: Two_."
+  cole         | "C Cole, _Cedar: Three_" | "Cole, _Cedar_"  | "Cole, C. _Cedar: Three_."
 }
 
 // There are few, so that citations often give the same ones.
@@ -198,15 +199,16 @@ pub fn Model.text(self) -> Text {
   text
 }
 
+pub fn Model.printed_paragraphs(self) -> List<Text> {
+  @text().lines().filter(line => not line.is_blank()).map(line => copy line)
+}
+
 fn Model.cites(self, work: Work) -> Bool {
   @markers().any(at => @note_at(at).any(token => token is :cite(cite) and cite.work == work))
 }
 
-// Returns the lines of an export that aren't empty.
-pub fn Model.export(self) -> List<Text> {
-  var lines = @text().lines().filter(line => not line.is_blank()).map(line => copy line)
-  if not @markers().is_empty() { lines.append(["Notes"] + @notes()) }
+// Returns the heading and the entries, or nothing if no source is cited.
+pub fn Model.bibliography(self) -> List<Text> {
   entries = Work.all.filter(work => @cites(work)).map(work => copy work.entry)
-  if not entries.is_empty() { lines.append(["Bibliography"] + entries) }
-  lines
+  if entries.is_empty() { entries } else { ["Bibliography"] + entries }
 }
