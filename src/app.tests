@@ -1,6 +1,6 @@
 // Checks the rules from end to end. Keys go to the app and to the plain model in src/model.tests,
-// and the exports have to be what the model says.
-import extra/tui { Key, Mods }
+// and the screen and the exports have to be what the model says.
+import extra/tui { Frame, Key, Mods }
 import ./essay { Citation }
 import ./export
 import ./model { Cite, Model }
@@ -180,6 +180,32 @@ const opening: List<Step> = [
   :annotate(5, [Cite { work: :cole }]),
 ]
 
+// Where the rows wrap has tests of its own.
+fn without_spaces(rows: [Text]) -> Text { rows.join("").replace(" ", "").replace("__", "") }
+
+fn rows_with_italics(frame: Frame) -> List<Text> {
+  frame.runs().map(
+    runs => runs.map(run => if run.style.italic { "_{run.text}_" } else { copy run.text }).join("")
+  )
+}
+
+// The screen is tall enough for all of the essay and its notes.
+fn Trial.check_screen(self) {
+  notes = @model.notes()
+  essay_lines = @model.text().split('\n').map(line => copy line)
+  var frame = Frame.new((80, 3 * (notes + essay_lines).sum(line => line.size / 40 + 1)))
+
+  // An open note doesn't have its last full stop yet.
+  var editor = copy @app.desk.editor, top: Size = 0
+  editor.close_note()
+  panes.draw(edit frame, editor, edit top)
+
+  [upper, lower] = rows_with_italics(frame).split_where(row => row.contains("─ Notes ─"))[..]
+    else panic("there are two panes")
+  expect without_spaces(upper) == without_spaces(essay_lines)
+  expect without_spaces(lower) == without_spaces(notes)
+}
+
 // An export leaves out blank lines, so the essay itself is compared too.
 fn Trial.check(self) {
   expect @app.desk.editor.paper.body.map(cell => if cell is :letter(c) { c } else { '*' })
@@ -194,9 +220,14 @@ fn run_steps(steps: [Step]) {
     trial.take_step(step, name)
     trial.check()
   }
+
+  // Drawing is slow, and only depends on the essay as it is now.
+  trial.check_screen()
 }
 
-test "however an essay is rearranged, its exports follow the rules" (steps: List<Step>) {
+test "however an essay is rearranged, the screen and the exports follow the rules" (
+  steps: List<Step>,
+) {
   run_steps(steps)
 }
 

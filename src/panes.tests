@@ -43,6 +43,42 @@ test "the essay scrolls only as far as it must, and the notes follow it" {
   expect lines(drawn(editor, edit top))[6..] == ["5. n4", "6. n5", "7. n6"]
 }
 
+type NoteCount = Int where 0 <= it <= 3
+
+test "wherever the essay is scrolled, the lower pane lists the notes whose markers are in sight" (
+  note_counts: List<NoteCount>,
+  cursors: List<u8>,
+) {
+  // Each paragraph and each note takes one row, and a note has its number in its words.
+  var paragraphs = List<Text>(), total = 0
+  for count in [NoteCount(1), 0, 3, 2, 0, 0, 1][..] + note_counts {
+    paragraphs.push("p" + List.filled_by(count, n => "[n{total + n + 1}]").join(""))
+    total += count
+  }
+
+  var editor = Editor(sample_essay(paragraphs.join("\n"))), top: Size = 0
+  for cursor in cursors.first_items(20) {
+    editor.move_to(Int(cursor) % (editor.paper.body.size + 1), selects: false)
+    is_open = cursor > 127 and editor.current_marker() is not none
+    if is_open { editor.open_note() }
+    screen = lines(drawn(editor, edit top))
+    markers = screen[..5].join("").split_in(ascii_set("p[]")).filter(number => number != "")
+    in_sight = markers.map(number => "{number}. n{number}")
+    listed = screen[6..].filter(line => line != "")
+
+    // If there are too many for the pane, it has a run of them that includes the current one.
+    expect listed.size == min(in_sight.size, 3)
+    expect in_sight.join("|").contains(listed.join("|"))
+    if editor.current_marker() is some(marker) {
+      number = editor.paper.body[..=marker].count(essay.is_marker)
+      expect listed.has("{number}. n{number}")
+      expect screen[5].contains(if is_open { " Note {number} of {total} " } else { " Notes " })
+    }
+
+    editor.close_note()
+  }
+}
+
 test "a note that's taller than its pane scrolls to the cursor" {
   var editor = Editor(sample_essay("A[First {"word ".repeat(40)}last]")), top: Size = 0
   expect lines(drawn(editor, edit top))[6].starts_with("1. First")
