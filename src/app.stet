@@ -50,7 +50,6 @@ fn App.run(edit self, shortcut: Shortcut) -> Request? {
 fn loss_message(shortcut: Shortcut?, lost: Int) -> Text {
   notes = lost.with_noun("note", "notes")
   match shortcut {
-    some(:undo | :redo) => ""
     some(:cut | :cut_paragraph) => "Cut, with {notes}. Ctrl-V pastes."
     else => "Deleted {notes}. Ctrl-Z undoes that."
   }
@@ -59,7 +58,7 @@ fn loss_message(shortcut: Shortcut?, lost: Int) -> Text {
 pub fn App.handle(edit self, event: Event, geometry: Geometry) -> Request? {
   @message = ""
   goal_column = @desk.goal_column.take()
-  notes_before = @desk.note_count()
+  removed_before = @desk.editor.notes_removed
   shortcut = keys.shortcut_for(event)
   {
     if shortcut is some(chosen) {
@@ -73,7 +72,7 @@ pub fn App.handle(edit self, event: Event, geometry: Geometry) -> Request? {
     @message = refusal.message
   }
 
-  lost = notes_before - @desk.note_count()
+  lost = @desk.editor.notes_removed - removed_before
   if lost > 0 { @message = loss_message(shortcut, lost) }
   none
 }

@@ -27,6 +27,8 @@ pub type Editor {
   clipboard: Frozen<Clipboard>,
   // Whether the last edit was a typed character.
   was_typing: Bool = false,
+  // How many notes have been deleted or cut so far. Undo and redo don't change it.
+  pub readonly notes_removed: Int = 0,
 }
 
 pub fn Editor.new(take paper: Essay) -> Editor {
@@ -110,6 +112,7 @@ fn Editor.replace_in_essay(
   take cells: List<BodyCell>,
   extends_last: Bool = false,
 ) {
+  @notes_removed += @paper.body[range.from..range.to].count(essay.is_marker)
   after: Place = :in_essay(Selection.at(range.from + cells.size))
   @splice(range, cells, after, extends_last)
 }

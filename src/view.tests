@@ -68,6 +68,24 @@ test "the student is told when a note is deleted, or a key is refused" {
   expect not student.press("x").contains("This paragraph")
 }
 
+test "the student is told of each note that a paste replaces, even if it brings others" {
+  var student = Student("A[x]\nB[y]\nC[z][w]")
+  student.press("{end}{ctrl('c')}")
+  expect student.press("{down}{home}{shift_end}{ctrl('v')}").contains("Deleted 1 note.")
+  expect student.press("{down}{home}{shift_end}{ctrl('v')}").contains("Deleted 2 notes.")
+  expect student.notation() == "A[x]\n[x]\n[x]"
+}
+
+test "a note that's moved, edited or undone isn't called deleted" {
+  var student = Student("A[x]\nB")
+  for keys in [ctrl('d'), "\t\x7f", "\r{ctrl('n')}", ctrl('z')] {
+    expect not student.press(keys).contains("Deleted")
+  }
+
+  expect student.notation() == "B\nA[]"
+  expect student.press(ctrl('k')).contains("Cut, with 1 note.")
+}
+
 test "Up and Down keep to a column, past a short line" {
   var student = Student("abcdef\nab\nabcdef")
   student.press("{right.repeat(4)}{down}{down}|{up}{up}^{up}<{page_down}{page_down}>")
