@@ -74,9 +74,26 @@ pub fn EssayFile.save(edit self, paper: Essay) {
 
 // The exports' names begin with the essay's whole name, so they can't be the essay itself, or a
 // draft that the student began in a word processor.
-pub fn write_exports(path: Path, paper: Essay) {
+fn write_exports(path: Path, paper: Essay) {
   io.save("{path}.txt", export.plain_text(paper))
   io.save("{path}.rtf", export.rich_text(paper))
+}
+
+fn EssayFile.is_changed_elsewhere(self) -> Bool {
+  found = io.read(@path) catch io.Error { reason: :missing, .. } { return false }
+  not @our_contents.any(known => known.value == found)
+}
+
+// The exports beside a file that someone else has changed are theirs. A save can't be relied on to
+// notice that, since it may have failed or had nothing to write.
+pub fn EssayFile.export(edit self, paper: Essay) {
+  if @is_changed_elsewhere() {
+    contents = Frozen.of(file_format.encode(paper).into_bytes())
+    @start_copy(contents)
+    (@saved, @our_contents) = (paper, [contents])
+  }
+
+  write_exports(@path, paper)
 }
 
 // Exports the essay that's saved at `path`, which has to exist.

@@ -27,6 +27,25 @@ test "a window never saves over what another has saved" {
   expect second.is_copy and not first.is_copy
 }
 
+test "whatever fails, a window never exports over what another has exported" {
+  var first = open("e").0
+  first.save(sample_essay("first"))
+  var second = open("e").0
+  second.save(sample_essay("second"))
+  second.export(sample_essay("second"))
+
+  paper = sample_essay(each("first", "first, edited"))
+  simulate(() => {
+    first.save(paper) catch _ {}
+    first.export(paper) catch _ {}
+  })
+
+  expect io.read_text("e.txt") == "second\n" and on_disk("e") == "second"
+  first.export(paper)
+  expect first.is_copy and open(first.path).1 == paper
+  expect io.read_text("{first.path}.txt") == export.plain_text(paper)
+}
+
 test "a file that was deleted meanwhile is made again" {
   var file = open("e").0
   file.save(sample_essay("A"))

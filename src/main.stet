@@ -59,9 +59,8 @@ fn State.file_status(self) -> FileStatus {
 }
 
 fn State.export(edit self) {
-  // Saving first finds out whether the exports belong beside a copy.
   @save()
-  essay_file.write_exports(@file.path, @app.desk.editor.paper) catch e {
+  @file.export(@app.desk.editor.paper) catch e {
     @app.message = "Can't export: {e}"
     return
   }

@@ -123,6 +123,17 @@ test "Ctrl-E and --export write the same files" with scenarios {
   })
 }
 
+test "a window with nothing new to save doesn't export over another's work" with scenarios {
+  saved_essay = `{"paragraphs":[[{"text":"Old"}]],"sources":[]}`
+  scenarios.run(main, autostart: false, files: [("my.essay", saved_essay)], () => {
+    (idle, busy) = (open_window(), open_window())
+    press(busy, "New \x05", "Exported to my.essay.txt")
+    press(idle, "\x05", "Exported to")
+    expect read_file("my.essay.txt") == "New Old\n" and saved() == "New Old"
+    expect read_file("my.essay.copy.txt") == "Old\n" and saved("my.essay.copy") == "Old"
+  })
+}
+
 test "a saved essay's editors and suffixes are read from the names as they were typed"
     with scenarios {
   saved_essay = `{"paragraphs":[[{"note":[{"cite":{"source":0}}]}]],`
