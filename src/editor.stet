@@ -1,9 +1,9 @@
 // What the student can do to an essay. This module knows nothing about the screen or the keys.
-part rearranging
+part rearranging, proofs/rearranging
 
 import ./essay { BodyCell, Citation, Essay, Note, NoteCell }
 import ./history { History, Place, Selection, Splice, Step }
-import ./prose { Cell, Motion, Range }
+import ./prose { Cell, Motion, Range, has_only_spaces, is_paragraph }
 import ./sources { Source, SourceId }
 
 pub table Refusal   | message: Str {

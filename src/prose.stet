@@ -51,10 +51,25 @@ pub fn leading_text<T>(cells: [Cell<T>]) -> Text {
   text
 }
 
+// Whether a range runs from one line break to the next, or to an end of the prose.
+pub spec fn is_paragraph<T>(cells: [Cell<T>], range: Range) -> Bool {
+  range.to <= cells.size
+    and (range.from == 0 or cells[range.from - 1] is :letter('\n'))
+    and (range.to == cells.size or cells[range.to] is :letter('\n'))
+    and every at in range.from..range.to { cells[at] is not :letter('\n') }
+}
+
+pub spec fn has_only_spaces<T>(cells: [Cell<T>], from: Int, to: Int) -> Bool {
+  every at in from..to {
+    0 <= at < cells.size and cells[at] is :letter(c) and c.is_space()
+  }
+}
+
 // Returns the paragraph around a position, without its line break.
 pub fn paragraph_at<T>(cells: [Cell<T>], at: Size) -> Range {
   require at <= cells.size
   claim result.from <= at <= result.to <= cells.size
+  claim is_paragraph(cells, result)
 
   var from = at, to = at
   while from > 0 and not is_break(cells[from - 1]) { from -= 1 }

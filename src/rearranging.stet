@@ -108,19 +108,75 @@ pub fn Editor.paste(edit self) {
   }
 }
 
+// Two paragraphs that aren't blank, with only line breaks and blank lines between them.
+spec fn are_neighbors(body: [BodyCell], upper: Range, lower: Range) -> Bool {
+  is_paragraph(body, upper)
+    and is_paragraph(body, lower)
+    and upper.to < lower.from
+    and not has_only_spaces(body, upper.from, upper.to)
+    and not has_only_spaces(body, lower.from, lower.to)
+    and has_only_spaces(body, upper.to, lower.from)
+}
+
+// Each paragraph stays in one piece, so its markers stay with their words.
+spec fn is_swap(before: [BodyCell], after: [BodyCell], upper: Range, lower: Range) -> Bool {
+  are_neighbors(before, upper, lower)
+    and after
+      == before[..upper.from]
+        + before[lower.from..lower.to]
+        + before[upper.to..lower.from]
+        + before[upper.from..upper.to]
+        + before[lower.to..]
+}
+
+spec fn has_paragraph(body: [BodyCell], cells: [BodyCell]) -> Bool {
+  any range: Range {
+    is_paragraph(body, range) and body[range.from..range.to] == cells
+  }
+}
+
+// The harm: no paragraph is broken up or run into another, so no marker leaves its words.
+spec fn keeps_paragraphs(before: [BodyCell], after: [BodyCell]) -> Bool {
+  every range: Range {
+    if is_paragraph(before, range) { has_paragraph(after, before[range.from..range.to]) }
+  }
+}
+
 // Swaps two paragraphs, leaving the line breaks and blank lines between them where they are.
 fn Editor.swap_paragraphs(edit self, upper: Range, lower: Range, cursor: Size) {
-  require upper.to <= lower.from, lower.to <= @paper.body.size
+  proved require are_neighbors(@paper.body, upper, lower)
   claim is_permutation(@paper.body, old @paper.body)
+  claim is_swap(old @paper.body, @paper.body, upper, lower)
+  claim keeps_paragraphs(old @paper.body, @paper.body)
 
   body = @paper.body
   swapped = body[lower.from..lower.to] + body[upper.to..lower.from] + body[upper.from..upper.to]
   @splice(Range { from: upper.from, to: lower.to }, swapped, :in_essay(Selection.at(cursor)))
+  proof swap_keeps_paragraphs(old @paper.body, @paper.body, upper, lower)
 }
 
 // Moves the cursor's paragraph past the one above or below it. The cursor goes along.
 pub fn Editor.move_paragraph(edit self, is_up: Bool) {
+  spec before = old @paper.body
+  spec moving = prose.paragraph_at(before, old @essay_cursor())
   claim is_permutation(@paper.body, old @paper.body)
+  claim keeps_paragraphs(before, @paper.body)
+  claim if succeeds {
+    any other: Range {
+      if is_up {
+        is_swap(before, @paper.body, other, moving)
+      } else {
+        is_swap(before, @paper.body, moving, other)
+      }
+    }
+  }
+
+  // It's refused just when there's nothing to move, or nothing to move it past.
+  claim fails
+    == (has_only_spaces(before, moving.from, moving.to)
+      or (is_up and has_only_spaces(before, 0, moving.from))
+      or (not is_up and has_only_spaces(before, moving.to, before.size)))
+  claim if fails { @paper.body == before }
 
   cursor = @essay_cursor()
   own = prose.paragraph_at(@paper.body, cursor)
