@@ -31,6 +31,10 @@ pub fn Editor.copy_selection(edit self) {
   }
 }
 
+spec fn has_marker_at(body: [BodyCell], at: Int) -> Bool {
+  0 <= at < body.size and body[at] is :embedded(_)
+}
+
 pub fn Editor.cut(edit self) {
   // Putting the clipboard back at the cursor would give the essay as it was.
   claim if succeeds and old @place is :in_essay(_) {
@@ -47,6 +51,17 @@ pub fn Editor.cut(edit self) {
       and @paper.body.size == (old @paper.body).size - (selection.head - selection.anchor).abs()
   }
 
+  // Otherwise it's the marker that the cursor touches, and the one before it if there are two.
+  claim if old @place is :in_essay(selection) and selection.anchor == selection.head {
+    if has_marker_at(old @paper.body, selection.head - 1) {
+      succeeds and @paper.body.value == (old @paper.body).without(selection.head - 1)
+    } else if has_marker_at(old @paper.body, selection.head) {
+      succeeds and @paper.body.value == (old @paper.body).without(selection.head)
+    } else {
+      fails and @paper.body == old @paper.body
+    }
+  }
+
   @copy_selection()
   match @place {
     :in_essay(selection) => @replace_in_essay(range_to_copy(@paper.body, selection), [])
@@ -55,7 +70,52 @@ pub fn Editor.cut(edit self) {
   }
 }
 
+spec fn has_paragraph(body: [BodyCell], cells: [BodyCell]) -> Bool {
+  any range: Range {
+    is_paragraph(body, range) and body[range.from..range.to] == cells
+  }
+}
+
+// The harm: no paragraph is broken up or run into another, so no marker leaves its words.
+spec fn keeps_paragraphs(before: [BodyCell], after: [BodyCell]) -> Bool {
+  every range: Range {
+    if is_paragraph(before, range) { has_paragraph(after, before[range.from..range.to]) }
+  }
+}
+
+spec fn keeps_other_paragraphs(before: [BodyCell], after: [BodyCell], own: Range) -> Bool {
+  every range: Range {
+    if is_paragraph(before, range) and range != own {
+      has_paragraph(after, before[range.from..range.to])
+    }
+  }
+}
+
+// The paragraph leaves along with one line break, and nothing else does.
+spec fn is_cut_paragraph(before: [BodyCell], after: [BodyCell], own: Range) -> Bool {
+  is_paragraph(before, own)
+    and after
+      == if own.to < before.size {
+        before[..own.from] + before[own.to + 1..]
+      } else {
+        before[..max(own.from - 1, 0)]
+      }
+}
+
 pub fn Editor.cut_paragraph(edit self) {
+  spec before = old @paper.body
+  spec own = prose.paragraph_at(before, old @essay_cursor())
+
+  // The paragraph goes on the clipboard whole, with its notes.
+  claim if has_only_spaces(before, own.from, own.to) {
+    @clipboard == old @clipboard
+  } else {
+    @clipboard.value is :paragraph(cells) and cells == before[own.from..own.to]
+  }
+
+  claim is_cut_paragraph(before, @paper.body, own)
+  claim keeps_other_paragraphs(before, @paper.body, own)
+
   paragraph = prose.paragraph_at(@paper.body, @essay_cursor())
   cells = copy @paper.body[paragraph.from..paragraph.to]
 
@@ -67,6 +127,24 @@ pub fn Editor.cut_paragraph(edit self) {
   } else if @paper.body.size > 0 {
     @replace_in_essay(Range { from: max(paragraph.from - 1, 0), to: paragraph.to }, [])
   }
+
+  proof cut_keeps_other_paragraphs(before, @paper.body, paragraph)
+}
+
+spec fn is_pasted_paragraph(
+  before: [BodyCell],
+  after: [BodyCell],
+  cells: [BodyCell],
+  around: Range,
+  is_above: Bool,
+) -> Bool {
+  is_paragraph(before, around)
+    and after
+      == if is_above {
+        before[..around.from] + cells + [:letter('\n')] + before[around.from..]
+      } else {
+        before[..around.to] + [:letter('\n')] + cells + before[around.to..]
+      }
 }
 
 // It goes above the cursor's paragraph if the cursor is at the start of that, and otherwise below.
@@ -79,6 +157,8 @@ fn Editor.paste_paragraph(edit self, cells: [BodyCell]) {
   } else {
     @replace_in_essay(Range { from: around.to, to: around.to }, line_break + cells)
   }
+
+  proof paste_keeps_paragraphs(old @paper.body, @paper.body, cells, around, cursor == around.from)
 }
 
 // Only letters can cross between the essay and a note.
@@ -88,6 +168,19 @@ fn Editor.paste_letters<T>(edit self, cells: [Cell<T>], refusal: Refusal) {
 }
 
 pub fn Editor.paste(edit self) {
+  claim if old @place is :in_essay(selection) and (old @clipboard).value is :paragraph(cells) {
+    around = prose.paragraph_at(old @paper.body, selection.head)
+    succeeds
+      and is_pasted_paragraph(
+        old @paper.body,
+        @paper.body,
+        cells,
+        around,
+        selection.head == around.from,
+      )
+      and keeps_paragraphs(old @paper.body, @paper.body)
+  }
+
   claim if old @place is :in_essay(selection) and (old @clipboard).value is :from_essay(cells) {
     succeeds
       and @paper.body.value
@@ -95,6 +188,10 @@ pub fn Editor.paste(edit self) {
           + cells
           + (old @paper.body)[selection.range().to..]
   }
+
+  // It can be pasted again, and a paste that's refused changes nothing.
+  claim @clipboard == old @clipboard
+  claim if fails { @paper.body == old @paper.body }
 
   clipboard = copy @clipboard
   match (@place, clipboard.value) {
@@ -127,19 +224,6 @@ spec fn is_swap(before: [BodyCell], after: [BodyCell], upper: Range, lower: Rang
         + before[upper.to..lower.from]
         + before[upper.from..upper.to]
         + before[lower.to..]
-}
-
-spec fn has_paragraph(body: [BodyCell], cells: [BodyCell]) -> Bool {
-  any range: Range {
-    is_paragraph(body, range) and body[range.from..range.to] == cells
-  }
-}
-
-// The harm: no paragraph is broken up or run into another, so no marker leaves its words.
-spec fn keeps_paragraphs(before: [BodyCell], after: [BodyCell]) -> Bool {
-  every range: Range {
-    if is_paragraph(before, range) { has_paragraph(after, before[range.from..range.to]) }
-  }
 }
 
 // Swaps two paragraphs, leaving the line breaks and blank lines between them where they are.

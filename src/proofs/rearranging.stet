@@ -23,3 +23,42 @@ proof fn swap_keeps_paragraphs(before: [BodyCell], after: [BodyCell], upper: Ran
     prove is_paragraph(after, moved)
   }
 }
+
+proof fn cut_keeps_other_paragraphs(before: [BodyCell], after: [BodyCell], own: Range) {
+  require is_cut_paragraph(before, after, own)
+  claim keeps_other_paragraphs(before, after, own)
+
+  prove every range: Range {
+    if is_paragraph(before, range) and range != own {
+      has_paragraph(after, before[range.from..range.to])
+    }
+  } by {
+    // Only the later paragraphs move.
+    shift = if range.from > own.to { own.to + 1 - own.from } else { 0 }
+    moved = Range { from: range.from - shift, to: range.to - shift }
+    prove after[moved.from..moved.to] == before[range.from..range.to]
+    prove is_paragraph(after, moved)
+  }
+}
+
+proof fn paste_keeps_paragraphs(
+  before: [BodyCell],
+  after: [BodyCell],
+  cells: [BodyCell],
+  around: Range,
+  is_above: Bool,
+) {
+  require is_pasted_paragraph(before, after, cells, around, is_above)
+  claim keeps_paragraphs(before, after)
+
+  prove every range: Range {
+    if is_paragraph(before, range) { has_paragraph(after, before[range.from..range.to]) }
+  } by {
+    // Only the later paragraphs move.
+    is_later = range.from > around.to or (is_above and range == around)
+    shift = if is_later { cells.size + 1 } else { 0 }
+    moved = Range { from: range.from + shift, to: range.to + shift }
+    prove after[moved.from..moved.to] == before[range.from..range.to]
+    prove is_paragraph(after, moved)
+  }
+}
