@@ -30,6 +30,25 @@ pub type Editor {
   // How many notes have been deleted or cut so far. Undo and redo don't change it.
   pub readonly notes_removed: Int = 0,
 }
+  claim @history.fits(@paper.body)
+
+  // Whatever changes the essay or a note can be undone. The three exceptions have their own claims.
+  claim every pub method except [type_char, undo, redo] {
+    has_same_versions(old self, self) or is_one_edit(old self, self)
+  }
+
+spec fn Editor.earlier(self) -> [[BodyCell]] { @history.earlier(@paper.body) }
+
+spec fn Editor.later(self) -> [[BodyCell]] { @history.later(@paper.body) }
+
+spec fn has_same_versions(before: Editor, after: Editor) -> Bool {
+  after.paper.body == before.paper.body and after.history == before.history
+}
+
+// One undo would bring back the essay as it was, and the next would go on from there.
+spec fn is_one_edit(before: Editor, after: Editor) -> Bool {
+  after.earlier() == before.earlier() + [before.paper.body.value] and after.later().is_empty()
+}
 
 pub fn Editor.new(take paper: Essay) -> Editor {
   Editor {
@@ -141,6 +160,11 @@ fn Editor.replace_with_text(edit self, range: Range, text: Str, extends_last: Bo
 
 // Typing is undone a word at a time.
 pub fn Editor.type_char(edit self, c: Char) {
+  // It's an edit of its own, or else it's undone along with the typing just before it.
+  claim has_same_versions(old self, self)
+    or is_one_edit(old self, self)
+    or (old @was_typing and not @earlier().is_empty() and @earlier() == (old self).earlier())
+
   @replace_with_text(@selection().range(), "{c}", extends_last: @was_typing and not c.is_space())
   @was_typing = true
 }
@@ -213,10 +237,26 @@ pub fn Editor.select_citation(edit self) -> Citation {
 }
 
 pub fn Editor.undo(edit self) {
+  claim fails == (old self).earlier().is_empty()
+  claim if fails {
+    has_same_versions(old self, self)
+  } else {
+    @earlier() + [@paper.body.value] == (old self).earlier()
+      and @later() == (old self).later() + [(old @paper.body).value]
+  }
+
   @place = @history.undo(edit @paper.body) else fail Refusal.nothing_to_undo
 }
 
 pub fn Editor.redo(edit self) {
+  claim fails == (old self).later().is_empty()
+  claim if fails {
+    has_same_versions(old self, self)
+  } else {
+    @later() + [@paper.body.value] == (old self).later()
+      and @earlier() == (old self).earlier() + [(old @paper.body).value]
+  }
+
   @place = @history.redo(edit @paper.body) else fail Refusal.nothing_to_redo
 }
 

@@ -41,6 +41,36 @@ type Steps = Frozen<List<Frozen<Step>>>
 // Each list holds the steps that would take the body back or forward, with the next one last.
 pub type History { past: Steps, future: Steps }
 
+spec fn spliced(body: [BodyCell], splice: Splice) -> [BodyCell] {
+  if splice.range.to > body.size { return body }
+  body[..splice.range.from] + splice.cells + body[splice.range.to..]
+}
+
+// Whether each step lies inside the body that it would be applied to.
+spec fn all_fit(steps: [Frozen<Step>], body: [BodyCell]) -> Bool {
+  step = steps.last() else return true
+  step.splice.range.to <= body.size and all_fit(steps[..steps.size - 1], spliced(body, step.splice))
+}
+
+pub spec fn History.fits(self, body: [BodyCell]) -> Bool {
+  all_fit(@past, body) and all_fit(@future, body)
+}
+
+// The bodies that these steps would lead to, with the next one last.
+spec fn versions(steps: [Frozen<Step>], body: [BodyCell]) -> [[BodyCell]] {
+  claim result.size == steps.size
+
+  step = steps.last() else return []
+  next = spliced(body, step.splice)
+  versions(steps[..steps.size - 1], next) + [next]
+}
+
+// All that undo would bring back if it were pressed again and again, with the next one last.
+pub spec fn History.earlier(self, body: [BodyCell]) -> [[BodyCell]] { versions(@past, body) }
+
+// The same for redo.
+pub spec fn History.later(self, body: [BodyCell]) -> [[BodyCell]] { versions(@future, body) }
+
 pub fn History.new() -> History { History { past: Frozen.of([]), future: Frozen.of([]) } }
 
 fn Step.apply(self, edit body: Frozen<List<BodyCell>>) -> Step {
@@ -51,8 +81,15 @@ fn Step.apply(self, edit body: Frozen<List<BodyCell>>) -> Step {
 // on from there.
 pub fn History.apply(edit self, step: Step, edit body: Frozen<List<BodyCell>>, extends_last: Bool) {
   require step.splice.range.to <= body.size
+  proved require @fits(body)
+  claim @fits(body)
   claim body.value
     == (old body)[..step.splice.range.from] + step.splice.cells + (old body)[step.splice.range.to..]
+
+  spec earlier = (old self).earlier(old body)
+  claim @earlier(body) == earlier + [(old body).value]
+    or (extends_last and not earlier.is_empty() and @earlier(body) == earlier)
+  claim @later(body).is_empty()
 
   var undo = step.apply(edit body)
   if extends_last
@@ -83,6 +120,16 @@ fn joined(earlier: Step, later: Step) -> Step? {
 }
 
 fn travel(edit from: Steps, edit to: Steps, edit body: Frozen<List<BodyCell>>) -> Place? {
+  proved require all_fit(from, body), all_fit(to, body)
+  claim all_fit(from, body) and all_fit(to, body)
+  claim (result is none) == (old from).is_empty()
+  claim if result is none {
+    body == old body and from == old from and to == old to
+  } else {
+    versions(from, body) + [body.value] == versions(old from, old body)
+      and versions(to, body) == versions(old to, old body) + [(old body).value]
+  }
+
   step = try from.edit_value(steps => steps.pop())
   opposite = step.value.apply(edit body)
   to.edit_value(steps => steps.push(Frozen.of(opposite)))
@@ -91,9 +138,13 @@ fn travel(edit from: Steps, edit to: Steps, edit body: Frozen<List<BodyCell>>) -
 
 // Returns where the cursor goes, or none if there's nothing to undo.
 pub fn History.undo(edit self, edit body: Frozen<List<BodyCell>>) -> Place? {
+  proved require @fits(body)
+
   travel(edit @past, edit @future, edit body)
 }
 
 pub fn History.redo(edit self, edit body: Frozen<List<BodyCell>>) -> Place? {
+  proved require @fits(body)
+
   travel(edit @future, edit @past, edit body)
 }

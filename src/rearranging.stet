@@ -232,6 +232,7 @@ fn Editor.swap_paragraphs(edit self, upper: Range, lower: Range, cursor: Size) {
   claim is_permutation(@paper.body, old @paper.body)
   claim is_swap(old @paper.body, @paper.body, upper, lower)
   claim keeps_paragraphs(old @paper.body, @paper.body)
+  claim is_one_edit(old self, self)
 
   body = @paper.body
   swapped = body[lower.from..lower.to] + body[upper.to..lower.from] + body[upper.from..upper.to]
