@@ -1,5 +1,5 @@
 // How Chicago's notes and bibliography style words a source.
-import ./phrase { Phrase }
+import ./phrase { Phrase, gist_of }
 import ./sources { Name, Source, parse_names }
 
 fn join_present(parts: [Str], separator: Str) -> Text {
@@ -115,6 +115,8 @@ pub fn short_citation(source: Source, pages: Str, has_twin: Bool = false) -> Phr
 }
 
 pub fn ibid_citation(pages: Str, starts_sentence: Bool) -> Phrase {
+  claim result.gist() == "ibid" + gist_of(pages)
+
   var phrase = Phrase {}
   phrase.add(if starts_sentence { "Ibid." } else { "ibid." })
   phrase.add_part(",", pages)

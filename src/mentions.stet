@@ -55,9 +55,26 @@ pub fn Mentions.new(body: [BodyCell]) -> Mentions {
 
 pub fn Mentions.cited(self) -> List<SourceId> { @first_notes.keys() }
 
-spec fn Mentions.is_first_mention(self, index: Size, at: Size, id: SourceId) -> Bool {
+pub spec fn Mentions.is_first_mention(self, index: Size, at: Size, id: SourceId) -> Bool {
   not cites(@footnotes[index].note.cells[..at], id)
     and every earlier in 0..index { not cites(@footnotes[earlier].note.cells, id) }
+}
+
+// The previous note cites that same source and no other, and no other has come between them in
+// this note.
+pub spec fn Mentions.is_repeat(self, index: Size, at: Size, id: SourceId) -> Bool {
+  index > 0
+    and cites(@footnotes[index - 1].note.cells, id)
+    and not cites_another(@footnotes[index - 1].note.cells, id)
+    and not cites_another(@footnotes[index].note.cells[..at], id)
+}
+
+// Whichever citation in this note or the last a reader looks back to, it's the same as this one.
+pub spec fn Mentions.has_same_pages(self, index: Size, at: Size, citation: Citation) -> Bool {
+  index > 0
+    and every cell in @footnotes[index - 1].note.cells + @footnotes[index].note.cells[..at] {
+      if cell is :embedded(earlier) { earlier == citation }
+    }
 }
 
 // Returns the form of `citation`, which is at position `at` in the footnote at `index`.
@@ -66,25 +83,12 @@ pub fn Mentions.form(self, index: Size, at: Size, citation: Citation) -> Form {
   require @footnotes[index].note.cells[at] == :embedded(citation)
 
   spec id = citation.source
-  spec same_note = @footnotes[index].note.cells[..at]
-
   claim (result is :full) == @is_first_mention(index, at, id)
+  claim (result is :ibid | :ibid_alone) == @is_repeat(index, at, id)
 
-  // It's "ibid." just when the previous note cites that same source and no other, unless another
-  // source has come between them in this note.
-  claim (result is :ibid | :ibid_alone)
-    == (index > 0
-      and cites(@footnotes[index - 1].note.cells, id)
-      and not cites_another(@footnotes[index - 1].note.cells, id)
-      and not cites_another(same_note, id))
-
-  // The harm: leaving out the pages never sends a reader to the wrong ones. Whichever citation in
-  // this note or the last they look back to, it's the same as this one.
-  claim if result is :ibid_alone {
-    index > 0 and every cell in @footnotes[index - 1].note.cells + same_note {
-      if cell is :embedded(earlier) { earlier == citation }
-    }
-  }
+  // The harm: leaving out the pages never sends a reader to the wrong ones.
+  claim if result is :ibid_alone { @has_same_pages(index, at, citation) }
+  claim if result is :ibid { not @has_same_pages(index, at, citation) }
 
   source = citation.source
   earlier = essay.citations(@footnotes[index].note.cells[..at])

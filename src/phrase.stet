@@ -6,22 +6,56 @@ pub data Span { text: Text, is_italic: Bool = false, at: Size = 0 }
 
 pub data Phrase { spans: List<Span> = [] }
 
+// A text's digits and English letters, in lower case. Claims about wording compare these, since
+// punctuation and capitals are adjusted to suit what's around them.
+pub spec fn gist_of(text: [u8]) -> [u8] {
+  text.filter(byte => byte is 'a'..='z' | 'A'..='Z' | '0'..='9').map(byte => byte.lower_ascii())
+}
+
+pub spec fn Phrase.gist(self) -> [u8] { @spans.flat_map(span => gist_of(span.text)) }
+
 pub fn Phrase.add(edit self, text: Str, is_italic: Bool = false, at: Size = 0) {
+  claim @gist() == (old self).gist() + gist_of(text)
+
   if not text.is_empty() { @spans.push(Span { text, is_italic, at }) }
 }
 
-pub fn Phrase.text(self) -> Text { @spans.map(span => span.text[..]).join("") }
+// Adds all of another phrase, to stand for the one cell at `at`.
+pub fn Phrase.append(edit self, other: Phrase, at: Size) {
+  claim @gist() == (old self).gist() + other.gist()
+
+  for span in other.spans { @add(span.text, span.is_italic, at) }
+}
+
+pub fn Phrase.text(self) -> Text {
+  claim gist_of(result) == @gist()
+
+  @spans.map(span => span.text[..]).join("")
+}
 
 // Adds a comma or a full stop as Chicago sets them: inside a closing quotation mark, and with no
 // full stop after another one, or after a question or exclamation mark. The mark that's kept moves
 // into the new span, so that a full stop that was typed always shows something.
 pub fn Phrase.punctuate(edit self, mark: Str, at: Size = 0) {
+  claim @gist() == (old self).gist() + gist_of(mark)
+
   var last = @spans.pop() else return @add(mark, at: at)
+  spec whole = last.text
+  prove (old self).gist() == @gist() + gist_of(whole)
   closing_quote = if last.text.ends_with("”") { "”" } else { "" }
   last.text.truncate(last.text.size - closing_quote.size)
+  prove whole == last.text + closing_quote
+  prove gist_of(closing_quote).is_empty()
+  prove gist_of(last.text) == gist_of(whole)
+  spec unquoted = last.text
 
   kept = [".", "?", "!"].first_where(stop => mark == "." and last.text.ends_with(stop))
-  if kept is not none { _ = last.text.pop() }
+  if kept is not none { last.text.truncate(last.text.size - 1) }
+  prove unquoted == last.text + (kept else "")
+  prove gist_of(kept else "").is_empty()
+  prove gist_of(last.text) == gist_of(whole)
+  prove gist_of(kept else mark) == gist_of(mark)
+  prove gist_of("{kept else mark}{closing_quote}") == gist_of(mark)
   @add(last.text, last.is_italic, last.at)
   @add("{kept else mark}{closing_quote}", last.is_italic and kept is not none, at)
 }

@@ -1,10 +1,12 @@
 // Puts a note into words, with each citation in the form that its place in the essay calls for. The
 // screen and the exports all use this, so what the student sees is what they hand in.
+part proofs/printer
+
 import unicode
 import ./chicago
 import ./essay { Citation, Essay, Footnote, NoteCell }
 import ./mentions { Mentions }
-import ./phrase { Phrase }
+import ./phrase { Phrase, gist_of }
 import ./prose
 import ./sources { Library, SourceId }
 
@@ -12,6 +14,8 @@ import ./sources { Library, SourceId }
 pub type Printer { mentions: Mentions, library: read Library, twins: Set<SourceId> }
 
 pub fn Printer.new(paper: Essay) -> Printer {
+  claim result.footnotes() == essay.footnotes(paper.body) and result.library == paper.library
+
   mentions = Mentions(paper.body)
   var by_short_form = Map<Text, SourceId>(), twins = Set<SourceId>()
   for id in mentions.cited() {
@@ -35,7 +39,51 @@ fn starts_sentence(text_before: Str) -> Bool {
   not signals.has(word) and [".", "?", "!"].any(stop => word.ends_with(stop))
 }
 
+// What the rules say that a citation prints, from its own source and its own pages.
+spec fn Printer.citation_gist(self, index: Size, at: Size, citation: Citation) -> [u8] {
+  require index < @footnotes().size, at < @footnotes()[index].note.cells.size
+
+  Citation { source: id, pages } = citation
+  if @mentions.is_repeat(index, at, id) {
+    return if @mentions.has_same_pages(index, at, citation) {
+      "ibid"
+    } else {
+      "ibid" + gist_of(pages)
+    }
+  }
+
+  // A spec needs a value even for a call that panics, though then nothing is printed.
+  if not @library.get(id) returns _ { return [] }
+  source = @library.get(id)
+  if @mentions.is_first_mention(index, at, id) {
+    if not chicago.full_citation(source, pages) returns _ { return [] }
+    chicago.full_citation(source, pages).gist()
+  } else {
+    if not chicago.short_citation(source, pages, @twins.has(id)) returns _ { return [] }
+    chicago.short_citation(source, pages, @twins.has(id)).gist()
+  }
+}
+
+// What they say that the first `count` cells of a note print.
+spec fn Printer.cells_gist(self, index: Size, count: Int) -> [u8] {
+  if index >= @footnotes().size or not 0 < count <= @footnotes()[index].note.cells.size {
+    return []
+  }
+
+  @cells_gist(index, count - 1) + match @footnotes()[index].note.cells[count - 1] {
+    :letter(c) => gist_of("{c}")
+    :embedded(citation) => @citation_gist(index, count - 1, citation)
+  }
+}
+
+pub spec fn Printer.note_gist(self, index: Size) -> [u8] {
+  if index >= @footnotes().size { return [] }
+  @cells_gist(index, @footnotes()[index].note.cells.size)
+}
+
 fn Printer.citation(self, index: Size, at: Size, citation: Citation, before: Phrase) -> Phrase {
+  claim result.gist() == @citation_gist(index, at, citation)
+
   source = @library.get(citation.source)
   match @mentions.form(index, at, citation) {
     :full => chicago.full_citation(source, citation.pages)
@@ -49,11 +97,15 @@ fn follows_citation(cells: [NoteCell], at: Size) -> Bool {
   at > 0 and cells[at - 1] is :embedded(_)
 }
 
-// Returns the note at `index` as it's shown while it's being written.
-pub fn Printer.draft(self, index: Size) -> Phrase {
-  cells = @mentions.footnotes[index].note.cells
+// Words the first `count` cells of the note at `index`.
+fn Printer.cells(self, index: Size, count: Size) -> Phrase {
+  claim result.gist() == @cells_gist(index, count)
+
+  cells = @mentions.footnotes[index].note.cells[..count]
   var phrase = Phrase {}
   for at, cell in cells {
+    invariant phrase.gist() == @cells_gist(index, at)
+
     match cell {
       :letter(c) if c is '.' | ',' and follows_citation(cells, at) => phrase.punctuate("{c}", at)
       :letter(c) => phrase.add("{c}", at: at)
@@ -61,7 +113,7 @@ pub fn Printer.draft(self, index: Size) -> Phrase {
         // Two citations with nothing between them would run together.
         if follows_citation(cells, at) { phrase.add("; ", at: at - 1) }
         cited = @citation(index, at, citation, phrase)
-        for span in cited.spans { phrase.add(span.text, span.is_italic, at) }
+        phrase.append(cited, at)
       }
     }
   }
@@ -69,12 +121,25 @@ pub fn Printer.draft(self, index: Size) -> Phrase {
   phrase
 }
 
+// Returns the note at `index` as it's shown while it's being written.
+pub fn Printer.draft(self, index: Size) -> Phrase {
+  claim result.gist() == @note_gist(index)
+
+  @cells(index, @mentions.footnotes[index].note.cells.size)
+}
+
 // Returns the finished note, which gets a full stop if it ends in a citation.
 pub fn Printer.note(self, index: Size) -> Phrase {
+  claim result.gist() == @note_gist(index)
+
   cells = @mentions.footnotes[index].note.cells
-  last = cells.find_last_where(cell => not prose.is_space(cell)) else return Phrase {}
-  var phrase = @draft(index)
-  phrase.spans.retain(span => span.at <= last)
+  last = cells.find_last_where(cell => not prose.is_space(cell)) else {
+    proof spaces_print_nothing(self, index, 0, cells.size)
+    return Phrase {}
+  }
+
+  proof spaces_print_nothing(self, index, last + 1, cells.size)
+  var phrase = @cells(index, last + 1)
   if cells[last] is :embedded(_) { phrase.punctuate(".", last) }
   phrase
 }
