@@ -30,6 +30,39 @@ pub fn citations(cells: [NoteCell]) -> List<Citation> {
 // `at` is the position of the note's marker in the body.
 pub data Footnote { number: Int, at: Size, note: Frozen<Note> }
 
+pub spec fn markers_before(body: [BodyCell], at: Int) -> Int {
+  body[..at.clamp(0, body.size)].count(cell => cell is :embedded(_))
+}
+
+// How part of the essay reads, with each marker as its place in reading order, in brackets.
+pub spec fn numbered(body: [BodyCell], from: Int, to: Int) -> [u8] {
+  if not 0 <= from < to <= body.size { return [] }
+  numbered(body, from, to - 1) + match body[to - 1] {
+    :letter(c) => "{c}"
+    :embedded(_) => "[" + signed_decimal(markers_before(body, to)) + "]"
+  }
+}
+
+// Whether a search of these footnotes by position finds each marker's number.
+pub spec fn are_numbers_of(body: [BodyCell], found: [Footnote]) -> Bool {
+  found.size == markers_before(body, body.size) and every i, footnote in found {
+    footnote.number == i + 1
+      and footnote.at < body.size
+      and body[footnote.at] is :embedded(_)
+      and markers_before(body, footnote.at) == i
+  }
+}
+
+// Returns the index of the first footnote whose marker is at this position or after it.
+pub fn index_of(found: [Footnote], at: Size) -> Size {
+  found.partition_point(footnote => footnote.at < at)
+}
+
+pub proof fn index_counts_markers(body: [BodyCell], found: [Footnote], at: Size) {
+  require are_numbers_of(body, found), at <= body.size
+  claim index_of(found, at) == markers_before(body, at)
+}
+
 pub fn footnotes(body: [BodyCell]) -> List<Footnote> {
   // Every marker has a footnote, which holds that marker's own note.
   claim result.size == body.count(cell => cell is :embedded(_))
@@ -40,6 +73,7 @@ pub fn footnotes(body: [BodyCell]) -> List<Footnote> {
   // They run from one upward in reading order, with no gaps.
   claim every i in 0..result.size { result[i].number == i + 1 }
   claim every i in 1..result.size { result[i - 1].at < result[i].at }
+  claim are_numbers_of(body, result)
 
   var found = List<Footnote>()
   for at, cell in body {

@@ -13,10 +13,22 @@ pub data Row { indent: Size, glyphs: List<Glyph> }
 
 const paragraph_indent = 4
 
+spec fn text_of(glyphs: [Glyph]) -> [u8] { glyphs.flat_map(glyph => glyph.text.bytes) }
+
+// All that these rows show, without their indents.
+pub spec fn shown(rows: [Row]) -> [u8] { rows.flat_map(row => text_of(row.glyphs)) }
+
 // Adds a space for the cursor to rest on at `end`, the position after the last cell.
 fn glyphs_of(phrase: Phrase, end: Size) -> List<Glyph> {
+  claim text_of(result) == phrase.bytes() + " "
+
   var glyphs = List<Glyph>(), offset = 0, span_end = 0, spans_begun = 0
-  for grapheme in unicode.graphemes(phrase.text()) {
+  text = phrase.text()
+  var graphemes = unicode.graphemes(text)
+  while not graphemes.rest.is_empty() {
+    invariant text_of(glyphs) + graphemes.rest == text
+
+    grapheme = graphemes.next() else panic("text that's left has a grapheme")
     while span_end <= offset {
       span_end += phrase.spans[spans_begun].text.size
       spans_begun += 1
@@ -43,10 +55,16 @@ fn can_end_row(glyph: Glyph) -> Bool { glyph.text is " " | "-" | "—" or glyph.
 
 // The last column is kept for the space that ends a row.
 fn wrap(take glyphs: List<Glyph>, width: Size, first_indent: Size, indent: Size) -> List<Row> {
+  claim shown(result) == text_of(old glyphs)
+
   var rows = List<Row>(), row = Row { indent: first_indent, glyphs: [] }, used = first_indent
-  for glyph in take glyphs {
+  for at, glyph in take glyphs {
+    invariant shown(rows) + text_of(row.glyphs) == text_of((old glyphs)[..at])
+
     room = if glyph.text == " " { width } else { width - 1 }
     while used + glyph.width > room and not row.glyphs.is_empty() {
+      invariant shown(rows) + text_of(row.glyphs) == text_of((old glyphs)[..at])
+
       last = row.glyphs.find_last_where(can_end_row) else (row.glyphs.size - 1)
       carried = row.glyphs.split_off(last + 1)
       used = indent + carried.sum(moved => moved.width)
@@ -63,7 +81,29 @@ fn wrap(take glyphs: List<Glyph>, width: Size, first_indent: Size, indent: Size)
 
 // `end` is how many cells the note has.
 pub fn note_rows(note: Phrase, end: Size, width: Size) -> List<Row> {
+  claim shown(result) == note.bytes() + " "
+
   wrap(glyphs_of(note, end), width, 0, 0)
+}
+
+fn paragraph_phrase(body: [BodyCell], footnotes: [Footnote], paragraph: Range) -> Phrase {
+  proved require essay.are_numbers_of(body, footnotes)
+  claim result.bytes() == essay.numbered(body, paragraph.from, paragraph.to)
+
+  var phrase = Phrase {}
+  for at in paragraph.from..paragraph.to {
+    invariant phrase.bytes() == essay.numbered(body, paragraph.from, at)
+
+    match body[at] {
+      :letter(c) => phrase.add("{c}", at: at)
+      :embedded(_) => {
+        proof essay.index_counts_markers(body, footnotes, at)
+        phrase.add("[{footnotes[essay.index_of(footnotes, at)].number}]", at: at)
+      }
+    }
+  }
+
+  phrase
 }
 
 fn paragraph_rows(
@@ -72,17 +112,10 @@ fn paragraph_rows(
   paragraph: Range,
   width: Size,
 ) -> List<Row> {
-  var phrase = Phrase {}
-  for at in paragraph.from..paragraph.to {
-    match body[at] {
-      :letter(c) => phrase.add("{c}", at: at)
-      :embedded(_) => {
-        footnote = footnotes[footnotes.partition_point(footnote => footnote.at < at)]
-        phrase.add("[{footnote.number}]", at: at)
-      }
-    }
-  }
+  proved require essay.are_numbers_of(body, footnotes)
+  claim shown(result) == essay.numbered(body, paragraph.from, paragraph.to) + " "
 
+  phrase = paragraph_phrase(body, footnotes, paragraph)
   wrap(glyphs_of(phrase, paragraph.to), width, paragraph_indent, 0)
 }
 
@@ -94,6 +127,8 @@ pub fn essay_rows(
   reach: Size,
   width: Size,
 ) -> List<Row> {
+  proved require essay.are_numbers_of(body, footnotes)
+
   own = prose.paragraph_at(body, cursor)
   var above = List<Row>(), from = own.from
   while from > 0 and above.size < reach {

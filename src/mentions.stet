@@ -20,6 +20,7 @@ spec fn is_recorded(cells: [NoteCell], index: Int, first_notes: Map<SourceId, Si
 
 // An essay's footnotes, with the index of the first one that cites each source.
 pub type Mentions { pub readonly footnotes: List<Footnote>, first_notes: Map<SourceId, Size> }
+  claim every index, footnote in @footnotes { footnote.number == index + 1 }
   claim every id, first in @first_notes {
     first < @footnotes.size and cites(@footnotes[first].note.cells, id)
   }

@@ -1,8 +1,9 @@
 // Draws the essay, and below it the notes whose markers are in sight, as at the foot of a page.
 import extra/tui { Frame, Style }
 import ./editor { Editor }
-import ./essay { Footnote }
+import ./essay { Footnote, are_numbers_of, index_of }
 import ./layout { Row }
+import ./phrase { gist_of }
 import ./printer { Printer }
 import ./prose { Cell, Range }
 
@@ -36,6 +37,8 @@ pub fn cursor_rows(editor: Editor, geometry: Geometry) -> List<Row> {
 }
 
 fn essay_rows(editor: Editor, footnotes: [Footnote], geometry: Geometry) -> List<Row> {
+  proved require are_numbers_of(editor.paper.body, footnotes)
+
   layout.essay_rows(
     editor.paper.body,
     footnotes,
@@ -46,13 +49,10 @@ fn essay_rows(editor: Editor, footnotes: [Footnote], geometry: Geometry) -> List
 }
 
 fn note_rows(printer: Printer, index: Size, geometry: Geometry, is_open: Bool) -> List<Row> {
+  claim gist_of(layout.shown(result)) == printer.note_gist(index)
+
   phrase = if is_open { printer.draft(index) } else { printer.note(index) }
   layout.note_rows(phrase, printer.footnotes()[index].note.cells.size, geometry.width - gutter)
-}
-
-// Returns the index of the first footnote whose marker is at this position or after it.
-fn index_of(footnotes: [Footnote], at: Size) -> Size {
-  footnotes.partition_point(footnote => footnote.at < at)
 }
 
 // Scrolls as little as it can from `wanted` to show the cursor's row and leave no room unused.
@@ -95,6 +95,8 @@ fn draw_essay(
   geometry: Geometry,
   edit top: Size,
 ) -> Range {
+  proved require are_numbers_of(editor.paper.body, printer.footnotes())
+
   rows = essay_rows(editor, printer.footnotes(), geometry)
   (cursor_row, cursor_column) = layout.locate(rows, editor.essay_cursor())
   wanted = rows.partition_point(row => row.start() <= top) - 1
@@ -115,7 +117,20 @@ fn draw_essay(
   Range { from: top, to: shown[shown.size - 1].end() + 1 }
 }
 
-data NoteLine { index: Size, row: Row, is_first: Bool }
+// A row of the lower pane, and what's in the gutter beside it.
+data NoteLine { index: Size, label: Text, row: Row }
+
+fn note_lines(printer: Printer, index: Size, geometry: Geometry, is_open: Bool) -> List<NoteLine> {
+  // A note has its number once, beside the words that the rules give it.
+  claim result.size > 0 and result[0].label == signed_decimal(index + 1) + "."
+  claim every i in 1..result.size { result[i].label == "" }
+  claim gist_of(layout.shown(result.map(line => line.row))) == printer.note_gist(index)
+
+  var lines =
+    note_rows(printer, index, geometry, is_open).map(row => NoteLine { index, label: "", row })
+  lines[0].label = "{printer.footnotes()[index].number}."
+  lines
+}
 
 // `in_sight` has the indexes of the notes to list. If they don't all fit, the current one is in
 // the middle.
@@ -134,19 +149,19 @@ fn draw_notes(
   var lines = List<NoteLine>(), wanted = 0, focus = (0, 0)
   for index in max(middle - height, 0)..min(middle + height + 1, printer.footnotes().size) {
     if current != index and not in_sight.from <= index < in_sight.to { continue }
-    rows = note_rows(printer, index, geometry, is_open: open is not none and current == index)
+    added = note_lines(printer, index, geometry, is_open: open is not none and current == index)
     if index <= middle {
       (row, column) = if index == middle and open is some(selection) {
-        layout.locate(rows, selection.head)
+        layout.locate(added.map(line => copy line.row), selection.head)
       } else {
         (0, 0)
       }
 
       focus = (lines.size + row, column)
-      wanted = lines.size - max(height - rows.size, 0) / 2
+      wanted = lines.size - max(height - added.size, 0) / 2
     }
 
-    for number, row in rows { lines.push(NoteLine { index, row, is_first: number == 0 }) }
+    lines.append(added)
   }
 
   first = first_visible(wanted, focus.0, lines.size, height)
@@ -154,9 +169,9 @@ fn draw_notes(
   for offset, line in lines[first..].first_items(height) {
     footnote = printer.footnotes()[line.index]
     is_current = current == line.index
-    if line.is_first {
+    if not line.label.is_empty() {
       style = Style { color: if is_current { :yellow } else { :cyan }, bold: is_current }
-      frame.put(geometry.left, pane_top + offset, "{footnote.number}.".pad_start(gutter - 1), style)
+      frame.put(geometry.left, pane_top + offset, line.label.pad_start(gutter - 1), style)
     }
 
     selected = if is_current { open?.range() } else { none }

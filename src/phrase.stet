@@ -14,8 +14,11 @@ pub spec fn gist_of(text: [u8]) -> [u8] {
 
 pub spec fn Phrase.gist(self) -> [u8] { @spans.flat_map(span => gist_of(span.text)) }
 
+pub spec fn Phrase.bytes(self) -> [u8] { @spans.flat_map(span => span.text.bytes) }
+
 pub fn Phrase.add(edit self, text: Str, is_italic: Bool = false, at: Size = 0) {
   claim @gist() == (old self).gist() + gist_of(text)
+  claim @bytes() == (old self).bytes() + text
 
   if not text.is_empty() { @spans.push(Span { text, is_italic, at }) }
 }
@@ -28,7 +31,7 @@ pub fn Phrase.append(edit self, other: Phrase, at: Size) {
 }
 
 pub fn Phrase.text(self) -> Text {
-  claim gist_of(result) == @gist()
+  claim result == @bytes() and gist_of(result) == @gist()
 
   @spans.map(span => span.text[..]).join("")
 }
