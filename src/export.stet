@@ -1,37 +1,114 @@
 // The finished essay, with its numbered notes and its bibliography.
+part proofs/export
+
 import ./chicago
-import ./essay { Essay }
+import ./essay { BodyCell, Essay, are_numbers_of, markers_before, numbered }
 import ./phrase { Phrase }
 import ./printer { Printer }
-import ./prose
+import ./prose { Range }
 
 type Piece = words(Text) | note(number: Int, Phrase)
 
 // What both formats print.
 type Manuscript { paragraphs: List<List<Piece>>, bibliography: List<Phrase> }
 
-fn Manuscript.new(paper: Essay) -> Manuscript {
-  printer = Printer(paper)
-  var paragraphs = List<List<Piece>>(), next_note = 0
-  for paragraph in prose.paragraphs(paper.body) {
-    var pieces = List<Piece>(), at = paragraph.from
-    while printer.footnotes().get(next_note) is some(footnote) and footnote.at < paragraph.to {
-      if at < footnote.at {
-        pieces.push(:words(prose.leading_text(paper.body[at..footnote.at])))
+// How these pieces read, with each note as its number in brackets.
+spec fn marked(pieces: [Piece]) -> [u8] {
+  pieces.flat_map(piece => match piece {
+    :words(text) => text.bytes
+    :note(number, _) => "[" + signed_decimal(number) + "]"
+  })
+}
+
+// The number and the gist of each note in these pieces.
+spec fn notes_in(pieces: [Piece]) -> [(Int, [u8])] {
+  pieces.flat_map(piece => if piece is :note(number, note) { [(number, note.gist())] } else { [] })
+}
+
+// The same, as the rules give them, for the footnotes from one index up to another.
+spec fn notes_by_rule(printer: Printer, from: Int, to: Int) -> [(Int, [u8])] {
+  if not 0 <= from < to <= printer.footnotes().size { return [] }
+  notes_by_rule(printer, from, to - 1) + [(to, printer.note_gist(to - 1))]
+}
+
+fn pieces_of(body: [BodyCell], printer: Printer, paragraph: Range) -> List<Piece> {
+  proved require are_numbers_of(body, printer.footnotes()), paragraph.to <= body.size
+  claim marked(result) == numbered(body, paragraph.from, paragraph.to)
+  claim notes_in(result) == notes_by_rule(
+    printer,
+    markers_before(body, paragraph.from),
+    markers_before(body, paragraph.to),
+  )
+
+  var pieces = List<Piece>()
+  for at in paragraph.from..paragraph.to {
+    invariant marked(pieces) == numbered(body, paragraph.from, at)
+    invariant notes_in(pieces)
+      == notes_by_rule(printer, markers_before(body, paragraph.from), markers_before(body, at))
+
+    match body[at] {
+      :letter(c) => add_letter(edit pieces, c)
+      :embedded(_) => {
+        proof essay.index_counts_markers(body, printer.footnotes(), at)
+        index = essay.index_of(printer.footnotes(), at)
+        pieces.push(:note(printer.footnotes()[index].number, printer.note(index)))
       }
-
-      pieces.push(:note(footnote.number, printer.note(next_note)))
-      at = footnote.at + 1
-      next_note += 1
     }
-
-    if at < paragraph.to {
-      pieces.push(:words(prose.leading_text(paper.body[at..paragraph.to])))
-    }
-
-    paragraphs.push(pieces)
   }
 
+  pieces
+}
+
+fn add_letter(edit pieces: List<Piece>, c: Char) {
+  claim marked(pieces) == marked(old pieces) + "{c}" and notes_in(pieces) == notes_in(old pieces)
+
+  if edit pieces.last() is some(:words(text)) {
+    text.push_char(c)
+  } else {
+    pieces.push(:words("{c}"))
+  }
+}
+
+fn Manuscript.new(paper: Essay) -> Manuscript {
+  spec body = paper.body.value
+  spec ranges = prose.paragraphs(body)
+
+  // Each paragraph is there, with its markers' numbers.
+  claim result.paragraphs.size == ranges.size
+  claim every i, range in ranges {
+    marked(result.paragraphs[i]) == numbered(body, range.from, range.to)
+  }
+
+  // Every note is there once, in order from 1, in the words that the rules give it.
+  claim result.paragraphs.flat_map(pieces => notes_in(pieces))
+    == notes_by_rule(Printer(paper), 0, markers_before(body, body.size))
+
+  claim result.bibliography.size == paper.bibliography().size
+  claim every i, id in paper.bibliography() {
+    result.bibliography[i] == chicago.bibliography_entry(paper.library.get(id))
+  }
+
+  printer = Printer(paper)
+  var paragraphs = List<List<Piece>>()
+  for index, paragraph in prose.paragraphs(paper.body) {
+    invariant paragraphs.size == index
+    invariant every i in 0..index {
+      marked(paragraphs[i]) == numbered(body, ranges[i].from, ranges[i].to)
+    }
+
+    invariant paragraphs.flat_map(pieces => notes_in(pieces))
+      == notes_by_rule(printer, 0, markers_before(body, prose.end_of(ranges[..index])))
+
+    proof spaces_have_no_markers(body, prose.end_of(ranges[..index]), paragraph.from)
+    proof notes_join(
+      printer,
+      markers_before(body, paragraph.from),
+      markers_before(body, paragraph.to),
+    )
+    paragraphs.push(pieces_of(paper.body, printer, paragraph))
+  }
+
+  proof spaces_have_no_markers(body, prose.end_of(ranges), body.size)
   bibliography = paper.bibliography().map(id => chicago.bibliography_entry(paper.library.get(id)))
   Manuscript { paragraphs, bibliography }
 }

@@ -77,10 +77,29 @@ pub fn paragraph_at<T>(cells: [Cell<T>], at: Size) -> Range {
   Range { from, to }
 }
 
+pub spec fn end_of(ranges: [Range]) -> Int { ranges.last()?.to else 0 }
+
+// Whether these are paragraphs that aren't blank, in order, with only spaces before and between
+// them.
+pub spec fn are_paragraphs<T>(cells: [Cell<T>], ranges: [Range]) -> Bool {
+  every i, range in ranges {
+    is_paragraph(cells, range)
+      and not has_only_spaces(cells, range.from, range.to)
+      and end_of(ranges[..i]) <= range.from
+      and has_only_spaces(cells, end_of(ranges[..i]), range.from)
+  }
+}
+
 // Returns the paragraphs that aren't blank.
 pub fn paragraphs<T>(cells: [Cell<T>]) -> List<Range> {
+  claim are_paragraphs(cells, result) and has_only_spaces(cells, end_of(result), cells.size)
+
   var found = List<Range>(), at = 0
   while at < cells.size {
+    invariant are_paragraphs(cells, found) and end_of(found) <= at
+    invariant has_only_spaces(cells, end_of(found), min(at, cells.size))
+    invariant at == 0 or at > cells.size or cells[at - 1] is :letter('\n')
+
     paragraph = paragraph_at(cells, at)
     if not is_blank(cells[paragraph.from..paragraph.to]) { found.push(paragraph) }
     at = paragraph.to + 1
