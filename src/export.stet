@@ -3,7 +3,7 @@ part proofs/export
 
 import ./chicago
 import ./essay { BodyCell, Essay, are_numbers_of, markers_before, numbered }
-import ./phrase { Phrase }
+import ./phrase { Phrase, gist_of }
 import ./printer { Printer }
 import ./prose { Range }
 
@@ -113,29 +113,113 @@ fn Manuscript.new(paper: Essay) -> Manuscript {
   Manuscript { paragraphs, bibliography }
 }
 
-// Each paragraph, note and entry is one line, and the notes come after the essay.
-pub fn plain_text(paper: Essay) -> Text {
-  manuscript = Manuscript(paper)
-  var blocks = List<Text>(), notes = ""
-  for pieces in manuscript.paragraphs {
-    var line = ""
-    for piece in pieces {
-      match piece {
-        :words(text) => line.add(text)
-        :note(number, note) => {
-          line.add("[{number}]")
-          notes.add("{"{number}. {note.text()}".trim_end()}\n")
-        }
-      }
-    }
+fn plain_paragraph(pieces: [Piece]) -> Text {
+  claim result == marked(pieces) + "\n"
 
-    blocks.push("{line}\n")
+  var line = ""
+  for at, piece in pieces {
+    invariant line == marked(pieces[..at])
+
+    match piece {
+      :words(text) => line.add(text)
+      :note(number, _) => line.add("[{number}]")
+    }
   }
 
-  if not notes.is_empty() { blocks.push("Notes\n\n{notes}") }
-  entries = manuscript.bibliography.map(entry => "{entry.text()}\n").join("")
-  if not entries.is_empty() { blocks.push("Bibliography\n\n{entries}") }
+  "{line}\n"
+}
+
+// Each note comes just after its number.
+spec fn listed(notes: [(Int, [u8])]) -> [u8] {
+  notes.flat_map(((number, gist)) => gist_of(signed_decimal(number)) + gist)
+}
+
+fn plain_note(number: Int, note: Phrase) -> Text {
+  claim gist_of(result) == listed([(number, note.gist())])
+
+  line = "{number}. {note.text()}"
+  proof trimming_keeps_gist(line)
+  "{line.trim_end()}\n"
+}
+
+fn plain_notes(pieces: [Piece]) -> Text {
+  claim gist_of(result) == listed(notes_in(pieces))
+  claim result.is_empty() == notes_in(pieces).is_empty()
+
+  var lines = ""
+  for at, piece in pieces {
+    invariant gist_of(lines) == listed(notes_in(pieces[..at]))
+    invariant lines.is_empty() == notes_in(pieces[..at]).is_empty()
+
+    if piece is :note(number, note) { lines.add(plain_note(number, note)) }
+  }
+
+  lines
+}
+
+// Each paragraph, note and entry is one line, and the notes come after the essay.
+pub fn plain_text(paper: Essay) -> Text {
+  spec body = paper.body.value
+  spec all_notes = notes_by_rule(Printer(paper), 0, markers_before(body, body.size))
+
+  // It begins with the whole essay and then all of its notes, and only a bibliography follows.
+  claim gist_of(result)
+    == gist_of(numbered(body, 0, body.size))
+      + (if all_notes.is_empty() { [] } else { "notes" + listed(all_notes) })
+      + (if paper.bibliography().is_empty() {
+        []
+      } else {
+        "bibliography" + Manuscript(paper).bibliography.flat_map(entry => entry.gist())
+      })
+
+  manuscript = Manuscript(paper)
+  spec ranges = prose.paragraphs(body)
+  var blocks = List<Text>(), notes = ""
+  for index, pieces in manuscript.paragraphs {
+    invariant gist_of_all(blocks) == gist_of(numbered(body, 0, prose.end_of(ranges[..index])))
+    invariant gist_of(notes)
+      == listed(manuscript.paragraphs[..index].flat_map(done => notes_in(done)))
+    invariant notes.is_empty()
+      == manuscript.paragraphs[..index].flat_map(done => notes_in(done)).is_empty()
+
+    proof spaces_add_no_gist(body, prose.end_of(ranges[..index]), ranges[index].from)
+    proof numbered_joins(body, ranges[index].from, ranges[index].to)
+    blocks.push(plain_paragraph(pieces))
+    notes.add(plain_notes(pieces))
+  }
+
+  proof spaces_add_no_gist(body, prose.end_of(ranges), body.size)
+  prove gist_of_all(blocks) == gist_of(numbered(body, 0, body.size))
+  prove gist_of(notes) == listed(all_notes) and notes.is_empty() == all_notes.is_empty()
+  add_section(edit blocks, "Notes", notes)
+  add_section(edit blocks, "Bibliography", plain_entries(manuscript.bibliography))
+  prove gist_of("Notes") == "notes" and gist_of("Bibliography") == "bibliography"
+  proof joining_keeps_gist(blocks)
   blocks.join("\n")
+}
+
+fn plain_entries(entries: [Phrase]) -> Text {
+  claim gist_of(result) == entries.flat_map(entry => entry.gist())
+  claim result.is_empty() == entries.is_empty()
+
+  var lines = ""
+  for at, entry in entries {
+    invariant gist_of(lines) == entries[..at].flat_map(done => done.gist())
+    invariant lines.is_empty() == (at == 0)
+
+    lines.add("{entry.text()}\n")
+  }
+
+  lines
+}
+
+// There's no heading with nothing under it.
+fn add_section(edit blocks: List<Text>, heading: Str, lines: Str) {
+  claim gist_of_all(blocks)
+    == gist_of_all(old blocks)
+      + if lines.is_empty() { [] } else { gist_of(heading) + gist_of(lines) }
+
+  if not lines.is_empty() { blocks.push("{heading}\n\n{lines}") }
 }
 
 fn rtf_escaped(text: Str) -> Text {

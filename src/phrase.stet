@@ -12,6 +12,11 @@ pub spec fn gist_of(text: [u8]) -> [u8] {
   text.filter(byte => byte is 'a'..='z' | 'A'..='Z' | '0'..='9').map(byte => byte.lower_ascii())
 }
 
+pub proof fn space_has_no_gist(c: Char) {
+  require c.is_space()
+  claim gist_of("{c}").is_empty()
+}
+
 pub spec fn Phrase.gist(self) -> [u8] { @spans.flat_map(span => gist_of(span.text)) }
 
 pub spec fn Phrase.bytes(self) -> [u8] { @spans.flat_map(span => span.text.bytes) }

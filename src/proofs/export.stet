@@ -10,3 +10,32 @@ proof fn notes_join(printer: Printer, middle: Int, to: Int) {
   claim notes_by_rule(printer, 0, middle) + notes_by_rule(printer, middle, to)
     == notes_by_rule(printer, 0, to)
 }
+
+spec fn gist_of_all(blocks: [Text]) -> [u8] { blocks.flat_map(block => gist_of(block)) }
+
+proof fn joining_keeps_gist(blocks: [Text]) {
+  claim gist_of(blocks.join("\n")) == gist_of_all(blocks)
+}
+
+proof fn trimming_keeps_gist(line: Str) {
+  claim gist_of(line.trim_end()) == gist_of(line)
+
+  rest = line.bytes[line.trim_end().size..]
+  prove line == line.trim_end() + rest
+  prove gist_of(rest).is_empty()
+}
+
+proof fn numbered_joins(body: [BodyCell], middle: Int, to: Int) {
+  require 0 <= middle <= to <= body.size
+  claim numbered(body, 0, middle) + numbered(body, middle, to) == numbered(body, 0, to)
+}
+
+proof fn spaces_add_no_gist(body: [BodyCell], from: Int, to: Int) {
+  require 0 <= from <= to <= body.size, prose.has_only_spaces(body, from, to)
+  claim gist_of(numbered(body, 0, to)) == gist_of(numbered(body, 0, from))
+
+  if from < to {
+    spaces_add_no_gist(body, from, to - 1)
+    if body[to - 1] is :letter(c) { phrase.space_has_no_gist(c) }
+  }
+}

@@ -7,11 +7,6 @@ proof fn spaces_print_nothing(printer: Printer, index: Size, from: Size, to: Siz
 
   if from < to {
     spaces_print_nothing(printer, index, from, to - 1)
-    if printer.footnotes()[index].note.cells[to - 1] is :letter(c) { space_has_no_gist(c) }
+    if printer.footnotes()[index].note.cells[to - 1] is :letter(c) { phrase.space_has_no_gist(c) }
   }
-}
-
-proof fn space_has_no_gist(c: Char) {
-  require c.is_space()
-  claim gist_of("{c}").is_empty()
 }
