@@ -37,6 +37,15 @@ pub type Editor {
     has_same_versions(old self, self) or is_one_edit(old self, self)
   }
 
+  // The harm: writing in a note never touches the essay or another note.
+  claim every pub method except [undo, redo] {
+    if old @place is :in_note(marker, _) and @place is :in_note(_, _) {
+      @paper.body.size == (old @paper.body).size and every at, cell in @paper.body {
+        cell == (old @paper.body)[at] or (at == marker and cell is :embedded(_))
+      }
+    }
+  }
+
 spec fn Editor.earlier(self) -> [[BodyCell]] { @history.earlier(@paper.body) }
 
 spec fn Editor.later(self) -> [[BodyCell]] { @history.later(@paper.body) }

@@ -1,3 +1,4 @@
+import ./file_format
 import ./samples { notation_of, sample_essay }
 
 fn editor_at(notation: Str, cursor: Size) -> Editor {
@@ -92,6 +93,17 @@ test "a marker that's cut and pasted carries its note" {
   editor.move(:end, selects: false)
   editor.paste()
   expect editor.notation() == "AB[y]C[See <a1>.]"
+}
+
+test "a note that's pasted brings back a source that was removed meanwhile" {
+  var editor = editor_at("A[<b1>]", 2)
+  removed = editor.citation(1, "").source
+  editor.cut()
+  editor.remove_source(removed)
+  expect not editor.paper.listed_sources().has(removed)
+  editor.paste()
+  expect editor.paper.listed_sources().has(removed)
+  expect file_format.decode(file_format.encode(editor.paper)) == sample_essay("A[<b1>]")
 }
 
 test "a copied note is a note of its own" {

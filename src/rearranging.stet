@@ -19,6 +19,15 @@ fn range_to_copy<T>(cells: [Cell<T>], selection: Selection) -> Range {
 }
 
 pub fn Editor.copy_selection(edit self) {
+  claim @paper.body == old @paper.body
+  claim if @place is :in_essay(selection) and selection.anchor != selection.head {
+    range = selection.range()
+    succeeds
+      and range.to <= @paper.body.size
+      and @clipboard.value is :from_essay(cells)
+      and cells == @paper.body[range.from..range.to]
+  }
+
   match @place {
     :in_essay(selection) => {
       range = range_to_copy(@paper.body, selection)
@@ -232,7 +241,7 @@ fn Editor.swap_paragraphs(edit self, upper: Range, lower: Range, cursor: Size) {
   claim is_permutation(@paper.body, old @paper.body)
   claim is_swap(old @paper.body, @paper.body, upper, lower)
   claim keeps_paragraphs(old @paper.body, @paper.body)
-  claim is_one_edit(old self, self)
+  claim is_one_edit(old self, self) and @place == :in_essay(Selection.at(cursor))
 
   body = @paper.body
   swapped = body[lower.from..lower.to] + body[upper.to..lower.from] + body[upper.from..upper.to]
