@@ -3,6 +3,7 @@
 import extra/tui { Frame, Key, Mods }
 import ./essay { Citation }
 import ./export
+import ./file_format
 import ./model { Cite, Model }
 import ./rtf_reader { read_rtf }
 import ./samples { sample_essay }
@@ -223,6 +224,9 @@ fn run_steps(steps: [Step]) {
 
   // Drawing is slow, and only depends on the essay as it is now.
   trial.check_screen()
+
+  paper = trial.app.desk.editor.paper
+  expect file_format.decode(file_format.encode(paper)) == paper
 }
 
 test "however an essay is rearranged, the screen and the exports follow the rules" (

@@ -38,6 +38,8 @@ test "a removed source isn't saved, and the citations after it still find theirs
   expect export.plain_text(reread) == export.plain_text(paper)
 }
 
+test "an empty file is an empty essay" { expect decode("") == Essay.new() }
+
 test "a file that isn't an essay is refused" {
   expect decode(
     each("My essay", "\{}", `{"paragraphs":[],"sources":[],"more":1}`)

@@ -3,6 +3,7 @@ import extra/tui
 import server/scenarios {
   HostProcess, becomes_true, main_host, read_file, run_command, start_command, wait, write_file,
 }
+import ./rtf_reader { read_rtf }
 import ./samples { notation_of }
 
 const add_note = "\x0e"
@@ -56,6 +57,17 @@ test "a kill loses only the last second" with scenarios {
     expect screen(window).contains("Saved")
     window.signal(:kill)
     expect saved() == "Bread"
+  })
+}
+
+test "Ctrl-S saves without waiting for the next second" with scenarios {
+  scenarios.run(main, autostart: false, () => {
+    window = open_window()
+    for text in ["a", "ab", "abc"] {
+      window.type_text("{text.last_bytes(1)}\x13")
+      wait(100ms)
+      expect saved() == text
+    }
   })
 }
 
@@ -115,7 +127,8 @@ test "Ctrl-E and --export write the same files" with scenarios {
     window = open_window()
     press(window, "Bread.{add_note}Dear\x05", "Exported to my.essay.txt")
     exports = [read_file("my.essay.txt"), read_file("my.essay.rtf")]
-    expect exports[0] == "Bread.[1]\n\nNotes\n\n1. Dear\n" and exports[1] is not none
+    expect exports[0] == "Bread.[1]\n\nNotes\n\n1. Dear\n"
+    expect read_rtf(exports[1] else "").footnotes == ["[1] Dear"]
 
     for name in ["my.essay.txt", "my.essay.rtf"] { write_file(name, "stale") }
     expect run_command("my.essay --export").exit_code == 0

@@ -40,6 +40,10 @@ test "sources file by surname and then title, whatever their accents and article
   expect library.in_filing_order(ids) == ids.reversed()
 }
 
+test "letters that Unicode doesn't take apart file and are found as plain ones" {
+  expect filing_form("Ælfric Œuvre Møller Łaski Đilas") == "aelfric oeuvre moller laski dilas"
+}
+
 test "a search takes words in any order" {
   source = Source { authors: "Élie Halévy", title: "England in 1815" }
   expect source.matches(each("", "1815 halevy", "ENG")) and not source.matches("halevy france")

@@ -92,6 +92,15 @@ test "Up and Down keep to a column, past a short line" {
   expect student.notation() == "<abcde^f\nab\nabcd|ef>"
 }
 
+test "the keys that go by words take a marker with its word" {
+  var student = Student("one two[x] three four five")
+  (ctrl_right, ctrl_delete, ctrl_end, alt_backspace) =
+    ("\x1b[1;5C", "\x1b[3;5~", "\x1b[1;5F", "\x1b\x7f")
+  expect student.press("{ctrl_right}{ctrl_delete}").contains("Deleted 1 note.")
+  student.press("{ctrl_end}{alt_backspace}{ctrl('w')}")
+  expect student.notation() == "one three "
+}
+
 test "Down goes through a citation that wraps, and on to the next note" {
   var student = Student("A[<a1>]B[x]", (30, 24))
   student.press("\t\x1b[1;5H{down}{down}!")
@@ -124,6 +133,12 @@ test "a new source needs a title, and can be cited at once" {
     .contains("needs a title")
   expect student.press("The Mill{down}\tAlbion\r4\r1972").contains("Zane, “Mill”")
   expect student.press("\r1–9\r\r3\r").contains("1. Ann Zane, “The Mill,” Albion 4 (1972): 3")
+}
+
+test "a document is cited with its date and where it's kept" {
+  var student = Student("")
+  student.press("{ctrl('r')}{ctrl('n')}{right.repeat(3)}\r\rPetition\r\r1795\rTNA, HO 42\r")
+  expect student.press("\rf. 3\r").contains("1. “Petition,” 1795, TNA, HO 42, f. 3")
 }
 
 test "an edited book is previewed, listed, found and cited under its editors" {
