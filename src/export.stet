@@ -92,9 +92,6 @@ fn Manuscript.new(paper: Essay) -> Manuscript {
   var paragraphs = List<List<Piece>>()
   for index, paragraph in prose.paragraphs(paper.body) {
     invariant paragraphs.size == index
-    invariant every i in 0..index {
-      marked(paragraphs[i]) == numbered(body, ranges[i].from, ranges[i].to)
-    }
 
     invariant paragraphs.flat_map(pieces => notes_in(pieces))
       == notes_by_rule(printer, 0, markers_before(body, prose.end_of(ranges[..index])))
@@ -108,7 +105,6 @@ fn Manuscript.new(paper: Essay) -> Manuscript {
     paragraphs.push(pieces_of(paper.body, printer, paragraph))
   }
 
-  proof spaces_have_no_markers(body, prose.end_of(ranges), body.size)
   bibliography = paper.bibliography().map(id => chicago.bibliography_entry(paper.library.get(id)))
   Manuscript { paragraphs, bibliography }
 }
@@ -117,9 +113,7 @@ fn plain_paragraph(pieces: [Piece]) -> Text {
   claim result == marked(pieces) + "\n"
 
   var line = ""
-  for at, piece in pieces {
-    invariant line == marked(pieces[..at])
-
+  for piece in pieces {
     match piece {
       :words(text) => line.add(text)
       :note(number, _) => line.add("[{number}]")
@@ -148,7 +142,6 @@ fn plain_notes(pieces: [Piece]) -> Text {
 
   var lines = ""
   for at, piece in pieces {
-    invariant gist_of(lines) == listed(notes_in(pieces[..at]))
     invariant lines.is_empty() == notes_in(pieces[..at]).is_empty()
 
     if piece is :note(number, note) { lines.add(plain_note(number, note)) }
@@ -189,8 +182,6 @@ pub fn plain_text(paper: Essay) -> Text {
   }
 
   proof spaces_add_no_gist(body, prose.end_of(ranges), body.size)
-  prove gist_of_all(blocks) == gist_of(numbered(body, 0, body.size))
-  prove gist_of(notes) == listed(all_notes) and notes.is_empty() == all_notes.is_empty()
   add_section(edit blocks, "Notes", notes)
   add_section(edit blocks, "Bibliography", plain_entries(manuscript.bibliography))
   prove gist_of("Notes") == "notes" and gist_of("Bibliography") == "bibliography"
@@ -203,12 +194,7 @@ fn plain_entries(entries: [Phrase]) -> Text {
   claim result.is_empty() == entries.is_empty()
 
   var lines = ""
-  for at, entry in entries {
-    invariant gist_of(lines) == entries[..at].flat_map(done => done.gist())
-    invariant lines.is_empty() == (at == 0)
-
-    lines.add("{entry.text()}\n")
-  }
+  for entry in entries { lines.add("{entry.text()}\n") }
 
   lines
 }

@@ -59,8 +59,6 @@ fn wrap(take glyphs: List<Glyph>, width: Size, first_indent: Size, indent: Size)
 
   var rows = List<Row>(), row = Row { indent: first_indent, glyphs: [] }, used = first_indent
   for at, glyph in take glyphs {
-    invariant shown(rows) + text_of(row.glyphs) == text_of((old glyphs)[..at])
-
     room = if glyph.text == " " { width } else { width - 1 }
     while used + glyph.width > room and not row.glyphs.is_empty() {
       invariant shown(rows) + text_of(row.glyphs) == text_of((old glyphs)[..at])

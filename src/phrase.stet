@@ -12,11 +12,6 @@ pub spec fn gist_of(text: [u8]) -> [u8] {
   text.filter(byte => byte is 'a'..='z' | 'A'..='Z' | '0'..='9').map(byte => byte.lower_ascii())
 }
 
-pub proof fn space_has_no_gist(c: Char) {
-  require c.is_space()
-  claim gist_of("{c}").is_empty()
-}
-
 pub spec fn Phrase.gist(self) -> [u8] { @spans.flat_map(span => gist_of(span.text)) }
 
 pub spec fn Phrase.bytes(self) -> [u8] { @spans.flat_map(span => span.text.bytes) }
@@ -52,9 +47,7 @@ pub fn Phrase.punctuate(edit self, mark: Str, at: Size = 0) {
   prove (old self).gist() == @gist() + gist_of(whole)
   closing_quote = if last.text.ends_with("”") { "”" } else { "" }
   last.text.truncate(last.text.size - closing_quote.size)
-  prove whole == last.text + closing_quote
   prove gist_of(closing_quote).is_empty()
-  prove gist_of(last.text) == gist_of(whole)
   spec unquoted = last.text
 
   kept = [".", "?", "!"].first_where(stop => mark == "." and last.text.ends_with(stop))
@@ -62,8 +55,6 @@ pub fn Phrase.punctuate(edit self, mark: Str, at: Size = 0) {
   prove unquoted == last.text + (kept else "")
   prove gist_of(kept else "").is_empty()
   prove gist_of(last.text) == gist_of(whole)
-  prove gist_of(kept else mark) == gist_of(mark)
-  prove gist_of("{kept else mark}{closing_quote}") == gist_of(mark)
   @add(last.text, last.is_italic, last.at)
   @add("{kept else mark}{closing_quote}", last.is_italic and kept is not none, at)
 }

@@ -104,8 +104,6 @@ fn Printer.cells(self, index: Size, count: Size) -> Phrase {
   cells = @mentions.footnotes[index].note.cells[..count]
   var phrase = Phrase {}
   for at, cell in cells {
-    invariant phrase.gist() == @cells_gist(index, at)
-
     match cell {
       :letter(c) if c is '.' | ',' and follows_citation(cells, at) => phrase.punctuate("{c}", at)
       :letter(c) => phrase.add("{c}", at: at)

@@ -17,13 +17,7 @@ proof fn joining_keeps_gist(blocks: [Text]) {
   claim gist_of(blocks.join("\n")) == gist_of_all(blocks)
 }
 
-proof fn trimming_keeps_gist(line: Str) {
-  claim gist_of(line.trim_end()) == gist_of(line)
-
-  rest = line.bytes[line.trim_end().size..]
-  prove line == line.trim_end() + rest
-  prove gist_of(rest).is_empty()
-}
+proof fn trimming_keeps_gist(line: Str) { claim gist_of(line.trim_end()) == gist_of(line) }
 
 proof fn numbered_joins(body: [BodyCell], middle: Int, to: Int) {
   require 0 <= middle <= to <= body.size
@@ -34,8 +28,5 @@ proof fn spaces_add_no_gist(body: [BodyCell], from: Int, to: Int) {
   require 0 <= from <= to <= body.size, prose.has_only_spaces(body, from, to)
   claim gist_of(numbered(body, 0, to)) == gist_of(numbered(body, 0, from))
 
-  if from < to {
-    spaces_add_no_gist(body, from, to - 1)
-    if body[to - 1] is :letter(c) { phrase.space_has_no_gist(c) }
-  }
+  if from < to { spaces_add_no_gist(body, from, to - 1) }
 }

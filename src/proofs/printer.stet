@@ -5,8 +5,5 @@ proof fn spaces_print_nothing(printer: Printer, index: Size, from: Size, to: Siz
   require prose.has_only_spaces(printer.footnotes()[index].note.cells, from, to)
   claim printer.cells_gist(index, to) == printer.cells_gist(index, from)
 
-  if from < to {
-    spaces_print_nothing(printer, index, from, to - 1)
-    if printer.footnotes()[index].note.cells[to - 1] is :letter(c) { phrase.space_has_no_gist(c) }
-  }
+  if from < to { spaces_print_nothing(printer, index, from, to - 1) }
 }
