@@ -5,11 +5,11 @@ None.
 
 ## Rules that must always hold
 1. My notes run from 1 upward in reading order, with no gaps.
-2. When I cut and paste a marker, or move its paragraph, its note goes with it.
+2. When I cut and paste a marker, or move its paragraph, its note goes with it. Moving, cutting or pasting a whole paragraph never parts a marker from its words.
 3. "Ibid." appears only when the previous note cites that same source and no other, and never after another source in its own note.
 4. The first mention of a source is in full, and no later one is.
 5. The bibliography lists each source that I cite once, and nothing else.
-6. I don't lose my writing: an edit to the essay or a note can be undone, a crash leaves a whole essay on disk, and one window never saves over another's work.
+6. I don't lose my writing: an edit to the essay or a note can be undone, a crash leaves a whole essay on disk, and one window never saves or exports over another's work.
 7. A book with editors and no author is cited and filed under its editors, everywhere that it's shown.
 8. "Jr." or "Sr." at the end of a name is never printed or filed as a surname or a given name, whichever of the three ways I type it.
 
@@ -29,6 +29,6 @@ None.
 - Enter starts a paragraph. Blank lines aren't exported, and a paragraph that moves skips them.
 - A paragraph that was cut whole is pasted above the cursor's paragraph if the cursor is at its start, and otherwise below.
 - The lower pane lists the notes whose markers are on the screen.
-- If something else changes the file while it's open, that's left alone, and saves and exports go to FILE.copy from then on.
+- If something else changes the file while it's open, that's left alone, and saves and exports go to FILE.copy from then on. Ctrl-E is refused if it can't read the file to find out.
 - If the essay can't be saved, a warning stays on the screen. Quitting then takes a second Ctrl-Q, prints the file's contents and exits with 1.
 - A file that isn't an essay is refused and left alone.

@@ -30,16 +30,33 @@ Each essay keeps its own sources. The essay and its sources are saved in the one
 Type authors as `Christopher Hill` or `de Vries, Jan`, with a `;` between them, and editors the same way. A name can end in Jr. or Sr., as in `Martin Luther King Jr.`, `Martin Luther King, Jr.` or `King, Martin Luther, Jr.` No other word is a suffix. End a name with a comma to keep it whole, as in `Bank of England,` or `George III,`. For an edited collection, fill in a book's Editors and leave Authors blank.
 
 ## What's proved
+The proofs are about commands that finish. Indexes and the cursor's bounds are checked at run time, and a key that fails such a check is dropped.
+
+**Notes and citations**
 - The list of notes has each marker's own note, numbered from 1 in reading order with no gaps.
-- A citation is chosen to be in full just when it's the first mention of its source.
-- It's chosen to be "ibid." just when the previous note cites that source and no other, and no other comes before it in its own note. "Ibid." drops its pages only if those citations all gave the same ones.
+- A citation is in full just when it's the first mention of its source.
+- It's "ibid." just when the previous note cites that source and no other, and no other comes before it in its own note. "Ibid." drops its pages just when those citations all gave the same ones.
 - The bibliography's list has each source that a note cites, once, and no other.
-- What you cut from the essay with Ctrl-X goes on the clipboard whole, with its notes, and pasting it in the essay puts in exactly that.
-- Moving a paragraph doesn't lose, add or change a letter or a note.
+
+**Editing**
+- Ctrl-X in the essay cuts just the selection, or else the marker by the cursor. That goes on the clipboard whole, with its notes, as does a selection that you copy. Pasting it in the essay puts in exactly that.
+- Ctrl-K takes just the cursor's paragraph and one line break, and puts the paragraph on the clipboard unless it's blank. It's pasted whole, above or below the cursor's paragraph.
+- A paragraph that moves changes places with the nearest one that isn't blank. The move is refused only if there's none, or the paragraph is blank itself.
+- Moving, cutting or pasting a whole paragraph never breaks up another or runs two together, so no marker leaves its words.
+- While the cursor stays in a note, no command but undo or redo changes the essay or another note.
+- Undo brings back the essay and its notes exactly as they were before each edit, all the way to the first, and redo reverses it. Only a typed character can be undone together with the edit before it.
+
+**What's printed**
+- A note's wording has the student's words and each citation in order, in the form that the rules above give it, from its own source and pages. This compares only digits and English letters, whatever their case.
+- On the screen, a paragraph's rows have all of its text, and each marker's own number. A note's rows have its number and that wording. The proof stops before the rows are chosen and drawn.
+- Both exports are made from one manuscript. It has every paragraph that isn't blank, with each marker's own number, every note once and in order with that wording, and an entry for each source on the bibliography's list.
+- The plain text has the whole essay, then each note after its number, then those entries. This too compares only digits and English letters. For the RTF, the proof stops at the manuscript.
 
 ## What's only tested
-- Turning those lists and choices into words, on the screen and in the exports, and the bibliography's order. The plain text is compared with a simple model after random rearrangements. The RTF is checked as text, and hasn't been opened in a word processor.
+- The exact text of both panes and both exports, with its punctuation, capitals, italics and other alphabets. It's compared with a simple model after drawn runs of typing, citing, cutting, pasting, moving, undo and redo. A small reader in the tests reads the RTF back, but it hasn't been opened in a word processor.
+- Which rows and notes are in sight as the essay scrolls, and the note's number on the dividing line.
+- The words of a full citation, a short one and an entry, telling apart sources that shorten alike, and the bibliography's order.
 - Reading names and their suffixes, putting editors in place of authors, and searching the sources. These are compared with a simple model, on random people whose names are typed in each way.
-- Where a moved paragraph lands, Ctrl-K and pasting what it cut, copying, editing inside a note, undo, and the keys.
-- Saving, including kills, power cuts, a full disk and two windows at once.
+- Which command each key runs, where the cursor goes, what typing and erasing do, cutting and pasting inside a note, that typing is undone a word at a time, and the messages.
+- Saving and reading back, including kills, power cuts, a full disk, and two windows that save or export.
 - A thesis of 100,000 words and 3,000 notes, where a key takes about 15 ms.
