@@ -76,7 +76,15 @@ test "two windows that save at once both keep their work" with scenarios {
     windows = [open_window(), open_window()]
     simulate(only: [], () => {
       for index, window in windows { window.type_text("Window {index}{quit}") }
-      for window in windows { expect window.wait_for_exit(1m) == 0 }
+      for window in windows {
+        // A window that's held up for seconds stops waiting for its turn to save, and says so.
+        if window.wait_for_exit(1m) is none {
+          expect screen(window).contains("again to quit")
+          window.type_text(quit)
+        }
+
+        expect window.wait_for_exit(1m) == 0
+      }
     })
 
     expect [saved() else "", saved("my.essay.copy") else ""].sorted() == ["Window 0", "Window 1"]
