@@ -1,7 +1,8 @@
 // These tests run the real main on a simulated machine, where waiting takes no time.
 import extra/tui
 import server/scenarios {
-  HostProcess, becomes_true, main_host, read_file, run_command, start_command, wait, write_file,
+  HostProcess, becomes_true, main_host, read_file, remove_file, run_command, start_command, wait,
+  write_file,
 }
 import ./rtf_reader { read_rtf }
 import ./samples { notation_of }
@@ -68,6 +69,22 @@ test "Ctrl-S saves without waiting for the next second" with scenarios {
       wait(100ms)
       expect saved() == text
     }
+  })
+}
+
+test "Ctrl-S and quitting save an essay again if its file has gone or been replaced"
+    with scenarios {
+  scenarios.run(main, autostart: false, () => {
+    window = open_window()
+    press(window, "Bread", "Bread")
+    press(window, "\x13", "Saved")
+    is_replaced = each(false, true)
+    if is_replaced { write_file("my.essay", "") } else { remove_file("my.essay") }
+
+    if each(false, true) { window.signal(:hup) } else { window.type_text(each("\x13", quit)) }
+    wait(100ms)
+    expect saved(if is_replaced { "my.essay.copy" } else { "my.essay" }) == "Bread"
+    expect not is_replaced or read_file("my.essay") == ""
   })
 }
 
