@@ -68,3 +68,61 @@ test "a failed save leaves a whole essay, and isn't mistaken for someone else's"
   file.save(sample_essay("A"))
   expect on_disk("e") == "A" and not file.is_copy
 }
+
+// There are few of each, so that a window often has nothing new to save.
+type Window = first | second
+type Draft = early | late
+
+type Step =
+  | save(Window, Draft)
+  | export(Window, Draft)
+  | reopen(Window)
+  // Another program does these to the window's file.
+  | remove(Window)
+  | replace(Window, Draft?)
+
+fn essays_on_disk() -> Map<Text, Essay> {
+  var essays = Map<Text, Essay>()
+  for name, contents in Fs.files {
+    paper = file_format.decode(contents) catch _ { continue }
+    if not contents.is_empty() { essays[name] = paper }
+  }
+
+  essays
+}
+
+test "whatever happens to the files, a save leaves the essay on disk, and harms no other" (
+  steps: List<Step>,
+) {
+  var files = [open("e").0, open("e").0]
+
+  // What each window last read from its file or wrote to it, which is all that it may replace.
+  var known: List<Essay?> = [none, none]
+  for step in steps.first_items(20) {
+    match step {
+      :save(window, draft) | :export(window, draft) => {
+        edit file = files[Int(window)]
+        own = file.path.display()
+        others = essays_on_disk()
+        paper = sample_essay(draft.name)
+        file.save(paper)
+        expect open(file.path).1 == paper
+
+        if step is :export(_, _) { file.export(paper) }
+        for name, other in others {
+          if name != own or other != known[Int(window)] {
+            expect essays_on_disk().get(name) == other
+          }
+        }
+
+        known[Int(window)] = paper
+      }
+      :reopen(window) => (files[Int(window)], known[Int(window)]) = open(files[Int(window)].path)
+      :remove(window) => io.remove(files[Int(window)].path)
+      :replace(window, draft) => {
+        contents = draft.map(other => file_format.encode(sample_essay(other.name))) else ""
+        io.save(files[Int(window)].path, contents)
+      }
+    }
+  }
+}
