@@ -11,8 +11,9 @@ pub type EssayFile {
   pub readonly path: Path,
   // True once the essay is being saved in a copy, because someone else has changed the original.
   pub readonly is_copy: Bool = false,
-  // The essay that the file is known to hold.
+  // The essay that the file held when it was last read or written.
   saved: Essay?,
+  has_written: Bool = false,
   // What the file may contain if nobody else has changed it. A save that fails may still have been
   // made, so there can be two.
   our_contents: List<Frozen<List<u8>>>,
@@ -61,15 +62,32 @@ fn EssayFile.start_copy(edit self, contents: [u8]) {
   }
 }
 
+type Condition = ours | missing | changed_elsewhere
+
+fn EssayFile.condition(self) -> Condition {
+  found = io.read(@path) catch io.Error { reason: :missing, .. } { return :missing }
+  if @our_contents.any(known => known.value == found) { :ours } else { :changed_elsewhere }
+}
+
+pub type Occasion = asked | timer | leaving
+
 // If another window or program has changed the file, this leaves it alone and saves a copy.
-pub fn EssayFile.save(edit self, paper: Essay) {
+pub fn EssayFile.save(edit self, paper: Essay, occasion: Occasion = :asked) {
   claim if succeeds { @holds(paper) }
 
-  if @holds(paper) { return }
-  contents = Frozen.of(file_format.encode(paper).into_bytes())
+  // The file may have gone since the last save. But a window that's idle, or was only opened to
+  // read, shouldn't leave a stale copy whenever another one saves.
+  is_unedited = @holds(paper)
+  if is_unedited and (occasion is :timer or (occasion is :leaving and not @has_written)) { return }
+
   @saved = none
-  @overwrite(contents) catch ChangedElsewhere(_) { @start_copy(contents) }
-  (@saved, @our_contents) = (paper, [contents])
+  if not is_unedited or @condition() is not :ours {
+    contents = Frozen.of(file_format.encode(paper).into_bytes())
+    @overwrite(contents) catch ChangedElsewhere(_) { @start_copy(contents) }
+    (@our_contents, @has_written) = ([contents], true)
+  }
+
+  @saved = paper
 }
 
 // The exports' names begin with the essay's whole name, so they can't be the essay itself, or a
@@ -79,20 +97,10 @@ fn write_exports(path: Path, paper: Essay) {
   io.save("{path}.rtf", export.rich_text(paper))
 }
 
-fn EssayFile.is_changed_elsewhere(self) -> Bool {
-  found = io.read(@path) catch io.Error { reason: :missing, .. } { return false }
-  not @our_contents.any(known => known.value == found)
-}
-
-// The exports beside a file that someone else has changed are theirs. A save can't be relied on to
-// notice that, since it may have failed or had nothing to write.
+// The exports beside a file that someone else has changed are theirs. An essay that can't be saved
+// may still be exported, as long as that hasn't happened.
 pub fn EssayFile.export(edit self, paper: Essay) {
-  if @is_changed_elsewhere() {
-    contents = Frozen.of(file_format.encode(paper).into_bytes())
-    @start_copy(contents)
-    (@saved, @our_contents) = (paper, [contents])
-  }
-
+  if @condition() is :changed_elsewhere { @save(paper) }
   write_exports(@path, paper)
 }
 

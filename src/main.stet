@@ -7,7 +7,7 @@ import screen_io { ScreenIo }
 import terminal
 import extra/term_ui as ui
 import ./app { App }
-import ./essay_file { EssayFile }
+import ./essay_file { EssayFile, Occasion }
 import ./file_format
 import ./view { FileStatus }
 
@@ -36,8 +36,8 @@ type State {
 }
 
 // Writing goes on after a failure, and the save is tried again.
-fn State.save(edit self) {
-  @file.save(@app.desk.editor.paper) catch e {
+fn State.save(edit self, occasion: Occasion) {
+  @file.save(@app.desk.editor.paper, occasion) catch e {
     @save_error = "{e}"
     return
   }
@@ -59,7 +59,7 @@ fn State.file_status(self) -> FileStatus {
 }
 
 fn State.export(edit self) {
-  @save()
+  @save(:asked)
   @file.export(@app.desk.editor.paper) catch e {
     @app.message = "Can't export: {e}"
     return
@@ -70,7 +70,7 @@ fn State.export(edit self) {
 }
 
 fn State.quit(edit self) {
-  @save()
+  @save(:leaving)
   if @save_error is none or @may_quit_unsaved { return ui.quit() }
   @may_quit_unsaved = true
   @app.message = "Press Ctrl-Q again to quit anyway, and print the essay's file."
@@ -80,12 +80,12 @@ fn State.show(edit self) {
   status = @file_status()
   match view.show(edit @app, status) {
     some(:export) => @export()
-    some(:save) => @save()
+    some(:save) => @save(:asked)
     some(:quit) => @quit()
     none => {}
   }
 
-  if ui.every("save", save_interval) { @save() }
+  if ui.every("save", save_interval) { @save(:timer) }
 }
 
 fn edit_essay(path: Path) {
@@ -108,7 +108,7 @@ fn edit_essay(path: Path) {
   // If a signal stopped the program, it exits by that signal once main has returned.
   if received is some(signal) { Signals.exit_with_signal(signal) }
 
-  state.file.save(state.app.desk.editor.paper) catch e {
+  state.file.save(state.app.desk.editor.paper, :leaving) catch e {
     Console.print(file_format.encode(state.app.desk.editor.paper))
     fail Failure { message: "can't save the essay, so its file is printed above: {e}" }
   }

@@ -88,6 +88,17 @@ test "Ctrl-S and quitting save an essay again if its file has gone or been repla
   })
 }
 
+test "a window that was only opened to read leaves no copy when another one saves" with scenarios {
+  saved_essay = `{"paragraphs":[[{"text":"Old"}]],"sources":[]}`
+  scenarios.run(main, autostart: false, files: [("my.essay", saved_essay)], () => {
+    (idle, busy) = (open_window(), open_window())
+    press(busy, "New ", "New Old")
+    wait(3s)
+    idle.type_text(quit)
+    expect idle.wait_for_exit(1s) == 0 and saved() == "New Old" and saved("my.essay.copy") is none
+  })
+}
+
 test "two windows that save at once both keep their work" with scenarios {
   scenarios.run(main, autostart: false, () => {
     windows = [open_window(), open_window()]
