@@ -183,6 +183,16 @@ test "a window with nothing new to save doesn't export over another's work" with
   })
 }
 
+test "an export never replaces an essay that has its name" with scenarios {
+  name = each("my.essay.txt", "my.essay.rtf")
+  other_essay = `{"paragraphs":[[{"text":"A term's work"}]],"sources":[]}`
+  scenarios.run(main, autostart: false, files: [(name, other_essay), ("my.essay", "")], () => {
+    expect run_command("my.essay --export").exit_code == 1
+    press(open_window(), "\x05", "Can't export: {name} is an essay")
+    expect read_file(name) == other_essay
+  })
+}
+
 test "a saved essay's editors and suffixes are read from the names as they were typed"
     with scenarios {
   saved_essay = `{"paragraphs":[[{"note":[{"cite":{"source":0}}]}]],`
