@@ -1,3 +1,4 @@
+import json
 import system { FakeDisk, FakeLog }
 import ./samples { notation_of, sample_essay }
 
@@ -94,7 +95,7 @@ fn essays_on_disk() -> Map<Text, Essay> {
 test "whatever happens to the files, a save leaves the essay on disk, and harms no other" (
   steps: List<Step>,
 ) {
-  var files = [open("e").0, open("e").0]
+  var files = [open("e").0, open(each<Path>("e", "e.copy", "e.txt", "e.rtf", "e.copy.txt")).0]
 
   // What each window last read from its file or wrote to it, which is all that it may replace.
   var known: List<Essay?> = [none, none]
@@ -108,7 +109,18 @@ test "whatever happens to the files, a save leaves the essay on disk, and harms 
         file.save(paper)
         expect open(file.path).1 == paper
 
-        if step is :export(_, _) { file.export(paper) }
+        if step is :export(_, _) {
+          is_name_taken = ["txt", "rtf"].any(end => others.has("{file.path.display()}.{end}"))
+          is_exported = {
+            file.export(paper)
+            true
+          } catch _ {
+            false
+          }
+
+          expect is_exported or is_name_taken
+        }
+
         for name, other in others {
           if name != own or other != known[Int(window)] {
             expect essays_on_disk().get(name) == other
@@ -117,7 +129,11 @@ test "whatever happens to the files, a save leaves the essay on disk, and harms 
 
         known[Int(window)] = paper
       }
-      :reopen(window) => (files[Int(window)], known[Int(window)]) = open(files[Int(window)].path)
+      :reopen(window) => {
+        // An export may have taken the name while it was free.
+        reopened = open(files[Int(window)].path) catch json.Error(_) { continue }
+        (files[Int(window)], known[Int(window)]) = reopened
+      }
       :remove(window) => io.remove(files[Int(window)].path)
       :replace(window, draft) => {
         contents = draft.map(other => file_format.encode(sample_essay(other.name))) else ""
