@@ -21,6 +21,12 @@ pub type EssayFile {
 
 data ChangedElsewhere {}
 
+pub data NameOfEssay { path: Path }
+
+NameOfEssay is Shown {
+  fn text(self) -> LogLine { "{@path} is an essay, so it's left alone" }
+}
+
 // A file that's missing is made at the first save.
 pub fn open(path: Path) -> (EssayFile, Essay) {
   contents = io.read(path) catch io.Error { reason: :missing, .. } {
@@ -90,11 +96,17 @@ pub fn EssayFile.save(edit self, paper: Essay, occasion: Occasion = :asked) {
   @saved = paper
 }
 
-// The exports' names begin with the essay's whole name, so they can't be the essay itself, or a
-// draft that the student began in a word processor.
+// An essay can have any name, even that of another's export.
+fn write_export(path: Path, exported: Str) {
+  io.update(path, wait: longest_wait, found => {
+    if found is some(bytes) and file_format.is_essay(bytes) { fail NameOfEssay { path } }
+    copy exported.bytes
+  })
+}
+
 fn write_exports(path: Path, paper: Essay) {
-  io.save("{path}.txt", export.plain_text(paper))
-  io.save("{path}.rtf", export.rich_text(paper))
+  write_export("{path}.txt", export.plain_text(paper))
+  write_export("{path}.rtf", export.rich_text(paper))
 }
 
 // The exports beside a file that someone else has changed are theirs. An essay that can't be saved

@@ -104,3 +104,9 @@ pub fn decode(contents: [u8]) -> Essay {
 
   Essay { body: Frozen.of(body), library }
 }
+
+// An empty file doesn't count here, since it has no writing to lose.
+pub fn is_essay(contents: [u8]) -> Bool {
+  _ = json.decode_saved<SavedEssay>(contents) catch _ { return false }
+  true
+}

@@ -188,7 +188,7 @@ test "an export never replaces an essay that has its name" with scenarios {
   other_essay = `{"paragraphs":[[{"text":"A term's work"}]],"sources":[]}`
   scenarios.run(main, autostart: false, files: [(name, other_essay), ("my.essay", "")], () => {
     expect run_command("my.essay --export").exit_code == 1
-    press(open_window(), "\x05", "Can't export: {name} is an essay")
+    press(open_window(), "\x05", "Can't export: \"{name}\" is an essay")
     expect read_file(name) == other_essay
   })
 }
