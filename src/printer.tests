@@ -7,8 +7,8 @@ const list: List<Source> = [
   Source { authors: "Al Ash", title: "Bread: The Sequel", date: "1995" },
 ]
 
-fn notes(notation: Str) -> List<Text> {
-  paper = sample_essay(notation, list)
+fn notes(notation: Str, cited: [Source] = list) -> List<Text> {
+  paper = sample_essay(notation, cited)
   printer = Printer(paper)
   List.filled_by(printer.footnotes().size, index => printer.note(index).text())
 }
@@ -41,4 +41,32 @@ test "citations that touch are set apart" {
 test "two cited sources never shorten to the same words" {
   expect notes("[<a>][<c>][<a1>][<c2>]")[2..]
     == ["Ash, Bread: A History (1990), 1.", "Ash, Bread: The Sequel (1995), 2."]
+}
+
+// Returns the notes that cite each source for the second time.
+fn short_notes(cited: [Source]) -> List<Text> {
+  each_once = List.filled_by(cited.size, index => "[<{Char('a' + u8(index))}>]").join("")
+  notes("{each_once}[]{each_once}", cited)[cited.size + 1..]
+}
+
+test "sources with the same title and date are told apart by what differs" {
+  petition = Source { kind: :document, title: "Petition", date: "1795", found_in: "HO 42/34" }
+  expect short_notes([petition, Source { ..petition, found_in: "HO 42/35" }])
+    == ["“Petition” (HO 42/34, 1795).", "“Petition” (HO 42/35, 1795)."]
+
+  diary = Source { authors: "Sidney Webb", title: "Diary", place: "London", date: "1926" }
+  expect short_notes([diary, Source { ..diary, authors: "Beatrice Webb" }])
+    == ["Sidney Webb, Diary (1926).", "Beatrice Webb, Diary (1926)."]
+
+  riots = Source { kind: :article, title: "Riots", found_in: "Times", volume: "9", date: "1795" }
+  expect short_notes([
+    riots,
+    Source { ..riots, volume: "10" },
+    Source { ..riots, found_in: "Post" },
+  ])
+    == [
+      "“Riots” (Times, vol. 9, 1795).",
+      "“Riots” (Times, vol. 10, 1795).",
+      "“Riots” (Post, 1795).",
+    ]
 }
