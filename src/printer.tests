@@ -1,5 +1,5 @@
 import ./samples { sample_essay }
-import ./sources { Source }
+import ./sources { Kind, Source }
 
 const list: List<Source> = [
   Source { authors: "Ann Ash", title: "Bread: A History", date: "1990" },
@@ -69,4 +69,53 @@ test "sources with the same title and date are told apart by what differs" {
       "“Riots” (Times, vol. 10, 1795).",
       "“Riots” (Post, 1795).",
     ]
+}
+
+// Each is a small change to one source, so that the drawn sources are often nearly the same.
+type Change =
+  | given_name
+  | suffix
+  | no_author
+  | subtitle
+  | short_title
+  | found_in
+  | editors
+  | volume
+  | place
+  | publisher
+  | date
+
+fn changed(kind: Kind, changes: [Change]) -> Source {
+  var source = Source { kind, authors: "Ann Ash", title: "Bread" }
+  for change in changes.first_items(4) {
+    match change {
+      :given_name => source.authors = "Al Ash"
+      :suffix => source.authors = "Ann Ash Jr."
+      :no_author => source.authors = ""
+      :subtitle => source.title = "Bread: A History"
+      :short_title => source.short_title = "Bread: A History"
+      :found_in => source.found_in += "F"
+      :editors => source.editors = if source.editors == "" { "Ann Ash" } else { "Bo Ray" }
+      :volume => source.volume += "1"
+      :place => source.place += "L"
+      :publisher => source.publisher += "P"
+      :date => source.date += "2"
+    }
+  }
+
+  source
+}
+
+test "if a reader can tell two sources apart in their first notes, they can in later ones" (
+  kind: Kind,
+  changes: List<List<Change>>,
+) {
+  cited = changes.first_items(8).map(own => changed(kind, own))
+  first = cited.map(source => notes("[<a>]", [source])[0])
+  later = short_notes(cited)
+  for one in 0..cited.size {
+    for other in 0..one {
+      expect later[one] != later[other] or first[one] == first[other]
+    }
+  }
 }
