@@ -17,7 +17,7 @@ None.
 - A note can mix the student's words with any number of citations. It's one paragraph, and can't have a note of its own.
 - A note that ends in a citation gets a full stop. An empty note keeps its number, and is exported empty.
 - "Ibid." has a capital only at the start of a sentence.
-- A short citation has the surname, and the title without its subtitle or leading article, unless the student gives a short title. If two cited sources would shorten alike, both keep their whole title and date.
+- A short citation has the surname, and the title without its subtitle or leading article, unless the student gives a short title. If two cited sources would shorten alike, both keep their whole title and date. If they're still alike, they also keep the first of these that differs: whole names, where it's found, volume, editors (or "ed."), place, publisher. So it's "Sidney Webb, Diary (1926)" or "“Petition” (HO 42/34, 1795)".
 - Editors who stand in for a book's authors are followed by "ed." or "eds.", except in a short citation, and aren't named again after the title. In a chapter they always follow the title.
 - A suffix is the separate word `Jr` or `Sr`, in just those letters, after the rest of a name. So in `King Jr., Martin Luther` it's part of the surname, and by itself it's a name.
 - A suffix prints with its full stop: "Martin Luther King Jr.", or turned round "King, Martin Luther, Jr." A short citation leaves it out.

@@ -98,18 +98,38 @@ pub fn full_citation(source: Source, pages: Str) -> Phrase {
   phrase
 }
 
-// If another cited source would shorten to the same words, `has_twin` keeps the whole title and
-// the date.
-pub fn short_citation(source: Source, pages: Str, has_twin: Bool = false) -> Phrase {
+// What a short citation can keep, to tell it from another. The earlier ones are preferred.
+pub type Detail = title_and_date | whole_names | found_in | volume | editors | place | publisher
+
+// As in "HO 42/34, 1795".
+fn kept_after_title(source: Source, kept: [Detail]) -> Text {
+  parts = Detail.all.filter(detail => kept.has(detail)).map(detail => match detail {
+    :title_and_date | :whole_names => ""
+    :found_in => source.found_in
+    :volume => prefixed("vol. ", source.volume)
+    :editors => prefixed("ed. ", note_names(editors_after_title(source)))
+    :place => source.place
+    :publisher => source.publisher
+  })
+
+  date = if kept.has(:title_and_date) { source.date[..] } else { "" }
+  join_present(parts.map(part => part[..]) + [date], ", ")
+}
+
+pub fn short_citation(source: Source, pages: Str, kept: [Detail] = []) -> Phrase {
   var phrase = Phrase {}
-  phrase.add(note_names(source.leading_names().map(name => name.surname)))
-  add_title(
-    edit phrase,
-    ",",
-    source,
-    if has_twin { source.title[..] } else { source.shortened_title() },
-  )
-  if has_twin { phrase.add(in_parentheses(source.date)) }
+  people = source.leading_names()
+  names = if kept.has(:whole_names) {
+    whole_names(people)
+  } else {
+    people.map(name => name.surname)
+  }
+
+  phrase.add(note_names(names))
+  if kept.has(:editors) { phrase.add_part(",", role(source)) }
+  title = if kept.has(:title_and_date) { source.title[..] } else { source.shortened_title() }
+  add_title(edit phrase, ",", source, title)
+  phrase.add(in_parentheses(kept_after_title(source, kept)))
   phrase.add_part(",", pages)
   phrase
 }

@@ -76,9 +76,9 @@ test "blank fields leave no stray punctuation" {
     == ["“T,” 5", "“T,” 5", "“T.”"]
 }
 
-test "the pages are always printed" (source: Source) {
+test "the pages are always printed" (source: Source, kept: List<Detail>) {
   expect full_citation(source, "123").text().ends_with("123")
-  expect short_citation(source, "123", each(false, true)).text().ends_with("123")
+  expect short_citation(source, "123", kept).text().ends_with("123")
   expect not bibliography_entry(source).spans.is_empty()
 }
 

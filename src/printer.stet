@@ -8,23 +8,16 @@ import ./essay { Citation, Essay, Footnote, NoteCell }
 import ./mentions { Mentions }
 import ./phrase { Phrase, gist_of }
 import ./prose
-import ./sources { Library, SourceId }
+import ./sources { Library }
+import ./twins { Twins }
 
-// `twins` are the cited sources that a reader couldn't tell apart by their usual short forms.
-pub type Printer { mentions: Mentions, library: read Library, twins: Set<SourceId> }
+pub type Printer { mentions: Mentions, library: read Library, twins: Twins }
 
 pub fn Printer.new(paper: Essay) -> Printer {
   claim result.footnotes() == essay.footnotes(paper.body) and result.library == paper.library
 
   mentions = Mentions(paper.body)
-  var by_short_form = Map<Text, SourceId>(), twins = Set<SourceId>()
-  for id in mentions.cited() {
-    short_form = unicode.name_key(chicago.short_citation(paper.library.get(id), "").text())
-    if by_short_form.get(short_form) is some(other) { twins.extend([id, other]) }
-    by_short_form[short_form] = id
-  }
-
-  Printer { mentions, library: paper.library, twins }
+  Printer { twins: Twins(paper.library, mentions.cited()), mentions, library: paper.library }
 }
 
 pub fn Printer.footnotes(self) -> [Footnote] { @mentions.footnotes }
@@ -59,8 +52,8 @@ spec fn Printer.citation_gist(self, index: Size, at: Size, citation: Citation) -
     if not chicago.full_citation(source, pages) returns _ { return [] }
     chicago.full_citation(source, pages).gist()
   } else {
-    if not chicago.short_citation(source, pages, @twins.has(id)) returns _ { return [] }
-    chicago.short_citation(source, pages, @twins.has(id)).gist()
+    if not chicago.short_citation(source, pages, @twins.kept(id)) returns _ { return [] }
+    chicago.short_citation(source, pages, @twins.kept(id)).gist()
   }
 }
 
@@ -87,7 +80,7 @@ fn Printer.citation(self, index: Size, at: Size, citation: Citation, before: Phr
   source = @library.get(citation.source)
   match @mentions.form(index, at, citation) {
     :full => chicago.full_citation(source, citation.pages)
-    :short => chicago.short_citation(source, citation.pages, @twins.has(citation.source))
+    :short => chicago.short_citation(source, citation.pages, @twins.kept(citation.source))
     :ibid => chicago.ibid_citation(citation.pages, starts_sentence(before.text()))
     :ibid_alone => chicago.ibid_citation("", starts_sentence(before.text()))
   }
