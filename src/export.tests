@@ -178,3 +178,16 @@ test "Jr. files before Sr., and a name that ends in a comma stays whole" {
     "Schlesinger, Arthur, Sr. The Colonial Merchants. 1918.",
   ]
 }
+
+test "a name or a title that's pasted with no-break spaces is read as it looks" {
+  list = [
+    Source { authors: "Martin Luther King\u{a0}Jr.", title: "Why We Can’t Wait" },
+    Source { authors: "Marc\u{a0}Bloch\u{a0}", title: "The\u{a0}Royal Touch\u{202f}: Scrofula" },
+  ]
+  expect references("[<a>][<b>][<a>][<b>]", list)[2..] == [
+    "3. King, Why We Can’t Wait.",
+    "4. Bloch, Royal Touch.",
+    "Bloch, Marc. The\u{a0}Royal Touch\u{202f}: Scrofula.",
+    "King, Martin Luther, Jr. Why We Can’t Wait.",
+  ]
+}

@@ -231,3 +231,10 @@ test "after any keys the screen can be drawn, and undo brings the essay back" (
 
   expect student.notation() == notation
 }
+
+test "a no-break space at the end of a field is dropped, as any other is" {
+  var student = Student("")
+  expect student.press("{ctrl('r')}{ctrl('n')}\r\r\u{a0}{ctrl('s')}").contains("needs a title")
+  student.press("Bread{ctrl('s')}\r12\u{a0}\r")
+  expect student.notation() == "[<d12>]"
+}
