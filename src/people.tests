@@ -31,8 +31,16 @@ table Gap         | typed: Str {
   spaced_comma    | " , "
 }
 
+// These all look the same.
+table Space       | typed: Str {
+  plain           | " "
+  no_break        | "\u{a0}"
+  narrow_no_break | "\u{202f}"
+  thin            | "\u{2009}"
+}
+
 // How a name is typed, which mustn't make any difference.
-type Habit { is_turned: Bool, before_suffix: Gap, has_full_stop: Bool }
+type Habit { is_turned: Bool, before_suffix: Gap, has_full_stop: Bool, space: Space }
 
 type Person { surname: Surname, given: Given, suffix: Suffix, habit: Habit }
 type People = List<Person> where 1 <= it.size <= 5
@@ -51,7 +59,9 @@ fn Person.typed(self) -> Text {
   "{name}{@habit.before_suffix.typed}{suffix}"
 }
 
-fn typed(people: People) -> Text { people.map(person => person.typed()).join("; ") }
+fn typed(people: People) -> Text {
+  people.map(person => " {person.typed()} ".replace(" ", person.habit.space.typed)).join(";")
+}
 
 // A comma comes before "and" after two or more names, or after one that has a comma in it.
 fn series(names: [Text]) -> Text {
