@@ -21,6 +21,7 @@ None.
 - Editors who stand in for a book's authors are followed by "ed." or "eds.", except in a short citation, and aren't named again after the title. In a chapter they always follow the title.
 - A suffix is the separate word `Jr` or `Sr`, in just those letters, after the rest of a name. So in `King Jr., Martin Luther` it's part of the surname, and by itself it's a name.
 - A suffix prints with its full stop: "Martin Luther King Jr.", or turned round "King, Martin Luther, Jr." A short citation leaves it out.
+- A no-break or thin space in a name or a title is read as a plain one.
 - People file by surname, then given names, then suffix: none, Jr., Sr.
 - A search of the sources finds any of them by its editors, as by its authors.
 - A source needs only a title. One that's cited can't be removed, and a removed one is listed again while an undo or a paste has a note citing it.

@@ -127,7 +127,7 @@ pub fn short_citation(source: Source, pages: Str, kept: [Detail] = []) -> Phrase
 
   phrase.add(note_names(names))
   if kept.has(:editors) { phrase.add_part(",", role(source)) }
-  title = if kept.has(:title_and_date) { source.title[..] } else { source.shortened_title() }
+  title = if kept.has(:title_and_date) { source.title } else { source.shortened_title() }
   add_title(edit phrase, ",", source, title)
   phrase.add(in_parentheses(kept_after_title(source, kept)))
   phrase.add_part(",", pages)

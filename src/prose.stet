@@ -34,6 +34,8 @@ pub fn clean(text: Str) -> Text {
 
 pub fn clean_line(text: Str) -> Text { clean(text).replace("\n", " ") }
 
+pub fn clean_field(text: Str) -> Text { unicode.trim(clean_line(text)) }
+
 pub fn from_text<T: Owned>(text: Str) -> List<Cell<T>> {
   var cells = List<Cell<T>>()
   for c in text.chars { cells.push(:letter(c)) }

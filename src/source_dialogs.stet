@@ -99,11 +99,7 @@ fn show_pages(edit citation: Citation, edit editor: Editor) -> Next {
       edit citation.pages,
       placeholder: "e.g. 12–14, or blank for the whole work",
     ) {
-      editor.cite(Citation {
-        source: citation.source,
-        pages: prose.clean_line(citation.pages).trim(),
-      })
-
+      editor.cite(Citation { source: citation.source, pages: prose.clean_field(citation.pages) })
       next = :close
     }
 

@@ -54,7 +54,7 @@ pub data Form { id: SourceId? = none, typed: Source = Source {}, lacks_title: Bo
 pub fn Form.source(self) -> Source {
   var source = Source { kind: @typed.kind }
   for field in fields_of(source.kind) {
-    value_of(edit source, field) = prose.clean_line(value_of(@typed, field)).trim()
+    value_of(edit source, field) = prose.clean_field(value_of(@typed, field))
   }
 
   source

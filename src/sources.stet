@@ -56,8 +56,20 @@ fn parse_name(typed: Str) -> Name {
   parse_plain_name(typed)
 }
 
+// Pasted text can have no-break or thin spaces, which look like any other. An ideographic space
+// stays, since a Chinese or Japanese name isn't turned round at it.
+fn with_plain_spaces(text: Str) -> Text {
+  var plain = ""
+  for c in text.chars {
+    plain.push_char(if c.is_space() and c != '\u{3000}' { ' ' } else { c })
+  }
+
+  plain
+}
+
 pub fn parse_names(typed: Str) -> List<Name> {
-  typed.split(';').map(name => parse_name(name.trim())).filter(name => not name.surname.is_empty())
+  names = with_plain_spaces(typed).split(';').map(name => parse_name(name.trim()))
+  names.filter(name => not name.surname.is_empty())
 }
 
 // In a book with editors and no author, the editors stand where the authors would.
@@ -71,14 +83,16 @@ pub fn Source.leading_names(self) -> List<Name> {
 }
 
 fn without_article(title: Str) -> Str {
-  (first_word, some(rest)) = title.cut(' ') else return title
-  if first_word is "The" | "A" | "An" and not rest.is_blank() { rest.trim() } else { title }
+  (first_word, after) = unicode.split_prefix_where(title, c => not c.is_space())
+  rest = unicode.trim(after)
+  if first_word is "The" | "A" | "An" and not rest.is_empty() { rest } else { title }
 }
 
 // Unless the student has chosen one, this is the title without its subtitle or leading article.
-pub fn Source.shortened_title(self) -> Str {
+pub fn Source.shortened_title(self) -> Text {
   if not @short_title.is_empty() { return @short_title }
-  main_title = @title.cut_text(": ").0.trim()
+  plain_title = with_plain_spaces(@title)
+  main_title = plain_title.cut_text(": ").0.trim()
   without_article(if main_title.is_empty() { @title[..] } else { main_title })
 }
 
