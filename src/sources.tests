@@ -44,6 +44,22 @@ test "letters that Unicode doesn't take apart file and are found as plain ones" 
   expect filing_form("Ælfric Œuvre Møller Łaski Đilas") == "aelfric oeuvre moller laski dilas"
 }
 
+test "an ayn, a dotless i, a thorn or a leading mark doesn't send a source out of its place" {
+  in_order = [
+    Source { authors: "Ihsan ʿAbbas", title: "A" },
+    Source { authors: "Ayhan Işık", title: "A" },
+    Source { authors: "Al Isiv", title: "A" },
+    Source { title: "“The Mill” Revisited" },
+    Source { title: "… Nor Iron Bars" },
+    Source { authors: "Sturla Þórðarson", title: "A" },
+    Source { authors: "Al Young", title: "A" },
+  ]
+  var library = Library.new()
+  ids = in_order.reversed().map(source => library.add(source))
+  expect library.in_filing_order(ids) == ids.reversed()
+  expect in_order[1].matches("isik") and in_order[5].matches("thordarson")
+}
+
 test "a search takes words in any order" {
   source = Source { authors: "Élie Halévy", title: "England in 1815" }
   expect source.matches(each("", "1815 halevy", "ENG")) and not source.matches("halevy france")
