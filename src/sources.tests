@@ -78,3 +78,56 @@ test "a removed source is listed again if a citation of it comes back" {
   expect library.listed(Set()) == [kept]
   expect library.listed(Set.of([removed])) == [kept, removed]
 }
+
+// An English letter, and other ways that it's written, which an index treats alike.
+table Letter | plain: Str | written: Str {
+  a          | "a"        | "A á ʿa aʾ Ā"
+  d          | "d"        | "đ ð Ð ḍ"
+  e          | "e"        | "É ə ʼe e’"
+  h          | "h"        | "ħ Ḥ"
+  i          | "i"        | "ı İ ʻi"
+  l          | "l"        | "Ł l·"
+  ss         | "ss"       | "ß şš"
+  th         | "th"       | "þ Þ"
+  z          | "z"        | "ż Ž"
+}
+
+table Opening | typed: Str {
+  bare        | ""
+  article     | "The "
+  quote       | "“"
+  quoted_the  | "“The "
+  ellipsis    | "… "
+}
+
+type Word = List<(Letter, u8)> where 1 <= it.size <= 3
+
+fn plain(word: Word) -> Text { word.map(((letter, _)) => letter.plain).join("") }
+
+fn written(word: Word) -> Text {
+  word
+    .map(((letter, choice)) => {
+      ways = letter.written.words().list()
+      copy ways[Int(choice) % ways.size]
+    })
+    .join("")
+}
+
+test "names and titles file and are found as if they were in plain letters" (
+  drawn: List<(Word, Opening?)>,
+) {
+  var library = Library.new(), ids = List<SourceId>()
+  for (word, opening) in drawn {
+    source = if opening is some(start) {
+      Source { title: "{start.typed}{written(word)}" }
+    } else {
+      Source { authors: written(word), title: "T" }
+    }
+
+    expect source.matches(plain(word))
+    ids.push(library.add(source))
+  }
+
+  expect library.in_filing_order(ids).map(id => plain(drawn[Int(id)].0))
+    == drawn.map(((word, _)) => plain(word)).sorted()
+}
