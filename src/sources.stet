@@ -1,4 +1,5 @@
 // The student's list of sources.
+import text_search
 import unicode
 
 pub table Kind | label: Str {
@@ -99,19 +100,16 @@ pub fn Source.shortened_title(self) -> Text {
 // Drops case, accents and punctuation, so that Évans files beside Evans, and O'Brien after Oakes.
 fn filing_form(text: Str) -> Text {
   var kept = ""
-  for c in unicode.nfkd(unicode.fold_full(text)).chars {
+  for c in text_search.fold(unicode.nfkd(unicode.fold_full(text))).chars {
     match c {
-      // Unicode doesn't take these apart.
-      'æ' => kept.add("ae")
-      'œ' => kept.add("oe")
-      'ø' => kept.add("o")
-      'ł' => kept.add("l")
-      'đ' => kept.add("d")
+      'þ' => kept.add("th")
+      // Unicode calls marks such as the ʿ of ʿAbbas letters.
+      '\u{2b0}'..='\u{2ff}' => {}
       else => if unicode.is_letter(c) or c.is_digit() or c == ' ' { kept.push_char(c) }
     }
   }
 
-  kept
+  kept.words().list().join(" ")
 }
 
 // Sources file by their leading names, or by their title if they have none.
@@ -125,7 +123,8 @@ fn Source.filing_key(self) -> List<Text> {
 
   // The empty text puts an author's own works before those that were written with others.
   if not key.is_empty() { key.push("") }
-  key.push(filing_form(without_article(@title)))
+  (_, from_first_word) = unicode.split_prefix_where(@title, unicode.is_punctuation_or_symbol)
+  key.push(filing_form(without_article(from_first_word)))
   key.push(@date)
   key
 }
