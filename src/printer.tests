@@ -29,6 +29,11 @@ test "ibid has a capital only at the start of a sentence" {
     == ["See ibid.", "Cf. ibid.", "“So?” Ibid.", "(Ibid.)", "So (ibid.)"]
 }
 
+test "a bracket, a dash or a no-break space doesn't hide where a sentence starts" {
+  expect notes("[<a>][So. (<a>)][Wrong—cf. <a>][“Cf. <a>”][So.\u{a0}<a>]")[1..]
+    == ["So. (Ibid.)", "Wrong—cf. ibid.", "“Cf. ibid.”", "So.\u{a0}Ibid."]
+}
+
 test "punctuation that's typed after a citation fits in with it" {
   expect notes("[<a>][<a>. More.][<a>  ]")[1..] == ["Ibid. More.", "Ibid."]
   expect notes("[<b>, which failed.]") == ["“Petition,” which failed."]
