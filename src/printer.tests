@@ -34,6 +34,19 @@ test "a bracket, a dash or a no-break space doesn't hide where a sentence starts
     == ["So. (Ibid.)", "Wrong—cf. ibid.", "“Cf. ibid.”", "So.\u{a0}Ibid."]
 }
 
+test "only the words before it decide whether ibid has a capital" {
+  is_start = each(true, false)
+  words = if is_start {
+    each("", "In 1795.", "Why?")
+  } else {
+    each("So", "So;", "Cf.", "So—e.g.", "So,\u{a0}viz.")
+  }
+
+  (open, close) = each(("", ""), ("(", ")"), ("[", "]"), ("“‘", "’”"), ("\"", "\""), ("« ", " »"))
+  before = "{open}{words}{close}{each(" ", "\u{a0}")}{each("", "(", "[", "“")}"
+  expect starts_sentence(before) == is_start
+}
+
 test "punctuation that's typed after a citation fits in with it" {
   expect notes("[<a>][<a>. More.][<a>  ]")[1..] == ["Ibid. More.", "Ibid."]
   expect notes("[<b>, which failed.]") == ["“Petition,” which failed."]
