@@ -25,11 +25,13 @@ pub fn Printer.footnotes(self) -> [Footnote] { @mentions.footnotes }
 // These end in a full stop without ending a sentence.
 const signals: List<Text> = ["cf.", "e.g.", "i.e.", "esp.", "viz."]
 
+const quotes_and_brackets = "\"'“”‘’«»()[]"
+
 fn starts_sentence(text_before: Str) -> Bool {
-  last_word = text_before.words().last() else return true
-  word = unicode.trim_where(last_word, c => c is '"' | '\'' | '”' | '’' | '(' | ')').lower_ascii()
-  if word.is_empty() { return text_before.words().count() == 1 }
-  not signals.has(word) and [".", "?", "!"].any(stop => word.ends_with(stop))
+  words = unicode.trim_where(text_before, c => c.is_space() or quotes_and_brackets.contains("{c}"))
+  if words.is_empty() { return true }
+  (_, last_word) = unicode.split_suffix_where(words, c => unicode.is_letter(c) or c == '.')
+  not signals.has(last_word.lower_ascii()) and [".", "?", "!"].any(stop => words.ends_with(stop))
 }
 
 // What the rules say that a citation prints, from its own source and its own pages.
