@@ -143,6 +143,17 @@ test "an essay that can't be saved isn't dropped without a warning, and is print
   })
 }
 
+test "a student who writes on after that warning is warned again" with scenarios {
+  scenarios.run(main, autostart: false, () => {
+    main_host().edit_disk(disk => disk.free_bytes = 0)
+    window = open_window()
+    press(window, "Bread{quit}", "again to quit")
+    press(window, " rose", "Bread rose")
+    window.type_text(quit)
+    expect window.wait_for_exit(1s) is none and screen(window).contains("again to quit")
+  })
+}
+
 test "a file that isn't an essay is left alone" with scenarios {
   scenarios.run(main, autostart: false, files: [("my.essay", "Shopping")], () => {
     ended = run_command("my.essay", has_terminal: true)
