@@ -4,6 +4,7 @@ import server/scenarios {
   HostProcess, becomes_true, main_host, read_file, remove_file, run_command, start_command, wait,
   write_file,
 }
+import ./keys { Shortcut }
 import ./rtf_reader { read_rtf }
 import ./samples { notation_of }
 
@@ -143,14 +144,21 @@ test "an essay that can't be saved isn't dropped without a warning, and is print
   })
 }
 
-test "a student who writes on after that warning is warned again" with scenarios {
+test "a student who does anything else after that warning is warned again" with scenarios {
   scenarios.run(main, autostart: false, () => {
     main_host().edit_disk(disk => disk.free_bytes = 0)
     window = open_window()
     press(window, "Bread{quit}", "again to quit")
-    press(window, " rose", "Bread rose")
+
+    shortcuts = Shortcut.all.filter(shortcut => shortcut is not :quit)
+    others: List<Text> = [" rose", "\x1b[D", "\t"]
+    window.type_text(
+      each(others + shortcuts.map(shortcut => "{Char(u8(Int(shortcut.letter)) & 0x1f)}"))
+    )
     window.type_text(quit)
     expect window.wait_for_exit(1s) is none and screen(window).contains("again to quit")
+    window.type_text(quit)
+    expect window.wait_for_exit(1s) == 1
   })
 }
 
