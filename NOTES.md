@@ -32,6 +32,6 @@ None.
 - The lower pane lists the notes whose markers are on the screen.
 - If something else changes the file while it's open, that's left alone, and saves and exports go to FILE.copy from then on. Ctrl-E is refused if it can't read the file to find out.
 - Ctrl-S, Ctrl-E and quitting check that the file still holds the essay, and save it again if it's gone or been changed. The save every second only follows an edit, and quitting a window that only read the essay writes nothing.
-- If the essay can't be saved, a warning stays on the screen. Quitting then takes a second Ctrl-Q, prints the file's contents and exits with 1.
+- If the essay can't be saved, a warning stays on the screen. Quitting then takes a second Ctrl-Q straight after the first, prints the file's contents and exits with 1.
 - An export is refused if FILE.txt or FILE.rtf is itself an essay, or can't be read to find out.
 - A file that isn't an essay is refused and left alone.

@@ -24,6 +24,8 @@ const save_interval = 1s
 // How long the program has to finish after a signal such as SIGTERM.
 const time_to_stop = 5s
 
+const quit_warning = "Press Ctrl-Q again to quit anyway, and print the essay's file."
+
 type Failure { message: LogLine }
 
 type State {
@@ -31,8 +33,6 @@ type State {
   file: EssayFile,
   // Why the last save failed, if it did.
   save_error: Text? = none,
-  // Whether the student has been warned that the essay can't be saved before quitting.
-  may_quit_unsaved: Bool = false,
 }
 
 // Writing goes on after a failure, and the save is tried again.
@@ -42,7 +42,7 @@ fn State.save(edit self, occasion: Occasion) {
     return
   }
 
-  (@save_error, @may_quit_unsaved) = (none, false)
+  @save_error = none
 }
 
 fn State.file_status(self) -> FileStatus {
@@ -69,19 +69,20 @@ fn State.export(edit self) {
   @app.message = "Exported to {name}.txt and .rtf"
 }
 
-fn State.quit(edit self) {
+fn State.quit(edit self, was_warned: Bool) {
   @save(:leaving)
-  if @save_error is none or @may_quit_unsaved { return ui.quit() }
-  @may_quit_unsaved = true
-  @app.message = "Press Ctrl-Q again to quit anyway, and print the essay's file."
+  if @save_error is none or was_warned { return ui.quit() }
+  @app.message = quit_warning
 }
 
 fn State.show(edit self) {
+  // The warning only counts while it's on the screen.
+  was_warned = @app.message == quit_warning
   status = @file_status()
   match view.show(edit @app, status) {
     some(:export) => @export()
     some(:save) => @save(:asked)
-    some(:quit) => @quit()
+    some(:quit) => @quit(was_warned)
     none => {}
   }
 
