@@ -1,7 +1,13 @@
 # Notes
 
 ## Open questions about the spec
-None.
+- **Should an export replace a file that it didn't write?** It does, unless that's an essay. So Ctrl-E in an essay called `draft` destroys a draft.rtf from a word processor, as it does corrections made by hand in an export. It could refuse, or keep the old file.
+- **Should there be a backup?** Undo and the clipboard end with the program, and a cut is saved within a second. So a paragraph that's cut and not pasted is gone at quitting, with no warning. A second Ctrl-K also replaces the first on the clipboard.
+- **Should a change to a source be undoable?** It isn't, and changing its kind drops the fields that the new kind lacks.
+- **Is a source that's entered twice one source?** Here it's two, so it's cited in full twice, is never "Ibid." after its double, and is in the bibliography twice. The form could warn.
+- **Should copies and exports be as private as the essay?** They get the usual permissions for a new file, even if only its owner can read the essay.
+- **Should quotation marks inside a quoted title become single?** Chicago says so, but they print as typed: “The “Moral Economy”.”
+- **Should the plain text tell a marker from a typed "[1]"?** They look the same there, though not in the RTF.
 
 ## Rules that must always hold
 1. My notes run from 1 upward in reading order, with no gaps.

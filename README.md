@@ -25,12 +25,12 @@ An immediate repeat with no pages is a bare "Ibid.", and a reader will take that
 | Ctrl-G | Lists the shortcuts |
 | Ctrl-Q | Quits |
 
-Each essay keeps its own sources. The essay and its sources are saved in the one file, as JSON, every second and at the end. An export replaces two files beside it, each with numbered notes and a bibliography of the sources cited: FILE.txt is plain text, and FILE.rtf has italics and real footnotes, for a word processor.
+Each essay keeps its own sources. The essay and its sources are saved in the one file, as JSON, every second and at the end. An export replaces two files beside it, so keep no draft of your own under their names. Each has numbered notes and a bibliography of the sources cited: FILE.txt is plain text, and FILE.rtf has italics and real footnotes, for a word processor.
 
 Type authors as `Christopher Hill` or `de Vries, Jan`, with a `;` between them, and editors the same way. A name can end in Jr. or Sr., as in `Martin Luther King Jr.`, `Martin Luther King, Jr.` or `King, Martin Luther, Jr.` No other word is a suffix. End a name with a comma to keep it whole, as in `Bank of England,` or `George III,`. For an edited collection, fill in a book's Editors and leave Authors blank.
 
 ## What's proved
-The proofs are about commands that finish. Indexes and the cursor's bounds are checked at run time, and a key that fails such a check is dropped.
+The proofs are about commands that finish. Indexes and the cursor's bounds are checked at run time, and a key that fails such a check is dropped. A "source" is one entry in your list, so a book that you enter twice counts as two.
 
 **Notes and citations**
 - The list of notes has each marker's own note, numbered from 1 in reading order with no gaps.
@@ -47,7 +47,7 @@ The proofs are about commands that finish. Indexes and the cursor's bounds are c
 - Undo brings back the essay and its notes exactly as they were before each edit, all the way to the first, and redo reverses it. Only a typed character can be undone together with the edit before it.
 
 **What's printed**
-- A note's wording has the student's words and each citation in order, in the form that the rules above give it, from its own source and pages. This compares only digits and English letters, whatever their case.
+- A note's wording has the student's words and each citation in order, in the form that the rules above give it. Each citation is worded from its own source and pages. This compares only digits and English letters, whatever their case.
 - On the screen, a paragraph's rows have all of its text, and each marker's own number. A note's rows have its number and that wording. The proof stops before the rows are chosen and drawn.
 - Both exports are made from one manuscript. It has every paragraph that isn't blank, with each marker's own number, every note once and in order with that wording, and an entry for each source on the bibliography's list.
 - The plain text has the whole essay, then each note after its number, then those entries. This too compares only digits and English letters. For the RTF, the proof stops at the manuscript.
@@ -55,8 +55,9 @@ The proofs are about commands that finish. Indexes and the cursor's bounds are c
 ## What's only tested
 - The exact text of both panes and both exports, with its punctuation, capitals, italics and other alphabets. It's compared with a simple model after drawn runs of typing, citing, cutting, pasting, moving, undo and redo. A small reader in the tests reads the RTF back, but it hasn't been opened in a word processor.
 - Which rows and notes are in sight as the essay scrolls, and the note's number on the dividing line.
-- The words of a full citation, a short one and an entry, telling apart sources that shorten alike, and the bibliography's order.
+- The words of a full citation, a short one and an entry, even that they give the author, title and pages.
+- Telling apart sources that shorten alike, and the bibliography's order.
 - Reading names and their suffixes, putting editors in place of authors, and searching the sources. These are compared with a simple model, on random people whose names are typed in each way.
-- Which command each key runs, where the cursor goes, what typing and erasing do, cutting and pasting inside a note, that typing is undone a word at a time, and the messages.
-- Saving and reading back, including kills, power cuts, a full disk, and two windows that save or export.
+- Which command each key runs, where the cursor goes, what typing, erasing, adding a note and citing do, cutting and pasting inside a note, that typing is undone a word at a time, and the messages.
+- Saving and reading back, including kills, power cuts, a full disk, a file that's deleted or replaced while it's open, and two windows that save or export.
 - A thesis of 100,000 words and 3,000 notes, where a key takes about 15 ms.

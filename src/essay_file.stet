@@ -79,6 +79,7 @@ pub type Occasion = asked | timer | leaving
 
 // If another window or program has changed the file, this leaves it alone and saves a copy.
 pub fn EssayFile.save(edit self, paper: Essay, occasion: Occasion = :asked) {
+  // This is only what the window remembers. What's on the disk is tested.
   claim if succeeds { @holds(paper) }
 
   // The file may have gone since the last save. But a window that's idle, or was only opened to

@@ -87,7 +87,7 @@ pub fn Mentions.form(self, index: Size, at: Size, citation: Citation) -> Form {
   claim (result is :full) == @is_first_mention(index, at, id)
   claim (result is :ibid | :ibid_alone) == @is_repeat(index, at, id)
 
-  // The harm: leaving out the pages never sends a reader to the wrong ones.
+  // The harm: pages that the student gave are never left out if that would mean other ones.
   claim if result is :ibid_alone { @has_same_pages(index, at, citation) }
   claim if result is :ibid { not @has_same_pages(index, at, citation) }
 
