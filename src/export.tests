@@ -191,3 +191,49 @@ test "a name or a title that's pasted with no-break spaces is read as it looks" 
     "King, Martin Luther, Jr. Why We Can’t Wait.",
   ]
 }
+
+test "double marks in a quoted title print as single ones, with punctuation inside both" {
+  article = Source {
+    kind: :article,
+    authors: "E. P. Thompson",
+    title: "“Rough Music”: Le charivari anglais",
+    found_in: "Annales",
+    volume: "27",
+    date: "1972",
+    pages: "285–312",
+  }
+
+  document = Source { kind: :document, title: `Notes on "Bread"`, date: "1795" }
+  paper = sample_essay("[<a290>][<b3>][<a291>][<b>]", [article, document])
+  expect plain_text(paper).lines()[4..] == [
+    "1. E. P. Thompson, “‘Rough Music’: Le charivari anglais,” Annales 27 (1972): 290.",
+    "2. “Notes on ‘Bread,’” 1795, 3.",
+    "3. Thompson, “‘Rough Music,’” 291.",
+    "4. “Notes on ‘Bread.’”",
+    "",
+    "Bibliography",
+    "",
+    "“Notes on ‘Bread.’” 1795.",
+    "Thompson, E. P. “‘Rough Music’: Le charivari anglais.” Annales 27 (1972): 285–312.",
+  ]
+}
+
+test "a quoted question gets no full stop, and apostrophes and books' titles print as typed" {
+  paper = sample_essay("[<a2>][<b3>][<c4>]", [
+    Source { kind: :chapter, title: "“Who Paid?”", found_in: "The “Bread” Wars", date: "1992" },
+    Source { kind: :document, title: "The Fault Is the Bakers’", date: "1795" },
+    Source { title: "On “Experience”", date: "1991" },
+  ])
+
+  expect plain_text(paper).lines()[4..] == [
+    "1. “‘Who Paid?,’” in The “Bread” Wars (1992), 2.",
+    "2. “The Fault Is the Bakers’,” 1795, 3.",
+    "3. On “Experience” (1991), 4.",
+    "",
+    "Bibliography",
+    "",
+    "“The Fault Is the Bakers’.” 1795.",
+    "On “Experience.” 1991.",
+    "“‘Who Paid?’” In The “Bread” Wars. 1992.",
+  ]
+}
