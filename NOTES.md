@@ -6,7 +6,6 @@
 - **Should a change to a source be undoable?** It isn't, and changing its kind drops the fields that the new kind lacks.
 - **Is a source that's entered twice one source?** Here it's two, so it's cited in full twice, is never "Ibid." after its double, and is in the bibliography twice. The form could warn.
 - **Should copies and exports be as private as the essay?** They get the usual permissions for a new file, even if only its owner can read the essay.
-- **Should quotation marks inside a quoted title become single?** Chicago says so, but they print as typed: “The “Moral Economy”.”
 - **Should the plain text tell a marker from a typed "[1]"?** They look the same there, though not in the RTF.
 
 ## Rules that must always hold
@@ -18,12 +17,15 @@
 6. I don't lose my writing: an edit to the essay or a note can be undone, a crash leaves a whole essay on disk, and one window never saves or exports over another's work.
 7. A book with editors and no author is cited and filed under its editors, everywhere that it's shown.
 8. "Jr." or "Sr." at the end of a name is never printed or filed as a surname or a given name, whichever of the three ways I type it.
+9. A title that's printed in quotation marks never has double ones inside it.
 
 ## Other rules
 - A note can mix the student's words with any number of citations. It's one paragraph, and can't have a note of its own.
 - A note that ends in a citation gets a full stop. An empty note keeps its number, and is exported empty.
 - "Ibid." has a capital only at the start of a sentence.
 - A short citation has the surname, and the title without its subtitle or leading article, unless the student gives a short title. If two cited sources would shorten alike, both keep their whole title and date. If they're still alike, they also keep the first of these that differs: whole names, where it's found, volume, editors (or "ed."), place, publisher. So it's "Sidney Webb, Diary (1926)" or "“Petition” (HO 42/34, 1795)".
+- In a quoted title, a straight `"` opens at the start or after any space, `(` or `[`, and otherwise closes. German „Brot“ prints as ‚Brot‘.
+- A comma or full stop goes inside all the closing double marks that a quoted title ends in, with no full stop after `.`, `?` or `!`. It stays outside an apostrophe or a single mark that was typed.
 - Editors who stand in for a book's authors are followed by "ed." or "eds.", except in a short citation, and aren't named again after the title. In a chapter they always follow the title.
 - A suffix is the separate word `Jr` or `Sr`, in just those letters, after the rest of a name. So in `King Jr., Martin Luther` it's part of the surname, and by itself it's a name.
 - A suffix prints with its full stop: "Martin Luther King Jr.", or turned round "King, Martin Luther, Jr." A short citation leaves it out.

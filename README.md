@@ -29,6 +29,8 @@ Each essay keeps its own sources. The essay and its sources are saved in the one
 
 Type authors as `Christopher Hill` or `de Vries, Jan`, with a `;` between them, and editors the same way. A name can end in Jr. or Sr., as in `Martin Luther King Jr.`, `Martin Luther King, Jr.` or `King, Martin Luther, Jr.` No other word is a suffix. End a name with a comma to keep it whole, as in `Bank of England,` or `George III,`. For an edited collection, fill in a book's Editors and leave Authors blank.
 
+Type a title with its own quotation marks. In the title or short title of an article, chapter or document, double marks print as single ones, so `Notes on "Bread"` gives “Notes on ‘Bread.’” The titles of books and journals print as typed.
+
 ## What's proved
 The proofs are about commands that finish. Indexes and the cursor's bounds are checked at run time, and a key that fails such a check is dropped. A "source" is one entry in your list, so a book that you enter twice counts as two.
 
@@ -56,6 +58,7 @@ The proofs are about commands that finish. Indexes and the cursor's bounds are c
 - The exact text of both panes and both exports, with its punctuation, capitals, italics and other alphabets. It's compared with a simple model after drawn runs of typing, citing, cutting, pasting, moving, undo and redo. A small reader in the tests reads the RTF back, but it hasn't been opened in a word processor.
 - Which rows and notes are in sight as the essay scrolls, and the note's number on the dividing line.
 - The words of a full citation, a short one and an entry, even that they give the author, title and pages.
+- The quotation marks inside a quoted title, and the punctuation after it, on random titles.
 - Telling apart sources that shorten alike, and the bibliography's order.
 - Reading names and their suffixes, putting editors in place of authors, and searching the sources. These are compared with a simple model, on random people whose names are typed in each way.
 - Which command each key runs, where the cursor goes, what typing, erasing, adding a note and citing do, cutting and pasting inside a note, that typing is undone a word at a time, and the messages.

@@ -42,11 +42,36 @@ fn editors_after_title(source: Source) -> List<Text> {
   if source.is_led_by_editors() { [] } else { whole_names(parse_names(source.editors)) }
 }
 
+// How a character prints inside quotation marks.
+fn nested(c: Char, previous: Char) -> Char {
+  match c {
+    '"' if previous.is_space() or previous is '(' | '[' => '‘'
+    '“' => '‘'
+    '"' | '”' => '’'
+    '„' => '‚'
+    '\u{201f}' => '‛'
+    else => c
+  }
+}
+
+fn add_quoted(edit phrase: Phrase, title: Str) {
+  var printed = "", previous = ' ', inner_quotes: Size = 0
+  for c in title.chars {
+    single = nested(c, previous)
+    printed.push_char(single)
+    inner_quotes = if single == '’' and c != '’' { inner_quotes + 1 } else { 0 }
+    previous = c
+  }
+
+  phrase.add("“{printed}”", inner_quotes: inner_quotes)
+}
+
 fn add_title(edit phrase: Phrase, mark: Str, source: Source, title: Str) {
   if source.kind is :book {
     phrase.add_part(mark, title, is_italic: true)
   } else {
-    phrase.add_part(mark, "“{title}”")
+    phrase.separate(mark)
+    add_quoted(edit phrase, title)
   }
 }
 

@@ -1,8 +1,13 @@
 // Text with italics, which the screen and each kind of export show in their own way.
 
-// `at` is the position of the note's cell that this text stands for, so that the cursor can find
-// it.
-pub data Span { text: Text, is_italic: Bool = false, at: Size = 0 }
+pub data Span {
+  text: Text,
+  is_italic: Bool = false,
+  // The position of the note's cell that this text stands for, so that the cursor can find it.
+  at: Size = 0,
+  // How many ’ before a final ” close quotations. The text can't tell them from apostrophes.
+  inner_quotes: Size = 0,
+}
 
 pub data Phrase { spans: List<Span> = [] }
 
@@ -16,18 +21,24 @@ pub spec fn Phrase.gist(self) -> [u8] { @spans.flat_map(span => gist_of(span.tex
 
 pub spec fn Phrase.bytes(self) -> [u8] { @spans.flat_map(span => span.text.bytes) }
 
-pub fn Phrase.add(edit self, text: Str, is_italic: Bool = false, at: Size = 0) {
+pub fn Phrase.add(
+  edit self,
+  text: Str,
+  is_italic: Bool = false,
+  at: Size = 0,
+  inner_quotes: Size = 0,
+) {
   claim @gist() == (old self).gist() + gist_of(text)
   claim @bytes() == (old self).bytes() + text
 
-  if not text.is_empty() { @spans.push(Span { text, is_italic, at }) }
+  if not text.is_empty() { @spans.push(Span { text, is_italic, at, inner_quotes }) }
 }
 
 // Adds all of another phrase, to stand for the one cell at `at`.
 pub fn Phrase.append(edit self, other: Phrase, at: Size) {
   claim @gist() == (old self).gist() + other.gist()
 
-  for span in other.spans { @add(span.text, span.is_italic, at) }
+  for span in other.spans { @add(span.text, span.is_italic, at, span.inner_quotes) }
 }
 
 pub fn Phrase.text(self) -> Text {
@@ -36,7 +47,7 @@ pub fn Phrase.text(self) -> Text {
   @spans.map(span => span.text[..]).join("")
 }
 
-// Adds a comma or a full stop as Chicago sets them: inside a closing quotation mark, and with no
+// Adds a comma or a full stop as Chicago sets them: inside closing quotation marks, and with no
 // full stop after another one, or after a question or exclamation mark. The mark that's kept moves
 // into the new span, so that a full stop that was typed always shows something.
 pub fn Phrase.punctuate(edit self, mark: Str, at: Size = 0) {
@@ -45,7 +56,8 @@ pub fn Phrase.punctuate(edit self, mark: Str, at: Size = 0) {
   var last = @spans.pop() else return @add(mark, at: at)
   spec whole = last.text
   prove (old self).gist() == @gist() + gist_of(whole)
-  closing_quote = if last.text.ends_with("”") { "”" } else { "" }
+  quotes = "’".repeat(last.inner_quotes) + "”"
+  closing_quote = if last.text.ends_with(quotes) { quotes[..] } else { "" }
   last.text.truncate(last.text.size - closing_quote.size)
   prove gist_of(closing_quote).is_empty()
   spec unquoted = last.text
@@ -56,7 +68,12 @@ pub fn Phrase.punctuate(edit self, mark: Str, at: Size = 0) {
   prove gist_of(kept else "").is_empty()
   prove gist_of(last.text) == gist_of(whole)
   @add(last.text, last.is_italic, last.at)
-  @add("{kept else mark}{closing_quote}", last.is_italic and kept is not none, at)
+  @add(
+    "{kept else mark}{closing_quote}",
+    last.is_italic and kept is not none,
+    at,
+    last.inner_quotes,
+  )
 }
 
 // Starts the next part of a citation with a comma or a full stop, unless it's the first part.
