@@ -230,3 +230,58 @@ test "an export that fails says so" with scenarios {
     press(open_window(), "Bread\x05", "Can't export")
   })
 }
+
+const example: [u8] = embed "../examples/riots.essay"
+
+// Returns the name and the contents of each file in my.essay.kept.
+fn kept_files() -> List<(Text, Text)> {
+  files = main_host().edit_disk(disk => disk.files.filter_map((path, contents) => {
+    (copy try path.cut_text("my.essay.kept/").1, contents.utf8_lossy())
+  }))
+
+  files.sorted()
+}
+
+test "an export keeps the student's own files, and says where" with scenarios {
+  scenarios.run(main, autostart: false, files: [("my.essay", example)], () => {
+    write_file("my.essay.txt", "my reading notes")
+    write_file("my.essay.rtf", `{\rtf1 Mine}`)
+    ended = run_command("my.essay --export")
+    expect ended.exit_code == 0 and read_file("my.essay") == example.utf8_lossy()
+    expect kept_files()
+      == [("1-my.essay.txt", "my reading notes"), ("2-my.essay.rtf", `{\rtf1 Mine}`)]
+    for index, name in ["my.essay.txt", "my.essay.rtf"] {
+      expect (read_file(name) else "").contains("Food riots")
+      expect ended.stderr.contains("my.essay.kept/{index + 1}-{name}")
+    }
+  })
+}
+
+test "an earlier export is kept only if it was corrected by hand" with scenarios {
+  scenarios.run(main, autostart: false, files: [("my.essay", example)], () => {
+    expect run_command("my.essay --export").exit_code == 0
+    write_file("my.essay", example.replace("Food riots", "Food price riots"))
+    ended = run_command("my.essay --export")
+    expect ended.exit_code == 0 and ended.stderr == "" and kept_files().is_empty()
+    exports = [read_file("my.essay.txt") else "", read_file("my.essay.rtf") else ""]
+    expect exports.all(text => text.contains("Food price riots"))
+
+    corrected = exports[1].replace("Food", "Good")
+    write_file("my.essay.rtf", corrected)
+    window = open_window()
+    press(window, "\x05", "my.essay.kept/1-my.essay.rtf")
+    window.type_text("\x05{quit}")
+    expect window.wait_for_exit(1s) == 0 and kept_files() == [("1-my.essay.rtf", corrected)]
+  })
+}
+
+test "a file that can't be kept isn't exported over" with scenarios {
+  scenarios.run(main, autostart: false, files: [("my.essay", example)], () => {
+    write_file("my.essay.kept", "")
+    write_file("my.essay.rtf", "mine")
+    ended = run_command("my.essay --export")
+    expect ended.exit_code == 1 and ended.stderr.contains(`"my.essay.rtf" can't be kept`)
+    press(open_window(), "\x05", "not a folder")
+    expect read_file("my.essay.rtf") == "mine"
+  })
+}
