@@ -4,6 +4,7 @@ import server/scenarios {
   HostProcess, becomes_true, main_host, read_file, remove_file, run_command, start_command, wait,
   write_file,
 }
+import ./export
 import ./keys { Shortcut }
 import ./rtf_reader { read_rtf }
 import ./samples { notation_of }
@@ -283,5 +284,86 @@ test "a file that can't be kept isn't exported over" with scenarios {
     expect ended.exit_code == 1 and ended.stderr.contains(`"my.essay.rtf" can't be kept`)
     press(open_window(), "\x05", "not a folder")
     expect read_file("my.essay.rtf") == "mine"
+  })
+}
+
+fn essay_of(text: Str) -> Text { file_format.encode(samples.sample_essay(text)) }
+
+type Format = txt | rtf
+type Draft = early | late
+
+fn exported(format: Format, draft: Draft) -> Text {
+  paper = samples.sample_essay(draft.name)
+  if format is :txt { export.plain_text(paper) } else { export.rich_text(paper) }
+}
+
+type FolderStep =
+  | export(Draft)
+  // The student does these with other programs.
+  | correct(Format)
+  | empty(Format)
+  | restore(Format, Draft)
+  | remove(Format)
+  | add_to_kept(u8)
+
+test "an export keeps just what it didn't last write and isn't about to, under the next number" (
+  steps: List<FolderStep>,
+) with scenarios {
+  scenarios.run(main, autostart: false, () => {
+    var last = Map<Format, Text>(), kept = List<(Text, Text)>(), highest = 0
+    for step in steps.first_items(12) {
+      match step {
+        :export(draft) => {
+          var new_names = List<Text>()
+          for format in Format.all {
+            found = read_file("my.essay.{format.name}") else continue
+            if found == last.get(format) or found == exported(format, draft) { continue }
+            highest += 1
+            new_names.push("{highest}-my.essay.{format.name}")
+            kept.push(("{highest}-my.essay.{format.name}", found))
+          }
+
+          write_file("my.essay", essay_of(draft.name))
+          ended = run_command("my.essay --export")
+          expect ended.exit_code == 0 and kept_files() == kept.sorted()
+          expect new_names.all(name => ended.stderr.contains("my.essay.kept/{name}"))
+          for format in Format.all {
+            last[format] = exported(format, draft)
+            expect read_file("my.essay.{format.name}") == exported(format, draft)
+          }
+        }
+        :correct(format) => {
+          name = "my.essay.{format.name}"
+          write_file(name, "{read_file(name) else ""}x")
+        }
+        :empty(format) => write_file("my.essay.{format.name}", "")
+        :restore(format, draft) => write_file("my.essay.{format.name}", exported(format, draft))
+        :remove(format) => remove_file("my.essay.{format.name}")
+        :add_to_kept(number) => {
+          write_file("my.essay.kept/{number}-other", "")
+          kept.push_unique(("{number}-other", ""))
+          highest = max(highest, number)
+        }
+      }
+    }
+  })
+}
+
+fn is_in_place_or_kept(name: Str, contents: Str) -> Bool {
+  read_file(name) == contents or kept_files().any(((_, kept)) => kept == contents)
+}
+
+test "whatever fails, and even if it's killed, an export destroys nothing" with scenarios {
+  scenarios.run(main, autostart: false, files: [("my.essay", example)], () => {
+    if each(false, true) { expect run_command("my.essay --export").exit_code == 0 }
+    names = ["my.essay.txt", "my.essay.rtf"]
+    for name in names { write_file(name, "my own {name}") }
+    _ = simulate(() => run_command("my.essay --export"))
+    expect names.all(name => is_in_place_or_kept(name, "my own {name}"))
+
+    // What was left half done doesn't stop or mislead the next one.
+    expect run_command("my.essay --export").exit_code == 0
+    expect names.all(name => kept_files().any(((_, kept)) => kept == "my own {name}"))
+    expect read_file("my.essay") == example.utf8_lossy()
   })
 }
