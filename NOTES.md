@@ -1,7 +1,6 @@
 # Notes
 
 ## Open questions about the spec
-- **Should an export replace a file that it didn't write?** It does, unless that's an essay. So Ctrl-E in an essay called `draft` destroys a draft.rtf from a word processor, as it does corrections made by hand in an export. It could refuse, or keep the old file.
 - **Should there be a backup?** Undo and the clipboard end with the program, and a cut is saved within a second. So a paragraph that's cut and not pasted is gone at quitting, with no warning. A second Ctrl-K also replaces the first on the clipboard.
 - **Should a change to a source be undoable?** It isn't, and changing its kind drops the fields that the new kind lacks.
 - **Is a source that's entered twice one source?** Here it's two, so it's cited in full twice, is never "Ibid." after its double, and is in the bibliography twice. The form could warn.
@@ -18,6 +17,8 @@
 7. A book with editors and no author is cited and filed under its editors, everywhere that it's shown.
 8. "Jr." or "Sr." at the end of a name is never printed or filed as a surname or a given name, whichever of the three ways I type it.
 9. A title that's printed in quotation marks never has double ones inside it.
+10. An export never destroys anything but the program's own untouched export, even if it's killed partway.
+11. The program never replaces or removes a kept file, even with two windows open.
 
 ## Other rules
 - A note can mix the student's words with any number of citations. It's one paragraph, and can't have a note of its own.
@@ -42,4 +43,7 @@
 - Ctrl-S, Ctrl-E and quitting check that the file still holds the essay, and save it again if it's gone or been changed. The save every second only follows an edit, and quitting a window that only read the essay writes nothing.
 - If the essay can't be saved, a warning stays on the screen. Quitting then takes a second Ctrl-Q straight after the first, prints the file's contents and exits with 1.
 - An export is refused if FILE.txt or FILE.rtf is itself an essay, or can't be read to find out.
+- FILE.txt is kept and written before FILE.rtf, so an export that fails at FILE.rtf has still made FILE.txt, and says what it kept. It also fails at a file that changes while it's being kept.
+- If FILE.exported is damaged, or is some other file, it's left alone, and every export that would change is kept until it's removed.
+- Only a name of digits and then `-` counts towards the next number in FILE.kept.
 - A file that isn't an essay is refused and left alone.

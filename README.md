@@ -25,11 +25,16 @@ An immediate repeat with no pages is a bare "Ibid.", and a reader will take that
 | Ctrl-G | Lists the shortcuts |
 | Ctrl-Q | Quits |
 
-Each essay keeps its own sources. The essay and its sources are saved in the one file, as JSON, every second and at the end. An export replaces two files beside it, so keep no draft of your own under their names. Each has numbered notes and a bibliography of the sources cited: FILE.txt is plain text, and FILE.rtf has italics and real footnotes, for a word processor.
+Each essay keeps its own sources. The essay and its sources are saved in the one file, as JSON, every second and at the end. An export writes two files beside it. Each has numbered notes and a bibliography of the sources cited: FILE.txt is plain text, and FILE.rtf has italics and real footnotes, for a word processor.
 
 Type authors as `Christopher Hill` or `de Vries, Jan`, with a `;` between them, and editors the same way. A name can end in Jr. or Sr., as in `Martin Luther King Jr.`, `Martin Luther King, Jr.` or `King, Martin Luther, Jr.` No other word is a suffix. End a name with a comma to keep it whole, as in `Bank of England,` or `George III,`. For an edited collection, fill in a book's Editors and leave Authors blank.
 
 Type a title with its own quotation marks. In the title or short title of an article, chapter or document, double marks print as single ones, so `Notes on "Bread"` gives “Notes on ‘Bread.’” The titles of books and journals print as typed.
+
+## What's kept
+Before an export replaces FILE.txt or FILE.rtf, it keeps that file and says where, unless it's exactly what the program last exported there or is about to write. It tells by its record in FILE.exported, and keeps the file if it can't tell. If a file can't be kept, it isn't replaced, and the export fails.
+
+Files are kept byte for byte in the folder FILE.kept, as `1-draft.txt`, `2-draft.rtf` and so on, each numbered one above the highest there. The program never replaces or removes them, so clear them out when you like.
 
 ## What's proved
 The proofs are about commands that finish. Indexes and the cursor's bounds are checked at run time, and a key that fails such a check is dropped. A "source" is one entry in your list, so a book that you enter twice counts as two.
@@ -63,4 +68,5 @@ The proofs are about commands that finish. Indexes and the cursor's bounds are c
 - Reading names and their suffixes, putting editors in place of authors, and searching the sources. These are compared with a simple model, on random people whose names are typed in each way.
 - Which command each key runs, where the cursor goes, what typing, erasing, adding a note and citing do, cutting and pasting inside a note, that typing is undone a word at a time, and the messages.
 - Saving and reading back, including kills, power cuts, a full disk, a file that's deleted or replaced while it's open, and two windows that save or export.
+- Keeping files. What an export keeps is compared with a simple model, and tried with kills, power cuts and a failing disk.
 - A thesis of 100,000 words and 3,000 notes, where a key takes about 15 ms.

@@ -1,7 +1,8 @@
-// The file that an essay is kept in, and the exports beside it.
+// The file that an essay is saved in, and the files beside it.
+part export_files, kept_files
+
 import io
 import ./essay { Essay }
-import ./export
 import ./file_format
 
 // A save gives up after this long if another window is saving, so that typing can go on.
@@ -20,12 +21,6 @@ pub type EssayFile {
 }
 
 data ChangedElsewhere {}
-
-pub data NameOfEssay { path: Path }
-
-NameOfEssay is Shown {
-  fn text(self) -> LogLine { "{@path} is an essay, so it's left alone" }
-}
 
 // A file that's missing is made at the first save.
 pub fn open(path: Path) -> (EssayFile, Essay) {
@@ -97,25 +92,16 @@ pub fn EssayFile.save(edit self, paper: Essay, occasion: Occasion = :asked) {
   @saved = paper
 }
 
-// An essay can have any name, even that of another's export.
-fn write_export(path: Path, exported: Str) {
-  io.update(path, wait: longest_wait, found => {
-    if found is some(bytes) and file_format.is_essay(bytes) { fail NameOfEssay { path } }
-    copy exported.bytes
-  })
-}
-
-fn write_exports(path: Path, paper: Essay) {
-  write_export("{path}.txt", export.plain_text(paper))
-  write_export("{path}.rtf", export.rich_text(paper))
-}
-
 // The exports beside a file that someone else has changed are theirs. An essay that can't be saved
 // may still be exported, as long as that hasn't happened.
-pub fn EssayFile.export(edit self, paper: Essay) {
+//
+// `kept` gets the path of each file that's kept, even if the export then fails.
+pub fn EssayFile.export(edit self, paper: Essay, edit kept: List<Path>) {
   if @condition() is :changed_elsewhere { @save(paper) }
-  write_exports(@path, paper)
+  write_exports(@path, paper, edit kept)
 }
 
 // Exports the essay that's saved at `path`, which has to exist.
-pub fn export_saved(path: Path) { write_exports(path, file_format.decode(io.read(path))) }
+pub fn export_saved(path: Path, edit kept: List<Path>) {
+  write_exports(path, file_format.decode(io.read(path)), edit kept)
+}

@@ -6,6 +6,13 @@ with Fs, Disk, FileInfo, FileControl = FakeDisk.new(), Log = FakeLog.new()
 
 fn on_disk(path: Path) -> Text { notation_of(open(path).1.body) }
 
+// Returns the paths of the files that were kept.
+fn EssayFile.export_keeping(edit self, paper: Essay) -> ignorable List<Text> {
+  var kept = List<Path>()
+  @export(paper, edit kept)
+  kept.map(path => path.display())
+}
+
 test "an essay is made at its first save, and opens again" {
   var (file, paper) = open("e")
   expect paper.body.is_empty() and not file.holds(paper) and not Fs.files.has("e")
@@ -33,16 +40,16 @@ test "whatever fails, a window never exports over what another has exported" {
   first.save(sample_essay("first"))
   var second = open("e").0
   second.save(sample_essay("second"))
-  second.export(sample_essay("second"))
+  second.export_keeping(sample_essay("second"))
 
   paper = sample_essay(each("first", "first, edited"))
   simulate(() => {
     first.save(paper) catch _ {}
-    first.export(paper) catch _ {}
+    _ = first.export_keeping(paper) catch _ {}
   })
 
   expect io.read_text("e.txt") == "second\n" and on_disk("e") == "second"
-  first.export(paper)
+  first.export_keeping(paper)
   expect first.is_copy and open(first.path).1 == paper
   expect io.read_text("{first.path}.txt") == export.plain_text(paper)
 }
@@ -112,7 +119,7 @@ test "whatever happens to the files, a save leaves the essay on disk, and harms 
         if step is :export(_, _) {
           is_name_taken = ["txt", "rtf"].any(end => others.has("{file.path.display()}.{end}"))
           is_exported = {
-            file.export(paper)
+            file.export_keeping(paper)
             true
           } catch _ {
             false
@@ -141,4 +148,21 @@ test "whatever happens to the files, a save leaves the essay on disk, and harms 
       }
     }
   }
+}
+
+test "a kept file's number follows the highest there, however long that is" {
+  expect next_number(["notes", "-e", "7", "7b-e"]).decimal() == "1"
+  expect next_number(["010-e.txt", "9-e", "2-my-essay"]).decimal() == "11"
+  expect next_number(["99999999999999999999-e"]).decimal() == "100000000000000000000"
+}
+
+test "without its record an export is kept, and another file of the record's name is left alone" {
+  var file = open("e").0
+  file.export_keeping(sample_essay("A"))
+  other: Text? = each<Text?>(none, "", "mine", `{}`, file_format.encode(sample_essay("C")))
+  if other is some(text) { io.save("e.exported", text) } else { io.remove("e.exported") }
+
+  expect file.export_keeping(sample_essay("B")) == ["e.kept/1-e.txt", "e.kept/2-e.rtf"]
+  expect io.read_text("e.kept/1-e.txt") == "A\n" and io.read_text("e.txt") == "B\n"
+  if other is some(text) { expect io.read_text("e.exported") == text }
 }

@@ -60,13 +60,15 @@ fn State.file_status(self) -> FileStatus {
 
 fn State.export(edit self) {
   @save(:asked)
-  @file.export(@app.desk.editor.paper) catch e {
-    @app.message = "Can't export: {e}"
-    return
+  var kept = List<Path>()
+  @app.message = {
+    @file.export(@app.desk.editor.paper, edit kept)
+    "Exported to {@file.path.display()}.txt and .rtf"
+  } catch e {
+    "Can't export: {e}"
   }
 
-  name = @file.path.display()
-  @app.message = "Exported to {name}.txt and .rtf"
+  for path in kept { @app.message.add("\nKept the old file as {path.display()}") }
 }
 
 fn State.quit(edit self, was_warned: Bool) {
@@ -119,16 +121,19 @@ fn edit_essay(path: Path) {
   }
 }
 
-fn main() -> u8 {
-  options = cli.read<Options>("footnotes") catch e { return cli.report(e) }
-  if options.export {
-    essay_file.export_saved(options.file.path()) catch e {
-      return io.report(1, "footnotes: can't export: {e}")
-    }
-
-    return 0
+fn export_essay(path: Path) -> u8 {
+  var kept = List<Path>(), exit_code: u8 = 0
+  essay_file.export_saved(path, edit kept) catch e {
+    exit_code = io.report(1, "footnotes: can't export: {e}")
   }
 
+  for kept_path in kept { Log.line("footnotes: kept the old file as {kept_path}") }
+  exit_code
+}
+
+fn main() -> u8 {
+  options = cli.read<Options>("footnotes") catch e { return cli.report(e) }
+  if options.export { return export_essay(options.file.path()) }
   edit_essay(options.file.path()) catch failure {
     return io.report(1, "footnotes: {failure.message}")
   }

@@ -1,4 +1,5 @@
 // These tests run the real main on a simulated machine, where waiting takes no time.
+import sim
 import extra/tui
 import server/scenarios {
   HostProcess, becomes_true, main_host, read_file, remove_file, run_command, start_command, wait,
@@ -282,7 +283,7 @@ test "a file that can't be kept isn't exported over" with scenarios {
     write_file("my.essay.rtf", "mine")
     ended = run_command("my.essay --export")
     expect ended.exit_code == 1 and ended.stderr.contains(`"my.essay.rtf" can't be kept`)
-    press(open_window(), "\x05", "not a folder")
+    press(open_window(), "\x05", "isn't a folder")
     expect read_file("my.essay.rtf") == "mine"
   })
 }
@@ -365,5 +366,43 @@ test "whatever fails, and even if it's killed, an export destroys nothing" with 
     expect run_command("my.essay --export").exit_code == 0
     expect names.all(name => kept_files().any(((_, kept)) => kept == "my own {name}"))
     expect read_file("my.essay") == example.utf8_lossy()
+  })
+}
+
+test "an export that fails halfway still says what it has kept" with scenarios {
+  scenarios.run(
+    main,
+    autostart: false,
+    files: [("my.essay", example), ("my.essay.rtf", example)],
+    () => {
+      write_file("my.essay.txt", "mine")
+      ended = run_command("my.essay --export")
+      expect ended.exit_code == 1 and ended.stderr.contains("my.essay.kept/1-my.essay.txt")
+
+      write_file("my.essay.txt", "mine again")
+      window = open_window()
+      press(window, "\x05", "Can't export")
+      expect screen(window).contains("my.essay.kept/2-my.essay.txt")
+    },
+  )
+}
+
+test "a correction that's saved while the one before it is being kept isn't lost" with scenarios {
+  scenarios.run(main, autostart: false, files: [("my.essay", example)], () => {
+    write_file("my.essay.txt", "first")
+    operation = each(1..=60)
+    (_, is_corrected) = sim.pause_at_file_operation(
+      operation,
+      1m,
+      () => run_command("my.essay --export"),
+      _ => {
+        if kept_files().has(("1-my.essay.txt", "first")) { return false }
+        write_file("my.essay.txt", "second")
+        true
+      },
+    )
+
+    if operation == 60 { expect is_corrected != true }  // So no operation was left out.
+    if is_corrected == true { expect is_in_place_or_kept("my.essay.txt", "second") }
   })
 }

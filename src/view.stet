@@ -75,7 +75,7 @@ pub fn show(edit app: App, file: FileStatus) -> Request? {
   ui.row(padding: (1, 0), () => if app.message.is_empty() {
     ui.label(hints(app), style: Style { dim: true })
   } else {
-    ui.label(app.message, style: Style { bold: true })
+    ui.text(app.message, style: Style { bold: true }, width: :fill)
   })
 
   if app.shows_help { show_help(edit app) }

@@ -1,0 +1,81 @@
+// The exports FILE.txt and FILE.rtf, and FILE.exported, which records what was last written to
+// them.
+part of essay_file
+
+import codec
+import file_changes
+import json { Json }
+import sha256
+import ./export
+
+pub data NameOfEssay { path: Path }
+
+NameOfEssay is Shown {
+  fn text(self) -> LogLine { "{@path} is an essay, so it's left alone" }
+}
+
+type Format = txt | rtf
+
+fn Format.path(self, essay_path: Path) -> Path {
+  match self {
+    :txt => "{essay_path}.txt"
+    :rtf => "{essay_path}.rtf"
+  }
+}
+
+// The digest of each format's last export, by the format's name.
+data ExportRecord { last_exported: Map<Text, Text> }
+
+ExportRecord is Json { is_saved = true }
+
+fn digest(contents: [u8]) -> Text { codec.hex(sha256.sha256(contents)) }
+
+fn record_path(essay_path: Path) -> Path { "{essay_path}.exported" }
+
+// Without a record that can be read there's no telling, so the answer is no.
+fn is_last_export(essay_path: Path, format: Format, contents: [u8]) -> Bool {
+  record = json.decode_saved<ExportRecord>(io.read(record_path(essay_path))) catch _ {
+    return false
+  }
+
+  record.last_exported.get(format.name) == digest(contents)
+}
+
+// This fails if some other file has the record's name.
+fn record_export(essay_path: Path, format: Format, exported: Str) {
+  io.update(record_path(essay_path), wait: longest_wait, found => {
+    var record = ExportRecord { last_exported: Map() }
+    if found is some(bytes) { record = json.decode_saved<ExportRecord>(bytes) }
+    record.last_exported[format.name] = digest(exported)
+    json.encode(record).into_bytes()
+  })
+}
+
+fn write_export(essay_path: Path, format: Format, exported: Str, edit kept: List<Path>) {
+  path = format.path(essay_path)
+  replaced = file_changes.snapshot(path).bytes
+  if replaced is some(contents) {
+    // An essay can have any name, even that of another's export.
+    if file_format.is_essay(contents) { fail NameOfEssay { path } }
+    if contents != exported.bytes and not is_last_export(essay_path, format, contents) {
+      kept.push(keep(essay_path, path, contents))
+    }
+  }
+
+  io.update(path, wait: longest_wait, found => {
+    // Whatever has been written there in the meantime hasn't been kept.
+    if found is some(bytes) and replaced != bytes and bytes != exported.bytes {
+      fail io.error(path, :changed)
+    }
+
+    copy exported.bytes
+  })
+
+  // The export is made. If it isn't recorded, the next one only keeps a file that it needn't.
+  record_export(essay_path, format, exported) catch _ {}
+}
+
+fn write_exports(essay_path: Path, paper: Essay, edit kept: List<Path>) {
+  write_export(essay_path, :txt, export.plain_text(paper), edit kept)
+  write_export(essay_path, :rtf, export.rich_text(paper), edit kept)
+}

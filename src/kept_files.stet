@@ -1,0 +1,44 @@
+// The folder FILE.kept, which has what a save or an export would otherwise have destroyed.
+part of essay_file
+
+import big { Nat }
+
+pub data NotKept { path: Path, cause: io.Error }
+
+NotKept is Shown {
+  fn text(self) -> LogLine { "{@path} can't be kept: {@cause}" }
+}
+
+// Takes apart a name of the form N-NAME.
+fn parse_kept_name(name: Str) -> (Nat, Str)? {
+  (digits, own_name) = name.cut('-')
+  (try Nat.parse_decimal(digits), try own_name)
+}
+
+fn next_number(names: [Text]) -> Nat {
+  var highest = Nat.zero()
+  for name in names {
+    (number, _) = parse_kept_name(name) else continue
+    if number.compare(highest) > 0 { highest = number }
+  }
+
+  highest.add(Nat.from_u64(1))
+}
+
+// Keeps `contents`, which were read from `path`, in the essay's folder, and returns where.
+fn keep(essay_path: Path, path: Path, contents: [u8]) -> Path {
+  folder: Path = "{essay_path}.kept"
+  {
+    name = path.name() else fail io.error(path, :invalid)
+    io.make_folders(folder)
+
+    // Without this, two windows could give the same number to files of different names.
+    _lock = io.lock("{folder}/", wait: longest_wait)
+    number = next_number(io.list_names(folder)).decimal()
+    kept: Path = "{folder}/{number}-{name}"
+    io.save_new(kept, contents, wait: longest_wait)
+    kept
+  } catch cause {
+    fail NotKept { path, cause }
+  }
+}
