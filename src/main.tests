@@ -11,6 +11,8 @@ import ./rtf_reader { read_rtf }
 import ./samples { notation_of }
 
 const add_note = "\x0e"
+const cut_paragraph = "\x0b"
+const save = "\x13"
 const quit = "\x11"
 
 fn screen(window: HostProcess) -> Text {
@@ -29,6 +31,13 @@ fn open_window() -> HostProcess {
   window = start_command("my.essay", has_terminal: true)
   press(window, "", "Notes")
   window
+}
+
+// Opens the essay, types the keys and quits.
+fn sit(keys: Str) {
+  window = open_window()
+  window.type_text("{keys}{quit}")
+  expect window.wait_for_exit(1s) == 0
 }
 
 fn saved(name: Str = "my.essay") -> Text? {
@@ -404,5 +413,42 @@ test "a correction that's saved while the one before it is being kept isn't lost
 
     if operation == 60 { expect is_corrected != true }  // So no operation was left out.
     if is_corrected == true { expect is_in_place_or_kept("my.essay.txt", "second") }
+  })
+}
+
+test "each window that edits an essay keeps it once, as it was opened" with scenarios {
+  scenarios.run(main, autostart: false, files: [("my.essay", example)], () => {
+    sit("{cut_paragraph}{save}{cut_paragraph}")
+    expect saved()
+      == "By the end of the French wars the older view of the market had few "
+        + "defenders left in authority.[<a129–31>]"
+    var kept: List<(Text, Text)> = [("1-my.essay", example.utf8_lossy())]
+    expect kept_files() == kept
+
+    sit("\x1b[B\x1b[C")
+    expect kept_files() == kept
+
+    kept.push(("2-my.essay", read_file("my.essay") else ""))
+    sit("\x01x")
+    expect saved() == "x" and kept_files() == kept
+  })
+}
+
+test "an essay that can't be kept is still saved, with a warning" with scenarios {
+  scenarios.run(
+    main,
+    autostart: false,
+    files: [("my.essay", example), ("my.essay.kept", "")],
+    () => {
+      press(open_window(), "x{save}", "no backup")
+      expect (saved() else "").starts_with("xFood")
+    },
+  )
+}
+
+test "nothing is kept of a new essay" with scenarios {
+  scenarios.run(main, autostart: false, () => {
+    sit("Bread rose.{save} Riots followed.")
+    expect saved() == "Bread rose. Riots followed." and kept_files().is_empty()
   })
 }
