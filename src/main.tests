@@ -452,3 +452,72 @@ test "nothing is kept of a new essay" with scenarios {
     expect saved() == "Bread rose. Riots followed." and kept_files().is_empty()
   })
 }
+
+type SittingStep =
+  | letter
+  | cut_paragraph
+  | select_all
+  | undo
+  | save
+  | export
+  | pause
+  // Another program does these.
+  | remove
+  | replace
+
+test "after any sitting that saves an edit, the essay is kept as it was opened, or there's a warning" (
+  steps: List<SittingStep>,
+  can_keep: Bool,
+  hangs_up: Bool,
+) with scenarios {
+  scenarios.run(main, autostart: false, files: [("my.essay", example)], () => {
+    if not can_keep { write_file("my.essay.kept", "") }
+    (opened, window) = (saved(), open_window())
+    var has_saved_edit = false
+    for step in steps.first_items(10) {
+      match step {
+        :letter => window.type_text("x")
+        :cut_paragraph => window.type_text(cut_paragraph)
+        :select_all => window.type_text("\x01")
+        :undo => window.type_text("\x1a")
+        :save => window.type_text(save)
+        :export => window.type_text("\x05")
+        :pause => wait(1s)
+        :remove => remove_file("my.essay")
+        :replace => write_file("my.essay", concat([example, " "]))
+      }
+
+      wait(300ms)
+      if holds_edit(opened) { has_saved_edit = true }
+    }
+
+    if hangs_up { window.signal(:hup) } else { window.type_text(quit) }
+    expect window.wait_for_exit(5s) is not none
+    if has_saved_edit or holds_edit(opened) {
+      expect window.stderr().contains("no backup") != can_keep
+      expect not can_keep or kept_files() == [("1-my.essay", example.utf8_lossy())]
+    }
+
+    if not steps.any(step => step is :letter | :cut_paragraph) {
+      expect kept_files().is_empty() and not window.stderr().contains("no backup")
+    }
+  })
+}
+
+fn holds_edit(opened: Text?) -> Bool {
+  ["my.essay", "my.essay.copy"].any(name => saved(name) is not none and saved(name) != opened)
+}
+
+test "whatever fails, the essay that was opened is in place or kept, or there's a warning"
+    with scenarios {
+  scenarios.run(main, autostart: false, files: [("my.essay", example)], () => {
+    window = open_window()
+    _ = simulate(() => {
+      window.type_text("\x01x{quit}{quit}")
+      window.wait_for_exit(1m)
+    })
+
+    expect is_in_place_or_kept("my.essay", example.utf8_lossy())
+      or window.stderr().contains("no backup")
+  })
+}
