@@ -1,7 +1,6 @@
 # Notes
 
 ## Open questions about the spec
-- **Should there be a backup?** Undo and the clipboard end with the program, and a cut is saved within a second. So a paragraph that's cut and not pasted is gone at quitting, with no warning. A second Ctrl-K also replaces the first on the clipboard.
 - **Should a change to a source be undoable?** It isn't, and changing its kind drops the fields that the new kind lacks.
 - **Is a source that's entered twice one source?** Here it's two, so it's cited in full twice, is never "Ibid." after its double, and is in the bibliography twice. The form could warn.
 - **Should copies and exports be as private as the essay?** They get the usual permissions for a new file, even if only its owner can read the essay.
@@ -19,6 +18,7 @@
 9. A title that's printed in quotation marks never has double ones inside it.
 10. An export never destroys anything but the program's own untouched export, even if it's killed partway.
 11. The program never replaces or removes a kept file, even with two windows open.
+12. Whatever I do in a sitting, I can get the essay back as it was when I opened it, or was told that there's no backup.
 
 ## Other rules
 - A note can mix the student's words with any number of citations. It's one paragraph, and can't have a note of its own.
@@ -46,4 +46,6 @@
 - FILE.txt is kept and written before FILE.rtf, so an export that fails at FILE.rtf has still made FILE.txt, and says what it kept. It also fails at a file that changes while it's being kept.
 - If FILE.exported is damaged, or is some other file, it's left alone, and every export that would change is kept until it's removed.
 - Only a name of digits and then `-` counts towards the next number in FILE.kept.
+- A window keeps the file as it opened it, even an empty one, just before it first saves an edit. It does so even if the file has since been removed or changed, unless whatever changed it has kept the same bytes.
+- The warning that there's no backup stays on the screen, and is printed again at quitting. The backup is tried again only if the save failed too.
 - A file that isn't an essay is refused and left alone.

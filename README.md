@@ -32,9 +32,18 @@ Type authors as `Christopher Hill` or `de Vries, Jan`, with a `;` between them, 
 Type a title with its own quotation marks. In the title or short title of an article, chapter or document, double marks print as single ones, so `Notes on "Bread"` gives “Notes on ‘Bread.’” The titles of books and journals print as typed.
 
 ## What's kept
+Before a window first replaces the file that it opened, it keeps that file as it was. That happens once a window, and not for a new essay or one that you only read. If it can't be kept, the essay is still saved, and a warning says that there's no backup.
+
 Before an export replaces FILE.txt or FILE.rtf, it keeps that file and says where, unless it's exactly what the program last exported there or is about to write. It tells by its record in FILE.exported, and keeps the file if it can't tell. If a file can't be kept, it isn't replaced, and the export fails.
 
-Files are kept byte for byte in the folder FILE.kept, as `1-draft.txt`, `2-draft.rtf` and so on, each numbered one above the highest there. The program never replaces or removes them, so clear them out when you like.
+Files are kept byte for byte in the folder FILE.kept, as `1-draft`, `2-draft.txt` and so on, each numbered one above the highest there. The program never replaces or removes them, so clear them out when you like.
+
+To get a kept essay back, copy it to a new name and open that. The highest number is the latest.
+
+    cp draft.kept/1-draft recovered
+    tmp/footnotes recovered
+
+It's the essay as you opened it, so text that you wrote and removed in one sitting isn't in it.
 
 ## What's proved
 The proofs are about commands that finish. Indexes and the cursor's bounds are checked at run time, and a key that fails such a check is dropped. A "source" is one entry in your list, so a book that you enter twice counts as two.
@@ -68,5 +77,5 @@ The proofs are about commands that finish. Indexes and the cursor's bounds are c
 - Reading names and their suffixes, putting editors in place of authors, and searching the sources. These are compared with a simple model, on random people whose names are typed in each way.
 - Which command each key runs, where the cursor goes, what typing, erasing, adding a note and citing do, cutting and pasting inside a note, that typing is undone a word at a time, and the messages.
 - Saving and reading back, including kills, power cuts, a full disk, a file that's deleted or replaced while it's open, and two windows that save or export.
-- Keeping files. What an export keeps is compared with a simple model, and tried with kills, power cuts and a failing disk.
+- Keeping files. What an export keeps is compared with a simple model, and the backup is looked for after random sittings. Both are tried with kills, power cuts, a failing disk and several windows at once.
 - A thesis of 100,000 words and 3,000 notes, where a key takes about 15 ms.

@@ -18,7 +18,13 @@ pub type EssayFile {
   // What the file may contain if nobody else has changed it. A save that fails may still have been
   // made, so there can be two.
   our_contents: List<Frozen<List<u8>>>,
+  // The file as it was opened, until it's kept or an edit has been saved without that.
+  original: Original? = none,
+  // Why there's no backup, if one couldn't be made.
+  pub readonly backup_error: io.Error? = none,
 }
+
+type Original { path: Path, contents: Frozen<List<u8>> }
 
 data ChangedElsewhere {}
 
@@ -29,7 +35,8 @@ pub fn open(path: Path) -> (EssayFile, Essay) {
   }
 
   paper = file_format.decode(contents)
-  (EssayFile { path, saved: paper, our_contents: [Frozen.of(contents)] }, paper)
+  original = Original { path, contents: Frozen.of(contents) }
+  (EssayFile { path, saved: paper, our_contents: [original.contents], original }, paper)
 }
 
 pub fn EssayFile.holds(self, paper: Essay) -> Bool { @saved is some(saved) and saved == paper }
@@ -70,6 +77,23 @@ fn EssayFile.condition(self) -> Condition {
   if @our_contents.any(known => known.value == found) { :ours } else { :changed_elsewhere }
 }
 
+// Another window keeps the file before it changes it, but another program doesn't.
+fn EssayFile.is_kept_by_another(self, original: Original) -> Bool {
+  (@is_copy or @condition() is :changed_elsewhere) and has_kept(original.path, original.contents)
+}
+
+fn EssayFile.back_up(edit self) {
+  original = @original else return
+  if not (@is_kept_by_another(original) catch _ { false }) {
+    _ = keep(original.path, original.path, original.contents) catch e {
+      @backup_error = e.cause
+      return
+    }
+  }
+
+  (@original, @backup_error) = (none, none)
+}
+
 pub type Occasion = asked | timer | leaving
 
 // If another window or program has changed the file, this leaves it alone and saves a copy.
@@ -82,6 +106,7 @@ pub fn EssayFile.save(edit self, paper: Essay, occasion: Occasion = :asked) {
   is_unedited = @holds(paper)
   if is_unedited and (occasion is :timer or (occasion is :leaving and not @has_written)) { return }
 
+  if not is_unedited { @back_up() }
   @saved = none
   if not is_unedited or @condition() is not :ours {
     contents = Frozen.of(file_format.encode(paper).into_bytes())
@@ -89,6 +114,8 @@ pub fn EssayFile.save(edit self, paper: Essay, occasion: Occasion = :asked) {
     (@our_contents, @has_written) = ([contents], true)
   }
 
+  // If the save failed too, as on a full disk, the next one tries the backup again.
+  if not is_unedited { @original = none }
   @saved = paper
 }
 

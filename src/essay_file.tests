@@ -166,3 +166,28 @@ test "without its record an export is kept, and another file of the record's nam
   expect io.read_text("e.kept/1-e.txt") == "A\n" and io.read_text("e.txt") == "B\n"
   if other is some(text) { expect io.read_text("e.exported") == text }
 }
+
+test "a backup that failed along with its save is tried again, and otherwise isn't" {
+  io.save("e", file_format.encode(sample_essay("A")))
+  var file = open("e").0
+  Fs.free_bytes = 0
+  expect file.save(sample_essay("B")) fails io.Error { reason: :full, .. }
+  Fs.free_bytes = 1_000_000
+  file.save(sample_essay("B"))
+  expect on_disk("e.kept/1-e") == "A" and file.backup_error is none
+
+  file = open("e").0
+  Fs.denied = ["e.kept"]
+  file.save(sample_essay("C"))
+  Fs.denied = []
+  file.save(sample_essay("D"))
+  expect io.list_names("e.kept") == ["1-e"] and file.backup_error is not none
+}
+
+test "a window that saves a copy doesn't keep what another window has kept" {
+  io.save("e", file_format.encode(sample_essay("A")))
+  var first = open("e").0, second = open("e").0
+  first.save(sample_essay("B"))
+  second.save(sample_essay("C"))
+  expect io.list_names("e.kept") == ["1-e"] and on_disk("e.kept/1-e") == "A"
+}

@@ -9,6 +9,8 @@ NotKept is Shown {
   fn text(self) -> LogLine { "{@path} can't be kept: {@cause}" }
 }
 
+fn kept_folder(essay_path: Path) -> Path { "{essay_path}.kept" }
+
 // Takes apart a name of the form N-NAME.
 fn parse_kept_name(name: Str) -> (Nat, Str)? {
   (digits, own_name) = name.cut('-')
@@ -27,7 +29,7 @@ fn next_number(names: [Text]) -> Nat {
 
 // Keeps `contents`, which were read from `path`, in the essay's folder, and returns where.
 fn keep(essay_path: Path, path: Path, contents: [u8]) -> Path {
-  folder: Path = "{essay_path}.kept"
+  folder = kept_folder(essay_path)
   {
     name = path.name() else fail io.error(path, :invalid)
     io.make_folders(folder)
@@ -41,4 +43,14 @@ fn keep(essay_path: Path, path: Path, contents: [u8]) -> Path {
   } catch cause {
     fail NotKept { path, cause }
   }
+}
+
+fn has_kept(essay_path: Path, contents: [u8]) -> Bool {
+  folder = kept_folder(essay_path)
+  for entry in io.list(folder) {
+    if entry.stat.kind is not :file or entry.stat.size != contents.size { continue }
+    if io.read("{folder}/{entry.name}") == contents { return true }
+  }
+
+  false
 }

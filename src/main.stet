@@ -47,15 +47,15 @@ fn State.save(edit self, occasion: Occasion) {
 
 fn State.file_status(self) -> FileStatus {
   name = @file.path.display()
-  warning = if @save_error is some(reason) {
-    "Not saved: {reason}"
+  var warnings = List<Text>()
+  if @file.backup_error is some(reason) { warnings.push("There's no backup: {reason}") }
+  if @save_error is some(reason) {
+    warnings.push("Not saved: {reason}")
   } else if @file.is_copy {
-    "Something else changed the file, so your work is now saved in {name}"
-  } else {
-    ""
+    warnings.push("Something else changed the file, so your work is now saved in {name}")
   }
 
-  FileStatus { name, is_saved: @file.holds(@app.desk.editor.paper), warning }
+  FileStatus { name, is_saved: @file.holds(@app.desk.editor.paper), warnings }
 }
 
 fn State.export(edit self) {
@@ -91,6 +91,11 @@ fn State.show(edit self) {
   if ui.every("save", save_interval) { @save(:timer) }
 }
 
+// The screen is gone by now, and may never have shown what happened in the last save.
+fn State.log_missing_backup(self) {
+  if @file.backup_error is some(reason) { Log.line("footnotes: there's no backup: {reason}") }
+}
+
 fn edit_essay(path: Path) {
   (file, paper) = essay_file.open(path) catch e {
     fail Failure { message: "can't open the essay: {e}" }
@@ -105,6 +110,7 @@ fn edit_essay(path: Path) {
       draft.show()
     })
   }) catch e {
+    state.log_missing_backup()
     fail Failure { message: "can't use the terminal: {e}" }
   }
 
@@ -113,9 +119,11 @@ fn edit_essay(path: Path) {
 
   state.file.save(state.app.desk.editor.paper, :leaving) catch e {
     Console.print(file_format.encode(state.app.desk.editor.paper))
+    state.log_missing_backup()
     fail Failure { message: "can't save the essay, so its file is printed above: {e}" }
   }
 
+  state.log_missing_backup()
   if state.file.is_copy {
     Log.line("footnotes: the file had changed, so your work is in {state.file.path}")
   }

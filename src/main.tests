@@ -521,3 +521,27 @@ test "whatever fails, the essay that was opened is in place or kept, or there's 
       or window.stderr().contains("no backup")
   })
 }
+
+test "windows and exports that keep files at once each get a number of their own" with scenarios {
+  files: List<(Str, [u8])> = [
+    ("my.essay", example),
+    ("my.essay.txt", "notes"),
+    ("my.essay.rtf", "mine"),
+  ]
+  scenarios.run(main, autostart: false, files: files, () => {
+    windows = [open_window(), open_window()]
+    simulate(only: [], () => {
+      for window in windows { window.type_text("x\x05{quit}{quit}") }
+      _ = run_command("my.essay --export")
+      for window in windows { expect window.wait_for_exit(1m) is not none }
+    })
+
+    // One that's held up for seconds stops waiting for its turn, and says so.
+    was_warned = windows.any(window => window.stderr().contains("no backup"))
+    for (name, contents) in files {
+      expect is_in_place_or_kept(name, contents.utf8_lossy()) or (name == "my.essay" and was_warned)
+    }
+
+    for index, (name, _) in kept_files() { expect name.starts_with("{index + 1}-") }
+  })
+}

@@ -7,8 +7,8 @@ import ./panes { Geometry }
 import ./prose
 import ./source_dialogs
 
-// `warning` is shown for as long as something is wrong with saving.
-pub data FileStatus { name: Text, is_saved: Bool, warning: Text = "" }
+// `warnings` are shown for as long as something is wrong with saving.
+pub data FileStatus { name: Text, is_saved: Bool, warnings: List<Text> = [] }
 
 fn title_bar(app: App, file: FileStatus) {
   words = prose.word_count(app.desk.editor.paper.body).with_noun("word", "words")
@@ -68,9 +68,7 @@ pub fn show(edit app: App, file: FileStatus) -> Request? {
     ui.canvas((edit frame) => panes.draw(edit frame, app.desk.editor, edit app.desk.top))
   })
 
-  if not file.warning.is_empty() {
-    ui.text(file.warning, style: Style { color: :red, bold: true })
-  }
+  for warning in file.warnings { ui.text(warning, style: Style { color: :red, bold: true }) }
 
   ui.row(padding: (1, 0), () => if app.message.is_empty() {
     ui.label(hints(app), style: Style { dim: true })
