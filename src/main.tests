@@ -1,4 +1,5 @@
 // These tests run the real main on a simulated machine, where waiting takes no time.
+import file_details
 import sim
 import extra/tui
 import server/scenarios {
@@ -543,5 +544,32 @@ test "windows and exports that keep files at once each get a number of their own
     }
 
     for index, (name, _) in kept_files() { expect name.starts_with("{index + 1}-") }
+  })
+}
+
+fn make_private(path: Path) {
+  main_host().edit_disk(disk => with Fs, Disk, FileInfo, FileControl = edit disk {
+    file_details.chmod(path, 0o600) catch e { panic("{e}") }
+  })
+}
+
+fn mode_of(path: Path) -> Int? {
+  main_host().edit_disk(disk => with Fs, Disk, FileInfo, FileControl = edit disk {
+    (file_details.metadata(path, follow: true)?.mode) catch e { panic("{e}") }
+  })
+}
+
+test "nobody else can read the exports or the backup of a private essay" with scenarios {
+  scenarios.run(main, autostart: false, files: [("my.essay", example)], () => {
+    make_private("my.essay")
+    if each(true, false) {
+      sit("x\x05")
+    } else {
+      sit("x")
+      expect run_command("my.essay --export").exit_code == 0
+    }
+
+    paths: List<Path> = ["my.essay", "my.essay.txt", "my.essay.rtf", "my.essay.kept/1-my.essay"]
+    for path in paths { expect mode_of(path) == 0o600 }
   })
 }
