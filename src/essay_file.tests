@@ -1,3 +1,4 @@
+import file_details
 import json
 import system { FakeDisk, FakeLog }
 import ./samples { notation_of, sample_essay }
@@ -190,4 +191,44 @@ test "a window that saves a copy doesn't keep what another window has kept" {
   first.save(sample_essay("B"))
   second.save(sample_essay("C"))
   expect io.list_names("e.kept") == ["1-e"] and on_disk("e.kept/1-e") == "A"
+}
+
+fn others_can_read(name: Str) -> Bool {
+  path = Path.inside(".", name) else panic("it's in the working folder")
+  metadata = file_details.metadata(path, follow: true) else panic("it exists")
+  (metadata.mode & 0o044) != 0
+}
+
+type PrivacyStep =
+  | save(Draft)
+  | export(Draft)
+  // Another program does these, and what it writes is readable by all.
+  | remove
+  | replace
+  | replace_export
+
+test "whatever is written from an essay is private just if the essay was" (
+  steps: List<PrivacyStep>,
+  is_private: Bool,
+) {
+  io.save("e", file_format.encode(sample_essay("A")))
+  if is_private { file_details.chmod("e", 0o600) }
+  var file = open("e").0
+  for step in steps.first_items(20) {
+    before = copy Fs.files
+    match step {
+      :save(draft) => file.save(sample_essay(draft.name))
+      :export(draft) => file.export_keeping(sample_essay(draft.name))
+      :remove | :replace | :replace_export => {
+        path: Path = if step is :replace_export { "{file.path}.txt" } else { file.path }
+        io.remove(path)
+        if step is not :remove { io.save(path, "theirs") }
+        continue
+      }
+    }
+
+    for name, contents in copy Fs.files {
+      if before.get(name) != contents { expect others_can_read(name) != is_private }
+    }
+  }
 }
