@@ -3,7 +3,6 @@
 ## Open questions about the spec
 - **Should a change to a source be undoable?** It isn't, and changing its kind drops the fields that the new kind lacks.
 - **Is a source that's entered twice one source?** Here it's two, so it's cited in full twice, is never "Ibid." after its double, and is in the bibliography twice. The form could warn.
-- **Should copies and exports be as private as the essay?** They get the usual permissions for a new file, even if only its owner can read the essay.
 - **Should the plain text tell a marker from a typed "[1]"?** They look the same there, though not in the RTF.
 
 ## Rules that must always hold
@@ -48,4 +47,5 @@
 - Only a name of digits and then `-` counts towards the next number in FILE.kept.
 - A window keeps the file as it opened it, even an empty one, just before it first saves an edit. It does so even if the file has since been removed or changed, unless whatever changed it has kept the same bytes.
 - The warning that there's no backup stays on the screen, and is printed again at quitting. The backup is tried again only if the save failed too.
+- A private essay's export is private even if the file that it replaces wasn't. So are FILE.exported, a new FILE.kept, and the essay itself if it has to be made again. A window that has opened or saved a private essay treats it so until it closes. A private FILE.txt or FILE.rtf is kept privately beside any essay.
 - A file that isn't an essay is refused and left alone.

@@ -38,6 +38,8 @@ Before an export replaces FILE.txt or FILE.rtf, it keeps that file and says wher
 
 Files are kept byte for byte in the folder FILE.kept, as `1-draft`, `2-draft.txt` and so on, each numbered one above the highest there. The program never replaces or removes them, so clear them out when you like.
 
+If only an essay's owner can read it, the same goes for every file that's kept, copied or exported from it.
+
 To get a kept essay back, copy it to a new name and open that. The highest number is the latest.
 
     cp draft.kept/1-draft recovered
@@ -78,4 +80,5 @@ The proofs are about commands that finish. Indexes and the cursor's bounds are c
 - Which command each key runs, where the cursor goes, what typing, erasing, adding a note and citing do, cutting and pasting inside a note, that typing is undone a word at a time, and the messages.
 - Saving and reading back, including kills, power cuts, a full disk, a file that's deleted or replaced while it's open, and two windows that save or export.
 - Keeping files. What an export keeps is compared with a simple model, and the backup is looked for after random sittings. Both are tried with kills, power cuts, a failing disk and several windows at once.
+- That what's made from a private essay is private, after random saves and exports.
 - A thesis of 100,000 words and 3,000 notes, where a key takes about 15 ms.

@@ -1,5 +1,5 @@
 // The file that an essay is saved in, and the files beside it.
-part export_files, kept_files
+part export_files, kept_files, privacy
 
 import io
 import ./essay { Essay }
@@ -22,6 +22,8 @@ pub type EssayFile {
   original: Original? = none,
   // Why there's no backup, if one couldn't be made.
   pub readonly backup_error: io.Error? = none,
+  // This is remembered, since the file may be removed or replaced while it's open.
+  privacy: Privacy = :usual,
 }
 
 type Original { path: Path, contents: Frozen<List<u8>> }
@@ -36,12 +38,23 @@ pub fn open(path: Path) -> (EssayFile, Essay) {
 
   paper = file_format.decode(contents)
   original = Original { path, contents: Frozen.of(contents) }
-  (EssayFile { path, saved: paper, our_contents: [original.contents], original }, paper)
+  privacy = Privacy.usual.at_least_as(path)
+  (EssayFile { path, saved: paper, our_contents: [original.contents], original, privacy }, paper)
 }
 
 pub fn EssayFile.holds(self, paper: Essay) -> Bool { @saved is some(saved) and saved == paper }
 
 fn EssayFile.overwrite(edit self, contents: Frozen<List<u8>>) {
+  // An update keeps the file's own mode, but only if it's still there.
+  if @privacy is :owner_only and io.stat(@path) is none {
+    @our_contents = [contents]
+    @privacy.save_new(@path, contents) catch io.Error { reason: :exists, .. } {
+      fail ChangedElsewhere {}
+    }
+
+    return
+  }
+
   var ours = copy @our_contents
   io.update(@path, wait: longest_wait, found => {
     if found is some(bytes) and not ours.any(known => known.value == bytes) {
@@ -60,7 +73,7 @@ fn EssayFile.overwrite(edit self, contents: Frozen<List<u8>>) {
 fn EssayFile.start_copy(edit self, contents: [u8]) {
   var path: Path = "{@path}.copy"
   loop {
-    io.save_new(path, contents) catch io.Error { reason: :exists, .. } {
+    @privacy.save_new(path, contents) catch io.Error { reason: :exists, .. } {
       path = "{path}.copy"
       continue
     }
@@ -85,7 +98,7 @@ fn EssayFile.is_kept_by_another(self, original: Original) -> Bool {
 fn EssayFile.back_up(edit self) {
   original = @original else return
   if not (@is_kept_by_another(original) catch _ { false }) {
-    _ = keep(original.path, original.path, original.contents) catch e {
+    _ = keep(original.path, original.path, original.contents, @privacy) catch e {
       @backup_error = e.cause
       return
     }
@@ -106,6 +119,7 @@ pub fn EssayFile.save(edit self, paper: Essay, occasion: Occasion = :asked) {
   is_unedited = @holds(paper)
   if is_unedited and (occasion is :timer or (occasion is :leaving and not @has_written)) { return }
 
+  @privacy = @privacy.at_least_as(@path)
   if not is_unedited { @back_up() }
   @saved = none
   if not is_unedited or @condition() is not :ours {
@@ -125,10 +139,10 @@ pub fn EssayFile.save(edit self, paper: Essay, occasion: Occasion = :asked) {
 // `kept` gets the path of each file that's kept, even if the export then fails.
 pub fn EssayFile.export(edit self, paper: Essay, edit kept: List<Path>) {
   if @condition() is :changed_elsewhere { @save(paper) }
-  write_exports(@path, paper, edit kept)
+  write_exports(@path, paper, @privacy.at_least_as(@path), edit kept)
 }
 
 // Exports the essay that's saved at `path`, which has to exist.
 pub fn export_saved(path: Path, edit kept: List<Path>) {
-  write_exports(path, file_format.decode(io.read(path)), edit kept)
+  write_exports(path, file_format.decode(io.read(path)), Privacy.usual.at_least_as(path), edit kept)
 }

@@ -232,3 +232,19 @@ test "whatever is written from an essay is private just if the essay was" (
     }
   }
 }
+
+test "an essay that's made private while it's open has private exports from then on" {
+  var file = open("e").0
+  file.save(sample_essay("A"))
+  file.export_keeping(sample_essay("A"))
+  file_details.chmod("e", each(0o600, 0o400))
+  file.export_keeping(sample_essay("A"))
+  expect not Fs.files.keys().any(name => others_can_read(name))
+}
+
+test "a private file is kept privately, even beside an essay that isn't" {
+  io.save_private("e.txt", "mine")
+  var file = open("e").0
+  expect file.export_keeping(sample_essay("A")) == ["e.kept/1-e.txt"]
+  expect not others_can_read("e.kept/1-e.txt")
+}

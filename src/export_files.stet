@@ -42,8 +42,8 @@ fn is_last_export(essay_path: Path, format: Format, contents: [u8]) -> Bool {
 }
 
 // This fails if some other file has the record's name.
-fn record_export(essay_path: Path, format: Format, exported: Str) {
-  io.update(record_path(essay_path), wait: longest_wait, found => {
+fn record_export(essay_path: Path, format: Format, exported: Str, privacy: Privacy) {
+  privacy.update(record_path(essay_path), found => {
     var record = ExportRecord { last_exported: Map() }
     if found is some(bytes) { record = json.decode_saved<ExportRecord>(bytes) }
     record.last_exported[format.name] = digest(exported)
@@ -51,18 +51,24 @@ fn record_export(essay_path: Path, format: Format, exported: Str) {
   })
 }
 
-fn write_export(essay_path: Path, format: Format, exported: Str, edit kept: List<Path>) {
+fn write_export(
+  essay_path: Path,
+  format: Format,
+  exported: Str,
+  privacy: Privacy,
+  edit kept: List<Path>,
+) {
   path = format.path(essay_path)
   replaced = file_changes.snapshot(path).bytes
   if replaced is some(contents) {
     // An essay can have any name, even that of another's export.
     if file_format.is_essay(contents) { fail NameOfEssay { path } }
     if contents != exported.bytes and not is_last_export(essay_path, format, contents) {
-      kept.push(keep(essay_path, path, contents))
+      kept.push(keep(essay_path, path, contents, privacy))
     }
   }
 
-  io.update(path, wait: longest_wait, found => {
+  privacy.update(path, found => {
     // Whatever has been written there in the meantime hasn't been kept.
     if found is some(bytes) and replaced != bytes and bytes != exported.bytes {
       fail io.error(path, :changed)
@@ -72,10 +78,10 @@ fn write_export(essay_path: Path, format: Format, exported: Str, edit kept: List
   })
 
   // The export is made. If it isn't recorded, the next one only keeps a file that it needn't.
-  record_export(essay_path, format, exported) catch _ {}
+  record_export(essay_path, format, exported, privacy) catch _ {}
 }
 
-fn write_exports(essay_path: Path, paper: Essay, edit kept: List<Path>) {
-  write_export(essay_path, :txt, export.plain_text(paper), edit kept)
-  write_export(essay_path, :rtf, export.rich_text(paper), edit kept)
+fn write_exports(essay_path: Path, paper: Essay, privacy: Privacy, edit kept: List<Path>) {
+  write_export(essay_path, :txt, export.plain_text(paper), privacy, edit kept)
+  write_export(essay_path, :rtf, export.rich_text(paper), privacy, edit kept)
 }

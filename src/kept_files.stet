@@ -28,17 +28,17 @@ fn next_number(names: [Text]) -> Nat {
 }
 
 // Keeps `contents`, which were read from `path`, in the essay's folder, and returns where.
-fn keep(essay_path: Path, path: Path, contents: [u8]) -> Path {
+fn keep(essay_path: Path, path: Path, contents: [u8], privacy: Privacy) -> Path {
   folder = kept_folder(essay_path)
   {
     name = path.name() else fail io.error(path, :invalid)
-    io.make_folders(folder)
+    privacy.make_folder(folder)
 
     // Without this, two windows could give the same number to files of different names.
     _lock = io.lock("{folder}/", wait: longest_wait)
     number = next_number(io.list_names(folder)).decimal()
     kept: Path = "{folder}/{number}-{name}"
-    io.save_new(kept, contents, wait: longest_wait)
+    privacy.at_least_as(path).save_new(kept, contents)
     kept
   } catch cause {
     fail NotKept { path, cause }
