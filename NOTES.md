@@ -41,7 +41,7 @@
 - If something else changes the file while it's open, that's left alone, and saves and exports go to FILE.copy from then on. Ctrl-E is refused if it can't read the file to find out.
 - Ctrl-S, Ctrl-E and quitting check that the file still holds the essay, and save it again if it's gone or been changed. The save every second only follows an edit, and quitting a window that only read the essay writes nothing.
 - If the essay can't be saved, a warning stays on the screen. Quitting then takes a second Ctrl-Q straight after the first, prints the file's contents and exits with 1.
-- An export is refused if FILE.txt or FILE.rtf is itself an essay, or can't be read to find out.
+- An export is refused if FILE.txt or FILE.rtf is itself an essay or leads to a kept file, or can't be read to find out.
 - FILE.txt is kept and written before FILE.rtf, so an export that fails at FILE.rtf has still made FILE.txt, and says what it kept. It also fails at a file that changes while it's being kept.
 - If FILE.exported is damaged, or is some other file, it's left alone, and every export that would change is kept until it's removed.
 - Only a name of digits and then `-` counts towards the next number in FILE.kept.

@@ -45,7 +45,7 @@ To get a kept essay back, copy it to a new name and open that. The highest numbe
     cp draft.kept/1-draft recovered
     tmp/footnotes recovered
 
-It's the essay as you opened it, so text that you wrote and removed in one sitting isn't in it.
+It's the essay as you opened it, so text that you wrote and removed in one sitting isn't in it. If you open a kept essay where it is and edit it, it's left alone, and your work is saved beside it, as in `1-draft.copy`.
 
 ## What's proved
 The proofs are about commands that finish. Indexes and the cursor's bounds are checked at run time, and a key that fails such a check is dropped. A "source" is one entry in your list, so a book that you enter twice counts as two.

@@ -10,8 +10,10 @@ const longest_wait = 2s
 
 pub type EssayFile {
   pub readonly path: Path,
-  // True once the essay is being saved in a copy, because someone else has changed the original.
+  // True once the essay is being saved in a copy, because someone else has changed the original,
+  // or that's a kept file.
   pub readonly is_copy: Bool = false,
+  pub readonly opened_kept_file: Bool = false,
   // The essay that the file held when it was last read or written.
   saved: Essay?,
   has_written: Bool = false,
@@ -38,8 +40,17 @@ pub fn open(path: Path) -> (EssayFile, Essay) {
 
   paper = file_format.decode(contents)
   original = Original { path, contents: Frozen.of(contents) }
-  privacy = Privacy.usual.at_least_as(path)
-  (EssayFile { path, saved: paper, our_contents: [original.contents], original, privacy }, paper)
+  opened_kept_file = is_kept_file(path)
+  file = EssayFile {
+    path,
+    opened_kept_file,
+    saved: paper,
+    our_contents: [original.contents],
+    original: if opened_kept_file { none } else { original },
+    privacy: Privacy.usual.at_least_as(path),
+  }
+
+  (file, paper)
 }
 
 pub fn EssayFile.holds(self, paper: Essay) -> Bool { @saved is some(saved) and saved == paper }
@@ -124,7 +135,12 @@ pub fn EssayFile.save(edit self, paper: Essay, occasion: Occasion = :asked) {
   @saved = none
   if not is_unedited or @condition() is not :ours {
     contents = Frozen.of(file_format.encode(paper).into_bytes())
-    @overwrite(contents) catch ChangedElsewhere(_) { @start_copy(contents) }
+    if @opened_kept_file and not @is_copy {
+      @start_copy(contents)
+    } else {
+      @overwrite(contents) catch ChangedElsewhere(_) { @start_copy(contents) }
+    }
+
     (@our_contents, @has_written) = ([contents], true)
   }
 

@@ -248,3 +248,27 @@ test "a private file is kept privately, even beside an essay that isn't" {
   expect file.export_keeping(sample_essay("A")) == ["e.kept/1-e.txt"]
   expect not others_can_read("e.kept/1-e.txt")
 }
+
+test "an export doesn't follow a link to a kept file, or to its own essay" {
+  io.save("e", "")
+  Fs.files["e.kept/1-e.txt"] = copy "mine".bytes
+  file_details.make_symlink(each<Path>("e.kept/1-e.txt", "e"), "e.txt")
+  var kept = List<Path>()
+  expect export_saved("e", edit kept) fails NameOfKeptFile(_) | NameOfEssay(_)
+  expect io.read_text("e.kept/1-e.txt") == "mine" and io.read_text("e") == ""
+}
+
+test "a file is a kept one only if its name and its folder's agree" {
+  (path, is_kept) = each<(Path, Bool)>(
+    ("e.kept/12-e", true),
+    ("e.kept/1-e.rtf", true),
+    ("e.txt.kept/1-e.txt", true),
+    ("1-e", false),
+    ("e.kept/e", false),
+    ("e.kept/1-e.copy", false),
+    ("the.kept/1-e", false),
+  )
+
+  Fs.files[path.display()] = []
+  expect is_kept_file(path) == is_kept
+}

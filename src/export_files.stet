@@ -14,6 +14,12 @@ NameOfEssay is Shown {
   fn text(self) -> LogLine { "{@path} is an essay, so it's left alone" }
 }
 
+pub data NameOfKeptFile { path: Path }
+
+NameOfKeptFile is Shown {
+  fn text(self) -> LogLine { "{@path} is a kept file, so it's left alone" }
+}
+
 type Format = txt | rtf
 
 fn Format.path(self, essay_path: Path) -> Path {
@@ -62,9 +68,15 @@ fn write_export(
   replaced = file_changes.snapshot(path).bytes
   if replaced is some(contents) {
     // An essay can have any name, even that of another's export.
-    if file_format.is_essay(contents) { fail NameOfEssay { path } }
-    if contents != exported.bytes and not is_last_export(essay_path, format, contents) {
-      kept.push(keep(essay_path, path, contents, privacy))
+    if file_format.is_essay(contents) or io.is_same_file(path, essay_path) {
+      fail NameOfEssay { path }
+    }
+
+    if contents != exported.bytes {
+      if is_kept_file(path) { fail NameOfKeptFile { path } }
+      if not is_last_export(essay_path, format, contents) {
+        kept.push(keep(essay_path, path, contents, privacy))
+      }
     }
   }
 

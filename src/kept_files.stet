@@ -17,6 +17,14 @@ fn parse_kept_name(name: Str) -> (Nat, Str)? {
   (try Nat.parse_decimal(digits), try own_name)
 }
 
+// A student may open a kept file, or reach one by a link. It has to exist.
+fn is_kept_file(path: Path) -> Bool {
+  real_path = io.real_path(path)
+  (folder, some(name)) = real_path.cut_last('/') else return false
+  (_, own_name) = parse_kept_name(name) else return false
+  ["", ".txt", ".rtf"].any(ending => folder.ends_with("/{own_name.trim_suffix(ending)}.kept"))
+}
+
 fn next_number(names: [Text]) -> Nat {
   var highest = Nat.zero()
   for name in names {

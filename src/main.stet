@@ -52,7 +52,13 @@ fn State.file_status(self) -> FileStatus {
   if @save_error is some(reason) {
     warnings.push("Not saved: {reason}")
   } else if @file.is_copy {
-    warnings.push("Something else changed the file, so your work is now saved in {name}")
+    cause = if @file.opened_kept_file {
+      "You opened a kept file"
+    } else {
+      "Something else changed the file"
+    }
+
+    warnings.push("{cause}, so your work is now saved in {name}")
   }
 
   FileStatus { name, is_saved: @file.holds(@app.desk.editor.paper), warnings }
@@ -125,7 +131,13 @@ fn edit_essay(path: Path) {
 
   state.log_missing_backup()
   if state.file.is_copy {
-    Log.line("footnotes: the file had changed, so your work is in {state.file.path}")
+    cause: LogLine = if state.file.opened_kept_file {
+      "you opened a kept file"
+    } else {
+      "the file had changed"
+    }
+
+    Log.line("footnotes: {cause}, so your work is in {state.file.path}")
   }
 }
 

@@ -573,3 +573,16 @@ test "nobody else can read the exports or the backup of a private essay" with sc
     for path in paths { expect mode_of(path) == 0o600 }
   })
 }
+
+test "a kept essay that's opened and edited is saved in a copy" with scenarios {
+  scenarios.run(main, autostart: false, files: [("my.essay", example)], () => {
+    sit("x")
+    window = start_command("my.essay.kept/1-my.essay", has_terminal: true)
+    press(window, "", "Notes")
+    press(window, "\x01y{save}", "You opened a kept file")
+    window.type_text("z{quit}")
+    expect window.wait_for_exit(1s) == 0 and window.stderr().contains("1-my.essay.copy")
+    expect kept_files().size == 2 and kept_files()[0] == ("1-my.essay", example.utf8_lossy())
+    expect saved("my.essay.kept/1-my.essay.copy") == "yz"
+  })
+}
