@@ -1,6 +1,6 @@
 #!/usr/bin/env python3
 # Edits and exports a thesis of 100,000 words, 3,000 notes and 500 sources with the built program.
-import fcntl, json, os, pty, re, select, struct, subprocess, termios, time
+import fcntl, glob, json, os, pty, re, select, struct, subprocess, termios, time
 
 program = os.environ["PROGRAM"]
 sources = [{"authors": f"Ann Author{n}", "title": f"Work {n}: A Study"} for n in range(500)]
@@ -14,6 +14,8 @@ sentence = {"text": "The crowd set its own price for bread and sold it there. " 
 paragraphs = [[piece for n in range(p * 3, p * 3 + 3) for piece in (sentence, note(n))] for p in range(1000)]
 with open("thesis.essay", "w") as file:
     json.dump({"paragraphs": paragraphs, "sources": sources}, file)
+opened = open("thesis.essay", "rb").read()
+os.chmod("thesis.essay", 0o600)
 
 terminal, far_end = pty.openpty()
 fcntl.ioctl(terminal, termios.TIOCSWINSZ, struct.pack("HHHH", 40, 100, 0, 0))
@@ -61,3 +63,12 @@ assert len(bibliography.splitlines()) == 500
 os.remove("thesis.essay.txt")
 subprocess.run([program, "thesis.essay", "--export"], check=True)
 assert open("thesis.essay.txt", encoding="utf-8").read() == exported
+
+# The thesis was kept as it was opened, and a corrected export is kept too. All of it is private.
+with open("thesis.essay.txt", "a") as file:
+    file.write("Corrected")
+subprocess.run([program, "thesis.essay", "--export"], check=True)
+kept = sorted(glob.glob("thesis.essay.kept/*"))
+assert kept == ["thesis.essay.kept/1-thesis.essay", "thesis.essay.kept/2-thesis.essay.txt"]
+assert [open(path, "rb").read() for path in kept] == [opened, (exported + "Corrected").encode()]
+assert all(os.stat(path).st_mode & 0o077 == 0 for path in kept + glob.glob("thesis.essay*"))
