@@ -3,7 +3,6 @@
 part of essay_file
 
 import codec
-import file_changes
 import json { Json }
 import sha256
 import ./export
@@ -29,6 +28,15 @@ fn Format.path(self, essay_path: Path) -> Path {
   }
 }
 
+// Unlike `io.read`, this refuses a named pipe, and doesn't wait for it.
+fn read_if_present(path: Path) -> List<u8>? {
+  file = file_details.open_regular_file(path) catch io.Error { reason: :missing, .. } {
+    return none
+  }
+
+  file.read_all()
+}
+
 // The digest of each format's last export, by the format's name.
 data ExportRecord { last_exported: Map<Text, Text> }
 
@@ -40,10 +48,8 @@ fn record_path(essay_path: Path) -> Path { "{essay_path}.exported" }
 
 // Without a record that can be read there's no telling, so the answer is no.
 fn is_last_export(essay_path: Path, format: Format, contents: [u8]) -> Bool {
-  record = json.decode_saved<ExportRecord>(io.read(record_path(essay_path))) catch _ {
-    return false
-  }
-
+  saved = (read_if_present(record_path(essay_path)) catch _ { none }) else return false
+  record = json.decode_saved<ExportRecord>(saved) catch _ { return false }
   record.last_exported.get(format.name) == digest(contents)
 }
 
@@ -65,7 +71,7 @@ fn write_export(
   edit kept: List<Path>,
 ) {
   path = format.path(essay_path)
-  replaced = file_changes.snapshot(path).bytes
+  replaced = read_if_present(path)
   if replaced is some(contents) {
     // An essay can have any name, even that of another's export.
     if file_format.is_essay(contents) or io.is_same_file(path, essay_path) {
