@@ -238,3 +238,10 @@ test "a no-break space at the end of a field is dropped, as any other is" {
   student.press("Bread{ctrl('s')}\r12\u{a0}\r")
   expect student.notation() == "[<d12>]"
 }
+
+test "a long message is shown whole, since it may end in the name of a kept file" {
+  var student = Student("")
+  student.app.message = "Kept the old file as {"history/".repeat(15)}draft.kept/1-draft.txt"
+  screen = student.press("").words().list().join("")
+  expect screen.contains(student.app.message.replace(" ", ""))
+}
