@@ -1,9 +1,9 @@
 # Notes
 
 ## Open questions about the spec
-- **Should a change to a source be undoable?** It isn't, and changing its kind drops the fields that the new kind lacks.
-- **Is a source that's entered twice one source?** Here it's two, so it's cited in full twice, is never "Ibid." after its double, and is in the bibliography twice. The form could warn.
-- **Should the plain text tell a marker from a typed "[1]"?** They look the same there, though not in the RTF.
+- **Are guillemets double marks?** Here they aren't, so «Charivari» prints as typed inside a quoted title. Which way they face and the spaces inside them depend on the language.
+- **Should a short title close a quotation that its colon cuts through?** It doesn't, so `"Bread: A Right" Revisited` shortens to “‘Bread,” unless the student gives a short title.
+- **Should what's made from an essay follow any other permissions?** Only an essay that its owner alone can read counts as private. If its group can read it too, its backups, copies and exports get the usual permissions for a new file.
 
 ## Rules that must always hold
 1. My notes run from 1 upward in reading order, with no gaps.
@@ -45,6 +45,7 @@
 - FILE.txt is kept and written before FILE.rtf, so an export that fails at FILE.rtf has still made FILE.txt, and says what it kept. It also fails at a file that changes while it's being kept.
 - If FILE.exported is damaged, or is some other file, it's left alone, and every export that would change is kept until it's removed.
 - Only a name of digits and then `-` counts towards the next number in FILE.kept.
+- Two exports that run at the same moment may each keep the same file, under numbers of their own.
 - A window keeps the file as it opened it, even an empty one, just before it first saves an edit. It does so even if the file has since been removed or changed, unless whatever changed it has kept the same bytes.
 - The warning that there's no backup stays on the screen, and is printed again at quitting. The backup is tried again only if the save failed too.
 - A private essay's export is private even if the file that it replaces wasn't. So are FILE.exported, a new FILE.kept, and the essay itself if it has to be made again. A window that has opened or saved a private essay treats it so until it closes. A private FILE.txt or FILE.rtf is kept privately beside any essay.

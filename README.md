@@ -47,6 +47,12 @@ To get a kept essay back, copy it to a new name and open that. The highest numbe
 
 It's the essay as you opened it, so text that you wrote and removed in one sitting isn't in it. If you open a kept essay where it is and edit it, it's left alone, and your work is saved beside it, as in `1-draft.copy`.
 
+## Limits
+- A change to a source can't be undone, and changing its kind drops the fields that the new kind lacks.
+- A source that's entered twice is two sources, so it's cited in full twice and is in the bibliography twice.
+- A typed "[1]" looks like a marker in the plain text, though not in the RTF.
+- Sources that would shorten alike get longer short citations. They keep their whole title and date, and if need be the first other thing that differs, as in "Sidney Webb, Diary (1926)".
+
 ## What's proved
 The proofs are about commands that finish. Indexes and the cursor's bounds are checked at run time, and a key that fails such a check is dropped. A "source" is one entry in your list, so a book that you enter twice counts as two.
 
