@@ -1,9 +1,9 @@
 # Notes
 
 ## Open questions about the spec
-- **Are guillemets double marks?** Here they aren't, so «Charivari» prints as typed inside a quoted title. Which way they face and the spaces inside them depend on the language.
-- **Should a short title close a quotation that its colon cuts through?** It doesn't, so `"Bread: A Right" Revisited` shortens to “‘Bread,” unless the student gives a short title.
-- **Should what's made from an essay follow any other permissions?** Only an essay that its owner alone can read counts as private. If its group can read it too, its backups, copies and exports get the usual permissions for a new file.
+- **Is text from another program italic?** Here it's as if it were typed, so its first line is italic if typing would be, and the rest is upright.
+- **What style is the empty paragraph after a pasted selection that ends in a line break?** Here it has the style of the paragraph that the selection ended at the start of, though none of that one's text came along.
+- **Does erasing count as moving, after Ctrl-T?** Here the switch lasts until the cursor is somewhere else, so Backspace and Enter end it, and Delete and Ctrl-L don't.
 
 ## Rules that must always hold
 1. My notes run from 1 upward in reading order, with no gaps.
@@ -18,12 +18,16 @@
 10. An export never destroys anything but the program's own untouched export, even if it's killed partway.
 11. The program never replaces or removes a kept file, even with two windows open.
 12. Whatever I do in a sitting, I can get the essay back as it was when I opened it, or was told that there's no backup.
+13. Changing a style or italics never changes my words, or any note's number or wording, or the bibliography.
+14. When I move a paragraph, or cut it with Ctrl-K and paste it, every paragraph keeps its style and italics.
+15. Undo, redo, and saving and reopening bring back styles and italics exactly.
 
 ## Other rules
 - A note can mix the student's words with any number of citations. It's one paragraph, and can't have a note of its own.
 - A note that ends in a citation gets a full stop. An empty note keeps its number, and is exported empty.
 - "Ibid." has a capital only at the start of a sentence.
 - A short citation has the surname, and the title without its subtitle or leading article, unless the student gives a short title. If two cited sources would shorten alike, both keep their whole title and date. If they're still alike, they also keep the first of these that differs: whole names, where it's found, volume, editors (or "ed."), place, publisher. So it's "Sidney Webb, Diary (1926)" or "“Petition” (HO 42/34, 1795)".
+- A subtitle starts at the first colon and space that isn't between a pair of double quotation marks, in any kind of source. Pairs can be straight, curly or German, and can nest. A mark that's never closed makes no pair, nor does the one in `12"`.
 - In a quoted title, a straight `"` opens at the start or after any space, `(` or `[`, and otherwise closes. German „Brot“ prints as ‚Brot‘.
 - A comma or full stop goes inside all the closing double marks that a quoted title ends in, with no full stop after `.`, `?` or `!`. It stays outside an apostrophe or a single mark that was typed.
 - Editors who stand in for a book's authors are followed by "ed." or "eds.", except in a short citation, and aren't named again after the title. In a chapter they always follow the title.
@@ -37,6 +41,12 @@
 - Deleting a marker deletes its note, and says so. Copying one makes a separate note.
 - Enter starts a paragraph. Blank lines aren't exported, and a paragraph that moves skips them.
 - A paragraph that was cut whole is pasted above the cursor's paragraph if the cursor is at its start, and otherwise below.
+- An empty paragraph has a style too. Cutting the only paragraph with Ctrl-K leaves an ordinary one.
+- Typing, Enter or text from another program first erases the selection, which joins its paragraphs. But when a selection with line breaks is pasted over one, what's left at each end keeps its own style.
+- A line break isn't text, and is never italic. Ctrl-L is refused if only line breaks are selected, and Ctrl-T if no text is.
+- Ctrl-L also redraws the screen.
+- A comma or full stop that's typed after a citation can be italic, but the citation's own marks never change, even where its full stop stands for a typed one.
+- Under a title or a heading in the plain text, a letter and its combining accents count as one character.
 - The lower pane lists the notes whose markers are on the screen.
 - If something else changes the file while it's open, that's left alone, and saves and exports go to FILE.copy from then on. Ctrl-E is refused if it can't read the file to find out.
 - Ctrl-S, Ctrl-E and quitting check that the file still holds the essay, and save it again if it's gone or been changed. The save every second only follows an edit, and quitting a window that only read the essay writes nothing.
