@@ -237,3 +237,8 @@ test "a quoted question gets no full stop, and apostrophes and books' titles pri
     "“‘Who Paid?’” In The “Bread” Wars. 1992.",
   ]
 }
+
+test "a short title keeps the whole of a quotation that has a colon" {
+  document = Source { kind: :document, title: `"Bread: A Right" Revisited: A Reply` }
+  expect references("[<a2>][So.][<a3>]", [document])[2] == "3. “‘Bread: A Right’ Revisited,” 3."
+}

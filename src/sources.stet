@@ -89,11 +89,42 @@ fn without_article(title: Str) -> Str {
   if first_word is "The" | "A" | "An" and not rest.is_empty() { rest } else { title }
 }
 
+// Whether a double mark opens a quotation. `open` is the mark of the one that it's in, if any.
+fn opens_quotation(previous: Char, mark: Char, next: Char, open: Char?) -> Bool {
+  match mark {
+    '„' | '\u{201f}' => true
+    '“' => open != '„'
+    _ if open is none => not unicode.is_letter(previous) and not previous.is_digit()
+    else => mark == '"' and previous is ' ' | '(' | '[' and next != ' '
+  }
+}
+
+// A subtitle follows the first colon and space that isn't between a pair of double marks.
+fn without_subtitle(title: Str) -> Str {
+  // Each quotation that's open has its mark, and how many of the colons came before it.
+  var colons = List<Size>(), quotations = List<(Char, Size)>(), previous = ' '
+  for (at, c) in unicode.char_indices(title) {
+    rest = title[at + c.utf8_size()..]
+    if c == ':' and rest.starts_with(" ") { colons.push(at) }
+    if c is '"' | '“' | '”' | '„' | '\u{201f}' {
+      if opens_quotation(previous, c, rest.chars.first() else ' ', quotations.last()?.0) {
+        quotations.push((c, colons.size))
+      } else if quotations.pop() is some((_, colons_before)) {
+        colons.truncate(colons_before)
+      }
+    }
+
+    previous = c
+  }
+
+  title[..colons.first() else title.size]
+}
+
 // Unless the student has chosen one, this is the title without its subtitle or leading article.
 pub fn Source.shortened_title(self) -> Text {
   if not @short_title.is_empty() { return @short_title }
   plain_title = with_plain_spaces(@title)
-  main_title = plain_title.cut_text(": ").0.trim()
+  main_title = without_subtitle(plain_title).trim()
   without_article(if main_title.is_empty() { @title[..] } else { main_title })
 }
 
