@@ -5,6 +5,7 @@ import ./essay { Citation }
 import ./export
 import ./file_format
 import ./model { Cite, Model }
+import ./prose
 import ./rtf_reader { read_rtf }
 import ./samples { sample_essay }
 
@@ -209,7 +210,7 @@ fn Trial.check_screen(self) {
 
 // An export leaves out blank lines, so the essay itself is compared too.
 fn Trial.check(self) {
-  expect @app.desk.editor.paper.body.map(cell => if cell is :letter(c) { c } else { '*' })
+  expect @app.desk.editor.paper.reachable().map(cell => prose.char_of(cell) else '*')
     == @model.tokens.map(token => if token is :letter(c) { c } else { '*' })
   @check_plain_text()
   @check_rich_text()

@@ -105,7 +105,7 @@ pub fn Editor.move_to(edit self, head: Size, selects: Bool) {
 
 fn Editor.target(self, motion: Motion) -> Size {
   match @place {
-    :in_essay(selection) => prose.moved(@paper.body, selection.head, motion)
+    :in_essay(selection) => prose.moved(@paper.reachable(), selection.head, motion)
     :in_note(marker, selection) => prose.moved(@note_at(marker), selection.head, motion)
   }
 }
@@ -134,15 +134,25 @@ fn Editor.splice(
   @was_typing = false
 }
 
+fn Editor.splice_essay(
+  edit self,
+  range: Range,
+  take cells: List<BodyCell>,
+  cursor: Size,
+  extends_last: Bool = false,
+) {
+  @notes_removed += @paper.body[range.from..range.to].count(essay.is_marker)
+  @splice(range, cells, :in_essay(Selection.at(cursor)), extends_last)
+}
+
 fn Editor.replace_in_essay(
   edit self,
   range: Range,
   take cells: List<BodyCell>,
   extends_last: Bool = false,
 ) {
-  @notes_removed += @paper.body[range.from..range.to].count(essay.is_marker)
-  after: Place = :in_essay(Selection.at(range.from + cells.size))
-  @splice(range, cells, after, extends_last)
+  cursor = range.from + cells.size
+  @splice_essay(range, cells, cursor, extends_last)
 }
 
 fn Editor.replace_in_note(

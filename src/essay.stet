@@ -10,10 +10,17 @@ pub data Note { cells: List<NoteCell> = [] }
 
 pub type BodyCell = Cell<Frozen<Note>>
 
-// The body is frozen because the whole state is copied at each key.
+// Every paragraph of the body ends in a line break, even the last. The body is frozen because the
+// whole state is copied at each key.
 pub data Essay { body: Frozen<List<BodyCell>>, library: Library }
+  where body.last() is some(:line_break)
 
-pub fn Essay.new() -> Essay { Essay { body: Frozen.of([]), library: Library.new() } }
+pub fn Essay.new() -> Essay {
+  Essay { body: Frozen.of([:line_break]), library: Library.new() }
+}
+
+// The cursor can't pass the last line break, so that's never selected or erased.
+pub fn Essay.reachable(self) -> [BodyCell] { @body[..@body.size - 1] }
 
 pub fn is_marker(cell: BodyCell) -> Bool { cell is :embedded(_) }
 
@@ -39,6 +46,7 @@ pub spec fn numbered(body: [BodyCell], from: Int, to: Int) -> [u8] {
   if not 0 <= from < to <= body.size { return [] }
   numbered(body, from, to - 1) + match body[to - 1] {
     :letter(c) => "{c}"
+    :line_break => "\n"
     :embedded(_) => "[" + signed_decimal(markers_before(body, to)) + "]"
   }
 }

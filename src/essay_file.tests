@@ -16,7 +16,7 @@ fn EssayFile.export_keeping(edit self, paper: Essay) -> ignorable List<Text> {
 
 test "an essay is made at its first save, and opens again" {
   var (file, paper) = open("e")
-  expect paper.body.is_empty() and not file.holds(paper) and not Fs.files.has("e")
+  expect paper.reachable().is_empty() and not file.holds(paper) and not Fs.files.has("e")
   for notation in ["A", "A[<b1>]"] {
     file.save(sample_essay(notation))
     expect open("e").1 == sample_essay(notation) and file.holds(sample_essay(notation))

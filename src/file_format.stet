@@ -57,7 +57,7 @@ pub fn encode(paper: Essay) -> Text {
   for position, id in listed { positions[id] = position }
 
   var paragraphs = List<List<SavedPiece>>()
-  for paragraph in paper.body.value.split_where(cell => prose.is_break(cell)) {
+  for paragraph in paper.reachable().split_where(cell => prose.is_break(cell)) {
     paragraphs.push(
       pieces(
         paragraph,
@@ -92,16 +92,18 @@ pub fn decode(contents: [u8]) -> Essay {
   saved = json.decode_saved<SavedEssay>(contents)
   var library = Library.new(), body = List<BodyCell>()
   ids = saved.sources.map(source => library.add(source))
-  for index, paragraph in saved.paragraphs {
-    if index > 0 { body.push(:letter('\n')) }
+  for paragraph in saved.paragraphs {
     for piece in paragraph {
       match piece {
         :text(text) => body.append(prose.from_text(text))
         :note(note) => body.push(:embedded(Frozen.of(read_note(note, ids))))
       }
     }
+
+    body.push(:line_break)
   }
 
+  if saved.paragraphs.is_empty() { body.push(:line_break) }
   Essay { body: Frozen.of(body), library }
 }
 

@@ -14,7 +14,7 @@ test "any essay reads back" (parts: List<Part>, first: Source, second: Source) {
   for part in parts {
     match part {
       :words(text) => body.append(prose.from_text(text))
-      :line_break => body.push(:letter('\n'))
+      :line_break => body.push(:line_break)
       :note(text, cited) => {
         var cells: List<NoteCell> = prose.from_text(text)
         for (is_first, pages) in cited {
@@ -26,6 +26,7 @@ test "any essay reads back" (parts: List<Part>, first: Source, second: Source) {
     }
   }
 
+  body.push(:line_break)
   paper = Essay { body: Frozen.of(body), library }
   expect decode(encode(paper)) == paper
 }
@@ -39,6 +40,10 @@ test "a removed source isn't saved, and the citations after it still find theirs
 }
 
 test "an empty file is an empty essay" { expect decode("") == Essay.new() }
+
+test "a file with no paragraphs has an empty one to write in" {
+  expect decode(`{"paragraphs":[],"sources":[]}`) == Essay.new()
+}
 
 test "a file that isn't an essay is refused" {
   expect decode(

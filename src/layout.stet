@@ -94,6 +94,7 @@ fn paragraph_phrase(body: [BodyCell], footnotes: [Footnote], paragraph: Range) -
 
     match body[at] {
       :letter(c) => phrase.add("{c}", at: at)
+      :line_break => panic("a paragraph stops at its line break")
       :embedded(_) => {
         proof essay.index_counts_markers(body, footnotes, at)
         phrase.add("[{footnotes[essay.index_of(footnotes, at)].number}]", at: at)
@@ -136,7 +137,7 @@ pub fn essay_rows(
   }
 
   var below = List<Row>(), to = own.to
-  while to < body.size and below.size < reach {
+  while to + 1 < body.size and below.size < reach {
     paragraph = prose.paragraph_at(body, to + 1)
     below.append(paragraph_rows(body, footnotes, paragraph, width))
     to = paragraph.to

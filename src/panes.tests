@@ -58,7 +58,7 @@ test "wherever the essay is scrolled, the lower pane lists the notes whose marke
 
   var editor = Editor(sample_essay(paragraphs.join("\n"))), top: Size = 0
   for cursor in cursors.first_items(20) {
-    editor.move_to(Int(cursor) % (editor.paper.body.size + 1), selects: false)
+    editor.move_to(Int(cursor) % (editor.paper.reachable().size + 1), selects: false)
     is_open = cursor > 127 and editor.current_marker() is not none
     if is_open { editor.open_note() }
     screen = lines(drawn(editor, edit top))

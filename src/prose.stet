@@ -2,7 +2,7 @@
 // they embed between their letters: the essay embeds notes, and a note embeds citations.
 import unicode
 
-pub type Cell<T> = letter(Char) | embedded(T)
+pub type Cell<T> = letter(Char) | embedded(T) | line_break
 
 // The cells from `from` up to, but not including, `to`.
 pub data Range { from: Size, to: Size } where from <= to
@@ -10,9 +10,19 @@ pub data Range { from: Size, to: Size } where from <= to
 pub fn Range.is_empty(self) -> Bool { @from == @to }
 
 // A line break ends a paragraph.
-pub fn is_break<T>(cell: Cell<T>) -> Bool { cell is :letter('\n') }
+pub fn is_break<T>(cell: Cell<T>) -> Bool { cell is :line_break }
 
-pub fn is_space<T>(cell: Cell<T>) -> Bool { cell is :letter(c) and c.is_space() }
+pub fn is_space<T>(cell: Cell<T>) -> Bool {
+  cell is :line_break or (cell is :letter(c) and c.is_space())
+}
+
+pub fn char_of<T>(cell: Cell<T>) -> Char? {
+  match cell {
+    :letter(c) => c
+    :line_break => '\n'
+    :embedded(_) => none
+  }
+}
 
 pub fn is_blank<T>(cells: [Cell<T>]) -> Bool { cells.all(cell => is_space(cell)) }
 
@@ -38,17 +48,17 @@ pub fn clean_field(text: Str) -> Text { unicode.trim(clean_line(text)) }
 
 pub fn from_text<T: Owned>(text: Str) -> List<Cell<T>> {
   var cells = List<Cell<T>>()
-  for c in text.chars { cells.push(:letter(c)) }
+  for c in text.chars {
+    cells.push(if c == '\n' { :line_break } else { :letter(c) })
+  }
+
   cells
 }
 
-// Returns the letters up to the first cell that isn't one.
+// Returns the text up to the first embedded cell.
 pub fn leading_text<T>(cells: [Cell<T>]) -> Text {
   var text = ""
-  for cell in cells {
-    :letter(c) = cell else break
-    text.push_char(c)
-  }
+  for cell in cells { text.push_char(char_of(cell) else break) }
 
   text
 }
@@ -56,15 +66,13 @@ pub fn leading_text<T>(cells: [Cell<T>]) -> Text {
 // Whether a range runs from one line break to the next, or to an end of the prose.
 pub spec fn is_paragraph<T>(cells: [Cell<T>], range: Range) -> Bool {
   range.to <= cells.size
-    and (range.from == 0 or cells[range.from - 1] is :letter('\n'))
-    and (range.to == cells.size or cells[range.to] is :letter('\n'))
-    and every at in range.from..range.to { cells[at] is not :letter('\n') }
+    and (range.from == 0 or cells[range.from - 1] is :line_break)
+    and (range.to == cells.size or cells[range.to] is :line_break)
+    and every at in range.from..range.to { cells[at] is not :line_break }
 }
 
 pub spec fn has_only_spaces<T>(cells: [Cell<T>], from: Int, to: Int) -> Bool {
-  every at in from..to {
-    0 <= at < cells.size and cells[at] is :letter(c) and c.is_space()
-  }
+  every at in from..to { 0 <= at < cells.size and is_space(cells[at]) }
 }
 
 // Returns the paragraph around a position, without its line break.
@@ -100,7 +108,7 @@ pub fn paragraphs<T>(cells: [Cell<T>]) -> List<Range> {
   while at < cells.size {
     invariant are_paragraphs(cells, found) and end_of(found) <= at
     invariant has_only_spaces(cells, end_of(found), min(at, cells.size))
-    invariant at == 0 or at > cells.size or cells[at - 1] is :letter('\n')
+    invariant at == 0 or at > cells.size or cells[at - 1] is :line_break
 
     paragraph = paragraph_at(cells, at)
     if not is_blank(cells[paragraph.from..paragraph.to]) { found.push(paragraph) }
@@ -156,7 +164,7 @@ fn word_right<T>(cells: [Cell<T>], from: Size) -> Size {
 pub fn word_count<T>(cells: [Cell<T>]) -> Int {
   var count = 0, is_in_word = false
   for cell in cells {
-    :letter(c) = cell else continue
+    c = char_of(cell) else continue
     if not is_in_word and not c.is_space() { count += 1 }
     is_in_word = not c.is_space()
   }

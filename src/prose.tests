@@ -1,6 +1,6 @@
 // Each * stands for something embedded.
 fn cells(text: Str) -> List<Cell<Int>> {
-  text.char_list().map(c => if c == '*' { Cell<Int>.embedded(0) } else { :letter(c) })
+  from_text<Int>(text).map(cell => if char_of(cell) == '*' { Cell<Int>.embedded(0) } else { cell })
 }
 
 test "pasted text keeps its paragraphs and loses its control characters" {

@@ -79,36 +79,41 @@ pub fn Editor.cut(edit self) {
   }
 }
 
+// A paragraph's range leaves out its line break, which goes wherever the paragraph does.
+spec fn is_whole(body: [BodyCell], range: Range) -> Bool {
+  is_paragraph(body, range) and range.to < body.size
+}
+
 spec fn has_paragraph(body: [BodyCell], cells: [BodyCell]) -> Bool {
   any range: Range {
-    is_paragraph(body, range) and body[range.from..range.to] == cells
+    is_whole(body, range) and body[range.from..=range.to] == cells
   }
 }
 
 // The harm: no paragraph is broken up or run into another, so no marker leaves its words.
 spec fn keeps_paragraphs(before: [BodyCell], after: [BodyCell]) -> Bool {
   every range: Range {
-    if is_paragraph(before, range) { has_paragraph(after, before[range.from..range.to]) }
+    if is_whole(before, range) { has_paragraph(after, before[range.from..=range.to]) }
   }
 }
 
 spec fn keeps_other_paragraphs(before: [BodyCell], after: [BodyCell], own: Range) -> Bool {
   every range: Range {
-    if is_paragraph(before, range) and range != own {
-      has_paragraph(after, before[range.from..range.to])
+    if is_whole(before, range) and range != own {
+      has_paragraph(after, before[range.from..=range.to])
     }
   }
 }
 
-// The paragraph leaves along with one line break, and nothing else does.
+// The paragraph leaves along with its line break, and nothing else does. If it was the only one, an
+// empty one is left.
 spec fn is_cut_paragraph(before: [BodyCell], after: [BodyCell], own: Range) -> Bool {
-  is_paragraph(before, own)
-    and after
-      == if own.to < before.size {
-        before[..own.from] + before[own.to + 1..]
-      } else {
-        before[..max(own.from - 1, 0)]
-      }
+  is_whole(before, own)
+    and if own.from == 0 and own.to + 1 == before.size {
+      after == [:line_break]
+    } else {
+      after == before[..own.from] + before[own.to + 1..]
+    }
 }
 
 pub fn Editor.cut_paragraph(edit self) {
@@ -131,10 +136,13 @@ pub fn Editor.cut_paragraph(edit self) {
   // Clearing away a blank line mustn't lose what's on the clipboard.
   if not prose.is_blank(cells) { @clipboard = Frozen.of(:paragraph(cells)) }
 
-  if paragraph.to < @paper.body.size {
-    @replace_in_essay(Range { from: paragraph.from, to: paragraph.to + 1 }, [])
-  } else if @paper.body.size > 0 {
-    @replace_in_essay(Range { from: max(paragraph.from - 1, 0), to: paragraph.to }, [])
+  whole = Range { from: paragraph.from, to: paragraph.to + 1 }
+  if whole.to < @paper.body.size {
+    @splice_essay(whole, [], whole.from)
+  } else if whole.from > 0 {
+    @splice_essay(whole, [], whole.from - 1)
+  } else if @paper.body.value != [:line_break] {
+    @splice_essay(whole, [:line_break], 0)
   }
 
   proof cut_keeps_other_paragraphs(before, @paper.body, paragraph)
@@ -148,11 +156,12 @@ spec fn is_pasted_paragraph(
   is_above: Bool,
 ) -> Bool {
   is_paragraph(before, around)
+    and (is_above or around.to < before.size)
     and after
       == if is_above {
-        before[..around.from] + cells + [:letter('\n')] + before[around.from..]
+        before[..around.from] + cells + [:line_break] + before[around.from..]
       } else {
-        before[..around.to] + [:letter('\n')] + cells + before[around.to..]
+        before[..=around.to] + cells + [:line_break] + before[around.to + 1..]
       }
 }
 
@@ -160,11 +169,11 @@ spec fn is_pasted_paragraph(
 fn Editor.paste_paragraph(edit self, cells: [BodyCell]) {
   cursor = @essay_cursor()
   around = prose.paragraph_at(@paper.body, cursor)
-  line_break: List<BodyCell> = [:letter('\n')]
+  whole = cells + [:line_break]
   if cursor == around.from {
-    @replace_in_essay(Range { from: cursor, to: cursor }, cells + line_break)
+    @splice_essay(Range { from: cursor, to: cursor }, whole, cursor + whole.size)
   } else {
-    @replace_in_essay(Range { from: around.to, to: around.to }, line_break + cells)
+    @splice_essay(Range { from: around.to + 1, to: around.to + 1 }, whole, around.to + whole.size)
   }
 
   proof paste_keeps_paragraphs(old @paper.body, @paper.body, cells, around, cursor == around.from)
@@ -216,8 +225,8 @@ pub fn Editor.paste(edit self) {
 
 // Two paragraphs that aren't blank, with only line breaks and blank lines between them.
 spec fn are_neighbors(body: [BodyCell], upper: Range, lower: Range) -> Bool {
-  is_paragraph(body, upper)
-    and is_paragraph(body, lower)
+  is_whole(body, upper)
+    and is_whole(body, lower)
     and upper.to < lower.from
     and not has_only_spaces(body, upper.from, upper.to)
     and not has_only_spaces(body, lower.from, lower.to)
@@ -229,13 +238,13 @@ spec fn is_swap(before: [BodyCell], after: [BodyCell], upper: Range, lower: Rang
   are_neighbors(before, upper, lower)
     and after
       == before[..upper.from]
-        + before[lower.from..lower.to]
-        + before[upper.to..lower.from]
-        + before[upper.from..upper.to]
-        + before[lower.to..]
+        + before[lower.from..=lower.to]
+        + before[upper.to + 1..lower.from]
+        + before[upper.from..=upper.to]
+        + before[lower.to + 1..]
 }
 
-// Swaps two paragraphs, leaving the line breaks and blank lines between them where they are.
+// Swaps two paragraphs, leaving the blank lines between them where they are.
 fn Editor.swap_paragraphs(edit self, upper: Range, lower: Range, cursor: Size) {
   proved require are_neighbors(@paper.body, upper, lower)
   claim is_permutation(@paper.body, old @paper.body)
@@ -244,8 +253,9 @@ fn Editor.swap_paragraphs(edit self, upper: Range, lower: Range, cursor: Size) {
   claim is_one_edit(old self, self) and @place == :in_essay(Selection.at(cursor))
 
   body = @paper.body
-  swapped = body[lower.from..lower.to] + body[upper.to..lower.from] + body[upper.from..upper.to]
-  @splice(Range { from: upper.from, to: lower.to }, swapped, :in_essay(Selection.at(cursor)))
+  swapped =
+    body[lower.from..=lower.to] + body[upper.to + 1..lower.from] + body[upper.from..=upper.to]
+  @splice(Range { from: upper.from, to: lower.to + 1 }, swapped, :in_essay(Selection.at(cursor)))
   proof swap_keeps_paragraphs(old @paper.body, @paper.body, upper, lower)
 }
 

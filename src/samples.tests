@@ -33,6 +33,7 @@ pub fn sample_essay(notation: Str, list: [Source] = [hill, thompson, carr]) -> E
     if note is some(inside) { body.push(:embedded(Frozen.of(sample_note(inside, ids)))) }
   }
 
+  body.push(:line_break)
   Essay { body: Frozen.of(body), library }
 }
 
@@ -51,8 +52,9 @@ fn sample_note(notation: Str, ids: [SourceId]) -> Note {
 
 pub fn notation_of(body: [BodyCell]) -> Text {
   var text = ""
-  for cell in body {
+  for cell in body[..body.size - 1] {
     match cell {
+      :line_break => text.push('\n')
       :letter(c) => text.push_char(c)
       :embedded(note) => text.add("[{note_notation(note)}]")
     }
@@ -66,6 +68,7 @@ fn note_notation(note: Note) -> Text {
   for cell in note.cells {
     match cell {
       :letter(c) => text.push_char(c)
+      :line_break => text.push('\n')
       :embedded(cited) => text.add("<{Char('a' + u8(Int(cited.source)))}{cited.pages}>")
     }
   }

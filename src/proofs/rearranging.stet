@@ -5,7 +5,7 @@ proof fn swap_keeps_paragraphs(before: [BodyCell], after: [BodyCell], upper: Ran
   claim keeps_paragraphs(before, after)
 
   prove every range: Range {
-    if is_paragraph(before, range) { has_paragraph(after, before[range.from..range.to]) }
+    if is_whole(before, range) { has_paragraph(after, before[range.from..=range.to]) }
   } by {
     // This is how far the paragraph has moved.
     shift = if range.to < upper.from or range.from > lower.to {
@@ -19,8 +19,8 @@ proof fn swap_keeps_paragraphs(before: [BodyCell], after: [BodyCell], upper: Ran
     }
 
     moved = Range { from: range.from + shift, to: range.to + shift }
-    prove after[moved.from..moved.to] == before[range.from..range.to]
-    prove is_paragraph(after, moved)
+    prove after[moved.from..=moved.to] == before[range.from..=range.to]
+    prove is_whole(after, moved)
   }
 }
 
@@ -29,15 +29,15 @@ proof fn cut_keeps_other_paragraphs(before: [BodyCell], after: [BodyCell], own: 
   claim keeps_other_paragraphs(before, after, own)
 
   prove every range: Range {
-    if is_paragraph(before, range) and range != own {
-      has_paragraph(after, before[range.from..range.to])
+    if is_whole(before, range) and range != own {
+      has_paragraph(after, before[range.from..=range.to])
     }
   } by {
     // Only the later paragraphs move.
     shift = if range.from > own.to { own.to + 1 - own.from } else { 0 }
     moved = Range { from: range.from - shift, to: range.to - shift }
-    prove after[moved.from..moved.to] == before[range.from..range.to]
-    prove is_paragraph(after, moved)
+    prove after[moved.from..=moved.to] == before[range.from..=range.to]
+    prove is_whole(after, moved)
   }
 }
 
@@ -52,13 +52,13 @@ proof fn paste_keeps_paragraphs(
   claim keeps_paragraphs(before, after)
 
   prove every range: Range {
-    if is_paragraph(before, range) { has_paragraph(after, before[range.from..range.to]) }
+    if is_whole(before, range) { has_paragraph(after, before[range.from..=range.to]) }
   } by {
     // Only the later paragraphs move.
     is_later = range.from > around.to or (is_above and range == around)
     shift = if is_later { cells.size + 1 } else { 0 }
     moved = Range { from: range.from + shift, to: range.to + shift }
-    prove after[moved.from..moved.to] == before[range.from..range.to]
-    prove is_paragraph(after, moved)
+    prove after[moved.from..=moved.to] == before[range.from..=range.to]
+    prove is_whole(after, moved)
   }
 }
