@@ -33,6 +33,7 @@ fn App.run(edit self, shortcut: Shortcut) -> Request? {
     :paste => writing.paste()
     :paragraph_up => writing.move_paragraph(is_up: true)
     :paragraph_down => writing.move_paragraph(is_up: false)
+    :change_style => @message = "Style: {writing.change_style().name}."
     :select_all => writing.select_all()
     :erase_word => writing.erase(:word_left)
     :undo => writing.undo()

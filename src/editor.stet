@@ -1,9 +1,9 @@
 // What the student can do to an essay. This module knows nothing about the screen or the keys.
-part rearranging, proofs/rearranging
+part formatting, rearranging, proofs/rearranging
 
 import ./essay { BodyCell, Citation, Essay, Note, NoteCell }
 import ./history { History, Place, Selection, Splice, Step }
-import ./prose { Cell, Motion, Range, has_only_spaces, is_paragraph }
+import ./prose { Cell, Motion, ParagraphStyle, Range, has_only_spaces, is_paragraph }
 import ./sources { Source, SourceId }
 
 pub table Refusal   | message: Str {
@@ -16,6 +16,8 @@ pub table Refusal   | message: Str {
   no_paragraph_here | "There's no paragraph here."
   already_first     | "This is already the first paragraph."
   already_last      | "This is already the last paragraph."
+  style_in_note     | "A note can't have a style. Only the essay's paragraphs can."
+  no_text_selected  | "There's no text in the selection."
   nothing_to_undo   | "There's nothing to undo."
   nothing_to_redo   | "There's nothing to redo."
 }

@@ -171,3 +171,42 @@ test "a paragraph moves past its neighbors with its notes and the cursor" {
   editor.type_text("|")
   expect editor.notation() == "B[y]\n\nA[x]|a\nC"
 }
+
+fn editor_selecting(notation: Str, anchor: Size, head: Size) -> Editor {
+  var editor = editor_at(notation, anchor)
+  editor.move_to(head, selects: true)
+  editor
+}
+
+test "only paragraphs with selected text or markers change style, to the one after the first's" {
+  (anchor, head) = each((1, 7), (7, 1))
+  var editor = editor_selecting("# A\n> B\n\n[x]\nC", anchor, head)
+  expect editor.change_style() == :heading and editor.notation() == "# A\n## B\n\n## [x]\nC"
+  expect editor.change_style() == :title and editor.notation() == "# A\n# B\n\n# [x]\nC"
+  editor.undo()
+  expect editor.notation() == "# A\n## B\n\n## [x]\nC" and editor.notes_removed == 0
+}
+
+test "a selection of line breaks has no style to change" {
+  var editor = editor_selecting("A\n\nB", 1, 3)
+  expect editor.change_style() fails :no_text_selected
+  expect editor.undo() fails :nothing_to_undo
+}
+
+test "a paragraph takes its style along, and the blank lines that it passes keep theirs" {
+  var editor = editor_at("# A\n> \nB", 0)
+  editor.move_paragraph(is_up: false)
+  expect editor.notation() == "B\n> \n# A"
+  editor.cut_paragraph()
+  expect editor.notation() == "B\n> "
+  editor.paste()
+  expect editor.notation() == "B\n# A\n> "
+}
+
+test "cutting the only paragraph leaves an ordinary one" {
+  var editor = editor_at("# A", 0)
+  editor.cut_paragraph()
+  expect editor.notation() == ""
+  editor.paste()
+  expect editor.notation() == "# A\n"
+}

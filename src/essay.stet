@@ -1,6 +1,6 @@
 // An essay and its notes. A note is stored inside its marker and has no number of its own, so
 // whatever moves a marker moves its note, and the numbers are worked out from where they stand.
-import ./prose { Cell }
+import ./prose { Cell, ParagraphStyle, Range }
 import ./sources { Library, SourceId }
 
 pub data Citation { source: SourceId, pages: Text = "" }
@@ -13,14 +13,19 @@ pub type BodyCell = Cell<Frozen<Note>>
 // Every paragraph of the body ends in a line break, even the last. The body is frozen because the
 // whole state is copied at each key.
 pub data Essay { body: Frozen<List<BodyCell>>, library: Library }
-  where body.last() is some(:line_break)
+  where body.last() is some(:line_break(_))
 
 pub fn Essay.new() -> Essay {
-  Essay { body: Frozen.of([:line_break]), library: Library.new() }
+  Essay { body: Frozen.of([:line_break(:ordinary)]), library: Library.new() }
 }
 
 // The cursor can't pass the last line break, so that's never selected or erased.
 pub fn Essay.reachable(self) -> [BodyCell] { @body[..@body.size - 1] }
+
+pub fn style_of(body: [BodyCell], paragraph: Range) -> ParagraphStyle {
+  :line_break(style) = body[paragraph.to] else panic("every paragraph ends in a line break")
+  style
+}
 
 pub fn is_marker(cell: BodyCell) -> Bool { cell is :embedded(_) }
 
@@ -46,7 +51,7 @@ pub spec fn numbered(body: [BodyCell], from: Int, to: Int) -> [u8] {
   if not 0 <= from < to <= body.size { return [] }
   numbered(body, from, to - 1) + match body[to - 1] {
     :letter(c) => "{c}"
-    :line_break => "\n"
+    :line_break(_) => "\n"
     :embedded(_) => "[" + signed_decimal(markers_before(body, to)) + "]"
   }
 }

@@ -48,7 +48,7 @@ fn pieces_of(body: [BodyCell], printer: Printer, paragraph: Range) -> List<Piece
 
     match body[at] {
       :letter(c) => add_letter(edit pieces, c)
-      :line_break => panic("a paragraph stops at its line break")
+      :line_break(_) => panic("a paragraph stops at its line break")
       :embedded(_) => {
         proof essay.index_counts_markers(body, printer.footnotes(), at)
         index = essay.index_of(printer.footnotes(), at)

@@ -1,11 +1,13 @@
 // An essay's file is JSON, so that a student can get at their words without this program.
 import json { Json }
 import ./essay { BodyCell, Citation, Essay, Note, NoteCell }
-import ./prose { Cell }
+import ./prose { Cell, ParagraphStyle }
 import ./sources { Library, Source, SourceId }
 
 data SavedEssay { paragraphs: List<List<SavedPiece>>, sources: List<Source> }
-type SavedPiece = text(Text) | note(List<SavedNotePiece>)
+
+// A paragraph begins with its style, unless it's ordinary.
+type SavedPiece = text(Text) | note(List<SavedNotePiece>) | style(ParagraphStyle)
 type SavedNotePiece = text(Text) | cite(SavedCitation)
 
 // `source` is a position in the file's list of sources, from 0.
@@ -56,15 +58,19 @@ pub fn encode(paper: Essay) -> Text {
   var positions = Map<SourceId, Int>()
   for position, id in listed { positions[id] = position }
 
-  var paragraphs = List<List<SavedPiece>>()
-  for paragraph in paper.reachable().split_where(cell => prose.is_break(cell)) {
-    paragraphs.push(
-      pieces(
-        paragraph,
-        text => SavedPiece.text(text),
-        note => SavedPiece.note(saved_note(note, positions)),
-      )
+  var paragraphs = List<List<SavedPiece>>(), at = 0
+  while at < paper.body.size {
+    paragraph = prose.paragraph_at(paper.body, at)
+    var saved_pieces = pieces(
+      paper.body[paragraph.from..paragraph.to],
+      text => SavedPiece.text(text),
+      note => SavedPiece.note(saved_note(note, positions)),
     )
+
+    style = essay.style_of(paper.body, paragraph)
+    if style is not :ordinary { saved_pieces.insert(0, :style(style)) }
+    paragraphs.push(saved_pieces)
+    at = paragraph.to + 1
   }
 
   saved = SavedEssay { paragraphs, sources: listed.map(id => copy paper.library.get(id)) }
@@ -93,17 +99,19 @@ pub fn decode(contents: [u8]) -> Essay {
   var library = Library.new(), body = List<BodyCell>()
   ids = saved.sources.map(source => library.add(source))
   for paragraph in saved.paragraphs {
+    var style = ParagraphStyle.ordinary
     for piece in paragraph {
       match piece {
         :text(text) => body.append(prose.from_text(text))
         :note(note) => body.push(:embedded(Frozen.of(read_note(note, ids))))
+        :style(given) => style = given
       }
     }
 
-    body.push(:line_break)
+    body.push(:line_break(style))
   }
 
-  if saved.paragraphs.is_empty() { body.push(:line_break) }
+  if saved.paragraphs.is_empty() { body.push(:line_break(:ordinary)) }
   Essay { body: Frozen.of(body), library }
 }
 

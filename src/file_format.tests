@@ -6,15 +6,20 @@ test "an essay reads back as it was written" {
   expect decode(encode(paper)) == paper
 }
 
-type Part = words(Text) | line_break | note(Text, cited: List<(Bool, Text)>)
+type Part = words(Text) | line_break(ParagraphStyle) | note(Text, cited: List<(Bool, Text)>)
 
-test "any essay reads back" (parts: List<Part>, first: Source, second: Source) {
+test "any essay reads back" (
+  parts: List<Part>,
+  last_style: ParagraphStyle,
+  first: Source,
+  second: Source,
+) {
   var library = Library.new(), body = List<BodyCell>()
   ids = [library.add(first), library.add(second)]
   for part in parts {
     match part {
       :words(text) => body.append(prose.from_text(text))
-      :line_break => body.push(:line_break)
+      :line_break(style) => body.push(:line_break(style))
       :note(text, cited) => {
         var cells: List<NoteCell> = prose.from_text(text)
         for (is_first, pages) in cited {
@@ -26,7 +31,7 @@ test "any essay reads back" (parts: List<Part>, first: Source, second: Source) {
     }
   }
 
-  body.push(:line_break)
+  body.push(:line_break(last_style))
   paper = Essay { body: Frozen.of(body), library }
   expect decode(encode(paper)) == paper
 }
@@ -37,6 +42,12 @@ test "a removed source isn't saved, and the citations after it still find theirs
   reread = decode(encode(paper))
   expect notation_of(reread.body) == "A[<b1>][<a2>]" and reread.listed_sources().size == 2
   expect export.plain_text(reread) == export.plain_text(paper)
+}
+
+test "a paragraph is saved with its style, and one without is ordinary, as in older essays" {
+  saved = `{"paragraphs":[[{"style":"title"},{"text":"A"}],[{"text":"B"}]],"sources":[]}`
+  expect notation_of(decode(saved).body) == "# A\nB"
+  expect encode(decode(saved)) == json.pretty(saved) + "\n"
 }
 
 test "an empty file is an empty essay" { expect decode("") == Essay.new() }

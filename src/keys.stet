@@ -16,6 +16,7 @@ pub table Shortcut | letter: Char | help: Str {
   paste            | 'v'          | "Paste"
   paragraph_up     | 'u'          | "Move this paragraph up (or Alt-Up)"
   paragraph_down   | 'd'          | "Move this paragraph down (or Alt-Down)"
+  change_style     | 'l'          | "Change style: ordinary, quotation, heading, title"
   select_all       | 'a'          | "Select everything"
   erase_word       | 'w'          | "Erase the word before the cursor"
   undo             | 'z'          | "Undo"

@@ -94,7 +94,7 @@ fn paragraph_phrase(body: [BodyCell], footnotes: [Footnote], paragraph: Range) -
 
     match body[at] {
       :letter(c) => phrase.add("{c}", at: at)
-      :line_break => panic("a paragraph stops at its line break")
+      :line_break(_) => panic("a paragraph stops at its line break")
       :embedded(_) => {
         proof essay.index_counts_markers(body, footnotes, at)
         phrase.add("[{footnotes[essay.index_of(footnotes, at)].number}]", at: at)

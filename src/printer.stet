@@ -67,7 +67,7 @@ spec fn Printer.cells_gist(self, index: Size, count: Int) -> [u8] {
 
   @cells_gist(index, count - 1) + match @footnotes()[index].note.cells[count - 1] {
     :letter(c) => gist_of("{c}")
-    :line_break => []
+    :line_break(_) => []
     :embedded(citation) => @citation_gist(index, count - 1, citation)
   }
 }
@@ -103,7 +103,7 @@ fn Printer.cells(self, index: Size, count: Size) -> Phrase {
     match cell {
       :letter(c) if c is '.' | ',' and follows_citation(cells, at) => phrase.punctuate("{c}", at)
       :letter(c) => phrase.add("{c}", at: at)
-      :line_break => phrase.add("\n", at: at)
+      :line_break(_) => phrase.add("\n", at: at)
       :embedded(citation) => {
         // Two citations with nothing between them would run together.
         if follows_citation(cells, at) { phrase.add("; ", at: at - 1) }

@@ -2,24 +2,35 @@
 // they embed between their letters: the essay embeds notes, and a note embeds citations.
 import unicode
 
-pub type Cell<T> = letter(Char) | embedded(T) | line_break
+pub type ParagraphStyle = ordinary | quotation | heading | title
+
+pub fn ParagraphStyle.next(self) -> ParagraphStyle {
+  match self {
+    :ordinary => :quotation
+    :quotation => :heading
+    :heading => :title
+    :title => :ordinary
+  }
+}
+
+// A line break holds the style of the paragraph that it ends.
+pub type Cell<T> = letter(Char) | embedded(T) | line_break(ParagraphStyle)
 
 // The cells from `from` up to, but not including, `to`.
 pub data Range { from: Size, to: Size } where from <= to
 
 pub fn Range.is_empty(self) -> Bool { @from == @to }
 
-// A line break ends a paragraph.
-pub fn is_break<T>(cell: Cell<T>) -> Bool { cell is :line_break }
+pub fn is_break<T>(cell: Cell<T>) -> Bool { cell is :line_break(_) }
 
 pub fn is_space<T>(cell: Cell<T>) -> Bool {
-  cell is :line_break or (cell is :letter(c) and c.is_space())
+  cell is :line_break(_) or (cell is :letter(c) and c.is_space())
 }
 
 pub fn char_of<T>(cell: Cell<T>) -> Char? {
   match cell {
     :letter(c) => c
-    :line_break => '\n'
+    :line_break(_) => '\n'
     :embedded(_) => none
   }
 }
@@ -46,10 +57,10 @@ pub fn clean_line(text: Str) -> Text { clean(text).replace("\n", " ") }
 
 pub fn clean_field(text: Str) -> Text { unicode.trim(clean_line(text)) }
 
-pub fn from_text<T: Owned>(text: Str) -> List<Cell<T>> {
+pub fn from_text<T: Owned>(text: Str, style: ParagraphStyle = :ordinary) -> List<Cell<T>> {
   var cells = List<Cell<T>>()
   for c in text.chars {
-    cells.push(if c == '\n' { :line_break } else { :letter(c) })
+    cells.push(if c == '\n' { :line_break(style) } else { :letter(c) })
   }
 
   cells
@@ -66,9 +77,9 @@ pub fn leading_text<T>(cells: [Cell<T>]) -> Text {
 // Whether a range runs from one line break to the next, or to an end of the prose.
 pub spec fn is_paragraph<T>(cells: [Cell<T>], range: Range) -> Bool {
   range.to <= cells.size
-    and (range.from == 0 or cells[range.from - 1] is :line_break)
-    and (range.to == cells.size or cells[range.to] is :line_break)
-    and every at in range.from..range.to { cells[at] is not :line_break }
+    and (range.from == 0 or cells[range.from - 1] is :line_break(_))
+    and (range.to == cells.size or cells[range.to] is :line_break(_))
+    and every at in range.from..range.to { cells[at] is not :line_break(_) }
 }
 
 pub spec fn has_only_spaces<T>(cells: [Cell<T>], from: Int, to: Int) -> Bool {
@@ -108,7 +119,7 @@ pub fn paragraphs<T>(cells: [Cell<T>]) -> List<Range> {
   while at < cells.size {
     invariant are_paragraphs(cells, found) and end_of(found) <= at
     invariant has_only_spaces(cells, end_of(found), min(at, cells.size))
-    invariant at == 0 or at > cells.size or cells[at - 1] is :line_break
+    invariant at == 0 or at > cells.size or cells[at - 1] is :line_break(_)
 
     paragraph = paragraph_at(cells, at)
     if not is_blank(cells[paragraph.from..paragraph.to]) { found.push(paragraph) }

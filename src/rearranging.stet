@@ -7,7 +7,7 @@ type Clipboard =
   | from_essay(List<BodyCell>)
   | from_note(List<NoteCell>)
   // A whole paragraph, without its line break.
-  | paragraph(List<BodyCell>)
+  | paragraph(List<BodyCell>, ParagraphStyle)
 
 // With nothing selected, cutting and copying take the marker or citation that the cursor touches.
 fn range_to_copy<T>(cells: [Cell<T>], selection: Selection) -> Range {
@@ -90,7 +90,8 @@ spec fn has_paragraph(body: [BodyCell], cells: [BodyCell]) -> Bool {
   }
 }
 
-// The harm: no paragraph is broken up or run into another, so no marker leaves its words.
+// The harm: no paragraph is broken up or run into another, so no marker leaves its words, and
+// none loses its style.
 spec fn keeps_paragraphs(before: [BodyCell], after: [BodyCell]) -> Bool {
   every range: Range {
     if is_whole(before, range) { has_paragraph(after, before[range.from..=range.to]) }
@@ -110,7 +111,7 @@ spec fn keeps_other_paragraphs(before: [BodyCell], after: [BodyCell], own: Range
 spec fn is_cut_paragraph(before: [BodyCell], after: [BodyCell], own: Range) -> Bool {
   is_whole(before, own)
     and if own.from == 0 and own.to + 1 == before.size {
-      after == [:line_break]
+      after == [:line_break(:ordinary)]
     } else {
       after == before[..own.from] + before[own.to + 1..]
     }
@@ -120,11 +121,13 @@ pub fn Editor.cut_paragraph(edit self) {
   spec before = old @paper.body
   spec own = prose.paragraph_at(before, old @essay_cursor())
 
-  // The paragraph goes on the clipboard whole, with its notes.
+  // The paragraph goes on the clipboard whole, with its notes and its style.
   claim if has_only_spaces(before, own.from, own.to) {
     @clipboard == old @clipboard
   } else {
-    @clipboard.value is :paragraph(cells) and cells == before[own.from..own.to]
+    @clipboard.value is :paragraph(cells, style)
+      and own.to < before.size
+      and cells + [:line_break(style)] == before[own.from..=own.to]
   }
 
   claim is_cut_paragraph(before, @paper.body, own)
@@ -132,17 +135,18 @@ pub fn Editor.cut_paragraph(edit self) {
 
   paragraph = prose.paragraph_at(@paper.body, @essay_cursor())
   cells = copy @paper.body[paragraph.from..paragraph.to]
+  style = essay.style_of(@paper.body, paragraph)
 
   // Clearing away a blank line mustn't lose what's on the clipboard.
-  if not prose.is_blank(cells) { @clipboard = Frozen.of(:paragraph(cells)) }
+  if not prose.is_blank(cells) { @clipboard = Frozen.of(:paragraph(cells, style)) }
 
   whole = Range { from: paragraph.from, to: paragraph.to + 1 }
   if whole.to < @paper.body.size {
     @splice_essay(whole, [], whole.from)
   } else if whole.from > 0 {
     @splice_essay(whole, [], whole.from - 1)
-  } else if @paper.body.value != [:line_break] {
-    @splice_essay(whole, [:line_break], 0)
+  } else if @paper.body.value != [:line_break(:ordinary)] {
+    @splice_essay(whole, [:line_break(:ordinary)], 0)
   }
 
   proof cut_keeps_other_paragraphs(before, @paper.body, paragraph)
@@ -159,9 +163,9 @@ spec fn is_pasted_paragraph(
     and (is_above or around.to < before.size)
     and after
       == if is_above {
-        before[..around.from] + cells + [:line_break] + before[around.from..]
+        before[..around.from] + cells + before[around.from..]
       } else {
-        before[..=around.to] + cells + [:line_break] + before[around.to + 1..]
+        before[..=around.to] + cells + before[around.to + 1..]
       }
 }
 
@@ -169,11 +173,10 @@ spec fn is_pasted_paragraph(
 fn Editor.paste_paragraph(edit self, cells: [BodyCell]) {
   cursor = @essay_cursor()
   around = prose.paragraph_at(@paper.body, cursor)
-  whole = cells + [:line_break]
   if cursor == around.from {
-    @splice_essay(Range { from: cursor, to: cursor }, whole, cursor + whole.size)
+    @splice_essay(Range { from: cursor, to: cursor }, cells, cursor + cells.size)
   } else {
-    @splice_essay(Range { from: around.to + 1, to: around.to + 1 }, whole, around.to + whole.size)
+    @splice_essay(Range { from: around.to + 1, to: around.to + 1 }, cells, around.to + cells.size)
   }
 
   proof paste_keeps_paragraphs(old @paper.body, @paper.body, cells, around, cursor == around.from)
@@ -186,13 +189,14 @@ fn Editor.paste_letters<T>(edit self, cells: [Cell<T>], refusal: Refusal) {
 }
 
 pub fn Editor.paste(edit self) {
-  claim if old @place is :in_essay(selection) and (old @clipboard).value is :paragraph(cells) {
+  claim if old @place is :in_essay(selection)
+      and (old @clipboard).value is :paragraph(cells, style) {
     around = prose.paragraph_at(old @paper.body, selection.head)
     succeeds
       and is_pasted_paragraph(
         old @paper.body,
         @paper.body,
-        cells,
+        cells + [:line_break(style)],
         around,
         selection.head == around.from,
       )
@@ -215,11 +219,12 @@ pub fn Editor.paste(edit self) {
   match (@place, clipboard.value) {
     (_, :empty) => fail Refusal.nothing_to_paste
     (:in_essay(selection), :from_essay(cells)) => @replace_in_essay(selection.range(), cells)
-    (:in_essay(_), :paragraph(cells)) => @paste_paragraph(cells)
+    (:in_essay(_), :paragraph(cells, style)) => @paste_paragraph(cells + [:line_break(style)])
     (:in_essay(_), :from_note(cells)) => @paste_letters(cells, :citation_in_essay)
     (:in_note(marker, selection), :from_note(cells)) =>
       @replace_in_note(marker, selection.range(), cells)
-    (:in_note(_, _), :from_essay(cells) | :paragraph(cells)) => @paste_letters(cells, :note_in_note)
+    (:in_note(_, _), :from_essay(cells) | :paragraph(cells, _)) =>
+      @paste_letters(cells, :note_in_note)
   }
 }
 

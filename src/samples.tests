@@ -1,7 +1,8 @@
 // Builds essays for tests from a short notation. In "Text.[See <a12>.] More", the brackets hold a
-// note, and <a12> cites page 12 of the first source below.
+// note, and <a12> cites page 12 of the first source below. A paragraph that begins with "# " is a
+// title, with "## " a heading, and with "> " a quotation.
 import ./essay { BodyCell, Citation, Essay, Note, NoteCell }
-import ./prose
+import ./prose { ParagraphStyle }
 import ./sources { Library, Source, SourceId }
 
 pub const hill = Source {
@@ -24,16 +25,28 @@ pub const thompson = Source {
 
 pub const carr = Source { authors: "E. H. Carr", title: "What Is History?", date: "1961" }
 
+table prefix(style: ParagraphStyle) -> Str {
+  :ordinary  => ""
+  :quotation => "> "
+  :heading   => "## "
+  :title     => "# "
+}
+
 pub fn sample_essay(notation: Str, list: [Source] = [hill, thompson, carr]) -> Essay {
   var library = Library.new(), body = List<BodyCell>()
   ids = list.map(source => library.add(source))
-  for part in notation.split(']') {
-    (text, note) = part.cut('[')
-    body.append(prose.from_text(text))
-    if note is some(inside) { body.push(:embedded(Frozen.of(sample_note(inside, ids)))) }
+  for line in notation.split('\n') {
+    style = ParagraphStyle.all.last_where(other => line.starts_with(prefix(other)))
+      else panic("an ordinary paragraph needs no prefix")
+    for part in line.trim_prefix(prefix(style)).split(']') {
+      (text, note) = part.cut('[')
+      body.append(prose.from_text(text))
+      if note is some(inside) { body.push(:embedded(Frozen.of(sample_note(inside, ids)))) }
+    }
+
+    body.push(:line_break(style))
   }
 
-  body.push(:line_break)
   Essay { body: Frozen.of(body), library }
 }
 
@@ -51,16 +64,16 @@ fn sample_note(notation: Str, ids: [SourceId]) -> Note {
 }
 
 pub fn notation_of(body: [BodyCell]) -> Text {
-  var text = ""
-  for cell in body[..body.size - 1] {
+  var lines = List<Text>(), text = ""
+  for cell in body {
     match cell {
-      :line_break => text.push('\n')
       :letter(c) => text.push_char(c)
       :embedded(note) => text.add("[{note_notation(note)}]")
+      :line_break(style) => lines.push(prefix(style) + replace(edit text, ""))
     }
   }
 
-  text
+  lines.join("\n")
 }
 
 fn note_notation(note: Note) -> Text {
@@ -68,7 +81,7 @@ fn note_notation(note: Note) -> Text {
   for cell in note.cells {
     match cell {
       :letter(c) => text.push_char(c)
-      :line_break => text.push('\n')
+      :line_break(_) => text.push('\n')
       :embedded(cited) => text.add("<{Char('a' + u8(Int(cited.source)))}{cited.pages}>")
     }
   }

@@ -52,8 +52,6 @@ pub fn show(edit app: App, file: FileStatus) -> Request? {
   title_bar(app, file)
   ui.with_size((columns, rows) => {
     ui.intercept_keys(event => {
-      // Ctrl-L is left for the library, which redraws the screen.
-      if event is :key(:char('l'), :ctrl) { return false }
       if app.dialog is not none or app.shows_help {
         // Quitting would lose a form that's half filled in. Left to the library, Ctrl-C would quit
         // and Ctrl-Z would suspend.
@@ -62,7 +60,9 @@ pub fn show(edit app: App, file: FileStatus) -> Request? {
       }
 
       request = app.handle(event, Geometry(columns, rows))
-      true
+
+      // Ctrl-L goes on to the library too, which redraws the screen.
+      event is not :key(:char('l'), :ctrl)
     })
 
     ui.canvas((edit frame) => panes.draw(edit frame, app.desk.editor, edit app.desk.top))

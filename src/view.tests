@@ -245,3 +245,19 @@ test "a long message is shown whole, since it may end in the name of a kept file
   screen = student.press("").words().list().join("")
   expect screen.contains(student.app.message.replace(" ", ""))
 }
+
+test "Ctrl-L goes round the styles and says which, but is refused in a note" {
+  var student = Student("A[x]")
+  for (name, prefix) in [
+    ("quotation", "> "),
+    ("heading", "## "),
+    ("title", "# "),
+    ("ordinary", ""),
+  ] {
+    expect student.press(ctrl('l')).contains("Style: {name}.")
+    expect student.notation() == "{prefix}A[x]"
+  }
+
+  expect student.press("\t{ctrl('l')}").contains("A note can't have a style.")
+  expect student.notation() == "A[x]"
+}
