@@ -4,7 +4,7 @@ import extra/tui { Frame, Key, Mods }
 import ./essay { Citation }
 import ./export
 import ./file_format
-import ./model { Cite, Model }
+import ./model { Cite, Model, Token }
 import ./prose
 import ./rtf_reader { read_rtf }
 import ./samples { sample_essay }
@@ -13,21 +13,26 @@ import ./samples { sample_essay }
 type Step =
   | write(at: u8)
   | space(at: u8)
-  | split(at: u8)
+  | split(Stretch)
   | annotate(at: u8, cites: List<Cite>)
   | cite(at: u8, Cite)
   | cite_in_note(note: u8, Cite)
   | erase_in_note(note: u8)
-  | erase(at: u8)
-  | move(from: u8, size: u8, to: u8)
-  | duplicate(from: u8, size: u8, to: u8)
+  | erase(Stretch)
+  | move(from: u8, size: Times, to: Stretch)
+  | duplicate(from: u8, size: Times, to: Stretch)
   | move_paragraph(at: u8, is_up: Bool)
   | cut_paragraph(at: u8)
-  | paste(at: u8)
+  | paste(Stretch)
+  | paste_from_outside(Stretch)
+  | change_style(Stretch, times: Times)
   | undo(times: Times)
   | redo(times: Times)
 
 type Times = Int where 1 <= it <= 6
+
+// A position, and how many cells after it are selected, if any are.
+type Stretch { at: u8, selected: Times? = none }
 
 // The letters differ, so that a marker can't leave its words unnoticed. RTF has to escape some.
 const letters = `abcd{}\é😀`.char_list()
@@ -46,6 +51,14 @@ fn Trial.go_to(edit self, choice: u8) -> Size {
   at
 }
 
+// Returns both ends of the selection.
+fn Trial.select(edit self, stretch: Stretch) -> (Size, Size) {
+  from = @go_to(stretch.at)
+  to = min(from + (stretch.selected else 0), @model.tokens.size)
+  for _ in from..to { @press(:right, :shift) }
+  (from, to)
+}
+
 // Opens a note that's drawn from `choice`, and returns the position of its marker.
 fn Trial.open_note(edit self, choice: u8) -> Size? {
   markers = @model.markers()
@@ -59,7 +72,7 @@ fn Trial.open_note(edit self, choice: u8) -> Size? {
 
 fn Trial.write(edit self, choice: u8, c: Char) {
   at = @go_to(choice)
-  @press(if c == '\n' { :enter } else { :char(c) })
+  @press(:char(c))
   @model.write(at, c)
 }
 
@@ -95,7 +108,11 @@ fn Trial.take_step(edit self, step: Step, name: Int) {
   match step {
     :write(at) => @write(at, letters[name % letters.size])
     :space(at) => @write(at, ' ')
-    :split(at) => @write(at, '\n')
+    :split(stretch) => {
+      (from, to) = @select(stretch)
+      @press(:enter)
+      @model.enter(from, to)
+    }
     :annotate(at, cites) => @annotate(@go_to(at), name, cites)
     :cite(choice, cite) => {
       at = @go_to(choice)
@@ -113,16 +130,14 @@ fn Trial.take_step(edit self, step: Step, name: Int) {
       var note = @model.note_at(marker)
       if note.pop() is not none { @model.replace(marker, marker + 1, [:note(note)]) }
     }
-    :erase(choice) => {
-      at = @go_to(choice)
+    :erase(stretch) => {
+      (from, to) = @select(stretch)
       @press(:backspace)
-      if at > 0 { @model.replace(at - 1, at, []) }
+      if to > 0 { @model.replace(min(from, to - 1), to, []) }
     }
-    :move(choice, size, to) | :duplicate(choice, size, to) => {
-      from = @go_to(choice)
-      end = min(from + Int(size) % 6 + 1, @model.tokens.size)
+    :move(at, selected, to) | :duplicate(at, selected, to) => {
+      (from, end) = @select(Stretch { at, selected })
       if from == end { return }
-      for _ in from..end { @press(:right, :shift) }
       @press(:char(if step is :move(_, _, _) { 'x' } else { 'c' }), :ctrl)
       @model.copy_piece(from, end)
       if step is :move(_, _, _) { @model.replace(from, end, []) }
@@ -138,10 +153,23 @@ fn Trial.take_step(edit self, step: Step, name: Int) {
       @press(:char('k'), :ctrl)
       @model.cut_paragraph(at)
     }
-    :paste(choice) => {
-      at = @go_to(choice)
+    :paste(stretch) => {
+      (from, to) = @select(stretch)
       @press(:char('v'), :ctrl)
-      @model.paste(at)
+      @model.paste(from, to)
+    }
+    :paste_from_outside(stretch) => {
+      (from, to) = @select(stretch)
+      text = ["p", "p\nq", "\np\n"][name % 3]
+      _ = @app.handle(:paste(text), Geometry(80, 24))
+      @model.replace(from, to, text.char_list().map(c => Token.letter(c)))
+    }
+    :change_style(stretch, times) => {
+      (from, to) = @select(stretch)
+      for _ in 0..times {
+        @press(:char('l'), :ctrl)
+        @model.change_style(from, to)
+      }
     }
     :undo(times) => for _ in 0..times {
       @press(:char('z'), :ctrl)
@@ -175,10 +203,12 @@ fn Trial.check_rich_text(self) {
 
 const opening: List<Step> = [
   :annotate(0, [Cite { work: :ash, pages: :one }]),
-  :split(1),
+  :change_style(Stretch { at: 0 }, 2),
+  :split(Stretch { at: 1 }),
   :write(2),
   :annotate(3, [Cite { work: :ash, pages: :one }]),
-  :split(4),
+  :change_style(Stretch { at: 2 }, 1),
+  :split(Stretch { at: 4 }),
   :annotate(5, [Cite { work: :cole }]),
 ]
 
@@ -212,6 +242,12 @@ fn Trial.check_screen(self) {
 fn Trial.check(self) {
   expect @app.desk.editor.paper.reachable().map(cell => prose.char_of(cell) else '*')
     == @model.tokens.map(token => if token is :letter(c) { c } else { '*' })
+  expect @app.desk.editor.paper.body.filter_map(cell => if cell is :line_break(style) {
+    style.name
+  } else {
+    none
+  }) == @model.styles.map(style => style.name)
+
   @check_plain_text()
   @check_rich_text()
 }
@@ -238,6 +274,15 @@ test "however an essay is rearranged, the screen and the exports follow the rule
 
 // Drawn steps seldom line up like this. The second cut may take a blank line.
 test "any paragraph can be cut, pasted anywhere, and brought back by undo" {
-  cuts: List<Step> = [:split(1), :cut_paragraph(u8(each(0..8))), :cut_paragraph(2)]
-  run_steps(cuts + [:paste(u8(each(0..6))), :undo(3), :redo(2), :paste(0), :redo(1), :undo(2)])
+  cuts: List<Step> = [:split(Stretch { at: 1 }), :cut_paragraph(u8(each(0..8))), :cut_paragraph(2)]
+  run_steps(
+    cuts + [
+      :paste(Stretch { at: u8(each(0..6)) }),
+      :undo(3),
+      :redo(2),
+      :paste(Stretch { at: 0 }),
+      :redo(1),
+      :undo(2),
+    ]
+  )
 }

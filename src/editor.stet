@@ -136,25 +136,27 @@ fn Editor.splice(
   @was_typing = false
 }
 
-fn Editor.splice_essay(
-  edit self,
-  range: Range,
-  take cells: List<BodyCell>,
-  cursor: Size,
-  extends_last: Bool = false,
-) {
+fn Editor.count_removed_notes(edit self, range: Range) {
   @notes_removed += @paper.body[range.from..range.to].count(essay.is_marker)
-  @splice(range, cells, :in_essay(Selection.at(cursor)), extends_last)
 }
 
+// The paragraph that the cursor ends up in gets `last_style`.
 fn Editor.replace_in_essay(
   edit self,
   range: Range,
   take cells: List<BodyCell>,
+  last_style: ParagraphStyle,
   extends_last: Bool = false,
 ) {
-  cursor = range.from + cells.size
-  @splice_essay(range, cells, cursor, extends_last)
+  @count_removed_notes(range)
+  after: Place = :in_essay(Selection.at(range.from + cells.size))
+  last = prose.paragraph_at(@paper.body, range.to)
+  if essay.style_of(@paper.body, last) == last_style {
+    @splice(range, cells, after, extends_last)
+  } else {
+    restyled = cells + @paper.body[range.to..last.to] + [:line_break(last_style)]
+    @splice(Range { from: range.from, to: last.to + 1 }, restyled, after, extends_last)
+  }
 }
 
 fn Editor.replace_in_note(
@@ -174,7 +176,10 @@ fn Editor.replace_with_text(edit self, range: Range, text: Str, extends_last: Bo
   cleaned = if @place is :in_note(_, _) { prose.clean_line(text) } else { prose.clean(text) }
   if cleaned.is_empty() and range.is_empty() { return }
   match @place {
-    :in_essay(_) => @replace_in_essay(range, prose.from_text(cleaned), extends_last)
+    :in_essay(_) => {
+      style = style_after_erasing(@paper.body, range)
+      @replace_in_essay(range, prose.from_text(cleaned, style), style, extends_last)
+    }
     :in_note(marker, _) => @replace_in_note(marker, range, prose.from_text(cleaned), extends_last)
   }
 }
@@ -186,7 +191,12 @@ pub fn Editor.type_char(edit self, c: Char) {
     or is_one_edit(old self, self)
     or (old @was_typing and not @earlier().is_empty() and @earlier() == (old self).earlier())
 
-  @replace_with_text(@selection().range(), "{c}", extends_last: @was_typing and not c.is_space())
+  if c == '\n' and @place is :in_essay(selection) {
+    @split_paragraph(selection.range())
+  } else {
+    @replace_with_text(@selection().range(), "{c}", extends_last: @was_typing and not c.is_space())
+  }
+
   @was_typing = true
 }
 

@@ -210,3 +210,12 @@ test "cutting the only paragraph leaves an ordinary one" {
   editor.paste()
   expect editor.notation() == "# A\n"
 }
+
+test "any selection that's pasted over itself changes nothing" {
+  notation = "# AB\n> \nC[x]\n## "
+  var editor = editor_selecting(notation, each(0..=7), each(0..=7))
+  if editor.selection().range().is_empty() { return }
+  editor.copy_selection()
+  editor.paste()
+  expect editor.notation() == notation
+}

@@ -27,6 +27,10 @@ pub fn style_of(body: [BodyCell], paragraph: Range) -> ParagraphStyle {
   style
 }
 
+pub fn style_at(body: [BodyCell], at: Size) -> ParagraphStyle {
+  style_of(body, prose.paragraph_at(body, at))
+}
+
 pub fn is_marker(cell: BodyCell) -> Bool { cell is :embedded(_) }
 
 pub fn citations(cells: [NoteCell]) -> List<Citation> {

@@ -36,3 +36,23 @@ pub fn Editor.change_style(edit self) -> ParagraphStyle {
   @splice(range, cells, @place)
   style
 }
+
+// Paragraphs that are joined have the first one's style, or the last one's if nothing of the first
+// is left.
+fn style_after_erasing(body: [BodyCell], range: Range) -> ParagraphStyle {
+  essay.style_at(body, if prose.starts_paragraph(body, range.from) { range.to } else { range.from })
+}
+
+// Both halves keep the style, but at the end, or else the start, the new empty one is ordinary.
+fn Editor.split_paragraph(edit self, selected: Range) {
+  style = style_after_erasing(@paper.body, selected)
+  (upper, lower) = if prose.is_break(@paper.body[selected.to]) {
+    (style, ParagraphStyle.ordinary)
+  } else if prose.starts_paragraph(@paper.body, selected.from) {
+    (ParagraphStyle.ordinary, style)
+  } else {
+    (style, style)
+  }
+
+  @replace_in_essay(selected, [:line_break(upper)], lower)
+}

@@ -29,44 +29,123 @@ pub type Token = letter(Char) | note(List<NoteToken>)
 
 fn is_break(token: Token) -> Bool { token is :letter('\n') }
 
-fn is_blank(paragraph: [Token]) -> Bool { paragraph.all(token => token is :letter(' ')) }
+fn is_blank(paragraph: Paragraph) -> Bool { paragraph.tokens.all(token => token is :letter(' ')) }
 
-type Clipboard = empty | piece(List<Token>) | paragraph(List<Token>)
+// These are in the order that Ctrl-L goes through them.
+pub type Style = ordinary | quotation | heading | title
+
+type Paragraph { style: Style = :ordinary, tokens: List<Token> = [] }
+
+type Clipboard = empty | piece(List<Paragraph>) | paragraph(Paragraph)
 
 type Cursor = in_essay(at: Size) | end_of_note(marker: Size)
 
 // Undo and redo keep whole copies of the essay.
 pub type Model {
   pub readonly tokens: List<Token> = [],
+  // There's one for each paragraph.
+  pub readonly styles: List<Style> = [:ordinary],
   clipboard: Clipboard = :empty,
-  past: List<List<Token>> = [],
-  future: List<List<Token>> = [],
+  past: List<List<Paragraph>> = [],
+  future: List<List<Paragraph>> = [],
   // Where the last edit left the cursor, if it was a typed character.
   typed_to: Cursor? = none,
 }
 
 pub fn Model.new() -> Model { Model {} }
 
-pub fn Model.replace(edit self, from: Size, to: Size, tokens: [Token]) {
-  @past.push(@tokens)
-  @tokens = @tokens[..from] + tokens + @tokens[to..]
+fn Model.paragraphs(self) -> List<Paragraph> {
+  parts = @tokens.split_where(is_break)
+  List.filled_by(parts.size, index => Paragraph { style: @styles[index], tokens: parts[index] })
+}
+
+fn Model.restore(edit self, paragraphs: [Paragraph]) {
+  @tokens = paragraphs.map(paragraph => paragraph.tokens).join([Token.letter('\n')])
+  @styles = paragraphs.map(paragraph => paragraph.style)
+}
+
+fn Model.set_paragraphs(edit self, paragraphs: [Paragraph]) {
+  @past.push(@paragraphs())
+  @restore(paragraphs)
   @future.clear()
   @typed_to = none
 }
 
+fn Model.index_at(self, at: Size) -> Size { @tokens[..at].count(is_break) }
+
+// Returns the part of each paragraph that's between two positions.
+fn Model.between(self, from: Size, to: Size) -> List<Paragraph> {
+  parts = @tokens[from..to].split_where(is_break)
+  styles = @styles[@index_at(from)..]
+  List.filled_by(parts.size, index => Paragraph { style: styles[index], tokens: parts[index] })
+}
+
+// Takes out what's between two positions. `fill` is given what's left of the paragraphs at each
+// end, and returns the paragraphs that stand in their place.
+fn Model.rewrite(
+  edit self,
+  from: Size,
+  to: Size,
+  fill: fn(Paragraph, Paragraph) -> List<Paragraph>,
+) {
+  (above, below) = (@between(0, from), @between(to, @tokens.size))
+  @set_paragraphs(above[..above.size - 1] + fill(above[above.size - 1], below[0]) + below[1..])
+}
+
+fn joined_style(head: Paragraph, tail: Paragraph) -> Style {
+  if head.tokens.is_empty() { tail.style } else { head.style }
+}
+
+// The tokens take the style of where they land.
+pub fn Model.replace(edit self, from: Size, to: Size, tokens: [Token]) {
+  @rewrite(from, to, (head, tail) => {
+    all = head.tokens + tokens + tail.tokens
+    all.split_where(is_break)
+      .map(part => Paragraph { style: joined_style(head, tail), tokens: part })
+  })
+}
+
+pub fn Model.enter(edit self, from: Size, to: Size) {
+  @rewrite(from, to, (head, tail) => {
+    style = joined_style(head, tail)
+    (upper, lower) = (Paragraph { ..head, style }, Paragraph { ..tail, style })
+    if tail.tokens.is_empty() { return [upper, Paragraph {}] }
+    if head.tokens.is_empty() { [Paragraph {}, lower] } else { [upper, lower] }
+  })
+
+  @typed_to = :in_essay(from + 1)
+}
+
+pub fn Model.change_style(edit self, from: Size, to: Size) {
+  var chosen: List<Size> = if from == to { [@index_at(from)] } else { [] }
+  for at in from..to {
+    if not is_break(@tokens[at]) { chosen.push(@index_at(at)) }
+  }
+
+  first = chosen.first() else return
+  var paragraphs = @paragraphs()
+  for index in chosen {
+    paragraphs[index].style = Style.all[(Int(@styles[first]) + 1) % 4]
+  }
+
+  @set_paragraphs(paragraphs)
+}
+
 pub fn Model.undo(edit self) {
   earlier = @past.pop() else return
-  @future.push(replace(edit @tokens, earlier))
+  @future.push(@paragraphs())
+  @restore(earlier)
 }
 
 pub fn Model.redo(edit self) {
   later = @future.pop() else return
-  @past.push(replace(edit @tokens, later))
+  @past.push(@paragraphs())
+  @restore(later)
 }
 
 // Typing is undone a word at a time.
 fn Model.continues_word(self, cursor: Cursor, c: Char) -> Bool {
-  @typed_to == cursor and @future.is_empty() and c is not ' ' | '\n'
+  @typed_to == cursor and @future.is_empty() and c != ' '
 }
 
 pub fn Model.write(edit self, at: Size, c: Char) {
@@ -96,17 +175,9 @@ pub fn Model.markers(self) -> List<Int> {
   List.filled_by(@tokens.size, at => Int(at)).filter(at => @tokens[at] is :note(_))
 }
 
-fn Model.paragraphs(self) -> List<List<Token>> {
-  @tokens.split_where(is_break).map(paragraph => copy paragraph)
-}
-
-fn Model.set_paragraphs(edit self, paragraphs: [List<Token>]) {
-  @replace(0, @tokens.size, paragraphs.join([Token.letter('\n')]))
-}
-
 pub fn Model.move_paragraph(edit self, at: Size, is_up: Bool) {
   var paragraphs = @paragraphs()
-  own = @tokens[..at].count(is_break)
+  own = @index_at(at)
   filled =
     List.filled_by(paragraphs.size, index => index).filter(index => not is_blank(paragraphs[index]))
   rank = filled.find(own) else return
@@ -114,27 +185,40 @@ pub fn Model.move_paragraph(edit self, at: Size, is_up: Bool) {
   @set_paragraphs(paragraphs)
 }
 
-pub fn Model.copy_piece(edit self, from: Size, to: Size) {
-  @clipboard = :piece(copy @tokens[from..to])
-}
+pub fn Model.copy_piece(edit self, from: Size, to: Size) { @clipboard = :piece(@between(from, to)) }
 
 pub fn Model.cut_paragraph(edit self, at: Size) {
-  if @tokens.is_empty() { return }
+  if @paragraphs() == [Paragraph {}] { return }
   var paragraphs = @paragraphs()
-  own = @tokens[..at].count(is_break)
+  own = @index_at(at)
   if not is_blank(paragraphs[own]) { @clipboard = :paragraph(paragraphs[own]) }
   paragraphs.remove(own)
+  if paragraphs.is_empty() { paragraphs.push(Paragraph {}) }
   @set_paragraphs(paragraphs)
 }
 
-pub fn Model.paste(edit self, at: Size) {
+// The cursor is at `to`.
+pub fn Model.paste(edit self, from: Size, to: Size) {
   match copy @clipboard {
     :empty => {}
-    :piece(tokens) => @replace(at, at, tokens)
-    :paragraph(tokens) => {
+    :piece(parts) if parts.size == 1 => @replace(from, to, parts[0].tokens)
+    :piece(parts) => @rewrite(from, to, (head, tail) => {
+      var pasted = copy parts
+      last = parts.size - 1
+      if not head.tokens.is_empty() {
+        pasted[0] = Paragraph { ..head, tokens: head.tokens + parts[0].tokens }
+      }
+
+      if not tail.tokens.is_empty() {
+        pasted[last] = Paragraph { ..tail, tokens: parts[last].tokens + tail.tokens }
+      }
+
+      pasted
+    })
+    :paragraph(whole) => {
       var paragraphs = @paragraphs()
-      own = @tokens[..at].count(is_break)
-      paragraphs.insert(if at == 0 or is_break(@tokens[at - 1]) { own } else { own + 1 }, tokens)
+      own = @index_at(to)
+      paragraphs.insert(if to == 0 or is_break(@tokens[to - 1]) { own } else { own + 1 }, whole)
       @set_paragraphs(paragraphs)
     }
   }

@@ -23,6 +23,10 @@ pub fn Range.is_empty(self) -> Bool { @from == @to }
 
 pub fn is_break<T>(cell: Cell<T>) -> Bool { cell is :line_break(_) }
 
+pub fn starts_paragraph<T>(cells: [Cell<T>], at: Size) -> Bool {
+  at == 0 or is_break(cells[at - 1])
+}
+
 pub fn is_space<T>(cell: Cell<T>) -> Bool {
   cell is :line_break(_) or (cell is :letter(c) and c.is_space())
 }

@@ -4,7 +4,8 @@ part of editor
 
 type Clipboard =
   | empty
-  | from_essay(List<BodyCell>)
+  // A selection stops short of its last paragraph's line break, which has that one's style.
+  | from_essay(List<BodyCell>, last_style: ParagraphStyle)
   | from_note(List<NoteCell>)
   // A whole paragraph, without its line break.
   | paragraph(List<BodyCell>, ParagraphStyle)
@@ -24,14 +25,15 @@ pub fn Editor.copy_selection(edit self) {
     range = selection.range()
     succeeds
       and range.to <= @paper.body.size
-      and @clipboard.value is :from_essay(cells)
+      and @clipboard.value is :from_essay(cells, _)
       and cells == @paper.body[range.from..range.to]
   }
 
   match @place {
     :in_essay(selection) => {
       range = range_to_copy(@paper.body, selection)
-      @clipboard = Frozen.of(:from_essay(copy @paper.body[range.from..range.to]))
+      last_style = essay.style_at(@paper.body, range.to)
+      @clipboard = Frozen.of(:from_essay(copy @paper.body[range.from..range.to], last_style))
     }
     :in_note(marker, selection) => {
       range = range_to_copy(@note_at(marker), selection)
@@ -45,12 +47,15 @@ spec fn has_marker_at(body: [BodyCell], at: Int) -> Bool {
 }
 
 pub fn Editor.cut(edit self) {
-  // Putting the clipboard back at the cursor would give the essay as it was.
+  // Putting the clipboard back at the cursor would give the essay's words and notes as they were.
   claim if succeeds and old @place is :in_essay(_) {
-    @clipboard.value is :from_essay(cells)
+    @clipboard.value is :from_essay(cells, _)
       and @place is :in_essay(cursor)
       and cursor.head <= @paper.body.size
-      and @paper.body[..cursor.head] + cells + @paper.body[cursor.head..] == (old @paper.body).value
+      and differs_only_in_styles(
+        old @paper.body,
+        @paper.body[..cursor.head] + cells + @paper.body[cursor.head..],
+      )
   }
 
   // If something is selected, that's just what is cut.
@@ -73,7 +78,10 @@ pub fn Editor.cut(edit self) {
 
   @copy_selection()
   match @place {
-    :in_essay(selection) => @replace_in_essay(range_to_copy(@paper.body, selection), [])
+    :in_essay(selection) => {
+      range = range_to_copy(@paper.body, selection)
+      @replace_in_essay(range, [], style_after_erasing(@paper.body, range))
+    }
     :in_note(marker, selection) =>
       @replace_in_note(marker, range_to_copy(@note_at(marker), selection), [])
   }
@@ -117,6 +125,11 @@ spec fn is_cut_paragraph(before: [BodyCell], after: [BodyCell], own: Range) -> B
     }
 }
 
+fn Editor.replace_paragraphs(edit self, range: Range, take cells: List<BodyCell>, cursor: Size) {
+  @count_removed_notes(range)
+  @splice(range, cells, :in_essay(Selection.at(cursor)))
+}
+
 pub fn Editor.cut_paragraph(edit self) {
   spec before = old @paper.body
   spec own = prose.paragraph_at(before, old @essay_cursor())
@@ -142,11 +155,11 @@ pub fn Editor.cut_paragraph(edit self) {
 
   whole = Range { from: paragraph.from, to: paragraph.to + 1 }
   if whole.to < @paper.body.size {
-    @splice_essay(whole, [], whole.from)
+    @replace_paragraphs(whole, [], whole.from)
   } else if whole.from > 0 {
-    @splice_essay(whole, [], whole.from - 1)
+    @replace_paragraphs(whole, [], whole.from - 1)
   } else if @paper.body.value != [:line_break(:ordinary)] {
-    @splice_essay(whole, [:line_break(:ordinary)], 0)
+    @replace_paragraphs(whole, [:line_break(:ordinary)], 0)
   }
 
   proof cut_keeps_other_paragraphs(before, @paper.body, paragraph)
@@ -174,12 +187,36 @@ fn Editor.paste_paragraph(edit self, cells: [BodyCell]) {
   cursor = @essay_cursor()
   around = prose.paragraph_at(@paper.body, cursor)
   if cursor == around.from {
-    @splice_essay(Range { from: cursor, to: cursor }, cells, cursor + cells.size)
+    @replace_paragraphs(Range { from: cursor, to: cursor }, cells, cursor + cells.size)
   } else {
-    @splice_essay(Range { from: around.to + 1, to: around.to + 1 }, cells, around.to + cells.size)
+    @replace_paragraphs(
+      Range { from: around.to + 1, to: around.to + 1 },
+      cells,
+      around.to + cells.size,
+    )
   }
 
   proof paste_keeps_paragraphs(old @paper.body, @paper.body, cells, around, cursor == around.from)
+}
+
+// A paragraph with anything that was already there keeps its style. One that's made only of the
+// selection has the style that it came from, as long as the selection has a line break.
+fn Editor.paste_selection(
+  edit self,
+  range: Range,
+  take cells: List<BodyCell>,
+  last_style: ParagraphStyle,
+) {
+  first_break = cells.find_where(cell => prose.is_break(cell))
+    else return @replace_in_essay(range, cells, style_after_erasing(@paper.body, range))
+
+  if not prose.starts_paragraph(@paper.body, range.from) {
+    cells[first_break] = :line_break(essay.style_at(@paper.body, range.from))
+  }
+
+  ends_paragraph = prose.is_break(@paper.body[range.to])
+  style = if ends_paragraph { last_style } else { essay.style_at(@paper.body, range.to) }
+  @replace_in_essay(range, cells, style)
 }
 
 // Only letters can cross between the essay and a note.
@@ -203,12 +240,14 @@ pub fn Editor.paste(edit self) {
       and keeps_paragraphs(old @paper.body, @paper.body)
   }
 
-  claim if old @place is :in_essay(selection) and (old @clipboard).value is :from_essay(cells) {
+  claim if old @place is :in_essay(selection) and (old @clipboard).value is :from_essay(cells, _) {
     succeeds
-      and @paper.body.value
-        == (old @paper.body)[..selection.range().from]
+      and differs_only_in_styles(
+        (old @paper.body)[..selection.range().from]
           + cells
-          + (old @paper.body)[selection.range().to..]
+          + (old @paper.body)[selection.range().to..],
+        @paper.body,
+      )
   }
 
   // It can be pasted again, and a paste that's refused changes nothing.
@@ -218,12 +257,13 @@ pub fn Editor.paste(edit self) {
   clipboard = copy @clipboard
   match (@place, clipboard.value) {
     (_, :empty) => fail Refusal.nothing_to_paste
-    (:in_essay(selection), :from_essay(cells)) => @replace_in_essay(selection.range(), cells)
+    (:in_essay(selection), :from_essay(cells, last_style)) =>
+      @paste_selection(selection.range(), cells, last_style)
     (:in_essay(_), :paragraph(cells, style)) => @paste_paragraph(cells + [:line_break(style)])
     (:in_essay(_), :from_note(cells)) => @paste_letters(cells, :citation_in_essay)
     (:in_note(marker, selection), :from_note(cells)) =>
       @replace_in_note(marker, selection.range(), cells)
-    (:in_note(_, _), :from_essay(cells) | :paragraph(cells, _)) =>
+    (:in_note(_, _), :from_essay(cells, _) | :paragraph(cells, _)) =>
       @paste_letters(cells, :note_in_note)
   }
 }

@@ -88,3 +88,31 @@ fn note_notation(note: Note) -> Text {
 
   text
 }
+
+// An essay with a paragraph of each style, which cites these books.
+pub const bread = """
+  # Bread
+  He wrote:
+  > Riots had rules.[<a12>]
+  So they did.
+  ## Crowds[<a13>]
+  Rudé agreed.[<b5>]
+  """
+
+pub const bread_sources: List<Source> = [
+  Source {
+    authors: "E. P. Thompson",
+    title: "The Making of the English Working Class",
+    short_title: "Making",
+    place: "London",
+    publisher: "Gollancz",
+    date: "1963",
+  },
+  Source {
+    authors: "George Rudé",
+    title: "The Crowd in History",
+    place: "New York",
+    publisher: "Wiley",
+    date: "1964",
+  },
+]

@@ -1,5 +1,5 @@
 // A Session runs the view with no terminal.
-import ./samples { notation_of, sample_essay }
+import ./samples { bread, bread_sources, notation_of, sample_essay }
 
 const up = "\x1b[A"
 const down = "\x1b[B"
@@ -260,4 +260,59 @@ test "Ctrl-L goes round the styles and says which, but is refused in a note" {
 
   expect student.press("\t{ctrl('l')}").contains("A note can't have a style.")
   expect student.notation() == "A[x]"
+}
+
+// Opens the essay on bread, and selects from just before one text to just before another.
+fn selecting(from: Str, to: Str) -> Student {
+  paper = sample_essay(bread, bread_sources)
+  text = paper.body.map(cell => "{prose.char_of(cell) else '*'}").join("")
+  var app = App(paper)
+  app.desk.editor.move_to(text.cut_text(from).0.char_count(), selects: false)
+  app.desk.editor.move_to(text.cut_text(to).0.char_count(), selects: true)
+  Student { app, session: ui.Session.new((80, 24)) }
+}
+
+fn just_before(text: Str) -> Student { selecting(text, text) }
+
+fn Student.essay_after(take self, keys: Str) -> Text {
+  @press(keys)
+  @notation()
+}
+
+test "Enter inside a paragraph keeps its style, and at either end adds an ordinary one" {
+  expect just_before("had").essay_after("\r") == bread.replace("had", "\n> had")
+  expect just_before("\nRudé").essay_after("\rx") == bread.replace("Rudé", "x\nRudé")
+  expect just_before("Crowds").essay_after("\r") == bread.replace("## ", "\n## ")
+  expect Student("## ").essay_after("\r") == "## \n"
+}
+
+test "paragraphs that are joined have the first one's style, if anything of it is left" {
+  expect just_before("So they").essay_after("\x7f") == bread.replace("\nSo", "So")
+  expect just_before("So they").essay_after("\x7f{ctrl('z')}") == bread
+  expect just_before("Crowds").essay_after("\r\x7f") == bread
+}
+
+test "a note isn't called deleted when its paragraph is joined to one of another style" {
+  var student = just_before("Riots")
+  expect not student.press("\x7f").contains("Deleted")
+  expect student.notation() == bread.replace("\n> ", "")
+}
+
+test "Ctrl-L leaves out the paragraph that a selection only reaches the start of" {
+  expect selecting("He wrote", "So they").essay_after(ctrl('l')) == bread.replace("He", "> He")
+}
+
+test "a pasted selection brings the styles of the paragraphs that it makes by itself" {
+  expect just_before("Bread").essay_after("{ctrl('a')}{ctrl('x')}{ctrl('v')}") == bread
+
+  var student = selecting("wrote:", "they")
+  screen = student.press("{ctrl('c')}{page_down}{home}{right.repeat(5)}{ctrl('v')}")
+  expect student.notation()
+    == bread.replace("agreed", "wrote:\n> Riots had rules.[<a12>]\nSo agreed")
+  expect screen.contains("So agreed.[4]") and screen.contains("3. Ibid., 12.")
+}
+
+test "a selection with no line break takes the style where it lands, as does a terminal's paste" {
+  expect Student("# A\n> ").essay_after("{shift_end}{ctrl('c')}{down}{ctrl('v')}") == "# A\n> A"
+  expect Student("> ").essay_after("\x1b[200~One\rTwo\r\x1b[201~") == "> One\n> Two\n> "
 }
