@@ -31,6 +31,12 @@ pub fn style_at(body: [BodyCell], at: Size) -> ParagraphStyle {
   style_of(body, prose.paragraph_at(body, at))
 }
 
+// An ordinary paragraph isn't indented after a quotation. Blank paragraphs don't count.
+pub fn follows_quotation(body: [BodyCell], paragraph: Range) -> Bool {
+  body[..paragraph.from].find_last_where(cell => not prose.is_space(cell)) is some(above)
+    and style_at(body, above) is :quotation
+}
+
 pub fn is_marker(cell: BodyCell) -> Bool { cell is :embedded(_) }
 
 pub fn citations(cells: [NoteCell]) -> List<Citation> {

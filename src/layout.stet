@@ -3,15 +3,18 @@ import unicode
 import extra/tui
 import ./essay { BodyCell, Footnote }
 import ./phrase { Phrase }
-import ./prose { Range }
+import ./prose { ParagraphStyle, Range }
 
 // A grapheme on the screen, which stands for the cell at `at`. A marker or a citation takes
 // several, and all but the first of those are continuations.
 pub data Glyph { text: Text, width: Size, at: Size, is_italic: Bool, is_continuation: Bool }
 
-pub data Row { indent: Size, glyphs: List<Glyph> }
+pub data Row { indent: Size, glyphs: List<Glyph>, style: ParagraphStyle = :ordinary }
 
 const paragraph_indent = 4
+
+// This is deeper, so that a quotation of one row doesn't look like an ordinary paragraph.
+const quotation_indent = 8
 
 spec fn text_of(glyphs: [Glyph]) -> [u8] { glyphs.flat_map(glyph => glyph.text.bytes) }
 
@@ -105,6 +108,14 @@ fn paragraph_phrase(body: [BodyCell], footnotes: [Footnote], paragraph: Range) -
   phrase
 }
 
+// A title is centered.
+fn Row.set_style(edit self, style: ParagraphStyle, width: Size) {
+  @style = style
+  if style is :title {
+    @indent = max(width - @glyphs.sum(glyph => glyph.width), 0) / 2
+  }
+}
+
 fn paragraph_rows(
   body: [BodyCell],
   footnotes: [Footnote],
@@ -114,8 +125,17 @@ fn paragraph_rows(
   proved require essay.are_numbers_of(body, footnotes)
   claim shown(result) == essay.numbered(body, paragraph.from, paragraph.to) + " "
 
+  style = essay.style_of(body, paragraph)
+  (first_indent, indent) = match style {
+    :ordinary => (if essay.follows_quotation(body, paragraph) { 0 } else { paragraph_indent }, 0)
+    :quotation => (quotation_indent, quotation_indent)
+    :heading | :title => (0, 0)
+  }
+
   phrase = paragraph_phrase(body, footnotes, paragraph)
-  wrap(glyphs_of(phrase, paragraph.to), width, paragraph_indent, 0)
+  var rows = wrap(glyphs_of(phrase, paragraph.to), width, first_indent, indent)
+  for edit row in rows { row.set_style(style, width) }
+  rows
 }
 
 // Lays out just enough of the essay to have `reach` rows above and below the cursor.

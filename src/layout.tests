@@ -44,3 +44,14 @@ test "wrapping loses nothing, and a row fits unless it's one glyph" (text: Text,
   expect rows.flat_map(row => row.glyphs.map(glyph => glyph.text)).join("") == "{text} "
   expect rows.all(row => row.glyphs.size == 1 or row.glyphs.sum(glyph => glyph.width) <= width)
 }
+
+test "a title is centered, a heading is flush left, and all of a quotation is set in" {
+  expect lines(rows_of("# Bread and the crowd\n## Rules\n> Riots had rules.", 18))
+    == ["  Bread and the", "      crowd", "Rules", "        Riots had", "        rules."]
+}
+
+test "an ordinary paragraph isn't indented after a quotation, ignoring blank ones" {
+  expect lines(rows_of("> a\n{each("", "\n", "##  \n\n")}b\nc", 20)).last_items(2) == ["b", "    c"]
+  expect lines(rows_of(each("a\n>  \nb", "> a\n## h\nb"), 20)).last() == "    b"
+  expect lines(rows_of("> a\n\n\nb", 20, cursor: 4, reach: 0)) == ["b"]
+}

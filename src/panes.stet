@@ -78,7 +78,8 @@ fn draw_row<T>(
     is_embedded = cells.get(glyph.at) is some(:embedded(_))
     frame.put(column, top, glyph.text, Style {
       color: if current == glyph.at { :yellow } else if is_embedded { :cyan } else { :usual },
-      bold: current == glyph.at,
+      bold: current == glyph.at or row.style is :heading | :title,
+      underline: row.style is :title and cells.get(glyph.at) is not some(:line_break(_)),
       italic: glyph.is_italic,
       reverse: selected is some(range) and range.from <= glyph.at < range.to,
     })

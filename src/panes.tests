@@ -32,6 +32,18 @@ test "the notes are listed below the essay, and the cursor is in the pane that's
   expect ui.highlighted_text(frame).trim() == "Ibid., 2"
 }
 
+fn text_where(frame: Frame, is_wanted: fn(Style) -> Bool) -> Text {
+  wanted = frame.runs().flat_map(runs => runs.filter(run => is_wanted(run.style)))
+  wanted.map(run => run.text).join("").trim()
+}
+
+test "a title and a heading are bold, and only a title is underlined, but not their notes" {
+  var top: Size = 0
+  frame = drawn(Editor(sample_essay("So\n# Bread[x]\n## Crowds[y]\n> Riots")), edit top)
+  expect text_where(frame, style => style.bold) == "Bread[1] Crowds[2]"
+  expect text_where(frame, style => style.underline) == "Bread[1]"
+}
+
 test "the essay scrolls only as far as it must, and the notes follow it" {
   var editor = Editor(sample_essay(List.filled_by(9, n => "p{n}[n{n}]").join("\n"))), top: Size = 0
   editor.move(:end, selects: false)
@@ -87,7 +99,7 @@ test "a note that's taller than its pane scrolls to the cursor" {
 }
 
 test "any size of screen can be drawn" {
-  var editor = Editor(sample_essay("One 歴史.[<a1>]\nTwo.[]")), top: Size = 0
+  var editor = Editor(sample_essay("{each("", "# ", "> ")}One 歴史.[<a1>]\nTwo.[]")), top: Size = 0
   if each(false, true) { editor.open_note() }
   size = (each(0, 1, 9, 300), each(0, 1, 2, 3, 100))
   expect drawn(editor, edit top, size).cursor is not none

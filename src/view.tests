@@ -316,3 +316,23 @@ test "a selection with no line break takes the style where it lands, as does a t
   expect Student("# A\n> ").essay_after("{shift_end}{ctrl('c')}{down}{ctrl('v')}") == "# A\n> A"
   expect Student("> ").essay_after("\x1b[200~One\rTwo\r\x1b[201~") == "> One\n> Two\n> "
 }
+
+// Counts the spaces before a text, after the margin.
+fn indent_of(screen: Str, text: Str) -> Int? {
+  line = try screen.lines().first_where(row => row.trim().starts_with(text))
+  line.size - line.trim_start().size - 1
+}
+
+test "a quotation keeps its style as it moves, and what followed it is indented again" {
+  var student = just_before("had")
+  before = student.press("")
+  expect indent_of(before, "He wrote:") == 4 and indent_of(before, "Rudé agreed.") == 4
+  expect indent_of(before, "So they did.") == 0
+
+  after = student.press(each(ctrl('d').repeat(3), "{ctrl('k')}\x1b[1;5F{ctrl('v')}"))
+  quotation = "\n> Riots had rules.[<a12>]"
+  expect student.notation() == bread.replace(quotation, "") + quotation
+  expect indent_of(after, "So they did.") == 4 and after.contains("Crowds[1]")
+  expect after.contains("1. E. P. Thompson, The Making")
+    and after.contains("3. Thompson, Making, 12.")
+}
