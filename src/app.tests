@@ -185,7 +185,7 @@ fn Trial.take_step(edit self, step: Step, name: Int) {
 fn Trial.check_plain_text(self) {
   notes = @model.notes()
   heading: List<Text> = if notes.is_empty() { [] } else { ["Notes"] }
-  expected = @model.printed_paragraphs() + heading + notes + @model.bibliography()
+  expected = @model.plain_lines() + heading + notes + @model.bibliography()
   exported = export.plain_text(@app.desk.editor.paper)
   expect exported.lines().filter(line => line != "").join("\n")
     == expected.join("\n").replace("_", "")

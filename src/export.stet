@@ -1,16 +1,19 @@
 // The finished essay, with its numbered notes and its bibliography.
 part proofs/export
 
+import unicode
 import ./chicago
 import ./essay { BodyCell, Essay, are_numbers_of, markers_before, numbered }
 import ./phrase { Phrase, gist_of }
 import ./printer { Printer }
-import ./prose { Range }
+import ./prose { ParagraphStyle, Range }
 
 type Piece = words(Text) | note(number: Int, Phrase)
 
+type Paragraph { style: ParagraphStyle, follows_quotation: Bool, pieces: List<Piece> }
+
 // What both formats print.
-type Manuscript { paragraphs: List<List<Piece>>, bibliography: List<Phrase> }
+type Manuscript { paragraphs: List<Paragraph>, bibliography: List<Phrase> }
 
 // How these pieces read, with each note as its number in brackets.
 spec fn marked(pieces: [Piece]) -> [u8] {
@@ -74,14 +77,15 @@ fn Manuscript.new(paper: Essay) -> Manuscript {
   spec body = paper.body.value
   spec ranges = prose.paragraphs(body)
 
-  // Each paragraph is there, with its markers' numbers.
+  // Each paragraph is there, with its style and its markers' numbers.
   claim result.paragraphs.size == ranges.size
   claim every i, range in ranges {
-    marked(result.paragraphs[i]) == numbered(body, range.from, range.to)
+    marked(result.paragraphs[i].pieces) == numbered(body, range.from, range.to)
+      and body.get(range.to) == :line_break(result.paragraphs[i].style)
   }
 
   // Every note is there once, in order from 1, in the words that the rules give it.
-  claim result.paragraphs.flat_map(pieces => notes_in(pieces))
+  claim result.paragraphs.flat_map(done => notes_in(done.pieces))
     == notes_by_rule(Printer(paper), 0, markers_before(body, body.size))
 
   claim result.bibliography.size == paper.bibliography().size
@@ -90,11 +94,11 @@ fn Manuscript.new(paper: Essay) -> Manuscript {
   }
 
   printer = Printer(paper)
-  var paragraphs = List<List<Piece>>()
+  var paragraphs = List<Paragraph>()
   for index, paragraph in prose.paragraphs(paper.body) {
     invariant paragraphs.size == index
 
-    invariant paragraphs.flat_map(pieces => notes_in(pieces))
+    invariant paragraphs.flat_map(done => notes_in(done.pieces))
       == notes_by_rule(printer, 0, markers_before(body, prose.end_of(ranges[..index])))
 
     proof spaces_have_no_markers(body, prose.end_of(ranges[..index]), paragraph.from)
@@ -103,15 +107,19 @@ fn Manuscript.new(paper: Essay) -> Manuscript {
       markers_before(body, paragraph.from),
       markers_before(body, paragraph.to),
     )
-    paragraphs.push(pieces_of(paper.body, printer, paragraph))
+    paragraphs.push(Paragraph {
+      style: essay.style_of(paper.body, paragraph),
+      follows_quotation: essay.follows_quotation(paper.body, paragraph),
+      pieces: pieces_of(paper.body, printer, paragraph),
+    })
   }
 
   bibliography = paper.bibliography().map(id => chicago.bibliography_entry(paper.library.get(id)))
   Manuscript { paragraphs, bibliography }
 }
 
-fn plain_paragraph(pieces: [Piece]) -> Text {
-  claim result == marked(pieces) + "\n"
+fn plain_line(pieces: [Piece]) -> Text {
+  claim result == marked(pieces)
 
   var line = ""
   for piece in pieces {
@@ -121,7 +129,23 @@ fn plain_paragraph(pieces: [Piece]) -> Text {
     }
   }
 
-  "{line}\n"
+  line
+}
+
+fn underlined(line: Str, mark: Str) -> Text {
+  "{line}\n{mark.repeat(unicode.grapheme_count(line))}\n"
+}
+
+fn plain_paragraph(paragraph: Paragraph) -> Text {
+  claim gist_of(result) == gist_of(marked(paragraph.pieces))
+
+  line = plain_line(paragraph.pieces)
+  match paragraph.style {
+    :ordinary => "{line}\n"
+    :quotation => "    {line}\n"
+    :heading => underlined(line, "-")
+    :title => underlined(line, "=")
+  }
 }
 
 // Each note comes just after its number.
@@ -169,17 +193,17 @@ pub fn plain_text(paper: Essay) -> Text {
   manuscript = Manuscript(paper)
   spec ranges = prose.paragraphs(body)
   var blocks = List<Text>(), notes = ""
-  for index, pieces in manuscript.paragraphs {
+  for index, paragraph in manuscript.paragraphs {
     invariant gist_of_all(blocks) == gist_of(numbered(body, 0, prose.end_of(ranges[..index])))
     invariant gist_of(notes)
-      == listed(manuscript.paragraphs[..index].flat_map(done => notes_in(done)))
+      == listed(manuscript.paragraphs[..index].flat_map(done => notes_in(done.pieces)))
     invariant notes.is_empty()
-      == manuscript.paragraphs[..index].flat_map(done => notes_in(done)).is_empty()
+      == manuscript.paragraphs[..index].flat_map(done => notes_in(done.pieces)).is_empty()
 
     proof spaces_add_no_gist(body, prose.end_of(ranges[..index]), ranges[index].from)
     proof numbered_joins(body, ranges[index].from, ranges[index].to)
-    blocks.push(plain_paragraph(pieces))
-    notes.add(plain_notes(pieces))
+    blocks.push(plain_paragraph(paragraph))
+    notes.add(plain_notes(paragraph.pieces))
   }
 
   proof spaces_add_no_gist(body, prose.end_of(ranges), body.size)
@@ -234,13 +258,29 @@ fn rtf_phrase(phrase: Phrase) -> Text {
   text
 }
 
+// Lengths are in twentieths of a point, so 720 is half an inch. \sl480 is double spacing, and
+// \keepn keeps a paragraph on the page of the next.
+fn rtf_format(paragraph: Paragraph) -> Str {
+  match paragraph.style {
+    :ordinary if paragraph.follows_quotation => `\sl480\slmult1`
+    :ordinary => `\fi720\sl480\slmult1`
+    :quotation => `\li720\sl240\slmult1\sa240`
+    :heading => `\ql\keepn\outlinelevel0\sl480\slmult1\b`
+    :title => `\qc\keepn\sl480\slmult1\b`
+  }
+}
+
+const rtf_opening = `{\rtf1\ansi\deff0\uc1{\fonttbl{\f0\froman Times New Roman;}}\ftnbj`
+const rtf_page_numbers = `{\header\pard\plain\fs24\qr\chpgn\par}`
+
 // Rich Text Format, for a word processor. It's double-spaced, and the notes are real footnotes,
 // which the word processor numbers and sets at the foot of each page.
 pub fn rich_text(paper: Essay) -> Text {
   manuscript = Manuscript(paper)
-  var lines: List<Text> = [`{\rtf1\ansi\deff0\uc1{\fonttbl{\f0\froman Times New Roman;}}\ftnbj`]
-  for pieces in manuscript.paragraphs {
-    var line = `\pard\plain\fs24\fi720\sl480\slmult1 ` + ""
+  var lines: List<Text> = [rtf_opening + rtf_page_numbers]
+  for paragraph in manuscript.paragraphs {
+    pieces = paragraph.pieces
+    var line = `\pard\plain\fs24` + rtf_format(paragraph) + " "
     for index, piece in pieces {
       match piece {
         :words(text) => line.add(rtf_escaped(text))

@@ -1,5 +1,6 @@
+import ./file_format
 import ./rtf_reader { read_rtf }
-import ./samples { sample_essay }
+import ./samples { bread, bread_sources, sample_essay }
 import ./sources { Source }
 
 test "plain text has the essay, its numbered notes and the sources that they cite" {
@@ -241,4 +242,89 @@ test "a quoted question gets no full stop, and apostrophes and books' titles pri
 test "a short title keeps the whole of a quotation that has a colon" {
   document = Source { kind: :document, title: `"Bread: A Right" Revisited: A Reply` }
   expect references("[<a2>][So.][<a3>]", [document])[2] == "3. “‘Bread: A Right’ Revisited,” 3."
+}
+
+test "plain text underlines a title and a heading, and sets in a quotation" {
+  expect plain_text(sample_essay(bread, bread_sources)).cut_text("\n\nBibliography").0 == """
+    Bread
+    =====
+
+    He wrote:
+
+        Riots had rules.[1]
+
+    So they did.
+
+    Crowds[2]
+    ---------
+
+    Rudé agreed.[3]
+
+    Notes
+
+    1. E. P. Thompson, The Making of the English Working Class (London: Gollancz, 1963), 12.
+    2. Ibid., 13.
+    3. George Rudé, The Crowd in History (New York: Wiley, 1964), 5.
+    """
+}
+
+test "an accent doesn't lengthen an underline, however it's typed" {
+  name = each("Rudé", "Rude\u{301}")
+  expect plain_text(sample_essay("# {name}")) == "{name}\n====\n"
+}
+
+test "blank paragraphs of any style are left out" {
+  (padded, bare) = (sample_essay("# \nA\n>  \nB\n> C\n## \n\nD\n> "), sample_essay("A\nB\n> C\nD"))
+  expect plain_text(padded) == plain_text(bare) and rich_text(padded) == rich_text(bare)
+}
+
+test "rich text has page numbers and each style's look, and its footnotes all look the same" {
+  paper =
+    sample_essay("# Bread[t] Riots\nHe wrote:\n> Riots[q] had rules.\nSo.\n## Crowds[h]!\nYes.[o]")
+  (title, heading) =
+    ("b fs24 keepn qc sl480 slmult1", "b fs24 keepn outlinelevel0 ql sl480 slmult1")
+  (ordinary, quotation) = ("fi720 fs24 sl480 slmult1", "fs24 li720 sa240 sl240 slmult1")
+  expect read_rtf(rich_text(paper)).looks == [
+    ("#", "fs24 qr"),
+    ("Bread1", title),
+    ("1 t", "fs20"),
+    (" Riots", title),
+    ("He wrote:", ordinary),
+    ("Riots2", quotation),
+    ("2 q", "fs20"),
+    (" had rules.", quotation),
+    ("So.", "fs24 sl480 slmult1"),
+    ("Crowds3", heading),
+    ("3 h", "fs20"),
+    ("!", heading),
+    ("Yes.4", ordinary),
+    ("4 o", "fs20"),
+  ]
+}
+
+const example: [u8] = embed "../examples/riots.essay"
+
+test "the example, which was saved before there were styles, has the same plain text as then" {
+  expect plain_text(file_format.decode(example)) == """
+    Food riots in eighteenth-century England were once explained as the simple reflex of hunger. Thompson argued instead that the crowd believed itself to be defending traditional rights.[1] He called that body of belief a moral economy.[2]
+
+    The argument grew out of his earlier history of the working class, which set out to rescue its subjects from the condescension of posterity.[3] Others were then asking who had made up the crowd.[4]
+
+    By the end of the French wars the older view of the market had few defenders left in authority.[5]
+
+    Notes
+
+    1. E. P. Thompson, “The Moral Economy of the English Crowd in the Eighteenth Century,” Past & Present 50 (1971): 78.
+    2. Ibid., 79.
+    3. E. P. Thompson, The Making of the English Working Class (London: Gollancz, 1963), 12.
+    4. See George Rudé, The Crowd in History (New York: Wiley, 1964); and compare Thompson, Making, chap. 3.
+    5. Thompson, “Moral Economy,” 129–31.
+
+    Bibliography
+
+    Rudé, George. The Crowd in History. New York: Wiley, 1964.
+    Thompson, E. P. The Making of the English Working Class. London: Gollancz, 1963.
+    Thompson, E. P. “The Moral Economy of the English Crowd in the Eighteenth Century.” Past & Present 50 (1971): 76–136.
+
+    """
 }

@@ -287,6 +287,20 @@ pub fn Model.printed_paragraphs(self) -> List<Text> {
   @text().lines().filter(line => not line.is_blank()).map(line => copy line)
 }
 
+// Returns the lines of the plain text that have the essay.
+pub fn Model.plain_lines(self) -> List<Text> {
+  var lines = List<Text>()
+  for index, line in @text().lines() {
+    if line.is_blank() { continue }
+    style = @styles[index]
+    lines.push(if style is :quotation { "    {line}" } else { "{line}" })
+    if style is :heading { lines.push("-".repeat(line.char_count())) }
+    if style is :title { lines.push("=".repeat(line.char_count())) }
+  }
+
+  lines
+}
+
 fn Model.cites(self, work: Work) -> Bool {
   @markers().any(at => @note_at(at).any(token => token is :cite(cite) and cite.work == work))
 }

@@ -1,15 +1,26 @@
 // Reads RTF as a word processor would, so that a test can check what the student's reader will see.
 // It knows just the commands that an essay needs, and panics at any other, or at a stray brace.
 
-type Target = essay | footnote | nowhere
+type Target = essay | footnote | header | nowhere
 
 // What a pair of braces puts back when it closes.
-type Group { target: Target = :essay, is_italic: Bool = false, is_raised: Bool = false }
+type Group {
+  target: Target = :essay,
+  is_italic: Bool = false,
+  is_raised: Bool = false,
+  // The other commands that are in force, with their numbers.
+  layout: List<Text> = [],
+  font: List<Text> = [],
+}
 
 pub type Document {
   // Italics are between underscores, and whatever is raised is in brackets.
   pub readonly paragraphs: List<Text> = [],
   pub readonly footnotes: List<Text> = [],
+  // The page's number is a #.
+  pub readonly header: Text = "",
+  // All the text in the order that it's read, with the layout and font of each stretch.
+  pub readonly looks: List<(Text, Text)> = [],
 }
 
 type Reader {
@@ -20,7 +31,8 @@ type Reader {
   high_unit: Int? = none,
 }
 
-const layout_commands = "rtf ansi deff uc f froman ftnbj pard fs fi li sl slmult sa qc pagebb b"
+const opening_commands = "rtf ansi deff uc f froman ftnbj"
+const layout_commands = "fi li sl slmult sa ql qc qr pagebb keepn outlinelevel"
 
 fn Reader.group(self) -> edit Group { @groups[@groups.size - 1] }
 
@@ -30,8 +42,13 @@ fn Reader.show(edit self, text: Str) {
   match group.target {
     :essay => @paragraph.add(shown)
     :footnote => @document.footnotes[@document.footnotes.size - 1].add(shown)
-    :nowhere => {}
+    :header => @document.header.add(shown)
+    :nowhere => return
   }
+
+  look = (group.layout + group.font).sorted().join(" ")
+  if @document.looks.last()?.1 != look { @document.looks.push(("", look)) }
+  @document.looks[@document.looks.size - 1].0.add(text)
 }
 
 fn Reader.show_unit(edit self, signed: Int) {
@@ -47,6 +64,7 @@ fn Reader.show_unit(edit self, signed: Int) {
 }
 
 fn Reader.obey(edit self, command: Str, number: Int?) {
+  whole = command + (number.map(given => "{given}") else "")
   match command {
     "fonttbl" => @group().target = :nowhere
     "footnote" => {
@@ -57,10 +75,16 @@ fn Reader.obey(edit self, command: Str, number: Int?) {
     "chftn" => @show("{@document.footnotes.size + if @group().target is :essay { 1 } else { 0 }}")
     "i" => @group().is_italic = true
     "super" => @group().is_raised = true
-    "plain" => @group() = Group { target: @group().target }
+    "plain" => @group() = Group { target: @group().target, layout: @group().layout }
+    "header" => @group().target = :header
+    "chpgn" => @show("#")
+    "b" | "fs" => @group().font.push(whole)
+    "pard" => @group().layout.clear()
+    _ if layout_commands.words().has(command) => @group().layout.push(whole)
+    "par" if @group().target is :header => {}
     "par" => @document.paragraphs.push(replace(edit @paragraph, ""))
     "u" => @show_unit(number else panic("a character has a number"))
-    else => if not layout_commands.words().has(command) { panic("{command} isn't a command") }
+    else => if not opening_commands.words().has(command) { panic("{command} isn't a command") }
   }
 }
 
@@ -97,6 +121,7 @@ pub fn read_rtf(rtf: Str) -> Document {
 
   if not rest.is_blank() or reader.paragraph != "" { panic("something follows the last paragraph") }
   Document {
+    ..reader.document,
     paragraphs: reader.document.paragraphs.map(text => text.replace("__", "")),
     footnotes: reader.document.footnotes.map(text => text.replace("__", "")),
   }
