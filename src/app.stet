@@ -34,6 +34,7 @@ fn App.run(edit self, shortcut: Shortcut) -> Request? {
     :paragraph_up => writing.move_paragraph(is_up: true)
     :paragraph_down => writing.move_paragraph(is_up: false)
     :change_style => @message = "Style: {writing.change_style().name}."
+    :switch_italics => writing.switch_italics()
     :select_all => writing.select_all()
     :erase_word => writing.erase(:word_left)
     :undo => writing.undo()

@@ -3,6 +3,7 @@ part formatting, rearranging, proofs/rearranging
 
 import ./essay { BodyCell, Citation, Essay, Note, NoteCell }
 import ./history { History, Place, Selection, Splice, Step }
+import ./phrase { Phrase }
 import ./prose { Cell, Motion, ParagraphStyle, Range, has_only_spaces, is_paragraph }
 import ./sources { Source, SourceId }
 
@@ -159,28 +160,48 @@ fn Editor.replace_in_essay(
   }
 }
 
+// The cursor goes after the cells, unless something is to be `selected`.
 fn Editor.replace_in_note(
   edit self,
   marker: Size,
   range: Range,
   cells: [NoteCell],
   extends_last: Bool = false,
+  selected: Selection? = none,
 ) {
   before = @note_at(marker)
   note = Note { cells: before[..range.from] + cells + before[range.to..] }
-  after: Place = :in_note(marker, Selection.at(range.from + cells.size))
+  after: Place = :in_note(marker, selected else Selection.at(range.from + cells.size))
   @splice(Range { from: marker, to: marker + 1 }, [:embedded(Frozen.of(note))], after, extends_last)
 }
 
-fn Editor.replace_with_text(edit self, range: Range, text: Str, extends_last: Bool = false) {
-  cleaned = if @place is :in_note(_, _) { prose.clean_line(text) } else { prose.clean(text) }
-  if cleaned.is_empty() and range.is_empty() { return }
+fn Editor.cleaned(self, text: Str) -> Text {
+  if @place is :in_note(_, _) { prose.clean_line(text) } else { prose.clean(text) }
+}
+
+fn Editor.as_typed(self, text: Str) -> Phrase {
+  var typed = Phrase {}
+  typed.add(@cleaned(text))
+  typed
+}
+
+fn cells_of<T: Owned>(text: Phrase, style: ParagraphStyle = :ordinary) -> List<Cell<T>> {
+  var cells = List<Cell<T>>()
+  for span in text.spans {
+    cells.append(prose.from_text(span.text, style, span.is_italic))
+  }
+
+  cells
+}
+
+fn Editor.replace_with_text(edit self, range: Range, text: Phrase, extends_last: Bool = false) {
+  if text.spans.is_empty() and range.is_empty() { return }
   match @place {
     :in_essay(_) => {
       style = style_after_erasing(@paper.body, range)
-      @replace_in_essay(range, prose.from_text(cleaned, style), style, extends_last)
+      @replace_in_essay(range, cells_of(text, style), style, extends_last)
     }
-    :in_note(marker, _) => @replace_in_note(marker, range, prose.from_text(cleaned), extends_last)
+    :in_note(marker, _) => @replace_in_note(marker, range, cells_of(text), extends_last)
   }
 }
 
@@ -194,19 +215,25 @@ pub fn Editor.type_char(edit self, c: Char) {
   if c == '\n' and @place is :in_essay(selection) {
     @split_paragraph(selection.range())
   } else {
-    @replace_with_text(@selection().range(), "{c}", extends_last: @was_typing and not c.is_space())
+    @replace_with_text(
+      @selection().range(),
+      @as_typed("{c}"),
+      extends_last: @was_typing and not c.is_space(),
+    )
   }
 
   @was_typing = true
 }
 
-pub fn Editor.insert_text(edit self, text: Str) { @replace_with_text(@selection().range(), text) }
+pub fn Editor.insert_text(edit self, text: Str) {
+  @replace_with_text(@selection().range(), @as_typed(text))
+}
 
 // Erases the selection, or if there's none, as far as the motion goes.
 pub fn Editor.erase(edit self, motion: Motion) {
   var selection = @selection()
   if selection.range().is_empty() { selection.head = @target(motion) }
-  @replace_with_text(selection.range(), "")
+  @replace_with_text(selection.range(), Phrase {})
 }
 
 // Adds a marker at the cursor, or after the selection, and opens its note.

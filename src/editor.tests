@@ -219,3 +219,26 @@ test "any selection that's pasted over itself changes nothing" {
   editor.paste()
   expect editor.notation() == notation
 }
+
+test "italics go with text from the essay to a note, and back" {
+  var editor = editor_selecting("A_B_\n> _C_[x]", 0, 4)
+  editor.cut()
+  editor.open_note()
+  editor.paste()
+  expect editor.notation() == "> [xA_B_ _C_]"
+  editor.select_all()
+  editor.cut()
+  editor.close_note()
+  editor.paste()
+  expect editor.notation() == "> []xA_B_ _C_"
+}
+
+test "markers and line breaks don't stop a selection from being all italic" {
+  var editor = editor_selecting("_A_[x]\n_B_", 0, 4)
+  editor.switch_italics()
+  expect editor.notation() == "A[x]\nB" and editor.notes_removed == 0
+
+  editor = editor_selecting("A[x]\nB", 1, 3)
+  expect editor.switch_italics() fails :no_text_selected
+  expect editor.undo() fails :nothing_to_undo
+}

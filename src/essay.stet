@@ -60,7 +60,7 @@ pub spec fn markers_before(body: [BodyCell], at: Int) -> Int {
 pub spec fn numbered(body: [BodyCell], from: Int, to: Int) -> [u8] {
   if not 0 <= from < to <= body.size { return [] }
   numbered(body, from, to - 1) + match body[to - 1] {
-    :letter(c) => "{c}"
+    :letter(c, _) => "{c}"
     :line_break(_) => "\n"
     :embedded(_) => "[" + signed_decimal(markers_before(body, to)) + "]"
   }

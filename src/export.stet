@@ -8,7 +8,7 @@ import ./phrase { Phrase, gist_of }
 import ./printer { Printer }
 import ./prose { ParagraphStyle, Range }
 
-type Piece = words(Text) | note(number: Int, Phrase)
+type Piece = words(Text, is_italic: Bool) | note(number: Int, Phrase)
 
 type Paragraph { style: ParagraphStyle, follows_quotation: Bool, pieces: List<Piece> }
 
@@ -18,7 +18,7 @@ type Manuscript { paragraphs: List<Paragraph>, bibliography: List<Phrase> }
 // How these pieces read, with each note as its number in brackets.
 spec fn marked(pieces: [Piece]) -> [u8] {
   pieces.flat_map(piece => match piece {
-    :words(text) => text.bytes
+    :words(text, _) => text.bytes
     :note(number, _) => "[" + signed_decimal(number) + "]"
   })
 }
@@ -50,7 +50,7 @@ fn pieces_of(body: [BodyCell], printer: Printer, paragraph: Range) -> List<Piece
       == notes_by_rule(printer, markers_before(body, paragraph.from), markers_before(body, at))
 
     match body[at] {
-      :letter(c) => add_letter(edit pieces, c)
+      :letter(c, is_italic) => add_letter(edit pieces, c, is_italic)
       :line_break(_) => panic("a paragraph stops at its line break")
       :embedded(_) => {
         proof essay.index_counts_markers(body, printer.footnotes(), at)
@@ -63,13 +63,13 @@ fn pieces_of(body: [BodyCell], printer: Printer, paragraph: Range) -> List<Piece
   pieces
 }
 
-fn add_letter(edit pieces: List<Piece>, c: Char) {
+fn add_letter(edit pieces: List<Piece>, c: Char, is_italic: Bool) {
   claim marked(pieces) == marked(old pieces) + "{c}" and notes_in(pieces) == notes_in(old pieces)
 
-  if edit pieces.last() is some(:words(text)) {
+  if edit pieces.last() is some(:words(text, was_italic)) and was_italic == is_italic {
     text.push_char(c)
   } else {
-    pieces.push(:words("{c}"))
+    pieces.push(:words("{c}", is_italic))
   }
 }
 
@@ -124,7 +124,7 @@ fn plain_line(pieces: [Piece]) -> Text {
   var line = ""
   for piece in pieces {
     match piece {
-      :words(text) => line.add(text)
+      :words(text, _) => line.add(text)
       :note(number, _) => line.add("[{number}]")
     }
   }
@@ -248,14 +248,14 @@ fn rtf_escaped(text: Str) -> Text {
   escaped
 }
 
-fn rtf_phrase(phrase: Phrase) -> Text {
-  var text = ""
-  for span in phrase.spans {
-    escaped = rtf_escaped(span.text)
-    text.add(if span.is_italic { `{\i ` + escaped + `}` } else { escaped })
-  }
+fn rtf_words(text: Str, is_italic: Bool) -> Text {
+  if is_italic { `{\i ` + rtf_escaped(text) + `}` } else { rtf_escaped(text) }
+}
 
-  text
+// Each letter that's typed in a note is a span of its own, so spans are put together first.
+fn rtf_phrase(phrase: Phrase) -> Text {
+  runs = phrase.spans.chunks_by(span => span.is_italic)
+  runs.map(spans => rtf_words(Phrase { spans }.text(), spans[0].is_italic)).join("")
 }
 
 // Lengths are in twentieths of a point, so 720 is half an inch. \sl480 is double spacing, and
@@ -283,7 +283,7 @@ pub fn rich_text(paper: Essay) -> Text {
     var line = `\pard\plain\fs24` + rtf_format(paragraph) + " "
     for index, piece in pieces {
       match piece {
-        :words(text) => line.add(rtf_escaped(text))
+        :words(text, is_italic) => line.add(rtf_words(text, is_italic))
         :note(_, note) => {
           // Without a comma, notes 1 and 2 side by side would read as 12.
           if index > 0 and pieces[index - 1] is :note(_, _) { line.add(`{\super ,}`) }

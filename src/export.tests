@@ -40,7 +40,7 @@ test "rich text has real footnotes and italic titles" {
       + `E. H. Carr, {\i What Is History?} (1961), 3.}{\super ,}`
       + `{\super\chftn}{\footnote\pard\plain\fs20{\super\chftn} Ibid.}\par`,
     `\pard\plain\fs24\pagebb\qc\sa240{\b Bibliography}\par`,
-    `\pard\plain\fs24\li720\fi-720\sa240 Carr, E. H. {\i What Is History}{\i ?} 1961.\par}`,
+    `\pard\plain\fs24\li720\fi-720\sa240 Carr, E. H. {\i What Is History?} 1961.\par}`,
   ]
 }
 
@@ -327,4 +327,16 @@ test "the example, which was saved before there were styles, has the same plain 
     Thompson, E. P. “The Moral Economy of the English Crowd in the Eighteenth Century.” Past & Present 50 (1971): 76–136.
 
     """
+}
+
+test "italics are in the rich text and not the plain text, and never reach into a citation" {
+  notation = "The _mob_[<a>_, cf._ <b>_._][<b>][_Cf. _<b>_. So._ <b>]"
+  list = [Source { kind: :document, title: `On "Rye"` }, Source { title: "Bread" }]
+  paper = sample_essay(notation, list)
+  expect plain_text(paper) == plain_text(sample_essay(notation.replace("_", ""), list))
+
+  document = read_rtf(rich_text(paper))
+  expect document.paragraphs[0] == "The _mob_[1][,][2][,][3]"
+  expect document.footnotes[0] == "[1] “On ‘Rye_,_’”_ cf._ _Bread._"
+  expect document.footnotes[2] == "[3] _Cf. _ibid._ So._ Ibid."
 }

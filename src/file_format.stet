@@ -7,8 +7,8 @@ import ./sources { Library, Source, SourceId }
 data SavedEssay { paragraphs: List<List<SavedPiece>>, sources: List<Source> }
 
 // A paragraph begins with its style, unless it's ordinary.
-type SavedPiece = text(Text) | note(List<SavedNotePiece>) | style(ParagraphStyle)
-type SavedNotePiece = text(Text) | cite(SavedCitation)
+type SavedPiece = text(Text) | italic(Text) | note(List<SavedNotePiece>) | style(ParagraphStyle)
+type SavedNotePiece = text(Text) | italic(Text) | cite(SavedCitation)
 
 // `source` is a position in the file's list of sources, from 0.
 data SavedCitation { source: Int, pages: Text = "" }
@@ -21,21 +21,24 @@ UnknownSource is Shown {
   fn text(self) -> LogLine { "a note cites source {@position}, which isn't in its list" }
 }
 
-// Turns each run of letters into one piece, and each embedded cell into another.
+// Turns each run of upright or italic letters into one piece, and each embedded cell into another.
 fn pieces<T, P: Owned>(
   cells: [Cell<T>],
-  of_text: fn(Text) -> P,
+  of_text: fn(Text, Bool) -> P,
   of_embedded: fn(T) -> P,
 ) -> List<P> {
-  var found = List<P>(), at = 0
-  while at < cells.size {
-    if cells[at] is :embedded(inside) {
-      found.push(of_embedded(inside))
-      at += 1
-    } else {
-      text = prose.leading_text(cells[at..])
-      at += text.char_count()
-      found.push(of_text(text))
+  var found = List<P>()
+  for run in cells.chunks_by(cell => prose.is_italic_letter(cell)) {
+    var at = 0
+    while at < run.size {
+      if run[at] is :embedded(inside) {
+        found.push(of_embedded(inside))
+        at += 1
+      } else {
+        text = prose.leading_text(run[at..])
+        at += text.char_count()
+        found.push(of_text(text, prose.is_italic_letter(run[0])))
+      }
     }
   }
 
@@ -45,7 +48,7 @@ fn pieces<T, P: Owned>(
 fn saved_note(note: Note, positions: Map<SourceId, Int>) -> List<SavedNotePiece> {
   pieces(
     note.cells,
-    text => SavedNotePiece.text(text),
+    (text, is_italic) => if is_italic { SavedNotePiece.italic(text) } else { :text(text) },
     citation => {
       source = positions.get(citation.source) else panic("a cited source is always listed")
       SavedNotePiece.cite(SavedCitation { source, pages: citation.pages })
@@ -63,7 +66,7 @@ pub fn encode(paper: Essay) -> Text {
     paragraph = prose.paragraph_at(paper.body, at)
     var saved_pieces = pieces(
       paper.body[paragraph.from..paragraph.to],
-      text => SavedPiece.text(text),
+      (text, is_italic) => if is_italic { SavedPiece.italic(text) } else { :text(text) },
       note => SavedPiece.note(saved_note(note, positions)),
     )
 
@@ -82,6 +85,7 @@ fn read_note(saved: [SavedNotePiece], ids: [SourceId]) -> Note {
   for piece in saved {
     match piece {
       :text(text) => cells.append(prose.from_text(text))
+      :italic(text) => cells.append(prose.from_text(text, is_italic: true))
       :cite(citation) => {
         source = ids.get(citation.source) else fail UnknownSource { position: citation.source }
         cells.push(:embedded(Citation { source, pages: citation.pages }))
@@ -103,6 +107,7 @@ pub fn decode(contents: [u8]) -> Essay {
     for piece in paragraph {
       match piece {
         :text(text) => body.append(prose.from_text(text))
+        :italic(text) => body.append(prose.from_text(text, is_italic: true))
         :note(note) => body.push(:embedded(Frozen.of(read_note(note, ids))))
         :style(given) => style = given
       }

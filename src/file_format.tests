@@ -6,7 +6,10 @@ test "an essay reads back as it was written" {
   expect decode(encode(paper)) == paper
 }
 
-type Part = words(Text) | line_break(ParagraphStyle) | note(Text, cited: List<(Bool, Text)>)
+type Part =
+  | words(Text, is_italic: Bool)
+  | line_break(ParagraphStyle)
+  | note(Text, italic: Text, cited: List<(Bool, Text)>)
 
 test "any essay reads back" (
   parts: List<Part>,
@@ -18,10 +21,11 @@ test "any essay reads back" (
   ids = [library.add(first), library.add(second)]
   for part in parts {
     match part {
-      :words(text) => body.append(prose.from_text(text))
+      :words(text, is_italic) => body.append(prose.from_text(text, is_italic: is_italic))
       :line_break(style) => body.push(:line_break(style))
-      :note(text, cited) => {
+      :note(text, italic, cited) => {
         var cells: List<NoteCell> = prose.from_text(text)
+        cells.append(prose.from_text(italic, is_italic: true))
         for (is_first, pages) in cited {
           cells.push(:embedded(Citation { source: if is_first { ids[0] } else { ids[1] }, pages }))
         }

@@ -8,6 +8,16 @@ spec fn differs_only_in_styles(before: [BodyCell], after: [BodyCell]) -> Bool {
   }
 }
 
+spec fn differs_only_in_italics<T: Equal>(before: [Cell<T>], after: [Cell<T>]) -> Bool {
+  after.size == before.size and every at, cell in before {
+    if cell is :letter(c, _) {
+      after[at] is :letter(same, _) and same == c
+    } else {
+      after[at] == cell
+    }
+  }
+}
+
 // Returns the paragraphs that have selected text or markers, or with no selection, the cursor's.
 fn chosen_paragraphs(body: [BodyCell], selected: Range) -> List<Range> {
   if selected.is_empty() { return [prose.paragraph_at(body, selected.from)] }
@@ -55,4 +65,35 @@ fn Editor.split_paragraph(edit self, selected: Range) {
   }
 
   @replace_in_essay(selected, [:line_break(upper)], lower)
+}
+
+// Makes the letters italic, or upright if they're all italic already.
+fn with_italics_switched<T: Copy + Owned>(cells: [Cell<T>]) -> List<Cell<T>> {
+  if not cells.any(cell => cell is :letter(_, _)) { fail Refusal.no_text_selected }
+  is_italic = cells.any(cell => cell is :letter(_, false))
+  cells.map(cell => if cell is :letter(c, _) { Cell<T>.letter(c, is_italic) } else { cell })
+}
+
+// What's selected stays so.
+pub fn Editor.switch_italics(edit self) {
+  // The harm: no word, marker, citation or style changes. The type's claims say that in a note,
+  // nothing outside it does.
+  claim @place == old @place
+  claim if @place is :in_note(marker, _) {
+    if (old @paper.body).get(marker) is some(:embedded(before)) {
+      @paper.body.get(marker) is some(:embedded(after))
+        and differs_only_in_italics(before.cells, after.cells)
+    }
+  } else {
+    differs_only_in_italics(old @paper.body, @paper.body)
+  }
+
+  range = @selection().range()
+  match @place {
+    :in_essay(_) => @splice(range, with_italics_switched(@paper.body[range.from..range.to]), @place)
+    :in_note(marker, selection) => {
+      switched = with_italics_switched(@note_at(marker)[range.from..range.to])
+      @replace_in_note(marker, range, switched, selected: selection)
+    }
+  }
 }

@@ -5,7 +5,8 @@ import ./essay
 import ./layout
 import ./panes { Geometry }
 
-// Each of these is Ctrl and a letter, since every terminal can send those.
+// Each of these is Ctrl and a letter, since every terminal can send those. Neighbors with the same
+// help share a row of it.
 pub table Shortcut | letter: Char | help: Str {
   add_note         | 'n'          | "Add a note at the cursor"
   cite             | 'r'          | "Cite a source, or add to and edit the list of them"
@@ -14,13 +15,14 @@ pub table Shortcut | letter: Char | help: Str {
   copy_selection   | 'c'          | "Copy the selection, or the marker by the cursor"
   cut_paragraph    | 'k'          | "Cut this whole paragraph"
   paste            | 'v'          | "Paste"
-  paragraph_up     | 'u'          | "Move this paragraph up (or Alt-Up)"
-  paragraph_down   | 'd'          | "Move this paragraph down (or Alt-Down)"
+  paragraph_up     | 'u'          | "Move this paragraph up or down (or Alt-Up, Alt-Down)"
+  paragraph_down   | 'd'          | "Move this paragraph up or down (or Alt-Up, Alt-Down)"
   change_style     | 'l'          | "Change style: ordinary, quotation, heading, title"
+  switch_italics   | 't'          | "Switch italics, for the selection or for typing"
   select_all       | 'a'          | "Select everything"
   erase_word       | 'w'          | "Erase the word before the cursor"
-  undo             | 'z'          | "Undo"
-  redo             | 'y'          | "Redo"
+  undo             | 'z'          | "Undo and redo"
+  redo             | 'y'          | "Undo and redo"
   export           | 'e'          | "Export as plain text and as RTF"
   save             | 's'          | "Save now (it's also saved every second)"
   show_keys        | 'g'          | "Show these keys (or F1)"

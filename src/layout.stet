@@ -96,7 +96,7 @@ fn paragraph_phrase(body: [BodyCell], footnotes: [Footnote], paragraph: Range) -
     invariant phrase.bytes() == essay.numbered(body, paragraph.from, at)
 
     match body[at] {
-      :letter(c) => phrase.add("{c}", at: at)
+      :letter(c, is_italic) => phrase.add("{c}", is_italic, at)
       :line_break(_) => panic("a paragraph stops at its line break")
       :embedded(_) => {
         proof essay.index_counts_markers(body, footnotes, at)

@@ -50,10 +50,10 @@ pub fn Phrase.text(self) -> Text {
 // Adds a comma or a full stop as Chicago sets them: inside closing quotation marks, and with no
 // full stop after another one, or after a question or exclamation mark. The mark that's kept moves
 // into the new span, so that a full stop that was typed always shows something.
-pub fn Phrase.punctuate(edit self, mark: Str, at: Size = 0) {
+pub fn Phrase.punctuate(edit self, mark: Str, at: Size = 0, is_italic: Bool = false) {
   claim @gist() == (old self).gist() + gist_of(mark)
 
-  var last = @spans.pop() else return @add(mark, at: at)
+  var last = @spans.pop() else return @add(mark, is_italic, at)
   spec whole = last.text
   prove (old self).gist() == @gist() + gist_of(whole)
   quotes = "’".repeat(last.inner_quotes) + "”"
@@ -68,6 +68,11 @@ pub fn Phrase.punctuate(edit self, mark: Str, at: Size = 0) {
   prove gist_of(kept else "").is_empty()
   prove gist_of(last.text) == gist_of(whole)
   @add(last.text, last.is_italic, last.at)
+  if is_italic and kept is none {
+    @add(mark, is_italic, at)
+    return @add(closing_quote, at: at, inner_quotes: last.inner_quotes)
+  }
+
   @add(
     "{kept else mark}{closing_quote}",
     last.is_italic and kept is not none,

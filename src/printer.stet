@@ -66,7 +66,7 @@ spec fn Printer.cells_gist(self, index: Size, count: Int) -> [u8] {
   }
 
   @cells_gist(index, count - 1) + match @footnotes()[index].note.cells[count - 1] {
-    :letter(c) => gist_of("{c}")
+    :letter(c, _) => gist_of("{c}")
     :line_break(_) => []
     :embedded(citation) => @citation_gist(index, count - 1, citation)
   }
@@ -101,8 +101,9 @@ fn Printer.cells(self, index: Size, count: Size) -> Phrase {
   var phrase = Phrase {}
   for at, cell in cells {
     match cell {
-      :letter(c) if c is '.' | ',' and follows_citation(cells, at) => phrase.punctuate("{c}", at)
-      :letter(c) => phrase.add("{c}", at: at)
+      :letter(c, is_italic) if c is '.' | ',' and follows_citation(cells, at) =>
+        phrase.punctuate("{c}", at, is_italic)
+      :letter(c, is_italic) => phrase.add("{c}", is_italic, at)
       :line_break(_) => phrase.add("\n", at: at)
       :embedded(citation) => {
         // Two citations with nothing between them would run together.

@@ -14,7 +14,7 @@ pub fn ParagraphStyle.next(self) -> ParagraphStyle {
 }
 
 // A line break holds the style of the paragraph that it ends.
-pub type Cell<T> = letter(Char) | embedded(T) | line_break(ParagraphStyle)
+pub type Cell<T> = letter(Char, is_italic: Bool) | embedded(T) | line_break(ParagraphStyle)
 
 // The cells from `from` up to, but not including, `to`.
 pub data Range { from: Size, to: Size } where from <= to
@@ -28,12 +28,14 @@ pub fn starts_paragraph<T>(cells: [Cell<T>], at: Size) -> Bool {
 }
 
 pub fn is_space<T>(cell: Cell<T>) -> Bool {
-  cell is :line_break(_) or (cell is :letter(c) and c.is_space())
+  cell is :line_break(_) or (cell is :letter(c, _) and c.is_space())
 }
+
+pub fn is_italic_letter<T>(cell: Cell<T>) -> Bool { cell is :letter(_, true) }
 
 pub fn char_of<T>(cell: Cell<T>) -> Char? {
   match cell {
-    :letter(c) => c
+    :letter(c, _) => c
     :line_break(_) => '\n'
     :embedded(_) => none
   }
@@ -61,10 +63,14 @@ pub fn clean_line(text: Str) -> Text { clean(text).replace("\n", " ") }
 
 pub fn clean_field(text: Str) -> Text { unicode.trim(clean_line(text)) }
 
-pub fn from_text<T: Owned>(text: Str, style: ParagraphStyle = :ordinary) -> List<Cell<T>> {
+pub fn from_text<T: Owned>(
+  text: Str,
+  style: ParagraphStyle = :ordinary,
+  is_italic: Bool = false,
+) -> List<Cell<T>> {
   var cells = List<Cell<T>>()
   for c in text.chars {
-    cells.push(if c == '\n' { :line_break(style) } else { :letter(c) })
+    cells.push(if c == '\n' { :line_break(style) } else { :letter(c, is_italic) })
   }
 
   cells

@@ -99,7 +99,7 @@ spec fn has_paragraph(body: [BodyCell], cells: [BodyCell]) -> Bool {
 }
 
 // The harm: no paragraph is broken up or run into another, so no marker leaves its words, and
-// none loses its style.
+// none loses its style or italics.
 spec fn keeps_paragraphs(before: [BodyCell], after: [BodyCell]) -> Bool {
   every range: Range {
     if is_whole(before, range) { has_paragraph(after, before[range.from..=range.to]) }
@@ -222,7 +222,12 @@ fn Editor.paste_selection(
 // Only letters can cross between the essay and a note.
 fn Editor.paste_letters<T>(edit self, cells: [Cell<T>], refusal: Refusal) {
   if cells.any(cell => cell is :embedded(_)) { fail refusal }
-  @insert_text(prose.leading_text(cells))
+  var text = Phrase {}
+  for run in cells.chunks_by(cell => prose.is_italic_letter(cell)) {
+    text.add(@cleaned(prose.leading_text(run)), prose.is_italic_letter(run[0]))
+  }
+
+  @replace_with_text(@selection().range(), text)
 }
 
 pub fn Editor.paste(edit self) {

@@ -1,8 +1,8 @@
 // Builds essays for tests from a short notation. In "Text.[See <a12>.] More", the brackets hold a
 // note, and <a12> cites page 12 of the first source below. A paragraph that begins with "# " is a
-// title, with "## " a heading, and with "> " a quotation.
+// title, with "## " a heading, and with "> " a quotation. Italics are between underscores.
 import ./essay { BodyCell, Citation, Essay, Note, NoteCell }
-import ./prose { ParagraphStyle }
+import ./prose { Cell, ParagraphStyle }
 import ./sources { Library, Source, SourceId }
 
 pub const hill = Source {
@@ -32,6 +32,15 @@ table prefix(style: ParagraphStyle) -> Str {
   :title     => "# "
 }
 
+fn sample_text<T: Owned>(notation: Str) -> List<Cell<T>> {
+  var cells = List<Cell<T>>()
+  for index, text in notation.split('_').list() {
+    cells.append(prose.from_text(text, is_italic: index % 2 == 1))
+  }
+
+  cells
+}
+
 pub fn sample_essay(notation: Str, list: [Source] = [hill, thompson, carr]) -> Essay {
   var library = Library.new(), body = List<BodyCell>()
   ids = list.map(source => library.add(source))
@@ -40,7 +49,7 @@ pub fn sample_essay(notation: Str, list: [Source] = [hill, thompson, carr]) -> E
       else panic("an ordinary paragraph needs no prefix")
     for part in line.trim_prefix(prefix(style)).split(']') {
       (text, note) = part.cut('[')
-      body.append(prose.from_text(text))
+      body.append(sample_text(text))
       if note is some(inside) { body.push(:embedded(Frozen.of(sample_note(inside, ids)))) }
     }
 
@@ -54,7 +63,7 @@ fn sample_note(notation: Str, ids: [SourceId]) -> Note {
   var cells = List<NoteCell>()
   for part in notation.split('>') {
     (text, citation) = part.cut('<')
-    cells.append(prose.from_text(text))
+    cells.append(sample_text(text))
     if citation is some(inside) {
       cells.push(:embedded(Citation { source: ids[Int(inside[0] - 'a')], pages: inside[1..] }))
     }
@@ -67,20 +76,20 @@ pub fn notation_of(body: [BodyCell]) -> Text {
   var lines = List<Text>(), text = ""
   for cell in body {
     match cell {
-      :letter(c) => text.push_char(c)
+      :letter(c, is_italic) => text.add(if is_italic { "_{c}_" } else { "{c}" })
       :embedded(note) => text.add("[{note_notation(note)}]")
       :line_break(style) => lines.push(prefix(style) + replace(edit text, ""))
     }
   }
 
-  lines.join("\n")
+  lines.join("\n").replace("__", "")
 }
 
 fn note_notation(note: Note) -> Text {
   var text = ""
   for cell in note.cells {
     match cell {
-      :letter(c) => text.push_char(c)
+      :letter(c, is_italic) => text.add(if is_italic { "_{c}_" } else { "{c}" })
       :line_break(_) => text.push('\n')
       :embedded(cited) => text.add("<{Char('a' + u8(Int(cited.source)))}{cited.pages}>")
     }

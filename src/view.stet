@@ -28,18 +28,20 @@ fn hints(app: App) -> Str {
 
 fn help_line(keys: Str, help: Str) {
   ui.row(() => {
-    ui.label(keys, style: Style { color: :cyan }, width: :fixed(14))
+    ui.label(keys, style: Style { color: :cyan }, width: :fixed(16))
     ui.label(help)
   })
 }
 
+// At 80 by 24, another row would cover the message, which may be a warning about quitting.
 fn show_help(edit app: App) {
-  ui.dialog("help", "Keys (Esc closes this)", width: :fixed(70), () => {
+  ui.dialog("help", "Keys (Esc closes this)", width: :fixed(72), () => {
     help_line("Tab", "Go between the essay and the nearest note")
     help_line("PgUp, PgDn", "In a note, go to the previous or next one")
     help_line("Shift-arrows", "Select")
-    for shortcut in Shortcut.all {
-      help_line("Ctrl-{"{shortcut.letter}".upper_ascii()}", shortcut.help)
+    for alike in Shortcut.all.chunks_by(shortcut => shortcut.help) {
+      names = alike.map(shortcut => "Ctrl-{"{shortcut.letter}".upper_ascii()}")
+      help_line(names.join(", "), alike[0].help)
     }
 
     if ui.is_pressed(:escape) or ui.is_pressed(:enter) { app.shows_help = false }

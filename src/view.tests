@@ -180,6 +180,7 @@ test "the help fits a standard terminal, and typing doesn't get past it" {
   var student = Student("")
   screen = student.press(each(ctrl('g'), "\x1bOP" + "") + "x")
   expect Shortcut.all.all(shortcut => screen.contains(shortcut.help))
+  expect Shortcut.all.all(shortcut => screen.contains("Ctrl-{"{shortcut.letter}".upper_ascii()}"))
   expect not student.press(escape).contains("Keys") and student.notation() == ""
 }
 
@@ -335,4 +336,19 @@ test "a quotation keeps its style as it moves, and what followed it is indented 
   expect indent_of(after, "So they did.") == 4 and after.contains("Crowds[1]")
   expect after.contains("1. E. P. Thompson, The Making")
     and after.contains("3. Thompson, Making, 12.")
+}
+
+test "Ctrl-T leaves selected citations, markers and their notes alone" {
+  var student = just_before("\nRudé")
+  student.press("\t{home}Cf. {ctrl('a')}{ctrl('t')}")
+  expect student.notation() == bread.replace("<a13>", "_Cf. _<a13>")
+  expect student.press("\r{ctrl('a')}{ctrl('t')}").contains("2. Cf. ibid., 13.")
+  expect student.notation() == """
+    # _Bread_
+    _He wrote:_
+    > _Riots had rules._[<a12>]
+    _So they did._
+    ## _Crowds_[_Cf. _<a13>]
+    _Rudé agreed._[<b5>]
+    """
 }
