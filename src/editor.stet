@@ -30,6 +30,8 @@ pub type Editor {
   clipboard: Frozen<Clipboard>,
   // Whether the last edit was a typed character.
   was_typing: Bool = false,
+  // Whether Ctrl-T has made the next typing italic or upright, since the cursor last moved.
+  chosen_italics: Bool? = none,
   // How many notes have been deleted or cut so far. Undo and redo don't change it.
   pub readonly notes_removed: Int = 0,
 }
@@ -94,12 +96,15 @@ pub fn Editor.essay_cursor(self) -> Size {
 // The marker of the note that's open, or of the one that would open.
 pub fn Editor.current_marker(self) -> Size? { prose.embedded_near(@paper.body, @essay_cursor()) }
 
+fn Editor.go_to(edit self, place: Place) {
+  if place != @place { @chosen_italics = none }
+  @place = place
+}
+
 fn Editor.select(edit self, selection: Selection) {
-  @place = if @place is :in_note(marker, _) {
-    :in_note(marker, selection)
-  } else {
-    :in_essay(selection)
-  }
+  @go_to(
+    if @place is :in_note(marker, _) { :in_note(marker, selection) } else { :in_essay(selection) }
+  )
 }
 
 pub fn Editor.move_to(edit self, head: Size, selects: Bool) {
@@ -133,7 +138,7 @@ fn Editor.splice(
 ) {
   step = Step { splice: Splice { range, cells }, before: @place, after }
   @history.apply(step, edit @paper.body, extends_last)
-  @place = after
+  @go_to(after)
   @was_typing = false
 }
 
@@ -179,9 +184,13 @@ fn Editor.cleaned(self, text: Str) -> Text {
   if @place is :in_note(_, _) { prose.clean_line(text) } else { prose.clean(text) }
 }
 
+// What's typed is upright after a line break.
 fn Editor.as_typed(self, text: Str) -> Phrase {
+  cleaned = @cleaned(text)
+  line_end = cleaned.find_or_end('\n')
   var typed = Phrase {}
-  typed.add(@cleaned(text))
+  typed.add(cleaned[..line_end], @types_italics())
+  typed.add(cleaned[line_end..])
   typed
 }
 
@@ -248,7 +257,7 @@ pub fn Editor.add_note(edit self) {
 }
 
 fn Editor.open_note_at(edit self, marker: Size) {
-  @place = :in_note(marker, Selection.at(@note_at(marker).size))
+  @go_to(:in_note(marker, Selection.at(@note_at(marker).size)))
 }
 
 pub fn Editor.open_note(edit self) {
@@ -268,7 +277,7 @@ pub fn Editor.open_neighbor(edit self, is_backward: Bool) {
 }
 
 // Goes back to the essay, with nothing selected.
-pub fn Editor.close_note(edit self) { @place = :in_essay(Selection.at(@essay_cursor())) }
+pub fn Editor.close_note(edit self) { @go_to(:in_essay(Selection.at(@essay_cursor()))) }
 
 // Cites a source in the open note, or else in a new one.
 pub fn Editor.cite(edit self, take citation: Citation) {
@@ -290,7 +299,7 @@ pub fn Editor.select_citation(edit self) -> Citation {
   cursor = if @place is :in_note(_, selection) { selection.head } else { cells.size }
   at = prose.embedded_near(cells, cursor) else fail Refusal.no_citation_here
   :embedded(citation) = copy cells[at] else panic("that position has a citation")
-  @place = :in_note(marker, Selection { anchor: at, head: at + 1 })
+  @go_to(:in_note(marker, Selection { anchor: at, head: at + 1 }))
   citation
 }
 
@@ -303,7 +312,7 @@ pub fn Editor.undo(edit self) {
       and @later() == (old self).later() + [(old @paper.body).value]
   }
 
-  @place = @history.undo(edit @paper.body) else fail Refusal.nothing_to_undo
+  @go_to(@history.undo(edit @paper.body) else fail Refusal.nothing_to_undo)
 }
 
 pub fn Editor.redo(edit self) {
@@ -315,7 +324,7 @@ pub fn Editor.redo(edit self) {
       and @earlier() == (old self).earlier() + [(old @paper.body).value]
   }
 
-  @place = @history.redo(edit @paper.body) else fail Refusal.nothing_to_redo
+  @go_to(@history.redo(edit @paper.body) else fail Refusal.nothing_to_redo)
 }
 
 pub fn Editor.add_source(edit self, take source: Source) -> SourceId { @paper.library.add(source) }

@@ -74,7 +74,16 @@ fn with_italics_switched<T: Copy + Owned>(cells: [Cell<T>]) -> List<Cell<T>> {
   cells.map(cell => if cell is :letter(c, _) { Cell<T>.letter(c, is_italic) } else { cell })
 }
 
-// What's selected stays so.
+// Whether what's typed now would be italic.
+pub fn Editor.types_italics(self) -> Bool {
+  at = @selection().range().from
+  @chosen_italics else match @place {
+    :in_essay(_) => at > 0 and prose.is_italic_letter(@paper.body[at - 1])
+    :in_note(marker, _) => at > 0 and prose.is_italic_letter(@note_at(marker)[at - 1])
+  }
+}
+
+// Switches the selected text, which stays selected, or if there's none, what's typed next.
 pub fn Editor.switch_italics(edit self) {
   // The harm: no word, marker, citation or style changes. The type's claims say that in a note,
   // nothing outside it does.
@@ -90,6 +99,7 @@ pub fn Editor.switch_italics(edit self) {
 
   range = @selection().range()
   match @place {
+    _ if range.is_empty() => @chosen_italics = not @types_italics()
     :in_essay(_) => @splice(range, with_italics_switched(@paper.body[range.from..range.to]), @place)
     :in_note(marker, selection) => {
       switched = with_italics_switched(@note_at(marker)[range.from..range.to])

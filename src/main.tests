@@ -586,3 +586,37 @@ test "a kept essay that's opened and edited is saved in a copy" with scenarios {
     expect saved("my.essay.kept/1-my.essay.copy") == "yz"
   })
 }
+
+test "italics are typed, switched, undone, saved and exported" with scenarios {
+  (italics, select_all, undo) = ("\x14", "\x01", "\x1a")
+  typed = "The _taxation populaire_ spread."
+  scenarios.run(main, autostart: false, () => {
+    window = open_window()
+    for (keys, expected) in [
+      ("The {italics}taxation populaire{italics} spread.", typed),
+      ("{select_all}{italics}", "_The taxation populaire spread._"),
+      (italics, "The taxation populaire spread."),
+      (undo.repeat(2), typed),
+    ] {
+      window.type_text("{keys}{save}")
+      wait(100ms)
+      expect saved() == expected
+    }
+
+    window.type_text(quit)
+    expect window.wait_for_exit(1s) == 0
+    press(open_window(), "\x05", "Exported")
+    expect read_file("my.essay.txt") == "The taxation populaire spread.\n"
+    expect read_file("my.essay.rtf") is some(rtf) and read_rtf(rtf).paragraphs == [typed]
+  })
+}
+
+test "Ctrl-L still redraws the whole screen, even in a dialog" with scenarios {
+  scenarios.run(main, autostart: false, () => {
+    window = open_window()
+    if each(false, true) { press(window, "\x12", "Sources") }
+    times_drawn = window.terminal_output().count("0 words")
+    window.type_text("\x0c")
+    expect becomes_true(1s, () => window.terminal_output().count("0 words") > times_drawn)
+  })
+}

@@ -15,6 +15,7 @@ fn title_bar(app: App, file: FileStatus) {
   notes = app.desk.note_count().with_noun("note", "notes")
   ui.row(gap: 2, padding: (1, 0), style: Style { reverse: true }, () => {
     ui.label(file.name, width: :fill)
+    if app.desk.editor.types_italics() { ui.label("Typing italics") }
     ui.label("{words} · {notes} · {if file.is_saved { " Saved" } else { "Edited" }}")
   })
 }

@@ -352,3 +352,41 @@ test "Ctrl-T leaves selected citations, markers and their notes alone" {
     _Rudé agreed._[<b5>]
     """
 }
+
+test "typing is italic after an italic character, but not a marker, a citation or a line break" {
+  expect Student("_A_").essay_after("x{end}y\rz") == "x_Ay_\nz"
+  expect Student("_A_[_b_<c>]").essay_after("{end}x\ty{home}{right}z") == "_A_[_bz_<c>y]x"
+  expect Student("_A_B").essay_after("{right}{shift_end}x") == "_Ax_"
+  expect Student("A_B_").essay_after("{right}{shift_end}x") == "Ax"
+}
+
+test "Ctrl-T switches what's typed next, unless the cursor moves first" {
+  for still in ["", ctrl('s'), ctrl('l').repeat(4), "\x1b[3~", ctrl('t').repeat(2)] {
+    expect Student("A").essay_after("{end}{ctrl('t')}{still}xy") == "A_xy_"
+  }
+
+  expect Student("A").essay_after("{end}{ctrl('t')}{home}{end}x") == "Ax"
+  expect Student("_A_").essay_after("{end}{ctrl('t')}{home}{end}x") == "_Ax_"
+  expect Student("").essay_after("{ctrl('t')}{ctrl('n')}x{ctrl('t')}y\rz") == "[x_y_]z"
+}
+
+test "the screen says when typing would be italic" {
+  var student = Student("")
+  for (keys, is_italic) in [
+    ("a", false),
+    (ctrl('t'), true),
+    ("b", true),
+    (home, false),
+    (end, true),
+    (ctrl('t'), false),
+  ] {
+    expect student.press(keys).contains("Typing italics") == is_italic
+  }
+}
+
+test "a terminal's paste is italic as typing would be, but copied text stays as it was" {
+  pasted = "\x1b[200~One\rTwo\x1b[201~"
+  expect Student("_A_").essay_after("{end}{pasted}") == "_AOne_\nTwo"
+  expect Student("[]").essay_after("\t{ctrl('t')}{pasted}") == "[_One Two_]"
+  expect Student("A_B_").essay_after("{shift_end}{ctrl('c')}{end}{ctrl('v')}") == "A_B_A_B_"
+}
