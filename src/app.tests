@@ -13,6 +13,10 @@ import ./samples { sample_essay }
 type Step =
   | write(at: u8)
   | space(at: u8)
+  | switch_and_write(at: u8)
+  | switch_italics(from: u8, size: Times)
+  | switch_italics_of_note(note: u8)
+  | write_in_note(note: u8)
   | split(Stretch)
   | annotate(at: u8, cites: List<Cite>)
   | cite(at: u8, Cite)
@@ -70,10 +74,11 @@ fn Trial.open_note(edit self, choice: u8) -> Size? {
   marker
 }
 
-fn Trial.write(edit self, choice: u8, c: Char) {
+fn Trial.write(edit self, choice: u8, c: Char, is_switched: Bool = false) {
   at = @go_to(choice)
+  if is_switched { @press(:char('t'), :ctrl) }
   @press(:char(c))
-  @model.write(at, c)
+  @model.write(at, c, is_switched)
 }
 
 fn Trial.write_in_note(edit self, marker: Size, text: Str) {
@@ -108,6 +113,20 @@ fn Trial.take_step(edit self, step: Step, name: Int) {
   match step {
     :write(at) => @write(at, letters[name % letters.size])
     :space(at) => @write(at, ' ')
+    :switch_and_write(at) => @write(at, letters[name % letters.size], is_switched: true)
+    :switch_italics(at, selected) => {
+      (from, to) = @select(Stretch { at, selected })
+      if from == to { return }
+      @press(:char('t'), :ctrl)
+      @model.switch_italics(from, to)
+    }
+    :switch_italics_of_note(choice) => {
+      marker = @open_note(choice) else return
+      @press(:char('a'), :ctrl)
+      @press(:char('t'), :ctrl)
+      @model.switch_italics_of_note(marker)
+    }
+    :write_in_note(choice) => @write_in_note(@open_note(choice) else return, " w")
     :split(stretch) => {
       (from, to) = @select(stretch)
       @press(:enter)
@@ -162,7 +181,9 @@ fn Trial.take_step(edit self, step: Step, name: Int) {
       (from, to) = @select(stretch)
       text = ["p", "p\nq", "\np\n"][name % 3]
       _ = @app.handle(:paste(text), Geometry(80, 24))
-      @model.replace(from, to, text.char_list().map(c => Token.letter(c)))
+      var tokens = text.char_list().map(c => Token.letter(c))
+      if text.starts_with("p") and @model.follows_italics(from) { tokens[0] = :italic('p') }
+      @model.replace(from, to, tokens)
     }
     :change_style(stretch, times) => {
       (from, to) = @select(stretch)
@@ -205,7 +226,7 @@ const opening: List<Step> = [
   :annotate(0, [Cite { work: :ash, pages: :one }]),
   :change_style(Stretch { at: 0 }, 2),
   :split(Stretch { at: 1 }),
-  :write(2),
+  :switch_and_write(2),
   :annotate(3, [Cite { work: :ash, pages: :one }]),
   :change_style(Stretch { at: 2 }, 1),
   :split(Stretch { at: 4 }),
@@ -241,13 +262,15 @@ fn Trial.check_screen(self) {
 // An export leaves out blank lines, so the essay itself is compared too.
 fn Trial.check(self) {
   expect @app.desk.editor.paper.reachable().map(cell => prose.char_of(cell) else '*')
-    == @model.tokens.map(token => if token is :letter(c) { c } else { '*' })
+    == @model.tokens.map(token => if token is :letter(c) | :italic(c) { c } else { '*' })
   expect @app.desk.editor.paper.body.filter_map(cell => if cell is :line_break(style) {
     style.name
   } else {
     none
   }) == @model.styles.map(style => style.name)
 
+  expect @app.desk.editor.paper.reachable().map(cell => cell is :letter(_, true))
+    == @model.tokens.map(token => token is :italic(_))
   @check_plain_text()
   @check_rich_text()
 }

@@ -24,12 +24,14 @@ pub table Pages | typed: Str {
 
 pub data Cite { work: Work, pages: Pages = :whole }
 
-pub type NoteToken = letter(Char) | cite(Cite)
-pub type Token = letter(Char) | note(List<NoteToken>)
+pub type NoteToken = letter(Char) | italic(Char) | cite(Cite)
+pub type Token = letter(Char) | italic(Char) | note(List<NoteToken>)
 
 fn is_break(token: Token) -> Bool { token is :letter('\n') }
 
-fn is_blank(paragraph: Paragraph) -> Bool { paragraph.tokens.all(token => token is :letter(' ')) }
+fn is_blank(paragraph: Paragraph) -> Bool {
+  paragraph.tokens.all(token => token is :letter(' ') | :italic(' '))
+}
 
 // These are in the order that Ctrl-L goes through them.
 pub type Style = ordinary | quotation | heading | title
@@ -131,6 +133,32 @@ pub fn Model.change_style(edit self, from: Size, to: Size) {
   @set_paragraphs(paragraphs)
 }
 
+pub fn Model.switch_italics(edit self, from: Size, to: Size) {
+  has_upright = @tokens[from..to].any(token => token is :letter(c) and c != '\n')
+  var switched = Model { tokens: @tokens, styles: @styles }
+  for at in from..to {
+    match @tokens[at] {
+      :letter(c) if c != '\n' => switched.tokens[at] = :italic(c)
+      :italic(c) if not has_upright => switched.tokens[at] = :letter(c)
+      else => {}
+    }
+  }
+
+  if switched.tokens != @tokens { @set_paragraphs(switched.paragraphs()) }
+}
+
+pub fn Model.switch_italics_of_note(edit self, marker: Size) {
+  note = @note_at(marker)
+  has_upright = note.any(token => token is :letter(_))
+  switched = note.map(token => match token {
+    :letter(c) => NoteToken.italic(c)
+    :italic(c) if not has_upright => NoteToken.letter(c)
+    else => token
+  })
+
+  if switched != note { @replace(marker, marker + 1, [:note(switched)]) }
+}
+
 pub fn Model.undo(edit self) {
   earlier = @past.pop() else return
   @future.push(@paragraphs())
@@ -148,16 +176,19 @@ fn Model.continues_word(self, cursor: Cursor, c: Char) -> Bool {
   @typed_to == cursor and @future.is_empty() and c != ' '
 }
 
-pub fn Model.write(edit self, at: Size, c: Char) {
+pub fn Model.follows_italics(self, at: Size) -> Bool { @tokens.get(at - 1) is some(:italic(_)) }
+
+pub fn Model.write(edit self, at: Size, c: Char, is_switched: Bool) {
   continues_word = @continues_word(:in_essay(at), c)
-  @replace(at, at, [:letter(c)])
+  @replace(at, at, [if @follows_italics(at) != is_switched { :italic(c) } else { :letter(c) }])
   if continues_word { _ = @past.pop() }
   @typed_to = :in_essay(at + 1)
 }
 
 pub fn Model.write_in_note(edit self, marker: Size, c: Char) {
   continues_word = @continues_word(:end_of_note(marker), c)
-  @add_to_note(marker, :letter(c))
+  is_italic = @note_at(marker).last() is some(:italic(_))
+  @add_to_note(marker, if is_italic { :italic(c) } else { :letter(c) })
   if continues_word { _ = @past.pop() }
   @typed_to = :end_of_note(marker)
 }
@@ -242,25 +273,27 @@ fn wording(cite: Cite, is_first: Bool, recent: [Cite], before: Str) -> Text {
 pub fn Model.notes(self) -> List<Text> {
   var lines = List<Text>(), mentioned = List<Work>(), previous = List<Cite>()
   for marker in @markers() {
-    var line = "", cites = List<Cite>(), follows_cite = false, ends_in_cite = false
-    for token in @note_at(marker) {
+    var line = "", cites = List<Cite>(), follows_cite = false
+    var note = @note_at(marker)
+    while note.last() is some(:letter(' ') | :italic(' ')) { _ = note.pop() }
+    for token in note {
       match token {
+        :italic(c) => line.add("_{c}_")
         :letter(c) => line.push_char(c)
         :cite(cite) => {
           if follows_cite { line.add("; ") }
           recent = if previous.is_empty() { List<Cite>() } else { previous + cites }
-          line.add(wording(cite, not mentioned.has(cite.work), recent, line))
+          line.add(wording(cite, not mentioned.has(cite.work), recent, line.replace("_", "")))
           mentioned.push(cite.work)
           cites.push(cite)
         }
       }
 
       follows_cite = token is :cite(_)
-      if token is not :letter(' ') { ends_in_cite = follows_cite }
     }
 
-    stop = if ends_in_cite and not line.trim_end().ends_with(".") { "." } else { "" }
-    lines.push("{lines.size + 1}. {line}".trim_end() + stop)
+    stop = if follows_cite and not line.trim_end().ends_with(".") { "." } else { "" }
+    lines.push("{lines.size + 1}. {line}".replace("__", "").trim_end() + stop)
     previous = cites
   }
 
@@ -273,6 +306,7 @@ pub fn Model.text(self) -> Text {
   for token in @tokens {
     match token {
       :letter(c) => text.push_char(c)
+      :italic(c) => text.add("_{c}_")
       :note(_) => {
         number += 1
         text.add("[{number}]")
@@ -280,17 +314,17 @@ pub fn Model.text(self) -> Text {
     }
   }
 
-  text
+  text.replace("__", "")
 }
 
 pub fn Model.printed_paragraphs(self) -> List<Text> {
-  @text().lines().filter(line => not line.is_blank()).map(line => copy line)
+  @text().lines().filter(line => not line.replace("_", "").is_blank()).map(line => copy line)
 }
 
 // Returns the lines of the plain text that have the essay.
 pub fn Model.plain_lines(self) -> List<Text> {
   var lines = List<Text>()
-  for index, line in @text().lines() {
+  for index, line in @text().replace("_", "").lines() {
     if line.is_blank() { continue }
     style = @styles[index]
     lines.push(if style is :quotation { "    {line}" } else { "{line}" })

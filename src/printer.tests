@@ -137,3 +137,15 @@ test "if a reader can tell two sources apart in their first notes, they can in l
     }
   }
 }
+
+test "italics never change a note's words, capitals or punctuation" (choices: List<(u8, Bool)>) {
+  parts = ["<a>", "<a1>", "<b>", "<c>", "][", ".", ",", " ", "Cf.", "So?", "“", "”"]
+  cited = [list[0], Source { kind: :document, title: `On "Rye"` }, Source { title: "“Why?”" }]
+  var notation = ""
+  for (choice, is_italic) in choices {
+    part = parts[Int(choice) % parts.size]
+    notation.add(if is_italic and part[0] is not '<' | ']' { "_{part}_" } else { "{part}" })
+  }
+
+  expect notes("[<a>][{notation}]", cited) == notes("[<a>][{notation.replace("_", "")}]", cited)
+}
