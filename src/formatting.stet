@@ -20,6 +20,8 @@ spec fn differs_only_in_italics<T: Equal>(before: [Cell<T>], after: [Cell<T>]) -
 
 // Returns the paragraphs that have selected text or markers, or with no selection, the cursor's.
 fn chosen_paragraphs(body: [BodyCell], selected: Range) -> List<Range> {
+  claim every paragraph in result { is_paragraph(body, paragraph) }
+
   if selected.is_empty() { return [prose.paragraph_at(body, selected.from)] }
   var chosen = List<Range>(), at = selected.from
   while at < selected.to {
@@ -42,7 +44,12 @@ pub fn Editor.change_style(edit self) -> ParagraphStyle {
   style = essay.style_of(@paper.body, first).next()
   range = Range { from: first.to, to: chosen[chosen.size - 1].to + 1 }
   var cells = copy @paper.body[range.from..range.to]
-  for paragraph in chosen { cells[paragraph.to - range.from] = :line_break(style) }
+  for paragraph in chosen {
+    invariant differs_only_in_styles(@paper.body[range.from..range.to], cells)
+
+    cells[paragraph.to - range.from] = :line_break(style)
+  }
+
   @splice(range, cells, @place)
   style
 }

@@ -174,6 +174,7 @@ spec fn is_pasted_paragraph(
 ) -> Bool {
   is_paragraph(before, around)
     and (is_above or around.to < before.size)
+    and cells.last() is some(:line_break(_))
     and after
       == if is_above {
         before[..around.from] + cells + before[around.from..]
@@ -183,7 +184,10 @@ spec fn is_pasted_paragraph(
 }
 
 // It goes above the cursor's paragraph if the cursor is at the start of that, and otherwise below.
+// The cells include its line break.
 fn Editor.paste_paragraph(edit self, cells: [BodyCell]) {
+  proved require cells.last() is some(:line_break(_))
+
   cursor = @essay_cursor()
   around = prose.paragraph_at(@paper.body, cursor)
   if cursor == around.from {

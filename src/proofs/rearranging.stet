@@ -56,7 +56,7 @@ proof fn paste_keeps_paragraphs(
   } by {
     // Only the later paragraphs move.
     is_later = range.from > around.to or (is_above and range == around)
-    shift = if is_later { cells.size + 1 } else { 0 }
+    shift = if is_later { cells.size } else { 0 }
     moved = Range { from: range.from + shift, to: range.to + shift }
     prove after[moved.from..=moved.to] == before[range.from..=range.to]
     prove is_whole(after, moved)
