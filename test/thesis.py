@@ -36,6 +36,9 @@ try:
     press("open", "", "3,000 notes")
     press("move the first paragraph to the end", "\x0b\x1b[1;5F\x16", "2998.")
     press("type 100 keys and add a note", " abcd" * 20 + "\x0e", "Note 3001 of 3001")
+    press("make it all quotations", "\r\x01\x0c", "quotation")
+    press("make it all italic", "\x14\x1b[1;5H\x1b[C", "italics")
+    press("go back to the last note", "\x1b[1;5F\t", "of 3001")
     press("list the sources", "\x12", "Sources")
     press("cite one", "author499\r7\r", "Author499")
     press("export", "\x05", "Exported")
@@ -58,11 +61,15 @@ assert notes[0] == "1. Note-3 Ann Author1, Work 1: A Study, 3."
 assert notes[-4:] == ["2998. Note-0 Author0, Work 0, 0.", "2999. Note-1 ibid., 1.",
                       "3000. Note-2 Author1, Work 1, 2.", "3001. Author499, Work 499, 7."]
 assert len(bibliography.splitlines()) == 500
+assert body.count("    The crowd") == 1000
+rich = open("thesis.essay.rtf").read()
+assert rich.count(r"{\i The crowd") == 3000
 
 # What was saved exports the same.
 os.remove("thesis.essay.txt")
 subprocess.run([program, "thesis.essay", "--export"], check=True)
 assert open("thesis.essay.txt", encoding="utf-8").read() == exported
+assert open("thesis.essay.rtf").read() == rich
 
 # The thesis was kept as it was opened, and a corrected export is kept too. All of it is private.
 with open("thesis.essay.txt", "a") as file:
