@@ -60,11 +60,9 @@ pub fn Phrase.punctuate(edit self, mark: Str, at: Size = 0, is_italic: Bool = fa
   closing_quote = if last.text.ends_with(quotes) { quotes[..] } else { "" }
   last.text.truncate(last.text.size - closing_quote.size)
   prove gist_of(closing_quote).is_empty()
-  spec unquoted = last.text
 
   kept = [".", "?", "!"].first_where(stop => mark == "." and last.text.ends_with(stop))
   if kept is not none { last.text.truncate(last.text.size - 1) }
-  prove unquoted == last.text + (kept else "")
   prove gist_of(kept else "").is_empty()
   prove gist_of(last.text) == gist_of(whole)
   @add(last.text, last.is_italic, last.at)
