@@ -138,6 +138,7 @@ fn underlined(line: Str, mark: Str) -> Text {
 
 fn plain_paragraph(paragraph: Paragraph) -> Text {
   claim gist_of(result) == gist_of(marked(paragraph.pieces))
+  claim if paragraph.style is :ordinary { result == marked(paragraph.pieces) + "\n" }
 
   line = plain_line(paragraph.pieces)
   match paragraph.style {
