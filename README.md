@@ -20,16 +20,30 @@ An immediate repeat with no pages is a bare "Ibid.", and a reader will take that
 | Ctrl-X, Ctrl-C, Ctrl-V | Cut, copy and paste what you select with Shift and the arrows, or else the marker by the cursor |
 | Ctrl-K | Cuts the whole paragraph |
 | Ctrl-U, Ctrl-D | Move the paragraph up or down |
+| Ctrl-L | Takes the paragraph, or the selected ones, from ordinary to quotation, heading, title and back |
+| Ctrl-T | Makes the selected text italic, or upright if it's all italic. With no selection, it switches what you type next |
 | Ctrl-Z, Ctrl-Y | Undo and redo |
 | Ctrl-E | Exports |
 | Ctrl-G | Lists the shortcuts |
 | Ctrl-Q | Quits |
 
-Each essay keeps its own sources. The essay and its sources are saved in the one file, as JSON, every second and at the end. An export writes two files beside it. Each has numbered notes and a bibliography of the sources cited: FILE.txt is plain text, and FILE.rtf has italics and real footnotes, for a word processor.
+Each essay keeps its own sources. The essay and its sources are saved in the one file, as JSON, every second and at the end. An export writes two files beside it. Each has numbered notes and a bibliography of the sources cited: FILE.txt is plain text, and FILE.rtf has italics, page numbers and real footnotes, for a word processor.
 
 Type authors as `Christopher Hill` or `de Vries, Jan`, with a `;` between them, and editors the same way. A name can end in Jr. or Sr., as in `Martin Luther King Jr.`, `Martin Luther King, Jr.` or `King, Martin Luther, Jr.` No other word is a suffix. End a name with a comma to keep it whole, as in `Bank of England,` or `George III,`. For an edited collection, fill in a book's Editors and leave Authors blank.
 
 Type a title with its own quotation marks. In the title or short title of an article, chapter or document, double marks print as single ones, so `Notes on "Bread"` gives “Notes on ‘Bread.’” The titles of books and journals print as typed.
+
+## Styles and italics
+| Style | On the screen | In the plain text | In the RTF |
+|-|-|-|-|
+| Ordinary | Its first line is indented, except after a quotation | As typed | Double-spaced, and indented as on the screen |
+| Quotation | Every line is set in further | Begins with four spaces | Single-spaced, and set in half an inch |
+| Heading | Bold and flush left | Has a line of `-` under it | Bold, flush left, in the outline, and kept with what follows |
+| Title | Bold, underlined and centered | Has a line of `=` under it | Bold, centered, and kept with what follows |
+
+A paragraph keeps its style when it's moved, cut whole or split, but Enter at its end or start adds an ordinary one. Joined paragraphs have the first one's style, or the last one's if nothing of the first is left. Pasted text takes the style of where it lands, except that a selection with line breaks brings the style of each paragraph that it makes by itself.
+
+What you type is italic if the character before it is, and then the title bar says "Typing italics". Italics go with text that you cut, copy or move. Ctrl-T leaves markers and citations alone, and the plain text doesn't show italics.
 
 ## What's kept
 Before a window first replaces the file that it opened, it keeps that file as it was. That happens once a window, and not for a new essay or one that you only read. If it can't be kept, the essay is still saved, and a warning says that there's no backup.
@@ -52,6 +66,10 @@ It's the essay as you opened it, so text that you wrote and removed in one sitti
 - A source that's entered twice is two sources, so it's cited in full twice and is in the bibliography twice.
 - A typed "[1]" looks like a marker in the plain text, though not in the RTF.
 - Sources that would shorten alike get longer short citations. They keep their whole title and date, and if need be the first other thing that differs, as in "Sidney Webb, Diary (1926)".
+- An ordinary paragraph that follows a quotation isn't indented, on the screen or in the RTF, even if you meant a new paragraph or left a blank line.
+- Guillemets don't count as double marks. They print as typed inside a quoted title, and a title is still shortened at a colon between them.
+- Only an essay that its owner alone can read counts as private. If its group can read it too, its backups, copies and exports get the usual permissions for a new file.
+- An essay that has styles or italics can't be opened by an earlier version of this program.
 
 ## What's proved
 The proofs are about commands that finish. Indexes and the cursor's bounds are checked at run time, and a key that fails such a check is dropped. A "source" is one entry in your list, so a book that you enter twice counts as two.
@@ -63,28 +81,32 @@ The proofs are about commands that finish. Indexes and the cursor's bounds are c
 - The bibliography's list has each source that a note cites, once, and no other.
 
 **Editing**
-- Ctrl-X in the essay cuts just the selection, or else the marker by the cursor. That goes on the clipboard whole, with its notes, as does a selection that you copy. Pasting it in the essay puts in exactly that.
-- Ctrl-K takes just the cursor's paragraph and one line break, and puts the paragraph on the clipboard unless it's blank. It's pasted whole, above or below the cursor's paragraph.
+- Ctrl-X in the essay cuts just the selection, or else the marker by the cursor. That goes on the clipboard whole, with its notes, as does a selection that you copy. Pasting it in the essay puts in exactly those words, italics and notes. Which styles the paragraphs have after either is only tested.
+- Ctrl-K takes just the cursor's paragraph, and puts it on the clipboard unless it's blank. It's pasted whole, above or below the cursor's paragraph.
 - A paragraph that moves changes places with the nearest one that isn't blank. The move is refused only if there's none, or the paragraph is blank itself.
-- Moving, cutting or pasting a whole paragraph never breaks up another or runs two together, so no marker leaves its words.
+- Moving, cutting or pasting a whole paragraph never breaks up another or runs two together, so no marker leaves its words. Every paragraph keeps its style and italics.
+- Ctrl-L changes nothing in the essay and its notes but styles. Ctrl-T changes nothing but italics, and in the essay it leaves the notes alone.
 - While the cursor stays in a note, no command but undo or redo changes the essay or another note.
-- Undo brings back the essay and its notes exactly as they were before each edit, all the way to the first, and redo reverses it. Only a typed character can be undone together with the edit before it.
+- Undo brings back the essay and its notes, with their styles and italics, exactly as they were before each edit, all the way to the first, and redo reverses it. Only a typed character can be undone together with the edit before it.
 
 **What's printed**
 - A note's wording has the student's words and each citation in order, in the form that the rules above give it. Each citation is worded from its own source and pages. This compares only digits and English letters, whatever their case.
 - On the screen, a paragraph's rows have all of its text, and each marker's own number. A note's rows have its number and that wording. The proof stops before the rows are chosen and drawn.
-- Both exports are made from one manuscript. It has every paragraph that isn't blank, with each marker's own number, every note once and in order with that wording, and an entry for each source on the bibliography's list.
+- Both exports are made from one manuscript. It has every paragraph that isn't blank, with its style and each marker's own number, every note once and in order with that wording, and an entry for each source on the bibliography's list.
 - The plain text has the whole essay, then each note after its number, then those entries. This too compares only digits and English letters. For the RTF, the proof stops at the manuscript.
 
 ## What's only tested
-- The exact text of both panes and both exports, with its punctuation, capitals, italics and other alphabets. It's compared with a simple model after drawn runs of typing, citing, cutting, pasting, moving, undo and redo. A small reader in the tests reads the RTF back, but it hasn't been opened in a word processor.
+- The exact text of both panes and both exports, with its punctuation, capitals, italics and other alphabets. It's compared with a simple model after drawn runs of typing, citing, cutting, pasting, moving, changing styles and italics, undo and redo. A small reader in the tests reads the RTF back, but it hasn't been opened in a word processor.
+- Which paragraphs Ctrl-L changes and which text Ctrl-T does, the styles after Enter, erasing and pasting, and when typing is italic. These are compared with the same model.
+- That italics never change a note's capitals or punctuation, on random notes.
+- How each style looks on the screen and in the RTF, and the page numbers.
 - Which rows and notes are in sight as the essay scrolls, and the note's number on the dividing line.
-- The words of a full citation, a short one and an entry, even that they give the author, title and pages.
+- The words of a full citation, a short one and an entry, even that they give the author, title and pages, and where a title is shortened.
 - The quotation marks inside a quoted title, and the punctuation after it, on random titles.
 - Telling apart sources that shorten alike, and the bibliography's order.
 - Reading names and their suffixes, putting editors in place of authors, and searching the sources. These are compared with a simple model, on random people whose names are typed in each way.
 - Which command each key runs, where the cursor goes, what typing, erasing, adding a note and citing do, cutting and pasting inside a note, that typing is undone a word at a time, and the messages.
-- Saving and reading back, including kills, power cuts, a full disk, a file that's deleted or replaced while it's open, and two windows that save or export.
+- Saving and reading back, including styles and italics, kills, power cuts, a full disk, a file that's deleted or replaced while it's open, and two windows that save or export.
 - Keeping files. What an export keeps is compared with a simple model, and the backup is looked for after random sittings. Both are tried with kills, power cuts, a failing disk and several windows at once.
 - That what's made from a private essay is private, after random saves and exports.
-- A thesis of 100,000 words and 3,000 notes, where a key takes about 15 ms.
+- A thesis of 100,000 words and 3,000 notes, where a key takes 15 to 30 ms, depending on the machine.
