@@ -93,7 +93,10 @@ pub spec fn is_paragraph<T>(cells: [Cell<T>], range: Range) -> Bool {
 }
 
 pub spec fn has_only_spaces<T>(cells: [Cell<T>], from: Int, to: Int) -> Bool {
-  every at in from..to { 0 <= at < cells.size and is_space(cells[at]) }
+  every at in from..to {
+    0 <= at < cells.size
+      and (cells[at] is :line_break(_) or (cells[at] is :letter(c, _) and c.is_space()))
+  }
 }
 
 // Returns the paragraph around a position, without its line break.
