@@ -1,12 +1,11 @@
 # Notes
 
 ## Open questions about the spec
-- **Is text from another program italic?** Here it's as if it were typed, so its first line is italic if typing would be, and the rest is upright.
-- **What style is the empty paragraph after a pasted selection that ends in a line break?** Here it has the style of the paragraph that the selection ended at the start of, though none of that one's text came along.
-- **Does erasing count as moving, after Ctrl-T?** Here the switch lasts until the cursor is somewhere else, so Backspace and Enter end it, and Delete and Ctrl-L don't.
+- **Do the notes after an empty one keep their numbers in an export?** The ticket says that they print as they do today, but that would leave a gap, which rule 1 forbids. Here they're renumbered, so a note's number in an export can be lower than on the screen.
+- **Does a repeat become "ibid." in an export when only empty notes came between?** Here it stays a short citation, as on the screen, since the ticket says that the other notes print as they do today.
 
 ## Rules that must always hold
-1. My notes run from 1 upward in reading order, with no gaps.
+1. My notes run from 1 upward in reading order, with no gaps, on the screen and in both exports.
 2. When I cut and paste a marker, or move its paragraph, its note goes with it. Moving, cutting or pasting a whole paragraph never parts a marker from its words.
 3. "Ibid." appears only when the previous note cites that same source and no other, and never after another source in its own note.
 4. The first mention of a source is in full, and no later one is.
@@ -21,10 +20,16 @@
 13. Changing a style or italics never changes my words, or any note's number or wording, or the bibliography.
 14. When I move a paragraph, or cut it with Ctrl-K and paste it, every paragraph keeps its style and italics.
 15. Undo, redo, and saving and reopening bring back styles and italics exactly.
+16. A note with any words or any citation is always in both exports, at its own marker.
+17. Exporting never changes my essay or removes an empty note from it.
+18. An essay with no empty notes exports byte for byte as it did before they were left out.
 
 ## Other rules
 - A note can mix the student's words with any number of citations. It's one paragraph, and can't have a note of its own.
-- A note that ends in a citation gets a full stop. An empty note keeps its number, and is exported empty.
+- A note that ends in a citation gets a full stop.
+- A note is empty if it has no citation, and no text but spaces. It keeps its number on the screen, but both exports leave out the note and its marker. The text on either side stays as typed, spaces included.
+- In an export, a paragraph of only spaces and empty notes is blank, and an underline is as long as what's still printed.
+- A successful export that leaves notes out ends what it says with a line such as "Left out 2 empty notes." With `--export`, that's on standard error. An export that fails doesn't say it.
 - "Ibid." has a capital only at the start of a sentence.
 - A short citation has the surname, and the title without its subtitle or leading article, unless the student gives a short title. If two cited sources would shorten alike, both keep their whole title and date. If they're still alike, they also keep the first of these that differs: whole names, where it's found, volume, editors (or "ed."), place, publisher. So it's "Sidney Webb, Diary (1926)" or "“Petition” (HO 42/34, 1795)".
 - A subtitle starts at the first colon and space that isn't between a pair of double quotation marks, in any kind of source. Pairs can be straight, curly or German, and can nest. A mark that's never closed makes no pair, nor does the one in `12"`.
@@ -43,6 +48,9 @@
 - A paragraph that was cut whole is pasted above the cursor's paragraph if the cursor is at its start, and otherwise below.
 - An empty paragraph has a style too. Cutting the only paragraph with Ctrl-K leaves an ordinary one.
 - Typing, Enter or text from another program first erases the selection, which joins its paragraphs. But when a selection with line breaks is pasted over one, what's left at each end keeps its own style.
+- The empty paragraph after a pasted selection that ends in a line break has the style of the paragraph that the selection ended at the start of.
+- Text from another program is as if it were typed, so its first line is italic if typing would be, and the rest is upright.
+- With no selection, Ctrl-T's switch lasts until the cursor is somewhere else, so Backspace and Enter end it, and Delete and Ctrl-L don't.
 - A line break isn't text, and is never italic. Ctrl-L is refused if only line breaks are selected, and Ctrl-T if no text is.
 - Ctrl-L also redraws the screen.
 - A comma or full stop that's typed after a citation can be italic, but the citation's own marks never change, even where its full stop stands for a typed one.
