@@ -19,6 +19,7 @@ type Step =
   | write_in_note(note: u8)
   | split(Stretch)
   | annotate(at: u8, cites: List<Cite>)
+  | add_empty_note(at: u8, has_space: Bool)
   | cite(at: u8, Cite)
   | cite_in_note(note: u8, Cite)
   | erase_in_note(note: u8)
@@ -133,6 +134,12 @@ fn Trial.take_step(edit self, step: Step, name: Int) {
       @model.enter(from, to)
     }
     :annotate(at, cites) => @annotate(@go_to(at), name, cites)
+    :add_empty_note(choice, has_space) => {
+      at = @go_to(choice)
+      @press(:char('n'), :ctrl)
+      @model.replace(at, at, [:note([])])
+      if has_space { @write_in_note(at, " ") }
+    }
     :cite(choice, cite) => {
       at = @go_to(choice)
       @app.cite(cite)
@@ -204,7 +211,7 @@ fn Trial.take_step(edit self, step: Step, name: Int) {
 }
 
 fn Trial.check_plain_text(self) {
-  notes = @model.notes()
+  notes = @model.printed_notes()
   heading: List<Text> = if notes.is_empty() { [] } else { ["Notes"] }
   expected = @model.plain_lines() + heading + notes + @model.bibliography()
   exported = export.plain_text(@app.desk.editor.paper)
@@ -219,7 +226,7 @@ fn Trial.check_rich_text(self) {
   paragraphs = @model.printed_paragraphs().map(paragraph => paragraph.replace("][", "][,]["))
   expect document.paragraphs == paragraphs + @model.bibliography()
   notes = document.footnotes.map(note => "{note.replace("[", "").replace("]", ".").trim_end()}")
-  expect notes == @model.notes()
+  expect notes == @model.printed_notes()
 }
 
 const opening: List<Step> = [

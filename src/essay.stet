@@ -8,6 +8,18 @@ pub data Citation { source: SourceId, pages: Text = "" }
 pub type NoteCell = Cell<Citation>
 pub data Note { cells: List<NoteCell> = [] }
 
+pub spec fn has_words_or_citation(cells: [NoteCell]) -> Bool {
+  any cell in cells {
+    cell is :embedded(_) or (cell is :letter(c, _) and not c.is_space())
+  }
+}
+
+pub fn Note.is_empty(self) -> Bool {
+  claim result == not has_words_or_citation(@cells)
+
+  prose.is_blank(@cells)
+}
+
 pub type BodyCell = Cell<Frozen<Note>>
 
 // Every paragraph of the body ends in a line break, even the last. The body is frozen because the
@@ -38,6 +50,8 @@ pub fn follows_quotation(body: [BodyCell], paragraph: Range) -> Bool {
 }
 
 pub fn is_marker(cell: BodyCell) -> Bool { cell is :embedded(_) }
+
+pub fn is_empty_note(cell: BodyCell) -> Bool { cell is :embedded(note) and note.is_empty() }
 
 pub fn citations(cells: [NoteCell]) -> List<Citation> {
   claim every cell in cells {

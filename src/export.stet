@@ -3,7 +3,9 @@ part proofs/export
 
 import unicode
 import ./chicago
-import ./essay { BodyCell, Essay, are_numbers_of, markers_before, numbered }
+import ./essay {
+  BodyCell, Essay, Footnote, are_numbers_of, has_words_or_citation, markers_before, numbered,
+}
 import ./phrase { Phrase, gist_of }
 import ./printer { Printer }
 import ./prose { ParagraphStyle, Range }
@@ -28,17 +30,54 @@ spec fn notes_in(pieces: [Piece]) -> [(Int, [u8])] {
   pieces.flat_map(piece => if piece is :note(number, note) { [(number, note.gist())] } else { [] })
 }
 
-// The same, as the rules give them, for the footnotes from one index up to another.
-spec fn notes_by_rule(printer: Printer, from: Int, to: Int) -> [(Int, [u8])] {
-  if not 0 <= from < to <= printer.footnotes().size { return [] }
-  notes_by_rule(printer, from, to - 1) + [(to, printer.note_gist(to - 1))]
+// The same, for a list of notes from one index up to another.
+spec fn notes_between(notes: [Phrase], from: Int, to: Int) -> [(Int, [u8])] {
+  if not 0 <= from < to <= notes.size { return [] }
+  notes_between(notes, from, to - 1) + [(to, notes[to - 1].gist())]
 }
 
-fn pieces_of(body: [BodyCell], printer: Printer, paragraph: Range) -> List<Piece> {
-  proved require are_numbers_of(body, printer.footnotes()), paragraph.to <= body.size
+// The same, as the rules give them, for the first `count` footnotes. An empty one takes no number.
+spec fn notes_by_rule(printer: Printer, count: Int) -> [(Int, [u8])] {
+  if not 0 < count <= printer.footnotes().size { return [] }
+  earlier = notes_by_rule(printer, count - 1)
+  if not has_words_or_citation(printer.footnotes()[count - 1].note.cells) { return earlier }
+  earlier + [(earlier.size + 1, printer.note_gist(count - 1))]
+}
+
+spec fn is_printed(cell: BodyCell) -> Bool {
+  if cell is :embedded(note) { has_words_or_citation(note.cells) } else { true }
+}
+
+fn printed_body(paper: Essay) -> List<BodyCell> {
+  claim result == paper.body.filter(cell => is_printed(cell))
+
+  paper.body.filter(cell => not essay.is_empty_note(cell))
+}
+
+// Each is worded for its place in the whole essay, as on the screen. So a repeat after an empty
+// note is still a short citation.
+fn printed_notes(printer: Printer) -> List<Phrase> {
+  claim notes_between(result, 0, result.size) == notes_by_rule(printer, printer.footnotes().size)
+
+  var notes = List<Phrase>()
+  for index, footnote in printer.footnotes() {
+    if not footnote.note.is_empty() { notes.push(printer.note(index)) }
+  }
+
+  notes
+}
+
+fn pieces_of(
+  body: [BodyCell],
+  footnotes: [Footnote],
+  notes: [Phrase],
+  paragraph: Range,
+) -> List<Piece> {
+  proved require are_numbers_of(body, footnotes), notes.size == footnotes.size
+  proved require paragraph.to <= body.size
   claim marked(result) == numbered(body, paragraph.from, paragraph.to)
-  claim notes_in(result) == notes_by_rule(
-    printer,
+  claim notes_in(result) == notes_between(
+    notes,
     markers_before(body, paragraph.from),
     markers_before(body, paragraph.to),
   )
@@ -47,15 +86,15 @@ fn pieces_of(body: [BodyCell], printer: Printer, paragraph: Range) -> List<Piece
   for at in paragraph.from..paragraph.to {
     invariant marked(pieces) == numbered(body, paragraph.from, at)
     invariant notes_in(pieces)
-      == notes_by_rule(printer, markers_before(body, paragraph.from), markers_before(body, at))
+      == notes_between(notes, markers_before(body, paragraph.from), markers_before(body, at))
 
     match body[at] {
       :letter(c, is_italic) => add_letter(edit pieces, c, is_italic)
       :line_break(_) => panic("a paragraph stops at its line break")
       :embedded(_) => {
-        proof essay.index_counts_markers(body, printer.footnotes(), at)
-        index = essay.index_of(printer.footnotes(), at)
-        pieces.push(:note(printer.footnotes()[index].number, printer.note(index)))
+        proof essay.index_counts_markers(body, footnotes, at)
+        index = essay.index_of(footnotes, at)
+        pieces.push(:note(footnotes[index].number, notes[index]))
       }
     }
   }
@@ -74,43 +113,46 @@ fn add_letter(edit pieces: List<Piece>, c: Char, is_italic: Bool) {
 }
 
 fn Manuscript.new(paper: Essay) -> Manuscript {
-  spec body = paper.body.value
-  spec ranges = prose.paragraphs(body)
+  spec printed = printed_body(paper)
+  spec ranges = prose.paragraphs(printed)
 
   // Each paragraph is there, with its style and its markers' numbers.
   claim result.paragraphs.size == ranges.size
   claim every i, range in ranges {
-    marked(result.paragraphs[i].pieces) == numbered(body, range.from, range.to)
-      and body.get(range.to) == :line_break(result.paragraphs[i].style)
+    marked(result.paragraphs[i].pieces) == numbered(printed, range.from, range.to)
+      and printed.get(range.to) == :line_break(result.paragraphs[i].style)
   }
 
-  // Every note is there once, in order from 1, in the words that the rules give it.
+  // Every note that isn't empty is there once, in order from 1, in the words that the rules give
+  // it.
   claim result.paragraphs.flat_map(done => notes_in(done.pieces))
-    == notes_by_rule(Printer(paper), 0, markers_before(body, body.size))
+    == notes_by_rule(Printer(paper), markers_before(paper.body, paper.body.size))
 
   claim result.bibliography.size == paper.bibliography().size
   claim every i, id in paper.bibliography() {
     result.bibliography[i] == chicago.bibliography_entry(paper.library.get(id))
   }
 
-  printer = Printer(paper)
+  body = printed_body(paper)
+  footnotes = essay.footnotes(body)
+  notes = printed_notes(Printer(paper))
   var paragraphs = List<Paragraph>()
-  for index, paragraph in prose.paragraphs(paper.body) {
+  for index, paragraph in prose.paragraphs(body) {
     invariant paragraphs.size == index
 
     invariant paragraphs.flat_map(done => notes_in(done.pieces))
-      == notes_by_rule(printer, 0, markers_before(body, prose.end_of(ranges[..index])))
+      == notes_between(notes, 0, markers_before(body, prose.end_of(ranges[..index])))
 
     proof spaces_have_no_markers(body, prose.end_of(ranges[..index]), paragraph.from)
     proof notes_join(
-      printer,
+      notes,
       markers_before(body, paragraph.from),
       markers_before(body, paragraph.to),
     )
     paragraphs.push(Paragraph {
-      style: essay.style_of(paper.body, paragraph),
-      follows_quotation: essay.follows_quotation(paper.body, paragraph),
-      pieces: pieces_of(paper.body, printer, paragraph),
+      style: essay.style_of(body, paragraph),
+      follows_quotation: essay.follows_quotation(body, paragraph),
+      pieces: pieces_of(body, footnotes, notes, paragraph),
     })
   }
 
@@ -178,10 +220,11 @@ fn plain_notes(pieces: [Piece]) -> Text {
 
 // Each paragraph, note and entry is one line, and the notes come after the essay.
 pub fn plain_text(paper: Essay) -> Text {
-  spec body = paper.body.value
-  spec all_notes = notes_by_rule(Printer(paper), 0, markers_before(body, body.size))
+  spec body = printed_body(paper)
+  spec all_notes = notes_by_rule(Printer(paper), markers_before(paper.body, paper.body.size))
 
-  // It begins with the whole essay and then all of its notes, and only a bibliography follows.
+  // But for empty notes, it has the whole essay and then all of its notes. Only a bibliography
+  // follows.
   claim gist_of(result)
     == gist_of(numbered(body, 0, body.size))
       + (if all_notes.is_empty() { [] } else { "notes" + listed(all_notes) })

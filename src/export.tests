@@ -6,17 +6,16 @@ import ./sources { Source }
 test "plain text has the essay, its numbered notes and the sources that they cite" {
   paper = sample_essay("Riots[<b79>] had rules.[<b80>][]\n\n\n[See <a5>]So did sects.[<b>]\n")
   expect plain_text(paper) == """
-    Riots[1] had rules.[2][3]
+    Riots[1] had rules.[2]
 
-    [4]So did sects.[5]
+    [3]So did sects.[4]
 
     Notes
 
     1. E. P. Thompson, “The Moral Economy,” Past & Present 50 (1971): 79.
     2. Ibid., 80.
-    3.
-    4. See Christopher Hill, The World Turned Upside Down: Radical Ideas (London: Temple Smith, 1972), 5.
-    5. Thompson, “Moral Economy.”
+    3. See Christopher Hill, The World Turned Upside Down: Radical Ideas (London: Temple Smith, 1972), 5.
+    4. Thompson, “Moral Economy.”
 
     Bibliography
 
@@ -339,4 +338,58 @@ test "italics are in the rich text and not the plain text, and never reach into 
   expect document.paragraphs[0] == "The _mob_[1][,][2][,][3]"
   expect document.footnotes[0] == "[1] “On ‘Rye_,_’”_ cf._ _Bread._"
   expect document.footnotes[2] == "[3] _Cf. _ibid._ So._ Ibid."
+}
+
+fn both_exports(notation: Str) -> (Text, Text) {
+  paper = sample_essay(notation)
+  (plain_text(paper), rich_text(paper))
+}
+
+test "an empty note leaves no trace, and the text around it stays as typed" {
+  empty = each("[]", "[  ]", "[_ _]", "[\u{a0}]", "[][ ]")
+  notation =
+    each("A*", "*A", "A * B *", "_A_*_B_", "A*[b]", "A[b]*", "A[b]*[c]", "# A * ", "## e*\u{301}")
+  expect both_exports(notation.replace("*", empty)) == both_exports(notation.replace("*", ""))
+}
+
+test "an essay whose notes are all empty has no section for them" {
+  expect plain_text(sample_essay("## Crowds[]")) == "Crowds\n------\n"
+  expect both_exports("[] [ ]") == both_exports("")
+}
+
+test "a paragraph of only spaces and empty notes is blank, so it's no break after a quotation" {
+  blank = each("[]", " [] [ ]", "## []")
+  paper = sample_essay("> Riots had rules.\n{blank}\nSo they did.")
+  expect plain_text(paper) == "    Riots had rules.\n\nSo they did.\n"
+  document = read_rtf(rich_text(paper))
+  expect document.paragraphs == ["Riots had rules.", "So they did."]
+  expect document.looks.last() == ("So they did.", "fs24 sl480 slmult1")
+
+  expect both_exports("A\n> []\nB") == both_exports("A\nB")
+}
+
+test "a note of just a mark isn't empty" {
+  paper = sample_essay("Bread rose.[?]")
+  expect plain_text(paper) == "Bread rose.[1]\n\nNotes\n\n1. ?\n"
+  expect read_rtf(rich_text(paper)).footnotes == ["[1] ?"]
+}
+
+test "the notes after an empty one are renumbered, and worded as on the screen" {
+  paper = sample_essay("A[] b[<c1>]\n[]\n## C[<c2>][ ][<c3>]")
+  expect plain_text(paper).cut_text("\n\nBibliography").0 == """
+    A b[1]
+
+    C[2][3]
+    -------
+
+    Notes
+
+    1. E. H. Carr, What Is History? (1961), 1.
+    2. Carr, What Is History?, 2.
+    3. Carr, What Is History?, 3.
+    """
+
+  document = read_rtf(rich_text(paper))
+  expect document.paragraphs[..2] == ["A b[1]", "C[2][,][3]"]
+  expect document.footnotes[1] == "[2] Carr, _What Is History?_, 2."
 }

@@ -33,6 +33,10 @@ fn is_blank(paragraph: Paragraph) -> Bool {
   paragraph.tokens.all(token => token is :letter(' ') | :italic(' '))
 }
 
+fn is_empty_note(token: Token) -> Bool {
+  token is :note(note) and note.all(inside => inside is :letter(' ') | :italic(' '))
+}
+
 // These are in the order that Ctrl-L goes through them.
 pub type Style = ordinary | quotation | heading | title
 
@@ -317,14 +321,33 @@ pub fn Model.text(self) -> Text {
   text.replace("__", "")
 }
 
+// The notes that aren't empty are exported in the same words, and numbered from 1.
+pub fn Model.printed_notes(self) -> List<Text> {
+  var lines = List<Text>()
+  markers = @markers()
+  for index, line in @notes() {
+    if is_empty_note(@tokens[markers[index]]) { continue }
+    lines.push("{lines.size + 1}{line.trim_prefix("{index + 1}")}")
+  }
+
+  lines
+}
+
+fn Model.printed_text(self) -> Text {
+  Model { tokens: @tokens.filter(token => not is_empty_note(token)) }.text()
+}
+
 pub fn Model.printed_paragraphs(self) -> List<Text> {
-  @text().lines().filter(line => not line.replace("_", "").is_blank()).map(line => copy line)
+  @printed_text()
+    .lines()
+    .filter(line => not line.replace("_", "").is_blank())
+    .map(line => copy line)
 }
 
 // Returns the lines of the plain text that have the essay.
 pub fn Model.plain_lines(self) -> List<Text> {
   var lines = List<Text>()
-  for index, line in @text().replace("_", "").lines() {
+  for index, line in @printed_text().replace("_", "").lines() {
     if line.is_blank() { continue }
     style = @styles[index]
     lines.push(if style is :quotation { "    {line}" } else { "{line}" })

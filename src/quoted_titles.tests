@@ -80,7 +80,7 @@ test "wherever a quoted title is printed, it has single marks inside it" (
   lines = export.plain_text(paper).lines()
   footnotes = read_rtf(export.rich_text(paper)).footnotes
   for index, note in notes {
-    expect lines.has("{2 * index + 1}. {note}") and footnotes.has("[{2 * index + 1}] {note}")
+    expect lines.has("{index + 1}. {note}") and footnotes.has("[{index + 1}] {note}")
   }
 
   expect lines.last() == title.printed(".")

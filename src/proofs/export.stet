@@ -5,10 +5,10 @@ proof fn spaces_have_no_markers(body: [BodyCell], from: Int, to: Int) {
   claim markers_before(body, from) == markers_before(body, to)
 }
 
-proof fn notes_join(printer: Printer, middle: Int, to: Int) {
-  require 0 <= middle <= to <= printer.footnotes().size
-  claim notes_by_rule(printer, 0, middle) + notes_by_rule(printer, middle, to)
-    == notes_by_rule(printer, 0, to)
+proof fn notes_join(notes: [Phrase], middle: Int, to: Int) {
+  require 0 <= middle <= to <= notes.size
+  claim notes_between(notes, 0, middle) + notes_between(notes, middle, to)
+    == notes_between(notes, 0, to)
 }
 
 spec fn gist_of_all(blocks: [Text]) -> [u8] { blocks.flat_map(block => gist_of(block)) }
