@@ -278,6 +278,8 @@ fn Trial.check(self) {
 
   expect @app.desk.editor.paper.reachable().map(cell => cell is :letter(_, true))
     == @model.tokens.map(token => token is :italic(_))
+  expect @app.desk.editor.paper.empty_note_count()
+    == @model.notes().size - @model.printed_notes().size
   @check_plain_text()
   @check_rich_text()
 }

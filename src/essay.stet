@@ -53,6 +53,13 @@ pub fn is_marker(cell: BodyCell) -> Bool { cell is :embedded(_) }
 
 pub fn is_empty_note(cell: BodyCell) -> Bool { cell is :embedded(note) and note.is_empty() }
 
+pub fn Essay.empty_note_count(self) -> Int {
+  claim result
+    == @body.count(cell => cell is :embedded(note) and not has_words_or_citation(note.cells))
+
+  @body.count(is_empty_note)
+}
+
 pub fn citations(cells: [NoteCell]) -> List<Citation> {
   claim every cell in cells {
     if cell is :embedded(citation) { result.has(citation) }

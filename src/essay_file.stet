@@ -158,7 +158,9 @@ pub fn EssayFile.export(edit self, paper: Essay, edit kept: List<Path>) {
   write_exports(@path, paper, @privacy.at_least_as(@path), edit kept)
 }
 
-// Exports the essay that's saved at `path`, which has to exist.
-pub fn export_saved(path: Path, edit kept: List<Path>) {
-  write_exports(path, file_format.decode(io.read(path)), Privacy.usual.at_least_as(path), edit kept)
+// Exports the essay that's saved at `path`, which has to exist, and returns that essay.
+pub fn export_saved(path: Path, edit kept: List<Path>) -> Essay {
+  paper = file_format.decode(io.read(path))
+  write_exports(path, paper, Privacy.usual.at_least_as(path), edit kept)
+  paper
 }

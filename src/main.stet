@@ -4,9 +4,11 @@
 import cli
 import io
 import screen_io { ScreenIo }
+import system
 import terminal
 import extra/term_ui as ui
 import ./app { App }
+import ./essay { Essay }
 import ./essay_file { EssayFile, Occasion }
 import ./file_format
 import ./view { FileStatus }
@@ -64,17 +66,25 @@ fn State.file_status(self) -> FileStatus {
   FileStatus { name, is_saved: @file.holds(@app.desk.editor.paper), warnings }
 }
 
+// An empty note is a reference that's still owed.
+fn left_out_notice(exported: Essay) -> Text? {
+  count = exported.empty_note_count()
+  if count == 0 { none } else { "Left out {count.with_noun("empty note")}." }
+}
+
 fn State.export(edit self) {
   @save(:asked)
-  var kept = List<Path>()
+  var kept = List<Path>(), notice: Text? = none
   @app.message = {
     @file.export(@app.desk.editor.paper, edit kept)
+    notice = left_out_notice(@app.desk.editor.paper)
     "Exported to {@file.path.display()}.txt and .rtf"
   } catch e {
     "Can't export: {e}"
   }
 
   for path in kept { @app.message.add("\nKept the old file as {path.display()}") }
+  if notice is some(line) { @app.message.add("\n{line}") }
 }
 
 fn State.quit(edit self, was_warned: Bool) {
@@ -143,11 +153,13 @@ fn edit_essay(path: Path) {
 
 fn export_essay(path: Path) -> u8 {
   var kept = List<Path>(), exit_code: u8 = 0
-  essay_file.export_saved(path, edit kept) catch e {
+  notice = left_out_notice(essay_file.export_saved(path, edit kept)) catch e {
     exit_code = io.report(1, "footnotes: can't export: {e}")
+    none
   }
 
   for kept_path in kept { Log.line("footnotes: kept the old file as {kept_path}") }
+  if notice is some(line) { Log.line("{system.unquoted_line(line)}") }
   exit_code
 }
 

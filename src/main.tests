@@ -620,3 +620,75 @@ test "Ctrl-L still redraws the whole screen, even in a dialog" with scenarios {
     expect becomes_true(1s, () => window.terminal_output().count("0 words") > times_drawn)
   })
 }
+
+const to_end = "\x1b[1;5F"
+
+fn both_exports() -> [Text?; 2] { [read_file("my.essay.txt"), read_file("my.essay.rtf")] }
+
+test "an empty note stays in the essay, and is left out of the exports until it's filled in"
+    with scenarios {
+  scenarios.run(main, autostart: false, files: [("my.essay", example)], () => {
+    expect run_command("my.essay --export").stderr == ""
+    (untouched, opened) = (both_exports(), saved() else "")
+
+    first = open_window()
+    press(first, "{to_end}{add_note}\r\x05", "Left out 1 empty note.")
+    expect screen(first).contains("authority.[5][6]") and both_exports() == untouched
+    first.type_text(quit)
+    expect first.wait_for_exit(1s) == 0 and saved() == "{opened}[]"
+
+    second = open_window()
+    press(second, "{to_end}\tCheck this.\r\x05", "Exported")
+    plain = read_file("my.essay.txt") else ""
+    expect plain.contains("authority.[5][6]\n")
+    expect plain.contains("\n6. Check this.\n\nBibliography")
+    expect not screen(second).contains("Left out")
+  })
+}
+
+const two_empty_notes = "Bread rose.[] Riots followed.[  ]"
+
+test "--export says how many empty notes it left out, and leaves the essay alone" with scenarios {
+  scenarios.run(main, autostart: false, () => {
+    sit("Bread rose.{add_note}\r Riots followed.{add_note}  \r")
+    before = read_file("my.essay")
+    ended = run_command("my.essay --export")
+    expect ended.exit_code == 0 and ended.stdout == ""
+    expect ended.stderr == "Left out 2 empty notes.\n"
+    expect read_file("my.essay.txt") == "Bread rose. Riots followed.\n"
+    expect read_file("my.essay.rtf") is some(rtf) and read_rtf(rtf).footnotes.is_empty()
+    expect read_file("my.essay") == before and saved() == two_empty_notes
+  })
+}
+
+test "a note of just a mark isn't counted as left out" with scenarios {
+  scenarios.run(main, autostart: false, files: [("my.essay", essay_of("Bread rose.[?]"))], () => {
+    ended = run_command("my.essay --export")
+    expect ended.exit_code == 0 and ended.stderr == ""
+  })
+}
+
+test "the screen has room for what was exported, kept and left out" with scenarios {
+  scenarios.run(main, autostart: false, files: [("draft", essay_of(two_empty_notes))], () => {
+    names: List<Text> = each(["draft.txt"], ["draft.txt", "draft.rtf"])
+    for name in names { write_file(name, "mine") }
+    window = start_command("draft", has_terminal: true)
+    press(window, "", "Notes")
+    press(window, "\x05", "Left out 2 empty notes.")
+    expect screen(window).contains("Exported to draft.txt and .rtf")
+    for index, name in names {
+      expect screen(window).contains("Kept the old file as draft.kept/{index + 1}-{name}")
+    }
+  })
+}
+
+test "an export that fails says nothing of empty notes" with scenarios {
+  scenarios.run(main, autostart: false, files: [("my.essay", essay_of(two_empty_notes))], () => {
+    write_file(each("my.essay.txt", "my.essay.rtf"), essay_of("Another"))
+    ended = run_command("my.essay --export")
+    expect ended.exit_code == 1 and not ended.stderr.contains("Left out")
+    window = open_window()
+    press(window, "\x05", "Can't export")
+    expect not screen(window).contains("Left out")
+  })
+}
