@@ -79,3 +79,17 @@ kept = sorted(glob.glob("thesis.essay.kept/*"))
 assert kept == ["thesis.essay.kept/1-thesis.essay", "thesis.essay.kept/2-thesis.essay.txt"]
 assert [open(path, "rb").read() for path in kept] == [opened, (exported + "Corrected").encode()]
 assert all(os.stat(path).st_mode & 0o077 == 0 for path in kept + glob.glob("thesis.essay*"))
+
+# With every other note emptied, the rest are numbered from 1, each at its own marker.
+for paragraph in paragraphs:
+    for piece in paragraph:
+        if "note" in piece and int(piece["note"][1]["cite"]["pages"]) % 2 == 0:
+            piece["note"] = [{"text": " "}]
+with open("owing.essay", "w") as file:
+    json.dump({"paragraphs": paragraphs, "sources": sources}, file)
+ended = subprocess.run([program, "owing.essay", "--export"], check=True, capture_output=True, text=True)
+assert (ended.stdout, ended.stderr) == ("", "Left out 1,500 empty notes.\n")
+body, notes, _ = re.split(r"\n(?:Notes|Bibliography)\n\n", open("owing.essay.txt", encoding="utf-8").read())
+assert body.replace("\n", "") == "".join(sentence["text"] * 2 + f"[{n + 1}]" for n in range(1500))
+assert [line.split()[:2] for line in notes.splitlines()] == [[f"{n + 1}.", f"Note-{2 * n + 1}"] for n in range(1500)]
+assert open("owing.essay.rtf").read().count(r"\footnote") == 1500
