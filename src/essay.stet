@@ -77,6 +77,11 @@ pub spec fn markers_before(body: [BodyCell], at: Int) -> Int {
   body[..at.clamp(0, body.size)].count(cell => cell is :embedded(_))
 }
 
+// The note that each marker holds.
+pub spec fn notes_at_markers(body: [BodyCell]) -> [Frozen<Note>] {
+  body.flat_map(cell => if cell is :embedded(note) { [note] } else { [] })
+}
+
 // How part of the essay reads, with each marker as its place in reading order, in brackets.
 pub spec fn numbered(body: [BodyCell], from: Int, to: Int) -> [u8] {
   if not 0 <= from < to <= body.size { return [] }
@@ -113,6 +118,8 @@ pub fn footnotes(body: [BodyCell]) -> List<Footnote> {
   claim every footnote in result {
     footnote.at < body.size and body[footnote.at] == :embedded(footnote.note)
   }
+
+  claim result.map(footnote => footnote.note) == notes_at_markers(body)
 
   // They run from one upward in reading order, with no gaps.
   claim every i in 0..result.size { result[i].number == i + 1 }

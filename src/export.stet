@@ -4,7 +4,8 @@ part proofs/export
 import unicode
 import ./chicago
 import ./essay {
-  BodyCell, Essay, Footnote, are_numbers_of, has_words_or_citation, markers_before, numbered,
+  BodyCell, Essay, Footnote, Note, are_numbers_of, has_words_or_citation, markers_before,
+  notes_at_markers, numbered,
 }
 import ./phrase { Phrase, gist_of }
 import ./printer { Printer }
@@ -48,9 +49,15 @@ spec fn is_printed(cell: BodyCell) -> Bool {
   if cell is :embedded(note) { has_words_or_citation(note.cells) } else { true }
 }
 
+spec fn written(notes: [Frozen<Note>]) -> [Frozen<Note>] {
+  notes.filter(note => has_words_or_citation(note.cells))
+}
+
 fn printed_body(paper: Essay) -> List<BodyCell> {
   claim result == paper.body.filter(cell => is_printed(cell))
+  claim notes_at_markers(result) == written(notes_at_markers(paper.body))
 
+  proof printing_keeps_written_notes(paper.body)
   paper.body.filter(cell => not essay.is_empty_note(cell))
 }
 
@@ -58,10 +65,18 @@ fn printed_body(paper: Essay) -> List<BodyCell> {
 // note is still a short citation.
 fn printed_notes(printer: Printer) -> List<Phrase> {
   claim notes_between(result, 0, result.size) == notes_by_rule(printer, printer.footnotes().size)
+  claim result.size == written(printer.footnotes().map(footnote => footnote.note)).size
 
   var notes = List<Phrase>()
   for index, footnote in printer.footnotes() {
-    if not footnote.note.is_empty() { notes.push(printer.note(index)) }
+    invariant notes_between(notes, 0, notes.size) == notes_by_rule(printer, index)
+    invariant notes_by_rule(printer, index).size == notes.size
+    invariant notes.size == written(printer.footnotes()[..index].map(done => done.note)).size
+
+    if footnote.note.is_empty() { continue }
+    note = printer.note(index)
+    proof adding_keeps_earlier_notes(notes, note, notes.size)
+    notes.push(note)
   }
 
   notes
@@ -123,6 +138,10 @@ fn Manuscript.new(paper: Essay) -> Manuscript {
       and printed.get(range.to) == :line_break(result.paragraphs[i].style)
   }
 
+  // No note with words or a citation is dropped, or parted from its own marker.
+  claim notes_at_markers(printed)
+    == written(Printer(paper).footnotes().map(footnote => footnote.note))
+
   // Every note that isn't empty is there once, in order from 1, in the words that the rules give
   // it.
   claim result.paragraphs.flat_map(done => notes_in(done.pieces))
@@ -136,6 +155,7 @@ fn Manuscript.new(paper: Essay) -> Manuscript {
   body = printed_body(paper)
   footnotes = essay.footnotes(body)
   notes = printed_notes(Printer(paper))
+  prove notes.size == footnotes.size
   var paragraphs = List<Paragraph>()
   for index, paragraph in prose.paragraphs(body) {
     invariant paragraphs.size == index
@@ -156,6 +176,8 @@ fn Manuscript.new(paper: Essay) -> Manuscript {
     })
   }
 
+  proof spaces_have_no_markers(body, prose.end_of(ranges), body.size)
+  prove paragraphs.flat_map(done => notes_in(done.pieces)) == notes_between(notes, 0, notes.size)
   bibliography = paper.bibliography().map(id => chicago.bibliography_entry(paper.library.get(id)))
   Manuscript { paragraphs, bibliography }
 }
