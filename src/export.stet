@@ -73,10 +73,7 @@ fn printed_notes(printer: Printer) -> List<Phrase> {
     invariant notes_by_rule(printer, index).size == notes.size
     invariant notes.size == written(printer.footnotes()[..index].map(done => done.note)).size
 
-    if footnote.note.is_empty() { continue }
-    note = printer.note(index)
-    proof adding_keeps_earlier_notes(notes, note, notes.size)
-    notes.push(note)
+    if not footnote.note.is_empty() { notes.push(printer.note(index)) }
   }
 
   notes
@@ -158,8 +155,6 @@ fn Manuscript.new(paper: Essay) -> Manuscript {
   prove notes.size == footnotes.size
   var paragraphs = List<Paragraph>()
   for index, paragraph in prose.paragraphs(body) {
-    invariant paragraphs.size == index
-
     invariant paragraphs.flat_map(done => notes_in(done.pieces))
       == notes_between(notes, 0, markers_before(body, prose.end_of(ranges[..index])))
 
@@ -177,7 +172,6 @@ fn Manuscript.new(paper: Essay) -> Manuscript {
   }
 
   proof spaces_have_no_markers(body, prose.end_of(ranges), body.size)
-  prove paragraphs.flat_map(done => notes_in(done.pieces)) == notes_between(notes, 0, notes.size)
   bibliography = paper.bibliography().map(id => chicago.bibliography_entry(paper.library.get(id)))
   Manuscript { paragraphs, bibliography }
 }

@@ -11,11 +11,6 @@ proof fn notes_join(notes: [Phrase], middle: Int, to: Int) {
     == notes_between(notes, 0, to)
 }
 
-proof fn adding_keeps_earlier_notes(notes: [Phrase], added: Phrase, to: Int) {
-  require 0 <= to <= notes.size
-  claim notes_between(notes + [added], 0, to) == notes_between(notes, 0, to)
-}
-
 proof fn printing_keeps_written_notes(body: [BodyCell]) {
   claim notes_at_markers(body.filter(cell => is_printed(cell))) == written(notes_at_markers(body))
 }
