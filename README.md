@@ -29,6 +29,8 @@ An immediate repeat with no pages is a bare "Ibid.", and a reader will take that
 
 Each essay keeps its own sources. The essay and its sources are saved in the one file, as JSON, every second and at the end. An export writes two files beside it. Each has numbered notes and a bibliography of the sources cited: FILE.txt is plain text, and FILE.rtf has italics, page numbers and real footnotes, for a word processor.
 
+A note with no citation, and no text but spaces, is empty. It stays in the essay as a reminder, but both exports leave it out with its marker, and the export says so, as in "Left out 2 empty notes." The other notes are worded as on the screen, and numbered from 1 with no gaps.
+
 Type authors as `Christopher Hill` or `de Vries, Jan`, with a `;` between them, and editors the same way. A name can end in Jr. or Sr., as in `Martin Luther King Jr.`, `Martin Luther King, Jr.` or `King, Martin Luther, Jr.` No other word is a suffix. End a name with a comma to keep it whole, as in `Bank of England,` or `George III,`. For an edited collection, fill in a book's Editors and leave Authors blank.
 
 Type a title with its own quotation marks. In the title or short title of an article, chapter or document, double marks print as single ones, so `Notes on "Bread"` gives “Notes on ‘Bread.’” The titles of books and journals print as typed.
@@ -64,6 +66,7 @@ It's the essay as you opened it, so text that you wrote and removed in one sitti
 ## Limits
 - A change to a source can't be undone, and changing its kind drops the fields that the new kind lacks.
 - A source that's entered twice is two sources, so it's cited in full twice and is in the bibliography twice.
+- After an empty note, a note's number in the exports is lower than on the screen, so a "see note 7" that you typed may point elsewhere. A repeat that follows an empty note is a short citation, not "ibid.", even in the exports.
 - A typed "[1]" looks like a marker in the plain text, though not in the RTF.
 - Sources that would shorten alike get longer short citations. They keep their whole title and date, and if need be the first other thing that differs, as in "Sidney Webb, Diary (1926)".
 - An ordinary paragraph that follows a quotation isn't indented, on the screen or in the RTF, even if you meant a new paragraph or left a blank line.
@@ -92,11 +95,12 @@ The proofs are about commands that finish. Indexes and the cursor's bounds are c
 **What's printed**
 - A note's wording has the student's words and each citation in order, in the form that the rules above give it. Each citation is worded from its own source and pages. This compares only digits and English letters, whatever their case.
 - On the screen, a paragraph's rows have all of its text, and each marker's own number. A note's rows have its number and that wording. The proof stops before the rows are chosen and drawn.
-- Both exports are made from one manuscript. It has every paragraph that isn't blank, with its style and each marker's own number, every note once and in order with that wording, and an entry for each source on the bibliography's list.
-- The plain text has the whole essay, then each note after its number, then those entries. This too compares only digits and English letters. For the RTF, the proof stops at the manuscript.
+- Both exports are made from one manuscript. It leaves out the empty notes and their markers, and no other. It has every paragraph that then isn't blank, with its style and its markers numbered from 1 with no gaps. It has every note with words or a citation once, in order, under its own marker's number and with that wording, and an entry for each source on the bibliography's list.
+- The plain text has those paragraphs, then each of those notes after its number, then those entries. This too compares only digits and English letters. For the RTF, the proof stops at the manuscript.
 
 ## What's only tested
 - The exact text of both panes and both exports, with its punctuation, capitals, italics and other alphabets. It's compared with a simple model after drawn runs of typing, citing, cutting, pasting, moving, changing styles and italics, undo and redo. A small reader in the tests reads the RTF back, but it hasn't been opened in a word processor.
+- What an export says of empty notes, that it leaves them in the essay, and that an essay without any exports as it used to.
 - Which paragraphs Ctrl-L changes and which text Ctrl-T does, the styles after Enter, erasing and pasting, and when typing is italic. These are compared with the same model.
 - That italics never change a note's capitals or punctuation, on random notes.
 - How each style looks on the screen and in the RTF, and the page numbers.
