@@ -80,23 +80,28 @@ The proofs are about commands that finish. Indexes and the cursor's bounds are c
 **Notes and citations**
 - The list of notes has each marker's own note, numbered from 1 in reading order with no gaps.
 - A citation is in full just when it's the first mention of its source.
-- It's "ibid." just when the previous note cites that source and no other, and no other comes before it in its own note. "Ibid." drops its pages just when those citations all gave the same ones.
+- It's "ibid." just when the previous note cites that source and no other, and no other comes before it in its own note. An empty note counts as the previous note, even in the exports.
+- "Ibid." leaves out the pages that you gave just when every citation before it, in its own note and the previous one, has those same pages.
 - The bibliography's list has each source that a note cites, once, and no other.
 
 **Editing**
+
+These are about the essay's text and notes. That a command leaves your list of sources alone isn't proved.
 - Ctrl-X in the essay cuts just the selection, or else the marker by the cursor. That goes on the clipboard whole, with its notes, as does a selection that you copy. Pasting it in the essay puts in exactly those words, italics and notes. Which styles the paragraphs have after either is only tested.
-- Ctrl-K takes just the cursor's paragraph, and puts it on the clipboard unless it's blank. It's pasted whole, above or below the cursor's paragraph.
+- Ctrl-K takes just the cursor's paragraph, and puts it on the clipboard unless it's blank. In the essay, it's pasted whole, above or below the cursor's paragraph.
 - A paragraph that moves changes places with the nearest one that isn't blank. The move is refused only if there's none, or the paragraph is blank itself.
-- Moving, cutting or pasting a whole paragraph never breaks up another or runs two together, so no marker leaves its words. Every paragraph keeps its style and italics.
+- Moving a paragraph, or cutting it with Ctrl-K and pasting it in the essay, never breaks up a paragraph or runs two together, so no marker leaves its words. Every paragraph keeps its style and italics.
 - Ctrl-L changes nothing in the essay and its notes but styles. Ctrl-T changes nothing but italics, and in the essay it leaves the notes alone.
-- While the cursor stays in a note, no command but undo or redo changes the essay or another note.
+- While the cursor stays in a note, no command but undo or redo changes the essay or another note. Editing a source still rewords every note that cites it.
 - Undo brings back the essay and its notes, with their styles and italics, exactly as they were before each edit, all the way to the first, and redo reverses it. Only a typed character can be undone together with the edit before it.
 
 **What's printed**
-- A note's wording has the student's words and each citation in order, in the form that the rules above give it. Each citation is worded from its own source and pages. This compares only digits and English letters, whatever their case.
-- On the screen, a paragraph's rows have all of its text, and each marker's own number. A note's rows have its number and that wording. The proof stops before the rows are chosen and drawn.
-- Both exports are made from one manuscript. It leaves out the empty notes and their markers, and no other. It has every paragraph that then isn't blank, with its style and its markers numbered from 1 with no gaps. It has every note with words or a citation once, in order, under its own marker's number and with that wording, and an entry for each source on the bibliography's list.
-- The plain text has those paragraphs, then each of those notes after its number, then those entries. This too compares only digits and English letters. For the RTF, the proof stops at the manuscript.
+
+The proofs about a note's wording and about the plain text compare only digits and English letters, whatever their case. Spaces, punctuation, accented letters and other alphabets are only tested there.
+- A note has your words and each citation in order. Each citation is full, short or "ibid." as the rules above say, and is made from its own source and pages. What a full or short citation or a bibliography entry says is only tested.
+- A paragraph that's wrapped for the screen keeps all of its text, and each marker's own number. A wrapped note keeps its number and its wording. Scrolling and drawing them are only tested.
+- What's gathered for an export leaves out the empty notes and their markers. It has every other note once, with its wording, at its own marker, and numbered from 1 with no gaps. It has every paragraph that isn't left blank, with its style, and an entry for each cited source.
+- The plain text has those paragraphs, then each of those notes after its number, then those entries. That the RTF has them is only tested, as is writing either file.
 
 ## What's only tested
 - The exact text of both panes and both exports, with its punctuation, capitals, italics and other alphabets. It's compared with a simple model after drawn runs of typing, citing, cutting, pasting, moving, changing styles and italics, undo and redo. A small reader in the tests reads the RTF back, but it hasn't been opened in a word processor.
