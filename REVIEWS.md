@@ -42,3 +42,42 @@ These limits are already settled, and still behave as README.md says:
 - Changing a book to a document drops its place and publisher, and Ctrl-Z doesn't bring them back.
 - An essay that only its owner and group can read (mode 640) gets exports that anyone can read (644).
 - A repeat with no pages is a bare "Ibid.", which reads as the previous note's pages.
+
+## 2027-01-06, a second review, at 676b1d9
+The code hasn't changed since the review above, so its three bugs are still open. I read the code, and drove the built program in a terminal where that review didn't. I tried:
+- The dialogs: searching, editing and then citing, keys typed ahead, a title of 500 characters, Ctrl-P, and pasting back a citation of a removed source.
+- Sources that look alike but are typed differently, "ibid." inside a student's own sentence, and filing foreign letters and initials.
+- Saving under steady typing and with a dialog open, then a kill. A folder that's missing or renamed, a folder or pipe in the essay's place, a limit on file size, JSON that isn't an essay, and 12 exports at once.
+- Resizing down to 1 by 1 while editing, a paste that stalls or isn't UTF-8, and odd Unicode through saving and both exports.
+- A note of 10,000 words, a paragraph of 96,000, and a search of 5,000 sources.
+
+I found two bugs, both in how a citation is worded. Neither loses any writing.
+
+### Bugs, worst first
+**1. A no-break space in a title gives two sources the same short citation.**
+- Input: add two books dated `1926`, by `Sidney Webb` and by `Beatrice Webb`. Give both the title `War Diary`, but paste Sidney's with a no-break space (U+00A0). Cite each at 3, and then each at 4, in four notes.
+- Right answer: notes 3 and 4 are `Sidney Webb, War Diary (1926), 4.` and `Beatrice Webb, War Diary (1926), 4.`, as they are with plain spaces. NOTES.md says that a no-break or thin space in a title is read as a plain one, and that sources that are still alike keep their whole names.
+- What it did: both read `Webb, War Diary (1926), 4.`, on the screen and in the export, so a reader can't tell whose diary is cited.
+- The same happens with a thin space (U+2009), and to two documents that differ only in where they're found. It also happens with a short title: Ann Lee's `George III at Home`, given the short title `George III` with a no-break space, and her `George III: A Life` both become `Lee, George III`.
+
+**2. "Ibid." gets a capital in the middle of a sentence.**
+- Input: cite a book. In the next note, type `She asks “Who pays?” (`, cite it again at 5, and type `) and gives no answer.`
+- Right answer: `She asks “Who pays?” (ibid., 5) and gives no answer.` NOTES.md says that it has a capital only at the start of a sentence.
+- What it did: `She asks “Who pays?” (Ibid., 5) and gives no answer.`, on the screen and in both exports.
+- Likewise after an abbreviation: `The price was 3s. 6d. (Ibid., 3) in May.`, `As Hay et al. (Ibid., 5) say.` and `Cp. Ibid., 4.` It's right after `Cf.`
+
+### For the owner to decide
+I saw each of these. No written rule forbids them, but they could hurt a student.
+- **A search can miss a source, and invite a duplicate.** In the example, `E.P. Thompson` and `moral-economy` find nothing, and the list says "No sources here. Enter adds one." A source that's added again is cited in full twice, and is in the bibliography twice.
+- **Other small differences also leave short citations alike.** `The King's Peace: Kent` and `The King’s Peace: Essex`, by one author, shorten to forms that differ only in the apostrophe's shape. A doubled space does the same, as does a no-break space in a date.
+- **Authors typed with "and" or "et al." become one person.** `Douglas Hay and Peter Linebaugh` looks right in the first note, but is entered as `Linebaugh, Douglas Hay and Peter.` `Ann Lee et al.` shortens to `al.` README.md does ask for `;`.
+- **A first word `A` or `An` is dropped even when it isn't an article.** `An Lushan and the Tang` shortens to `Lushan and the Tang`, and `A la recherche du temps perdu` to `la recherche du temps perdu`. With no author, `A to Z of London` files under T, which a short title doesn't mend.
+- **Inches become feet in a quoted title.** The article `The 12" Gun` prints as `“The 12’ Gun,”`.
+- **Initials file by their spacing.** `Thompson, Edward` comes between `Thompson, E. P.` and `Thompson, E.P.`
+- **Canceling Ctrl-P from the essay leaves the cursor in the note.** In the example, Ctrl-P, Esc and `hello` make note 1 end in `78hello`.
+- **Ctrl-J is Enter in the essay, but does nothing in the source dialogs.** A terminal that sends it for Enter can't cite a source.
+
+These named limits still behave as README.md and NOTES.md say:
+- The article `«Pain: un droit» revisité` shortens to `“«Pain,”`, which is never closed.
+- A typed `[1]` can't be told from a marker in the plain text.
+- After FILE.exported is cut short, every changed export keeps two more files, and doesn't say why.
