@@ -1,8 +1,7 @@
 # Notes
 
 ## Open questions about the spec
-- **Do the notes after an empty one keep their numbers in an export?** The ticket says that they print as they do today, but that would leave a gap, which rule 1 forbids. Here they're renumbered, so a note's number in an export can be lower than on the screen.
-- **Does a repeat become "ibid." in an export when only empty notes came between?** Here it stays a short citation, as on the screen, since the ticket says that the other notes print as they do today.
+None.
 
 ## Rules that must always hold
 1. My notes run from 1 upward in reading order, with no gaps, on the screen and in both exports.
@@ -28,6 +27,7 @@
 - A note can mix the student's words with any number of citations. It's one paragraph, and can't have a note of its own.
 - A note that ends in a citation gets a full stop.
 - A note is empty if it has no citation, and no text but spaces. It keeps its number on the screen, but both exports leave out the note and its marker. The text on either side stays as typed, spaces included.
+- In an export, the notes after an empty one are renumbered, but worded as on the screen. So a repeat stays a short citation when only empty notes came between.
 - In an export, a paragraph of only spaces and empty notes is blank, and an underline is as long as what's still printed.
 - A successful export that leaves notes out ends what it says with a line such as "Left out 2 empty notes." With `--export`, that's on standard error. An export that fails doesn't say it.
 - "Ibid." has a capital only at the start of a sentence.
@@ -35,6 +35,7 @@
 - A subtitle starts at the first colon and space that isn't between a pair of double quotation marks, in any kind of source. Pairs can be straight, curly or German, and can nest. A mark that's never closed makes no pair, nor does the one in `12"`.
 - In a quoted title, a straight `"` opens at the start or after any space, `(` or `[`, and otherwise closes. German „Brot“ prints as ‚Brot‘.
 - A comma or full stop goes inside all the closing double marks that a quoted title ends in, with no full stop after `.`, `?` or `!`. It stays outside an apostrophe or a single mark that was typed.
+- A German closing mark is the exception: a comma or full stop goes after it, even if the quotation ends in `.`, `?` or `!`. So `Über „Brot“` gives “Über ‚Brot‘.” and `„Wer zahlt?“` gives “‚Wer zahlt?‘.”
 - Editors who stand in for a book's authors are followed by "ed." or "eds.", except in a short citation, and aren't named again after the title. In a chapter they always follow the title.
 - A suffix is the separate word `Jr` or `Sr`, in just those letters, after the rest of a name. So in `King Jr., Martin Luther` it's part of the surname, and by itself it's a name.
 - A suffix prints with its full stop: "Martin Luther King Jr.", or turned round "King, Martin Luther, Jr." A short citation leaves it out.

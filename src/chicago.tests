@@ -88,3 +88,8 @@ test "a name that ends in a comma is kept whole, even if it has another" {
   expect wordings(Source { authors: "Martin Luther King, Jr.,", title: "T" }, "")[0]
     == "Martin Luther King, Jr., *T*"
 }
+
+test "a comma or a full stop goes after a German closing mark, even that of a question" {
+  expect wordings(Source { kind: :document, title: "„Wer zahlt?“" }, "3")
+    == ["“‚Wer zahlt?‘,” 3", "“‚Wer zahlt?‘,” 3", "“‚Wer zahlt?‘.”"]
+}
