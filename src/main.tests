@@ -692,3 +692,60 @@ test "an export that fails says nothing of empty notes" with scenarios {
     expect not screen(window).contains("Left out")
   })
 }
+
+// What `kept_files` has once the exports that are there now are kept, from this number on.
+fn exports_as_kept(number: Int) -> List<(Text, Text)> {
+  Format.all.map(format => {
+    name = "my.essay.{format.name}"
+    ("{number + Int(format)}-{name}", read_file(name) else panic("it was exported"))
+  })
+}
+
+test "an older window keeps the exports of an essay that was removed, even if it saves first"
+    with scenarios {
+  scenarios.run(main, autostart: false, files: [("my.essay", example)], () => {
+    older = open_window()
+    sit("AAA \x05")
+    newer = exports_as_kept(2)
+    remove_file("my.essay")
+    said = if each(true, false) {
+      press(older, "\x05", "Exported to my.essay.txt")
+      screen(older)
+    } else {
+      older.type_text("{save}{quit}")
+      expect older.wait_for_exit(1s) == 0
+      run_command("my.essay --export").stderr
+    }
+
+    expect kept_files()[1..] == newer
+    expect newer.all(((name, text)) => text.contains("AAA") and said.contains(name))
+    expect read_file("my.essay.txt") == export.plain_text(file_format.decode(example))
+  })
+}
+
+test "--export keeps the exports of an essay that was cut to no bytes" with scenarios {
+  scenarios.run(main, autostart: false, files: [("my.essay", example)], () => {
+    expect run_command("my.essay --export").exit_code == 0
+    first = exports_as_kept(1)
+    write_file("my.essay", "")
+    ended = run_command("my.essay --export")
+    expect ended.exit_code == 0 and kept_files() == first
+    expect first.all(((name, _)) => ended.stderr.contains("my.essay.kept/{name}"))
+  })
+}
+
+test "a new essay with a removed one's name keeps its exports, and then replaces its own"
+    with scenarios {
+  scenarios.run(main, autostart: false, files: [("my.essay", example)], () => {
+    expect run_command("my.essay --export").exit_code == 0
+    first = exports_as_kept(1)
+    remove_file("my.essay")
+    window = open_window()
+    press(window, "New.\x05", "Exported")
+    expect kept_files() == first
+
+    window.type_text(" More.\x05{quit}")
+    expect window.wait_for_exit(1s) == 0 and read_file("my.essay.txt") == "New. More.\n"
+    expect kept_files() == first
+  })
+}
