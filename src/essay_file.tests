@@ -272,3 +272,89 @@ test "a file is a kept one only if its name and its folder's agree" {
   Fs.files[path.display()] = []
   expect is_kept_file(path) == is_kept
 }
+
+const export_names: List<Text> = ["e.txt", "e.rtf"]
+
+fn kept_exports() -> List<List<u8>> {
+  Fs.files.filter_map((name, contents) => {
+    is_export = export_names.any(ending => name.ends_with("-{ending}"))
+    if name.starts_with("e.kept/") and is_export { copy contents } else { none }
+  })
+}
+
+fn export_from_disk() {
+  var kept = List<Path>()
+  _ = export_saved("e", edit kept)
+}
+
+// Saves and exports an essay, and returns its exports.
+fn exported_essay(notation: Str) -> ignorable List<List<u8>> {
+  io.save("e", file_format.encode(sample_essay(notation)))
+  export_from_disk()
+  [io.read("e.txt"), io.read("e.rtf")]
+}
+
+type LossStep =
+  | open(Window)
+  | save(Window, Draft)
+  | export(Window, Draft)
+  | export_from_disk
+  // Another program does these.
+  | remove
+  | empty
+  | restore(Draft)
+
+test "an export of its own is kept just if the essay was found lost while that was there" (
+  steps: List<LossStep>,
+) {
+  exported_essay("early")
+  var files = [open("e").0, open("e").0]
+  var last_copies = Set<Text>(), kept = List<List<u8>>()
+  for step in steps.first_items(30) {
+    before = copy Fs.files
+    looks_at_essay = match step {
+      :open(_) | :export_from_disk => true
+      :save(window, _) | :export(window, _) => not files[Int(window)].is_copy
+      :remove | :empty | :restore(_) => false
+    }
+
+    if looks_at_essay and (before.get("e")?.size else 0) == 0 { last_copies.extend(export_names) }
+    match step {
+      :open(window) => files[Int(window)] = open("e").0
+      :save(window, draft) => files[Int(window)].save(sample_essay(draft.name))
+      :export(window, draft) => files[Int(window)].export_keeping(sample_essay(draft.name))
+      :export_from_disk if before.has("e") => export_from_disk()
+      :export_from_disk => expect export_from_disk() fails io.Error { reason: :missing, .. }
+      :remove => io.remove("e")
+      :empty => io.save("e", "")
+      :restore(draft) => io.save("e", file_format.encode(sample_essay(draft.name)))
+    }
+
+    for name in export_names {
+      replaced = before.get(name) else panic("nothing removes an export")
+      if Fs.files.get(name) != replaced and last_copies.swap_remove(name) { kept.push(replaced) }
+    }
+
+    expect kept_exports().sorted() == kept.sorted()
+  }
+}
+
+test "whatever fails while a lost essay is saved and exported, its old exports end up kept" {
+  exported_essay("early")
+  var file = open("e").0
+  last_copies = exported_essay("late")
+  if each(true, false) { io.remove("e") } else { io.save("e", "") }
+  if each(true, false) { file = open("e").0 }
+
+  paper = sample_essay("early")
+  simulate(() => {
+    file.save(paper) catch _ {}
+    _ = file.export_keeping(paper) catch _ {}
+  })
+
+  // The next sitting knows only what's on the disk.
+  file = open("e").0
+  file.save(sample_essay("next"))
+  file.export_keeping(sample_essay("next"))
+  expect last_copies.all(contents => kept_exports().has(contents))
+}

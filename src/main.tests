@@ -749,3 +749,23 @@ test "a new essay with a removed one's name keeps its exports, and then replaces
     expect kept_files() == first
   })
 }
+
+test "kills, power cuts and exports at the same moment never cost a lost essay its exports"
+    with scenarios {
+  scenarios.run(main, autostart: false, files: [("my.essay", essay_of("early"))], () => {
+    windows = [open_window(), open_window()]
+    write_file("my.essay", essay_of("late"))
+    expect run_command("my.essay --export").exit_code == 0
+    remove_file("my.essay")
+    simulate(() => {
+      for window in windows { window.type_text("\x05{quit}{quit}") }
+      _ = run_command("my.essay --export")
+      for window in windows { _ = window.wait_for_exit(1m) }
+    })
+
+    _ = run_command("my.essay --export")
+    for format in Format.all {
+      expect is_in_place_or_kept("my.essay.{format.name}", exported(format, :late))
+    }
+  })
+}
