@@ -22,6 +22,7 @@ None.
 16. A note with any words or any citation is always in both exports, at its own marker.
 17. Exporting never changes my essay or removes an empty note from it.
 18. An essay with no empty notes exports byte for byte as it did before they were left out.
+19. Losing or emptying my essay's file never costs me its exports too.
 
 ## Other rules
 - A note can mix the student's words with any number of citations. It's one paragraph, and can't have a note of its own.
@@ -63,6 +64,9 @@ None.
 - An export is refused if FILE.txt or FILE.rtf is itself an essay or leads to a kept file, or can't be read to find out.
 - FILE.txt is kept and written before FILE.rtf, so an export that fails at FILE.rtf has still made FILE.txt, and says what it kept. It also fails at a file that changes while it's being kept.
 - If FILE.exported is damaged, or is some other file, it's left alone, and every export that would change is kept until it's removed.
+- An essay's file is found missing or empty at opening, at a save and at an export, even an `--export` that fails for that. Each time counts, so the blank exports of a file that's still empty are kept too.
+- After that, an export that comes out the same keeps nothing yet. The file is kept by the first one that changes it.
+- If FILE.exported can't be read or written to record such a loss, FILE stays missing or empty. Work is saved in FILE.copy, and FILE's exports aren't replaced.
 - Only a name of digits and then `-` counts towards the next number in FILE.kept.
 - Two exports that run at the same moment may each keep the same file, under numbers of their own.
 - A window keeps the file as it opened it, even an empty one, just before it first saves an edit. It does so even if the file has since been removed or changed, unless whatever changed it has kept the same bytes.

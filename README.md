@@ -52,6 +52,8 @@ Before a window first replaces the file that it opened, it keeps that file as it
 
 Before an export replaces FILE.txt or FILE.rtf, it keeps that file and says where, unless it's exactly what the program last exported there or is about to write. It tells by its record in FILE.exported, and keeps the file if it can't tell. If a file can't be kept, it isn't replaced, and the export fails.
 
+Once the program has found the essay's file missing or with no bytes, the exports may be the last copy of your work. So those that are there are kept before they're replaced, though they're its own, even if you save first or export in a later sitting. After that, exports are replaced as usual.
+
 Files are kept byte for byte in the folder FILE.kept, as `1-draft`, `2-draft.txt` and so on, each numbered one above the highest there. The program never replaces or removes them, so clear them out when you like.
 
 If only an essay's owner can read it, the same goes for every file that's kept, copied or exported from it.
@@ -71,6 +73,7 @@ It's the essay as you opened it, so text that you wrote and removed in one sitti
 - Sources that would shorten alike get longer short citations. They keep their whole title and date, and if need be the first other thing that differs, as in "Sidney Webb, Diary (1926)".
 - An ordinary paragraph that follows a quotation isn't indented, on the screen or in the RTF, even if you meant a new paragraph or left a blank line.
 - Guillemets don't count as double marks. They print as typed inside a quoted title, and a title is still shortened at a colon between them.
+- If you put an older essay in a lost one's place before the program has found and recorded the loss, its exports are replaced as usual.
 - Only an essay that its owner alone can read counts as private. If its group can read it too, its backups, copies and exports get the usual permissions for a new file.
 - An essay that has styles or italics can't be opened by an earlier version of this program.
 
@@ -116,6 +119,6 @@ The proofs about a note's wording and about the plain text compare only digits a
 - Reading names and their suffixes, putting editors in place of authors, and searching the sources. These are compared with a simple model, on random people whose names are typed in each way.
 - Which command each key runs, where the cursor goes, what typing, erasing, adding a note and citing do, cutting and pasting inside a note, that typing is undone a word at a time, and the messages.
 - Saving and reading back, including styles and italics, kills, power cuts, a full disk, a file that's deleted or replaced while it's open, and two windows that save or export.
-- Keeping files. What an export keeps is compared with a simple model, and the backup is looked for after random sittings. Both are tried with kills, power cuts, a failing disk and several windows at once.
+- Keeping files. What an export keeps is compared with a simple model, also after the essay's file is removed or emptied, and the backup is looked for after random sittings. Both are tried with kills, power cuts, a failing disk and several windows at once.
 - That what's made from a private essay is private, after random saves and exports.
 - A thesis of 100,000 words and 3,000 notes, where a key takes 15 to 30 ms, depending on the machine.

@@ -32,9 +32,33 @@ type Original { path: Path, contents: Frozen<List<u8>> }
 
 data ChangedElsewhere {}
 
+// Whether the essay's file is missing or has no bytes.
+fn is_lost(path: Path) -> Bool {
+  stat = io.stat(path) else return true
+  stat.kind is :file and stat.size == 0
+}
+
+// The exports of a lost essay are marked at once, since the student may put an older one in its
+// place. That can fail without stopping the read, because a save or an export marks them again.
+fn read_essay(path: Path, privacy: Privacy = :usual) -> List<u8> {
+  contents = io.read(path) catch e {
+    if e.reason is :missing {
+      mark_last_copies(path, privacy) catch _ {}
+    }
+
+    fail e
+  }
+
+  if contents.is_empty() {
+    mark_last_copies(path, privacy) catch _ {}
+  }
+
+  contents
+}
+
 // A file that's missing is made at the first save.
 pub fn open(path: Path) -> (EssayFile, Essay) {
-  contents = io.read(path) catch io.Error { reason: :missing, .. } {
+  contents = read_essay(path) catch io.Error { reason: :missing, .. } {
     return (EssayFile { path, saved: none, our_contents: [] }, Essay.new())
   }
 
@@ -56,8 +80,14 @@ pub fn open(path: Path) -> (EssayFile, Essay) {
 pub fn EssayFile.holds(self, paper: Essay) -> Bool { @saved is some(saved) and saved == paper }
 
 fn EssayFile.overwrite(edit self, contents: Frozen<List<u8>>) {
+  // Until its exports are marked, a lost file has to stay lost, or a later sitting wouldn't know.
+  was_lost = is_lost(@path)
+  if was_lost {
+    mark_last_copies(@path, @privacy) catch _ { fail ChangedElsewhere {} }
+  }
+
   // An update keeps the file's own mode, but only if it's still there.
-  if @privacy is :owner_only and io.stat(@path) is none {
+  if was_lost and @privacy is :owner_only and io.stat(@path) is none {
     @our_contents = [contents]
     @privacy.save_new(@path, contents) catch io.Error { reason: :exists, .. } {
       fail ChangedElsewhere {}
@@ -68,6 +98,7 @@ fn EssayFile.overwrite(edit self, contents: Frozen<List<u8>>) {
 
   var ours = copy @our_contents
   io.update(@path, wait: longest_wait, found => {
+    if not was_lost and found is none | some([]) { fail ChangedElsewhere {} }
     if found is some(bytes) and not ours.any(known => known.value == bytes) {
       fail ChangedElsewhere {}
     }
@@ -97,7 +128,7 @@ fn EssayFile.start_copy(edit self, contents: [u8]) {
 type Condition = ours | missing | changed_elsewhere
 
 fn EssayFile.condition(self) -> Condition {
-  found = io.read(@path) catch io.Error { reason: :missing, .. } { return :missing }
+  found = read_essay(@path, @privacy) catch io.Error { reason: :missing, .. } { return :missing }
   if @our_contents.any(known => known.value == found) { :ours } else { :changed_elsewhere }
 }
 
@@ -160,7 +191,7 @@ pub fn EssayFile.export(edit self, paper: Essay, edit kept: List<Path>) {
 
 // Exports the essay that's saved at `path`, which has to exist, and returns that essay.
 pub fn export_saved(path: Path, edit kept: List<Path>) -> Essay {
-  paper = file_format.decode(io.read(path))
+  paper = file_format.decode(read_essay(path))
   write_exports(path, paper, Privacy.usual.at_least_as(path), edit kept)
   paper
 }

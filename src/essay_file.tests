@@ -358,3 +358,28 @@ test "whatever fails while a lost essay is saved and exported, its old exports e
   file.export_keeping(sample_essay("next"))
   expect last_copies.all(contents => kept_exports().has(contents))
 }
+
+test "a record from before losses were marked still tells which export is the program's own" {
+  io.save("e", file_format.encode(sample_essay("B")))
+  io.save("e.txt", "A\n")
+  io.save("e.exported", `{"last_exported":{"txt":"N"}}`.replace("N", digest("A\n")))
+  export_from_disk()
+  expect io.read_text("e.txt") == "B\n" and kept_exports().is_empty()
+}
+
+test "a lost essay is saved in a copy if its exports can't be marked" {
+  exported_essay("A")
+  var file = open("e").0
+  io.remove("e")
+  Fs.denied = ["e.exported"]
+  file.save(sample_essay("B"))
+  expect on_disk("e.copy") == "B" and not io.exists("e")
+}
+
+test "a lost essay is saved in its place if the record's name is another file's or a folder's" {
+  if each(true, false) { io.save("e.exported", "mine") } else { io.make_folders("e.exported") }
+  before = copy Fs.files
+  var file = open("e").0
+  file.save(sample_essay("A"))
+  expect on_disk("e") == "A" and Fs.files.get("e.exported") == before.get("e.exported")
+}

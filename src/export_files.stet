@@ -37,8 +37,14 @@ fn read_if_present(path: Path) -> List<u8>? {
   file.read_all()
 }
 
-// The digest of each format's last export, by the format's name.
-data ExportRecord { last_exported: Map<Text, Text> }
+// Formats go by their names here.
+data ExportRecord {
+  // The digest of each format's last export.
+  last_exported: Map<Text, Text>,
+  // The formats that haven't been replaced since the essay's file was found missing or empty. They
+  // may be all that's left of the student's work.
+  last_copies: List<Text> = [],
+}
 
 ExportRecord is Json { is_saved = true }
 
@@ -46,20 +52,31 @@ fn digest(contents: [u8]) -> Text { codec.hex(sha256.sha256(contents)) }
 
 fn record_path(essay_path: Path) -> Path { "{essay_path}.exported" }
 
-// Without a record that can be read there's no telling, so the answer is no.
-fn is_last_export(essay_path: Path, format: Format, contents: [u8]) -> Bool {
-  saved = (read_if_present(record_path(essay_path)) catch _ { none }) else return false
-  record = json.decode_saved<ExportRecord>(saved) catch _ { return false }
-  record.last_exported.get(format.name) == digest(contents)
+// Returns none if there's no record, or some other file has its name.
+fn read_record(essay_path: Path) -> ExportRecord? {
+  saved = read_if_present(record_path(essay_path)) catch e {
+    if e.reason is :is_folder | :not_file { return none }
+    fail e
+  }
+
+  json.decode_saved<ExportRecord>(try saved) catch _ { none }
 }
 
 // This fails if some other file has the record's name.
-fn record_export(essay_path: Path, format: Format, exported: Str, privacy: Privacy) {
+fn update_record(essay_path: Path, privacy: Privacy, change: readonly fn(edit ExportRecord)) {
   privacy.update(record_path(essay_path), found => {
     var record = ExportRecord { last_exported: Map() }
     if found is some(bytes) { record = json.decode_saved<ExportRecord>(bytes) }
-    record.last_exported[format.name] = digest(exported)
+    change(edit record)
     json.encode(record).into_bytes()
+  })
+}
+
+// With no record there's nothing to mark, since then any export is kept.
+fn mark_last_copies(essay_path: Path, privacy: Privacy) {
+  if read_record(essay_path) is none { return }
+  update_record(essay_path, privacy, (edit record) => {
+    record.last_copies = Format.all.map(format => copy format.name)
   })
 }
 
@@ -72,6 +89,10 @@ fn write_export(
 ) {
   path = format.path(essay_path)
   replaced = read_if_present(path)
+
+  // Without a record that can be read there's no telling whose the file is, so it's kept.
+  record = read_record(essay_path) catch _ { none }
+  is_last_copy = record?.last_copies.has(format.name) else false
   if replaced is some(contents) {
     // An essay can have any name, even that of another's export.
     if file_format.is_essay(contents) or io.is_same_file(path, essay_path) {
@@ -80,9 +101,8 @@ fn write_export(
 
     if contents != exported.bytes {
       if is_kept_file(path) { fail NameOfKeptFile { path } }
-      if not is_last_export(essay_path, format, contents) {
-        kept.push(keep(essay_path, path, contents, privacy))
-      }
+      is_ours = record is some(known) and known.last_exported.get(format.name) == digest(contents)
+      if is_last_copy or not is_ours { kept.push(keep(essay_path, path, contents, privacy)) }
     }
   }
 
@@ -96,10 +116,16 @@ fn write_export(
   })
 
   // The export is made. If it isn't recorded, the next one only keeps a file that it needn't.
-  record_export(essay_path, format, exported, privacy) catch _ {}
+  update_record(essay_path, privacy, (edit latest) => {
+    latest.last_exported[format.name] = digest(exported)
+    if is_last_copy and replaced != exported.bytes {
+      latest.last_copies.retain(name => name != format.name)
+    }
+  }) catch _ {}
 }
 
 fn write_exports(essay_path: Path, paper: Essay, privacy: Privacy, edit kept: List<Path>) {
+  if is_lost(essay_path) { mark_last_copies(essay_path, privacy) }
   write_export(essay_path, :txt, export.plain_text(paper), privacy, edit kept)
   write_export(essay_path, :rtf, export.rich_text(paper), privacy, edit kept)
 }
