@@ -769,3 +769,23 @@ test "kills, power cuts and exports at the same moment never cost a lost essay i
     }
   })
 }
+
+fn make_link(target: Path, at: Path) {
+  main_host().edit_disk(disk => with Fs, Disk, FileInfo, FileControl = edit disk {
+    file_details.make_symlink(target, at) catch e { panic("{e}") }
+  })
+}
+
+test "a kept essay is left alone even if its folder is a link, or was renamed" with scenarios {
+  (typed, real) = each(("draft.kept", "backups"), ("final.kept", "final.kept"))
+  scenarios.run(main, autostart: false, () => {
+    write_file("{real}/1-draft", example)
+    if typed != real { make_link("backups", "draft.kept") }
+    window = start_command("{typed}/1-draft", has_terminal: true)
+    press(window, "", "Notes")
+    window.type_text("\x01x{save}y{quit}")
+    expect window.wait_for_exit(1s) == 0
+    expect saved("{real}/1-draft.copy") == "xy"
+    expect read_file("{real}/1-draft") == example.utf8_lossy()
+  })
+}
