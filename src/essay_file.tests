@@ -383,3 +383,103 @@ test "a lost essay is saved in its place if the record's name is another file's 
   file.save(sample_essay("A"))
   expect on_disk("e") == "A" and Fs.files.get("e.exported") == before.get("e.exported")
 }
+
+// How the student comes to a folder of kept files, and where that really is by then.
+table Route     | real: Str {
+  renamed       | "final.kept"
+  linked        | "backups"
+  link_to_it    | "final.kept"
+  extra_slashes | "backups"
+  down_and_up   | "backups"
+}
+
+fn Route.path(self, name: Str) -> Path {
+  match self {
+    :renamed => "final.kept/{name}"
+    :linked => "linked.kept/{name}"
+    :link_to_it => "shortcut/{name}"
+    :extra_slashes => "linked.kept/.//{name}"
+    :down_and_up => "linked.kept/in/../{name}"
+  }
+}
+
+// Each number chooses one of the folder's files.
+type KeptStep =
+  | open(u8)
+  // Opens the name that the file would be an export of.
+  | open_without_ending(u8)
+  | save(Draft)
+  | export(Draft)
+
+test "however its folder is reached, no file that was kept is replaced, and work there is saved" (
+  route: Route,
+  steps: List<KeptStep>,
+) {
+  // This keeps an essay and its exports.
+  essay_path = each<Path>("e", "e.copy")
+  io.save(essay_path, file_format.encode(sample_essay("early")))
+  var file = open(essay_path).0
+  file.export_keeping(sample_essay("early"))
+  io.remove(essay_path)
+  file.save(sample_essay("late"))
+  file.export_keeping(sample_essay("late"))
+
+  io.make_folders("{essay_path}.kept/in")
+  io.rename("{essay_path}.kept", "./{route.real}")
+  file_details.make_symlink("backups", "linked.kept")
+  file_details.make_symlink("final.kept", "shortcut")
+  kept = Fs.files.entry_list().filter(entry => entry.key.starts_with("{route.real}/"))
+  expect kept.size == 3
+
+  file = open(route.path("1-{essay_path.display()}")).0
+  for step in steps.first_items(20) {
+    names = io.list_names("./{route.real}").filter(name => name.has('-'))
+    match step {
+      :open(choice) | :open_without_ending(choice) => {
+        name = names[Int(choice) % names.size]
+        path = route.path(if step is :open(_) { name[..] } else { name.cut_last('.').0 })
+        if io.stat(path)?.kind == :folder { continue }
+        file = open(path).0 catch json.Error(_) { continue }
+      }
+      :save(draft) | :export(draft) => {
+        paper = sample_essay(draft.name)
+        file.save(paper)
+        expect open(file.path).1 == paper
+        if step is :export(_) {
+          _ = file.export_keeping(paper) catch NameOfKeptFile(_) {}
+        }
+      }
+    }
+
+    expect kept.all(entry => Fs.files.get(entry.key) == entry.value)
+  }
+}
+
+test "a save doesn't follow a link to a kept file that has taken the essay's place" {
+  io.save("e", file_format.encode(sample_essay("A")))
+  var first = open("e").0, second = open("e").0
+  first.save(sample_essay("B"))
+  io.remove("e")
+  file_details.make_symlink("e.kept/1-e", "e")
+  second.save(sample_essay("C"))
+  expect on_disk("e.kept/1-e") == "A" and on_disk("e.copy") == "C"
+}
+
+test "a copy of a kept essay is exported as often as the student likes" {
+  Fs.files["e.kept/1-e"] = file_format.encode(sample_essay("A")).into_bytes()
+  var file = open("e.kept/1-e").0
+  for notation in ["B", "C", "D"] {
+    file.save(sample_essay(notation))
+    expect file.export_keeping(sample_essay(notation)).is_empty()
+    expect io.read_text("e.kept/1-e.copy.txt") == "{notation}\n"
+  }
+}
+
+test "a kept export doesn't become the program's own when an export comes out the same" {
+  Fs.files["e.kept/2-e.txt"] = copy "A\n".bytes
+  var file = open("e.kept/2-e").0
+  file.save(sample_essay("A"))
+  file.export_keeping(sample_essay("A"))
+  expect file.export_keeping(sample_essay("B")) fails NameOfKeptFile(_)
+  expect io.read_text("e.kept/2-e.txt") == "A\n"
+}
