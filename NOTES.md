@@ -1,7 +1,7 @@
 # Notes
 
 ## Open questions about the spec
-None.
+- **Is `1-draft.copy` a kept file when it's opened in a later sitting?** The ticket says that copies there must still save, but its rule for names counts this one as kept, and a real backup of `draft.copy` has that name too. Here it's left alone, and the work is saved in `1-draft.copy.copy`.
 
 ## Rules that must always hold
 1. My notes run from 1 upward in reading order, with no gaps, on the screen and in both exports.
@@ -61,7 +61,7 @@ None.
 - If something else changes the file while it's open, that's left alone, and saves and exports go to FILE.copy from then on. Ctrl-E is refused if it can't read the file to find out.
 - Ctrl-S, Ctrl-E and quitting check that the file still holds the essay, and save it again if it's gone or been changed. The save every second only follows an edit, and quitting a window that only read the essay writes nothing.
 - If the essay can't be saved, a warning stays on the screen. Quitting then takes a second Ctrl-Q straight after the first, prints the file's contents and exits with 1.
-- An export is refused if FILE.txt or FILE.rtf is itself an essay or leads to a kept file, or can't be read to find out.
+- An export is refused if FILE.txt or FILE.rtf is itself an essay or leads to a kept file, or can't be read to find out. The program's own untouched export among kept files, such as `1-draft.copy.txt`, isn't one of them, and is replaced as usual.
 - FILE.txt is kept and written before FILE.rtf, so an export that fails at FILE.rtf has still made FILE.txt, and says what it kept. It also fails at a file that changes while it's being kept.
 - If FILE.exported is damaged, or is some other file, it's left alone, and every export that would change is kept until it's removed.
 - An essay's file is found missing or empty at opening, at a save and at an export, even an `--export` that fails for that. Each time counts, so the blank exports of a file that's still empty are kept too.

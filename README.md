@@ -63,7 +63,7 @@ To get a kept essay back, copy it to a new name and open that. The highest numbe
     cp draft.kept/1-draft recovered
     tmp/footnotes recovered
 
-It's the essay as you opened it, so text that you wrote and removed in one sitting isn't in it. If you open a kept essay where it is and edit it, it's left alone, and your work is saved beside it, as in `1-draft.copy`.
+It's the essay as you opened it, so text that you wrote and removed in one sitting isn't in it. If you open a kept essay where it is and edit it, it's left alone, and your work is saved beside it, as in `1-draft.copy`. That window goes on saving there, and you can export it as often as you like.
 
 ## Limits
 - A change to a source can't be undone, and changing its kind drops the fields that the new kind lacks.
@@ -74,6 +74,7 @@ It's the essay as you opened it, so text that you wrote and removed in one sitti
 - An ordinary paragraph that follows a quotation isn't indented, on the screen or in the RTF, even if you meant a new paragraph or left a blank line.
 - Guillemets don't count as double marks. They print as typed inside a quoted title, and a title is still shortened at a colon between them.
 - If you put an older essay in a lost one's place before the program has found and recorded the loss, its exports are replaced as usual.
+- A file counts as kept if its name begins with digits and `-`, and its folder's name ends in `.kept`, either as you typed it or with all links followed. So `backups/1-draft` isn't protected under that name, even if `draft.kept` is a link to `backups`. And `1-draft.copy` counts as kept when you open it again, so that sitting's work goes to `1-draft.copy.copy`.
 - Only an essay that its owner alone can read counts as private. If its group can read it too, its backups, copies and exports get the usual permissions for a new file.
 - An essay that has styles or italics can't be opened by an earlier version of this program.
 
@@ -120,5 +121,6 @@ The proofs about a note's wording and about the plain text compare only digits a
 - Which command each key runs, where the cursor goes, what typing, erasing, adding a note and citing do, cutting and pasting inside a note, that typing is undone a word at a time, and the messages.
 - Saving and reading back, including styles and italics, kills, power cuts, a full disk, a file that's deleted or replaced while it's open, and two windows that save or export.
 - Keeping files. What an export keeps is compared with a simple model, also after the essay's file is removed or emptied, and the backup is looked for after random sittings. Both are tried with kills, power cuts, a failing disk and several windows at once.
+- That a kept file is never replaced, after random saves and exports in a folder that's been renamed or linked.
 - That what's made from a private essay is private, after random saves and exports.
 - A thesis of 100,000 words and 3,000 notes, where a key takes 15 to 30 ms, depending on the machine.

@@ -80,6 +80,8 @@ pub fn open(path: Path) -> (EssayFile, Essay) {
 pub fn EssayFile.holds(self, paper: Essay) -> Bool { @saved is some(saved) and saved == paper }
 
 fn EssayFile.overwrite(edit self, contents: Frozen<List<u8>>) {
+  if links_to_kept_file(@path) { fail ChangedElsewhere {} }
+
   // Until its exports are marked, a lost file has to stay lost, or a later sitting wouldn't know.
   was_lost = is_lost(@path)
   if was_lost {

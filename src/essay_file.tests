@@ -258,15 +258,20 @@ test "an export doesn't follow a link to a kept file, or to its own essay" {
   expect io.read_text("e.kept/1-e.txt") == "mine" and io.read_text("e") == ""
 }
 
-test "a file is a kept one only if its name and its folder's agree" {
+test "a file is a kept one if its name begins with a number, and its folder's ends in .kept" {
   (path, is_kept) = each<(Path, Bool)>(
     ("e.kept/12-e", true),
     ("e.kept/1-e.rtf", true),
     ("e.txt.kept/1-e.txt", true),
     ("1-e", false),
     ("e.kept/e", false),
-    ("e.kept/1-e.copy", false),
-    ("the.kept/1-e", false),
+    ("e.kept/1-e.copy", true),
+    ("the.kept/1-e", true),
+    ("e.kept/-e", false),
+    ("e.kept/1b-e", false),
+    ("e.kept/12", false),
+    ("e.kept/in/1-e", false),
+    ("e.kept.old/1-e", false),
   )
 
   Fs.files[path.display()] = []

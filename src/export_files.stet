@@ -99,10 +99,15 @@ fn write_export(
       fail NameOfEssay { path }
     }
 
-    if contents != exported.bytes {
-      if is_kept_file(path) { fail NameOfKeptFile { path } }
-      is_ours = record is some(known) and known.last_exported.get(format.name) == digest(contents)
-      if is_last_copy or not is_ours { kept.push(keep(essay_path, path, contents, privacy)) }
+    is_ours = record is some(known) and known.last_exported.get(format.name) == digest(contents)
+    if links_to_kept_file(path) or (not is_ours and is_kept_file(path)) {
+      // If it were recorded, the next export would take it for its own.
+      if contents == exported.bytes { return }
+      fail NameOfKeptFile { path }
+    }
+
+    if contents != exported.bytes and (is_last_copy or not is_ours) {
+      kept.push(keep(essay_path, path, contents, privacy))
     }
   }
 

@@ -11,24 +11,45 @@ NotKept is Shown {
 
 fn kept_folder(essay_path: Path) -> Path { "{essay_path}.kept" }
 
-// Takes apart a name of the form N-NAME.
-fn parse_kept_name(name: Str) -> (Nat, Str)? {
-  (digits, own_name) = name.cut('-')
-  (try Nat.parse_decimal(digits), try own_name)
+// Returns the N of a name of the form N-NAME.
+fn kept_number(name: Str) -> Nat? {
+  (digits, some(_)) = name.cut('-') else return none
+  Nat.parse_decimal(digits)
 }
 
-// A student may open a kept file, or reach one by a link. It has to exist.
+fn is_kept_path(path: Str) -> Bool {
+  var names = List<Str>()
+  for name in path.split('/') {
+    match name {
+      "" | "." => {}
+      ".." => _ = names.pop()
+      else => names.push(name)
+    }
+  }
+
+  names.last_items(2) is [folder, name]
+    and folder.ends_with(".kept")
+    and kept_number(name) is not none
+}
+
+// A link may lead to a folder of kept files, or be the only thing that's named like one. The file
+// has to exist.
 fn is_kept_file(path: Path) -> Bool {
-  real_path = io.real_path(path)
-  (folder, some(name)) = real_path.cut_last('/') else return false
-  (_, own_name) = parse_kept_name(name) else return false
-  ["", ".txt", ".rtf"].any(ending => folder.ends_with("/{own_name.trim_suffix(ending)}.kept"))
+  is_kept_path(path.display()) or is_kept_path(io.real_path(path))
+}
+
+// A copy or an export that's made among kept files is named like one. It can still be written
+// again, unless a link to one has taken its place.
+fn links_to_kept_file(path: Path) -> Bool {
+  file_details.metadata(path, follow: false)?.kind == :link
+    and io.exists(path)
+    and is_kept_file(path)
 }
 
 fn next_number(names: [Text]) -> Nat {
   var highest = Nat.zero()
   for name in names {
-    (number, _) = parse_kept_name(name) else continue
+    number = kept_number(name) else continue
     if number.compare(highest) > 0 { highest = number }
   }
 
