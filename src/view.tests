@@ -390,3 +390,44 @@ test "a terminal's paste is italic as typing would be, but copied text stays as 
   expect Student("[]").essay_after("\t{ctrl('t')}{pasted}") == "[_One Two_]"
   expect Student("A_B_").essay_after("{shift_end}{ctrl('c')}{end}{ctrl('v')}") == "A_B_A_B_"
 }
+
+// Returns the keys that fill in a new book called Bread.
+fn new_book(names: Str, are_editors: Bool) -> Text {
+  fields = if are_editors { "\rBread\r\r{names}" } else { "{names}\rBread" }
+  "{ctrl('r')}{ctrl('n')}\r{fields}"
+}
+
+test "the form refuses a name that would be misread, keeps it, and says how to put it right" {
+  (names, advice) = each(
+    ("Douglas Hay and Peter Linebaugh", "put ; between people"),
+    ("Douglas Hay & Peter Linebaugh", "put ; between people"),
+    ("Ann Lee et al.", "name everyone"),
+    ("Ann Lee; et al.", "name everyone"),
+    ("King, Jr., Martin Luther", "put Jr. or Sr. last"),
+    ("King Jr., Martin Luther", "put Jr. or Sr. last"),
+    ("Martin Luther King jr.", "with a capital"),
+  )
+
+  var student = Student("")
+  screen = student.press(new_book(names, each(false, true)) + ctrl('s'))
+  expect screen.contains(names) and screen.contains(advice)
+  expect student.app.desk.editor.paper.listed_sources().size == 3
+
+  // The cursor is in the field that's at fault.
+  student.press("{end},{ctrl('s')}")
+  expect student.app.desk.editor.paper.listed_sources().size == 4
+}
+
+test "the form saves names that only look like those" {
+  names = each(
+    "Douglas Hay; Peter Linebaugh",
+    "Ministry of Agriculture and Fisheries,",
+    "Ayn Rand",
+    "JR Green",
+    "King, Martin Luther, Jr.",
+  )
+
+  var student = Student("")
+  student.press(new_book(names, each(false, true)) + ctrl('s'))
+  expect student.app.desk.editor.paper.listed_sources().size == 4
+}
