@@ -1,6 +1,8 @@
 // Draws the people behind a source, types their names as a student might, and checks how the source
 // is worded, filed and found. The answers come from the people, and never from reading the names.
+import extra/term_ui as ui
 import ./chicago
+import ./source_form { Form }
 import ./sources { Kind, Library, Source }
 
 // These are in filing order. There are few, so that people often share one.
@@ -138,4 +140,55 @@ test "a search finds any source by anyone who wrote or edited it" (
 ) {
   source = Source { kind, authors: typed(authors), editors: typed(editors), title: "T" }
   for person in authors + editors { expect source.matches(person.natural()) }
+}
+
+fn is_saved_by_form(source: Source) -> Bool {
+  var form = Form { typed: source }, session = ui.Session.new((80, 24)), is_saved = false
+  session.send_keys("\x13")
+  _ = session.render((edit provider) => with ui.View = edit provider {
+    if source_form.show(edit form) is :accepted { is_saved = true }
+  })
+
+  is_saved
+}
+
+// None of these is part of anyone's given names or surname.
+table Stray    | words: Str {
+  conjunction  | "and"
+  ampersand    | "&"
+  others       | "et al"
+  dotted       | "et. al"
+  run_together | "et.al"
+  junior       | "Jr"
+  senior       | "Sr"
+  small_junior | "jr"
+  small_senior | "sr"
+}
+
+// A stray word after a name, and perhaps before another.
+type Slip { gap: Gap, stray: Stray, has_full_stop: Bool, next: (Gap, Person)? }
+
+fn Slip.typed(self) -> Text {
+  next = @next.map(((gap, person)) => gap.typed + person.typed()) else ""
+  "{@gap.typed}{@stray.words}{if @has_full_stop { "." } else { "" }}{next}"
+}
+
+test "the form saves names just if no stray word would be taken for part of one" (
+  others: People,
+  person: Person,
+  slip: Slip?,
+  ends_in_comma: Bool,
+  is_first: Bool,
+  kind: Kind,
+) {
+  name = person.typed() + (slip?.typed() else "") + if ends_in_comma { ", " } else { "" }
+  spaced = name.replace(" ", person.habit.space.typed)
+  names = if is_first { "{spaced};{typed(others)}" } else { "{typed(others)};{spaced}" }
+  is_suffix =
+    slip is some(Slip { stray: :junior | :senior, next: none, .. }) and person.suffix is :blank
+  is_sound = slip is none or is_suffix or ends_in_comma
+
+  expect is_saved_by_form(Source { kind, authors: names, title: "T" }) == is_sound
+  expect is_saved_by_form(Source { kind, editors: names, title: "T" })
+    == (is_sound or kind is :article | :document)
 }
