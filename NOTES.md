@@ -38,7 +38,9 @@
 - A comma or full stop goes inside all the closing double marks that a quoted title ends in, with no full stop after `.`, `?` or `!`. It stays outside an apostrophe or a single mark that was typed.
 - A German closing mark is the exception: a comma or full stop goes after it, even if the quotation ends in `.`, `?` or `!`. So `Über „Brot“` gives “Über ‚Brot‘.” and `„Wer zahlt?“` gives “‚Wer zahlt?‘.”
 - Editors who stand in for a book's authors are followed by "ed." or "eds.", except in a short citation, and aren't named again after the title. In a chapter they always follow the title.
-- A suffix is the separate word `Jr` or `Sr`, in just those letters, after the rest of a name. So in `King Jr., Martin Luther` it's part of the surname, and by itself it's a name.
+- A suffix is the separate word `Jr` or `Sr`, in just those letters, after the rest of a name. By itself it's a name.
+- The form looks for `and`, `&`, `et al`, `Jr`, `Sr`, `jr` and `sr` in just those letters, so `Metin And` is saved. Spaces, commas and full stops all separate words, so `et.al.` is refused. The cursor goes to the field at fault, and the reason replaces the previews.
+- A source that's already saved with such a name prints with the word as part of it, so `King Jr., Martin Luther` has the surname "King Jr." Its form won't save any change until the name is put right.
 - A suffix prints with its full stop: "Martin Luther King Jr.", or turned round "King, Martin Luther, Jr." A short citation leaves it out.
 - A no-break or thin space in a name or a title is read as a plain one.
 - People file by surname, then given names, then suffix: none, Jr., Sr.

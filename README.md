@@ -31,7 +31,7 @@ Each essay keeps its own sources. The essay and its sources are saved in the one
 
 A note with no citation, and no text but spaces, is empty. It stays in the essay as a reminder, but both exports leave it out with its marker, and the export says so, as in "Left out 2 empty notes." The other notes are worded as on the screen, and numbered from 1 with no gaps.
 
-Type authors as `Christopher Hill` or `de Vries, Jan`, with a `;` between them, and editors the same way. A name can end in Jr. or Sr., as in `Martin Luther King Jr.`, `Martin Luther King, Jr.` or `King, Martin Luther, Jr.` No other word is a suffix. End a name with a comma to keep it whole, as in `Bank of England,` or `George III,`. For an edited collection, fill in a book's Editors and leave Authors blank.
+Type authors as `Christopher Hill` or `de Vries, Jan`, with a `;` between them, and editors the same way. A name can end in Jr. or Sr., as in `Martin Luther King Jr.`, `Martin Luther King, Jr.` or `King, Martin Luther, Jr.` No other word is a suffix. End a name with a comma to keep it whole, as in `Bank of England,` or `George III,`. The form refuses any other name that has `and`, `&` or `et al.` in it, or after its first word a Jr. or Sr. that's misplaced or in small letters, and says how to put it right. For an edited collection, fill in a book's Editors and leave Authors blank.
 
 Type a title with its own quotation marks. In the title or short title of an article, chapter or document, double marks print as single ones, so `Notes on "Bread"` gives “Notes on ‘Bread.’” The titles of books and journals print as typed.
 
@@ -118,6 +118,7 @@ The proofs about a note's wording and about the plain text compare only digits a
 - The quotation marks inside a quoted title, and the punctuation after it, on random titles.
 - Telling apart sources that shorten alike, and the bibliography's order.
 - Reading names and their suffixes, putting editors in place of authors, and searching the sources. These are compared with a simple model, on random people whose names are typed in each way.
+- Which names the source's form refuses, on random names.
 - Which command each key runs, where the cursor goes, what typing, erasing, adding a note and citing do, cutting and pasting inside a note, that typing is undone a word at a time, and the messages.
 - Saving and reading back, including styles and italics, kills, power cuts, a full disk, a file that's deleted or replaced while it's open, and two windows that save or export.
 - Keeping files. What an export keeps is compared with a simple model, also after the essay's file is removed or emptied, and the backup is looked for after random sittings. Both are tried with kills, power cuts, a failing disk and several windows at once.

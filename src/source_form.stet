@@ -4,7 +4,7 @@ import extra/tui { Run, Style }
 import ./chicago
 import ./phrase { Phrase }
 import ./prose
-import ./sources { Kind, Source, SourceId }
+import ./sources { Kind, Source, SourceId, StrayWord }
 
 table Field   | label: Str    | example: Str {
   authors     | "Authors"     | "e.g. Christopher Hill; de Vries, Jan"
@@ -48,7 +48,7 @@ fn value_of(source: Source, field: Field) -> edit Text {
 }
 
 // `id` is none for a new source.
-pub data Form { id: SourceId? = none, typed: Source = Source {}, lacks_title: Bool = false }
+pub data Form { id: SourceId? = none, typed: Source = Source {}, was_refused: Bool = false }
 
 // Leaves out what was typed in the fields of another kind of source.
 pub fn Form.source(self) -> Source {
@@ -58,6 +58,29 @@ pub fn Form.source(self) -> Source {
   }
 
   source
+}
+
+table advice(stray: StrayWord) -> Str {
+  :conjunction => "put ; between people, in place of “and” or “&”."
+  :et_al       => "name everyone, with ; between them, in place of “et al.”"
+  :suffix      => "put Jr. or Sr. last, with a capital, as in “King, Martin, Jr.”"
+}
+
+type Mistake { field: Field, message: Text }
+
+// Returns why the source can't be saved, if it can't.
+fn first_mistake(source: Source) -> Mistake? {
+  if source.title.is_empty() {
+    return Mistake { field: :title, message: "A source needs a title." }
+  }
+
+  for field in [Field.authors, :editors] {
+    stray = sources.first_stray_word(value_of(source, field)) else continue
+    message = "{field.label}: {advice(stray)}\nTo keep a name whole, end it with a comma."
+    return Mistake { field, message }
+  }
+
+  none
 }
 
 pub fn runs(phrase: Phrase) -> List<Run> {
@@ -109,7 +132,12 @@ pub fn show(edit form: Form) -> Outcome {
       is_finished = show_fields(edit form.typed)
       source = form.source()
       ui.separator()
-      if not source.title.is_empty() {
+
+      // The reason takes the place of the previews, which could push it off the screen.
+      mistake = first_mistake(source)
+      if form.was_refused and mistake is some(found) {
+        ui.text(found.message, style: ui.theme().error)
+      } else if not source.title.is_empty() {
         labeled(
           "First note",
           () => ui.styled_text(runs(chicago.full_citation(source, "")), width: :fill),
@@ -118,15 +146,13 @@ pub fn show(edit form: Form) -> Outcome {
           "Later notes",
           () => ui.styled_text(runs(chicago.short_citation(source, "")), width: :fill),
         )
-      } else if form.lacks_title {
-        ui.label("A source needs a title.", style: ui.theme().error)
       }
 
       ui.label("← → kind  Enter next field  ↑ back  ^S save  Esc cancel", style: ui.theme().muted)
       if ui.is_pressed(:escape) { outcome = :canceled }
       if ui.is_pressed(:char('s'), mods: :ctrl) or is_finished {
-        form.lacks_title = source.title.is_empty()
-        if form.lacks_title { ui.focus(Field.title.name) } else { outcome = :accepted }
+        form.was_refused = mistake is not none
+        if mistake is some(found) { ui.focus(found.field.name) } else { outcome = :accepted }
       }
     },
   )

@@ -68,9 +68,36 @@ fn with_plain_spaces(text: Str) -> Text {
   plain
 }
 
+fn split_names(typed: Str) -> List<Text> {
+  with_plain_spaces(typed).split(';').map(name => copy name.trim())
+}
+
 pub fn parse_names(typed: Str) -> List<Name> {
-  names = with_plain_spaces(typed).split(';').map(name => parse_name(name.trim()))
-  names.filter(name => not name.surname.is_empty())
+  split_names(typed).map(name => parse_name(name)).filter(name => not name.surname.is_empty())
+}
+
+// A word that would be taken for part of someone's given names or surname.
+pub type StrayWord = conjunction | et_al | suffix
+
+fn stray_word_in(name: Str) -> StrayWord? {
+  if name.ends_with(",") { return none }
+  spaced = name.replace(",", " ").replace(".", " ")
+  var words = unicode.words(spaced)
+  if not parse_name(name).suffix.is_empty() { _ = words.pop() }
+  for at, word in words {
+    match word {
+      "and" | "&" => return :conjunction
+      "et" if words.get(at + 1) == "al" => return :et_al
+      "Jr" | "Sr" | "jr" | "sr" if at > 0 => return :suffix
+      else => {}
+    }
+  }
+
+  none
+}
+
+pub fn first_stray_word(typed: Str) -> StrayWord? {
+  split_names(typed).filter_map(name => stray_word_in(name)).first()
 }
 
 // In a book with editors and no author, the editors stand where the authors would.

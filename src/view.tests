@@ -1,5 +1,6 @@
 // A Session runs the view with no terminal.
 import ./samples { bread, bread_sources, notation_of, sample_essay }
+import ./sources { Source }
 
 const up = "\x1b[A"
 const down = "\x1b[B"
@@ -430,4 +431,17 @@ test "the form saves names that only look like those" {
   var student = Student("")
   student.press(new_book(names, each(false, true)) + ctrl('s'))
   expect student.app.desk.editor.paper.listed_sources().size == 4
+}
+
+test "a saved source with such a name prints as before, and its tallest form shows the reason" {
+  chapter = Source { kind: :chapter, authors: "King Jr., Martin", title: "Bread ".repeat(100) }
+  var student = Student {
+    app: App(sample_essay("[<a>]", [chapter])),
+    session: ui.Session.new((80, 24)),
+  }
+
+  expect student.press("").contains("1. Martin King Jr., “Bread")
+  screen = student.press("{ctrl('r')}{ctrl('e')}{ctrl('s')}")
+  expect screen.contains("Authors: put Jr. or Sr. last, with a capital, as in “King, Martin, Jr.”")
+  expect screen.contains("To keep a name whole, end it with a comma.")
 }
