@@ -149,3 +149,15 @@ test "italics never change a note's words, capitals or punctuation" (choices: Li
 
   expect notes("[<a>][{notation}]", cited) == notes("[<a>][{notation.replace("_", "")}]", cited)
 }
+
+test "a no-break space or an apostrophe's shape doesn't hide that two sources shorten alike" {
+  expect notes("[<a3>][<b3>][<a4>][<b4>]", [
+    Source { authors: "Sidney Webb", title: "War\u{a0}Diary", date: "1926" },
+    Source { authors: "Beatrice Webb", title: "War Diary", date: "1926" },
+  ])[2..] == ["Sidney Webb, War\u{a0}Diary (1926), 4.", "Beatrice Webb, War Diary (1926), 4."]
+
+  expect notes("[<a3>][<b3>][<a4>][<b4>]", [
+    Source { authors: "Ann Lee", title: "The King's Peace: Kent", date: "1990" },
+    Source { authors: "Ann Lee", title: "The King’s Peace: Essex", date: "1991" },
+  ])[2..] == ["Lee, The King's Peace: Kent (1990), 4.", "Lee, The King’s Peace: Essex (1991), 4."]
+}
