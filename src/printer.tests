@@ -161,3 +161,65 @@ test "a no-break space or an apostrophe's shape doesn't hide that two sources sh
     Source { authors: "Ann Lee", title: "The King’s Peace: Essex", date: "1991" },
   ])[2..] == ["Lee, The King's Peace: Kent (1990), 4.", "Lee, The King’s Peace: Essex (1991), 4."]
 }
+
+table Spacing | typed: Str {
+  plain       | " "
+  no_break    | "\u{a0}"
+  thin        | "\u{2009}"
+  tab         | "\t"
+  // An export prints this as a space.
+  escape      | "\x1b"
+  zero_width  | " \u{200b}"
+  doubled     | "  "
+}
+
+table Marks | apostrophe: Str | opening: Str | closing: Str {
+  straight  | "'"             | "\""         | "\""
+  curly     | "’"             | "“"          | "”"
+  foreign   | "\u{2bc}"       | "„"          | "“"
+}
+
+type Habit { spacing: Spacing = :plain, marks: Marks = :straight }
+
+// Gives a field that's filled in some spaces and marks.
+fn Habit.field(self, text: Str) -> Text {
+  if text.is_empty() { return "" }
+  words = "O'er {@marks.opening}Rye{@marks.closing} {text.replace("Ash", "O'Ash")}"
+  words.replace("'", @marks.apostrophe).replace("er ", "er{@spacing.typed}")
+}
+
+fn Habit.source(self, source: Source) -> Source {
+  Source {
+    kind: source.kind,
+    authors: @field(source.authors),
+    title: @field(source.title),
+    short_title: @field(source.short_title),
+    found_in: @field(source.found_in),
+    editors: @field(source.editors),
+    volume: @field(source.volume),
+    place: @field(source.place),
+    publisher: @field(source.publisher),
+    date: @field(source.date),
+  }
+}
+
+fn letters_and_digits(note: Str) -> List<u8> {
+  note.bytes.filter(byte => byte.is_letter() or byte.is_digit())
+}
+
+test "how spaces and marks are typed never changes which words a short citation has" (
+  kind: Kind,
+  drawn: List<(List<Change>, Habit)>,
+) {
+  cited = drawn.first_items(8)
+  plain = short_notes(cited.map(((changes, _)) => Habit {}.source(changed(kind, changes))))
+  varied = short_notes(cited.map(((changes, habit)) => habit.source(changed(kind, changes))))
+  expect varied.map(note => letters_and_digits(note)) == plain.map(note => letters_and_digits(note))
+}
+
+test "a space at the end of a saved field doesn't tell two sources apart" {
+  first = Source { kind: :document, title: "Petition", date: "1795", found_in: "HO 42" }
+  space = each(" ", "\u{a0}", "\u{3000}", "\n")
+  second = Source { ..first, title: "Petition{space}", date: "1795{space}", found_in: "HO 43" }
+  expect short_notes([first, second])[0] == "“Petition” (HO 42, 1795)."
+}
