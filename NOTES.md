@@ -23,6 +23,7 @@
 17. Exporting never changes my essay or removes an empty note from it.
 18. An essay with no empty notes exports byte for byte as it did before they were left out.
 19. Losing or emptying my essay's file never costs me its exports too.
+20. Spacing or an apostrophe's shape never hides that two sources shorten alike.
 
 ## Other rules
 - A note can mix the student's words with any number of citations. It's one paragraph, and can't have a note of its own.
@@ -33,6 +34,7 @@
 - A successful export that leaves notes out ends what it says with a line such as "Left out 2 empty notes." With `--export`, that's on standard error. An export that fails doesn't say it.
 - "Ibid." has a capital only at the start of a sentence.
 - A short citation has the surname, and the title without its subtitle or leading article, unless the student gives a short title. If two cited sources would shorten alike, both keep their whole title and date. If they're still alike, they also keep the first of these that differs: whole names, where it's found, volume, editors (or "ed."), place, publisher. So it's "Sidney Webb, Diary (1926)" or "“Petition” (HO 42/34, 1795)".
+- Short citations are also alike if they differ only in case, in characters that don't show, or in a space beside a comma, a round bracket or a double mark. The longer forms print each field's spaces as they were typed.
 - A subtitle starts at the first colon and space that isn't between a pair of double quotation marks, in any kind of source. Pairs can be straight, curly or German, and can nest. A mark that's never closed makes no pair, nor does the one in `12"`.
 - In a quoted title, a straight `"` opens at the start or after any space, `(` or `[`, and otherwise closes. German „Brot“ prints as ‚Brot‘.
 - A comma or full stop goes inside all the closing double marks that a quoted title ends in, with no full stop after `.`, `?` or `!`. It stays outside an apostrophe or a single mark that was typed.

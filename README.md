@@ -70,7 +70,7 @@ It's the essay as you opened it, so text that you wrote and removed in one sitti
 - A source that's entered twice is two sources, so it's cited in full twice and is in the bibliography twice.
 - After an empty note, a note's number in the exports is lower than on the screen, so a "see note 7" that you typed may point elsewhere. A repeat that follows an empty note is a short citation, not "ibid.", even in the exports.
 - A typed "[1]" looks like a marker in the plain text, though not in the RTF.
-- Sources that would shorten alike get longer short citations. They keep their whole title and date, and if need be the first other thing that differs, as in "Sidney Webb, Diary (1926)".
+- Sources that would shorten alike get longer short citations, whatever the kind or number of spaces between their words, and whether their apostrophes and quotation marks are straight or curly. They keep their whole title and date, and if need be the first other thing that differs, as in "Sidney Webb, Diary (1926)".
 - An ordinary paragraph that follows a quotation isn't indented, on the screen or in the RTF, even if you meant a new paragraph or left a blank line.
 - Guillemets don't count as double marks. They print as typed inside a quoted title, and a title is still shortened at a colon between them.
 - If you put an older essay in a lost one's place before the program has found and recorded the loss, its exports are replaced as usual.
@@ -116,7 +116,7 @@ The proofs about a note's wording and about the plain text compare only digits a
 - Which rows and notes are in sight as the essay scrolls, and the note's number on the dividing line.
 - The words of a full citation, a short one and an entry, even that they give the author, title and pages, and where a title is shortened.
 - The quotation marks inside a quoted title, and the punctuation after it, on random titles.
-- Telling apart sources that shorten alike, and the bibliography's order.
+- Telling apart sources that shorten alike, however their spaces and marks are typed, and the bibliography's order.
 - Reading names and their suffixes, putting editors in place of authors, and searching the sources. These are compared with a simple model, on random people whose names are typed in each way.
 - Which names the source's form refuses, on random names.
 - Which command each key runs, where the cursor goes, what typing, erasing, adding a note and citing do, cutting and pasting inside a note, that typing is undone a word at a time, and the messages.

@@ -43,6 +43,8 @@ pub fn char_of<T>(cell: Cell<T>) -> Char? {
 
 pub fn is_blank<T>(cells: [Cell<T>]) -> Bool { cells.all(cell => is_space(cell)) }
 
+pub fn is_control(c: Char) -> Bool { c is '\u{0}'..='\u{1f}' | '\u{7f}'..='\u{9f}' }
+
 // Makes typed or pasted text safe to show. Each kind of line ending becomes a line break, a tab
 // becomes a space, and other control characters are dropped.
 pub fn clean(text: Str) -> Text {
@@ -51,7 +53,7 @@ pub fn clean(text: Str) -> Text {
     match c {
       '\n' | '\r' | '\u{b}' | '\u{c}' | '\u{85}' | '\u{2028}' | '\u{2029}' => cleaned.push('\n')
       '\t' => cleaned.push(' ')
-      '\u{0}'..='\u{1f}' | '\u{7f}'..='\u{9f}' => {}
+      _ if is_control(c) => {}
       else => cleaned.push_char(c)
     }
   }

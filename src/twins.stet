@@ -1,6 +1,7 @@
 // Twins are cited sources that a reader couldn't tell apart by their usual short citations.
 import unicode
 import ./chicago { Detail }
+import ./prose
 import ./sources { Library, SourceId }
 
 // What each twin's short citation keeps.
@@ -27,8 +28,38 @@ pub fn Twins.kept(self, id: SourceId) -> [Detail] {
   if @details.get(id) is some(kept) { kept } else { [] }
 }
 
+fn plain_char(c: Char) -> Char {
+  match c {
+    '‘' | '’' | '‚' | '‛' | '\u{2bc}' => '\''
+    '“' | '”' | '„' | '\u{201f}' => '"'
+    _ if c.is_space() or prose.is_control(c) => ' '
+    else => c
+  }
+}
+
+// Evens out what a reader wouldn't tell two citations apart by: case, the shapes of marks,
+// characters that don't show, and spacing.
+fn as_read(citation: Str) -> Text {
+  var plain = "", follows_word = false, has_gap = false
+  for typed in citation.chars {
+    if unicode.is_default_ignorable(typed) { continue }
+    c = plain_char(typed)
+    if c != ' ' {
+      // A field may end or begin at one of these marks, so a space beside it doesn't count.
+      is_word = c is not ('"' | '(' | ')' | ',')
+      if follows_word and has_gap and is_word { plain.push(' ') }
+      plain.push_char(c)
+      follows_word = is_word
+    }
+
+    has_gap = c == ' '
+  }
+
+  unicode.name_key(plain)
+}
+
 fn wording(library: Library, id: SourceId, kept: [Detail]) -> Text {
-  unicode.name_key(chicago.short_citation(library.get(id), "", kept).text())
+  as_read(chicago.short_citation(library.get(id), "", kept).text())
 }
 
 // Twins always keep their title and date, and anything more only if they differ in it.
