@@ -1,4 +1,6 @@
 // A Session runs the view with no terminal.
+import ./export
+import ./rtf_reader { read_rtf }
 import ./samples { bread, bread_sources, notation_of, sample_essay }
 import ./sources { Source }
 
@@ -444,4 +446,27 @@ test "a saved source with such a name prints as before, and its tallest form sho
   screen = student.press("{ctrl('r')}{ctrl('e')}{ctrl('s')}")
   expect screen.contains("Authors: put Jr. or Sr. last, with a capital, as in “King, Martin, Jr.”")
   expect screen.contains("To keep a name whole, end it with a comma.")
+}
+
+test "ibid has a small letter alone in brackets after other words, and after cp." {
+  notes = [
+    ("She asks “Who pays?” (*) and gives no answer.", "ibid., 2"),
+    ("The price was 3s. 6d. (*) in May.", "ibid., 3"),
+    ("Cp. *", "ibid., 4."),
+    ("Bread rose. *", "Ibid., 5."),
+    ("Bread rose. (*.)", "Ibid., 6"),
+    ("(*)", "Ibid., 7"),
+  ]
+
+  var notation = "[<a1>]"
+  for index, (typed, _) in notes { notation.add("[{typed.replace("*", "<a{index + 2}>")}]") }
+
+  paper = sample_essay(notation)
+  screen = Student(notation, (80, 40)).press("")
+  for index, (typed, citation) in notes {
+    note = typed.replace("*", citation)
+    expect screen.contains("{index + 2}. {note}")
+    expect export.plain_text(paper).lines().has("{index + 2}. {note}")
+    expect read_rtf(export.rich_text(paper)).footnotes.has("[{index + 2}] {note}")
+  }
 }
