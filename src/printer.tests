@@ -1,3 +1,4 @@
+import ./file_format
 import ./samples { sample_essay }
 import ./sources { Kind, Source }
 
@@ -39,12 +40,32 @@ test "only the words before it decide whether ibid has a capital" {
   words = if is_start {
     each("", "In 1795.", "Why?")
   } else {
-    each("So", "So;", "Cf.", "So—e.g.", "So,\u{a0}viz.")
+    each("So", "So;", "Cf.", "Cp.", "So—cp.", "So—e.g.", "So,\u{a0}viz.")
   }
 
   (open, close) = each(("", ""), ("(", ")"), ("[", "]"), ("“‘", "’”"), ("\"", "\""), ("« ", " »"))
   before = "{open}{words}{close}{each(" ", "\u{a0}")}{each("", "(", "[", "“")}"
   expect starts_sentence(before) == is_start
+}
+
+// Words a note that follows a citation of <a>. ⟦ and ⟧ stand for square brackets.
+fn second_note(notation: Str) -> Text {
+  saved = file_format.encode(sample_essay("[<a>][{notation}]", list))
+  paper = file_format.decode(saved.replace("⟦", "[").replace("⟧", "]"))
+  Printer(paper).note(1).text()
+}
+
+test "alone in brackets, ibid has a capital just if no words come before it" {
+  words = each("", "So", "So.", "“Why?”", "_No!_", "1795.", "Хлеб.", "Hay et al.", "<a>", "(<a>)")
+  (open, close) = each(("(", ")"), ("⟦", "⟧"), ("( ", "\u{a0})"), ("_(_", "_)_"), ("“(", ")”"))
+  note = second_note("{words}{each("", " ")}{open}<a2>{close}{each("", ".", " and so on.")}")
+  expect note.contains(if words.is_empty() { "Ibid., 2" } else { "ibid., 2" })
+}
+
+test "in brackets that hold more, or aren't closed, ibid can start a sentence" {
+  rest = each(".)", " is wrong)", "; <b>)", "<b>)", "", "⟧")
+  expect second_note("So. (<a2>{rest}").starts_with("So. (Ibid., 2")
+  expect second_note("So (<a2>{rest}").starts_with("So (ibid., 2")
 }
 
 test "punctuation that's typed after a citation fits in with it" {
