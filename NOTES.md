@@ -32,7 +32,7 @@
 - In an export, the notes after an empty one are renumbered, but worded as on the screen. So a repeat stays a short citation when only empty notes came between.
 - In an export, a paragraph of only spaces and empty notes is blank, and an underline is as long as what's still printed.
 - A successful export that leaves notes out ends what it says with a line such as "Left out 2 empty notes." With `--export`, that's on standard error. An export that fails doesn't say it.
-- "Ibid." has a capital only at the start of a sentence.
+- "Ibid." has a capital only at the start of a sentence. It has none if it's alone, but for spaces, in a pair of round or square brackets, after any word, number or citation in its note. So it's `Bread rose. (ibid., 6)`, but `Bread rose. (Ibid., 6.)`
 - A short citation has the surname, and the title without its subtitle or leading article, unless the student gives a short title. If two cited sources would shorten alike, both keep their whole title and date. If they're still alike, they also keep the first of these that differs: whole names, where it's found, volume, editors (or "ed."), place, publisher. So it's "Sidney Webb, Diary (1926)" or "“Petition” (HO 42/34, 1795)".
 - Short citations are also alike if they differ only in case, in characters that don't show, or in a space beside a comma, a round bracket or a double mark. The longer forms print each field's spaces as they were typed.
 - A subtitle starts at the first colon and space that isn't between a pair of double quotation marks, in any kind of source. Pairs can be straight, curly or German, and can nest. A mark that's never closed makes no pair, nor does the one in `12"`.

@@ -69,6 +69,7 @@ It's the essay as you opened it, so text that you wrote and removed in one sitti
 - A change to a source can't be undone, and changing its kind drops the fields that the new kind lacks.
 - A source that's entered twice is two sources, so it's cited in full twice and is in the bibliography twice.
 - After an empty note, a note's number in the exports is lower than on the screen, so a "see note 7" that you typed may point elsewhere. A repeat that follows an empty note is a short citation, not "ibid.", even in the exports.
+- "Ibid." has a small letter after `cf.`, `cp.`, `e.g.`, `i.e.`, `esp.` and `viz.`, and when it's alone in round or square brackets after other words. Otherwise any other abbreviation's full stop is taken to end a sentence, so you get "Hay et al. Ibid., 5."
 - A typed "[1]" looks like a marker in the plain text, though not in the RTF.
 - Sources that would shorten alike get longer short citations, whatever the kind or number of spaces between their words, and whether their apostrophes and quotation marks are straight or curly. They keep their whole title and date, and if need be the first other thing that differs, as in "Sidney Webb, Diary (1926)".
 - An ordinary paragraph that follows a quotation isn't indented, on the screen or in the RTF, even if you meant a new paragraph or left a blank line.

@@ -23,7 +23,7 @@ pub fn Printer.new(paper: Essay) -> Printer {
 pub fn Printer.footnotes(self) -> [Footnote] { @mentions.footnotes }
 
 // These end in a full stop without ending a sentence.
-const signals: List<Text> = ["cf.", "e.g.", "i.e.", "esp.", "viz."]
+const signals: List<Text> = ["cf.", "cp.", "e.g.", "i.e.", "esp.", "viz."]
 
 const quotes_and_brackets = "\"'“”‘’«»()[]"
 
@@ -32,6 +32,18 @@ fn starts_sentence(text_before: Str) -> Bool {
   if words.is_empty() { return true }
   (_, last_word) = unicode.split_suffix_where(words, c => unicode.is_letter(c) or c == '.')
   not signals.has(last_word.lower_ascii()) and [".", "?", "!"].any(stop => words.ends_with(stop))
+}
+
+fn is_alone_in_brackets(cells: [NoteCell], at: Size) -> Bool {
+  previous = cells[..at].last_where(cell => not prose.is_space(cell)) else return false
+  next = cells[at + 1..].first_where(cell => not prose.is_space(cell)) else return false
+  (prose.char_of(previous), prose.char_of(next)) is (some('('), some(')')) | (some('['), some(']'))
+}
+
+// A citation that's alone in brackets belongs to the words before it, whatever they end in.
+fn needs_capital(cells: [NoteCell], at: Size, text_before: Str) -> Bool {
+  follows_words = text_before.chars.any(c => unicode.is_letter(c) or unicode.is_digit(c))
+  starts_sentence(text_before) and not (follows_words and is_alone_in_brackets(cells, at))
 }
 
 // What the rules say that a citation prints, from its own source and its own pages.
@@ -81,11 +93,12 @@ fn Printer.citation(self, index: Size, at: Size, citation: Citation, before: Phr
   claim result.gist() == @citation_gist(index, at, citation)
 
   source = @library.get(citation.source)
+  cells = @mentions.footnotes[index].note.cells
   match @mentions.form(index, at, citation) {
     :full => chicago.full_citation(source, citation.pages)
     :short => chicago.short_citation(source, citation.pages, @twins.kept(citation.source))
-    :ibid => chicago.ibid_citation(citation.pages, starts_sentence(before.text()))
-    :ibid_alone => chicago.ibid_citation("", starts_sentence(before.text()))
+    :ibid => chicago.ibid_citation(citation.pages, needs_capital(cells, at, before.text()))
+    :ibid_alone => chicago.ibid_citation("", needs_capital(cells, at, before.text()))
   }
 }
 

@@ -31,11 +31,11 @@ test "ibid has a capital only at the start of a sentence" {
 }
 
 test "a bracket, a dash or a no-break space doesn't hide where a sentence starts" {
-  expect notes("[<a>][So. (<a>)][Wrong—cf. <a>][“Cf. <a>”][So.\u{a0}<a>]")[1..]
-    == ["So. (Ibid.)", "Wrong—cf. ibid.", "“Cf. ibid.”", "So.\u{a0}Ibid."]
+  expect notes("[<a>][So. (<a>.)][So. (<a>)][Wrong—cf. <a>][“Cf. <a>”][So.\u{a0}<a>]")[1..]
+    == ["So. (Ibid.)", "So. (ibid.)", "Wrong—cf. ibid.", "“Cf. ibid.”", "So.\u{a0}Ibid."]
 }
 
-test "only the words before it decide whether ibid has a capital" {
+test "quotation marks and brackets don't change whether words end a sentence" {
   is_start = each(true, false)
   words = if is_start {
     each("", "In 1795.", "Why?")
