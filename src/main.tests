@@ -789,3 +789,13 @@ test "a kept essay is left alone even if its folder is a link, or was renamed" w
     expect read_file("{real}/1-draft") == example.utf8_lossy()
   })
 }
+
+test "control characters in a hand-edited note are exported as spaces" with scenarios {
+  edited = `{"paragraphs":[[{"text":"Bread."},{"note":[{"text":"a\nb\u001bc"}]}]],"sources":[]}`
+  scenarios.run(main, autostart: false, files: [("my.essay", edited)], () => {
+    expect run_command("my.essay --export").exit_code == 0
+    expect read_file("my.essay.txt") == "Bread.[1]\n\nNotes\n\n1. a b c\n"
+    expect read_file("my.essay.rtf") is some(rtf) and read_rtf(rtf).footnotes == ["[1] a b c"]
+    expect read_file("my.essay") == edited
+  })
+}
