@@ -474,8 +474,11 @@ test "after any sitting that saves an edit, the essay is kept as it was opened, 
   scenarios.run(main, autostart: false, files: [("my.essay", example)], () => {
     if not can_keep { write_file("my.essay.kept", "") }
     (opened, window) = (saved(), open_window())
-    var has_saved_edit = false
+    var has_saved_edit = false, last_copies = List<(Text, Text)>()
+    var kept: List<(Text, Text)> = [("1-my.essay", example.utf8_lossy())]
     for step in steps.first_items(10) {
+      was_missing = step is :remove or (step is not :replace and saved() is none)
+      exports = present_exports()
       match step {
         :letter => window.type_text("x")
         :cut_paragraph => window.type_text(cut_paragraph)
@@ -490,19 +493,31 @@ test "after any sitting that saves an edit, the essay is kept as it was opened, 
 
       wait(300ms)
       if holds_edit(opened) { has_saved_edit = true }
+
+      // If the window has made the file again, it found it missing.
+      if was_missing and saved() is not none { last_copies = exports }
+      for (name, text) in last_copies {
+        if read_file(name) != text { kept.push(("{kept.size + 1}-{name}", text)) }
+      }
+
+      last_copies.retain(((name, text)) => read_file(name) == text)
     }
 
     if hangs_up { window.signal(:hup) } else { window.type_text(quit) }
     expect window.wait_for_exit(5s) is not none
     if has_saved_edit or holds_edit(opened) {
       expect window.stderr().contains("no backup") != can_keep
-      expect not can_keep or kept_files() == [("1-my.essay", example.utf8_lossy())]
+      expect not can_keep or kept_files() == kept
     }
 
     if not steps.any(step => step is :letter | :cut_paragraph) {
       expect kept_files().is_empty() and not window.stderr().contains("no backup")
     }
   })
+}
+
+fn present_exports() -> List<(Text, Text)> {
+  ["my.essay.txt", "my.essay.rtf"].filter_map(name => (copy name, try read_file(name)))
 }
 
 fn holds_edit(opened: Text?) -> Bool {
@@ -747,6 +762,19 @@ test "a new essay with a removed one's name keeps its exports, and then replaces
     window.type_text(" More.\x05{quit}")
     expect window.wait_for_exit(1s) == 0 and read_file("my.essay.txt") == "New. More.\n"
     expect kept_files() == first
+  })
+}
+
+test "a window whose file is removed keeps the essay that it opened, and then its own exports"
+    with scenarios {
+  scenarios.run(main, autostart: false, files: [("my.essay", example)], () => {
+    window = open_window()
+    press(window, "\x05", "Exported")
+    first = exports_as_kept(2)
+    press(window, cut_paragraph, "Cut, with 2 notes")
+    remove_file("my.essay")
+    press(window, "\x05", "Kept")
+    expect kept_files()[0] == ("1-my.essay", example.utf8_lossy()) and kept_files()[1..] == first
   })
 }
 
