@@ -1,7 +1,7 @@
 import ./file_format
 import ./rtf_reader { read_rtf }
 import ./samples { bread, bread_sources, sample_essay }
-import ./sources { Source }
+import ./sources { Kind, Source }
 
 test "plain text has the essay, its numbered notes and the sources that they cite" {
   paper = sample_essay("Riots[<b79>] had rules.[<b80>][]\n\n\n[See <a5>]So did sects.[<b>]\n")
@@ -392,4 +392,60 @@ test "the notes after an empty one are renumbered, and worded as on the screen" 
   document = read_rtf(rich_text(paper))
   expect document.paragraphs[..2] == ["A b[1]", "C[2][,][3]"]
   expect document.footnotes[1] == "[2] Carr, _What Is History?_, 2."
+}
+
+// Returns an essay with this text in every kind of paragraph, in notes, in pages and in every
+// field.
+fn everywhere(text: Str, kind: Kind) -> Essay {
+  source = Source {
+    kind,
+    authors: "{text},",
+    title: text,
+    short_title: text,
+    found_in: text,
+    editors: "{text},",
+    volume: text,
+    place: text,
+    publisher: text,
+    date: text,
+    pages: text,
+  }
+
+  // In a paragraph, a line break would start another.
+  notation = "# P\n## P[N _N_ <aN>]\n> P[<aNN>]\nP _P_[N][<aN>]"
+  sample_essay(notation.replace("P", text.replace("\n", "\r")).replace("N", text), [source])
+}
+
+test "wherever it is, each control character but a tab is exported as one space" {
+  kind = each(Kind.all)
+  spaced = everywhere("a  z", kind)
+  for code in 0..=159 {
+    if code is 9 | 32..=126 { continue }
+    c = Char(u8(code))
+    paper = everywhere("a{c}{c}z", kind)
+    expect plain_text(paper) == plain_text(spaced) and rich_text(paper) == rich_text(spaced)
+  }
+}
+
+test "a line break in the essay's text still starts a paragraph, and a tab stays" {
+  paper = file_format.decode(`{"paragraphs":[[{"text":"A\nB\tC"}]],"sources":[]}`)
+  expect plain_text(paper) == "A\n\nB\tC\n"
+  expect read_rtf(rich_text(paper)).paragraphs == ["A", "B\tC"]
+}
+
+test "whatever a hand-edited file has, its exports have no control characters or extra lines" (
+  typed: Text,
+) {
+  // The others belong to the notation.
+  text = typed.split_in(ascii_set("[]<>_#N")).join("-")
+  paper = everywhere("a{text}z", :chapter)
+  exported = plain_text(paper)
+  expect exported.count("\n") == plain_text(everywhere("az", :chapter)).count("\n")
+
+  document = read_rtf(rich_text(paper))
+  for line in exported.split('\n').map(line => copy line)
+      + document.paragraphs
+      + document.footnotes {
+    expect line.chars.all(c => Int(c) is 9 | 32..=126 | 160..=0x10ffff)
+  }
 }
