@@ -21,7 +21,7 @@
 15. Undo, redo, and saving and reopening bring back styles and italics exactly.
 16. A note with any words or any citation is always in both exports, at its own marker.
 17. Exporting never changes my essay or removes an empty note from it.
-18. An essay with no empty notes exports byte for byte as it did before they were left out.
+18. Leaving out empty notes changes no byte in the exports of an essay that has none.
 19. Losing or emptying my essay's file never costs me its exports too.
 20. Spacing or an apostrophe's shape never hides that two sources shorten alike.
 
@@ -30,6 +30,7 @@
 - A note that ends in a citation gets a full stop.
 - A note is empty if it has no citation, and no text but spaces. It keeps its number on the screen, but both exports leave out the note and its marker. The text on either side stays as typed, spaces included.
 - In an export, the notes after an empty one are renumbered, but worded as on the screen. So a repeat stays a short citation when only empty notes came between.
+- Both exports print each control character but a tab as one space, though a line break in the essay's text starts a paragraph. The essay's file keeps them, and citations are worded as on the screen. A note of just an escape character isn't empty, so it's exported as a bare number.
 - In an export, a paragraph of only spaces and empty notes is blank, and an underline is as long as what's still printed.
 - A successful export that leaves notes out ends what it says with a line such as "Left out 2 empty notes." With `--export`, that's on standard error. An export that fails doesn't say it.
 - "Ibid." has a capital only at the start of a sentence. It has none if it's alone, but for spaces, in a pair of round or square brackets, after any word, number or citation in its note. So it's `Bread rose. (ibid., 6)`, but `Bread rose. (Ibid., 6.)`

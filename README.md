@@ -110,7 +110,8 @@ The proofs about a note's wording and about the plain text compare only digits a
 
 ## What's only tested
 - The exact text of both panes and both exports, with its punctuation, capitals, italics and other alphabets. It's compared with a simple model after drawn runs of typing, citing, cutting, pasting, moving, changing styles and italics, undo and redo. A small reader in the tests reads the RTF back, but it hasn't been opened in a word processor.
-- What an export says of empty notes, that it leaves them in the essay, and that an essay without any exports as it used to.
+- What an export says of empty notes, that it leaves them in the essay, and that the example, which has none, exports as it used to.
+- That the control characters in a hand-edited essay are exported as spaces, wherever they are.
 - Which paragraphs Ctrl-L changes and which text Ctrl-T does, the styles after Enter, erasing and pasting, and when typing is italic. These are compared with the same model.
 - That italics never change a note's capitals or punctuation, on random notes.
 - How each style looks on the screen and in the RTF, and the page numbers.

@@ -176,6 +176,24 @@ fn Manuscript.new(paper: Essay) -> Manuscript {
   Manuscript { paragraphs, bibliography }
 }
 
+// Typing drops control characters, but a file that was edited by hand can have them anywhere.
+fn printable(text: Str) -> Text {
+  claim gist_of(result) == gist_of(text)
+  claim if not text.chars.any(prose.is_control) { result == text }
+
+  var printed = ""
+  for c in text.chars {
+    invariant gist_of(printed) + gist_of(_rest) == gist_of(text)
+    invariant if not text.chars.any(prose.is_control) {
+      printed + _rest == text and not _rest.chars.any(prose.is_control)
+    }
+
+    printed.push_char(if prose.is_control(c) and c != '\t' { ' ' } else { c })
+  }
+
+  printed
+}
+
 fn plain_line(pieces: [Piece]) -> Text {
   claim result == marked(pieces)
 
@@ -191,14 +209,16 @@ fn plain_line(pieces: [Piece]) -> Text {
 }
 
 fn underlined(line: Str, mark: Str) -> Text {
+  claim if gist_of(mark).is_empty() { gist_of(result) == gist_of(line) }
+
   "{line}\n{mark.repeat(unicode.grapheme_count(line))}\n"
 }
 
 fn plain_paragraph(paragraph: Paragraph) -> Text {
   claim gist_of(result) == gist_of(marked(paragraph.pieces))
-  claim if paragraph.style is :ordinary { result == marked(paragraph.pieces) + "\n" }
+  claim if paragraph.style is :ordinary { result == printable(plain_line(paragraph.pieces)) + "\n" }
 
-  line = plain_line(paragraph.pieces)
+  line = printable(plain_line(paragraph.pieces))
   match paragraph.style {
     :ordinary => "{line}\n"
     :quotation => "    {line}\n"
@@ -215,7 +235,7 @@ spec fn listed(notes: [(Int, [u8])]) -> [u8] {
 fn plain_note(number: Int, note: Phrase) -> Text {
   claim gist_of(result) == listed([(number, note.gist())])
 
-  line = "{number}. {note.text()}"
+  line = "{number}. {printable(note.text())}"
   proof trimming_keeps_gist(line)
   "{line.trim_end()}\n"
 }
@@ -279,7 +299,7 @@ fn plain_entries(entries: [Phrase]) -> Text {
   claim result.is_empty() == entries.is_empty()
 
   var lines = ""
-  for entry in entries { lines.add("{entry.text()}\n") }
+  for entry in entries { lines.add("{printable(entry.text())}\n") }
 
   lines
 }
@@ -295,7 +315,7 @@ fn add_section(edit blocks: List<Text>, heading: Str, lines: Str) {
 
 fn rtf_escaped(text: Str) -> Text {
   var units = List<u16>(), escaped = ""
-  units.extend_utf16(text)
+  units.extend_utf16(printable(text))
   for unit in units {
     match u8.of(unit) {
       some(byte) if byte is '\\' | '{' | '}' => escaped.add("\\{Char(byte)}")

@@ -1,3 +1,4 @@
+import json
 import ./file_format
 import ./rtf_reader { read_rtf }
 import ./samples { bread, bread_sources, sample_essay }
@@ -399,21 +400,25 @@ test "the notes after an empty one are renumbered, and worded as on the screen" 
 fn everywhere(text: Str, kind: Kind) -> Essay {
   source = Source {
     kind,
-    authors: "{text},",
-    title: text,
-    short_title: text,
-    found_in: text,
-    editors: "{text},",
-    volume: text,
-    place: text,
-    publisher: text,
-    date: text,
-    pages: text,
+    authors: "@,",
+    title: "@",
+    short_title: "@",
+    found_in: "@",
+    editors: "@,",
+    volume: "@",
+    place: "@",
+    publisher: "@",
+    date: "@",
+    pages: "@",
   }
 
+  saved =
+    file_format.encode(sample_essay("# %\n## %[@ _@_ <a@>]\n> %[<a@@>]\n% _%_[@][<a@>]", [source]))
+  quoted = json.encode(text)
+  escaped = quoted[1..quoted.size - 1]
+
   // In a paragraph, a line break would start another.
-  notation = "# P\n## P[N _N_ <aN>]\n> P[<aNN>]\nP _P_[N][<aN>]"
-  sample_essay(notation.replace("P", text.replace("\n", "\r")).replace("N", text), [source])
+  file_format.decode(saved.replace("@", escaped).replace("%", escaped.replace(`\n`, `\r`)))
 }
 
 test "wherever it is, each control character but a tab is exported as one space" {
@@ -423,7 +428,11 @@ test "wherever it is, each control character but a tab is exported as one space"
     if code is 9 | 32..=126 { continue }
     c = Char(u8(code))
     paper = everywhere("a{c}{c}z", kind)
-    expect plain_text(paper) == plain_text(spaced) and rich_text(paper) == rich_text(spaced)
+    expect plain_text(paper) == plain_text(spaced)
+
+    // A line break is never italic, so nor is its space in the first note.
+    in_note = if c == '\n' { `{\i a}  {\i z}` } else { `{\i a  z}` }
+    expect rich_text(paper) == rich_text(spaced).replace(`} a  z {\i a  z}`, "} a  z {in_note}")
   }
 }
 
@@ -436,9 +445,7 @@ test "a line break in the essay's text still starts a paragraph, and a tab stays
 test "whatever a hand-edited file has, its exports have no control characters or extra lines" (
   typed: Text,
 ) {
-  // The others belong to the notation.
-  text = typed.split_in(ascii_set("[]<>_#N")).join("-")
-  paper = everywhere("a{text}z", :chapter)
+  paper = everywhere("a{typed}z", :chapter)
   exported = plain_text(paper)
   expect exported.count("\n") == plain_text(everywhere("az", :chapter)).count("\n")
 
@@ -448,4 +455,10 @@ test "whatever a hand-edited file has, its exports have no control characters or
       + document.footnotes {
     expect line.chars.all(c => Int(c) is 9 | 32..=126 | 160..=0x10ffff)
   }
+}
+
+test "a note of just a control character is still exported, and a heading's line fits its spaces" {
+  paper = sample_essay("## a\x1b\u{301}[\x1b]")
+  expect plain_text(paper) == "a \u{301}[1]\n-----\n\nNotes\n\n1.\n"
+  expect read_rtf(rich_text(paper)).footnotes == ["[1]  "] and paper.empty_note_count() == 0
 }
