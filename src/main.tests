@@ -538,6 +538,23 @@ test "whatever fails, the essay that was opened is in place or kept, or there's 
   })
 }
 
+test "an essay that can't be kept is never replaced before the warning, wherever a kill comes"
+    with scenarios {
+  scenarios.run(main, autostart: false, files: [("my.essay", example)], () => {
+    write_file("my.essay.kept", "")
+    window = open_window()
+    ending = each(save, quit, "")
+    simulate(() => {
+      window.type_text("\x01x{ending}")
+      wait(2s)
+    })
+
+    expect read_file("my.essay") == example.utf8_lossy()
+      or window.stderr().contains("no backup")
+      or screen(window).contains("no backup")
+  })
+}
+
 test "windows and exports that keep files at once each get a number of their own" with scenarios {
   files: List<(Str, [u8])> = [
     ("my.essay", example),
