@@ -75,6 +75,6 @@
 - Only a name of digits and then `-` counts towards the next number in FILE.kept.
 - Two exports that run at the same moment may each keep the same file, under numbers of their own.
 - A window keeps the file as it opened it, even an empty one, just before it first saves an edit. It does so even if the file has since been removed or changed, unless whatever changed it has kept the same bytes.
-- The warning that there's no backup stays on the screen, and is printed again at quitting. The backup is tried again only if the save failed too.
+- The warning that there's no backup is printed on standard error before the file is replaced. It then stays on the screen, and is printed again at quitting. The backup is tried again only if the save failed too.
 - A private essay's export is private even if the file that it replaces wasn't. So are FILE.exported, a new FILE.kept, and the essay itself if it has to be made again. A window that has opened or saved a private essay treats it so until it closes. A private FILE.txt or FILE.rtf is kept privately beside any essay.
 - A file that isn't an essay is refused and left alone.

@@ -143,6 +143,12 @@ fn EssayFile.back_up(edit self) {
   original = @original else return
   if not (@is_kept_by_another(original) catch _ { false }) {
     _ = keep(original.path, original.path, original.contents, @privacy) catch e {
+      // A kill could come between the save and the next frame, and a log line would be held back
+      // until the screen is gone.
+      if @backup_error is none {
+        io.print_error("footnotes: saving with no backup: {e.cause}")
+      }
+
       @backup_error = e.cause
       return
     }

@@ -96,6 +96,7 @@ fn State.quit(edit self, was_warned: Bool) {
 fn State.show(edit self) {
   // The warning only counts while it's on the screen.
   was_warned = @app.message == quit_warning
+  had_backup_error = @file.backup_error is not none
   status = @file_status()
   match view.show(edit @app, status) {
     some(:export) => @export()
@@ -105,6 +106,9 @@ fn State.show(edit self) {
   }
 
   if ui.every("save", save_interval) { @save(:timer) }
+
+  // A backup that fails prints its warning over the screen.
+  if @file.backup_error is not none and not had_backup_error { ui.repaint() }
 }
 
 // The screen is gone by now, and may never have shown what happened in the last save.
