@@ -29,7 +29,7 @@ An immediate repeat with no pages is a bare "Ibid.", and a reader will take that
 
 Each essay keeps its own sources. The essay and its sources are saved in the one file, as JSON, every second and at the end. An export writes two files beside it. Each has numbered notes and a bibliography of the sources cited: FILE.txt is plain text, and FILE.rtf has italics, page numbers and real footnotes, for a word processor.
 
-A note with no citation, and no text but spaces, is empty. It stays in the essay as a reminder, but both exports leave it out with its marker, and the export says so, as in "Left out 2 empty notes." The other notes are worded as on the screen, and numbered from 1 with no gaps.
+A note with no citation, and no text but spaces, is empty. It stays in the essay as a reminder, with its number on the screen, but both exports leave it out with its marker, and the export says so, as in "Left out 2 empty notes." The other notes are worded as on the screen, and numbered from 1 with no gaps.
 
 Type authors as `Christopher Hill` or `de Vries, Jan`, with a `;` between them, and editors the same way. A name can end in Jr. or Sr., as in `Martin Luther King Jr.`, `Martin Luther King, Jr.` or `King, Martin Luther, Jr.` No other word is a suffix. End a name with a comma to keep it whole, as in `Bank of England,` or `George III,`. The form refuses any other name that has `and`, `&` or `et al.` in it, or after its first word a Jr. or Sr. that's misplaced or in small letters, and says how to put it right. For an edited collection, fill in a book's Editors and leave Authors blank.
 
@@ -69,7 +69,7 @@ It's the essay as you opened it, so text that you wrote and removed in one sitti
 - A change to a source can't be undone, and changing its kind drops the fields that the new kind lacks.
 - A source that's entered twice is two sources, so it's cited in full twice and is in the bibliography twice.
 - After an empty note, a note's number in the exports is lower than on the screen, so a "see note 7" that you typed may point elsewhere. A repeat that follows an empty note is a short citation, not "ibid.", even in the exports.
-- "Ibid." has a small letter after `cf.`, `cp.`, `e.g.`, `i.e.`, `esp.` and `viz.`, and when it's alone in round or square brackets after other words. Otherwise any other abbreviation's full stop is taken to end a sentence, so you get "Hay et al. Ibid., 5."
+- "Ibid." has a capital only at the start of a sentence. It has a small letter after `cf.`, `cp.`, `e.g.`, `i.e.`, `esp.` and `viz.`, but any other abbreviation's full stop is taken to end a sentence, so you get "Hay et al. Ibid., 5." It also has one if it's alone, but for spaces, in round or square brackets after any word, number or citation in its note. So it's `Bread rose. (ibid., 6)`, but `Bread rose. (Ibid., 6.)`
 - A typed "[1]" looks like a marker in the plain text, though not in the RTF.
 - Sources that would shorten alike get longer short citations, whatever the kind or number of spaces between their words, and whether their apostrophes and quotation marks are straight or curly. They keep their whole title and date, and if need be the first other thing that differs, as in "Sidney Webb, Diary (1926)".
 - An ordinary paragraph that follows a quotation isn't indented, on the screen or in the RTF, even if you meant a new paragraph or left a blank line.
