@@ -74,6 +74,12 @@ It's the essay as you opened it, so text that you wrote and removed in one sitti
 - Sources that would shorten alike get longer short citations, whatever the kind or number of spaces between their words, and whether their apostrophes and quotation marks are straight or curly. They keep their whole title and date, and if need be the first other thing that differs, as in "Sidney Webb, Diary (1926)".
 - An ordinary paragraph that follows a quotation isn't indented, on the screen or in the RTF, even if you meant a new paragraph or left a blank line.
 - Guillemets don't count as double marks. They print as typed inside a quoted title, and a title is still shortened at a colon between them.
+- A title is also shortened at a colon inside single marks. A first `A` or `An` is dropped even if it isn't an article, so `An Lushan and the Tang` shortens to "Lushan and the Tang".
+- In a quoted title, a straight mark after a dash closes, and `12"` prints with a single mark.
+- A search for `E.P. Thompson` misses `E. P. Thompson`.
+- Numbers file as text, so "Volume 10" comes before "Volume 2". Initials file by their spacing, so `Edward Thompson` comes between `E. P. Thompson` and `E.P. Thompson`.
+- A note of only a zero-width space isn't empty, so it's exported as a bare number.
+- Canceling Ctrl-P from the essay leaves the cursor in the note. Ctrl-J is Enter in the essay, but not in the source dialogs.
 - If you put an older essay in a lost one's place before the program has found and recorded the loss, its exports are replaced as usual.
 - A file counts as kept if its name begins with digits and `-`, and its folder's name ends in `.kept`, either as you typed it or with all links followed. So `backups/1-draft` isn't protected under that name, even if `draft.kept` is a link to `backups`. And `1-draft.copy` counts as kept when you open it again, so that sitting's work goes to `1-draft.copy.copy`.
 - Only an essay that its owner alone can read counts as private. If its group can read it too, its backups, copies and exports get the usual permissions for a new file.
