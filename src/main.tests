@@ -3,8 +3,8 @@ import file_details
 import sim
 import extra/tui
 import server/scenarios {
-  HostProcess, becomes_true, main_host, read_file, remove_file, run_command, start_command, wait,
-  write_file,
+  CommandResult, HostProcess, becomes_true, main_host, read_file, remove_file, run_command,
+  start_command, wait, write_file,
 }
 import ./export
 import ./keys { Shortcut }
@@ -843,4 +843,96 @@ test "control characters in a hand-edited note are exported as spaces" with scen
     expect read_file("my.essay.rtf") is some(rtf) and read_rtf(rtf).footnotes == ["[1] a b c"]
     expect read_file("my.essay") == edited
   })
+}
+
+fn open_named(name: Str) -> HostProcess {
+  window = start_command(name, has_terminal: true)
+  press(window, "", "Notes")
+  window
+}
+
+test "the student is told where their work goes when something else changes the file"
+    with scenarios {
+  scenarios.run(main, autostart: false, files: [("draft", example)], () => {
+    window = open_named("draft")
+    write_file("draft", concat([example, "\n"]))
+    press(
+      window,
+      "x{save}",
+      "Something else changed the file, so your work is now saved in draft.copy",
+    )
+    press(window, "\x05", "Exported to draft.copy.txt and .rtf")
+    window.type_text(quit)
+    expect window.wait_for_exit(1s) == 0
+    expect window.stderr() == "footnotes: the file had changed, so your work is in draft.copy\n"
+    expect read_file("draft.kept/1-draft") == example.utf8_lossy()
+  })
+}
+
+test "a copy among kept files counts as kept when it's reopened" with scenarios {
+  name = "draft.kept/1-draft.copy"
+  scenarios.run(main, autostart: false, files: [("draft", example), (name, example)], () => {
+    window = open_named(name)
+    window.type_text("x{save}{quit}")
+    expect window.wait_for_exit(1s) == 0 and read_file(name) == example.utf8_lossy()
+    expect (saved("{name}.copy") else "").starts_with("xFood")
+    expect window.stderr() == "footnotes: you opened a kept file, so your work is in {name}.copy\n"
+  })
+}
+
+test "a missing backup is reported at once, then on a repainted screen, and again at quitting"
+    with scenarios {
+  reason = `"draft.kept": it isn't a folder`
+  scenarios.run(main, autostart: false, files: [("draft", example), ("draft.kept", "")], () => {
+    window = open_named("draft")
+    times_drawn = window.terminal_output().count("Ibid., 79")
+    press(window, "x{save}", "There's no backup: {reason}")
+    at_once = "footnotes: saving with no backup: {reason}\n"
+    expect window.stderr() == at_once and not screen(window).contains("saving with")
+    expect window.terminal_output().count("Ibid., 79") == times_drawn + 1
+
+    window.type_text(quit)
+    expect window.wait_for_exit(1s) == 0
+    expect window.stderr() == "{at_once}footnotes: there's no backup: {reason}\n"
+  })
+}
+
+test "a lost essay's exports are kept by the first export that changes them, and only by that"
+    with scenarios {
+  scenarios.run(main, autostart: false, files: [("draft", example)], () => {
+    expect run_command("draft --export").exit_code == 0
+    first = [read_file("draft.txt"), read_file("draft.rtf")]
+    remove_file("draft")
+    expect run_command("draft --export") == CommandResult {
+      exit_code: 1,
+      stderr: "footnotes: can't export: \"draft\": no such file or folder\n",
+    }
+
+    write_file("draft", example)
+    expect run_command("draft --export") == CommandResult { exit_code: 0 }
+    expect read_file("draft.kept/1-draft.txt") is none
+
+    write_file("draft", example.replace("Food riots", "Bread riots"))
+    expect run_command("draft --export").stderr.lines() == [
+      "footnotes: kept the old file as draft.kept/1-draft.txt",
+      "footnotes: kept the old file as draft.kept/2-draft.rtf",
+    ]
+    expect [read_file("draft.kept/1-draft.txt"), read_file("draft.kept/2-draft.rtf")] == first
+
+    write_file("draft", example)
+    expect run_command("draft --export") == CommandResult { exit_code: 0 }
+    expect read_file("draft.kept/3-draft.txt") is none
+  })
+}
+
+test "a note of just a zero-width space isn't empty" with scenarios {
+  scenarios.run(
+    main,
+    autostart: false,
+    files: [("my.essay", essay_of("Bread.[\u{200b}][ ]"))],
+    () => {
+      expect run_command("my.essay --export").stderr == "Left out 1 empty note.\n"
+      expect read_file("my.essay.txt") == "Bread.[1]\n\nNotes\n\n1. \u{200b}\n"
+    },
+  )
 }

@@ -97,3 +97,17 @@ test "the titles of books and journals print as typed, and all titles are saved 
   expect export.plain_text(paper).lines()[4..7].all(note => note.ends_with(" {typed} (1795)."))
   expect file_format.decode(file_format.encode(paper)) == paper
 }
+
+test "a straight mark after a dash closes, and one for inches prints as a single mark" {
+  paper = sample_essay("[<a3>][<b3>][<a4>][<b4>]", [
+    Source { kind: :document, title: `Bread—"Blood"` },
+    Source { kind: :document, title: `The 12" Gun: A Study` },
+  ])
+
+  expect export.plain_text(paper).lines()[4..8] == [
+    "1. “Bread—’Blood,’” 3.",
+    "2. “The 12’ Gun: A Study,” 3.",
+    "3. “Bread—’Blood,’” 4.",
+    "4. “12’ Gun,” 4.",
+  ]
+}

@@ -154,3 +154,20 @@ test "names and titles file and are found as if they were in plain letters" (
   expect library.in_filing_order(ids).map(id => plain(drawn[Int(id)].0))
     == drawn.map(((word, _)) => plain(word)).sorted()
 }
+
+test "numbers file as text, and initials by their spacing" {
+  in_order = [
+    Source { title: "Capital: Volume 10" },
+    Source { title: "Capital: Volume 2" },
+    Source { authors: "E. P. Thompson", title: "T" },
+    Source { authors: "Edward Thompson", title: "T" },
+    Source { authors: "E.P. Thompson", title: "T" },
+  ]
+  var library = Library.new()
+  ids = in_order.reversed().map(source => library.add(source))
+  expect library.in_filing_order(ids) == ids.reversed()
+}
+
+test "a first An is dropped even if it isn't an article" {
+  expect Source { title: "An Lushan and the Tang" }.shortened_title() == "Lushan and the Tang"
+}

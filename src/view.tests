@@ -1,5 +1,6 @@
 // A Session runs the view with no terminal.
 import ./export
+import ./file_format
 import ./rtf_reader { read_rtf }
 import ./samples { bread, bread_sources, notation_of, sample_essay }
 import ./sources { Source }
@@ -468,5 +469,20 @@ test "ibid has a small letter alone in brackets after other words, and after cp.
     expect screen.contains("{index + 2}. {note}")
     expect export.plain_text(paper).lines().has("{index + 2}. {note}")
     expect read_rtf(export.rich_text(paper)).footnotes.has("[{index + 2}] {note}")
+  }
+}
+
+const example: [u8] = embed "../examples/riots.essay"
+
+test "a search finds initials only as they're spaced" {
+  for (query, is_found) in [("E. P. Thompson", true), ("E.P. Thompson", false)] {
+    var student = Student {
+      app: App(file_format.decode(example)),
+      session: ui.Session.new((80, 24)),
+    }
+
+    screen = student.press("{ctrl('r')}{query}")
+    expect screen.count("• Thompson, E. P.") == if is_found { 2 } else { 0 }
+    expect screen.contains("No sources here. Enter adds one.") != is_found
   }
 }
