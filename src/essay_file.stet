@@ -1,5 +1,5 @@
 // The file that an essay is saved in, and the files beside it.
-part export_files, kept_files, privacy
+part export_files, kept_files, lost_essay, privacy
 
 import io
 import ./essay { Essay }
@@ -32,35 +32,10 @@ type Original { path: Path, contents: Frozen<List<u8>> }
 
 data ChangedElsewhere {}
 
-// Whether the essay's file is missing or has no bytes.
-fn is_lost(path: Path) -> Bool {
-  stat = io.stat(path) else return true
-  stat.kind is :file and stat.size == 0
-}
-
-// The exports of a lost essay are marked at once, since the student may put an older one in its
-// place. That can fail without stopping the read, because a save or an export marks them again.
-fn read_essay(path: Path, privacy: Privacy = :usual) -> List<u8> {
-  contents = io.read(path) catch e {
-    if e.reason is :missing {
-      mark_last_copies(path, privacy) catch _ {}
-    }
-
-    fail e
-  }
-
-  if contents.is_empty() {
-    mark_last_copies(path, privacy) catch _ {}
-  }
-
-  contents
-}
-
 // A file that's missing is made at the first save.
 pub fn open(path: Path) -> (EssayFile, Essay) {
-  contents = read_essay(path) catch io.Error { reason: :missing, .. } {
-    return (EssayFile { path, saved: none, our_contents: [] }, Essay.new())
-  }
+  contents = read_and_record_loss(path)
+    else return (EssayFile { path, saved: none, our_contents: [] }, Essay.new())
 
   paper = file_format.decode(contents)
   original = Original { path, contents: Frozen.of(contents) }
@@ -82,11 +57,7 @@ pub fn EssayFile.holds(self, paper: Essay) -> Bool { @saved is some(saved) and s
 fn EssayFile.overwrite(edit self, contents: Frozen<List<u8>>) {
   if links_to_kept_file(@path) { fail ChangedElsewhere {} }
 
-  // Until its exports are marked, a lost file has to stay lost, or a later sitting wouldn't know.
-  was_lost = is_lost(@path)
-  if was_lost {
-    mark_last_copies(@path, @privacy) catch _ { fail ChangedElsewhere {} }
-  }
+  was_lost = record_loss_before_save(@path, @privacy)
 
   // An update keeps the file's own mode, but only if it's still there.
   if was_lost and @privacy is :owner_only and io.stat(@path) is none {
@@ -100,7 +71,7 @@ fn EssayFile.overwrite(edit self, contents: Frozen<List<u8>>) {
 
   var ours = copy @our_contents
   io.update(@path, wait: longest_wait, found => {
-    if not was_lost and found is none | some([]) { fail ChangedElsewhere {} }
+    if not was_lost and is_lost(found?.size) { fail ChangedElsewhere {} }
     if found is some(bytes) and not ours.any(known => known.value == bytes) {
       fail ChangedElsewhere {}
     }
@@ -129,14 +100,16 @@ fn EssayFile.start_copy(edit self, contents: [u8]) {
 
 type Condition = ours | missing | changed_elsewhere
 
-fn EssayFile.condition(self) -> Condition {
-  found = read_essay(@path, @privacy) catch io.Error { reason: :missing, .. } { return :missing }
-  if @our_contents.any(known => known.value == found) { :ours } else { :changed_elsewhere }
+// `found` is what was just read from the file.
+fn EssayFile.condition(self, found: [u8]?) -> Condition {
+  contents = found else return :missing
+  if @our_contents.any(known => known.value == contents) { :ours } else { :changed_elsewhere }
 }
 
 // Another window keeps the file before it changes it, but another program doesn't.
 fn EssayFile.is_kept_by_another(self, original: Original) -> Bool {
-  (@is_copy or @condition() is :changed_elsewhere) and has_kept(original.path, original.contents)
+  (@is_copy or @condition(read_and_record_loss(@path, @privacy)) is :changed_elsewhere)
+    and has_kept(original.path, original.contents)
 }
 
 fn EssayFile.back_up(edit self) {
@@ -172,7 +145,7 @@ pub fn EssayFile.save(edit self, paper: Essay, occasion: Occasion = :asked) {
   @privacy = @privacy.at_least_as(@path)
   if not is_unedited { @back_up() }
   @saved = none
-  if not is_unedited or @condition() is not :ours {
+  if not is_unedited or @condition(read_and_record_loss(@path, @privacy)) is not :ours {
     contents = Frozen.of(file_format.encode(paper).into_bytes())
     if @opened_kept_file and not @is_copy {
       @start_copy(contents)
@@ -193,13 +166,14 @@ pub fn EssayFile.save(edit self, paper: Essay, occasion: Occasion = :asked) {
 //
 // `kept` gets the path of each file that's kept, even if the export then fails.
 pub fn EssayFile.export(edit self, paper: Essay, edit kept: List<Path>) {
-  if @condition() is :changed_elsewhere { @save(paper) }
+  if @condition(read_and_record_loss(@path, @privacy)) is :changed_elsewhere { @save(paper) }
   write_exports(@path, paper, @privacy.at_least_as(@path), edit kept)
 }
 
 // Exports the essay that's saved at `path`, which has to exist, and returns that essay.
 pub fn export_saved(path: Path, edit kept: List<Path>) -> Essay {
-  paper = file_format.decode(read_essay(path))
+  contents = read_and_record_loss(path) else fail io.error(path, :missing)
+  paper = file_format.decode(contents)
   write_exports(path, paper, Privacy.usual.at_least_as(path), edit kept)
   paper
 }

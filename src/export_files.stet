@@ -72,14 +72,6 @@ fn update_record(essay_path: Path, privacy: Privacy, change: readonly fn(edit Ex
   })
 }
 
-// With no record there's nothing to mark, since then any export is kept.
-fn mark_last_copies(essay_path: Path, privacy: Privacy) {
-  if read_record(essay_path) is none { return }
-  update_record(essay_path, privacy, (edit record) => {
-    record.last_copies = Format.all.map(format => copy format.name)
-  })
-}
-
 fn write_export(
   essay_path: Path,
   format: Format,
@@ -130,7 +122,7 @@ fn write_export(
 }
 
 fn write_exports(essay_path: Path, paper: Essay, privacy: Privacy, edit kept: List<Path>) {
-  if is_lost(essay_path) { mark_last_copies(essay_path, privacy) }
+  record_loss_before_export(essay_path, privacy)
   write_export(essay_path, :txt, export.plain_text(paper), privacy, edit kept)
   write_export(essay_path, :rtf, export.rich_text(paper), privacy, edit kept)
 }
