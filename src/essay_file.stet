@@ -8,12 +8,16 @@ import ./file_format
 // A save gives up after this long if another window is saving, so that typing can go on.
 const longest_wait = 2s
 
+// Why a save left the essay's file alone, and went to a copy.
+pub type CopyReason = opened_kept_file | links_to_kept_file | changed_elsewhere | loss_not_recorded
+
 pub type EssayFile {
+  // Where the essay is saved. Once there's a copy, that's the copy.
   pub readonly path: Path,
-  // True once the essay is being saved in a copy, because someone else has changed the original,
-  // or that's a kept file.
-  pub readonly is_copy: Bool = false,
-  pub readonly opened_kept_file: Bool = false,
+  // Why the file that was opened is left alone, if it is.
+  pub readonly copy_reason: CopyReason? = none,
+  // Whether `path` is a kept file. A copy that this window made among them isn't one.
+  is_kept: Bool = false,
   // The essay that the file held when it was last read or written.
   saved: Essay?,
   has_written: Bool = false,
@@ -30,8 +34,6 @@ pub type EssayFile {
 
 type Original { path: Path, contents: Frozen<List<u8>> }
 
-data ChangedElsewhere {}
-
 // A file that's missing is made at the first save.
 pub fn open(path: Path) -> (EssayFile, Essay) {
   contents = read_and_record_loss(path)
@@ -39,13 +41,13 @@ pub fn open(path: Path) -> (EssayFile, Essay) {
 
   paper = file_format.decode(contents)
   original = Original { path, contents: Frozen.of(contents) }
-  opened_kept_file = is_kept_file(path)
+  is_kept = is_kept_file(path)
   file = EssayFile {
     path,
-    opened_kept_file,
+    is_kept,
     saved: paper,
     our_contents: [original.contents],
-    original: if opened_kept_file { none } else { original },
+    original: if is_kept { none } else { original },
     privacy: Privacy.usual.at_least_as(path),
   }
 
@@ -54,27 +56,39 @@ pub fn open(path: Path) -> (EssayFile, Essay) {
 
 pub fn EssayFile.holds(self, paper: Essay) -> Bool { @saved is some(saved) and saved == paper }
 
-fn EssayFile.overwrite(edit self, contents: Frozen<List<u8>>) {
-  if links_to_kept_file(@path) { fail ChangedElsewhere {} }
+// Writes the essay over its file, or else in a copy.
+fn EssayFile.write(edit self, paper: Essay) {
+  contents = Frozen.of(file_format.encode(paper).into_bytes())
+  @overwrite(contents) catch CopyReason(reason) { @start_copy(contents, reason) }
+  (@our_contents, @has_written) = ([contents], true)
+}
 
+// Fails with a CopyReason if the file has to be left alone.
+fn EssayFile.overwrite(edit self, contents: Frozen<List<u8>>) {
+  if @is_kept { fail CopyReason.opened_kept_file }
+  if links_to_kept_file(@path) { fail CopyReason.links_to_kept_file }
   was_lost = record_loss_before_save(@path, @privacy)
 
   // An update keeps the file's own mode, but only if it's still there.
   if was_lost and @privacy is :owner_only and io.stat(@path) is none {
-    @our_contents = [contents]
-    @privacy.save_new(@path, contents) catch io.Error { reason: :exists, .. } {
-      fail ChangedElsewhere {}
-    }
-
-    return
+    @create(contents)
+  } else {
+    @update(contents, was_lost)
   }
+}
 
+fn EssayFile.create(edit self, contents: Frozen<List<u8>>) {
+  @our_contents = [contents]
+  @privacy.save_new(@path, contents) catch io.Error { reason: :exists, .. } {
+    fail CopyReason.changed_elsewhere
+  }
+}
+
+fn EssayFile.update(edit self, contents: Frozen<List<u8>>, is_loss_recorded: Bool) {
   var ours = copy @our_contents
   io.update(@path, wait: longest_wait, found => {
-    if not was_lost and is_lost(found?.size) { fail ChangedElsewhere {} }
-    if found is some(bytes) and not ours.any(known => known.value == bytes) {
-      fail ChangedElsewhere {}
-    }
+    if is_lost(found?.size) and not is_loss_recorded { fail CopyReason.loss_not_recorded }
+    if condition(found, ours) is :changed_elsewhere { fail CopyReason.changed_elsewhere }
 
     ours.retain(known => found is some(bytes) and known.value == bytes)
     ours.push(contents)
@@ -85,7 +99,7 @@ fn EssayFile.overwrite(edit self, contents: Frozen<List<u8>>) {
   }
 }
 
-fn EssayFile.start_copy(edit self, contents: [u8]) {
+fn EssayFile.start_copy(edit self, contents: [u8], reason: CopyReason) {
   var path: Path = "{@path}.copy"
   loop {
     @privacy.save_new(path, contents) catch io.Error { reason: :exists, .. } {
@@ -93,22 +107,25 @@ fn EssayFile.start_copy(edit self, contents: [u8]) {
       continue
     }
 
-    (@path, @is_copy) = (path, true)
+    (@path, @is_kept, @copy_reason) = (path, false, @copy_reason else reason)
     return
   }
 }
 
 type Condition = ours | missing | changed_elsewhere
 
-// `found` is what was just read from the file.
-fn EssayFile.condition(self, found: [u8]?) -> Condition {
+fn condition(found: [u8]?, ours: [Frozen<List<u8>>]) -> Condition {
   contents = found else return :missing
-  if @our_contents.any(known => known.value == contents) { :ours } else { :changed_elsewhere }
+  if ours.any(known => known.value == contents) { :ours } else { :changed_elsewhere }
+}
+
+fn EssayFile.inspect_and_record_loss(self) -> Condition {
+  condition(read_and_record_loss(@path, @privacy), @our_contents)
 }
 
 // Another window keeps the file before it changes it, but another program doesn't.
 fn EssayFile.is_kept_by_another(self, original: Original) -> Bool {
-  (@is_copy or @condition(read_and_record_loss(@path, @privacy)) is :changed_elsewhere)
+  (@copy_reason is not none or @inspect_and_record_loss() is :changed_elsewhere)
     and has_kept(original.path, original.contents)
 }
 
@@ -145,16 +162,7 @@ pub fn EssayFile.save(edit self, paper: Essay, occasion: Occasion = :asked) {
   @privacy = @privacy.at_least_as(@path)
   if not is_unedited { @back_up() }
   @saved = none
-  if not is_unedited or @condition(read_and_record_loss(@path, @privacy)) is not :ours {
-    contents = Frozen.of(file_format.encode(paper).into_bytes())
-    if @opened_kept_file and not @is_copy {
-      @start_copy(contents)
-    } else {
-      @overwrite(contents) catch ChangedElsewhere(_) { @start_copy(contents) }
-    }
-
-    (@our_contents, @has_written) = ([contents], true)
-  }
+  if not is_unedited or @inspect_and_record_loss() is not :ours { @write(paper) }
 
   // If the save failed too, as on a full disk, the next one tries the backup again.
   if not is_unedited { @original = none }
@@ -166,7 +174,7 @@ pub fn EssayFile.save(edit self, paper: Essay, occasion: Occasion = :asked) {
 //
 // `kept` gets the path of each file that's kept, even if the export then fails.
 pub fn EssayFile.export(edit self, paper: Essay, edit kept: List<Path>) {
-  if @condition(read_and_record_loss(@path, @privacy)) is :changed_elsewhere { @save(paper) }
+  if @inspect_and_record_loss() is :changed_elsewhere { @save(paper) }
   write_exports(@path, paper, @privacy.at_least_as(@path), edit kept)
 }
 

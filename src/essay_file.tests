@@ -33,7 +33,7 @@ test "a window never saves over what another has saved" {
 
   expect [on_disk("e"), on_disk("e.copy"), on_disk("e.copy.copy")]
     == ["first 1", "second 1", "third 1"]
-  expect second.is_copy and not first.is_copy
+  expect second.copy_reason == :changed_elsewhere and first.copy_reason is none
 }
 
 test "whatever fails, a window never exports over what another has exported" {
@@ -51,7 +51,7 @@ test "whatever fails, a window never exports over what another has exported" {
 
   expect io.read_text("e.txt") == "second\n" and on_disk("e") == "second"
   first.export_keeping(paper)
-  expect first.is_copy and open(first.path).1 == paper
+  expect first.copy_reason is not none and open(first.path).1 == paper
   expect io.read_text("{first.path}.txt") == export.plain_text(paper)
 }
 
@@ -75,7 +75,7 @@ test "a failed save leaves a whole essay, and isn't mistaken for someone else's"
 
   // Going back to what was saved before has to be saved too.
   file.save(sample_essay("A"))
-  expect on_disk("e") == "A" and not file.is_copy
+  expect on_disk("e") == "A" and file.copy_reason is none
 }
 
 // There are few of each, so that a window often has nothing new to save.
@@ -319,7 +319,7 @@ test "an export of its own is kept just if the essay was found lost while that w
     before = copy Fs.files
     looks_at_essay = match step {
       :open(_) | :export_from_disk => true
-      :save(window, _) | :export(window, _) => not files[Int(window)].is_copy
+      :save(window, _) | :export(window, _) => files[Int(window)].copy_reason is none
       :remove | :empty | :restore(_) => false
     }
 
@@ -379,6 +379,7 @@ test "a lost essay is saved in a copy if its exports can't be marked" {
   Fs.denied = ["e.exported"]
   file.save(sample_essay("B"))
   expect on_disk("e.copy") == "B" and not io.exists("e")
+  expect file.copy_reason == :loss_not_recorded
 }
 
 test "a lost essay is saved in its place if the record's name is another file's or a folder's" {
@@ -468,6 +469,16 @@ test "a save doesn't follow a link to a kept file that has taken the essay's pla
   file_details.make_symlink("e.kept/1-e", "e")
   second.save(sample_essay("C"))
   expect on_disk("e.kept/1-e") == "A" and on_disk("e.copy") == "C"
+  expect second.copy_reason == :links_to_kept_file
+}
+
+test "a kept file stays the reason for a copy, even if that copy is then changed" {
+  Fs.files["e.kept/1-e"] = file_format.encode(sample_essay("A")).into_bytes()
+  var file = open("e.kept/1-e").0
+  file.save(sample_essay("B"))
+  io.save("e.kept/1-e.copy", "theirs")
+  file.save(sample_essay("C"))
+  expect on_disk("e.kept/1-e.copy.copy") == "C" and file.copy_reason == :opened_kept_file
 }
 
 test "a copy of a kept essay is exported as often as the student likes" {

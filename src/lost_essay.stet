@@ -37,7 +37,7 @@ fn read_and_record_loss(path: Path, privacy: Privacy = :usual) -> List<u8>? {
 // wouldn't know, so the save has to go to a copy.
 fn record_loss_before_save(path: Path, privacy: Privacy) -> Bool {
   if not is_lost_at(path) { return false }
-  record_loss(path, privacy) catch _ { fail ChangedElsewhere {} }
+  record_loss(path, privacy) catch _ { fail CopyReason.loss_not_recorded }
   true
 }
 

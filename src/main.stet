@@ -53,8 +53,8 @@ fn State.file_status(self) -> FileStatus {
   if @file.backup_error is some(reason) { warnings.push("There's no backup: {reason}") }
   if @save_error is some(reason) {
     warnings.push("Not saved: {reason}")
-  } else if @file.is_copy {
-    cause = if @file.opened_kept_file {
+  } else if @file.copy_reason is some(reason) {
+    cause = if reason is :opened_kept_file {
       "You opened a kept file"
     } else {
       "Something else changed the file"
@@ -144,8 +144,8 @@ fn edit_essay(path: Path) {
   }
 
   state.log_missing_backup()
-  if state.file.is_copy {
-    cause: LogLine = if state.file.opened_kept_file {
+  if state.file.copy_reason is some(reason) {
+    cause: LogLine = if reason is :opened_kept_file {
       "you opened a kept file"
     } else {
       "the file had changed"
