@@ -1,5 +1,9 @@
 // The file that an essay is saved in, and the files beside it.
-part export_files, kept_files, lost_essay, privacy
+//
+// - An edit is always saved. An essay with none is only saved again if its file no longer holds it.
+// - The file is backed up as it was opened, just before the first edit is saved.
+// - A save goes to a copy if there's a CopyReason, and the window then goes on saving there.
+part backup, export_files, kept_files, lost_essay, privacy
 
 import io
 import ./essay { Essay }
@@ -18,7 +22,8 @@ pub type EssayFile {
   pub readonly copy_reason: CopyReason? = none,
   // Whether `path` is a kept file. A copy that this window made among them isn't one.
   is_kept: Bool = false,
-  // The essay that the file held when it was last read or written.
+  // The essay that the file held when it was last read or written. It's none during a save, so that
+  // one that fails is tried again.
   saved: Essay?,
   has_written: Bool = false,
   // What the file may contain if nobody else has changed it. A save that fails may still have been
@@ -31,8 +36,6 @@ pub type EssayFile {
   // This is remembered, since the file may be removed or replaced while it's open.
   privacy: Privacy = :usual,
 }
-
-type Original { path: Path, contents: Frozen<List<u8>> }
 
 // A file that's missing is made at the first save.
 pub fn open(path: Path) -> (EssayFile, Essay) {
@@ -55,6 +58,47 @@ pub fn open(path: Path) -> (EssayFile, Essay) {
 }
 
 pub fn EssayFile.holds(self, paper: Essay) -> Bool { @saved is some(saved) and saved == paper }
+
+pub type Occasion = asked | timer | leaving
+
+pub fn EssayFile.save(edit self, paper: Essay, occasion: Occasion = :asked) {
+  // This is only what the window remembers. What's on the disk is tested.
+  claim if succeeds { @holds(paper) }
+
+  if not @holds(paper) {
+    @save_edit(paper)
+  } else if @checks_file_on(occasion) {
+    @save_again_if_gone(paper)
+  }
+}
+
+fn EssayFile.save_edit(edit self, paper: Essay) {
+  @privacy = @privacy.at_least_as(@path)
+  @back_up()
+  @saved = none
+  @write(paper)
+
+  // If the write has failed, as on a full disk, the next save tries a failed backup again.
+  (@saved, @original) = (paper, none)
+}
+
+// A window that's idle, or was only opened to read, shouldn't leave a stale copy whenever another
+// one saves.
+fn EssayFile.checks_file_on(self, occasion: Occasion) -> Bool {
+  match occasion {
+    :asked => true
+    :timer => false
+    :leaving => @has_written
+  }
+}
+
+// The file may have been removed or changed since the last save.
+fn EssayFile.save_again_if_gone(edit self, paper: Essay) {
+  @privacy = @privacy.at_least_as(@path)
+  @saved = none
+  if @inspect_and_record_loss() is not :ours { @write(paper) }
+  @saved = paper
+}
 
 // Writes the essay over its file, or else in a copy.
 fn EssayFile.write(edit self, paper: Essay) {
@@ -121,52 +165,6 @@ fn condition(found: [u8]?, ours: [Frozen<List<u8>>]) -> Condition {
 
 fn EssayFile.inspect_and_record_loss(self) -> Condition {
   condition(read_and_record_loss(@path, @privacy), @our_contents)
-}
-
-// Another window keeps the file before it changes it, but another program doesn't.
-fn EssayFile.is_kept_by_another(self, original: Original) -> Bool {
-  (@copy_reason is not none or @inspect_and_record_loss() is :changed_elsewhere)
-    and has_kept(original.path, original.contents)
-}
-
-fn EssayFile.back_up(edit self) {
-  original = @original else return
-  if not (@is_kept_by_another(original) catch _ { false }) {
-    _ = keep(original.path, original.path, original.contents, @privacy) catch e {
-      // A kill could come between the save and the next frame, and a log line would be held back
-      // until the screen is gone.
-      if @backup_error is none {
-        io.print_error("footnotes: saving with no backup: {e.cause}")
-      }
-
-      @backup_error = e.cause
-      return
-    }
-  }
-
-  (@original, @backup_error) = (none, none)
-}
-
-pub type Occasion = asked | timer | leaving
-
-// If another window or program has changed the file, this leaves it alone and saves a copy.
-pub fn EssayFile.save(edit self, paper: Essay, occasion: Occasion = :asked) {
-  // This is only what the window remembers. What's on the disk is tested.
-  claim if succeeds { @holds(paper) }
-
-  // The file may have gone since the last save. But a window that's idle, or was only opened to
-  // read, shouldn't leave a stale copy whenever another one saves.
-  is_unedited = @holds(paper)
-  if is_unedited and (occasion is :timer or (occasion is :leaving and not @has_written)) { return }
-
-  @privacy = @privacy.at_least_as(@path)
-  if not is_unedited { @back_up() }
-  @saved = none
-  if not is_unedited or @inspect_and_record_loss() is not :ours { @write(paper) }
-
-  // If the save failed too, as on a full disk, the next one tries the backup again.
-  if not is_unedited { @original = none }
-  @saved = paper
 }
 
 // The exports beside a file that someone else has changed are theirs. An essay that can't be saved
