@@ -3,7 +3,7 @@
 // - An edit is always saved. An essay with none is only saved again if its file no longer holds it.
 // - The file is backed up as it was opened, just before the first edit is saved.
 // - A save goes to a copy if there's a CopyReason, and the window then goes on saving there.
-part backup, export_files, kept_files, lost_essay, privacy
+part backup, export_files, export_record, kept_files, lost_essay, privacy
 
 import io
 import ./essay { Essay }

@@ -1,10 +1,6 @@
-// The exports FILE.txt and FILE.rtf, and FILE.exported, which records what was last written to
-// them.
+// Writes the exports FILE.txt and FILE.rtf, and keeps what they'd otherwise destroy.
 part of essay_file
 
-import codec
-import json { Json }
-import sha256
 import ./export
 
 pub data NameOfEssay { path: Path }
@@ -37,38 +33,51 @@ fn read_if_present(path: Path) -> List<u8>? {
   file.read_all()
 }
 
-// Formats go by their names here.
-data ExportRecord {
-  // The digest of each format's last export.
-  last_exported: Map<Text, Text>,
-  // The formats that haven't been replaced since the essay's file was found missing or empty. They
-  // may be all that's left of the student's work.
-  last_copies: List<Text> = [],
+// The file that already has an export's name.
+type Occupant =
+  | essay
+  | kept_file
+  // These are both the program's last export, untouched. It's a last copy if the essay has been
+  // lost since.
+  | own_export
+  | last_copy
+  // It's the student's own file, or an export that they've corrected, or there's no telling.
+  | other
+
+type Treatment = replace | keep_first | skip | refuse_essay | refuse_kept_file
+
+// `is_same` is whether the file already has the bytes that are being exported. A kept file is
+// skipped even then, because if it were recorded, the next export would take it for its own.
+table treatment(occupant: Occupant, is_same: Bool) -> Treatment {
+  :essay               | _     => :refuse_essay
+  :kept_file           | true  => :skip
+  :kept_file           | false => :refuse_kept_file
+  :own_export          | _     => :replace
+  :last_copy or :other | true  => :replace
+  :last_copy or :other | false => :keep_first
 }
 
-ExportRecord is Json { is_saved = true }
+fn identify(essay_path: Path, format: Format, contents: [u8], record: ExportRecord) -> Occupant {
+  path = format.path(essay_path)
 
-fn digest(contents: [u8]) -> Text { codec.hex(sha256.sha256(contents)) }
-
-fn record_path(essay_path: Path) -> Path { "{essay_path}.exported" }
-
-// Returns none if there's no record, or some other file has its name.
-fn read_record(essay_path: Path) -> ExportRecord? {
-  saved = read_if_present(record_path(essay_path)) catch e {
-    if e.reason is :is_folder | :not_file { return none }
-    fail e
+  // An essay can have any name, even that of another's export.
+  if file_format.is_essay(contents) or io.is_same_file(path, essay_path) { return :essay }
+  if links_to_kept_file(path) { return :kept_file }
+  if record.is_last_export(format, contents) {
+    return if record.is_last_copy(format) { :last_copy } else { :own_export }
   }
 
-  json.decode_saved<ExportRecord>(try saved) catch _ { none }
+  if is_kept_file(path) { :kept_file } else { :other }
 }
 
-// This fails if some other file has the record's name.
-fn update_record(essay_path: Path, privacy: Privacy, change: readonly fn(edit ExportRecord)) {
-  privacy.update(record_path(essay_path), found => {
-    var record = ExportRecord { last_exported: Map() }
-    if found is some(bytes) { record = json.decode_saved<ExportRecord>(bytes) }
-    change(edit record)
-    json.encode(record).into_bytes()
+// Fails if something else has been written there since `seen` was read, as that hasn't been kept.
+fn replace_export(path: Path, seen: [u8]?, exported: Str, privacy: Privacy) {
+  privacy.update(path, found => {
+    if found is some(bytes) and seen != bytes and bytes != exported.bytes {
+      fail io.error(path, :changed)
+    }
+
+    copy exported.bytes
   })
 }
 
@@ -80,45 +89,26 @@ fn write_export(
   edit kept: List<Path>,
 ) {
   path = format.path(essay_path)
-  replaced = read_if_present(path)
+  found = read_if_present(path)
+  is_same = found == exported.bytes
 
-  // Without a record that can be read there's no telling whose the file is, so it's kept.
-  record = read_record(essay_path) catch _ { none }
-  is_last_copy = record?.last_copies.has(format.name) else false
-  if replaced is some(contents) {
-    // An essay can have any name, even that of another's export.
-    if file_format.is_essay(contents) or io.is_same_file(path, essay_path) {
-      fail NameOfEssay { path }
-    }
-
-    is_ours = record is some(known) and known.last_exported.get(format.name) == digest(contents)
-    if links_to_kept_file(path) or (not is_ours and is_kept_file(path)) {
-      // If it were recorded, the next export would take it for its own.
-      if contents == exported.bytes { return }
-      fail NameOfKeptFile { path }
-    }
-
-    if contents != exported.bytes and (is_last_copy or not is_ours) {
-      kept.push(keep(essay_path, path, contents, privacy))
+  // Without a record that can be read, no file counts as the program's own.
+  record = (read_record(essay_path) catch _ { none }) else ExportRecord.new()
+  if found is some(contents) {
+    match treatment(identify(essay_path, format, contents, record), is_same) {
+      :replace => {}
+      :keep_first => kept.push(keep(essay_path, path, contents, privacy))
+      :skip => return
+      :refuse_essay => fail NameOfEssay { path }
+      :refuse_kept_file => fail NameOfKeptFile { path }
     }
   }
 
-  privacy.update(path, found => {
-    // Whatever has been written there in the meantime hasn't been kept.
-    if found is some(bytes) and replaced != bytes and bytes != exported.bytes {
-      fail io.error(path, :changed)
-    }
-
-    copy exported.bytes
-  })
+  replace_export(path, found, exported, privacy)
 
   // The export is made. If it isn't recorded, the next one only keeps a file that it needn't.
-  update_record(essay_path, privacy, (edit latest) => {
-    latest.last_exported[format.name] = digest(exported)
-    if is_last_copy and replaced != exported.bytes {
-      latest.last_copies.retain(name => name != format.name)
-    }
-  }) catch _ {}
+  replaced_last_copy = record.is_last_copy(format) and not is_same
+  record_export(essay_path, privacy, format, exported, replaced_last_copy) catch _ {}
 }
 
 fn write_exports(essay_path: Path, paper: Essay, privacy: Privacy, edit kept: List<Path>) {
