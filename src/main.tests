@@ -7,14 +7,10 @@ import server/scenarios {
   start_command, wait, write_file,
 }
 import ./export
+import ./keyboard { ctrl, ctrl_end, down, key_of, left, pasted, right }
 import ./keys { Shortcut }
 import ./rtf_reader { read_rtf }
 import ./samples { notation_of }
-
-const add_note = "\x0e"
-const cut_paragraph = "\x0b"
-const save = "\x13"
-const quit = "\x11"
 
 fn screen(window: HostProcess) -> Text {
   var pane = tui.Pane.new(80, 24, 0)
@@ -37,7 +33,7 @@ fn open_window() -> HostProcess {
 // Opens the essay, types the keys and quits.
 fn sit(keys: Str) {
   window = open_window()
-  window.type_text("{keys}{quit}")
+  window.type_text("{keys}{ctrl('q')}")
   expect window.wait_for_exit(1s) == 0
 }
 
@@ -48,7 +44,7 @@ fn saved(name: Str = "my.essay") -> Text? {
 test "an essay is saved at quitting, and carries on next time" with scenarios {
   scenarios.run(main, autostart: false, () => {
     first = open_window()
-    first.type_text("Bread.{add_note}Dear{quit}")
+    first.type_text("Bread.{ctrl('n')}Dear{ctrl('q')}")
     expect first.wait_for_exit(1s) == 0 and saved() == "Bread.[Dear]"
     press(open_window(), "", "1. Dear")
   })
@@ -78,7 +74,7 @@ test "Ctrl-S saves without waiting for the next second" with scenarios {
   scenarios.run(main, autostart: false, () => {
     window = open_window()
     for text in ["a", "ab", "abc"] {
-      window.type_text("{text.last_bytes(1)}\x13")
+      window.type_text("{text.last_bytes(1)}{ctrl('s')}")
       wait(100ms)
       expect saved() == text
     }
@@ -90,11 +86,16 @@ test "Ctrl-S and quitting save an essay again if its file has gone or been repla
   scenarios.run(main, autostart: false, () => {
     window = open_window()
     press(window, "Bread", "Bread")
-    press(window, "\x13", "Saved")
+    press(window, ctrl('s'), "Saved")
     is_replaced = each(false, true)
     if is_replaced { write_file("my.essay", "") } else { remove_file("my.essay") }
 
-    if each(false, true) { window.signal(:hup) } else { window.type_text(each("\x13", quit)) }
+    if each(false, true) {
+      window.signal(:hup)
+    } else {
+      window.type_text(each(ctrl('s'), ctrl('q')))
+    }
+
     wait(100ms)
     expect saved(if is_replaced { "my.essay.copy" } else { "my.essay" }) == "Bread"
     expect not is_replaced or read_file("my.essay") == ""
@@ -107,7 +108,7 @@ test "a window that was only opened to read leaves no copy when another one save
     (idle, busy) = (open_window(), open_window())
     press(busy, "New ", "New Old")
     wait(3s)
-    idle.type_text(quit)
+    idle.type_text(ctrl('q'))
     expect idle.wait_for_exit(1s) == 0 and saved() == "New Old" and saved("my.essay.copy") is none
   })
 }
@@ -116,12 +117,12 @@ test "two windows that save at once both keep their work" with scenarios {
   scenarios.run(main, autostart: false, () => {
     windows = [open_window(), open_window()]
     simulate(only: [], () => {
-      for index, window in windows { window.type_text("Window {index}{quit}") }
+      for index, window in windows { window.type_text("Window {index}{ctrl('q')}") }
       for window in windows {
         // A window that's held up for seconds stops waiting for its turn to save, and says so.
         if window.wait_for_exit(1m) is none {
           expect screen(window).contains("again to quit")
-          window.type_text(quit)
+          window.type_text(ctrl('q'))
         }
 
         expect window.wait_for_exit(1m) == 0
@@ -137,7 +138,7 @@ test "a crash or a power cut during a save leaves a whole essay" with scenarios 
     write_file("my.essay", `{"paragraphs":[[{"text":"Old"}]],"sources":[]}`)
     window = open_window()
     exit_code = simulate(() => {
-      window.type_text("\x1b[200~New \x1b[201~{quit}{quit}")
+      window.type_text("{pasted("New ")}{ctrl('q')}{ctrl('q')}")
       window.wait_for_exit(1m)
     })
 
@@ -150,8 +151,8 @@ test "an essay that can't be saved isn't dropped without a warning, and is print
     main_host().edit_disk(disk => disk.free_bytes = 0)
     window = open_window()
     press(window, "Bread", "Not saved")
-    press(window, quit, "again to quit")
-    window.type_text(quit)
+    press(window, ctrl('q'), "again to quit")
+    window.type_text(ctrl('q'))
     expect window.wait_for_exit(1s) == 1 and window.stdout().contains(`"text": "Bread"`)
   })
 }
@@ -160,16 +161,14 @@ test "a student who does anything else after that warning is warned again" with 
   scenarios.run(main, autostart: false, () => {
     main_host().edit_disk(disk => disk.free_bytes = 0)
     window = open_window()
-    press(window, "Bread{quit}", "again to quit")
+    press(window, "Bread{ctrl('q')}", "again to quit")
 
     shortcuts = Shortcut.all.filter(shortcut => shortcut is not :quit)
-    others: List<Text> = [" rose", "\x1b[D", "\t"]
-    window.type_text(
-      each(others + shortcuts.map(shortcut => "{Char(u8(Int(shortcut.letter)) & 0x1f)}"))
-    )
-    window.type_text(quit)
+    others: List<Text> = [" rose", left, "\t"]
+    window.type_text(each(others + shortcuts.map(shortcut => key_of(shortcut))))
+    window.type_text(ctrl('q'))
     expect window.wait_for_exit(1s) is none and screen(window).contains("again to quit")
-    window.type_text(quit)
+    window.type_text(ctrl('q'))
     expect window.wait_for_exit(1s) == 1
   })
 }
@@ -192,7 +191,7 @@ test "it says so if there's no terminal" with scenarios {
 test "Ctrl-E and --export write the same files" with scenarios {
   scenarios.run(main, autostart: false, () => {
     window = open_window()
-    press(window, "Bread.{add_note}Dear\x05", "Exported to my.essay.txt")
+    press(window, "Bread.{ctrl('n')}Dear{ctrl('e')}", "Exported to my.essay.txt")
     exports = [read_file("my.essay.txt"), read_file("my.essay.rtf")]
     expect exports[0] == "Bread.[1]\n\nNotes\n\n1. Dear\n"
     expect read_rtf(exports[1] else "").footnotes == ["[1] Dear"]
@@ -207,8 +206,8 @@ test "a window with nothing new to save doesn't export over another's work" with
   saved_essay = `{"paragraphs":[[{"text":"Old"}]],"sources":[]}`
   scenarios.run(main, autostart: false, files: [("my.essay", saved_essay)], () => {
     (idle, busy) = (open_window(), open_window())
-    press(busy, "New \x05", "Exported to my.essay.txt")
-    press(idle, "\x05", "Exported to")
+    press(busy, "New {ctrl('e')}", "Exported to my.essay.txt")
+    press(idle, ctrl('e'), "Exported to")
     expect read_file("my.essay.txt") == "New Old\n" and saved() == "New Old"
     expect read_file("my.essay.copy.txt") == "Old\n" and saved("my.essay.copy") == "Old"
   })
@@ -219,7 +218,7 @@ test "an export never replaces an essay that has its name" with scenarios {
   other_essay = `{"paragraphs":[[{"text":"A term's work"}]],"sources":[]}`
   scenarios.run(main, autostart: false, files: [(name, other_essay), ("my.essay", "")], () => {
     expect run_command("my.essay --export").exit_code == 1
-    press(open_window(), "\x05", "Can't export: \"{name}\" is an essay")
+    press(open_window(), ctrl('e'), "Can't export: \"{name}\" is an essay")
     expect read_file(name) == other_essay
   })
 }
@@ -239,7 +238,7 @@ test "an export that fails says so" with scenarios {
   scenarios.run(main, autostart: false, () => {
     expect run_command("my.essay --export").exit_code == 1 and read_file("my.essay.txt") is none
     main_host().edit_disk(disk => disk.free_bytes = 0)
-    press(open_window(), "Bread\x05", "Can't export")
+    press(open_window(), "Bread{ctrl('e')}", "Can't export")
   })
 }
 
@@ -281,8 +280,8 @@ test "an earlier export is kept only if it was corrected by hand" with scenarios
     corrected = exports[1].replace("Food", "Good")
     write_file("my.essay.rtf", corrected)
     window = open_window()
-    press(window, "\x05", "my.essay.kept/1-my.essay.rtf")
-    window.type_text("\x05{quit}")
+    press(window, ctrl('e'), "my.essay.kept/1-my.essay.rtf")
+    window.type_text("{ctrl('e')}{ctrl('q')}")
     expect window.wait_for_exit(1s) == 0 and kept_files() == [("1-my.essay.rtf", corrected)]
   })
 }
@@ -293,7 +292,7 @@ test "a file that can't be kept isn't exported over" with scenarios {
     write_file("my.essay.rtf", "mine")
     ended = run_command("my.essay --export")
     expect ended.exit_code == 1 and ended.stderr.contains(`"my.essay.rtf" can't be kept`)
-    press(open_window(), "\x05", "isn't a folder")
+    press(open_window(), ctrl('e'), "isn't a folder")
     expect read_file("my.essay.rtf") == "mine"
   })
 }
@@ -391,7 +390,7 @@ test "an export that fails halfway still says what it has kept" with scenarios {
 
       write_file("my.essay.txt", "mine again")
       window = open_window()
-      press(window, "\x05", "Can't export")
+      press(window, ctrl('e'), "Can't export")
       expect screen(window).contains("my.essay.kept/2-my.essay.txt")
     },
   )
@@ -419,18 +418,18 @@ test "a correction that's saved while the one before it is being kept isn't lost
 
 test "each window that edits an essay keeps it once, as it was opened" with scenarios {
   scenarios.run(main, autostart: false, files: [("my.essay", example)], () => {
-    sit("{cut_paragraph}{save}{cut_paragraph}")
+    sit("{ctrl('k')}{ctrl('s')}{ctrl('k')}")
     expect saved()
       == "By the end of the French wars the older view of the market had few "
         + "defenders left in authority.[<a129–31>]"
     var kept: List<(Text, Text)> = [("1-my.essay", example.utf8_lossy())]
     expect kept_files() == kept
 
-    sit("\x1b[B\x1b[C")
+    sit("{down}{right}")
     expect kept_files() == kept
 
     kept.push(("2-my.essay", read_file("my.essay") else ""))
-    sit("\x01x")
+    sit("{ctrl('a')}x")
     expect saved() == "x" and kept_files() == kept
   })
 }
@@ -441,7 +440,7 @@ test "an essay that can't be kept is still saved, with a warning" with scenarios
     autostart: false,
     files: [("my.essay", example), ("my.essay.kept", "")],
     () => {
-      press(open_window(), "x{save}", "no backup")
+      press(open_window(), "x{ctrl('s')}", "no backup")
       expect (saved() else "").starts_with("xFood")
     },
   )
@@ -449,7 +448,7 @@ test "an essay that can't be kept is still saved, with a warning" with scenarios
 
 test "nothing is kept of a new essay" with scenarios {
   scenarios.run(main, autostart: false, () => {
-    sit("Bread rose.{save} Riots followed.")
+    sit("Bread rose.{ctrl('s')} Riots followed.")
     expect saved() == "Bread rose. Riots followed." and kept_files().is_empty()
   })
 }
@@ -481,11 +480,11 @@ test "after any sitting that saves an edit, the essay is kept as it was opened, 
       exports = present_exports()
       match step {
         :letter => window.type_text("x")
-        :cut_paragraph => window.type_text(cut_paragraph)
-        :select_all => window.type_text("\x01")
-        :undo => window.type_text("\x1a")
-        :save => window.type_text(save)
-        :export => window.type_text("\x05")
+        :cut_paragraph => window.type_text(ctrl('k'))
+        :select_all => window.type_text(ctrl('a'))
+        :undo => window.type_text(ctrl('z'))
+        :save => window.type_text(ctrl('s'))
+        :export => window.type_text(ctrl('e'))
         :pause => wait(1s)
         :remove => remove_file("my.essay")
         :replace => write_file("my.essay", concat([example, " "]))
@@ -503,7 +502,7 @@ test "after any sitting that saves an edit, the essay is kept as it was opened, 
       last_copies.retain(((name, text)) => read_file(name) == text)
     }
 
-    if hangs_up { window.signal(:hup) } else { window.type_text(quit) }
+    if hangs_up { window.signal(:hup) } else { window.type_text(ctrl('q')) }
     expect window.wait_for_exit(5s) is not none
     if has_saved_edit or holds_edit(opened) {
       expect window.stderr().contains("no backup") != can_keep
@@ -529,7 +528,7 @@ test "whatever fails, the essay that was opened is in place or kept, or there's 
   scenarios.run(main, autostart: false, files: [("my.essay", example)], () => {
     window = open_window()
     _ = simulate(() => {
-      window.type_text("\x01x{quit}{quit}")
+      window.type_text("{ctrl('a')}x{ctrl('q')}{ctrl('q')}")
       window.wait_for_exit(1m)
     })
 
@@ -543,9 +542,9 @@ test "an essay that can't be kept is never replaced before the warning, wherever
   scenarios.run(main, autostart: false, files: [("my.essay", example)], () => {
     write_file("my.essay.kept", "")
     window = open_window()
-    ending = each(save, quit, "")
+    ending = each(ctrl('s'), ctrl('q'), "")
     simulate(() => {
-      window.type_text("\x01x{ending}")
+      window.type_text("{ctrl('a')}x{ending}")
       wait(2s)
     })
 
@@ -564,7 +563,7 @@ test "windows and exports that keep files at once each get a number of their own
   scenarios.run(main, autostart: false, files: files, () => {
     windows = [open_window(), open_window()]
     simulate(only: [], () => {
-      for window in windows { window.type_text("x\x05{quit}{quit}") }
+      for window in windows { window.type_text("x{ctrl('e')}{ctrl('q')}{ctrl('q')}") }
       _ = run_command("my.essay --export")
       for window in windows { expect window.wait_for_exit(1m) is not none }
     })
@@ -595,7 +594,7 @@ test "nobody else can read the exports or the backup of a private essay" with sc
   scenarios.run(main, autostart: false, files: [("my.essay", example)], () => {
     make_private("my.essay")
     if each(true, false) {
-      sit("x\x05")
+      sit("x{ctrl('e')}")
     } else {
       sit("x")
       expect run_command("my.essay --export").exit_code == 0
@@ -611,8 +610,8 @@ test "a kept essay that's opened and edited is saved in a copy" with scenarios {
     sit("x")
     window = start_command("my.essay.kept/1-my.essay", has_terminal: true)
     press(window, "", "Notes")
-    press(window, "\x01y{save}", "You opened a kept file")
-    window.type_text("z{quit}")
+    press(window, "{ctrl('a')}y{ctrl('s')}", "You opened a kept file")
+    window.type_text("z{ctrl('q')}")
     expect window.wait_for_exit(1s) == 0 and window.stderr().contains("1-my.essay.copy")
     expect kept_files().size == 2 and kept_files()[0] == ("1-my.essay", example.utf8_lossy())
     expect saved("my.essay.kept/1-my.essay.copy") == "yz"
@@ -620,24 +619,23 @@ test "a kept essay that's opened and edited is saved in a copy" with scenarios {
 }
 
 test "italics are typed, switched, undone, saved and exported" with scenarios {
-  (italics, select_all, undo) = ("\x14", "\x01", "\x1a")
   typed = "The _taxation populaire_ spread."
   scenarios.run(main, autostart: false, () => {
     window = open_window()
     for (keys, expected) in [
-      ("The {italics}taxation populaire{italics} spread.", typed),
-      ("{select_all}{italics}", "_The taxation populaire spread._"),
-      (italics, "The taxation populaire spread."),
-      (undo.repeat(2), typed),
+      ("The {ctrl('t')}taxation populaire{ctrl('t')} spread.", typed),
+      ("{ctrl('a')}{ctrl('t')}", "_The taxation populaire spread._"),
+      (ctrl('t'), "The taxation populaire spread."),
+      (ctrl('z').repeat(2), typed),
     ] {
-      window.type_text("{keys}{save}")
+      window.type_text("{keys}{ctrl('s')}")
       wait(100ms)
       expect saved() == expected
     }
 
-    window.type_text(quit)
+    window.type_text(ctrl('q'))
     expect window.wait_for_exit(1s) == 0
-    press(open_window(), "\x05", "Exported")
+    press(open_window(), ctrl('e'), "Exported")
     expect read_file("my.essay.txt") == "The taxation populaire spread.\n"
     expect read_file("my.essay.rtf") is some(rtf) and read_rtf(rtf).paragraphs == [typed]
   })
@@ -646,14 +644,12 @@ test "italics are typed, switched, undone, saved and exported" with scenarios {
 test "Ctrl-L still redraws the whole screen, even in a dialog" with scenarios {
   scenarios.run(main, autostart: false, () => {
     window = open_window()
-    if each(false, true) { press(window, "\x12", "Sources") }
+    if each(false, true) { press(window, ctrl('r'), "Sources") }
     times_drawn = window.terminal_output().count("0 words")
-    window.type_text("\x0c")
+    window.type_text(ctrl('l'))
     expect becomes_true(1s, () => window.terminal_output().count("0 words") > times_drawn)
   })
 }
-
-const to_end = "\x1b[1;5F"
 
 fn both_exports() -> [Text?; 2] { [read_file("my.essay.txt"), read_file("my.essay.rtf")] }
 
@@ -664,13 +660,13 @@ test "an empty note stays in the essay, and is left out of the exports until it'
     (untouched, opened) = (both_exports(), saved() else "")
 
     first = open_window()
-    press(first, "{to_end}{add_note}\r\x05", "Left out 1 empty note.")
+    press(first, "{ctrl_end}{ctrl('n')}\r{ctrl('e')}", "Left out 1 empty note.")
     expect screen(first).contains("authority.[5][6]") and both_exports() == untouched
-    first.type_text(quit)
+    first.type_text(ctrl('q'))
     expect first.wait_for_exit(1s) == 0 and saved() == "{opened}[]"
 
     second = open_window()
-    press(second, "{to_end}\tCheck this.\r\x05", "Exported")
+    press(second, "{ctrl_end}\tCheck this.\r{ctrl('e')}", "Exported")
     plain = read_file("my.essay.txt") else ""
     expect plain.contains("authority.[5][6]\n")
     expect plain.contains("\n6. Check this.\n\nBibliography")
@@ -682,7 +678,7 @@ const two_empty_notes = "Bread rose.[] Riots followed.[  ]"
 
 test "--export says how many empty notes it left out, and leaves the essay alone" with scenarios {
   scenarios.run(main, autostart: false, () => {
-    sit("Bread rose.{add_note}\r Riots followed.{add_note}  \r")
+    sit("Bread rose.{ctrl('n')}\r Riots followed.{ctrl('n')}  \r")
     before = read_file("my.essay")
     ended = run_command("my.essay --export")
     expect ended.exit_code == 0 and ended.stdout == ""
@@ -706,7 +702,7 @@ test "the screen has room for what was exported, kept and left out" with scenari
     for name in names { write_file(name, "mine") }
     window = start_command("draft", has_terminal: true)
     press(window, "", "Notes")
-    press(window, "\x05", "Left out 2 empty notes.")
+    press(window, ctrl('e'), "Left out 2 empty notes.")
     expect screen(window).contains("Exported to draft.txt and .rtf")
     for index, name in names {
       expect screen(window).contains("Kept the old file as draft.kept/{index + 1}-{name}")
@@ -720,7 +716,7 @@ test "an export that fails says nothing of empty notes" with scenarios {
     ended = run_command("my.essay --export")
     expect ended.exit_code == 1 and not ended.stderr.contains("Left out")
     window = open_window()
-    press(window, "\x05", "Can't export")
+    press(window, ctrl('e'), "Can't export")
     expect not screen(window).contains("Left out")
   })
 }
@@ -737,14 +733,14 @@ test "an older window keeps the exports of an essay that was removed, even if it
     with scenarios {
   scenarios.run(main, autostart: false, files: [("my.essay", example)], () => {
     older = open_window()
-    sit("AAA \x05")
+    sit("AAA {ctrl('e')}")
     newer = exports_as_kept(2)
     remove_file("my.essay")
     said = if each(true, false) {
-      press(older, "\x05", "Exported to my.essay.txt")
+      press(older, ctrl('e'), "Exported to my.essay.txt")
       screen(older)
     } else {
-      older.type_text("{save}{quit}")
+      older.type_text("{ctrl('s')}{ctrl('q')}")
       expect older.wait_for_exit(1s) == 0
       run_command("my.essay --export").stderr
     }
@@ -773,10 +769,10 @@ test "a new essay with a removed one's name keeps its exports, and then replaces
     first = exports_as_kept(1)
     remove_file("my.essay")
     window = open_window()
-    press(window, "New.\x05", "Exported")
+    press(window, "New.{ctrl('e')}", "Exported")
     expect kept_files() == first
 
-    window.type_text(" More.\x05{quit}")
+    window.type_text(" More.{ctrl('e')}{ctrl('q')}")
     expect window.wait_for_exit(1s) == 0 and read_file("my.essay.txt") == "New. More.\n"
     expect kept_files() == first
   })
@@ -786,11 +782,11 @@ test "a window whose file is removed keeps the essay that it opened, and then it
     with scenarios {
   scenarios.run(main, autostart: false, files: [("my.essay", example)], () => {
     window = open_window()
-    press(window, "\x05", "Exported")
+    press(window, ctrl('e'), "Exported")
     first = exports_as_kept(2)
-    press(window, cut_paragraph, "Cut, with 2 notes")
+    press(window, ctrl('k'), "Cut, with 2 notes")
     remove_file("my.essay")
-    press(window, "\x05", "Kept")
+    press(window, ctrl('e'), "Kept")
     expect kept_files()[0] == ("1-my.essay", example.utf8_lossy()) and kept_files()[1..] == first
   })
 }
@@ -803,7 +799,7 @@ test "kills, power cuts and exports at the same moment never cost a lost essay i
     expect run_command("my.essay --export").exit_code == 0
     remove_file("my.essay")
     simulate(() => {
-      for window in windows { window.type_text("\x05{quit}{quit}") }
+      for window in windows { window.type_text("{ctrl('e')}{ctrl('q')}{ctrl('q')}") }
       _ = run_command("my.essay --export")
       for window in windows { _ = window.wait_for_exit(1m) }
     })
@@ -828,7 +824,7 @@ test "a kept essay is left alone even if its folder is a link, or was renamed" w
     if typed != real { make_link("backups", "draft.kept") }
     window = start_command("{typed}/1-draft", has_terminal: true)
     press(window, "", "Notes")
-    window.type_text("\x01x{save}y{quit}")
+    window.type_text("{ctrl('a')}x{ctrl('s')}y{ctrl('q')}")
     expect window.wait_for_exit(1s) == 0
     expect saved("{real}/1-draft.copy") == "xy"
     expect read_file("{real}/1-draft") == example.utf8_lossy()
@@ -858,11 +854,11 @@ test "the student is told where their work goes when something else changes the 
     write_file("draft", concat([example, "\n"]))
     press(
       window,
-      "x{save}",
+      "x{ctrl('s')}",
       "Something else changed the file, so your work is now saved in draft.copy",
     )
-    press(window, "\x05", "Exported to draft.copy.txt and .rtf")
-    window.type_text(quit)
+    press(window, ctrl('e'), "Exported to draft.copy.txt and .rtf")
+    window.type_text(ctrl('q'))
     expect window.wait_for_exit(1s) == 0
     expect window.stderr() == "footnotes: the file had changed, so your work is in draft.copy\n"
     expect read_file("draft.kept/1-draft") == example.utf8_lossy()
@@ -873,7 +869,7 @@ test "a copy among kept files counts as kept when it's reopened" with scenarios 
   name = "draft.kept/1-draft.copy"
   scenarios.run(main, autostart: false, files: [("draft", example), (name, example)], () => {
     window = open_named(name)
-    window.type_text("x{save}{quit}")
+    window.type_text("x{ctrl('s')}{ctrl('q')}")
     expect window.wait_for_exit(1s) == 0 and read_file(name) == example.utf8_lossy()
     expect (saved("{name}.copy") else "").starts_with("xFood")
     expect window.stderr() == "footnotes: you opened a kept file, so your work is in {name}.copy\n"
@@ -886,12 +882,12 @@ test "a missing backup is reported at once, then on a repainted screen, and agai
   scenarios.run(main, autostart: false, files: [("draft", example), ("draft.kept", "")], () => {
     window = open_named("draft")
     times_drawn = window.terminal_output().count("Ibid., 79")
-    press(window, "x{save}", "There's no backup: {reason}")
+    press(window, "x{ctrl('s')}", "There's no backup: {reason}")
     at_once = "footnotes: saving with no backup: {reason}\n"
     expect window.stderr() == at_once and not screen(window).contains("saving with")
     expect window.terminal_output().count("Ibid., 79") == times_drawn + 1
 
-    window.type_text(quit)
+    window.type_text(ctrl('q'))
     expect window.wait_for_exit(1s) == 0
     expect window.stderr() == "{at_once}footnotes: there's no backup: {reason}\n"
   })

@@ -2,6 +2,7 @@
 // is worded, filed and found. The answers come from the people, and never from reading the names.
 import extra/term_ui as ui
 import ./chicago
+import ./keyboard { ctrl }
 import ./source_form { Form }
 import ./sources { Kind, Library, Source }
 
@@ -144,7 +145,7 @@ test "a search finds any source by anyone who wrote or edited it" (
 
 fn is_saved_by_form(source: Source) -> Bool {
   var form = Form { typed: source }, session = ui.Session.new((80, 24)), is_saved = false
-  session.send_keys("\x13")
+  session.send_keys(ctrl('s'))
   _ = session.render((edit provider) => with ui.View = edit provider {
     if source_form.show(edit form) is :accepted { is_saved = true }
   })

@@ -1,21 +1,14 @@
 // A Session runs the view with no terminal.
 import ./export
 import ./file_format
+import ./keyboard {
+  alt_backspace, alt_down, backspace, ctrl, ctrl_delete, ctrl_end, ctrl_home, ctrl_left, ctrl_right,
+  delete, down, end, escape, f1, home, key_of, left, page_down, page_up, pasted, right, shift_end,
+  shift_left, shift_up, up,
+}
 import ./rtf_reader { read_rtf }
 import ./samples { bread, bread_sources, notation_of, sample_essay }
 import ./sources { Source }
-
-const up = "\x1b[A"
-const down = "\x1b[B"
-const right = "\x1b[C"
-const home = "\x1b[H"
-const end = "\x1b[F"
-const shift_end = "\x1b[1;2F"
-const page_down = "\x1b[6~"
-const escape = "\x1b"
-const alt_down = "\x1b[1;3B"
-
-fn ctrl(letter: u8) -> Text { "{Char(letter & 0x1f)}" }
 
 type Student { app: App, session: ui.Session }
 
@@ -67,7 +60,7 @@ test "a marker that's cut and pasted takes its note, and Ctrl-C and Ctrl-Z don't
 
 test "the student is told when a note is deleted, or a key is refused" {
   var student = Student("One[first]")
-  expect student.press("{end}\x7f").contains("Deleted 1 note.")
+  expect student.press("{end}{backspace}").contains("Deleted 1 note.")
   expect student.press("\t").contains("This paragraph has no notes.")
   expect not student.press("x").contains("This paragraph")
 }
@@ -82,7 +75,7 @@ test "the student is told of each note that a paste replaces, even if it brings 
 
 test "a note that's moved, edited or undone isn't called deleted" {
   var student = Student("A[x]\nB")
-  for keys in [ctrl('d'), "\t\x7f", "\r{ctrl('n')}", ctrl('z')] {
+  for keys in [ctrl('d'), "\t{backspace}", "\r{ctrl('n')}", ctrl('z')] {
     expect not student.press(keys).contains("Deleted")
   }
 
@@ -98,8 +91,6 @@ test "Up and Down keep to a column, past a short line" {
 
 test "the keys that go by words take a marker with its word" {
   var student = Student("one two[x] three four five")
-  (ctrl_right, ctrl_delete, ctrl_end, alt_backspace) =
-    ("\x1b[1;5C", "\x1b[3;5~", "\x1b[1;5F", "\x1b\x7f")
   expect student.press("{ctrl_right}{ctrl_delete}").contains("Deleted 1 note.")
   student.press("{ctrl_end}{alt_backspace}{ctrl('w')}")
   expect student.notation() == "one three "
@@ -107,13 +98,13 @@ test "the keys that go by words take a marker with its word" {
 
 test "Down goes through a citation that wraps, and on to the next note" {
   var student = Student("A[<a1>]B[x]", (30, 24))
-  student.press("\t\x1b[1;5H{down}{down}!")
+  student.press("\t{ctrl_home}{down}{down}!")
   expect student.notation() == "A[<a1>]B[x!]"
 }
 
 test "a terminal's paste is one edit" {
   var student = Student("")
-  student.press("\x1b[200~One\rTwo\tthree\x1b[201~")
+  student.press(pasted("One\rTwo\tthree"))
   expect student.notation() == "One\nTwo three"
   student.press(ctrl('z'))
   expect student.notation() == ""
@@ -182,7 +173,7 @@ test "a source is removed only if nothing cites it, and an undo that cites it br
 
 test "the help fits a standard terminal, and typing doesn't get past it" {
   var student = Student("")
-  screen = student.press(each(ctrl('g'), "\x1bOP" + "") + "x")
+  screen = student.press(each(ctrl('g'), f1 + "") + "x")
   expect Shortcut.all.all(shortcut => screen.contains(shortcut.help))
   expect Shortcut.all.all(shortcut => screen.contains("Ctrl-{"{shortcut.letter}".upper_ascii()}"))
   expect not student.press(escape).contains("Keys") and student.notation() == ""
@@ -190,7 +181,7 @@ test "the help fits a standard terminal, and typing doesn't get past it" {
 
 test "Ctrl-H is Backspace and Ctrl-J is Enter, as some terminals send them" {
   var student = Student("")
-  student.press("ab\x08\nc")
+  student.press("ab{ctrl('h')}{ctrl('j')}c")
   expect student.notation() == "a\nc"
 }
 
@@ -202,22 +193,22 @@ const some_keys: List<Text> = [
   "歴",
   "\r",
   "\t",
-  "\x7f",
-  "\x1b[3~",
+  backspace,
+  delete,
   escape,
   up,
   down,
   right,
-  "\x1b[D",
+  left,
   home,
   end,
   shift_end,
-  "\x1b[1;2A",
-  "\x1b[1;2D",
-  "\x1b[1;5D",
+  shift_up,
+  shift_left,
+  ctrl_left,
   page_down,
-  "\x1b[5~",
-  "\x12\r\r",
+  page_up,
+  "{ctrl('r')}\r\r",
 ]
 
 test "after any keys the screen can be drawn, and undo brings the essay back" (
@@ -227,7 +218,7 @@ test "after any keys the screen can be drawn, and undo brings the essay back" (
 ) {
   notation = "One[<a1>. So] two.[<a2>]\n\nThree[<b><c>]"
   var student = Student(notation, (Int(columns) % 100, Int(rows) % 30))
-  all_keys = some_keys + Shortcut.all.map(shortcut => ctrl(u8(Int(shortcut.letter))))
+  all_keys = some_keys + Shortcut.all.map(shortcut => key_of(shortcut))
   for choice in choices.first_items(60) { student.press(all_keys[Int(choice) % all_keys.size]) }
 
   loop {
@@ -292,14 +283,14 @@ test "Enter inside a paragraph keeps its style, and at either end adds an ordina
 }
 
 test "paragraphs that are joined have the first one's style, if anything of it is left" {
-  expect just_before("So they").essay_after("\x7f") == bread.replace("\nSo", "So")
-  expect just_before("So they").essay_after("\x7f{ctrl('z')}") == bread
-  expect just_before("Crowds").essay_after("\r\x7f") == bread
+  expect just_before("So they").essay_after(backspace) == bread.replace("\nSo", "So")
+  expect just_before("So they").essay_after("{backspace}{ctrl('z')}") == bread
+  expect just_before("Crowds").essay_after("\r{backspace}") == bread
 }
 
 test "a note isn't called deleted when its paragraph is joined to one of another style" {
   var student = just_before("Riots")
-  expect not student.press("\x7f").contains("Deleted")
+  expect not student.press(backspace).contains("Deleted")
   expect student.notation() == bread.replace("\n> ", "")
 }
 
@@ -319,7 +310,7 @@ test "a pasted selection brings the styles of the paragraphs that it makes by it
 
 test "a selection with no line break takes the style where it lands, as does a terminal's paste" {
   expect Student("# A\n> ").essay_after("{shift_end}{ctrl('c')}{down}{ctrl('v')}") == "# A\n> A"
-  expect Student("> ").essay_after("\x1b[200~One\rTwo\r\x1b[201~") == "> One\n> Two\n> "
+  expect Student("> ").essay_after(pasted("One\rTwo\r")) == "> One\n> Two\n> "
 }
 
 // Counts the spaces before a text, after the margin.
@@ -334,7 +325,7 @@ test "a quotation keeps its style as it moves, and what followed it is indented 
   expect indent_of(before, "He wrote:") == 4 and indent_of(before, "Rudé agreed.") == 4
   expect indent_of(before, "So they did.") == 0
 
-  after = student.press(each(ctrl('d').repeat(3), "{ctrl('k')}\x1b[1;5F{ctrl('v')}"))
+  after = student.press(each(ctrl('d').repeat(3), "{ctrl('k')}{ctrl_end}{ctrl('v')}"))
   quotation = "\n> Riots had rules.[<a12>]"
   expect student.notation() == bread.replace(quotation, "") + quotation
   expect indent_of(after, "So they did.") == 4 and after.contains("Crowds[1]")
@@ -365,7 +356,7 @@ test "typing is italic after an italic character, but not a marker, a citation o
 }
 
 test "Ctrl-T switches what's typed next, unless the cursor moves first" {
-  for still in ["", ctrl('s'), ctrl('l').repeat(4), "\x1b[3~", ctrl('t').repeat(2)] {
+  for still in ["", ctrl('s'), ctrl('l').repeat(4), delete, ctrl('t').repeat(2)] {
     expect Student("A").essay_after("{end}{ctrl('t')}{still}xy") == "A_xy_"
   }
 
@@ -389,9 +380,9 @@ test "the screen says when typing would be italic" {
 }
 
 test "a terminal's paste is italic as typing would be, but copied text stays as it was" {
-  pasted = "\x1b[200~One\rTwo\x1b[201~"
-  expect Student("_A_").essay_after("{end}{pasted}") == "_AOne_\nTwo"
-  expect Student("[]").essay_after("\t{ctrl('t')}{pasted}") == "[_One Two_]"
+  lines = pasted("One\rTwo")
+  expect Student("_A_").essay_after("{end}{lines}") == "_AOne_\nTwo"
+  expect Student("[]").essay_after("\t{ctrl('t')}{lines}") == "[_One Two_]"
   expect Student("A_B_").essay_after("{shift_end}{ctrl('c')}{end}{ctrl('v')}") == "A_B_A_B_"
 }
 
