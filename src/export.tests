@@ -1,7 +1,7 @@
 import json
 import ./file_format
 import ./rtf_reader { read_rtf }
-import ./samples { bread, bread_sources, sample_essay }
+import ./samples { bread, bread_sources, example, sample_essay }
 import ./sources { Kind, Source }
 
 test "plain text has the essay, its numbered notes and the sources that they cite" {
@@ -301,8 +301,6 @@ test "rich text has page numbers and each style's look, and its footnotes all lo
     ("4 o", "fs20"),
   ]
 }
-
-const example: [u8] = embed "../examples/riots.essay"
 
 test "the example, which was saved before there were styles, has the same plain text as then" {
   expect plain_text(file_format.decode(example)) == """

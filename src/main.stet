@@ -167,7 +167,8 @@ fn export_essay(path: Path) -> u8 {
   exit_code
 }
 
-fn main() -> u8 {
+// This is public for the tests in scenes/.
+pub fn main() -> u8 {
   options = cli.read<Options>("footnotes") catch e { return cli.report(e) }
   if options.export { return export_essay(options.file.path()) }
   edit_essay(options.file.path()) catch failure {

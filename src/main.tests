@@ -1,48 +1,23 @@
-// These tests run the real main on a simulated machine, where waiting takes no time.
 import file_details
 import sim
-import extra/tui
 import server/scenarios {
-  CommandResult, HostProcess, becomes_true, main_host, read_file, remove_file, run_command,
-  start_command, wait, write_file,
+  CommandResult, becomes_true, main_host, read_file, remove_file, run_command, wait, write_file,
 }
 import ./export
+import ./file_format
 import ./keyboard { ctrl, ctrl_end, down, key_of, left, pasted, right }
 import ./keys { Shortcut }
 import ./rtf_reader { read_rtf }
-import ./samples { notation_of }
-
-fn screen(window: HostProcess) -> Text {
-  var pane = tui.Pane.new(80, 24, 0)
-  _ = pane.push(window.terminal_output().bytes)
-  pane.frame(0).text()
+import ./samples { example, sample_file }
+import ./scenes/machine {
+  Draft, Format, exported, is_in_place_or_kept, kept_files, open_window, present_exports, press,
+  saved, screen, sit, with_example, with_files, with_no_files,
 }
 
-// Types the keys, and waits for the screen to show the text.
-fn press(window: HostProcess, keys: Str, expected: Str) {
-  window.type_text(keys)
-  expect becomes_true(3s, () => screen(window).contains(expected))
-}
+with scenarios
 
-fn open_window() -> HostProcess {
-  window = start_command("my.essay", has_terminal: true)
-  press(window, "", "Notes")
-  window
-}
-
-// Opens the essay, types the keys and quits.
-fn sit(keys: Str) {
-  window = open_window()
-  window.type_text("{keys}{ctrl('q')}")
-  expect window.wait_for_exit(1s) == 0
-}
-
-fn saved(name: Str = "my.essay") -> Text? {
-  notation_of(file_format.decode(try read_file(name)).body)
-}
-
-test "an essay is saved at quitting, and carries on next time" with scenarios {
-  scenarios.run(main, autostart: false, () => {
+test "an essay is saved at quitting, and carries on next time" {
+  with_no_files(() => {
     first = open_window()
     first.type_text("Bread.{ctrl('n')}Dear{ctrl('q')}")
     expect first.wait_for_exit(1s) == 0 and saved() == "Bread.[Dear]"
@@ -50,8 +25,8 @@ test "an essay is saved at quitting, and carries on next time" with scenarios {
   })
 }
 
-test "closing the terminal saves the last keys" with scenarios {
-  scenarios.run(main, autostart: false, () => {
+test "closing the terminal saves the last keys" {
+  with_no_files(() => {
     window = open_window()
     press(window, "Bread", "Bread")
     window.signal(each(:hup, :term))
@@ -59,8 +34,8 @@ test "closing the terminal saves the last keys" with scenarios {
   })
 }
 
-test "a kill loses only the last second" with scenarios {
-  scenarios.run(main, autostart: false, () => {
+test "a kill loses only the last second" {
+  with_no_files(() => {
     window = open_window()
     press(window, "Bread", "Edited")
     wait(1100ms)
@@ -70,8 +45,8 @@ test "a kill loses only the last second" with scenarios {
   })
 }
 
-test "Ctrl-S saves without waiting for the next second" with scenarios {
-  scenarios.run(main, autostart: false, () => {
+test "Ctrl-S saves without waiting for the next second" {
+  with_no_files(() => {
     window = open_window()
     for text in ["a", "ab", "abc"] {
       window.type_text("{text.last_bytes(1)}{ctrl('s')}")
@@ -81,9 +56,8 @@ test "Ctrl-S saves without waiting for the next second" with scenarios {
   })
 }
 
-test "Ctrl-S and quitting save an essay again if its file has gone or been replaced"
-    with scenarios {
-  scenarios.run(main, autostart: false, () => {
+test "Ctrl-S and quitting save an essay again if its file has gone or been replaced" {
+  with_no_files(() => {
     window = open_window()
     press(window, "Bread", "Bread")
     press(window, ctrl('s'), "Saved")
@@ -102,9 +76,9 @@ test "Ctrl-S and quitting save an essay again if its file has gone or been repla
   })
 }
 
-test "a window that was only opened to read leaves no copy when another one saves" with scenarios {
+test "a window that was only opened to read leaves no copy when another one saves" {
   saved_essay = `{"paragraphs":[[{"text":"Old"}]],"sources":[]}`
-  scenarios.run(main, autostart: false, files: [("my.essay", saved_essay)], () => {
+  with_files([("my.essay", saved_essay)], () => {
     (idle, busy) = (open_window(), open_window())
     press(busy, "New ", "New Old")
     wait(3s)
@@ -113,8 +87,8 @@ test "a window that was only opened to read leaves no copy when another one save
   })
 }
 
-test "two windows that save at once both keep their work" with scenarios {
-  scenarios.run(main, autostart: false, () => {
+test "two windows that save at once both keep their work" {
+  with_no_files(() => {
     windows = [open_window(), open_window()]
     simulate(only: [], () => {
       for index, window in windows { window.type_text("Window {index}{ctrl('q')}") }
@@ -133,8 +107,8 @@ test "two windows that save at once both keep their work" with scenarios {
   })
 }
 
-test "a crash or a power cut during a save leaves a whole essay" with scenarios {
-  scenarios.run(main, autostart: false, () => {
+test "a crash or a power cut during a save leaves a whole essay" {
+  with_no_files(() => {
     write_file("my.essay", `{"paragraphs":[[{"text":"Old"}]],"sources":[]}`)
     window = open_window()
     exit_code = simulate(() => {
@@ -146,8 +120,8 @@ test "a crash or a power cut during a save leaves a whole essay" with scenarios 
   })
 }
 
-test "an essay that can't be saved isn't dropped without a warning, and is printed" with scenarios {
-  scenarios.run(main, autostart: false, () => {
+test "an essay that can't be saved isn't dropped without a warning, and is printed" {
+  with_no_files(() => {
     main_host().edit_disk(disk => disk.free_bytes = 0)
     window = open_window()
     press(window, "Bread", "Not saved")
@@ -157,8 +131,8 @@ test "an essay that can't be saved isn't dropped without a warning, and is print
   })
 }
 
-test "a student who does anything else after that warning is warned again" with scenarios {
-  scenarios.run(main, autostart: false, () => {
+test "a student who does anything else after that warning is warned again" {
+  with_no_files(() => {
     main_host().edit_disk(disk => disk.free_bytes = 0)
     window = open_window()
     press(window, "Bread{ctrl('q')}", "again to quit")
@@ -173,38 +147,38 @@ test "a student who does anything else after that warning is warned again" with 
   })
 }
 
-test "a file that isn't an essay is left alone" with scenarios {
-  scenarios.run(main, autostart: false, files: [("my.essay", "Shopping")], () => {
+test "a file that isn't an essay is left alone" {
+  with_files([("my.essay", "Shopping")], () => {
     ended = run_command("my.essay", has_terminal: true)
     expect ended.exit_code == 1 and read_file("my.essay") == "Shopping"
   })
 }
 
-test "it says so if there's no terminal" with scenarios {
-  scenarios.run(main, autostart: false, () => {
+test "it says so if there's no terminal" {
+  with_no_files(() => {
     ended = run_command("my.essay")
     expect ended.exit_code == 1 and ended.stderr.contains("can't use the terminal")
     expect read_file("my.essay") is none
   })
 }
 
-test "Ctrl-E and --export write the same files" with scenarios {
-  scenarios.run(main, autostart: false, () => {
+test "Ctrl-E and --export write the same files" {
+  with_no_files(() => {
     window = open_window()
     press(window, "Bread.{ctrl('n')}Dear{ctrl('e')}", "Exported to my.essay.txt")
-    exports = [read_file("my.essay.txt"), read_file("my.essay.rtf")]
-    expect exports[0] == "Bread.[1]\n\nNotes\n\n1. Dear\n"
-    expect read_rtf(exports[1] else "").footnotes == ["[1] Dear"]
+    exports = present_exports()
+    expect exports[0].1 == "Bread.[1]\n\nNotes\n\n1. Dear\n"
+    expect read_rtf(exports[1].1).footnotes == ["[1] Dear"]
 
     for name in ["my.essay.txt", "my.essay.rtf"] { write_file(name, "stale") }
     expect run_command("my.essay --export").exit_code == 0
-    expect [read_file("my.essay.txt"), read_file("my.essay.rtf")] == exports
+    expect present_exports() == exports
   })
 }
 
-test "a window with nothing new to save doesn't export over another's work" with scenarios {
+test "a window with nothing new to save doesn't export over another's work" {
   saved_essay = `{"paragraphs":[[{"text":"Old"}]],"sources":[]}`
-  scenarios.run(main, autostart: false, files: [("my.essay", saved_essay)], () => {
+  with_files([("my.essay", saved_essay)], () => {
     (idle, busy) = (open_window(), open_window())
     press(busy, "New {ctrl('e')}", "Exported to my.essay.txt")
     press(idle, ctrl('e'), "Exported to")
@@ -213,48 +187,36 @@ test "a window with nothing new to save doesn't export over another's work" with
   })
 }
 
-test "an export never replaces an essay that has its name" with scenarios {
+test "an export never replaces an essay that has its name" {
   name = each("my.essay.txt", "my.essay.rtf")
   other_essay = `{"paragraphs":[[{"text":"A term's work"}]],"sources":[]}`
-  scenarios.run(main, autostart: false, files: [(name, other_essay), ("my.essay", "")], () => {
+  with_files([(name, other_essay), ("my.essay", "")], () => {
     expect run_command("my.essay --export").exit_code == 1
     press(open_window(), ctrl('e'), "Can't export: \"{name}\" is an essay")
     expect read_file(name) == other_essay
   })
 }
 
-test "a saved essay's editors and suffixes are read from the names as they were typed"
-    with scenarios {
+test "a saved essay's editors and suffixes are read from the names as they were typed" {
   saved_essay = `{"paragraphs":[[{"note":[{"cite":{"source":0}}]}]],`
     + `"sources":[{"kind":"book","authors":"","editors":"Henry Gates, Jr.","title":"Race"}]}`
-  scenarios.run(main, autostart: false, files: [("my.essay", saved_essay)], () => {
+  with_files([("my.essay", saved_essay)], () => {
     expect run_command("my.essay --export").exit_code == 0
     expect read_file("my.essay.txt")
       == "[1]\n\nNotes\n\n1. Henry Gates Jr., ed., Race.\n\nBibliography\n\nGates, Henry, Jr., ed. Race.\n"
   })
 }
 
-test "an export that fails says so" with scenarios {
-  scenarios.run(main, autostart: false, () => {
+test "an export that fails says so" {
+  with_no_files(() => {
     expect run_command("my.essay --export").exit_code == 1 and read_file("my.essay.txt") is none
     main_host().edit_disk(disk => disk.free_bytes = 0)
     press(open_window(), "Bread{ctrl('e')}", "Can't export")
   })
 }
 
-const example: [u8] = embed "../examples/riots.essay"
-
-// Returns the name and the contents of each file in my.essay.kept.
-fn kept_files() -> List<(Text, Text)> {
-  files = main_host().edit_disk(disk => disk.files.filter_map((path, contents) => {
-    (copy try path.cut_text("my.essay.kept/").1, contents.utf8_lossy())
-  }))
-
-  files.sorted()
-}
-
-test "an export keeps the student's own files, and says where" with scenarios {
-  scenarios.run(main, autostart: false, files: [("my.essay", example)], () => {
+test "an export keeps the student's own files, and says where" {
+  with_example(() => {
     write_file("my.essay.txt", "my reading notes")
     write_file("my.essay.rtf", `{\rtf1 Mine}`)
     ended = run_command("my.essay --export")
@@ -268,8 +230,8 @@ test "an export keeps the student's own files, and says where" with scenarios {
   })
 }
 
-test "an earlier export is kept only if it was corrected by hand" with scenarios {
-  scenarios.run(main, autostart: false, files: [("my.essay", example)], () => {
+test "an earlier export is kept only if it was corrected by hand" {
+  with_example(() => {
     expect run_command("my.essay --export").exit_code == 0
     write_file("my.essay", example.replace("Food riots", "Food price riots"))
     ended = run_command("my.essay --export")
@@ -286,8 +248,8 @@ test "an earlier export is kept only if it was corrected by hand" with scenarios
   })
 }
 
-test "a file that can't be kept isn't exported over" with scenarios {
-  scenarios.run(main, autostart: false, files: [("my.essay", example)], () => {
+test "a file that can't be kept isn't exported over" {
+  with_example(() => {
     write_file("my.essay.kept", "")
     write_file("my.essay.rtf", "mine")
     ended = run_command("my.essay --export")
@@ -295,16 +257,6 @@ test "a file that can't be kept isn't exported over" with scenarios {
     press(open_window(), ctrl('e'), "isn't a folder")
     expect read_file("my.essay.rtf") == "mine"
   })
-}
-
-fn essay_of(text: Str) -> Text { file_format.encode(samples.sample_essay(text)) }
-
-type Format = txt | rtf
-type Draft = early | late
-
-fn exported(format: Format, draft: Draft) -> Text {
-  paper = samples.sample_essay(draft.name)
-  if format is :txt { export.plain_text(paper) } else { export.rich_text(paper) }
 }
 
 type FolderStep =
@@ -318,8 +270,8 @@ type FolderStep =
 
 test "an export keeps just what it didn't last write and isn't about to, under the next number" (
   steps: List<FolderStep>,
-) with scenarios {
-  scenarios.run(main, autostart: false, () => {
+) {
+  with_no_files(() => {
     var last = Map<Format, Text>(), kept = List<(Text, Text)>(), highest = 0
     for step in steps.first_items(12) {
       match step {
@@ -333,7 +285,7 @@ test "an export keeps just what it didn't last write and isn't about to, under t
             kept.push(("{highest}-my.essay.{format.name}", found))
           }
 
-          write_file("my.essay", essay_of(draft.name))
+          write_file("my.essay", sample_file(draft.name))
           ended = run_command("my.essay --export")
           expect ended.exit_code == 0 and kept_files() == kept.sorted()
           expect new_names.all(name => ended.stderr.contains("my.essay.kept/{name}"))
@@ -359,12 +311,8 @@ test "an export keeps just what it didn't last write and isn't about to, under t
   })
 }
 
-fn is_in_place_or_kept(name: Str, contents: Str) -> Bool {
-  read_file(name) == contents or kept_files().any(((_, kept)) => kept == contents)
-}
-
-test "whatever fails, and even if it's killed, an export destroys nothing" with scenarios {
-  scenarios.run(main, autostart: false, files: [("my.essay", example)], () => {
+test "whatever fails, and even if it's killed, an export destroys nothing" {
+  with_example(() => {
     if each(false, true) { expect run_command("my.essay --export").exit_code == 0 }
     names = ["my.essay.txt", "my.essay.rtf"]
     for name in names { write_file(name, "my own {name}") }
@@ -378,26 +326,21 @@ test "whatever fails, and even if it's killed, an export destroys nothing" with 
   })
 }
 
-test "an export that fails halfway still says what it has kept" with scenarios {
-  scenarios.run(
-    main,
-    autostart: false,
-    files: [("my.essay", example), ("my.essay.rtf", example)],
-    () => {
-      write_file("my.essay.txt", "mine")
-      ended = run_command("my.essay --export")
-      expect ended.exit_code == 1 and ended.stderr.contains("my.essay.kept/1-my.essay.txt")
+test "an export that fails halfway still says what it has kept" {
+  with_files([("my.essay", example), ("my.essay.rtf", example)], () => {
+    write_file("my.essay.txt", "mine")
+    ended = run_command("my.essay --export")
+    expect ended.exit_code == 1 and ended.stderr.contains("my.essay.kept/1-my.essay.txt")
 
-      write_file("my.essay.txt", "mine again")
-      window = open_window()
-      press(window, ctrl('e'), "Can't export")
-      expect screen(window).contains("my.essay.kept/2-my.essay.txt")
-    },
-  )
+    write_file("my.essay.txt", "mine again")
+    window = open_window()
+    press(window, ctrl('e'), "Can't export")
+    expect screen(window).contains("my.essay.kept/2-my.essay.txt")
+  })
 }
 
-test "a correction that's saved while the one before it is being kept isn't lost" with scenarios {
-  scenarios.run(main, autostart: false, files: [("my.essay", example)], () => {
+test "a correction that's saved while the one before it is being kept isn't lost" {
+  with_example(() => {
     write_file("my.essay.txt", "first")
     operation = each(1..=60)
     (_, is_corrected) = sim.pause_at_file_operation(
@@ -416,8 +359,8 @@ test "a correction that's saved while the one before it is being kept isn't lost
   })
 }
 
-test "each window that edits an essay keeps it once, as it was opened" with scenarios {
-  scenarios.run(main, autostart: false, files: [("my.essay", example)], () => {
+test "each window that edits an essay keeps it once, as it was opened" {
+  with_example(() => {
     sit("{ctrl('k')}{ctrl('s')}{ctrl('k')}")
     expect saved()
       == "By the end of the French wars the older view of the market had few "
@@ -434,20 +377,15 @@ test "each window that edits an essay keeps it once, as it was opened" with scen
   })
 }
 
-test "an essay that can't be kept is still saved, with a warning" with scenarios {
-  scenarios.run(
-    main,
-    autostart: false,
-    files: [("my.essay", example), ("my.essay.kept", "")],
-    () => {
-      press(open_window(), "x{ctrl('s')}", "no backup")
-      expect (saved() else "").starts_with("xFood")
-    },
-  )
+test "an essay that can't be kept is still saved, with a warning" {
+  with_files([("my.essay", example), ("my.essay.kept", "")], () => {
+    press(open_window(), "x{ctrl('s')}", "no backup")
+    expect (saved() else "").starts_with("xFood")
+  })
 }
 
-test "nothing is kept of a new essay" with scenarios {
-  scenarios.run(main, autostart: false, () => {
+test "nothing is kept of a new essay" {
+  with_no_files(() => {
     sit("Bread rose.{ctrl('s')} Riots followed.")
     expect saved() == "Bread rose. Riots followed." and kept_files().is_empty()
   })
@@ -469,8 +407,8 @@ test "after any sitting that saves an edit, the essay is kept as it was opened, 
   steps: List<SittingStep>,
   can_keep: Bool,
   hangs_up: Bool,
-) with scenarios {
-  scenarios.run(main, autostart: false, files: [("my.essay", example)], () => {
+) {
+  with_example(() => {
     if not can_keep { write_file("my.essay.kept", "") }
     (opened, window) = (saved(), open_window())
     var has_saved_edit = false, last_copies = List<(Text, Text)>()
@@ -515,17 +453,12 @@ test "after any sitting that saves an edit, the essay is kept as it was opened, 
   })
 }
 
-fn present_exports() -> List<(Text, Text)> {
-  ["my.essay.txt", "my.essay.rtf"].filter_map(name => (copy name, try read_file(name)))
-}
-
 fn holds_edit(opened: Text?) -> Bool {
   ["my.essay", "my.essay.copy"].any(name => saved(name) is not none and saved(name) != opened)
 }
 
-test "whatever fails, the essay that was opened is in place or kept, or there's a warning"
-    with scenarios {
-  scenarios.run(main, autostart: false, files: [("my.essay", example)], () => {
+test "whatever fails, the essay that was opened is in place or kept, or there's a warning" {
+  with_example(() => {
     window = open_window()
     _ = simulate(() => {
       window.type_text("{ctrl('a')}x{ctrl('q')}{ctrl('q')}")
@@ -537,9 +470,8 @@ test "whatever fails, the essay that was opened is in place or kept, or there's 
   })
 }
 
-test "an essay that can't be kept is never replaced before the warning, wherever a kill comes"
-    with scenarios {
-  scenarios.run(main, autostart: false, files: [("my.essay", example)], () => {
+test "an essay that can't be kept is never replaced before the warning, wherever a kill comes" {
+  with_example(() => {
     write_file("my.essay.kept", "")
     window = open_window()
     ending = each(ctrl('s'), ctrl('q'), "")
@@ -554,13 +486,13 @@ test "an essay that can't be kept is never replaced before the warning, wherever
   })
 }
 
-test "windows and exports that keep files at once each get a number of their own" with scenarios {
+test "windows and exports that keep files at once each get a number of their own" {
   files: List<(Str, [u8])> = [
     ("my.essay", example),
     ("my.essay.txt", "notes"),
     ("my.essay.rtf", "mine"),
   ]
-  scenarios.run(main, autostart: false, files: files, () => {
+  with_files(files, () => {
     windows = [open_window(), open_window()]
     simulate(only: [], () => {
       for window in windows { window.type_text("x{ctrl('e')}{ctrl('q')}{ctrl('q')}") }
@@ -590,8 +522,8 @@ fn mode_of(path: Path) -> Int? {
   })
 }
 
-test "nobody else can read the exports or the backup of a private essay" with scenarios {
-  scenarios.run(main, autostart: false, files: [("my.essay", example)], () => {
+test "nobody else can read the exports or the backup of a private essay" {
+  with_example(() => {
     make_private("my.essay")
     if each(true, false) {
       sit("x{ctrl('e')}")
@@ -605,11 +537,10 @@ test "nobody else can read the exports or the backup of a private essay" with sc
   })
 }
 
-test "a kept essay that's opened and edited is saved in a copy" with scenarios {
-  scenarios.run(main, autostart: false, files: [("my.essay", example)], () => {
+test "a kept essay that's opened and edited is saved in a copy" {
+  with_example(() => {
     sit("x")
-    window = start_command("my.essay.kept/1-my.essay", has_terminal: true)
-    press(window, "", "Notes")
+    window = open_window("my.essay.kept/1-my.essay")
     press(window, "{ctrl('a')}y{ctrl('s')}", "You opened a kept file")
     window.type_text("z{ctrl('q')}")
     expect window.wait_for_exit(1s) == 0 and window.stderr().contains("1-my.essay.copy")
@@ -618,9 +549,9 @@ test "a kept essay that's opened and edited is saved in a copy" with scenarios {
   })
 }
 
-test "italics are typed, switched, undone, saved and exported" with scenarios {
+test "italics are typed, switched, undone, saved and exported" {
   typed = "The _taxation populaire_ spread."
-  scenarios.run(main, autostart: false, () => {
+  with_no_files(() => {
     window = open_window()
     for (keys, expected) in [
       ("The {ctrl('t')}taxation populaire{ctrl('t')} spread.", typed),
@@ -641,8 +572,8 @@ test "italics are typed, switched, undone, saved and exported" with scenarios {
   })
 }
 
-test "Ctrl-L still redraws the whole screen, even in a dialog" with scenarios {
-  scenarios.run(main, autostart: false, () => {
+test "Ctrl-L still redraws the whole screen, even in a dialog" {
+  with_no_files(() => {
     window = open_window()
     if each(false, true) { press(window, ctrl('r'), "Sources") }
     times_drawn = window.terminal_output().count("0 words")
@@ -651,17 +582,14 @@ test "Ctrl-L still redraws the whole screen, even in a dialog" with scenarios {
   })
 }
 
-fn both_exports() -> [Text?; 2] { [read_file("my.essay.txt"), read_file("my.essay.rtf")] }
-
-test "an empty note stays in the essay, and is left out of the exports until it's filled in"
-    with scenarios {
-  scenarios.run(main, autostart: false, files: [("my.essay", example)], () => {
+test "an empty note stays in the essay, and is left out of the exports until it's filled in" {
+  with_example(() => {
     expect run_command("my.essay --export").stderr == ""
-    (untouched, opened) = (both_exports(), saved() else "")
+    (untouched, opened) = (present_exports(), saved() else "")
 
     first = open_window()
     press(first, "{ctrl_end}{ctrl('n')}\r{ctrl('e')}", "Left out 1 empty note.")
-    expect screen(first).contains("authority.[5][6]") and both_exports() == untouched
+    expect screen(first).contains("authority.[5][6]") and present_exports() == untouched
     first.type_text(ctrl('q'))
     expect first.wait_for_exit(1s) == 0 and saved() == "{opened}[]"
 
@@ -676,8 +604,8 @@ test "an empty note stays in the essay, and is left out of the exports until it'
 
 const two_empty_notes = "Bread rose.[] Riots followed.[  ]"
 
-test "--export says how many empty notes it left out, and leaves the essay alone" with scenarios {
-  scenarios.run(main, autostart: false, () => {
+test "--export says how many empty notes it left out, and leaves the essay alone" {
+  with_no_files(() => {
     sit("Bread rose.{ctrl('n')}\r Riots followed.{ctrl('n')}  \r")
     before = read_file("my.essay")
     ended = run_command("my.essay --export")
@@ -689,19 +617,18 @@ test "--export says how many empty notes it left out, and leaves the essay alone
   })
 }
 
-test "a note of just a mark isn't counted as left out" with scenarios {
-  scenarios.run(main, autostart: false, files: [("my.essay", essay_of("Bread rose.[?]"))], () => {
+test "a note of just a mark isn't counted as left out" {
+  with_files([("my.essay", sample_file("Bread rose.[?]"))], () => {
     ended = run_command("my.essay --export")
     expect ended.exit_code == 0 and ended.stderr == ""
   })
 }
 
-test "the screen has room for what was exported, kept and left out" with scenarios {
-  scenarios.run(main, autostart: false, files: [("draft", essay_of(two_empty_notes))], () => {
+test "the screen has room for what was exported, kept and left out" {
+  with_files([("draft", sample_file(two_empty_notes))], () => {
     names: List<Text> = each(["draft.txt"], ["draft.txt", "draft.rtf"])
     for name in names { write_file(name, "mine") }
-    window = start_command("draft", has_terminal: true)
-    press(window, "", "Notes")
+    window = open_window("draft")
     press(window, ctrl('e'), "Left out 2 empty notes.")
     expect screen(window).contains("Exported to draft.txt and .rtf")
     for index, name in names {
@@ -710,9 +637,9 @@ test "the screen has room for what was exported, kept and left out" with scenari
   })
 }
 
-test "an export that fails says nothing of empty notes" with scenarios {
-  scenarios.run(main, autostart: false, files: [("my.essay", essay_of(two_empty_notes))], () => {
-    write_file(each("my.essay.txt", "my.essay.rtf"), essay_of("Another"))
+test "an export that fails says nothing of empty notes" {
+  with_files([("my.essay", sample_file(two_empty_notes))], () => {
+    write_file(each("my.essay.txt", "my.essay.rtf"), sample_file("Another"))
     ended = run_command("my.essay --export")
     expect ended.exit_code == 1 and not ended.stderr.contains("Left out")
     window = open_window()
@@ -721,17 +648,14 @@ test "an export that fails says nothing of empty notes" with scenarios {
   })
 }
 
-// What `kept_files` has once the exports that are there now are kept, from this number on.
-fn exports_as_kept(number: Int) -> List<(Text, Text)> {
-  Format.all.map(format => {
-    name = "my.essay.{format.name}"
-    ("{number + Int(format)}-{name}", read_file(name) else panic("it was exported"))
-  })
+// What `kept_files` has once both of the exports that are there now are kept, from this number on.
+fn exports_as_kept(first: Int) -> List<(Text, Text)> {
+  [(txt, plain), (rtf, rich)] = present_exports() else panic("both were exported")
+  [("{first}-{txt}", plain), ("{first + 1}-{rtf}", rich)]
 }
 
-test "an older window keeps the exports of an essay that was removed, even if it saves first"
-    with scenarios {
-  scenarios.run(main, autostart: false, files: [("my.essay", example)], () => {
+test "an older window keeps the exports of an essay that was removed, even if it saves first" {
+  with_example(() => {
     older = open_window()
     sit("AAA {ctrl('e')}")
     newer = exports_as_kept(2)
@@ -751,8 +675,8 @@ test "an older window keeps the exports of an essay that was removed, even if it
   })
 }
 
-test "--export keeps the exports of an essay that was cut to no bytes" with scenarios {
-  scenarios.run(main, autostart: false, files: [("my.essay", example)], () => {
+test "--export keeps the exports of an essay that was cut to no bytes" {
+  with_example(() => {
     expect run_command("my.essay --export").exit_code == 0
     first = exports_as_kept(1)
     write_file("my.essay", "")
@@ -762,9 +686,8 @@ test "--export keeps the exports of an essay that was cut to no bytes" with scen
   })
 }
 
-test "a new essay with a removed one's name keeps its exports, and then replaces its own"
-    with scenarios {
-  scenarios.run(main, autostart: false, files: [("my.essay", example)], () => {
+test "a new essay with a removed one's name keeps its exports, and then replaces its own" {
+  with_example(() => {
     expect run_command("my.essay --export").exit_code == 0
     first = exports_as_kept(1)
     remove_file("my.essay")
@@ -778,9 +701,8 @@ test "a new essay with a removed one's name keeps its exports, and then replaces
   })
 }
 
-test "a window whose file is removed keeps the essay that it opened, and then its own exports"
-    with scenarios {
-  scenarios.run(main, autostart: false, files: [("my.essay", example)], () => {
+test "a window whose file is removed keeps the essay that it opened, and then its own exports" {
+  with_example(() => {
     window = open_window()
     press(window, ctrl('e'), "Exported")
     first = exports_as_kept(2)
@@ -791,11 +713,10 @@ test "a window whose file is removed keeps the essay that it opened, and then it
   })
 }
 
-test "kills, power cuts and exports at the same moment never cost a lost essay its exports"
-    with scenarios {
-  scenarios.run(main, autostart: false, files: [("my.essay", essay_of("early"))], () => {
+test "kills, power cuts and exports at the same moment never cost a lost essay its exports" {
+  with_files([("my.essay", sample_file("early"))], () => {
     windows = [open_window(), open_window()]
-    write_file("my.essay", essay_of("late"))
+    write_file("my.essay", sample_file("late"))
     expect run_command("my.essay --export").exit_code == 0
     remove_file("my.essay")
     simulate(() => {
@@ -817,13 +738,12 @@ fn make_link(target: Path, at: Path) {
   })
 }
 
-test "a kept essay is left alone even if its folder is a link, or was renamed" with scenarios {
+test "a kept essay is left alone even if its folder is a link, or was renamed" {
   (typed, real) = each(("draft.kept", "backups"), ("final.kept", "final.kept"))
-  scenarios.run(main, autostart: false, () => {
+  with_no_files(() => {
     write_file("{real}/1-draft", example)
     if typed != real { make_link("backups", "draft.kept") }
-    window = start_command("{typed}/1-draft", has_terminal: true)
-    press(window, "", "Notes")
+    window = open_window("{typed}/1-draft")
     window.type_text("{ctrl('a')}x{ctrl('s')}y{ctrl('q')}")
     expect window.wait_for_exit(1s) == 0
     expect saved("{real}/1-draft.copy") == "xy"
@@ -831,9 +751,9 @@ test "a kept essay is left alone even if its folder is a link, or was renamed" w
   })
 }
 
-test "control characters in a hand-edited note are exported as spaces" with scenarios {
+test "control characters in a hand-edited note are exported as spaces" {
   edited = `{"paragraphs":[[{"text":"Bread."},{"note":[{"text":"a\nb\u001bc"}]}]],"sources":[]}`
-  scenarios.run(main, autostart: false, files: [("my.essay", edited)], () => {
+  with_files([("my.essay", edited)], () => {
     expect run_command("my.essay --export").exit_code == 0
     expect read_file("my.essay.txt") == "Bread.[1]\n\nNotes\n\n1. a b c\n"
     expect read_file("my.essay.rtf") is some(rtf) and read_rtf(rtf).footnotes == ["[1] a b c"]
@@ -841,16 +761,9 @@ test "control characters in a hand-edited note are exported as spaces" with scen
   })
 }
 
-fn open_named(name: Str) -> HostProcess {
-  window = start_command(name, has_terminal: true)
-  press(window, "", "Notes")
-  window
-}
-
-test "the student is told where their work goes when something else changes the file"
-    with scenarios {
-  scenarios.run(main, autostart: false, files: [("draft", example)], () => {
-    window = open_named("draft")
+test "the student is told where their work goes when something else changes the file" {
+  with_files([("draft", example)], () => {
+    window = open_window("draft")
     write_file("draft", concat([example, "\n"]))
     press(
       window,
@@ -865,10 +778,10 @@ test "the student is told where their work goes when something else changes the 
   })
 }
 
-test "a copy among kept files counts as kept when it's reopened" with scenarios {
+test "a copy among kept files counts as kept when it's reopened" {
   name = "draft.kept/1-draft.copy"
-  scenarios.run(main, autostart: false, files: [("draft", example), (name, example)], () => {
-    window = open_named(name)
+  with_files([("draft", example), (name, example)], () => {
+    window = open_window(name)
     window.type_text("x{ctrl('s')}{ctrl('q')}")
     expect window.wait_for_exit(1s) == 0 and read_file(name) == example.utf8_lossy()
     expect (saved("{name}.copy") else "").starts_with("xFood")
@@ -876,11 +789,10 @@ test "a copy among kept files counts as kept when it's reopened" with scenarios 
   })
 }
 
-test "a missing backup is reported at once, then on a repainted screen, and again at quitting"
-    with scenarios {
+test "a missing backup is reported at once, then on a repainted screen, and again at quitting" {
   reason = `"draft.kept": it isn't a folder`
-  scenarios.run(main, autostart: false, files: [("draft", example), ("draft.kept", "")], () => {
-    window = open_named("draft")
+  with_files([("draft", example), ("draft.kept", "")], () => {
+    window = open_window("draft")
     times_drawn = window.terminal_output().count("Ibid., 79")
     press(window, "x{ctrl('s')}", "There's no backup: {reason}")
     at_once = "footnotes: saving with no backup: {reason}\n"
@@ -893,9 +805,8 @@ test "a missing backup is reported at once, then on a repainted screen, and agai
   })
 }
 
-test "a lost essay's exports are kept by the first export that changes them, and only by that"
-    with scenarios {
-  scenarios.run(main, autostart: false, files: [("draft", example)], () => {
+test "a lost essay's exports are kept by the first export that changes them, and only by that" {
+  with_files([("draft", example)], () => {
     expect run_command("draft --export").exit_code == 0
     first = [read_file("draft.txt"), read_file("draft.rtf")]
     remove_file("draft")
@@ -921,14 +832,9 @@ test "a lost essay's exports are kept by the first export that changes them, and
   })
 }
 
-test "a note of just a zero-width space isn't empty" with scenarios {
-  scenarios.run(
-    main,
-    autostart: false,
-    files: [("my.essay", essay_of("Bread.[\u{200b}][ ]"))],
-    () => {
-      expect run_command("my.essay --export").stderr == "Left out 1 empty note.\n"
-      expect read_file("my.essay.txt") == "Bread.[1]\n\nNotes\n\n1. \u{200b}\n"
-    },
-  )
+test "a note of just a zero-width space isn't empty" {
+  with_files([("my.essay", sample_file("Bread.[\u{200b}][ ]"))], () => {
+    expect run_command("my.essay --export").stderr == "Left out 1 empty note.\n"
+    expect read_file("my.essay.txt") == "Bread.[1]\n\nNotes\n\n1. \u{200b}\n"
+  })
 }

@@ -2,6 +2,7 @@
 // note, and <a12> cites page 12 of the first source below. A paragraph that begins with "# " is a
 // title, with "## " a heading, and with "> " a quotation. Italics are between underscores.
 import ./essay { BodyCell, Citation, Essay, Note, NoteCell }
+import ./file_format
 import ./prose { Cell, ParagraphStyle }
 import ./sources { Library, Source, SourceId }
 
@@ -59,6 +60,9 @@ pub fn sample_essay(notation: Str, list: [Source] = [hill, thompson, carr]) -> E
   Essay { body: Frozen.of(body), library }
 }
 
+// Returns what that essay's file contains.
+pub fn sample_file(notation: Str) -> Text { file_format.encode(sample_essay(notation)) }
+
 fn sample_note(notation: Str, ids: [SourceId]) -> Note {
   var cells = List<NoteCell>()
   for part in notation.split('>') {
@@ -97,6 +101,8 @@ fn note_notation(note: Note) -> Text {
 
   text
 }
+
+pub const example: [u8] = embed "../examples/riots.essay"
 
 // An essay with a paragraph of each style, which cites these books.
 pub const bread = """

@@ -7,7 +7,7 @@ import ./keyboard {
   shift_left, shift_up, up,
 }
 import ./rtf_reader { read_rtf }
-import ./samples { bread, bread_sources, notation_of, sample_essay }
+import ./samples { bread, bread_sources, example, notation_of, sample_essay }
 import ./sources { Source }
 
 type Student { app: App, session: ui.Session }
@@ -462,8 +462,6 @@ test "ibid has a small letter alone in brackets after other words, and after cp.
     expect read_rtf(export.rich_text(paper)).footnotes.has("[{index + 2}] {note}")
   }
 }
-
-const example: [u8] = embed "../examples/riots.essay"
 
 test "a search finds initials only as they're spaced" {
   for (query, is_found) in [("E. P. Thompson", true), ("E.P. Thompson", false)] {
