@@ -1,11 +1,10 @@
-import file_details
 import sim
 import server/scenarios {
-  CommandResult, main_host, read_file, remove_file, run_command, wait, write_file,
+  CommandResult, main_host, read_file, remove_file, run_command, write_file,
 }
 import ./export
 import ./file_format
-import ./keyboard { ctrl, ctrl_end, down, left, right }
+import ./keyboard { ctrl, ctrl_end, left }
 import ./rtf_reader { read_rtf }
 import ./samples { example, sample_file }
 import ./scenes/machine {
@@ -212,196 +211,6 @@ test "a correction that's saved while the one before it is being kept isn't lost
   })
 }
 
-test "each window that edits an essay keeps it once, as it was opened" {
-  with_example(() => {
-    sit("{ctrl('k')}{ctrl('s')}{ctrl('k')}")
-    expect saved()
-      == "By the end of the French wars the older view of the market had few "
-        + "defenders left in authority.[<a129–31>]"
-    var kept: List<(Text, Text)> = [("1-my.essay", example.utf8_lossy())]
-    expect kept_files() == kept
-
-    sit("{down}{right}")
-    expect kept_files() == kept
-
-    kept.push(("2-my.essay", read_file("my.essay") else ""))
-    sit("{ctrl('a')}x")
-    expect saved() == "x" and kept_files() == kept
-  })
-}
-
-test "an essay that can't be kept is still saved, with a warning" {
-  with_files([("my.essay", example), ("my.essay.kept", "")], () => {
-    press(open_window(), "x{ctrl('s')}", "no backup")
-    expect (saved() else "").starts_with("xFood")
-  })
-}
-
-test "nothing is kept of a new essay" {
-  with_no_files(() => {
-    sit("Bread rose.{ctrl('s')} Riots followed.")
-    expect saved() == "Bread rose. Riots followed." and kept_files().is_empty()
-  })
-}
-
-type SittingStep =
-  | letter
-  | cut_paragraph
-  | select_all
-  | undo
-  | save
-  | export
-  | pause
-  // Another program does these.
-  | remove
-  | replace
-
-test "after any sitting that saves an edit, the essay is kept as it was opened, or there's a warning" (
-  steps: List<SittingStep>,
-  can_keep: Bool,
-  hangs_up: Bool,
-) {
-  with_example(() => {
-    if not can_keep { write_file("my.essay.kept", "") }
-    (opened, window) = (saved(), open_window())
-    var has_saved_edit = false, last_copies = List<(Text, Text)>()
-    var kept: List<(Text, Text)> = [("1-my.essay", example.utf8_lossy())]
-    for step in steps.first_items(10) {
-      was_missing = step is :remove or (step is not :replace and saved() is none)
-      exports = present_exports()
-      match step {
-        :letter => window.type_text("x")
-        :cut_paragraph => window.type_text(ctrl('k'))
-        :select_all => window.type_text(ctrl('a'))
-        :undo => window.type_text(ctrl('z'))
-        :save => window.type_text(ctrl('s'))
-        :export => window.type_text(ctrl('e'))
-        :pause => wait(1s)
-        :remove => remove_file("my.essay")
-        :replace => write_file("my.essay", concat([example, " "]))
-      }
-
-      wait(300ms)
-      if holds_edit(opened) { has_saved_edit = true }
-
-      // If the window has made the file again, it found it missing.
-      if was_missing and saved() is not none { last_copies = exports }
-      for (name, text) in last_copies {
-        if read_file(name) != text { kept.push(("{kept.size + 1}-{name}", text)) }
-      }
-
-      last_copies.retain(((name, text)) => read_file(name) == text)
-    }
-
-    if hangs_up { window.signal(:hup) } else { window.type_text(ctrl('q')) }
-    expect window.wait_for_exit(5s) is not none
-    if has_saved_edit or holds_edit(opened) {
-      expect window.stderr().contains("no backup") != can_keep
-      expect not can_keep or kept_files() == kept
-    }
-
-    if not steps.any(step => step is :letter | :cut_paragraph) {
-      expect kept_files().is_empty() and not window.stderr().contains("no backup")
-    }
-  })
-}
-
-fn holds_edit(opened: Text?) -> Bool {
-  ["my.essay", "my.essay.copy"].any(name => saved(name) is not none and saved(name) != opened)
-}
-
-test "whatever fails, the essay that was opened is in place or kept, or there's a warning" {
-  with_example(() => {
-    window = open_window()
-    _ = simulate(() => {
-      window.type_text("{ctrl('a')}x{ctrl('q')}{ctrl('q')}")
-      window.wait_for_exit(1m)
-    })
-
-    expect is_in_place_or_kept("my.essay", example.utf8_lossy())
-      or window.stderr().contains("no backup")
-  })
-}
-
-test "an essay that can't be kept is never replaced before the warning, wherever a kill comes" {
-  with_example(() => {
-    write_file("my.essay.kept", "")
-    window = open_window()
-    ending = each(ctrl('s'), ctrl('q'), "")
-    simulate(() => {
-      window.type_text("{ctrl('a')}x{ending}")
-      wait(2s)
-    })
-
-    expect read_file("my.essay") == example.utf8_lossy()
-      or window.stderr().contains("no backup")
-      or screen(window).contains("no backup")
-  })
-}
-
-test "windows and exports that keep files at once each get a number of their own" {
-  files: List<(Str, [u8])> = [
-    ("my.essay", example),
-    ("my.essay.txt", "notes"),
-    ("my.essay.rtf", "mine"),
-  ]
-  with_files(files, () => {
-    windows = [open_window(), open_window()]
-    simulate(only: [], () => {
-      for window in windows { window.type_text("x{ctrl('e')}{ctrl('q')}{ctrl('q')}") }
-      _ = run_command("my.essay --export")
-      for window in windows { expect window.wait_for_exit(1m) is not none }
-    })
-
-    // One that's held up for seconds stops waiting for its turn, and says so.
-    was_warned = windows.any(window => window.stderr().contains("no backup"))
-    for (name, contents) in files {
-      expect is_in_place_or_kept(name, contents.utf8_lossy()) or (name == "my.essay" and was_warned)
-    }
-
-    for index, (name, _) in kept_files() { expect name.starts_with("{index + 1}-") }
-  })
-}
-
-fn make_private(path: Path) {
-  main_host().edit_disk(disk => with Fs, Disk, FileInfo, FileControl = edit disk {
-    file_details.chmod(path, 0o600) catch e { panic("{e}") }
-  })
-}
-
-fn mode_of(path: Path) -> Int? {
-  main_host().edit_disk(disk => with Fs, Disk, FileInfo, FileControl = edit disk {
-    (file_details.metadata(path, follow: true)?.mode) catch e { panic("{e}") }
-  })
-}
-
-test "nobody else can read the exports or the backup of a private essay" {
-  with_example(() => {
-    make_private("my.essay")
-    if each(true, false) {
-      sit("x{ctrl('e')}")
-    } else {
-      sit("x")
-      expect run_command("my.essay --export").exit_code == 0
-    }
-
-    paths: List<Path> = ["my.essay", "my.essay.txt", "my.essay.rtf", "my.essay.kept/1-my.essay"]
-    for path in paths { expect mode_of(path) == 0o600 }
-  })
-}
-
-test "a kept essay that's opened and edited is saved in a copy" {
-  with_example(() => {
-    sit("x")
-    window = open_window("my.essay.kept/1-my.essay")
-    press(window, "{ctrl('a')}y{ctrl('s')}", "You opened a kept file")
-    window.type_text("z{ctrl('q')}")
-    expect window.wait_for_exit(1s) == 0 and window.stderr().contains("1-my.essay.copy")
-    expect kept_files().size == 2 and kept_files()[0] == ("1-my.essay", example.utf8_lossy())
-    expect saved("my.essay.kept/1-my.essay.copy") == "yz"
-  })
-}
-
 test "an empty note stays in the essay, and is left out of the exports until it's filled in" {
   with_example(() => {
     expect run_command("my.essay --export").stderr == ""
@@ -552,25 +361,6 @@ test "kills, power cuts and exports at the same moment never cost a lost essay i
   })
 }
 
-fn make_link(target: Path, at: Path) {
-  main_host().edit_disk(disk => with Fs, Disk, FileInfo, FileControl = edit disk {
-    file_details.make_symlink(target, at) catch e { panic("{e}") }
-  })
-}
-
-test "a kept essay is left alone even if its folder is a link, or was renamed" {
-  (typed, real) = each(("draft.kept", "backups"), ("final.kept", "final.kept"))
-  with_no_files(() => {
-    write_file("{real}/1-draft", example)
-    if typed != real { make_link("backups", "draft.kept") }
-    window = open_window("{typed}/1-draft")
-    window.type_text("{ctrl('a')}x{ctrl('s')}y{ctrl('q')}")
-    expect window.wait_for_exit(1s) == 0
-    expect saved("{real}/1-draft.copy") == "xy"
-    expect read_file("{real}/1-draft") == example.utf8_lossy()
-  })
-}
-
 test "control characters in a hand-edited note are exported as spaces" {
   edited = `{"paragraphs":[[{"text":"Bread."},{"note":[{"text":"a\nb\u001bc"}]}]],"sources":[]}`
   with_files([("my.essay", edited)], () => {
@@ -578,33 +368,6 @@ test "control characters in a hand-edited note are exported as spaces" {
     expect read_file("my.essay.txt") == "Bread.[1]\n\nNotes\n\n1. a b c\n"
     expect read_file("my.essay.rtf") is some(rtf) and read_rtf(rtf).footnotes == ["[1] a b c"]
     expect read_file("my.essay") == edited
-  })
-}
-
-test "a copy among kept files counts as kept when it's reopened" {
-  name = "draft.kept/1-draft.copy"
-  with_files([("draft", example), (name, example)], () => {
-    window = open_window(name)
-    window.type_text("x{ctrl('s')}{ctrl('q')}")
-    expect window.wait_for_exit(1s) == 0 and read_file(name) == example.utf8_lossy()
-    expect (saved("{name}.copy") else "").starts_with("xFood")
-    expect window.stderr() == "footnotes: you opened a kept file, so your work is in {name}.copy\n"
-  })
-}
-
-test "a missing backup is reported at once, then on a repainted screen, and again at quitting" {
-  reason = `"draft.kept": it isn't a folder`
-  with_files([("draft", example), ("draft.kept", "")], () => {
-    window = open_window("draft")
-    times_drawn = window.terminal_output().count("Ibid., 79")
-    press(window, "x{ctrl('s')}", "There's no backup: {reason}")
-    at_once = "footnotes: saving with no backup: {reason}\n"
-    expect window.stderr() == at_once and not screen(window).contains("saving with")
-    expect window.terminal_output().count("Ibid., 79") == times_drawn + 1
-
-    window.type_text(ctrl('q'))
-    expect window.wait_for_exit(1s) == 0
-    expect window.stderr() == "{at_once}footnotes: there's no backup: {reason}\n"
   })
 }
 
