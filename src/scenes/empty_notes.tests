@@ -1,44 +1,15 @@
-import server/scenarios { main_host, read_file, run_command, write_file }
-import ./keyboard { ctrl, ctrl_end }
-import ./rtf_reader { read_rtf }
-import ./samples { sample_file }
-import ./scenes/machine {
+// An export leaves out empty notes, and says how many.
+import server/scenarios { read_file, run_command, write_file }
+import /src/keyboard { ctrl, ctrl_end }
+import /src/rtf_reader { read_rtf }
+import /src/samples { sample_file }
+import ./machine {
   open_window, present_exports, press, saved, screen, sit, with_example, with_files, with_no_files,
 }
 
 with scenarios
 
-test "Ctrl-E and --export write the same files" {
-  with_no_files(() => {
-    window = open_window()
-    press(window, "Bread.{ctrl('n')}Dear{ctrl('e')}", "Exported to my.essay.txt")
-    exports = present_exports()
-    expect exports[0].1 == "Bread.[1]\n\nNotes\n\n1. Dear\n"
-    expect read_rtf(exports[1].1).footnotes == ["[1] Dear"]
-
-    for name in ["my.essay.txt", "my.essay.rtf"] { write_file(name, "stale") }
-    expect run_command("my.essay --export").exit_code == 0
-    expect present_exports() == exports
-  })
-}
-
-test "a saved essay's editors and suffixes are read from the names as they were typed" {
-  saved_essay = `{"paragraphs":[[{"note":[{"cite":{"source":0}}]}]],`
-    + `"sources":[{"kind":"book","authors":"","editors":"Henry Gates, Jr.","title":"Race"}]}`
-  with_files([("my.essay", saved_essay)], () => {
-    expect run_command("my.essay --export").exit_code == 0
-    expect read_file("my.essay.txt")
-      == "[1]\n\nNotes\n\n1. Henry Gates Jr., ed., Race.\n\nBibliography\n\nGates, Henry, Jr., ed. Race.\n"
-  })
-}
-
-test "an export that fails says so" {
-  with_no_files(() => {
-    expect run_command("my.essay --export").exit_code == 1 and read_file("my.essay.txt") is none
-    main_host().edit_disk(disk => disk.free_bytes = 0)
-    press(open_window(), "Bread{ctrl('e')}", "Can't export")
-  })
-}
+const two_empty_notes = "Bread rose.[] Riots followed.[  ]"
 
 test "an empty note stays in the essay, and is left out of the exports until it's filled in" {
   with_example(() => {
@@ -60,8 +31,6 @@ test "an empty note stays in the essay, and is left out of the exports until it'
   })
 }
 
-const two_empty_notes = "Bread rose.[] Riots followed.[  ]"
-
 test "--export says how many empty notes it left out, and leaves the essay alone" {
   with_no_files(() => {
     sit("Bread rose.{ctrl('n')}\r Riots followed.{ctrl('n')}  \r")
@@ -79,6 +48,13 @@ test "a note of just a mark isn't counted as left out" {
   with_files([("my.essay", sample_file("Bread rose.[?]"))], () => {
     ended = run_command("my.essay --export")
     expect ended.exit_code == 0 and ended.stderr == ""
+  })
+}
+
+test "a note of just a zero-width space isn't empty" {
+  with_files([("my.essay", sample_file("Bread.[\u{200b}][ ]"))], () => {
+    expect run_command("my.essay --export").stderr == "Left out 1 empty note.\n"
+    expect read_file("my.essay.txt") == "Bread.[1]\n\nNotes\n\n1. \u{200b}\n"
   })
 }
 
@@ -103,22 +79,5 @@ test "an export that fails says nothing of empty notes" {
     window = open_window()
     press(window, ctrl('e'), "Can't export")
     expect not screen(window).contains("Left out")
-  })
-}
-
-test "control characters in a hand-edited note are exported as spaces" {
-  edited = `{"paragraphs":[[{"text":"Bread."},{"note":[{"text":"a\nb\u001bc"}]}]],"sources":[]}`
-  with_files([("my.essay", edited)], () => {
-    expect run_command("my.essay --export").exit_code == 0
-    expect read_file("my.essay.txt") == "Bread.[1]\n\nNotes\n\n1. a b c\n"
-    expect read_file("my.essay.rtf") is some(rtf) and read_rtf(rtf).footnotes == ["[1] a b c"]
-    expect read_file("my.essay") == edited
-  })
-}
-
-test "a note of just a zero-width space isn't empty" {
-  with_files([("my.essay", sample_file("Bread.[\u{200b}][ ]"))], () => {
-    expect run_command("my.essay --export").stderr == "Left out 1 empty note.\n"
-    expect read_file("my.essay.txt") == "Bread.[1]\n\nNotes\n\n1. \u{200b}\n"
   })
 }
