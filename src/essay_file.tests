@@ -1,24 +1,38 @@
 import file_details
 import json
 import system { FakeDisk, FakeLog }
-import ./samples { notation_of, sample_essay }
+import ./samples { notation_of, sample_essay, sample_file }
 
 with Fs, Disk, FileInfo, FileControl = FakeDisk.new(), Log = FakeLog.new()
 
 fn on_disk(path: Path) -> Text { notation_of(open(path).1.body) }
 
+// Writes an essay as another program would.
+fn write_sample(path: Path, notation: Str) { io.save(path, sample_file(notation)) }
+
+fn EssayFile.save_sample(edit self, notation: Str) { @save(sample_essay(notation)) }
+
 // Returns the paths of the files that were kept.
-fn EssayFile.export_keeping(edit self, paper: Essay) -> ignorable List<Text> {
+fn EssayFile.export_sample(edit self, notation: Str) -> ignorable List<Text> {
   var kept = List<Path>()
-  @export(paper, edit kept)
+  @export(sample_essay(notation), edit kept)
   kept.map(path => path.display())
+}
+
+// There are few of each, so that a window often has nothing new to save.
+type Window = first | second
+type Draft = early | late
+
+fn export_from_disk() {
+  var kept = List<Path>()
+  _ = export_saved("e", edit kept)
 }
 
 test "an essay is made at its first save, and opens again" {
   var (file, paper) = open("e")
   expect paper.reachable().is_empty() and not file.holds(paper) and not Fs.files.has("e")
   for notation in ["A", "A[<b1>]"] {
-    file.save(sample_essay(notation))
+    file.save_sample(notation)
     expect open("e").1 == sample_essay(notation) and file.holds(sample_essay(notation))
   }
 }
@@ -26,9 +40,9 @@ test "an essay is made at its first save, and opens again" {
 test "a window never saves over what another has saved" {
   var first = open("e").0, second = open("e").0, third = open("e").0
   for round in 0..2 {
-    first.save(sample_essay("first {round}"))
-    second.save(sample_essay("second {round}"))
-    third.save(sample_essay("third {round}"))
+    first.save_sample("first {round}")
+    second.save_sample("second {round}")
+    third.save_sample("third {round}")
   }
 
   expect [on_disk("e"), on_disk("e.copy"), on_disk("e.copy.copy")]
@@ -38,49 +52,47 @@ test "a window never saves over what another has saved" {
 
 test "whatever fails, a window never exports over what another has exported" {
   var first = open("e").0
-  first.save(sample_essay("first"))
+  first.save_sample("first")
   var second = open("e").0
-  second.save(sample_essay("second"))
-  second.export_keeping(sample_essay("second"))
+  second.save_sample("second")
+  second.export_sample("second")
 
-  paper = sample_essay(each("first", "first, edited"))
+  notation = each("first", "first, edited")
+  paper = sample_essay(notation)
   simulate(() => {
-    first.save(paper) catch _ {}
-    _ = first.export_keeping(paper) catch _ {}
+    first.save_sample(notation) catch _ {}
+    _ = first.export_sample(notation) catch _ {}
   })
 
   expect io.read_text("e.txt") == "second\n" and on_disk("e") == "second"
-  first.export_keeping(paper)
+  first.export_sample(notation)
   expect first.copy_reason is not none and open(first.path).1 == paper
   expect io.read_text("{first.path}.txt") == export.plain_text(paper)
 }
 
 test "a file that was deleted meanwhile is made again" {
   var file = open("e").0
-  file.save(sample_essay("A"))
+  file.save_sample("A")
   io.remove("e")
-  file.save(sample_essay("B"))
+  file.save_sample("B")
   expect on_disk("e") == "B"
 }
 
 test "a failed save leaves a whole essay, and isn't mistaken for someone else's" {
   var file = open("e").0
-  file.save(sample_essay("A"))
-  simulate(
-    () => for notation in ["B", "C"] {
-      file.save(sample_essay(notation)) catch _ {}
+  file.save_sample("A")
+  simulate(() => {
+    for notation in ["B", "C"] {
+      file.save_sample(notation) catch _ {}
     }
-  )
+  })
+
   expect on_disk("e") is "A" | "B" | "C"
 
   // Going back to what was saved before has to be saved too.
-  file.save(sample_essay("A"))
+  file.save_sample("A")
   expect on_disk("e") == "A" and file.copy_reason is none
 }
-
-// There are few of each, so that a window often has nothing new to save.
-type Window = first | second
-type Draft = early | late
 
 type Step =
   | save(Window, Draft)
@@ -114,13 +126,13 @@ test "whatever happens to the files, a save leaves the essay on disk, and harms 
         own = file.path.display()
         others = essays_on_disk()
         paper = sample_essay(draft.name)
-        file.save(paper)
+        file.save_sample(draft.name)
         expect open(file.path).1 == paper
 
         if step is :export(_, _) {
           is_name_taken = ["txt", "rtf"].any(end => others.has("{file.path.display()}.{end}"))
           is_exported = {
-            file.export_keeping(paper)
+            file.export_sample(draft.name)
             true
           } catch _ {
             false
@@ -144,7 +156,7 @@ test "whatever happens to the files, a save leaves the essay on disk, and harms 
       }
       :remove(window) => io.remove(files[Int(window)].path)
       :replace(window, draft) => {
-        contents = draft.map(other => file_format.encode(sample_essay(other.name))) else ""
+        contents = draft.map(other => sample_file(other.name)) else ""
         io.save(files[Int(window)].path, contents)
       }
     }
@@ -159,37 +171,37 @@ test "a kept file's number follows the highest there, however long that is" {
 
 test "without its record an export is kept, and another file of the record's name is left alone" {
   var file = open("e").0
-  file.export_keeping(sample_essay("A"))
-  other: Text? = each<Text?>(none, "", "mine", `{}`, file_format.encode(sample_essay("C")))
+  file.export_sample("A")
+  other: Text? = each<Text?>(none, "", "mine", `{}`, sample_file("C"))
   if other is some(text) { io.save("e.exported", text) } else { io.remove("e.exported") }
 
-  expect file.export_keeping(sample_essay("B")) == ["e.kept/1-e.txt", "e.kept/2-e.rtf"]
+  expect file.export_sample("B") == ["e.kept/1-e.txt", "e.kept/2-e.rtf"]
   expect io.read_text("e.kept/1-e.txt") == "A\n" and io.read_text("e.txt") == "B\n"
   if other is some(text) { expect io.read_text("e.exported") == text }
 }
 
 test "a backup that failed along with its save is tried again, and otherwise isn't" {
-  io.save("e", file_format.encode(sample_essay("A")))
+  write_sample("e", "A")
   var file = open("e").0
   Fs.free_bytes = 0
-  expect file.save(sample_essay("B")) fails io.Error { reason: :full, .. }
+  expect file.save_sample("B") fails io.Error { reason: :full, .. }
   Fs.free_bytes = 1_000_000
-  file.save(sample_essay("B"))
+  file.save_sample("B")
   expect on_disk("e.kept/1-e") == "A" and file.backup_error is none
 
   file = open("e").0
   Fs.denied = ["e.kept"]
-  file.save(sample_essay("C"))
+  file.save_sample("C")
   Fs.denied = []
-  file.save(sample_essay("D"))
+  file.save_sample("D")
   expect io.list_names("e.kept") == ["1-e"] and file.backup_error is not none
 }
 
 test "a window that saves a copy doesn't keep what another window has kept" {
-  io.save("e", file_format.encode(sample_essay("A")))
+  write_sample("e", "A")
   var first = open("e").0, second = open("e").0
-  first.save(sample_essay("B"))
-  second.save(sample_essay("C"))
+  first.save_sample("B")
+  second.save_sample("C")
   expect io.list_names("e.kept") == ["1-e"] and on_disk("e.kept/1-e") == "A"
 }
 
@@ -211,14 +223,14 @@ test "whatever is written from an essay is private just if the essay was" (
   steps: List<PrivacyStep>,
   is_private: Bool,
 ) {
-  io.save("e", file_format.encode(sample_essay("A")))
+  write_sample("e", "A")
   if is_private { file_details.chmod("e", 0o600) }
   var file = open("e").0
   for step in steps.first_items(20) {
     before = copy Fs.files
     match step {
-      :save(draft) => file.save(sample_essay(draft.name))
-      :export(draft) => file.export_keeping(sample_essay(draft.name))
+      :save(draft) => file.save_sample(draft.name)
+      :export(draft) => file.export_sample(draft.name)
       :remove | :replace | :replace_export => {
         path: Path = if step is :replace_export { "{file.path}.txt" } else { file.path }
         io.remove(path)
@@ -235,17 +247,17 @@ test "whatever is written from an essay is private just if the essay was" (
 
 test "an essay that's made private while it's open has private exports from then on" {
   var file = open("e").0
-  file.save(sample_essay("A"))
-  file.export_keeping(sample_essay("A"))
+  file.save_sample("A")
+  file.export_sample("A")
   file_details.chmod("e", each(0o600, 0o400))
-  file.export_keeping(sample_essay("A"))
+  file.export_sample("A")
   expect not Fs.files.keys().any(name => others_can_read(name))
 }
 
 test "a private file is kept privately, even beside an essay that isn't" {
   io.save_private("e.txt", "mine")
   var file = open("e").0
-  expect file.export_keeping(sample_essay("A")) == ["e.kept/1-e.txt"]
+  expect file.export_sample("A") == ["e.kept/1-e.txt"]
   expect not others_can_read("e.kept/1-e.txt")
 }
 
@@ -253,8 +265,7 @@ test "an export doesn't follow a link to a kept file, or to its own essay" {
   io.save("e", "")
   Fs.files["e.kept/1-e.txt"] = copy "mine".bytes
   file_details.make_symlink(each<Path>("e.kept/1-e.txt", "e"), "e.txt")
-  var kept = List<Path>()
-  expect export_saved("e", edit kept) fails NameOfKeptFile(_) | NameOfEssay(_)
+  expect export_from_disk() fails NameOfKeptFile(_) | NameOfEssay(_)
   expect io.read_text("e.kept/1-e.txt") == "mine" and io.read_text("e") == ""
 }
 
@@ -287,14 +298,9 @@ fn kept_exports() -> List<List<u8>> {
   })
 }
 
-fn export_from_disk() {
-  var kept = List<Path>()
-  _ = export_saved("e", edit kept)
-}
-
 // Saves and exports an essay, and returns its exports.
 fn exported_essay(notation: Str) -> ignorable List<List<u8>> {
-  io.save("e", file_format.encode(sample_essay(notation)))
+  write_sample("e", notation)
   export_from_disk()
   [io.read("e.txt"), io.read("e.rtf")]
 }
@@ -326,13 +332,13 @@ test "an export of its own is kept just if the essay was found lost while that w
     if looks_at_essay and (before.get("e")?.size else 0) == 0 { last_copies.extend(export_names) }
     match step {
       :open(window) => files[Int(window)] = open("e").0
-      :save(window, draft) => files[Int(window)].save(sample_essay(draft.name))
-      :export(window, draft) => files[Int(window)].export_keeping(sample_essay(draft.name))
+      :save(window, draft) => files[Int(window)].save_sample(draft.name)
+      :export(window, draft) => files[Int(window)].export_sample(draft.name)
       :export_from_disk if before.has("e") => export_from_disk()
       :export_from_disk => expect export_from_disk() fails io.Error { reason: :missing, .. }
       :remove => io.remove("e")
       :empty => io.save("e", "")
-      :restore(draft) => io.save("e", file_format.encode(sample_essay(draft.name)))
+      :restore(draft) => write_sample("e", draft.name)
     }
 
     for name in export_names {
@@ -351,21 +357,20 @@ test "whatever fails while a lost essay is saved and exported, its old exports e
   if each(true, false) { io.remove("e") } else { io.save("e", "") }
   if each(true, false) { file = open("e").0 }
 
-  paper = sample_essay("early")
   simulate(() => {
-    file.save(paper) catch _ {}
-    _ = file.export_keeping(paper) catch _ {}
+    file.save_sample("early") catch _ {}
+    _ = file.export_sample("early") catch _ {}
   })
 
   // The next sitting knows only what's on the disk.
   file = open("e").0
-  file.save(sample_essay("next"))
-  file.export_keeping(sample_essay("next"))
+  file.save_sample("next")
+  file.export_sample("next")
   expect last_copies.all(contents => kept_exports().has(contents))
 }
 
 test "a record from before losses were marked still tells which export is the program's own" {
-  io.save("e", file_format.encode(sample_essay("B")))
+  write_sample("e", "B")
   io.save("e.txt", "A\n")
   io.save("e.exported", `{"last_exported":{"txt":"N"}}`.replace("N", digest("A\n")))
   export_from_disk()
@@ -377,7 +382,7 @@ test "a lost essay is saved in a copy if its exports can't be marked" {
   var file = open("e").0
   io.remove("e")
   Fs.denied = ["e.exported"]
-  file.save(sample_essay("B"))
+  file.save_sample("B")
   expect on_disk("e.copy") == "B" and not io.exists("e")
   expect file.copy_reason == :loss_not_recorded
 }
@@ -386,7 +391,7 @@ test "a lost essay is saved in its place if the record's name is another file's 
   if each(true, false) { io.save("e.exported", "mine") } else { io.make_folders("e.exported") }
   before = copy Fs.files
   var file = open("e").0
-  file.save(sample_essay("A"))
+  file.save_sample("A")
   expect on_disk("e") == "A" and Fs.files.get("e.exported") == before.get("e.exported")
 }
 
@@ -423,12 +428,12 @@ test "however its folder is reached, no file that was kept is replaced, and work
 ) {
   // This keeps an essay and its exports.
   essay_path = each<Path>("e", "e.copy")
-  io.save(essay_path, file_format.encode(sample_essay("early")))
+  write_sample(essay_path, "early")
   var file = open(essay_path).0
-  file.export_keeping(sample_essay("early"))
+  file.export_sample("early")
   io.remove(essay_path)
-  file.save(sample_essay("late"))
-  file.export_keeping(sample_essay("late"))
+  file.save_sample("late")
+  file.export_sample("late")
 
   io.make_folders("{essay_path}.kept/in")
   io.rename("{essay_path}.kept", "./{route.real}")
@@ -448,11 +453,10 @@ test "however its folder is reached, no file that was kept is replaced, and work
         file = open(path).0 catch json.Error(_) { continue }
       }
       :save(draft) | :export(draft) => {
-        paper = sample_essay(draft.name)
-        file.save(paper)
-        expect open(file.path).1 == paper
+        file.save_sample(draft.name)
+        expect open(file.path).1 == sample_essay(draft.name)
         if step is :export(_) {
-          _ = file.export_keeping(paper) catch NameOfKeptFile(_) {}
+          _ = file.export_sample(draft.name) catch NameOfKeptFile(_) {}
         }
       }
     }
@@ -462,31 +466,31 @@ test "however its folder is reached, no file that was kept is replaced, and work
 }
 
 test "a save doesn't follow a link to a kept file that has taken the essay's place" {
-  io.save("e", file_format.encode(sample_essay("A")))
+  write_sample("e", "A")
   var first = open("e").0, second = open("e").0
-  first.save(sample_essay("B"))
+  first.save_sample("B")
   io.remove("e")
   file_details.make_symlink("e.kept/1-e", "e")
-  second.save(sample_essay("C"))
+  second.save_sample("C")
   expect on_disk("e.kept/1-e") == "A" and on_disk("e.copy") == "C"
   expect second.copy_reason == :links_to_kept_file
 }
 
 test "a kept file stays the reason for a copy, even if that copy is then changed" {
-  Fs.files["e.kept/1-e"] = file_format.encode(sample_essay("A")).into_bytes()
+  Fs.files["e.kept/1-e"] = sample_file("A").into_bytes()
   var file = open("e.kept/1-e").0
-  file.save(sample_essay("B"))
+  file.save_sample("B")
   io.save("e.kept/1-e.copy", "theirs")
-  file.save(sample_essay("C"))
+  file.save_sample("C")
   expect on_disk("e.kept/1-e.copy.copy") == "C" and file.copy_reason == :opened_kept_file
 }
 
 test "a copy of a kept essay is exported as often as the student likes" {
-  Fs.files["e.kept/1-e"] = file_format.encode(sample_essay("A")).into_bytes()
+  Fs.files["e.kept/1-e"] = sample_file("A").into_bytes()
   var file = open("e.kept/1-e").0
   for notation in ["B", "C", "D"] {
-    file.save(sample_essay(notation))
-    expect file.export_keeping(sample_essay(notation)).is_empty()
+    file.save_sample(notation)
+    expect file.export_sample(notation).is_empty()
     expect io.read_text("e.kept/1-e.copy.txt") == "{notation}\n"
   }
 }
@@ -494,8 +498,8 @@ test "a copy of a kept essay is exported as often as the student likes" {
 test "a kept export doesn't become the program's own when an export comes out the same" {
   Fs.files["e.kept/2-e.txt"] = copy "A\n".bytes
   var file = open("e.kept/2-e").0
-  file.save(sample_essay("A"))
-  file.export_keeping(sample_essay("A"))
-  expect file.export_keeping(sample_essay("B")) fails NameOfKeptFile(_)
+  file.save_sample("A")
+  file.export_sample("A")
+  expect file.export_sample("B") fails NameOfKeptFile(_)
   expect io.read_text("e.kept/2-e.txt") == "A\n"
 }
