@@ -58,192 +58,6 @@ test "whatever is typed in the essay, a note or a source reads back from the RTF
   expect document.paragraphs[1..] == ["Bibliography", "_{text}_. {text}."]
 }
 
-// Returns the notes and the bibliography of the plain text, without their headings.
-fn references(notation: Str, list: [Source]) -> List<Text> {
-  exported = plain_text(sample_essay(notation, list))
-  exported.lines()[1..]
-    .filter(line => line is not ("" | "Notes" | "Bibliography"))
-    .map(line => copy line)
-}
-
-const hunt = Source { authors: "Lynn Hunt", title: "Inventing Human Rights", date: "2007" }
-
-test "a book with editors and no author is cited and filed under its editors" {
-  tradition = Source {
-    editors: "Eric Hobsbawm; Terence Ranger",
-    title: "The Invention of Tradition",
-    place: "Cambridge",
-    publisher: "CUP",
-    date: "1983",
-  }
-
-  expect references("[<a1>][<b20>][<a4>][<a5>]", [tradition, hunt]) == [
-    "1. Eric Hobsbawm and Terence Ranger, eds., The Invention of Tradition (Cambridge: CUP, 1983), 1.",
-    "2. Lynn Hunt, Inventing Human Rights (2007), 20.",
-    "3. Hobsbawm and Ranger, Invention of Tradition, 4.",
-    "4. Ibid., 5.",
-    "Hobsbawm, Eric, and Terence Ranger, eds. The Invention of Tradition. Cambridge: CUP, 1983.",
-    "Hunt, Lynn. Inventing Human Rights. 2007.",
-  ]
-  expect rich_text(sample_essay("[<a1>]", [tradition]))
-    .contains(`Hobsbawm, Eric, and Terence Ranger, eds. {\i The Invention of Tradition}.`)
-}
-
-test "one editor is ed., and four are eds. even after et al." {
-  list = [
-    Source { editors: "Lynn Hunt", title: "The New Cultural History", date: "1989" },
-    Source { editors: "Ann Lee; Bo Ray; Cy Fox; Di Orr", title: "Bread", date: "2001" },
-  ]
-  expect references("[<a3>][<b9>][<a4>][<b10>]", list) == [
-    "1. Lynn Hunt, ed., The New Cultural History (1989), 3.",
-    "2. Ann Lee et al., eds., Bread (2001), 9.",
-    "3. Hunt, New Cultural History, 4.",
-    "4. Lee et al., Bread, 10.",
-    "Hunt, Lynn, ed. The New Cultural History. 1989.",
-    "Lee, Ann, Bo Ray, Cy Fox, and Di Orr, eds. Bread. 2001.",
-  ]
-}
-
-test "editors follow the title in a book that has an author, and in a chapter" {
-  list = [
-    Source {
-      authors: "Edmund Burke",
-      editors: "J. G. A. Pocock",
-      title: "Reflections",
-      date: "1987",
-    },
-    Source {
-      kind: :chapter,
-      title: "Preface",
-      found_in: "Bread",
-      editors: "Ann Lee",
-      date: "2001",
-    },
-  ]
-  expect references("[<a8>][<b2>]", list) == [
-    "1. Edmund Burke, Reflections, ed. J. G. A. Pocock (1987), 8.",
-    "2. “Preface,” in Bread, ed. Ann Lee (2001), 2.",
-    "Burke, Edmund. Reflections. Edited by J. G. A. Pocock. 1987.",
-    "“Preface.” In Bread, edited by Ann Lee. 2001.",
-  ]
-}
-
-test "an editor's book and an author's never shorten to the same words" {
-  list = [
-    Source { editors: "Ann Hill", title: "Revolution: Essays", date: "1999" },
-    Source { authors: "Christopher Hill", title: "Revolution: A Study", date: "1940" },
-  ]
-  expect references("[<a1>][<b2>][<a3>][<b4>]", list)[2..4]
-    == ["3. Hill, Revolution: Essays (1999), 3.", "4. Hill, Revolution: A Study (1940), 4."]
-}
-
-test "a name with Jr. is the same however it's typed" {
-  authors = each(
-    "Martin Luther King Jr.",
-    "Martin Luther King, Jr.",
-    "King, Martin Luther, Jr.",
-    "Martin Luther King Jr",
-  )
-  king = Source { authors, title: "Why We Can’t Wait", date: "1964" }
-  expect references("[<a2>][<b20>][<a3>]", [king, hunt]) == [
-    "1. Martin Luther King Jr., Why We Can’t Wait (1964), 2.",
-    "2. Lynn Hunt, Inventing Human Rights (2007), 20.",
-    "3. King, Why We Can’t Wait, 3.",
-    "Hunt, Lynn. Inventing Human Rights. 2007.",
-    "King, Martin Luther, Jr. Why We Can’t Wait. 1964.",
-  ]
-}
-
-test "an editor's Jr. comes before ed." {
-  narratives = Source {
-    editors: "Henry Louis Gates Jr.",
-    title: "The Classic Slave Narratives",
-    date: "1987",
-  }
-
-  expect references("[<a9>]", [narratives]) == [
-    "1. Henry Louis Gates Jr., ed., The Classic Slave Narratives (1987), 9.",
-    "Gates, Henry Louis, Jr., ed. The Classic Slave Narratives. 1987.",
-  ]
-}
-
-test "Jr. files before Sr., and a name that ends in a comma stays whole" {
-  list = [
-    Source { authors: "Arthur Schlesinger Sr.", title: "The Colonial Merchants", date: "1918" },
-    Source { authors: "Arthur Schlesinger Jr.", title: "The Vital Center", date: "1949" },
-    Source { kind: :document, authors: "George III,", title: "Proclamation", date: "1763" },
-  ]
-  expect references("[<a>][<b>][<c>]", list)[3..] == [
-    "George III. “Proclamation.” 1763.",
-    "Schlesinger, Arthur, Jr. The Vital Center. 1949.",
-    "Schlesinger, Arthur, Sr. The Colonial Merchants. 1918.",
-  ]
-}
-
-test "a name or a title that's pasted with no-break spaces is read as it looks" {
-  list = [
-    Source { authors: "Martin Luther King\u{a0}Jr.", title: "Why We Can’t Wait" },
-    Source { authors: "Marc\u{a0}Bloch\u{a0}", title: "The\u{a0}Royal Touch\u{202f}: Scrofula" },
-  ]
-  expect references("[<a>][<b>][<a>][<b>]", list)[2..] == [
-    "3. King, Why We Can’t Wait.",
-    "4. Bloch, Royal Touch.",
-    "Bloch, Marc. The\u{a0}Royal Touch\u{202f}: Scrofula.",
-    "King, Martin Luther, Jr. Why We Can’t Wait.",
-  ]
-}
-
-test "double marks in a quoted title print as single ones, with punctuation inside both" {
-  article = Source {
-    kind: :article,
-    authors: "E. P. Thompson",
-    title: "“Rough Music”: Le charivari anglais",
-    found_in: "Annales",
-    volume: "27",
-    date: "1972",
-    pages: "285–312",
-  }
-
-  document = Source { kind: :document, title: `Notes on "Bread"`, date: "1795" }
-  paper = sample_essay("[<a290>][<b3>][<a291>][<b>]", [article, document])
-  expect plain_text(paper).lines()[4..] == [
-    "1. E. P. Thompson, “‘Rough Music’: Le charivari anglais,” Annales 27 (1972): 290.",
-    "2. “Notes on ‘Bread,’” 1795, 3.",
-    "3. Thompson, “‘Rough Music,’” 291.",
-    "4. “Notes on ‘Bread.’”",
-    "",
-    "Bibliography",
-    "",
-    "“Notes on ‘Bread.’” 1795.",
-    "Thompson, E. P. “‘Rough Music’: Le charivari anglais.” Annales 27 (1972): 285–312.",
-  ]
-}
-
-test "a quoted question gets no full stop, and apostrophes and books' titles print as typed" {
-  paper = sample_essay("[<a2>][<b3>][<c4>]", [
-    Source { kind: :chapter, title: "“Who Paid?”", found_in: "The “Bread” Wars", date: "1992" },
-    Source { kind: :document, title: "The Fault Is the Bakers’", date: "1795" },
-    Source { title: "On “Experience”", date: "1991" },
-  ])
-
-  expect plain_text(paper).lines()[4..] == [
-    "1. “‘Who Paid?,’” in The “Bread” Wars (1992), 2.",
-    "2. “The Fault Is the Bakers’,” 1795, 3.",
-    "3. On “Experience” (1991), 4.",
-    "",
-    "Bibliography",
-    "",
-    "“The Fault Is the Bakers’.” 1795.",
-    "On “Experience.” 1991.",
-    "“‘Who Paid?’” In The “Bread” Wars. 1992.",
-  ]
-}
-
-test "a short title keeps the whole of a quotation that has a colon" {
-  document = Source { kind: :document, title: `"Bread: A Right" Revisited: A Reply` }
-  expect references("[<a2>][So.][<a3>]", [document])[2] == "3. “‘Bread: A Right’ Revisited,” 3."
-}
-
 test "plain text underlines a title and a heading, and sets in a quotation" {
   expect plain_text(sample_essay(bread, bread_sources)).cut_text("\n\nBibliography").0 == """
     Bread

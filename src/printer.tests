@@ -1,6 +1,7 @@
 import ./file_format
 import ./samples { sample_essay }
 import ./sources { Kind, Source }
+import ./wording { worded_notes }
 
 const list: List<Source> = [
   Source { authors: "Ann Ash", title: "Bread: A History", date: "1990" },
@@ -8,11 +9,7 @@ const list: List<Source> = [
   Source { authors: "Al Ash", title: "Bread: The Sequel", date: "1995" },
 ]
 
-fn notes(notation: Str, cited: [Source] = list) -> List<Text> {
-  paper = sample_essay(notation, cited)
-  printer = Printer(paper)
-  List.filled_by(printer.footnotes().size, index => printer.note(index).text())
-}
+fn notes(notation: Str, cited: [Source] = list) -> List<Text> { worded_notes(notation, cited) }
 
 test "each citation is worded for its place" {
   expect notes("[<a1>][<a2>][<a2>][<b>][<a3>][ ]") == [
