@@ -1,6 +1,9 @@
+import ./export
 import ./file_format
+import ./rtf_reader { read_rtf }
 import ./samples { sample_essay }
 import ./sources { Source }
+import ./student { Student }
 import ./wording { worded_notes }
 
 const list: List<Source> = [
@@ -63,6 +66,29 @@ test "in brackets that hold more, or aren't closed, ibid can start a sentence" {
   rest = each(".)", " is wrong)", "; <b>)", "<b>)", "", "⟧")
   expect second_note("So. (<a2>{rest}").starts_with("So. (Ibid., 2")
   expect second_note("So (<a2>{rest}").starts_with("So (ibid., 2")
+}
+
+test "ibid has a small letter alone in brackets after other words, and after cp." {
+  cases = [
+    ("She asks “Who pays?” (*) and gives no answer.", "ibid., 2"),
+    ("The price was 3s. 6d. (*) in May.", "ibid., 3"),
+    ("Cp. *", "ibid., 4."),
+    ("Bread rose. *", "Ibid., 5."),
+    ("Bread rose. (*.)", "Ibid., 6"),
+    ("(*)", "Ibid., 7"),
+  ]
+
+  var notation = "[<a1>]"
+  for index, (typed, _) in cases { notation.add("[{typed.replace("*", "<a{index + 2}>")}]") }
+
+  paper = sample_essay(notation)
+  screen = Student(notation, (80, 40)).press("")
+  for index, (typed, citation) in cases {
+    note = typed.replace("*", citation)
+    expect screen.contains("{index + 2}. {note}")
+    expect export.plain_text(paper).lines().has("{index + 2}. {note}")
+    expect read_rtf(export.rich_text(paper)).footnotes.has("[{index + 2}] {note}")
+  }
 }
 
 test "punctuation that's typed after a citation fits in with it" {

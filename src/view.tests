@@ -1,32 +1,10 @@
-// A Session runs the view with no terminal.
-import ./export
-import ./file_format
 import ./keyboard {
   alt_backspace, alt_down, backspace, ctrl, ctrl_delete, ctrl_end, ctrl_home, ctrl_left, ctrl_right,
   delete, down, end, escape, f1, home, key_of, left, page_down, page_up, pasted, right, shift_end,
   shift_left, shift_up, up,
 }
-import ./rtf_reader { read_rtf }
-import ./samples { bread, bread_sources, example, notation_of, sample_essay }
-import ./sources { Source }
-
-type Student { app: App, session: ui.Session }
-
-fn Student.new(notation: Str, size: (Int, Int) = (80, 24)) -> Student {
-  Student { app: App(sample_essay(notation)), session: ui.Session.new(size) }
-}
-
-// Returns the text on the screen afterward.
-fn Student.press(edit self, keys: Str) -> ignorable Text {
-  @session.send_keys(keys)
-  frame = @session.render((edit provider) => with ui.View = edit provider {
-    _ = show(edit @app, FileStatus { name: "essay", is_saved: true })
-  })
-
-  frame.text()
-}
-
-fn Student.notation(self) -> Text { notation_of(@app.desk.editor.paper.body) }
+import ./samples { bread, bread_sources, sample_essay }
+import ./student { Student }
 
 test "a note is typed in the lower pane, and an earlier one renumbers it" {
   var student = Student("")
@@ -110,67 +88,6 @@ test "a terminal's paste is one edit" {
   expect student.notation() == ""
 }
 
-test "a source is found, cited and given other pages" {
-  var student = Student("A")
-  expect student.press("{end}{ctrl('r')}moral").contains("Thompson, E. P.")
-  expect student.press("\r79\r").contains("Past & Present 50 (1971): 79")
-  student.press("; {ctrl('r')}{down}\r\r\r{ctrl('p')} 5 \r")
-  expect student.notation() == "A[<b79>; <a5>]"
-
-  student.press("{ctrl('p')}6{escape}")
-  student.press(".")
-  expect student.notation() == "A[<b79>; <a5>.]"
-}
-
-test "a new source needs a title, and can be cited at once" {
-  var student = Student("")
-  expect student.press("{ctrl('r')}{ctrl('n')}{right}{right}\rAnn Zane{ctrl('s')}")
-    .contains("needs a title")
-  expect student.press("The Mill{down}\tAlbion\r4\r1972").contains("Zane, “Mill”")
-  expect student.press("\r1–9\r\r3\r").contains("1. Ann Zane, “The Mill,” Albion 4 (1972): 3")
-}
-
-test "a document is cited with its date and where it's kept" {
-  var student = Student("")
-  student.press("{ctrl('r')}{ctrl('n')}{right.repeat(3)}\r\rPetition\r\r1795\rTNA, HO 42\r")
-  expect student.press("\rf. 3\r").contains("1. “Petition,” 1795, TNA, HO 42, f. 3")
-}
-
-test "an edited book is previewed, listed, found and cited under its editors" {
-  var student = Student("")
-  preview = student.press("{ctrl('r')}{ctrl('n')}\r\rTradition\r\rEric Hobsbawm; Terence Ranger")
-  expect preview.contains("Eric Hobsbawm and Terence Ranger, eds., Tradition")
-    and preview.contains("Hobsbawm and Ranger, Tradition")
-
-  entry = "Hobsbawm, Eric, and Terence Ranger, eds. Tradition."
-  (above, some(below)) = student.press(ctrl('s')).cut_text(entry) else panic("it isn't listed")
-  expect above.contains("Hill") and below.contains("Thompson")
-
-  found = student.press("ranger")
-  expect found.contains(entry)
-    and not ["Carr", "Hill", "Thompson"].any(name => found.contains(name))
-  expect student.press("\r4\r").contains("1. Eric Hobsbawm and Terence Ranger, eds., Tradition, 4")
-}
-
-test "changing a source changes its notes, unless the form is canceled" {
-  var student = Student("A[<c>]")
-  student.press("{ctrl('r')}{ctrl('e')}\r\r Really{ctrl('q')}{ctrl('c')}{escape}")
-  expect student.press(escape).contains("What Is History? (1961)")
-    and not student.session.has_quit()
-  student.press("{ctrl('r')}{ctrl('e')}\r\r Really{ctrl('s')}")
-  expect student.press(escape).contains("What Is History? Really (1961)")
-}
-
-test "a source is removed only if nothing cites it, and an undo that cites it brings it back" {
-  var student = Student("[<c>]")
-  expect student.press("{ctrl('r')}{ctrl('d')}").contains("can't be removed")
-  student.press(escape)
-  expect student.press("{ctrl('x')}{ctrl('r')}{ctrl('d')}n").contains("Carr")
-  expect not student.press("{ctrl('d')}y").contains("Carr")
-  student.press(escape)
-  expect student.press("{ctrl('z')}{ctrl('r')}").contains("• Carr")
-}
-
 test "the help fits a standard terminal, and typing doesn't get past it" {
   var student = Student("")
   screen = student.press(each(ctrl('g'), f1 + "") + "x")
@@ -228,13 +145,6 @@ test "after any keys the screen can be drawn, and undo brings the essay back" (
   expect student.notation() == notation
 }
 
-test "a no-break space at the end of a field is dropped, as any other is" {
-  var student = Student("")
-  expect student.press("{ctrl('r')}{ctrl('n')}\r\r\u{a0}{ctrl('s')}").contains("needs a title")
-  student.press("Bread{ctrl('s')}\r12\u{a0}\r")
-  expect student.notation() == "[<d12>]"
-}
-
 test "a long message is shown whole, since it may end in the name of a kept file" {
   var student = Student("")
   student.app.message = "Kept the old file as {"history/".repeat(15)}draft.kept/1-draft.txt"
@@ -262,18 +172,13 @@ test "Ctrl-L goes round the styles and says which, but is refused in a note" {
 fn selecting(from: Str, to: Str) -> Student {
   paper = sample_essay(bread, bread_sources)
   text = paper.body.map(cell => "{prose.char_of(cell) else '*'}").join("")
-  var app = App(paper)
-  app.desk.editor.move_to(text.cut_text(from).0.char_count(), selects: false)
-  app.desk.editor.move_to(text.cut_text(to).0.char_count(), selects: true)
-  Student { app, session: ui.Session.new((80, 24)) }
+  var student = Student.editing(paper)
+  student.app.desk.editor.move_to(text.cut_text(from).0.char_count(), selects: false)
+  student.app.desk.editor.move_to(text.cut_text(to).0.char_count(), selects: true)
+  student
 }
 
 fn just_before(text: Str) -> Student { selecting(text, text) }
-
-fn Student.essay_after(take self, keys: Str) -> Text {
-  @press(keys)
-  @notation()
-}
 
 test "Enter inside a paragraph keeps its style, and at either end adds an ordinary one" {
   expect just_before("had").essay_after("\r") == bread.replace("had", "\n> had")
@@ -384,94 +289,4 @@ test "a terminal's paste is italic as typing would be, but copied text stays as 
   expect Student("_A_").essay_after("{end}{lines}") == "_AOne_\nTwo"
   expect Student("[]").essay_after("\t{ctrl('t')}{lines}") == "[_One Two_]"
   expect Student("A_B_").essay_after("{shift_end}{ctrl('c')}{end}{ctrl('v')}") == "A_B_A_B_"
-}
-
-// Returns the keys that fill in a new book called Bread.
-fn new_book(names: Str, are_editors: Bool) -> Text {
-  fields = if are_editors { "\rBread\r\r{names}" } else { "{names}\rBread" }
-  "{ctrl('r')}{ctrl('n')}\r{fields}"
-}
-
-test "the form refuses a name that would be misread, keeps it, and says how to put it right" {
-  (names, advice) = each(
-    ("Douglas Hay and Peter Linebaugh", "put ; between people"),
-    ("Douglas Hay & Peter Linebaugh", "put ; between people"),
-    ("Ann Lee et al.", "name everyone"),
-    ("Ann Lee; et al.", "name everyone"),
-    ("King, Jr., Martin Luther", "put Jr. or Sr. last"),
-    ("King Jr., Martin Luther", "put Jr. or Sr. last"),
-    ("Martin Luther King jr.", "with a capital"),
-  )
-
-  var student = Student("")
-  screen = student.press(new_book(names, each(false, true)) + ctrl('s'))
-  expect screen.contains(names) and screen.contains(advice)
-  expect student.app.desk.editor.paper.listed_sources().size == 3
-
-  // The cursor is in the field that's at fault.
-  student.press("{end},{ctrl('s')}")
-  expect student.app.desk.editor.paper.listed_sources().size == 4
-}
-
-test "the form saves names that only look like those" {
-  names = each(
-    "Douglas Hay; Peter Linebaugh",
-    "Ministry of Agriculture and Fisheries,",
-    "Ayn Rand",
-    "JR Green",
-    "King, Martin Luther, Jr.",
-  )
-
-  var student = Student("")
-  student.press(new_book(names, each(false, true)) + ctrl('s'))
-  expect student.app.desk.editor.paper.listed_sources().size == 4
-}
-
-test "a saved source with such a name prints as before, and its tallest form shows the reason" {
-  chapter = Source { kind: :chapter, authors: "King Jr., Martin", title: "Bread ".repeat(100) }
-  var student = Student {
-    app: App(sample_essay("[<a>]", [chapter])),
-    session: ui.Session.new((80, 24)),
-  }
-
-  expect student.press("").contains("1. Martin King Jr., “Bread")
-  screen = student.press("{ctrl('r')}{ctrl('e')}{ctrl('s')}")
-  expect screen.contains("Authors: put Jr. or Sr. last, with a capital, as in “King, Martin, Jr.”")
-  expect screen.contains("To keep a name whole, end it with a comma.")
-}
-
-test "ibid has a small letter alone in brackets after other words, and after cp." {
-  notes = [
-    ("She asks “Who pays?” (*) and gives no answer.", "ibid., 2"),
-    ("The price was 3s. 6d. (*) in May.", "ibid., 3"),
-    ("Cp. *", "ibid., 4."),
-    ("Bread rose. *", "Ibid., 5."),
-    ("Bread rose. (*.)", "Ibid., 6"),
-    ("(*)", "Ibid., 7"),
-  ]
-
-  var notation = "[<a1>]"
-  for index, (typed, _) in notes { notation.add("[{typed.replace("*", "<a{index + 2}>")}]") }
-
-  paper = sample_essay(notation)
-  screen = Student(notation, (80, 40)).press("")
-  for index, (typed, citation) in notes {
-    note = typed.replace("*", citation)
-    expect screen.contains("{index + 2}. {note}")
-    expect export.plain_text(paper).lines().has("{index + 2}. {note}")
-    expect read_rtf(export.rich_text(paper)).footnotes.has("[{index + 2}] {note}")
-  }
-}
-
-test "a search finds initials only as they're spaced" {
-  for (query, is_found) in [("E. P. Thompson", true), ("E.P. Thompson", false)] {
-    var student = Student {
-      app: App(file_format.decode(example)),
-      session: ui.Session.new((80, 24)),
-    }
-
-    screen = student.press("{ctrl('r')}{query}")
-    expect screen.count("• Thompson, E. P.") == if is_found { 2 } else { 0 }
-    expect screen.contains("No sources here. Enter adds one.") != is_found
-  }
 }
