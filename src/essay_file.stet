@@ -169,17 +169,14 @@ fn EssayFile.inspect_and_record_loss(self) -> Condition {
 
 // The exports beside a file that someone else has changed are theirs. An essay that can't be saved
 // may still be exported, as long as that hasn't happened.
-//
-// `kept` gets the path of each file that's kept, even if the export then fails.
-pub fn EssayFile.export(edit self, paper: Essay, edit kept: List<Path>) {
+pub fn EssayFile.export(edit self, paper: Essay, edit report: ExportReport) {
   if @inspect_and_record_loss() is :changed_elsewhere { @save(paper) }
-  write_exports(@path, paper, @privacy.at_least_as(@path), edit kept)
+  write_exports(@path, paper, @privacy.at_least_as(@path), edit report)
 }
 
-// Exports the essay that's saved at `path`, which has to exist, and returns that essay.
-pub fn export_saved(path: Path, edit kept: List<Path>) -> Essay {
+// Exports the essay that's saved at `path`, which has to exist.
+pub fn export_saved(path: Path, edit report: ExportReport) {
   contents = read_and_record_loss(path) else fail io.error(path, :missing)
   paper = file_format.decode(contents)
-  write_exports(path, paper, Privacy.usual.at_least_as(path), edit kept)
-  paper
+  write_exports(path, paper, Privacy.usual.at_least_as(path), edit report)
 }

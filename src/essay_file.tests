@@ -14,9 +14,9 @@ fn EssayFile.save_sample(edit self, notation: Str) { @save(sample_essay(notation
 
 // Returns the paths of the files that were kept.
 fn EssayFile.export_sample(edit self, notation: Str) -> ignorable List<Text> {
-  var kept = List<Path>()
-  @export(sample_essay(notation), edit kept)
-  kept.map(path => path.display())
+  var report = ExportReport {}
+  @export(sample_essay(notation), edit report)
+  report.kept.map(path => path.display())
 }
 
 // There are few of each, so that a window often has nothing new to save.
@@ -24,8 +24,8 @@ type Window = first | second
 type Draft = early | late
 
 fn export_from_disk() {
-  var kept = List<Path>()
-  _ = export_saved("e", edit kept)
+  var report = ExportReport {}
+  export_saved("e", edit report)
 }
 
 test "an essay is made at its first save, and opens again" {

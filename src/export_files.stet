@@ -15,6 +15,13 @@ NameOfKeptFile is Shown {
   fn text(self) -> LogLine { "{@path} is a kept file, so it's left alone" }
 }
 
+// This is filled in as an export goes, since one that fails may already have kept a file.
+pub data ExportReport {
+  kept: List<Path> = [],
+  // How many were left out. It's 0 unless both files were exported.
+  empty_notes: Int = 0,
+}
+
 type Format = txt | rtf
 
 fn Format.path(self, essay_path: Path) -> Path {
@@ -111,8 +118,9 @@ fn write_export(
   record_export(essay_path, privacy, format, exported, replaced_last_copy) catch _ {}
 }
 
-fn write_exports(essay_path: Path, paper: Essay, privacy: Privacy, edit kept: List<Path>) {
+fn write_exports(essay_path: Path, paper: Essay, privacy: Privacy, edit report: ExportReport) {
   record_loss_before_export(essay_path, privacy)
-  write_export(essay_path, :txt, export.plain_text(paper), privacy, edit kept)
-  write_export(essay_path, :rtf, export.rich_text(paper), privacy, edit kept)
+  write_export(essay_path, :txt, export.plain_text(paper), privacy, edit report.kept)
+  write_export(essay_path, :rtf, export.rich_text(paper), privacy, edit report.kept)
+  report.empty_notes = paper.empty_note_count()
 }

@@ -4,13 +4,12 @@
 import cli
 import io
 import screen_io { ScreenIo }
-import system
 import terminal
 import extra/term_ui as ui
 import ./app { App }
-import ./essay { Essay }
-import ./essay_file { EssayFile, Occasion }
+import ./essay_file { EssayFile, ExportReport, Occasion }
 import ./file_format
+import ./notices
 import ./view { FileStatus }
 
 // Edits the essay in FILE, or starts one there.
@@ -48,43 +47,28 @@ fn State.save(edit self, occasion: Occasion) {
 }
 
 fn State.file_status(self) -> FileStatus {
-  name = @file.path.display()
   var warnings = List<Text>()
-  if @file.backup_error is some(reason) { warnings.push("There's no backup: {reason}") }
+  if notices.of_backup(@file) is some(notice) { warnings.push(notice.on_screen()) }
   if @save_error is some(reason) {
     warnings.push("Not saved: {reason}")
-  } else if @file.copy_reason is some(reason) {
-    cause = if reason is :opened_kept_file {
-      "You opened a kept file"
-    } else {
-      "Something else changed the file"
-    }
-
-    warnings.push("{cause}, so your work is now saved in {name}")
+  } else if notices.of_copy(@file) is some(notice) {
+    warnings.push(notice.on_screen())
   }
 
-  FileStatus { name, is_saved: @file.holds(@app.desk.editor.paper), warnings }
-}
-
-// An empty note is a reference that's still owed.
-fn left_out_notice(exported: Essay) -> Text? {
-  count = exported.empty_note_count()
-  if count == 0 { none } else { "Left out {count.with_noun("empty note")}." }
+  FileStatus { name: @file.path.display(), is_saved: @file.holds(@app.desk.editor.paper), warnings }
 }
 
 fn State.export(edit self) {
   @save(:asked)
-  var kept = List<Path>(), notice: Text? = none
+  var report = ExportReport {}
   @app.message = {
-    @file.export(@app.desk.editor.paper, edit kept)
-    notice = left_out_notice(@app.desk.editor.paper)
+    @file.export(@app.desk.editor.paper, edit report)
     "Exported to {@file.path.display()}.txt and .rtf"
   } catch e {
     "Can't export: {e}"
   }
 
-  for path in kept { @app.message.add("\nKept the old file as {path.display()}") }
-  if notice is some(line) { @app.message.add("\n{line}") }
+  for notice in notices.of_export(report) { @app.message.add("\n{notice.on_screen()}") }
 }
 
 fn State.quit(edit self, was_warned: Bool) {
@@ -113,7 +97,7 @@ fn State.show(edit self) {
 
 // The screen is gone by now, and may never have shown what happened in the last save.
 fn State.log_missing_backup(self) {
-  if @file.backup_error is some(reason) { Log.line("footnotes: there's no backup: {reason}") }
+  if notices.of_backup(@file) is some(notice) { Log.line(notice.in_log()) }
 }
 
 fn edit_essay(path: Path) {
@@ -144,26 +128,16 @@ fn edit_essay(path: Path) {
   }
 
   state.log_missing_backup()
-  if state.file.copy_reason is some(reason) {
-    cause: LogLine = if reason is :opened_kept_file {
-      "you opened a kept file"
-    } else {
-      "the file had changed"
-    }
-
-    Log.line("footnotes: {cause}, so your work is in {state.file.path}")
-  }
+  if notices.of_copy(state.file) is some(notice) { Log.line(notice.in_log()) }
 }
 
 fn export_essay(path: Path) -> u8 {
-  var kept = List<Path>(), exit_code: u8 = 0
-  notice = left_out_notice(essay_file.export_saved(path, edit kept)) catch e {
+  var report = ExportReport {}, exit_code: u8 = 0
+  essay_file.export_saved(path, edit report) catch e {
     exit_code = io.report(1, "footnotes: can't export: {e}")
-    none
   }
 
-  for kept_path in kept { Log.line("footnotes: kept the old file as {kept_path}") }
-  if notice is some(line) { Log.line("{system.unquoted_line(line)}") }
+  for notice in notices.of_export(report) { Log.line(notice.in_log()) }
   exit_code
 }
 
