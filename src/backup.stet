@@ -9,16 +9,12 @@ fn EssayFile.is_kept_by_another(self, original: Original) -> Bool {
     and has_kept(original.path, original.contents)
 }
 
-fn EssayFile.back_up(edit self) {
+// The save goes on without a backup that fails, so `warn` is told of the first failure at once.
+fn EssayFile.back_up(edit self, warn: fn(io.Error)) {
   original = @original else return
   if not (@is_kept_by_another(original) catch _ { false }) {
     _ = keep(original.path, original.path, original.contents, @privacy) catch e {
-      // A kill could come between the save and the next frame, and a log line would be held back
-      // until the screen is gone.
-      if @backup_error is none {
-        io.print_error("footnotes: saving with no backup: {e.cause}")
-      }
-
+      if @backup_error is none { warn(e.cause) }
       @backup_error = e.cause
       return
     }

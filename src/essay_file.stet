@@ -61,20 +61,21 @@ pub fn EssayFile.holds(self, paper: Essay) -> Bool { @saved is some(saved) and s
 
 pub type Occasion = asked | timer | leaving
 
-pub fn EssayFile.save(edit self, paper: Essay, occasion: Occasion = :asked) {
+// `warn` is called before the file is replaced, if it can't be backed up.
+pub fn EssayFile.save(edit self, paper: Essay, occasion: Occasion, warn: fn(io.Error)) {
   // This is only what the window remembers. What's on the disk is tested.
   claim if succeeds { @holds(paper) }
 
   if not @holds(paper) {
-    @save_edit(paper)
+    @save_edit(paper, warn)
   } else if @checks_file_on(occasion) {
     @save_again_if_gone(paper)
   }
 }
 
-fn EssayFile.save_edit(edit self, paper: Essay) {
+fn EssayFile.save_edit(edit self, paper: Essay, warn: fn(io.Error)) {
   @privacy = @privacy.at_least_as(@path)
-  @back_up()
+  @back_up(warn)
   @saved = none
   @write(paper)
 
@@ -169,8 +170,8 @@ fn EssayFile.inspect_and_record_loss(self) -> Condition {
 
 // The exports beside a file that someone else has changed are theirs. An essay that can't be saved
 // may still be exported, as long as that hasn't happened.
-pub fn EssayFile.export(edit self, paper: Essay, edit report: ExportReport) {
-  if @inspect_and_record_loss() is :changed_elsewhere { @save(paper) }
+pub fn EssayFile.export(edit self, paper: Essay, edit report: ExportReport, warn: fn(io.Error)) {
+  if @inspect_and_record_loss() is :changed_elsewhere { @save(paper, :asked, warn) }
   write_exports(@path, paper, @privacy.at_least_as(@path), edit report)
 }
 

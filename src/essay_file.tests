@@ -10,12 +10,14 @@ fn on_disk(path: Path) -> Text { notation_of(open(path).1.body) }
 // Writes an essay as another program would.
 fn write_sample(path: Path, notation: Str) { io.save(path, sample_file(notation)) }
 
-fn EssayFile.save_sample(edit self, notation: Str) { @save(sample_essay(notation)) }
+fn EssayFile.save_sample(edit self, notation: Str) {
+  @save(sample_essay(notation), :asked, _ => {})
+}
 
 // Returns the paths of the files that were kept.
 fn EssayFile.export_sample(edit self, notation: Str) -> ignorable List<Text> {
   var report = ExportReport {}
-  @export(sample_essay(notation), edit report)
+  @export(sample_essay(notation), edit report, _ => {})
   report.kept.map(path => path.display())
 }
 

@@ -36,9 +36,20 @@ type State {
   save_error: Text? = none,
 }
 
+// A kill could come between the save and the next frame, and a log line would be held back until
+// the screen is gone, so this is printed at once.
+fn print_backup_warning(cause: io.Error) {
+  io.print_error("footnotes: saving with no backup: {cause}")
+}
+
+fn print_backup_warning_over_screen(cause: io.Error) {
+  print_backup_warning(cause)
+  ui.repaint()
+}
+
 // Writing goes on after a failure, and the save is tried again.
 fn State.save(edit self, occasion: Occasion) {
-  @file.save(@app.desk.editor.paper, occasion) catch e {
+  @file.save(@app.desk.editor.paper, occasion, print_backup_warning_over_screen) catch e {
     @save_error = "{e}"
     return
   }
@@ -62,7 +73,7 @@ fn State.export(edit self) {
   @save(:asked)
   var report = ExportReport {}
   @app.message = {
-    @file.export(@app.desk.editor.paper, edit report)
+    @file.export(@app.desk.editor.paper, edit report, print_backup_warning_over_screen)
     "Exported to {@file.path.display()}.txt and .rtf"
   } catch e {
     "Can't export: {e}"
@@ -80,7 +91,6 @@ fn State.quit(edit self, was_warned: Bool) {
 fn State.show(edit self) {
   // The warning only counts while it's on the screen.
   was_warned = @app.message == quit_warning
-  had_backup_error = @file.backup_error is not none
   status = @file_status()
   match view.show(edit @app, status) {
     some(:export) => @export()
@@ -90,9 +100,6 @@ fn State.show(edit self) {
   }
 
   if ui.every("save", save_interval) { @save(:timer) }
-
-  // A backup that fails prints its warning over the screen.
-  if @file.backup_error is not none and not had_backup_error { ui.repaint() }
 }
 
 // The screen is gone by now, and may never have shown what happened in the last save.
@@ -121,7 +128,7 @@ fn edit_essay(path: Path) {
   // If a signal stopped the program, it exits by that signal once main has returned.
   if received is some(signal) { Signals.exit_with_signal(signal) }
 
-  state.file.save(state.app.desk.editor.paper, :leaving) catch e {
+  state.file.save(state.app.desk.editor.paper, :leaving, print_backup_warning) catch e {
     Console.print(file_format.encode(state.app.desk.editor.paper))
     state.log_missing_backup()
     fail Failure { message: "can't save the essay, so its file is printed above: {e}" }
