@@ -8,12 +8,15 @@ import ./source_dialogs { Dialog, Picker }
 
 pub type Request = export | save | quit
 
+// What the bottom of the screen says.
+pub type Message = hints | text(Text) | quit_warning
+
 pub data App {
   desk: Desk,
   dialog: Dialog? = none,
   shows_help: Bool = false,
   // This is shown until the next key.
-  message: Text = "",
+  message: Message = :hints,
 }
 
 pub fn App.new(take paper: Essay) -> App { App { desk: Desk { editor: Editor(paper) } } }
@@ -27,13 +30,13 @@ fn App.run(edit self, shortcut: Shortcut) -> Request? {
     :cut => writing.cut()
     :copy_selection => {
       writing.copy_selection()
-      @message = "Copied."
+      @message = :text("Copied.")
     }
     :cut_paragraph => writing.cut_paragraph()
     :paste => writing.paste()
     :paragraph_up => writing.move_paragraph(is_up: true)
     :paragraph_down => writing.move_paragraph(is_up: false)
-    :change_style => @message = "Style: {writing.change_style().name}."
+    :change_style => @message = :text("Style: {writing.change_style().name}.")
     :switch_italics => writing.switch_italics()
     :select_all => writing.select_all()
     :erase_word => writing.erase(:word_left)
@@ -58,7 +61,7 @@ fn loss_message(shortcut: Shortcut?, lost: Int) -> Text {
 }
 
 pub fn App.handle(edit self, event: Event, geometry: Geometry) -> Request? {
-  @message = ""
+  @message = :hints
   goal_column = @desk.goal_column.take()
   removed_before = @desk.editor.notes_removed
   shortcut = keys.shortcut_for(event)
@@ -71,10 +74,10 @@ pub fn App.handle(edit self, event: Event, geometry: Geometry) -> Request? {
       @desk.editor.insert_text(text)
     }
   } catch refusal {
-    @message = refusal.message
+    @message = :text(refusal.message)
   }
 
   lost = @desk.editor.notes_removed - removed_before
-  if lost > 0 { @message = loss_message(shortcut, lost) }
+  if lost > 0 { @message = :text(loss_message(shortcut, lost)) }
   none
 }

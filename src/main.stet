@@ -25,8 +25,6 @@ const save_interval = 1s
 // How long the program has to finish after a signal such as SIGTERM.
 const time_to_stop = 5s
 
-const quit_warning = "Press Ctrl-Q again to quit anyway, and print the essay's file."
-
 type Failure { message: LogLine }
 
 type State {
@@ -72,25 +70,26 @@ fn State.file_status(self) -> FileStatus {
 fn State.export(edit self) {
   @save(:asked)
   var report = ExportReport {}
-  @app.message = {
+  var message = {
     @file.export(@app.desk.editor.paper, edit report, print_backup_warning_over_screen)
     "Exported to {@file.path.display()}.txt and .rtf"
   } catch e {
     "Can't export: {e}"
   }
 
-  for notice in notices.of_export(report) { @app.message.add("\n{notice.on_screen()}") }
+  for notice in notices.of_export(report) { message.add("\n{notice.on_screen()}") }
+  @app.message = :text(message)
 }
 
 fn State.quit(edit self, was_warned: Bool) {
   @save(:leaving)
   if @save_error is none or was_warned { return ui.quit() }
-  @app.message = quit_warning
+  @app.message = :quit_warning
 }
 
 fn State.show(edit self) {
-  // The warning only counts while it's on the screen.
-  was_warned = @app.message == quit_warning
+  // The warning only counts while it's on the screen, and the next key takes it off.
+  was_warned = @app.message is :quit_warning
   status = @file_status()
   match view.show(edit @app, status) {
     some(:export) => @export()

@@ -27,6 +27,8 @@ fn hints(app: App) -> Str {
   }
 }
 
+fn show_message(text: Str) { ui.text(text, style: Style { bold: true }, width: :fill) }
+
 fn help_line(keys: Str, help: Str) {
   ui.row(() => {
     ui.label(keys, style: Style { color: :cyan }, width: :fixed(16))
@@ -73,10 +75,10 @@ pub fn show(edit app: App, file: FileStatus) -> Request? {
 
   for warning in file.warnings { ui.text(warning, style: Style { color: :red, bold: true }) }
 
-  ui.row(padding: (1, 0), () => if app.message.is_empty() {
-    ui.label(hints(app), style: Style { dim: true })
-  } else {
-    ui.text(app.message, style: Style { bold: true }, width: :fill)
+  ui.row(padding: (1, 0), () => match app.message {
+    :hints => ui.label(hints(app), style: Style { dim: true })
+    :text(text) => show_message(text)
+    :quit_warning => show_message("Press Ctrl-Q again to quit anyway, and print the essay's file.")
   })
 
   if app.shows_help { show_help(edit app) }

@@ -62,9 +62,10 @@ test "a note that's moved, edited or undone isn't called deleted" {
 
 test "a long message is shown whole, since it may end in the name of a kept file" {
   var student = Student("")
-  student.app.message = "Kept the old file as {"history/".repeat(15)}draft.kept/1-draft.txt"
+  message = "Kept the old file as {"history/".repeat(15)}draft.kept/1-draft.txt"
+  student.app.message = :text(message)
   screen = student.press("").words().list().join("")
-  expect screen.contains(student.app.message.replace(" ", ""))
+  expect screen.contains(message.replace(" ", ""))
 }
 
 test "Up and Down keep to a column, past a short line" {
