@@ -1,6 +1,7 @@
 // How Chicago's notes and bibliography style words a source.
+import ./names { Name, parse_names }
 import ./phrase { Phrase, gist_of }
-import ./sources { Name, Source, parse_names }
+import ./sources { Source }
 
 fn join_present(parts: [Str], separator: Str) -> Text {
   parts.filter(part => not part.is_empty()).join(separator)

@@ -65,6 +65,17 @@ pub fn clean_line(text: Str) -> Text { clean(text).replace("\n", " ") }
 
 pub fn clean_field(text: Str) -> Text { unicode.trim(clean_line(text)) }
 
+// Pasted text can have no-break or thin spaces, which look like any other. An ideographic space
+// stays, since a Chinese or Japanese name isn't turned round at it.
+pub fn with_plain_spaces(text: Str) -> Text {
+  var plain = ""
+  for c in text.chars {
+    plain.push_char(if c.is_space() and c != '\u{3000}' { ' ' } else { c })
+  }
+
+  plain
+}
+
 pub fn from_text<T: Owned>(
   text: Str,
   style: ParagraphStyle = :ordinary,

@@ -2,9 +2,10 @@
 import extra/term_ui as ui
 import extra/tui { Run, Style }
 import ./chicago
+import ./names { StrayWord }
 import ./phrase { Phrase }
 import ./prose
-import ./sources { Kind, Source, SourceId, StrayWord }
+import ./sources { Kind, Source, SourceId }
 
 table Field   | label: Str    | example: Str {
   authors     | "Authors"     | "e.g. Christopher Hill; de Vries, Jan"
@@ -75,7 +76,7 @@ fn first_mistake(source: Source) -> Mistake? {
   }
 
   for field in [Field.authors, :editors] {
-    stray = sources.first_stray_word(value_of(source, field)) else continue
+    stray = names.first_stray_word(value_of(source, field)) else continue
     message = "{field.label}: {advice(stray)}\nTo keep a name whole, end it with a comma."
     return Mistake { field, message }
   }
