@@ -1,6 +1,7 @@
 // How Chicago's notes and bibliography style words a source.
 import ./names { Name, parse_names }
 import ./phrase { Phrase, gist_of }
+import ./quotation_marks
 import ./sources { Source }
 
 fn join_present(parts: [Str], separator: Str) -> Text {
@@ -43,22 +44,10 @@ fn editors_after_title(source: Source) -> List<Text> {
   if source.is_led_by_editors() { [] } else { whole_names(parse_names(source.editors)) }
 }
 
-// How a character prints inside quotation marks.
-fn nested(c: Char, previous: Char) -> Char {
-  match c {
-    '"' if previous.is_space() or previous is '(' | '[' => '‘'
-    '“' => '‘'
-    '"' | '”' => '’'
-    '„' => '‚'
-    '\u{201f}' => '‛'
-    else => c
-  }
-}
-
 fn add_quoted(edit phrase: Phrase, title: Str) {
   var printed = "", previous = ' ', inner_quotes: Size = 0
   for c in title.chars {
-    single = nested(c, previous)
+    single = quotation_marks.nested(c, previous)
     printed.push_char(single)
     inner_quotes = if single == '’' and c != '’' { inner_quotes + 1 } else { 0 }
     previous = c

@@ -3,6 +3,7 @@ import text_search
 import unicode
 import ./names { Name, parse_names }
 import ./prose
+import ./quotation_marks { is_double, opens_quotation }
 
 pub table Kind | label: Str {
   book         | "Book"
@@ -44,16 +45,6 @@ fn without_article(title: Str) -> Str {
   if first_word is "The" | "A" | "An" and not rest.is_empty() { rest } else { title }
 }
 
-// Whether a double mark opens a quotation. `open` is the mark of the one that it's in, if any.
-fn opens_quotation(previous: Char, mark: Char, next: Char, open: Char?) -> Bool {
-  match mark {
-    '„' | '\u{201f}' => true
-    '“' => open != '„'
-    _ if open is none => not unicode.is_letter(previous) and not previous.is_digit()
-    else => mark == '"' and previous is ' ' | '(' | '[' and next != ' '
-  }
-}
-
 // A subtitle follows the first colon and space that isn't between a pair of double marks.
 fn without_subtitle(title: Str) -> Str {
   // Each quotation that's open has its mark, and how many of the colons came before it.
@@ -61,7 +52,7 @@ fn without_subtitle(title: Str) -> Str {
   for (at, c) in unicode.char_indices(title) {
     rest = title[at + c.utf8_size()..]
     if c == ':' and rest.starts_with(" ") { colons.push(at) }
-    if c is '"' | '“' | '”' | '„' | '\u{201f}' {
+    if is_double(c) {
       if opens_quotation(previous, c, rest.chars.first() else ' ', quotations.last()?.0) {
         quotations.push((c, colons.size))
       } else if quotations.pop() is some((_, colons_before)) {

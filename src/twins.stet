@@ -2,6 +2,7 @@
 import unicode
 import ./chicago { Detail }
 import ./prose
+import ./quotation_marks
 import ./sources { Library, SourceId }
 
 // What each twin's short citation keeps.
@@ -31,7 +32,7 @@ pub fn Twins.kept(self, id: SourceId) -> [Detail] {
 fn plain_char(c: Char) -> Char {
   match c {
     '‘' | '’' | '‚' | '‛' | '\u{2bc}' => '\''
-    '“' | '”' | '„' | '\u{201f}' => '"'
+    _ if quotation_marks.is_double(c) => '"'
     _ if c.is_space() or prose.is_control(c) => ' '
     else => c
   }
