@@ -1,9 +1,8 @@
 // The student's list of sources.
-import text_search
-import unicode
+part filing
+
 import ./names { Name, parse_names }
-import ./prose
-import ./quotation_marks { is_double, opens_quotation }
+import ./titles
 
 pub table Kind | label: Str {
   book         | "Book"
@@ -39,77 +38,8 @@ pub fn Source.leading_names(self) -> List<Name> {
   parse_names(if @is_led_by_editors() { @editors[..] } else { @authors[..] })
 }
 
-fn without_article(title: Str) -> Str {
-  (first_word, after) = unicode.split_prefix_where(title, c => not c.is_space())
-  rest = unicode.trim(after)
-  if first_word is "The" | "A" | "An" and not rest.is_empty() { rest } else { title }
-}
-
-// A subtitle follows the first colon and space that isn't between a pair of double marks.
-fn without_subtitle(title: Str) -> Str {
-  // Each quotation that's open has its mark, and how many of the colons came before it.
-  var colons = List<Size>(), quotations = List<(Char, Size)>(), previous = ' '
-  for (at, c) in unicode.char_indices(title) {
-    rest = title[at + c.utf8_size()..]
-    if c == ':' and rest.starts_with(" ") { colons.push(at) }
-    if is_double(c) {
-      if opens_quotation(previous, c, rest.chars.first() else ' ', quotations.last()?.0) {
-        quotations.push((c, colons.size))
-      } else if quotations.pop() is some((_, colons_before)) {
-        colons.truncate(colons_before)
-      }
-    }
-
-    previous = c
-  }
-
-  title[..colons.first() else title.size]
-}
-
-// Unless the student has chosen one, this is the title without its subtitle or leading article.
 pub fn Source.shortened_title(self) -> Text {
-  if not @short_title.is_empty() { return @short_title }
-  plain_title = prose.with_plain_spaces(@title)
-  main_title = without_subtitle(plain_title).trim()
-  without_article(if main_title.is_empty() { @title[..] } else { main_title })
-}
-
-// Drops case, accents and punctuation, so that Évans files beside Evans, and O'Brien after Oakes.
-fn filing_form(text: Str) -> Text {
-  var kept = ""
-  for c in text_search.fold(unicode.nfkd(unicode.fold_full(text))).chars {
-    match c {
-      'þ' => kept.add("th")
-      // Unicode calls marks such as the ʿ of ʿAbbas letters.
-      '\u{2b0}'..='\u{2ff}' => {}
-      else => if unicode.is_letter(c) or c.is_digit() or c == ' ' { kept.push_char(c) }
-    }
-  }
-
-  kept.words().list().join(" ")
-}
-
-// Sources file by their leading names, or by their title if they have none.
-fn Source.filing_key(self) -> List<Text> {
-  var key = List<Text>()
-  for name in @leading_names() {
-    key.push(filing_form(name.surname))
-    key.push(filing_form(name.given))
-    key.push(name.suffix)
-  }
-
-  // The empty text puts an author's own works before those that were written with others.
-  if not key.is_empty() { key.push("") }
-  (_, from_first_word) = unicode.split_prefix_where(@title, unicode.is_punctuation_or_symbol)
-  key.push(filing_form(without_article(from_first_word)))
-  key.push(@date)
-  key
-}
-
-// Returns whether the source has every word of the query, whatever their case and accents.
-pub fn Source.matches(self, query: Str) -> Bool {
-  details = filing_form("{@authors} {@editors} {@title} {@short_title} {@found_in} {@date}")
-  filing_form(query).words().all(word => details.contains(word))
+  if @short_title.is_empty() { titles.shortened(@title) } else { @short_title }
 }
 
 pub type SourceId = index of Library.entries
@@ -143,10 +73,4 @@ pub fn Library.listed(self, cited: Set<SourceId>) -> List<SourceId> {
   }
 
   ids
-}
-
-pub fn Library.in_filing_order(self, ids: [SourceId]) -> List<SourceId> {
-  claim is_permutation(result, ids)
-
-  ids.map(id => (@get(id).filing_key(), id)).sorted().map(((_, id)) => id)
 }
