@@ -6,7 +6,7 @@ import ./phrase { Phrase, gist_of }
 import ./prose { ParagraphStyle, Range }
 
 // Typing drops control characters, but a file that was edited by hand can have them anywhere.
-fn printable(text: Str) -> Text {
+fn controls_as_spaces(text: Str) -> Text {
   claim gist_of(result) == gist_of(text)
   claim if not text.chars.any(prose.is_control) { result == text }
 

@@ -42,33 +42,33 @@ spec fn notes_by_rule(printer: Printer, count: Int) -> [(Int, [u8])] {
   earlier + [(earlier.size + 1, printer.note_gist(count - 1))]
 }
 
-spec fn is_printed(cell: BodyCell) -> Bool {
+spec fn holds_no_empty_note(cell: BodyCell) -> Bool {
   if cell is :embedded(note) { has_words_or_citation(note.cells) } else { true }
 }
 
-spec fn written(notes: [Frozen<Note>]) -> [Frozen<Note>] {
+spec fn nonempty(notes: [Frozen<Note>]) -> [Frozen<Note>] {
   notes.filter(note => has_words_or_citation(note.cells))
 }
 
-fn printed_body(paper: Essay) -> List<BodyCell> {
-  claim result == paper.body.filter(cell => is_printed(cell))
-  claim notes_at_markers(result) == written(notes_at_markers(paper.body))
+fn without_empty_notes(paper: Essay) -> List<BodyCell> {
+  claim result == paper.body.filter(cell => holds_no_empty_note(cell))
+  claim notes_at_markers(result) == nonempty(notes_at_markers(paper.body))
 
-  proof printing_keeps_written_notes(paper.body)
+  proof nonempty_notes_remain(paper.body)
   paper.body.filter(cell => not essay.is_empty_note(cell))
 }
 
 // Each is worded for its place in the whole essay, as on the screen. So a repeat after an empty
 // note is still a short citation.
-fn printed_notes(printer: Printer) -> List<Phrase> {
+fn word_nonempty_notes(printer: Printer) -> List<Phrase> {
   claim notes_between(result, 0, result.size) == notes_by_rule(printer, printer.footnotes().size)
-  claim result.size == written(printer.footnotes().map(footnote => footnote.note)).size
+  claim result.size == nonempty(printer.footnotes().map(footnote => footnote.note)).size
 
   var notes = List<Phrase>()
   for index, footnote in printer.footnotes() {
     invariant notes_between(notes, 0, notes.size) == notes_by_rule(printer, index)
     invariant notes_by_rule(printer, index).size == notes.size
-    invariant notes.size == written(printer.footnotes()[..index].map(done => done.note)).size
+    invariant notes.size == nonempty(printer.footnotes()[..index].map(done => done.note)).size
 
     if not footnote.note.is_empty() { notes.push(printer.note(index)) }
   }
@@ -122,19 +122,19 @@ fn add_letter(edit pieces: List<Piece>, c: Char, is_italic: Bool) {
 }
 
 fn Manuscript.new(paper: Essay) -> Manuscript {
-  spec printed = printed_body(paper)
-  spec ranges = prose.paragraphs(printed)
+  spec remaining = without_empty_notes(paper)
+  spec ranges = prose.paragraphs(remaining)
 
   // Each paragraph is there, with its style and its markers' numbers.
   claim result.paragraphs.size == ranges.size
   claim every i, range in ranges {
-    marked(result.paragraphs[i].pieces) == numbered(printed, range.from, range.to)
-      and printed.get(range.to) == :line_break(result.paragraphs[i].style)
+    marked(result.paragraphs[i].pieces) == numbered(remaining, range.from, range.to)
+      and remaining.get(range.to) == :line_break(result.paragraphs[i].style)
   }
 
   // No note with words or a citation is dropped, or parted from its own marker.
-  claim notes_at_markers(printed)
-    == written(Printer(paper).footnotes().map(footnote => footnote.note))
+  claim notes_at_markers(remaining)
+    == nonempty(Printer(paper).footnotes().map(footnote => footnote.note))
 
   // Every note that isn't empty is there once, in order from 1, in the words that the rules give
   // it.
@@ -146,9 +146,9 @@ fn Manuscript.new(paper: Essay) -> Manuscript {
     result.bibliography[i] == chicago.bibliography_entry(paper.library.get(id))
   }
 
-  body = printed_body(paper)
+  body = without_empty_notes(paper)
   footnotes = essay.footnotes(body)
-  notes = printed_notes(Printer(paper))
+  notes = word_nonempty_notes(Printer(paper))
   prove notes.size == footnotes.size
   var paragraphs = List<Paragraph>()
   for index, paragraph in prose.paragraphs(body) {

@@ -25,9 +25,11 @@ fn underlined(line: Str, mark: Str) -> Text {
 
 fn plain_paragraph(paragraph: Paragraph) -> Text {
   claim gist_of(result) == gist_of(marked(paragraph.pieces))
-  claim if paragraph.style is :ordinary { result == printable(plain_line(paragraph.pieces)) + "\n" }
+  claim if paragraph.style is :ordinary {
+    result == controls_as_spaces(plain_line(paragraph.pieces)) + "\n"
+  }
 
-  line = printable(plain_line(paragraph.pieces))
+  line = controls_as_spaces(plain_line(paragraph.pieces))
   match paragraph.style {
     :ordinary => "{line}\n"
     :quotation => "    {line}\n"
@@ -44,7 +46,7 @@ spec fn listed(notes: [(Int, [u8])]) -> [u8] {
 fn plain_note(number: Int, note: Phrase) -> Text {
   claim gist_of(result) == listed([(number, note.gist())])
 
-  line = "{number}. {printable(note.text())}"
+  line = "{number}. {controls_as_spaces(note.text())}"
   proof trimming_keeps_gist(line)
   "{line.trim_end()}\n"
 }
@@ -65,7 +67,7 @@ fn plain_notes(pieces: [Piece]) -> Text {
 
 // Each paragraph, note and entry is one line, and the notes come after the essay.
 pub fn plain_text(paper: Essay) -> Text {
-  spec body = printed_body(paper)
+  spec body = without_empty_notes(paper)
   spec all_notes = notes_by_rule(Printer(paper), markers_before(paper.body, paper.body.size))
 
   // But for empty notes, it has the whole essay and then all of its notes. Only a bibliography
@@ -108,7 +110,7 @@ fn plain_entries(entries: [Phrase]) -> Text {
   claim result.is_empty() == entries.is_empty()
 
   var lines = ""
-  for entry in entries { lines.add("{printable(entry.text())}\n") }
+  for entry in entries { lines.add("{controls_as_spaces(entry.text())}\n") }
 
   lines
 }

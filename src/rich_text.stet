@@ -3,7 +3,7 @@ part of export
 
 fn rtf_escaped(text: Str) -> Text {
   var units = List<u16>(), escaped = ""
-  units.extend_utf16(printable(text))
+  units.extend_utf16(controls_as_spaces(text))
   for unit in units {
     match u8.of(unit) {
       some(byte) if byte is '\\' | '{' | '}' => escaped.add("\\{Char(byte)}")

@@ -11,8 +11,9 @@ proof fn notes_join(notes: [Phrase], middle: Int, to: Int) {
     == notes_between(notes, 0, to)
 }
 
-proof fn printing_keeps_written_notes(body: [BodyCell]) {
-  claim notes_at_markers(body.filter(cell => is_printed(cell))) == written(notes_at_markers(body))
+proof fn nonempty_notes_remain(body: [BodyCell]) {
+  claim notes_at_markers(body.filter(cell => holds_no_empty_note(cell)))
+    == nonempty(notes_at_markers(body))
 }
 
 spec fn gist_of_all(blocks: [Text]) -> [u8] { blocks.flat_map(block => gist_of(block)) }
