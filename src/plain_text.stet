@@ -29,6 +29,11 @@ fn plain_paragraph(paragraph: Paragraph) -> Text {
     result == controls_as_spaces(plain_line(paragraph.pieces)) + "\n"
   }
 
+  // So an ordinary paragraph prints exactly, tabs included, unless it has other control characters.
+  claim if paragraph.style is :ordinary and is_clean(plain_line(paragraph.pieces)) {
+    result == marked(paragraph.pieces) + "\n"
+  }
+
   line = controls_as_spaces(plain_line(paragraph.pieces))
   match paragraph.style {
     :ordinary => "{line}\n"
