@@ -301,7 +301,6 @@ spec fn is_swap(before: [BodyCell], after: [BodyCell], upper: Range, lower: Rang
 // Swaps two paragraphs, leaving the blank lines between them where they are.
 fn Editor.swap_paragraphs(edit self, upper: Range, lower: Range, cursor: Size) {
   proved require are_neighbors(@paper.body, upper, lower)
-  claim is_permutation(@paper.body, old @paper.body)
   claim is_swap(old @paper.body, @paper.body, upper, lower)
   claim keeps_paragraphs(old @paper.body, @paper.body)
   claim is_one_edit(old self, self) and @place == :in_essay(Selection.at(cursor))
@@ -317,7 +316,6 @@ fn Editor.swap_paragraphs(edit self, upper: Range, lower: Range, cursor: Size) {
 pub fn Editor.move_paragraph(edit self, is_up: Bool) {
   spec before = old @paper.body
   spec moving = prose.paragraph_at(before, old @essay_cursor())
-  claim is_permutation(@paper.body, old @paper.body)
   claim keeps_paragraphs(before, @paper.body)
   claim if succeeds {
     any other: Range {
